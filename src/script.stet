@@ -1,0 +1,149 @@
+// Reads a script: a line for each command, result or setting. README.md describes the format.
+import extra/tui
+import ./timecode { Micros, second }
+
+// The narrowest screen still has room for the mark on a shortened wait.
+pub type Columns = Int where 40 <= it <= 500
+pub type Rows = Int where 2 <= it <= 200
+pub type WordsPerMinute = Int where 1 <= it <= 1000
+
+pub data Typing { slowest: WordsPerMinute, fastest: WordsPerMinute } where slowest < fastest
+pub data Reading { shortest: Micros, longest: Micros } where shortest <= longest
+
+// The settings that a script can change between its lines.
+pub data Limits {
+  typing: Typing = Typing { slowest: 45, fastest: 130 },
+  reading: Reading = Reading { shortest: 800_000, longest: 8 * second },
+  timeout: Micros = 60 * second,
+}
+
+pub type Action =
+  | run(Text)                        // Types a command at the shell's prompt.
+  | answer(Text)                     // Types a line into the running command.
+  | press(tui.Keystroke)             // Presses one key in the running command.
+  | await(text: Text, cue: Micros?)  // Waits for a result.
+
+pub data Line { number: Int, action: Action, limits: Limits }
+
+// When the narration ends.
+pub data End { line: Int, at: Micros }
+
+pub data Script {
+  columns: Columns = 80,
+  rows: Rows = 24,
+  seed: Int = 1,
+  lines: List<Line> = [],
+  end: End? = none,
+}
+
+pub table Problem | message: Str {
+  unknown_word    | "expected run, type, press, wait, cue, end, typing, reading, timeout, size or seed"
+  no_text         | "some text has to follow"
+  control_char    | "a tab or another control character can't be typed or awaited, so use press"
+  bad_key         | "expected a key, such as q, enter, down or ctrl+c"
+  bad_time        | "expected a time of at most 100 hours, such as 12.5 or 1:02.500"
+  bad_typing      | "expected a slower and a faster speed from 1 to 1000, as in: typing 45..130 wpm"
+  bad_reading     | "expected the shortest and the longest pause, as in: reading 0.8..8s"
+  bad_size        | "expected 40 to 500 columns and 2 to 200 rows, as in: size 80x24"
+  bad_seed        | "expected a whole number"
+  too_late        | "size and seed have to come before the first run"
+  nothing_to_run  | "a run has to come first"
+  cue_too_early   | "this time has to be later than the cue before it"
+  after_end       | "nothing can follow end"
+}
+
+pub data Mistake { line: Int, problem: Problem }
+
+pub fn parse(text: Str) -> Script fails Mistake {
+  var reader = Reader {}
+  lines = text.trim_prefix("\u{feff}").lines()
+  for index, line in lines {
+    content = line.trim()
+    if content.is_empty() or content.starts_with("#") { continue }
+    reader.read(index + 1, content) catch problem { fail Mistake { line: index + 1, problem } }
+  }
+
+  if reader.script.lines.is_empty() { fail Mistake { line: 1, problem: :nothing_to_run } }
+  reader.script
+}
+
+type Reader { script: Script = Script {}, limits: Limits = Limits {}, last_cue: Micros? = none }
+
+fn Reader.read(edit self, number: Int, content: Str) fails Problem {
+  if @script.end is not none { fail Problem.after_end }
+  (word, rest) = first_word(content)
+  if word is "size" | "seed" and not @script.lines.is_empty() { fail Problem.too_late }
+  match word {
+    "run" => @add(number, :run(plain_text(rest)))
+    "type" => @add(number, :answer(plain_text(rest)))
+    "press" => @add(number, :press(parse_key(rest) else fail Problem.bad_key))
+    "wait" => @add(number, :await(plain_text(rest), none))
+    "cue" => {
+      (time, text) = first_word(rest)
+      cue = @next_cue(time)
+      @add(number, :await(plain_text(text), cue))
+    }
+    "end" => {
+      at = @next_cue(rest)
+      @script.end = End { line: number, at }
+    }
+    "typing" => @limits.typing = parse_typing(rest) else fail Problem.bad_typing
+    "reading" => @limits.reading = parse_reading(rest) else fail Problem.bad_reading
+    "timeout" => @limits.timeout = timecode.parse(rest) else fail Problem.bad_time
+    "size" => {
+      (columns, rows) = parse_size(rest) else fail Problem.bad_size
+      @script.columns = columns
+      @script.rows = rows
+    }
+    "seed" => @script.seed = rest.to_int() else fail Problem.bad_seed
+    else => fail Problem.unknown_word
+  }
+}
+
+fn Reader.add(edit self, number: Int, take action: Action) fails Problem {
+  if @script.lines.is_empty() and action is not :run(_) { fail Problem.nothing_to_run }
+  @script.lines.push(Line { number, action, limits: @limits })
+}
+
+fn Reader.next_cue(edit self, time: Str) -> Micros fails Problem {
+  at = timecode.parse(time) else fail Problem.bad_time
+  if @last_cue is some(last) and at <= last { fail Problem.cue_too_early }
+  @last_cue = at
+  at
+}
+
+fn first_word(text: Str) -> (Str, Str) {
+  (word, rest) = text.cut(' ')
+  (word, (rest else "").trim())
+}
+
+fn plain_text(text: Str) -> Text fails Problem {
+  if text.is_empty() { fail Problem.no_text }
+  if text.bytes.any(byte => byte < ' ' or byte == 0x7f) { fail Problem.control_char }
+  text
+}
+
+// A terminal sends nothing for a key that's pressed with Super.
+fn parse_key(name: Str) -> tui.Keystroke? {
+  stroke = try tui.Keystroke.read(name)
+  if stroke.mods.has_super { none } else { stroke }
+}
+
+fn parse_typing(text: Str) -> Typing? {
+  (low, high) = text.trim_suffix("wpm").cut_text("..")
+  slowest = try WordsPerMinute.of(try low.trim().to_int())
+  fastest = try WordsPerMinute.of(try (try high).trim().to_int())
+  if slowest < fastest { Typing { slowest, fastest } } else { none }
+}
+
+fn parse_reading(text: Str) -> Reading? {
+  (low, high) = text.cut_text("..")
+  shortest = try timecode.parse(low.trim())
+  longest = try timecode.parse((try high).trim())
+  if shortest <= longest { Reading { shortest, longest } } else { none }
+}
+
+fn parse_size(text: Str) -> (Columns, Rows)? {
+  (columns, rows) = text.cut('x')
+  (try Columns.of(try columns.to_int()), try Rows.of(try (try rows).to_int()))
+}

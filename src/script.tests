@@ -1,0 +1,74 @@
+test "each kind of line is read" {
+  script = parse("""
+    # A comment.
+    size 100x30
+    seed 7
+
+    run ./deploy  --to "prod" # for the shell
+    wait Continue?
+    type yes
+    cue 0:12.5 Deployed to production
+    press ctrl+c
+    end 20
+    """)
+
+  expect script.columns == 100 and script.rows == 30 and script.seed == 7
+  expect script.lines.map(line => line.number) == [5, 6, 7, 8, 9]
+  expect script.lines.map(line => line.action) == [
+    :run(`./deploy  --to "prod" # for the shell`),
+    :await("Continue?", none),
+    :answer("yes"),
+    :await("Deployed to production", 12_500_000),
+    :press(tui.Keystroke { key: :char('c'), mods: :ctrl }),
+  ]
+  expect script.end == End { line: 10, at: 20_000_000 }
+}
+
+test "limits apply to the lines below them" {
+  script = parse("run a\ntyping 60..90 wpm\nreading 1..2.5s\ntimeout 5:00\nrun b")
+  expect script.lines[0].limits == Limits {}
+  expect script.lines[1].limits == Limits {
+    typing: Typing { slowest: 60, fastest: 90 },
+    reading: Reading { shortest: 1_000_000, longest: 2_500_000 },
+    timeout: 300_000_000,
+  }
+}
+
+test "a script that was saved on Windows is read" {
+  expect parse("\u{feff}run a\r\nwait b\r\n") == parse("run a\nwait b")
+}
+
+fn expect_mistake(text: Str, line: Int, problem: Problem) {
+  _ = parse(text) catch mistake {
+    expect mistake == Mistake { line, problem }
+    return
+  }
+
+  panic("the script was accepted")
+}
+
+test "a mistake is named with its line" {
+  expect_mistake("run a\n\nrn b", 3, :unknown_word)
+  expect_mistake("run", 1, :no_text)
+  expect_mistake("run a\ncue 5", 2, :no_text)
+  expect_mistake("run a\tb", 1, :control_char)
+  expect_mistake("run a\npress any", 2, :bad_key)
+  expect_mistake("run a\npress cmd+k", 2, :bad_key)
+  expect_mistake("run a\ncue soon Done", 2, :bad_time)
+  expect_mistake("typing 90..60", 1, :bad_typing)
+  expect_mistake("typing 0..60", 1, :bad_typing)
+  expect_mistake("reading 2..1", 1, :bad_reading)
+  expect_mistake("size 10x24", 1, :bad_size)
+  expect_mistake("seed x", 1, :bad_seed)
+  expect_mistake("run a\nseed 2", 2, :too_late)
+  expect_mistake("wait a", 1, :nothing_to_run)
+  expect_mistake("", 1, :nothing_to_run)
+  expect_mistake("run a\ncue 5 b\ncue 5 c", 3, :cue_too_early)
+  expect_mistake("run a\ncue 5 b\nend 4", 3, :cue_too_early)
+  expect_mistake("run a\nend 4\nrun b", 3, :after_end)
+}
+
+test "no text makes the reader panic" (kind: u8, rest: Text) {
+  words = ["run", "press", "cue", "end", "typing", "reading", "timeout", "size", "seed"]
+  _ = parse("{words[Int(kind) % words.size]} {rest}") catch _ { return }
+}
