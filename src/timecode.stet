@@ -7,6 +7,10 @@ pub const max_micros = 100 * 3600 * second
 // A length of time, or a time since the narration began.
 pub type Micros = Int where 0 <= it <= max_micros
 
+// How long something may take, and how long it takes when there's no reason to hurry or to linger.
+pub data Span { shortest: Int, natural: Int, longest: Int }
+  where 0 <= shortest <= natural <= longest
+
 // Reads seconds, as in 2, 2.5 or 2.5s, or a place on a timeline, as in 1:02.5 or 1:00:02.5.
 pub fn parse(text: Str) -> Micros? {
   (whole, fraction) = text.trim_suffix("s").cut('.')
