@@ -34,6 +34,7 @@ pub data Script {
   seed: Int = 1,
   lines: List<Line> = [],
   end: End? = none,
+  limits: Limits = Limits {},  // Those in force below the last line, for the closing pause.
 }
 
 pub table Problem | message: Str {
@@ -67,7 +68,7 @@ pub fn parse(text: Str) -> Script fails Mistake {
   reader.script
 }
 
-type Reader { script: Script = Script {}, limits: Limits = Limits {}, last_cue: Micros? = none }
+type Reader { script: Script = Script {}, last_cue: Micros? = none }
 
 fn Reader.read(edit self, number: Int, content: Str) fails Problem {
   if @script.end is not none { fail Problem.after_end }
@@ -87,9 +88,9 @@ fn Reader.read(edit self, number: Int, content: Str) fails Problem {
       at = @next_cue(rest)
       @script.end = End { line: number, at }
     }
-    "typing" => @limits.typing = parse_typing(rest) else fail Problem.bad_typing
-    "reading" => @limits.reading = parse_reading(rest) else fail Problem.bad_reading
-    "timeout" => @limits.timeout = timecode.parse(rest) else fail Problem.bad_time
+    "typing" => @script.limits.typing = parse_typing(rest) else fail Problem.bad_typing
+    "reading" => @script.limits.reading = parse_reading(rest) else fail Problem.bad_reading
+    "timeout" => @script.limits.timeout = timecode.parse(rest) else fail Problem.bad_time
     "size" => {
       (columns, rows) = parse_size(rest) else fail Problem.bad_size
       @script.columns = columns
@@ -102,7 +103,7 @@ fn Reader.read(edit self, number: Int, content: Str) fails Problem {
 
 fn Reader.add(edit self, number: Int, take action: Action) fails Problem {
   if @script.lines.is_empty() and action is not :run(_) { fail Problem.nothing_to_run }
-  @script.lines.push(Line { number, action, limits: @limits })
+  @script.lines.push(Line { number, action, limits: @script.limits })
 }
 
 fn Reader.next_cue(edit self, time: Str) -> Micros fails Problem {

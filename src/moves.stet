@@ -1,0 +1,101 @@
+// Spells a script out as moves: each key, pause and wait of the demo, in order.
+import random
+import extra/tui { Keystroke }
+import ./rhythm
+import ./script { Limits, Line, Reading, Script }
+import ./timecode { Micros, Span }
+
+pub type Act =
+  | prompt        // Waits until the shell is ready for a command.
+  | result(Text)  // Waits until the command shows this text.
+  | hold          // Follows each result. It takes no real time, but a take may rest here.
+  | pause         // Lets the viewer read.
+  | shell_key(Keystroke)
+  | shell_enter
+  | key(Keystroke)      // A key for the running command.
+  | enter(typed: Text)  // Ends a line that was typed into the running command.
+
+pub data Move {
+  line: Int,
+  act: Act,
+  // The length of a pause or a hold, or the delay before a key. A wait takes as long as it takes.
+  span: Span = instant,
+  timeout: Micros = 0,
+  cue: Micros? = none,  // When the move has to end in the take.
+}
+
+pub const instant = Span { shortest: 0, natural: 0, longest: 0 }
+const usual_pause = 1_500_000
+
+pub fn spell_out(script: Script) -> List<Move> {
+  var moves = List<Move>(), lines_typed = 0
+  var command: Line? = none, timeout = Limits {}.timeout
+  for line in script.lines {
+    pause = Move { line: line.number, act: :pause, span: reading_span(line.limits.reading) }
+    match line.action {
+      :run(text) => {
+        moves.push(Move { line: command?.number else line.number, act: :prompt, timeout })
+        moves.push(if command is none { opening(pause) } else { pause })
+        moves.append(typing(line, text, random.stream(script.seed, lines_typed)))
+        lines_typed += 1
+        command = line
+      }
+      :answer(text) => {
+        moves.push(pause)
+        moves.append(typing(line, text, random.stream(script.seed, lines_typed)))
+        lines_typed += 1
+      }
+      :press(stroke) => moves.extend([pause, Move { line: line.number, act: :key(stroke) }])
+      :await(text, cue) => {
+        moves.push(Move {
+          line: line.number,
+          act: :result(text),
+          timeout: line.limits.timeout,
+          cue,
+        })
+
+        moves.push(Move { ..pause, act: :hold })
+      }
+    }
+
+    timeout = line.limits.timeout
+  }
+
+  last = command else panic("a script begins with a run")
+  moves.push(Move { line: last.number, act: :prompt, timeout })
+  moves.push(Move {
+    line: script.end?.line else last.number,
+    act: :pause,
+    span: reading_span(script.limits.reading),
+    cue: script.end?.at,
+  })
+
+  moves
+}
+
+fn reading_span(reading: Reading) -> Span {
+  Reading { shortest, longest } = reading
+  Span { shortest, natural: usual_pause.clamp(shortest, longest), longest }
+}
+
+// There's nothing to read before the first command, so it can wait out any introduction.
+fn opening(pause: Move) -> Move {
+  Move { ..pause, span: Span { ..pause.span, longest: timecode.max_micros } }
+}
+
+// The first key comes as the pause ends, and each of the others after its delay.
+fn typing(line: Line, text: Str, take rng: random.Rng) -> List<Move> {
+  is_for_shell = line.action is :run(_)
+  keys = text.char_list()
+  var moves = List<Move>(), span = instant
+  for i, delay in rhythm.delays(keys, line.limits.typing, edit rng) {
+    stroke = Keystroke { key: :char(keys[i]) }
+    act: Act = if is_for_shell { :shell_key(stroke) } else { :key(stroke) }
+    moves.push(Move { line: line.number, act, span })
+    span = delay
+  }
+
+  act: Act = if is_for_shell { :shell_enter } else { :enter(text) }
+  moves.push(Move { line: line.number, act, span })
+  moves
+}
