@@ -36,13 +36,13 @@ pub fn spell_out(script: Script) -> List<Move> {
       :run(text) => {
         moves.push(Move { line: command?.number else line.number, act: :prompt, timeout })
         moves.push(if command is none { opening(pause) } else { pause })
-        moves.append(typing(line, text, random.stream(script.seed, lines_typed)))
+        moves.append(typing(line, text, script.seed, lines_typed))
         lines_typed += 1
         command = line
       }
       :answer(text) => {
         moves.push(pause)
-        moves.append(typing(line, text, random.stream(script.seed, lines_typed)))
+        moves.append(typing(line, text, script.seed, lines_typed))
         lines_typed += 1
       }
       :press(stroke) => moves.extend([pause, Move { line: line.number, act: :key(stroke) }])
@@ -84,7 +84,8 @@ fn opening(pause: Move) -> Move {
 }
 
 // The first key comes as the pause ends, and each of the others after its delay.
-fn typing(line: Line, text: Str, take rng: random.Rng) -> List<Move> {
+fn typing(line: Line, text: Str, seed: Int, lines_typed: Int) -> List<Move> {
+  var rng = random.stream(seed, lines_typed)
   is_for_shell = line.action is :run(_)
   keys = text.char_list()
   var moves = List<Move>(), span = instant
