@@ -1,0 +1,86 @@
+fn Watcher.push_all(edit self, output: Str) {
+  for byte in output.bytes { @push(byte) }
+}
+
+fn prompt(count: Int, status: Int) -> Text { "$ \u{1b}]{prompt_mark};{count};{status}\u{7}" }
+
+fn running() -> Watcher {
+  var watcher = Watcher.new()
+  watcher.push_all("\u{1b}]{command_mark}\u{7}")
+  watcher
+}
+
+// Returns the output that's left once the result has appeared.
+fn Watcher.find(edit self, result: Str, output: Str) -> Text? {
+  for at, byte in output.bytes {
+    @push(byte)
+    if @ends_with(words_of(result)) { return output[at + 1..] }
+  }
+
+  none
+}
+
+fn left_after(result: Str, output: Str) -> Text? {
+  var watcher = running()
+  watcher.find(result, output)
+}
+
+test "a result is found at its last byte, whatever its styles and spacing" {
+  expect left_after("3 passed", "ok: 3 passed in 1s") == " in 1s"
+  expect left_after("3 passed", "\u{1b}[1;32m\u{1b}[K3\u{1b}(B\u{1b}[m pass\u{1b}[0med!") == "!"
+  expect left_after("3  passed", "3\t\r\n passed") == ""
+  expect left_after("3 passed", "3\u{1b}[5;9Hpassed") == ""
+  expect left_after("✓ café", "✓ café.") == "."
+}
+
+test "text that a viewer wouldn't read isn't a result" {
+  expect left_after("12", "1\r\n2\r\n") is none
+  expect left_after("32m", "\u{1b}[32m") is none
+  expect left_after("Done", "\u{1b}]0;Done\u{7}") is none
+  expect left_after("Done", "\u{1b}]8;;Done\u{1b}\\Done.") == "."
+}
+
+test "the echo of a command isn't its result" {
+  var watcher = Watcher.new()
+  watcher.push_all(prompt(1, 0))
+  watcher.command_entered()
+  expect watcher.find("hi", "echo hi\r\n\u{1b}]{command_mark}\u{7}hi!") == "!"
+}
+
+test "the echo of an answer isn't its result, even if it's late" {
+  echoed = each(1..=5)
+  var watcher = running()
+  watcher.push_all(">>> {"4 / 2"[..echoed]}")
+  watcher.line_entered("4 / 2")
+  expect watcher.find("2", "{"4 / 2"[echoed..]}\r\n2.0") == ".0"
+}
+
+test "an answer that isn't echoed doesn't hide its result" {
+  var watcher = running()
+  watcher.push_all("Password: ")
+  watcher.line_entered("yes")
+  expect watcher.find("yes", "yes!") == "!"
+}
+
+test "a new prompt ends the command, and one that's drawn again doesn't" {
+  var watcher = Watcher.new()
+  watcher.push_all(prompt(1, 0))
+  expect watcher.phase == :at_prompt(0)
+  watcher.command_entered()
+  watcher.push_all(prompt(1, 0))
+  expect watcher.phase == :starting
+  watcher.push_all(prompt(2, 127))
+  expect watcher.phase == :at_prompt(127)
+}
+
+test "the rest of a line stops at anything that could move or erase it" {
+  expect rest_of_line(" in 1s\r\nmore") == 6
+  expect rest_of_line("\u{1b}[m\u{1b}[K!\n") == 7
+  expect rest_of_line("!{each("\u{1b}[2J", "\u{1b}[2K", "\u{8}", "\u{1b}[", "\u{1b}", "")}") == 1
+}
+
+test "no output makes the watcher panic" (output: List<u8>) {
+  var watcher = running()
+  for byte in output { watcher.push(byte) }
+  expect rest_of_line(output) <= output.size
+}
