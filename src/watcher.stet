@@ -31,8 +31,16 @@ pub fn Watcher.new() -> Watcher { Watcher {} }
 // A result as it's compared with the output.
 pub fn words_of(text: Str) -> Text { text.words().list().join(" ") }
 
-// Whether the output so far ends with these words.
-pub fn Watcher.ends_with(self, words: Str) -> Bool { @recent.ends_with(words) }
+// Pushes bytes until the output ends with these words, and returns how many that took. It's none if
+// they've all been pushed and the words haven't appeared.
+pub fn Watcher.push_until(edit self, words: Str, bytes: [u8]) -> Size? {
+  for at, byte in bytes {
+    @push(byte)
+    if @recent.ends_with(words) { return at + 1 }
+  }
+
+  none
+}
 
 // Only what's shown after this can be a result.
 pub fn Watcher.forget(edit self) { @recent.clear() }

@@ -12,12 +12,7 @@ fn running() -> Watcher {
 
 // Returns the output that's left once the result has appeared.
 fn Watcher.find(edit self, result: Str, output: Str) -> Text? {
-  for at, byte in output.bytes {
-    @push(byte)
-    if @ends_with(words_of(result)) { return output[at + 1..] }
-  }
-
-  none
+  output[try @push_until(words_of(result), output)..]
 }
 
 fn left_after(result: Str, output: Str) -> Text? {

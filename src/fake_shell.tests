@@ -1,0 +1,93 @@
+// A shell for tests, in simulated time. A command is a list of steps with semicolons between them:
+// `say TEXT` prints a line, `put TEXT` prints with no newline, `sleep MS` waits, `ask` reads a line
+// and `key` a key. In a text, ^ stands for Escape and | for a newline.
+import tasks
+import ./moves
+import ./performer { Shell }
+import ./run { Run }
+import ./script
+import ./watcher
+
+pub type FakeShell {
+  pub keys: List<u8> = [],
+  pub printed: List<u8> = [],
+  read_size: Size = 4096,
+  output: List<u8> = [],
+  line: List<u8> = [],
+  steps: List<Text> = [],
+  wake: MonotonicTime? = none,
+  is_busy: Bool = true,
+  prompts: Int = 0,
+}
+
+pub fn FakeShell.new(read_size: Size = 4096) -> FakeShell { FakeShell { read_size } }
+
+pub FakeShell is Shell {
+  fn send(edit self, bytes: [u8]) -> Shell.send {
+    @keys.extend(bytes)
+    if @steps.first() is some("key") {
+      _ = @steps.remove(0)
+    } else if bytes == "\r".bytes {
+      @output.extend("\r\n")
+      line = replace(edit @line, []).utf8_lossy()
+      if @steps.first() is some("ask") {
+        _ = @steps.remove(0)
+      } else if not @is_busy {
+        @output.extend("\u{1b}]{watcher.command_mark}\u{7}")
+        @steps = line.split(';').map(step => copy step.trim())
+        @is_busy = true
+      }
+    } else {
+      @line.extend(bytes)
+      @output.extend(bytes)
+    }
+
+    :sent
+  }
+
+  fn receive(edit self, limit: Duration) -> Shell.receive {
+    deadline = Clock.monotonic() + limit
+    loop {
+      @work()
+      if not @output.is_empty() {
+        rest = @output.split_off(min(@read_size, @output.size))
+        @printed.extend(@output)
+        return :output(replace(edit @output, rest))
+      }
+
+      if @steps.first() is some("exit") { return :closed }
+      if Clock.monotonic() >= deadline { return :quiet }
+      _ = tasks.sleep(min(@wake else deadline, deadline) - Clock.monotonic())
+    }
+  }
+}
+
+// Runs the command until it has to wait.
+fn FakeShell.work(edit self) {
+  while @is_busy {
+    if @wake is some(wake) and Clock.monotonic() < wake { return }
+    @wake = none
+    if @steps.first() is some("ask" | "key" | "exit") { return }
+    if @steps.is_empty() {
+      @prompts += 1
+      @output.extend("$ \u{1b}]{watcher.prompt_mark};{@prompts};0\u{7}")
+      @is_busy = false
+      return
+    }
+
+    step = @steps.remove(0)
+    (word, rest) = step.cut(' ')
+    text = (rest else "").replace("^", "\u{1b}").replace("|", "\r\n")
+    match word {
+      "say" => @output.extend("{text}\r\n")
+      "put" => @output.extend(text)
+      "sleep" => @wake = Clock.monotonic() + (text.to_int() else panic("not a number")) * 1ms
+      else => panic("no such step")
+    }
+  }
+}
+
+pub fn perform_script(text: Str) -> Run {
+  demo = script.parse(text)
+  performer.perform(moves.spell_out(demo), demo.columns, demo.rows)
+}

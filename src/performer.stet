@@ -1,0 +1,190 @@
+// Performs the moves on a terminal, and records what it shows.
+//
+// It types as fast and pauses as briefly as the script allows. So a take only ever slows those
+// down, and the only real time that it can leave out is in the waits, where that's marked.
+import tasks
+import extra/tui
+import ./moves { Move }
+import ./run { Clip, Piece, Run }
+import ./screen
+import ./script { Columns, Rows }
+import ./timecode { Micros }
+import ./watcher { Watcher }
+
+// A terminal with a shell on it, which prints the marks that the watcher looks for.
+pub port Shell {
+  send(bytes: [u8]) within 10s -> sent | closed
+
+  // Returns the next output, or :quiet if there's none within `limit`.
+  receive(limit: Duration) within forever -> output(List<u8>) | quiet | closed
+}
+
+pub table Problem | message: Str {
+  no_result       | "the result didn't appear before the timeout"
+  no_prompt       | "the command didn't end before the timeout. To stop it, add: press ctrl+c"
+  ended_silently  | "the command ended without showing this result"
+  ended_early     | "the command had already ended, so these keys weren't sent"
+  shell_gone      | "the shell exited"
+  not_reading     | "the terminal takes no more keys"
+  too_long        | "this took over 100 hours"
+  interrupted     | "interrupted"
+}
+
+// `screen` is what the terminal showed at that point.
+pub data Trouble { line: Int, problem: Problem, screen: Text }
+
+pub fn perform(demo: [Move], columns: Columns, rows: Rows) -> Run fails Trouble {
+  var stage = Stage { pane: tui.Pane.new(columns, rows, 0), clip_start: Clock.monotonic() }
+  var clips = List<Clip>()
+  for i, move in demo {
+    stage.make_move(move, demo.get(i + 1)) catch problem {
+      fail Trouble { line: move.line, problem, screen: stage.pane.frame(0).text().trim_end() }
+    }
+
+    clips.push(Clip {
+      act: move.act,
+      length: stage.elapsed,
+      pieces: replace(edit stage.pieces, []),
+    })
+
+    stage.clip_start += stage.elapsed * 1us
+    stage.elapsed = 0
+  }
+
+  Run { columns, rows, clips }
+}
+
+type Stage {
+  pane: tui.Pane,
+  watcher: Watcher = Watcher.new(),
+  clip_start: MonotonicTime,
+  elapsed: Micros = 0,  // From the clip's start to the end of the last `receive`.
+  pieces: List<Piece> = [],
+  unread: List<u8> = [],  // Output that's in no clip yet, as when it follows a result.
+}
+
+fn Stage.make_move(edit self, move: Move, next: Move?) fails Problem {
+  if move.act is not (:prompt | :result(_) | :hold) { @let_pass(move.span.shortest) }
+  match move.act {
+    :prompt => @await_prompt(move)
+    :result(text) => @await_result(text, move.timeout)
+    :hold => @finish_line(next)
+    :pause => {}
+    :shell_key(stroke) => @press(stroke)
+    :shell_enter => {
+      @press(enter)
+      @watcher.command_entered()
+    }
+    :key(stroke) => {
+      @press_in_command(stroke)
+      if next?.act is some(:result(_)) { @watcher.forget() }
+    }
+    :enter(typed) => {
+      @press_in_command(enter)
+      @watcher.line_entered(typed)
+    }
+  }
+}
+
+const enter = tui.Keystroke { key: :enter }
+
+fn Stage.let_pass(edit self, time: Int) fails Problem {
+  @record_watched(@unread.size)
+  while @elapsed < time {
+    @receive(time)
+    @record_watched(@unread.size)
+  }
+}
+
+fn Stage.await_prompt(edit self, move: Move) fails Problem {
+  loop {
+    @record_watched(@unread.size)
+    if @watcher.phase is :at_prompt(status) {
+      if status != 0 {
+        Log.line("oncue: line {move.line}: warning: the command exited with {status}")
+      }
+
+      return
+    }
+
+    if @elapsed >= move.timeout { fail Problem.no_prompt }
+    @receive(move.timeout)
+  }
+}
+
+// The clip ends with the result's last byte, so the result appears just as its clip ends.
+fn Stage.await_result(edit self, text: Str, timeout: Micros) fails Problem {
+  words = watcher.words_of(text)
+  loop {
+    if @watcher.phase is :at_prompt(_) { fail Problem.ended_silently }
+    if @unread.is_empty() {
+      if @elapsed >= timeout { fail Problem.no_result }
+      @receive(timeout)
+    }
+
+    found = @watcher.push_until(words, @unread)
+    @record(found else @unread.size)
+    if found is not none {
+      @watcher.forget()
+      if screen.shows(@pane, text) { return }
+    }
+  }
+}
+
+// A take may rest after a result, which looks best at the end of its line. But if the next result
+// is on that line too, it mustn't be shown yet.
+fn Stage.finish_line(edit self, next: Move?) fails Problem {
+  size = watcher.rest_of_line(@unread)
+  if next?.act is some(:result(text)) {
+    var ahead = copy @watcher
+    if ahead.push_until(watcher.words_of(text), @unread[..size]) is not none { return }
+  }
+
+  @record_watched(size)
+}
+
+fn Stage.press_in_command(self, stroke: tui.Keystroke) fails Problem {
+  if @watcher.phase is :at_prompt(_) { fail Problem.ended_early }
+  @press(stroke)
+}
+
+fn Stage.press(self, stroke: tui.Keystroke) fails Problem {
+  send(@pane.encode_event(:key(stroke.key, stroke.mods), 0, 0))
+}
+
+// Waits for more output, until the clip is `deadline` long at the most.
+fn Stage.receive(edit self, deadline: Int) fails Problem {
+  if tasks.is_canceled() { fail Problem.interrupted }
+  match Shell.receive(max(@clip_start + deadline * 1us - Clock.monotonic(), 1us)) {
+    :output(bytes) => @unread.extend(bytes)
+    :quiet => {}
+    :closed | :malformed => fail Problem.shell_gone
+    :timed_out | :canceled => fail Problem.interrupted
+  }
+
+  @elapsed = Micros.of((Clock.monotonic() - @clip_start).micros()) else fail Problem.too_long
+}
+
+fn Stage.record_watched(edit self, size: Size) fails Problem {
+  for byte in @unread[..size] { @watcher.push(byte) }
+  @record(size)
+}
+
+// Moves the first of the unread bytes into the clip, and answers what they ask of the terminal.
+fn Stage.record(edit self, size: Size) fails Problem {
+  if size == 0 { return }
+  bytes = copy @unread[..size]
+  @unread.remove_range(0, size)
+  replies = @pane.push(bytes)
+  @pieces.push(Piece { at: @elapsed, bytes })
+  if not replies.is_empty() { send(replies) }
+}
+
+fn send(bytes: [u8]) fails Problem {
+  match Shell.send(bytes) {
+    :sent | :cut_short(:sent) => {}
+    :closed | :cut_short(:closed) | :malformed => fail Problem.shell_gone
+    :timed_out => fail Problem.not_reading
+    :canceled => fail Problem.interrupted
+  }
+}

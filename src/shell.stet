@@ -1,0 +1,93 @@
+// The real terminal: an interactive bash on a pseudo-terminal.
+import exec
+import net
+import tasks
+import ./performer { Shell }
+import ./script { Columns, Rows }
+import ./watcher
+
+pub type Bash { child: exec.Child, terminal: net.ConnId }
+
+pub data NotStarted { reason: Text }
+
+// Before each prompt, bash runs this. It throws away keys that the last command didn't read, which
+// bash would otherwise run as a command. It also puts the mark back if the demo has set a prompt of
+// its own, and keeps all this from any shell that the demo starts.
+const before_prompt = """
+  export -n PROMPT_COMMAND PS0 PS1 oncue_mark
+  while read -t 0 && read -r oncue_unread; do :; done
+  read -rs -t 0.01 -N 4096 oncue_unread
+  PS1=$\{PS1//"$oncue_mark"}$oncue_mark
+  """
+
+pub fn Bash.start(columns: Columns, rows: Rows) -> Bash fails NotStarted {
+  var options = exec.Start {
+    input: :terminal,
+    output: :terminal,
+    error: :terminal,
+    rows,
+    columns,
+    input_permit: exec.any_input(),
+    group: :tree(0s),  // Nothing that the demo starts outlives it.
+    ends_group: :after(2s),
+    settings: [
+      exec.unset("COLUMNS"),
+      exec.unset("LINES"),
+      exec.EnvVar { name: "TERM", value: "xterm-256color" },
+      exec.EnvVar { name: "INPUTRC", value: "/dev/null" },
+      exec.EnvVar { name: "HISTFILE", value: "" },
+      exec.EnvVar { name: "PS1", value: `\[\e[1;32m\]$\[\e[0m\] ` },
+      exec.any_env("PS0", `\e]` + watcher.command_mark + `\a`),
+      exec.any_env("oncue_mark", `\[\e]` + watcher.prompt_mark + `;$((++oncue_prompts));$?\a\]`),
+      exec.any_env("PROMPT_COMMAND", before_prompt),
+    ],
+  }
+
+  if not has_utf8_locale() {
+    options.settings.push(exec.EnvVar { name: "LC_ALL", value: "C.UTF-8" })
+  }
+
+  // With +H, an exclamation mark is plain text and doesn't recall history.
+  child = match exec.start("bash --noprofile --norc +H -i", options) {
+    :started(started) => started
+    :not_runnable => fail NotStarted { reason: "it isn't a program" }
+    :failed(cause) => fail NotStarted { reason: "{cause}" }
+  }
+
+  terminal = Exec.stream(child, :input) else panic("the input is a terminal")
+  Bash { child, terminal }
+}
+
+// Hangs up, as closing a terminal's window does.
+pub fn Bash.hang_up(self) { _ = exec.stop(@child, :hup, 3s) }
+
+// The terminal speaks UTF-8, and bash garbles what's typed if it expects anything else.
+fn has_utf8_locale() -> Bool {
+  for setting in [Env.get("LC_ALL"), Env.get("LC_CTYPE"), Env.get("LANG")] {
+    if setting is some(locale) and not locale.is_empty() {
+      return locale.lower_ascii().replace("-", "").contains("utf8")
+    }
+  }
+
+  false
+}
+
+pub Bash is Shell {
+  fn send(self, bytes: [u8]) -> Shell.send {
+    match Net.write(@terminal, bytes) {
+      :sent => :sent
+      :closed | :malformed => :closed
+      :timed_out => :timed_out
+      :canceled => :canceled
+    }
+  }
+
+  fn receive(self, limit: Duration) -> Shell.receive {
+    var bytes = List<u8>()
+    match tasks.limit_waits(limit, () => Net.read(@terminal, edit bytes, 4096)) {
+      :ok(_) => :output(bytes)
+      :closed | :malformed => :closed
+      :timed_out | :canceled => :quiet  // The performer looks for a cancel itself.
+    }
+  }
+}

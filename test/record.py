@@ -1,0 +1,90 @@
+#!/usr/bin/env python3
+"""Records demos on a real pseudo-terminal, with the real bash."""
+import base64
+import json
+import os
+import signal
+import subprocess
+import time
+from pathlib import Path
+
+COMMAND = [os.environ["PROGRAM"], "record", "demo.cue", "-o", "run.json"]
+QUICK = "typing 500..1000\nreading 0.05..1\n"  # These are lines 1 and 2 of each script.
+
+
+def write_script(text):
+    Path("run.json").unlink(missing_ok=True)
+    Path("demo.cue").write_text(QUICK + text, encoding="utf-8")
+
+
+def record(text, code=0, **variables):
+    write_script(text)
+    done = subprocess.run(COMMAND, capture_output=True, text=True, env=os.environ | variables)
+    assert done.returncode == code, done
+    assert Path("run.json").exists() == (code == 0)
+    return done.stderr
+
+
+def output():
+    clips = json.loads(Path("run.json").read_text(encoding="utf-8"))["clips"]
+    return b"".join(base64.b64decode(p["bytes"]) for c in clips for p in c["pieces"]).decode()
+
+
+def is_running(pid_file):
+    stat = Path(f"/proc/{Path(pid_file).read_text().strip()}/stat")
+    return stat.exists() and stat.read_text().split()[2] != "Z"
+
+
+# It's a real terminal of the script's size, and one shell runs every command.
+assert record("size 61x9\nrun x=$(stty size)\nrun [ -t 1 ] && echo $x!\nwait 9 61!") == ""
+
+# Text that isn't ASCII is typed whole in any locale, on a line that wraps.
+record(f"size 40x9\nrun printf '<%s>' {'naïve→' * 9}\nwait <{'naïve→' * 9}>", LC_ALL="C")
+
+# A question is answered, a password isn't shown, and Ctrl-C stops a command.
+errors = record("""run read -p 'Name? ' a; read -sp 'Word? ' b; echo "$a:${#b}"
+wait Name?
+type Ann
+wait Word?
+type hunter2
+wait Ann:7
+run sh -c 'echo up; exec sleep 60'
+wait up
+press ctrl+c""")
+assert errors == "oncue: line 9: warning: the command exited with 130\n", errors
+assert "hunter2" not in output()
+
+# The demo can set its own prompt, and start a shell of its own.
+record("run PS1='acme> '\nrun bash --norc\nwait bash-\ntype echo $((6*7))\nwait 42\ntype exit")
+assert "acme> " in output()
+
+# The echo of a command isn't its result.
+errors = record("run true Done\nwait Done", code=3)
+assert errors == """oncue: line 4: the command ended without showing this result
+The screen showed:
+  | $ true Done
+  | $
+""", errors
+
+# The shell doesn't run a line that the command never read.
+record("run sleep 3\ntype touch oops\nrun echo $((6*7))\nwait 42")
+assert not Path("oops").exists()
+
+assert "line 3: the shell exited" in record("run exit", code=3)
+assert "bash didn't start" in record("run true", code=3, PATH="/nowhere")
+
+# Nothing outlives the demo, whether it ends well, runs out of time or is interrupted.
+record("run nohup sleep 60 >/dev/null & echo $! > left")
+assert not is_running("left")
+
+errors = record("timeout 2\nrun sh -c 'echo $$ > stuck; exec yes'", code=3)
+assert "line 4: the command didn't end before the timeout" in errors and not is_running("stuck")
+
+write_script("run sh -c 'echo $$ > pid; mv pid busy; exec sleep 60'")
+process = subprocess.Popen(COMMAND, stderr=subprocess.DEVNULL)
+while not Path("busy").exists():
+    assert process.poll() is None
+    time.sleep(0.05)
+process.send_signal(signal.SIGTERM)
+assert process.wait() == -signal.SIGTERM
+assert not is_running("busy") and not Path("run.json").exists()
