@@ -1,0 +1,61 @@
+import sim
+import ./fake_shell { FakeShell, perform_script }
+import ./performer { Shell }
+import ./script
+
+fn timeline_of(text: Str) -> Timeline {
+  sim.set_max_delay(0ms)
+  with Shell = FakeShell.new() {
+    lay_out(moves.spell_out(script.parse(text)), perform_script(text))
+  }
+}
+
+// The scenes of the moves that are picked.
+fn scenes_of(text: Str, is_picked: fn(Act) -> Bool) -> List<Scene> {
+  :scenes(scenes) = timeline_of(text) else panic("a cue was missed")
+  var picked = List<Scene>()
+  for i, move in moves.spell_out(script.parse(text)) {
+    if is_picked(move.act) { picked.push(scenes[i]) }
+  }
+
+  picked
+}
+
+fn holds_of(text: Str) -> List<Int> {
+  scenes_of(text, act => act is :hold).map(scene => scene.end - scene.start)
+}
+
+test "a long wait is shortened evenly, and a short one isn't" {
+  [short, long] = scenes_of(
+    "run sleep 500; say A; sleep 30000; say half; sleep 30000; say B\ncue 20 A\ncue 26 B",
+    act => act is :result(_),
+  ) else panic("there are two results")
+
+  expect (short.start, short.end, short.shortened_from) == (19_500_000, 20_000_000, none)
+  expect long.shortened_from == 60_000_000
+  expect long.shots.map(shot => shot.at) == [20_000_000, 23_000_000, 26_000_000]
+}
+
+test "a wait isn't shortened so far that its mark would only flash" {
+  :missed([miss]) = timeline_of("run say A; sleep 5000; say B\ncue 10 A\ncue 10.799 B")
+    else panic("one cue is missed")
+  expect miss.least == 800_000
+}
+
+test "a result is held until the narrator reaches the next, for a reading pause at most" {
+  expect holds_of("run say A|B\ncue 10 A\ncue 18 B") == [8_000_000, 0]
+  expect holds_of("run say A; sleep 1000; say B\ncue 10 A\ncue 13 B") == [2_000_000, 0]
+  expect timeline_of("run say A|B\ncue 10 A\ncue 18.001 B") is :missed([_])
+}
+
+test "a hold doesn't add to the reading pause on the same screen" {
+  expect holds_of("run say A\ncue 10 A\nend 18") == [0]
+  expect timeline_of("run say A\ncue 10 A\nend 18.001") is :missed([_])
+}
+
+test "a cued result that would vanish is held long enough to read" {
+  command = "size 40x3\nrun say {each("A|1|2|3", "A^[2J")}"
+  expect holds_of("{command}\ncue 10 A") == [1_500_000]
+  expect holds_of("{command}\ncue 10 A\nend 11.6") == [800_000]
+  expect holds_of("{command}\nwait A") == [0]
+}
