@@ -1,0 +1,108 @@
+import sim
+import ./fake_shell { FakeShell, perform_script }
+import ./performer { Shell }
+import ./run { Run }
+
+fn run_of(text: Str) -> Run {
+  sim.set_max_delay(0ms)
+  with Shell = FakeShell.new() { perform_script(text) }
+}
+
+fn take_of(text: Str, recorded: Run) -> Take? {
+  demo = moves.spell_out(script.parse(text))
+  :scenes(scenes) = timeline.lay_out(demo, recorded) else return none
+  shoot(demo, scenes, recorded.columns, recorded.rows)
+}
+
+fn filmed(text: Str) -> Take { take_of(text, run_of(text)) else panic("a cue was missed") }
+
+// What a viewer sees at this time: the demo's screen, and the row below it.
+fn Take.view(self, time: Int) -> (Text, Text) {
+  var pane = tui.Pane.new(tui.Dimension(@columns), tui.Dimension(@rows), 0)
+  for event in @events {
+    if event.at <= time and event.kind is :output { _ = pane.push(event.text) }
+  }
+
+  rows = pane.frame(0).runs().map(row => row.map(each => each.text).join(""))
+  (rows[..@rows - 1].join("\n").trim_end(), rows[@rows - 1].trim())
+}
+
+test "a result appears on its cue, and its wait is marked until then" {
+  command = "say A; sleep 60000; say B done; sleep 100"
+  recording = filmed("timeout 99\nrun {command}\ncue 10 A\ncue 13 B\nend 15")
+  mark = ">> 60.0s wait shortened to 3.0s"
+  expect recording.view(9_999_999) == ("$ {command}", "")
+  expect recording.view(10_000_000) == ("$ {command}\nA", mark)
+  expect recording.view(12_999_999) == ("$ {command}\nA", mark)
+  expect recording.view(13_000_000) == ("$ {command}\nA\nB done", "")
+  expect recording.view(13_100_000) == ("$ {command}\nA\nB done\n$", "")
+  expect recording.events.last()?.at == 15_000_000
+  expect recording.events
+      .filter(event => event.kind is :marker)
+      .map(event => (event.at, event.text))
+    == [(10_000_000, "A"), (13_000_000, "B")]
+}
+
+test "a program can't erase the mark" {
+  sequence = each("^[2J", "^c", "^[?1049h", "^[99B^[2K", "^[r|||||")
+  recording =
+    filmed("size 40x4\nrun say A; sleep 9000; put {sequence}; sleep 9000; say B\ncue 20 B\n")
+  start = recording.events.first_where(event => event.text.contains("shortened"))?.at
+    else panic("no mark")
+  for event in recording.events {
+    expect recording.view(event.at).1.contains("shortened") == (start <= event.at < 20_000_000)
+  }
+}
+
+test "a take only draws, so it can't change or query a viewer's terminal" {
+  recording = filmed("run put ^]104^\\^[?1000h^[c")
+  expect recording.events.all(event => tui.is_drawing_only(event.text))
+}
+
+type Small = Int where 0 <= it <= 30
+
+// One result, which takes `work` fifths of a second. Its cue has `gap` half seconds to spare.
+data Step { is_new_command: Bool, work: Small, gap: Small, scrolls: Bool }
+type Steps = List<Step> where 1 <= it.size <= 4
+
+// Judges the take as a viewer would, from its frames alone.
+test "whatever the script, a take meets its cues and shows only real screens, in order" (
+  steps: Steps,
+  seed: u8,
+) {
+  var text = "size 60x5\nseed {seed}\ntyping 100..1000\nreading 0.3..20\n", cues = List<Int>()
+  var commands = List<(Text, Text)>()
+  for i, step in steps {
+    cues.push((cues.last() else 0) + 3_500_000 + step.gap * 500_000)
+    if i == 0 or step.is_new_command { commands.push(("run put", "")) }
+    edit command = commands[commands.size - 1]
+
+    // The style in the middle keeps the typed command from looking like the result.
+    command.0.add(
+      "; sleep {step.work * 200}; say R^[m{i}{if step.scrolls { "|a|b|c|d|e" } else { "" }}"
+    )
+    command.1.add("cue {F64(cues[i]) / 1e6} R{i}\n")
+  }
+
+  for (command, results) in commands { text.add("{command}\n{results}") }
+  recorded = run_of(text)
+  recording = take_of(text, recorded) else panic("there's room for every cue")
+  for i, cue in cues {
+    expect not recording.view(cue - 1).0.contains("R{i}")
+    expect recording.view(cue).0.contains("R{i}")
+  }
+
+  var real = tui.Pane.new(60, 5, 0), shown = tui.Pane.new(60, 6, 0), next = 0
+  output = recorded.clips.flat_map(clip => clip.pieces.flat_map(piece => piece.bytes))
+  for event in recording.events.filter(each => each.kind is :output) {
+    _ = shown.push(event.text)
+    while real.frame(0).runs() != shown.frame(0).runs()[..5] {
+      expect next < output.size
+      _ = real.push(output[next..next + 1])
+      next += 1
+    }
+  }
+
+  _ = real.push(output[next..])
+  expect real.frame(0).runs() == shown.frame(0).runs()[..5]
+}
