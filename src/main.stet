@@ -3,27 +3,39 @@ import io
 import json
 import sockets
 import system
+import ./cast
+import ./film
 import ./moves { Move }
 import ./performer { Shell }
+import ./report
 import ./run { Run }
 import ./script { Script }
 import ./shell { Bash }
+import ./timeline
 
 // Performs a real terminal demo, and fits its pace to a voice-over.
 type Command =
-  | record(script: cli.File, Record)  // perform the script, and save the real run
+  | make(script: cli.File, TakeOptions)                // perform the script, and fit it to its cues
+  | record(script: cli.File, RunOptions)               // only perform it, and save the real run
+  | fit(script: cli.File, run: cli.File, TakeOptions)  // fit a saved run to the script's cues
 
-data Record {
+data TakeOptions {
+  out: cli.File,  // where to save the take
+}
+
+data RunOptions {
   out: cli.File,  // where to save the run
 }
 
 Command is cli.Cli
-Record is cli.Cli { out as "-o --out RUN" }
+TakeOptions is cli.Cli { out as "-o --out TAKE" }
+RunOptions is cli.Cli { out as "-o --out RUN" }
 
 // Why the program stops, which is already in the user's words.
 data Stop { code: Code, message: Text }
 
 table Code    | number: u8 {
+  missed_cues | 1
   bad_input   | 2
   demo_failed | 3
 }
@@ -51,14 +63,64 @@ fn exit_code_of(command: Command) -> u8 {
 
 fn obey(command: Command) {
   match command {
+    :make(script_file, options) => make(script_file.path(), options.out.path())
     :record(script_file, options) => record(script_file.path(), options.out.path())
+    :fit(script_file, run_file, options) =>
+      fit(script_file.path(), run_file.path(), options.out.path())
   }
+}
+
+fn make(script_path: Path, take_path: Path) {
+  refuse_to_overwrite(script_path, take_path)
+  demo = read_script(script_path)
+  demo_moves = moves.spell_out(demo)
+  save_take(demo_moves, perform(demo, demo_moves), take_path)
 }
 
 fn record(script_path: Path, run_path: Path) {
   refuse_to_overwrite(script_path, run_path)
   demo = read_script(script_path)
   io.save(run_path, json.encode(perform(demo, moves.spell_out(demo))))
+}
+
+fn fit(script_path: Path, run_path: Path, take_path: Path) {
+  refuse_to_overwrite(script_path, take_path)
+  refuse_to_overwrite(run_path, take_path)
+  demo = read_script(script_path)
+  demo_moves = moves.spell_out(demo)
+  recorded = json.decode_saved<Run>(io.read(run_path)) catch json.Error(e) {
+    fail Stop { code: :bad_input, message: "that isn't a saved run: {e}" }
+  }
+
+  if (recorded.columns, recorded.rows) != (demo.columns, demo.rows) {
+    fail Stop { code: :bad_input, message: "the run has another size, so record it again" }
+  }
+
+  if recorded.first_difference(demo_moves) is some(at) {
+    line = demo_moves[min(at, demo_moves.size - 1)].line
+    fail Stop {
+      code: :bad_input,
+      message: "line {line}: the run was performed differently here, so record it again",
+    }
+  }
+
+  save_take(demo_moves, recorded, take_path)
+}
+
+fn save_take(demo_moves: [Move], recorded: Run, path: Path) {
+  // Nothing is saved unless every cue is met.
+  claim before io.save(_, _, _) { timeline.lay_out returned :scenes(_) }
+
+  scenes = match timeline.lay_out(demo_moves, recorded) {
+    :scenes(all) => all
+    :missed(misses) => fail Stop {
+      code: :missed_cues,
+      message: report.missed_cues(demo_moves, misses),
+    }
+  }
+
+  io.save(path, cast.encode(film.shoot(demo_moves, scenes, recorded.columns, recorded.rows)))
+  io.write_stdout(report.cue_sheet(demo_moves, scenes))
 }
 
 fn refuse_to_overwrite(input: Path, output: Path) {

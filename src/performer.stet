@@ -43,6 +43,7 @@ pub fn perform(demo: [Move], columns: Columns, rows: Rows) -> Run fails Trouble 
 
     clips.push(Clip {
       act: move.act,
+      delay: move.span.shortest,
       length: stage.elapsed,
       pieces: replace(edit stage.pieces, []),
     })

@@ -120,14 +120,15 @@ fn first_word(text: Str) -> (Str, Str) {
 
 fn plain_text(text: Str) -> Text fails Problem {
   if text.is_empty() { fail Problem.no_text }
-  if text.bytes.any(byte => byte < ' ' or byte == 0x7f) { fail Problem.control_char }
+  if text.char_list().any(key => Int(key) is 0..=0x1f | 0x7f..=0x9f) { fail Problem.control_char }
   text
 }
 
-// A terminal sends nothing for a key that's pressed with Super.
+// Some keys have a name, but a terminal sends nothing for them.
 fn parse_key(name: Str) -> tui.Keystroke? {
   stroke = try tui.Keystroke.read(name)
-  if stroke.mods.has_super { none } else { stroke }
+  sent = tui.Pane.new(1, 1, 0).encode_event(:key(stroke.key, stroke.mods), 0, 0)
+  if sent.is_empty() { none } else { stroke }
 }
 
 fn parse_typing(text: Str) -> Typing? {

@@ -52,6 +52,8 @@ test "a mistake is named with its line" {
   expect_mistake("run", 1, :no_text)
   expect_mistake("run a\ncue 5", 2, :no_text)
   expect_mistake("run a\tb", 1, :control_char)
+  expect_mistake("run a\u{80}b", 1, :control_char)
+  expect_mistake("run a\npress f30", 2, :bad_key)
   expect_mistake("run a\npress any", 2, :bad_key)
   expect_mistake("run a\npress cmd+k", 2, :bad_key)
   expect_mistake("run a\ncue soon Done", 2, :bad_time)

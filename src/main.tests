@@ -1,0 +1,101 @@
+// These run the real main on a simulated machine. test/ has the commands that start bash.
+import sim
+import server/scenarios { CommandResult, check_all_or_nothing, read_file, run_command, write_file }
+import ./fake_shell { FakeShell, perform_script }
+
+const build = "run sleep 30000; say Built; sleep 20000; say Live"
+
+fn with_run(scene: fn()) {
+  sim.set_max_delay(0ms)
+  saved = with Shell = FakeShell.new() {
+    json.encode(perform_script("{build}\nwait Built\nwait Live"))
+  }
+
+  scenarios.run(main, autostart: false, files: [("run", saved), ("take", "old")], scene)
+}
+
+fn fit_to(text: Str) -> CommandResult {
+  write_file("script", text)
+  run_command("fit script run -o take")
+}
+
+test "a saved run is fitted to new cues" with scenarios {
+  with_run(() => {
+    expect fit_to("{build}\ncue 6.5 Built\ncue 9 Live\nend 12").exit_code == 0
+    expect fit_to("# Second draft\n{build}\ncue 40 Built\ncue 43 Live\nend 45") == CommandResult {
+      stdout: """
+        0:40.000  line 3: "Built" appears on cue
+        0:40.000  line 4: 20s wait shortened to 3s
+        0:43.000  line 4: "Live" appears on cue
+        0:45.000  the take ends
+
+        """,
+    }
+
+    expect (read_file("take") else "").contains(`[43.000000,"m","Live"]`)
+  })
+}
+
+test "every cue that can't be met is named, and there's no take" with scenarios {
+  with_run(() => {
+    expect fit_to("{build}\ncue 4 Built\ncue 4.5 Live\nend 14") == CommandResult {
+      exit_code: 1,
+      stderr: """
+        oncue: no take, as 3 cues can't be met
+        line 2: "Built" at 0:04.000 leaves too little room: it needs 1.754s more after the start
+        line 3: "Live" at 0:04.500 leaves too little room: it needs 0.3s more after the cue on line 2
+        line 4: the end at 0:14.000 leaves too much room: 1.5s is left over after the cue on line 3, so allow longer reading pauses
+
+        """,
+    }
+
+    expect read_file("take") == "old"
+
+    // The advice is exact.
+    expect fit_to("{build}\ncue 5.753 Built\nwait Live").exit_code == 1
+    expect fit_to("{build}\ncue 5.754 Built\ncue 6.554 Live\nend 14.554").exit_code == 0
+  })
+}
+
+test "a run of another script is refused" with scenarios {
+  with_run(() => {
+    differs = "the run was performed differently here, so record it again\n"
+    expect fit_to("{build}\nwait Built\nwait Dead").stderr == "oncue: line 3: {differs}"
+    expect fit_to("{build}\nwait Built").stderr == "oncue: line 1: {differs}"
+    expect fit_to("typing 45..200\n{build}\nwait Built\nwait Live").stderr
+      == "oncue: line 2: {differs}"
+    expect fit_to("size 90x24\n{build}\nwait Built\nwait Live").exit_code == 2
+    expect fit_to("typing 20..130\nreading 0.8..60\n{build}\nwait Built\nwait Live").exit_code == 0
+  })
+}
+
+test "bad input is refused before anything is run" with scenarios {
+  with_run(() => {
+    write_file("script", "run a\ncue soon b")
+    expect run_command("make script -o take") == CommandResult {
+      exit_code: 2,
+      stderr: "oncue: line 2: expected a time of at most 100 hours, such as 12.5 or 1:02.500\n",
+    }
+
+    write_file("script", build)
+    overwrites = CommandResult {
+      exit_code: 2,
+      stderr: "oncue: the output would overwrite an input\n",
+    }
+
+    expect run_command("make script -o script") == overwrites
+    expect run_command("record script -o script") == overwrites
+    expect run_command("fit script run -o run") == overwrites
+    expect run_command("make nothing -o take")
+      == CommandResult { exit_code: 2, stderr: "oncue: nothing: no such file or folder\n" }
+    expect run_command("fit script take -o other").stderr
+      .starts_with("oncue: that isn't a saved run")
+  })
+}
+
+test "whatever fails, the take is the old one or the new one" with scenarios {
+  with_run(() => {
+    write_file("script", "{build}\ncue 10 Built\ncue 12 Live")
+    check_all_or_nothing("fit script run -o take")
+  })
+}
