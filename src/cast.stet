@@ -1,5 +1,6 @@
 // A take's file format, asciicast version 2, which asciinema and its tools can play and convert.
-import json
+import json { Json }
+import extra/tui
 import ./timecode { second }
 
 pub table Kind | code: Str {
@@ -20,4 +21,32 @@ pub fn encode(recording: Take) -> Text {
   }
 
   text
+}
+
+data Header is Json { version: Int, width: Int, height: Int }
+
+pub data NotATake { line: Int }
+
+// Reads a take that this program made. Other recordings may do more to a terminal than draw on it,
+// and those are refused.
+pub fn decode(text: Str) -> Take fails NotATake {
+  lines = text.lines()
+  header = json.try_decode<Header>(lines.first() else "") else fail NotATake { line: 1 }
+  if header.version != 2 or header.width < 1 or header.height < 1 { fail NotATake { line: 1 } }
+
+  var events = List<Event>()
+  for i in 1..lines.size {
+    event = decode_event(lines[i]) else fail NotATake { line: i + 1 }
+    if event.at < (events.last()?.at else 0) { fail NotATake { line: i + 1 } }
+    events.push(event)
+  }
+
+  Take { columns: header.width, rows: header.height, events }
+}
+
+fn decode_event(line: Str) -> Event? {
+  (seconds, code, text) = try json.try_decode<(F64, Text, Text)>(line)
+  kind = try Kind.all.first_where(each => each.code == code)
+  if kind is :output and not tui.is_drawing_only(text) { return none }
+  Event { at: try (seconds * F64(second)).round().to_int(0, 1 << 53), kind, text }
 }

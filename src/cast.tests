@@ -12,3 +12,25 @@ expect encode(sample).lines() == [
   `[0.000050,"o","\u001b[1m\"é\""]`,
   `[62.500000,"m","Done"]`,
 ]
+
+expect decode(encode(sample)) == sample
+
+test "a time reads back to the microsecond" (at: timecode.Micros) {
+  recording = Take { ..sample, events: [Event { at, kind: :output, text: "" }] }
+  expect decode(encode(recording)) == recording
+}
+
+test "a damaged take is refused, and so is one that does more than draw" {
+  expect decode(each("", "run ls", `{"version":3,"width":80,"height":25}`)) fails NotATake {
+    line: 1,
+  }
+
+  last = each(
+    `[70,"o"`,
+    `[70,"x",""]`,
+    `[1,"o","a"]`,
+    `[1e99,"o","a"]`,
+    `[70,"o","\u001b]52;c;QQ==\u0007"]`,
+  )
+  expect decode(encode(sample) + last) fails NotATake { line: 4 }
+}

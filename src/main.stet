@@ -7,6 +7,7 @@ import ./cast
 import ./film
 import ./moves { Move }
 import ./performer { Shell }
+import ./player
 import ./report
 import ./run { Run }
 import ./script { Script }
@@ -18,6 +19,7 @@ type Command =
   | make(script: cli.File, TakeOptions)                // perform the script, and fit it to its cues
   | record(script: cli.File, RunOptions)               // only perform it, and save the real run
   | fit(script: cli.File, run: cli.File, TakeOptions)  // fit a saved run to the script's cues
+  | play(recording: cli.File)                          // play a take in this terminal
 
 data TakeOptions {
   out: cli.File,  // where to save the take
@@ -67,6 +69,7 @@ fn obey(command: Command) {
     :record(script_file, options) => record(script_file.path(), options.out.path())
     :fit(script_file, run_file, options) =>
       fit(script_file.path(), run_file.path(), options.out.path())
+    :play(take_file) => play(take_file.path())
   }
 }
 
@@ -105,6 +108,23 @@ fn fit(script_path: Path, run_path: Path, take_path: Path) {
   }
 
   save_take(demo_moves, recorded, take_path)
+}
+
+fn play(take_path: Path) {
+  recording = cast.decode(io.read_text(take_path)) catch cast.NotATake(e) {
+    fail Stop { code: :bad_input, message: "line {e.line}: that isn't a take that oncue made" }
+  }
+
+  // On a smaller terminal, rows would land on each other, and on the marks.
+  if Terminal.size(:output) is :ok(columns, rows)
+      and (columns < recording.columns or rows < recording.rows) {
+    fail Stop {
+      code: :bad_input,
+      message: "this take needs a terminal of {recording.columns}x{recording.rows} or more",
+    }
+  }
+
+  player.play(recording)
 }
 
 fn save_take(demo_moves: [Move], recorded: Run, path: Path) {

@@ -1,6 +1,9 @@
 // These run the real main on a simulated machine. test/ has the commands that start bash.
 import sim
-import server/scenarios { CommandResult, check_all_or_nothing, read_file, run_command, write_file }
+import extra/tui
+import server/scenarios {
+  CommandResult, check_all_or_nothing, read_file, run_command, start_command, write_file,
+}
 import ./fake_shell { FakeShell, perform_script }
 
 const build = "run sleep 30000; say Built; sleep 20000; say Live"
@@ -97,5 +100,50 @@ test "whatever fails, the take is the old one or the new one" with scenarios {
   with_run(() => {
     write_file("script", "{build}\ncue 10 Built\ncue 12 Live")
     check_all_or_nothing("fit script run -o take")
+  })
+}
+
+fn screen_of(process: scenarios.HostProcess) -> Text {
+  var pane = tui.Pane.new(80, 24, 0)
+  _ = pane.push(process.terminal_output())
+  pane.frame(0).text()
+}
+
+test "a take plays in time, and can be interrupted" with scenarios {
+  with_run(() => {
+    write_file("take", cast.encode(cast.Take {
+      columns: 80,
+      rows: 24,
+      events: [
+        cast.Event { at: 5_000_000, kind: :output, text: "Built" },
+        cast.Event { at: 5_000_000, kind: :marker, text: "label" },
+        cast.Event { at: 9_000_000, kind: :output, text: " Live" },
+      ],
+    }))
+
+    process = start_command("play take", has_terminal: true)
+    scenarios.wait(4990ms)
+    expect screen_of(process).trim() == ""
+    scenarios.wait(20ms)
+    expect screen_of(process).trim() == "Built"
+    if each(true, false) {
+      expect process.wait_for_exit(4s) == 0
+      expect screen_of(process).trim() == "Built Live"
+    } else {
+      process.signal(:int)
+      expect process.wait_for_exit(1s) == 130
+      expect screen_of(process).trim() == "Built"
+      expect process.terminal_output().ends_with("\u{1b}[?25h")
+    }
+  })
+}
+
+test "a take isn't played on a terminal that's too small for its marks" with scenarios {
+  with_run(() => {
+    expect fit_to("{build}\nwait Built\nwait Live").exit_code == 0
+    process = start_command("play take", has_terminal: true)
+    expect process.wait_for_exit(1s) == 2
+    expect screen_of(process).trim() == "oncue: this take needs a terminal of 80x25 or more"
+    expect run_command("play run").stderr == "oncue: line 1: that isn't a take that oncue made\n"
   })
 }
