@@ -59,6 +59,19 @@ test "a take only draws, so it can't change or query a viewer's terminal" {
   expect recording.events.all(event => tui.is_drawing_only(event.text))
 }
 
+test "the typing and the pauses that a viewer sees stay within their limits" {
+  text = "typing 40..120\nreading 1..3\nrun say A\ncue 5 A\nrun say 0123456789\ncue"
+  recorded = run_of("{text} 9 9")
+
+  // When a pause ends, and when Enter is pressed 14 keys later, from the tightest cue to the
+  // loosest.
+  (pause_end, cue) = each((6_000_000, "7.4"), (6_500_000, "8.6"), (8_000_000, "12.2"))
+  recording = take_of("{text} {cue} 9", recorded) else panic("a cue was missed")
+  expect recording.view(pause_end - 1).0 == "$ say A\nA\n$"
+  expect recording.view(pause_end).0 == "$ say A\nA\n$ s"
+  expect take_of("{text} {each("7.399", "12.201")} 9", recorded) is none
+}
+
 type Small = Int where 0 <= it <= 30
 
 // One result, which takes `work` fifths of a second. Its cue has `gap` half seconds to spare.
