@@ -19,7 +19,7 @@ type Command =
   | make(script: cli.File, TakeOptions)                // perform the script, and fit it to its cues
   | record(script: cli.File, RunOptions)               // only perform it, and save the real run
   | fit(script: cli.File, run: cli.File, TakeOptions)  // fit a saved run to the script's cues
-  | play(recording: cli.File)                          // play a take in this terminal
+  | play(file: cli.File)                               // play a take in this terminal
 
 data TakeOptions {
   out: cli.File,  // where to save the take
@@ -76,6 +76,7 @@ fn obey(command: Command) {
 fn make(script_path: Path, take_path: Path) {
   refuse_to_overwrite(script_path, take_path)
   demo = read_script(script_path)
+  check_writable(take_path)
   demo_moves = moves.spell_out(demo)
   save_take(demo_moves, perform(demo, demo_moves), take_path)
 }
@@ -83,6 +84,7 @@ fn make(script_path: Path, take_path: Path) {
 fn record(script_path: Path, run_path: Path) {
   refuse_to_overwrite(script_path, run_path)
   demo = read_script(script_path)
+  check_writable(run_path)
   io.save(run_path, json.encode(perform(demo, moves.spell_out(demo))))
 }
 
@@ -146,6 +148,17 @@ fn save_take(demo_moves: [Move], recorded: Run, path: Path) {
 fn refuse_to_overwrite(input: Path, output: Path) {
   if io.is_same_file(input, output) {
     fail Stop { code: :bad_input, message: "the output would overwrite an input" }
+  }
+}
+
+data OnlyTrying {}
+
+// A demo can be slow or hard to repeat, so this begins a save and abandons it, before anything
+// runs. A pipe or a device can't be tried in this way.
+fn check_writable(path: Path) {
+  if io.stat(path)?.kind is some(:folder) { fail io.error(path, :is_folder) }
+  io.save_with(path, _ => fail OnlyTrying {}) catch e {
+    if e is io.Error(failure) and failure.reason is not :invalid { fail failure }
   }
 }
 

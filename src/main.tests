@@ -89,6 +89,10 @@ test "bad input is refused before anything is run" with scenarios {
     expect run_command("make script -o script") == overwrites
     expect run_command("record script -o script") == overwrites
     expect run_command("fit script run -o run") == overwrites
+    expect run_command("{each("make", "record")} script -o nowhere/out")
+      == CommandResult { exit_code: 2, stderr: "oncue: nowhere/out: no such file or folder\n" }
+    write_file("takes/first", "")
+    expect run_command("make script -o takes").exit_code == 2
     expect run_command("make nothing -o take")
       == CommandResult { exit_code: 2, stderr: "oncue: nothing: no such file or folder\n" }
     expect run_command("fit script take -o other").stderr
