@@ -142,7 +142,7 @@ fn save_take(demo_moves: [Move], recorded: Run, path: Path) {
   }
 
   io.save(path, cast.encode(film.shoot(demo_moves, scenes, recorded.columns, recorded.rows)))
-  io.write_stdout(report.cue_sheet(demo_moves, scenes))
+  io.print_error(report.cue_sheet(demo_moves, scenes))
 }
 
 fn refuse_to_overwrite(input: Path, output: Path) {

@@ -26,7 +26,7 @@ test "a saved run is fitted to new cues" with scenarios {
   with_run(() => {
     expect fit_to("{build}\ncue 6.5 Built\ncue 9 Live\nend 12").exit_code == 0
     expect fit_to("# Second draft\n{build}\ncue 40 Built\ncue 43 Live\nend 45") == CommandResult {
-      stdout: """
+      stderr: """
         0:40.000  line 3: "Built" appears on cue
         0:40.000  line 4: 20s wait shortened to 3s
         0:43.000  line 4: "Live" appears on cue

@@ -22,7 +22,7 @@ pub fn cue_sheet(demo: [Move], scenes: [Scene]) -> Text {
       sheet.add("{place(scene.end)}  line {move.line}: \"{text}\" appears on cue\n")
     }
 
-    if i == scenes.size - 1 { sheet.add("{place(scene.end)}  the take ends\n") }
+    if i == scenes.size - 1 { sheet.add("{place(scene.end)}  the take ends") }
   }
 
   sheet
