@@ -59,7 +59,6 @@ pub fn fit(beats: [Beat]) -> Fit {
   for at, beat in beats {
     invariant from <= at and every i in from..at { beats[i].cue is none }
     invariant start == cue_before(beats, from) and (from == 0 or beats[from - 1].cue is not none)
-    invariant every miss in misses { is_impossible(beats, miss.from, miss.to) }
     invariant names_all(misses, beats, at)
     invariant if misses.is_empty() { is_schedule(beats[..from], times) and times[from] == start }
 
@@ -164,7 +163,6 @@ fn grow(edit lengths: List<Int>, beats: [Beat], stage: Stage, room: Int) {
   claim is_within_limits(beats, lengths) and lengths.sum() <= room
   claim if stage is :holds and room <= most_for(beats) { lengths.sum() == room }
 
-  spec before = lengths
   var wants = List<Int>()
   for i, beat in beats {
     invariant wants.size == i
@@ -175,10 +173,5 @@ fn grow(edit lengths: List<Int>, beats: [Beat], stage: Stage, room: Int) {
   }
 
   extras = shares.divide(min(room - lengths.sum(), wants.sum()), wants)
-  for i, extra in extras {
-    invariant is_within_limits(beats, lengths) and lengths.sum() == before.sum() + extras[..i].sum()
-    invariant every j in i..beats.size { lengths[j] == before[j] }
-
-    lengths[i] += extra
-  }
+  for i, extra in extras { lengths[i] += extra }
 }

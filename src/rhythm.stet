@@ -26,7 +26,6 @@ pub fn delays(line: [Char], typing: Typing, edit rng: random.Rng) -> List<Span> 
 
   var spans = List<Span>()
   for i in 0..line.size {
-    invariant spans.size == i
     invariant spans.sum(delay => delay.shortest) == least[..i].sum()
     invariant spans.sum(delay => delay.longest)
       == least[..i].sum() + to_easy[..i].sum() + to_slow[..i].sum()

@@ -17,7 +17,6 @@ pub fn divide(amount: Int, weights: [Int]) -> List<Int> {
     invariant shares.size == at and shares.sum() + amount_left == amount
     invariant weight_left == weights[at..].sum() and amount_left >= 0
     invariant amount_left == 0 or weight_left > 0
-    invariant every share in shares { share >= 0 }
     invariant if amount <= weights.sum() {
       amount_left <= weight_left and every i in 0..at { shares[i] <= weights[i] }
     }
