@@ -10,6 +10,20 @@
 3. The typing is never faster or slower than I allowed, and no reading pause is shorter or longer.
 4. My viewers can see whenever a wait has been shortened.
 5. I'm only refused a take if no pacing could meet my cues, and I'm told every cue that's at fault.
-6. Keys that I meant for a program are never typed at the shell after it has ended.
+6. An answer that I meant for a program isn't run by the shell once that program has ended.
 
 ## Other rules
+- A result appears when its last character does. It's the first match since the last key or result, and the echo of a typed line doesn't count. Case matters, but styles and the size of gaps don't, and it has to fit on the screen.
+- A result has to appear before its command ends. A command that exits with an error only gets a warning, since a demo may mean to show one.
+- The demo waits for its last command to end, so stop a server with `press ctrl+c`. Whatever is left in the background is then ended.
+- `type` and `press` fail if the command has ended, and keys that a command never read are thrown away.
+- The shell is bash with no startup files, history file or `!` expansion, and its prompt is `$ `. It gets the user's variables, with a UTF-8 locale if they have none.
+- A wait is never played slower than it ran. One of 0.8s or less isn't shortened, and no wait is shortened below that.
+- The idle prompt before the first command has nothing to read, so it has no upper limit.
+- A take holds still on a cued result for a reading pause, if the result would be off the screen by the end of the next pause. It may also hold one, for anything up to the longest pause, when the script's next line is another result. Holds aren't marked.
+- The real run types as fast and pauses as briefly as allowed. A take slows those down, along with any output that came meanwhile.
+- A take is redrawn from the real output through a terminal emulator, in frames of 20ms. So it has no scrollback, bell or window title, and output that's replaced within one frame isn't seen.
+- After `record`, a script may change its cues, its slowest typing speed, its longest pause and its timeouts. If the keys, their rhythm, the results, the shortest pauses or the size differ, `fit` asks for a new run.
+- Each cue has to be later than the one before it. Times go to the millisecond, and up to 100 hours.
+- If there's no new take, the old file is left as it was.
+- `play` refuses a terminal that's smaller than the take, and a recording that does more than draw.

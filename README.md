@@ -1,3 +1,70 @@
 # oncue
 
-Performs a real terminal demo with natural typing, then fits its pace to a voice-over.
+Performs a real terminal demo with natural typing, then fits its pace to a voice-over, so that each
+result appears on its cue. You get a playable take, or a list of the cues that can't be met. It needs
+Linux and bash.
+
+    stet build
+    cd example
+    ../tmp/main make launch.cue -o ../tmp/launch.cast
+    ../tmp/main play ../tmp/launch.cast
+
+**A script's commands really run,** in the current folder and with your rights. To try other cues
+without running them again, do the two halves of `make` separately:
+
+    ../tmp/main record launch.cue -o ../tmp/launch.run
+    ../tmp/main fit launch.cue ../tmp/launch.run -o ../tmp/launch.cast
+
+A take is an asciicast v2 file, which starts when the narration does. It has one more row than the
+demo's screen, where a shortened wait is marked, as in `>> 8.5s wait shortened to 4.2s`.
+
+The exit code is 1 if a cue can't be met, 2 for a bad script or file, and 3 if the demo went wrong.
+
+## A script
+
+    run ./ship test
+    cue 0:04 3 passed
+
+    run ./ship deploy
+    wait Deploy to production?
+    type yes
+    cue 0:13.5 Live at
+    end 0:16
+
+| Line | What it does |
+|-|-|
+| `run COMMAND` | Waits for the prompt, pauses for reading, and types the command and Enter |
+| `type TEXT` | Pauses, and types a line into the running command |
+| `press KEY` | Pauses, and presses a key such as `q`, `down`, `enter` or `ctrl+c` in the running command |
+| `wait TEXT` | Waits until the command shows this text |
+| `cue TIME TEXT` | The same, and the take shows it at that time, such as `12.5` or `1:02.500` |
+| `end TIME` | Makes the take end at that time. It's optional |
+| `typing 45..130 wpm` | The slowest and the fastest that a line may be typed |
+| `reading 0.8..8s` | The shortest and the longest reading pause |
+| `timeout 60s` | How long a result, or the end of a command, may really take |
+| `size 80x24` | The screen, from 40x2 to 500x200 |
+| `seed 1` | Picks the typist's rhythm |
+
+The settings are shown with their defaults. `size` and `seed` go before the first `run`, and the
+others apply to the lines below them. A line that begins with `#` is a comment.
+
+Between two cues, time goes first to a natural pace of typing and reading, then to showing waits at
+their real length, and then to slower typing and longer pauses. NOTES.md has the finer rules.
+
+## What's proved, and what's tested
+
+A recorded run is a row of keys, pauses and waits. These are proved of the timeline that it's fitted to:
+
+- Each cued wait ends on its cue to the microsecond, and the output that ended it is placed there too.
+- All the recorded output is placed, in its order, and nothing else is.
+- Each pause and each delay between keys is within its limits. A line whose delays are within theirs
+  is typed neither faster nor slower than allowed. A hold on a result is no longer than a reading pause.
+- A wait keeps its real length, or else is flagged as shortened and lasts at least 0.8s.
+- Given how short and how long each step may be, cues are only refused if no timing could meet them
+  all. Then each cue that can't be reached from the one before it is named, and no other.
+
+The rest is only tested: reading a script and giving each step its limits and cues, driving bash,
+finding a result in the output, deciding which results to hold, drawing the timeline and its marks as
+frames, and playing them. The tests watch finished takes through a terminal emulator, for written and
+generated scripts, and test/ runs the built program on a real pseudo-terminal. Whether a saved run
+belongs to its script is checked on every `fit`. Takes haven't been tried in other players.
