@@ -1,6 +1,7 @@
 // A shell for tests, in simulated time. A command is a list of steps with semicolons between them:
 // `say TEXT` prints a line, `put TEXT` prints with no newline, `sleep MS` waits, `ask` reads a line
-// and `key` a key. In a text, ^ stands for Escape and | for a newline.
+// and `key` a key. In a text, ^ stands for Escape and | for a newline. The command `demo` runs
+// the steps that the shell was given, so they aren't echoed, and may hold any bytes.
 import tasks
 import ./moves
 import ./performer { Shell }
@@ -12,6 +13,7 @@ pub type FakeShell {
   pub keys: List<u8> = [],
   pub printed: List<u8> = [],
   read_size: Size = 4096,
+  demo: List<Text> = [],
   output: List<u8> = [],
   line: List<u8> = [],
   steps: List<Text> = [],
@@ -20,7 +22,9 @@ pub type FakeShell {
   prompts: Int = 0,
 }
 
-pub fn FakeShell.new(read_size: Size = 4096) -> FakeShell { FakeShell { read_size } }
+pub fn FakeShell.new(read_size: Size = 4096, take demo: List<Text> = []) -> FakeShell {
+  FakeShell { read_size, demo }
+}
 
 pub FakeShell is Shell {
   fn send(edit self, bytes: [u8]) -> Shell.send {
@@ -34,7 +38,7 @@ pub FakeShell is Shell {
         _ = @steps.remove(0)
       } else if not @is_busy {
         @output.extend("\u{1b}]{watcher.command_mark}\u{7}")
-        @steps = line.split(';').map(step => copy step.trim())
+        @steps = if line == "demo" { @demo } else { line.split(';').map(step => copy step.trim()) }
         @is_busy = true
       }
     } else {

@@ -3,9 +3,9 @@ import ./fake_shell { FakeShell, perform_script }
 import ./performer { Shell }
 import ./run { Run }
 
-fn run_of(text: Str) -> Run {
+fn run_of(text: Str, demo: [Text] = [], read_size: Size = 4096) -> Run {
   sim.set_max_delay(0ms)
-  with Shell = FakeShell.new() { perform_script(text) }
+  with Shell = FakeShell.new(read_size, copy demo) { perform_script(text) }
 }
 
 fn take_of(text: Str, recorded: Run) -> Take? {
@@ -118,4 +118,48 @@ test "whatever the script, a take meets its cues and shows only real screens, in
 
   _ = real.push(output[next..])
   expect real.frame(0).runs() == shown.frame(0).runs()[..5]
+}
+
+// The time of the first frame, from `since` on, that shows the text.
+fn Take.first_showing(self, text: Str, since: Int = 0) -> Int? {
+  @events.first_where(event => event.at >= since and @view(event.at).0.contains(text))?.at
+}
+
+fn filmed_demo(lines: Str, demo: [Text]) -> Take {
+  text = "typing 200..1000\nreading 0.1..8\nrun demo\n{lines}"
+  take_of(text, run_of(text, demo, each(1, 4096))) else panic("a cue was missed")
+}
+
+test "a dashboard's results appear on their cues, though only a digit changes" {
+  var demo: List<Text> = ["put ^[?1049h^[H^[2JNAME   READY|shop   0/3 ready"]
+  for count in 1..=3 { demo.extend(["sleep 300", "put ^[2;8H{count}"]) }
+  demo.extend(["key", "put ^[?1049l"])
+  recording = filmed_demo("cue 4 1/3 ready\ncue 6 3/3 ready\npress enter\nend 9", demo)
+  expect recording.first_showing("1/3 ready") == 4_000_000
+  expect recording.first_showing("3/3 ready") == 6_000_000
+}
+
+test "a counter's result appears on its cue, and not when it's printed again" {
+  recording = filmed_demo("cue 5 Uploading 100%\ncue 6 Finished\nend 8", [
+    "put Uploading  50%",
+    "sleep 300",
+    "say \u{8}\u{8}\u{8}\u{8}100%",
+    "sleep 2000",
+    "say Summary: Uploading 100%|Finished",
+  ])
+
+  expect recording.first_showing("Uploading 100%") == 5_000_000
+  expect recording.first_showing("Finished") == 6_000_000
+}
+
+test "a result may reuse text from before the last result" {
+  recording = filmed_demo("wait web: ready\ncue 5 db: ready\nend 7", [
+    "say web: starting|db: starting",
+    "sleep 300",
+    "put ^[2A^[6G^[Kready^[2B\r",
+    "sleep 300",
+    "put ^[1A^[5G^[Kready^[1B\r",
+  ])
+
+  expect recording.first_showing("db: ready") == 5_000_000
 }

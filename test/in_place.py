@@ -1,0 +1,60 @@
+#!/usr/bin/env python3
+"""Makes takes of real programs that update their results in place."""
+import os
+import subprocess
+from pathlib import Path
+
+QUICK = "typing 200..1000 wpm\nreading 0.1..8s\ntimeout 20s\n"
+
+
+def make(script, code, message, **programs):
+    for name, text in programs.items():
+        Path(f"{name}.sh").write_text(text)
+    Path("take.cast").unlink(missing_ok=True)
+    Path("demo.cue").write_text(QUICK + script)
+    command = [os.environ["PROGRAM"], "make", "demo.cue", "-o", "take.cast"]
+    done = subprocess.run(command, capture_output=True, text=True)
+    assert (done.returncode, done.stdout) == (code, "") and message in done.stderr, done
+    assert Path("take.cast").exists() == (code == 0)
+
+
+make("run sh pods.sh\ncue 4 1/3 ready\ncue 6 3/3 ready\npress enter\nend 9", 0, "0:06.000", pods=r"""
+printf '\033[?1049h\033[H\033[2JNAME   READY\r\nshop   0/3 ready'
+for n in 1 2 3; do sleep 0.3; printf '\033[2;8H%d' $n; done
+read key
+printf '\033[?1049l'
+""")
+
+upload = r"""
+printf 'Uploading  50%%'
+sleep 0.3
+printf '\b\b\b\b100%%\n'
+"""
+make("run sh upload.sh\ncue 5 Uploading 100%\nend 7", 0, "0:05.000", upload=upload)
+
+# The two seconds before the summary fall between the cues, so they have to be shortened.
+upload += "sleep 2\necho 'Summary: Uploading 100%'\necho Finished\n"
+make("run sh upload.sh\ncue 5 Uploading 100%\ncue 6 Finished\nend 8", 0, "shortened", upload=upload)
+make("run sh upload.sh\ncue 5 Uploading 100%\ncue 5.1 Finished\nend 8", 1, "0.7s")
+
+make("run sh start.sh\nwait web: ready\ncue 5 db: ready\nend 7", 0, "0:05.000", start=r"""
+printf 'web: starting\ndb: starting\n'
+sleep 0.3
+printf '\033[2A\033[6G\033[Kready\033[2B\r'
+sleep 0.3
+printf '\033[1A\033[5G\033[Kready\033[1B\r'
+""")
+
+# Text that only scrolls, a half-finished overwrite and an echo aren't results.
+make(
+    "size 40x6\nrun sh first.sh\nwait 3/3 ready\nrun sh second.sh\ncue 9 3/3 ready", 3, "without",
+    first=r"printf 'a\nb\nc\nd\n3/3 ready\n'", second="echo e\nsleep 0.3\necho f",
+)
+make("run sh count.sh\ncue 5 Passed: 29", 3, "without", count=r"""
+printf 'Passed: 19'
+sleep 0.3
+printf '\b\b20'
+sleep 0.3
+echo
+""")
+make("run sh greet.sh Hello\ncue 5 Hello World", 3, "without", greet="echo World")
