@@ -1,6 +1,7 @@
 import sim
 import ./fake_shell { FakeShell, perform_script }
-import ./performer { Shell }
+import ./paints { Updates }
+import ./performer { Shell, Trouble }
 import ./run { Run }
 
 fn run_of(text: Str, demo: [Text] = [], read_size: Size = 4096) -> Run {
@@ -162,4 +163,35 @@ test "a result may reuse text from before the last result" {
   ])
 
   expect recording.first_showing("db: ready") == 5_000_000
+}
+
+// The result is any few characters that are on the screen at some point, so it may be old or new.
+test "however it's drawn, a result comes on at its cue, and is only missed if it never comes on" (
+  updates: Updates,
+  pick: (u8, u8, u8),
+  is_split: Bool,
+) {
+  reading = paints.reading_of(paints.screen_after(updates, Int(pick.0) % (updates.size + 1)))
+  chars = reading.char_list()
+  if chars.is_empty() { return }
+  picked = chars[Int(pick.1) % chars.size..].first_items(1 + Int(pick.2) % 6)
+  result = picked.map(char => "{char}").join("").trim()
+  if result.is_empty() { return }
+
+  var demo: List<Text> = ["put {paints.first_screen}", "key"]
+  for update in updates { demo.extend(["sleep 100", "put {update.output()}"]) }
+  demo.extend(["sleep 100", "put ^[2J"])
+  text = "size 40x5\nrun demo\npress x\ncue 10 {result}"
+  read_size: Size = if is_split { 1 } else { 4096 }
+  first = paints.first_to_bring(result, updates) else {
+    expect run_of(text, demo, read_size) fails Trouble { problem: :ended_silently, .. }
+    return
+  }
+
+  recorded = run_of(text, demo, read_size)
+  expect recorded.clips.first_where(clip => clip.act is :result(_))?.length == (first + 1) * 100_000
+  recording = take_of(text, recorded) else panic("there's room for the cue")
+  expect recording.view(9_999_999).0
+    == paints.screen_after(updates, first).frame(0).text().trim_end()
+  expect recording.view(10_000_000).0.words().list().join("").contains(result.replace(" ", ""))
 }
