@@ -6,7 +6,6 @@ import tasks
 import extra/tui
 import ./moves { Move }
 import ./run { Clip, Piece, Run }
-import ./screen
 import ./script { Columns, Rows }
 import ./timecode { Micros }
 import ./watcher { Watcher }
@@ -34,11 +33,11 @@ pub table Problem | message: Str {
 pub data Trouble { line: Int, problem: Problem, screen: Text }
 
 pub fn perform(demo: [Move], columns: Columns, rows: Rows) -> Run fails Trouble {
-  var stage = Stage { pane: tui.Pane.new(columns, rows, 0), clip_start: Clock.monotonic() }
+  var stage = Stage { watcher: Watcher.new(columns, rows), clip_start: Clock.monotonic() }
   var clips = List<Clip>()
   for i, move in demo {
     stage.make_move(move, demo.get(i + 1)) catch problem {
-      fail Trouble { line: move.line, problem, screen: stage.pane.frame(0).text().trim_end() }
+      fail Trouble { line: move.line, problem, screen: stage.watcher.monitor.text() }
     }
 
     clips.push(Clip {
@@ -56,8 +55,7 @@ pub fn perform(demo: [Move], columns: Columns, rows: Rows) -> Run fails Trouble 
 }
 
 type Stage {
-  pane: tui.Pane,
-  watcher: Watcher = Watcher.new(),
+  watcher: Watcher,
   clip_start: MonotonicTime,
   elapsed: Micros = 0,  // From the clip's start to the end of the last `receive`.
   pieces: List<Piece> = [],
@@ -78,7 +76,11 @@ fn Stage.make_move(edit self, move: Move, next: Move?) fails Problem {
     }
     :key(stroke) => {
       @press_in_command(stroke)
-      if next?.act is some(:result(_)) { @watcher.forget() }
+      match next?.act {
+        some(:key(_) | :enter(_)) => @watcher.key_typed(@encode(stroke))
+        some(:result(_)) => @watcher.forget()
+        else => {}
+      }
     }
     :enter(typed) => {
       @press_in_command(enter)
@@ -127,7 +129,7 @@ fn Stage.await_result(edit self, text: Str, timeout: Micros) fails Problem {
     @record(found else @unread.size)
     if found is not none {
       @watcher.forget()
-      if screen.shows(@pane, text) { return }
+      return
     }
   }
 }
@@ -149,8 +151,10 @@ fn Stage.press_in_command(self, stroke: tui.Keystroke) fails Problem {
   @press(stroke)
 }
 
-fn Stage.press(self, stroke: tui.Keystroke) fails Problem {
-  send(@pane.encode_event(:key(stroke.key, stroke.mods), 0, 0))
+fn Stage.press(self, stroke: tui.Keystroke) fails Problem { send(@encode(stroke)) }
+
+fn Stage.encode(self, stroke: tui.Keystroke) -> List<u8> {
+  @watcher.monitor.pane.encode_event(:key(stroke.key, stroke.mods), 0, 0)
 }
 
 // Waits for more output, until the clip is `deadline` long at the most.
@@ -171,12 +175,13 @@ fn Stage.record_watched(edit self, size: Size) fails Problem {
   @record(size)
 }
 
-// Moves the first of the unread bytes into the clip, and answers what they ask of the terminal.
+// Moves the unread bytes that were watched into the clip, and answers what they ask of the
+// terminal.
 fn Stage.record(edit self, size: Size) fails Problem {
   if size == 0 { return }
   bytes = copy @unread[..size]
   @unread.remove_range(0, size)
-  replies = @pane.push(bytes)
+  replies = @watcher.flush()
   @pieces.push(Piece { at: @elapsed, bytes })
   if not replies.is_empty() { send(replies) }
 }

@@ -3,7 +3,7 @@ import extra/tui
 import ./run { Run }
 
 // Spacing is ignored, so that text that wraps onto the next row still counts.
-pub fn shows(pane: tui.Pane, text: Str) -> Bool {
+fn shows(pane: tui.Pane, text: Str) -> Bool {
   without_spaces(pane.frame(0).text()).contains(without_spaces(text))
 }
 

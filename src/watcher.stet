@@ -1,8 +1,11 @@
 // Follows the terminal's output a byte at a time, to find the very byte at which a result has
 // appeared or a command has ended.
+import ./monitor { Monitor }
+import ./script { Columns, Rows }
 
 const escape: u8 = 0x1b
 const bell: u8 = 0x07
+const cancel: u8 = 0x18
 
 // The shell prints these in invisible sequences. A prompt's mark goes on with `;COUNT;STATUS`.
 pub const command_mark = "133;C;oncue"
@@ -17,16 +20,23 @@ type Lexer = text | after_escape | control_sequence | string | string_after_esca
 
 pub type Watcher {
   pub readonly phase: Phase = :starting,
+  pub readonly monitor: Monitor,
   lexer: Lexer = :text,
   string: List<u8> = [],
   last_prompt: List<u8> = [],
   // What the command has shown since `forget`, without styles, and with one space for each gap.
   recent: List<u8> = [],
+  is_typing: Bool = false,
   // The end of a typed line, whose echo is still to come.
   late_echo: Deque<u8> = Deque(),
 }
 
-pub fn Watcher.new() -> Watcher { Watcher {} }
+pub fn Watcher.new(columns: Columns, rows: Rows) -> Watcher {
+  Watcher { monitor: Monitor.new(columns, rows) }
+}
+
+// Brings the screen up to date, and returns the replies to what the output asked of the terminal.
+pub fn Watcher.flush(edit self) -> Text { @monitor.flush() }
 
 // A result as it's compared with the output.
 pub fn words_of(text: Str) -> Text { text.words().list().join(" ") }
@@ -35,8 +45,9 @@ pub fn words_of(text: Str) -> Text { text.words().list().join(" ") }
 // they've all been pushed and the words haven't appeared.
 pub fn Watcher.push_until(edit self, words: Str, bytes: [u8]) -> Size? {
   for at, byte in bytes {
+    size = @recent.size
     @push(byte)
-    if @recent.ends_with(words) { return at + 1 }
+    if @recent.size > size and @recent.ends_with(words) and @monitor.shows(words) { return at + 1 }
   }
 
   none
@@ -51,17 +62,35 @@ pub fn Watcher.command_entered(edit self) {
   @forget()
 }
 
+// A key of a line has been typed into the running command.
+pub fn Watcher.key_typed(edit self, sent: [u8]) {
+  if not @is_typing {
+    @is_typing = true
+    @late_echo.clear()
+    @forget()
+  }
+
+  @expect_echo(sent)
+}
+
+fn Watcher.expect_echo(edit self, typed: [u8]) {
+  for byte in typed {
+    if byte != ' ' { @late_echo.push_back(byte) }
+  }
+}
+
 // If the running command has echoed only a part of the line, as a remote one may have, the rest of
 // the echo mustn't pass for a result.
 pub fn Watcher.line_entered(edit self, typed: Str) {
   line = words_of(typed)
+  @is_typing = false
   @late_echo.clear()
+
+  // A line editor may have drawn the whole line again, over the keys that were marked as they came.
+  if @recent.ends_with(line) { @monitor.mark_echo() }
   for echoed in reverse 1..line.size + 1 {
     if @recent.ends_with(line.bytes[..echoed]) {
-      for byte in line.bytes[echoed..] {
-        if byte != ' ' { @late_echo.push_back(byte) }
-      }
-
+      @expect_echo(line.bytes[echoed..])
       break
     }
   }
@@ -70,17 +99,18 @@ pub fn Watcher.line_entered(edit self, typed: Str) {
 }
 
 pub fn Watcher.push(edit self, byte: u8) {
+  var is_echo = false
   match @lexer {
-    :text => if byte == escape { @lexer = :after_escape } else { @show(byte) }
+    :text => if byte == escape { @lexer = :after_escape } else { is_echo = @show(byte) }
     :after_escape => @push_after_escape(byte)
     :control_sequence => if byte == escape {
       @lexer = :after_escape
     } else if byte is '@'..='~' {
       @lexer = :text
-      if byte is 'A'..='H' | 'd' | 'f' | '`' { @show(' ') }  // These move the cursor.
+      if byte is 'A'..='H' | 'd' | 'f' | '`' { _ = @show(' ') }  // These move the cursor.
     }
     :string => match byte {
-      watcher.bell => @end_string()
+      watcher.bell | watcher.cancel => @end_string()
       watcher.escape => @lexer = :string_after_escape
       else => @string.push(byte)
     }
@@ -89,6 +119,9 @@ pub fn Watcher.push(edit self, byte: u8) {
       @push_after_escape(byte)
     }
   }
+
+  @monitor.push(byte, is_in_sequence: @lexer is not :text)
+  if is_echo { @monitor.mark_echo() }
 }
 
 fn Watcher.push_after_escape(edit self, byte: u8) {
@@ -100,15 +133,17 @@ fn Watcher.push_after_escape(edit self, byte: u8) {
   }
 }
 
-fn Watcher.show(edit self, byte: u8) {
-  if @phase is not :running { return }
-  if byte.is_space() {
-    if @recent.last() != ' ' { @recent.push(' ') }
-  } else if byte > ' ' and byte != 0x7f {
-    if @late_echo.pop_front() == byte { return }
-    @late_echo.clear()
-    @recent.push(byte)
-  }
+// Returns whether the byte is a part of an echo, as everything on the shell's own line is.
+fn Watcher.show(edit self, byte: u8) -> Bool {
+  is_visible = byte > ' ' and byte != 0x7f
+  if @phase is not :running { return is_visible }
+  if byte.is_space() and @recent.last() != ' ' { @recent.push(' ') }
+  if not is_visible { return false }
+
+  is_echo = @late_echo.pop_front() == byte
+  if not is_echo { @late_echo.clear() }
+  if @is_typing or not is_echo { @recent.push(byte) }
+  is_echo
 }
 
 fn Watcher.end_string(edit self) {

@@ -5,7 +5,7 @@ fn Watcher.push_all(edit self, output: Str) {
 fn prompt(count: Int, status: Int) -> Text { "$ \u{1b}]{prompt_mark};{count};{status}\u{7}" }
 
 fn running() -> Watcher {
-  var watcher = Watcher.new()
+  var watcher = Watcher.new(80, 24)
   watcher.push_all("\u{1b}]{command_mark}\u{7}")
   watcher
 }
@@ -36,7 +36,7 @@ test "text that a viewer wouldn't read isn't a result" {
 }
 
 test "the echo of a command isn't its result" {
-  var watcher = Watcher.new()
+  var watcher = Watcher.new(80, 24)
   watcher.push_all(prompt(1, 0))
   watcher.command_entered()
   expect watcher.find("hi", "echo hi\r\n\u{1b}]{command_mark}\u{7}hi!") == "!"
@@ -50,6 +50,15 @@ test "the echo of an answer isn't its result, even if it's late" {
   expect watcher.find("2", "{"4 / 2"[echoed..]}\r\n2.0") == ".0"
 }
 
+test "an echo on the screen doesn't stand in for a result that never came" {
+  var watcher = Watcher.new(80, 24)
+  watcher.push_all("{prompt(1, 0)}count é 12")
+  watcher.command_entered()
+  expect watcher.find("12", "\r\n\u{1b}]{command_mark}\u{7}1\u{8}2") is none
+  _ = watcher.flush()
+  expect watcher.monitor.text() == "$ count é 12\n2"
+}
+
 test "an answer that isn't echoed doesn't hide its result" {
   var watcher = running()
   watcher.push_all("Password: ")
@@ -58,7 +67,7 @@ test "an answer that isn't echoed doesn't hide its result" {
 }
 
 test "a new prompt ends the command, and one that's drawn again doesn't" {
-  var watcher = Watcher.new()
+  var watcher = Watcher.new(80, 24)
   watcher.push_all(prompt(1, 0))
   expect watcher.phase == :at_prompt(0)
   watcher.command_entered()
