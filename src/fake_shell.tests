@@ -74,6 +74,7 @@ fn FakeShell.work(edit self) {
     if @steps.first() is some("ask" | "key" | "exit") { return }
     if @steps.is_empty() {
       @prompts += 1
+      @output.extend("\u{1b}]{watcher.end_mark}\u{7}")
       @output.extend("$ \u{1b}]{watcher.prompt_mark};{@prompts};0\u{7}")
       @is_busy = false
       return

@@ -1,9 +1,14 @@
 // The screen as the output is watched, which also knows what's only the echo of a typed line.
 import extra/tui
+import ./passage { Passage, Rows, echo_mark }
 
-// This follows each character of an echo. It's a variation selector, so it takes no column, and
-// stays with its cell through any scrolling. It's never recorded.
-const echo_mark = "\u{e01ef}"
+// Where a change can bring text together.
+pub type Reach =
+  | cursor  // On the rows that it writes on.
+  | seam    // Between the cursor's row and the one above, as when a line is deleted.
+  | screen
+
+pub data Change { before: Passage, after: Passage }
 
 pub type Monitor {
   pub readonly pane: tui.Pane,
@@ -12,6 +17,9 @@ pub type Monitor {
   undrawn: List<u8> = [],
   unfinished: Size = 0,  // How much of that is a sequence that hasn't ended.
   replies: Text = "",
+  // What the undrawn output may change. It's left undrawn, so that the screen can be read first.
+  pub readonly pending: Reach? = none,
+  pub is_in_origin_mode: Bool = false,  // The cursor's row isn't counted from the top, if so.
 }
 
 pub fn Monitor.new(columns: tui.Dimension, rows: tui.Dimension) -> Monitor {
@@ -38,39 +46,64 @@ fn Monitor.whole_size(self) -> Size {
   @undrawn[..@undrawn.size - @unfinished].trim_partial_char().size
 }
 
-fn Monitor.draw(edit self) {
+pub fn Monitor.draw(edit self) {
   size = @whole_size()
   @replies.add(@pane.push(@undrawn[..size]))
   @undrawn.remove_range(0, size)
+  @pending = none
+}
+
+// The next byte begins or continues a change to the screen's text.
+pub fn Monitor.begin_change(edit self, reach: Reach) {
+  if @pending == reach { return }
+  @draw()
+  @pending = reach
+}
+
+// Draws the pending change, and reads the passage around it before and after.
+pub fn Monitor.study_change(edit self, words: Str) -> Change {
+  rows = @rows_to_change()
+  before = Passage.around(@pane, rows, words)
+  @draw()
+  Change { before, after: Passage.around(@pane, rows, words) }
+}
+
+fn Monitor.rows_to_change(edit self) -> Rows {
+  top = @pane.lines_scrolled
+  if @pending is some(:screen) or @is_in_origin_mode {
+    return Rows { first: top, end: top + @pane.rows }
+  }
+
+  (column, row) = @cursor()
+  first = top + row
+  if @pending is some(:seam) { return Rows { first, end: first } }
+
+  // No character has more columns than bytes.
+  Rows { first, end: first + (column + @undrawn.size) / @pane.columns + 1 }
+}
+
+// A frame would have the cursor too, but only while it's visible, and at the cost of every cell.
+fn Monitor.cursor(edit self) -> (Size, Size) {
+  reply = @pane.push("\u{1b}[6n")
+  (row, column) = reply.trim_prefix("\u{1b}[").trim_suffix("R").cut(';')
+  (some(x), some(y)) = (column?.to_int(), row.to_int()) else panic("a pane reports its cursor")
+  (x - 1, y - 1)
+}
+
+// Whether the character that was drawn last is the end of a copy of the words.
+pub fn Monitor.has_just_drawn(edit self, words: Str) -> Bool {
+  // On a copy of the screen, the echo's mark picks that character out.
+  var pane = copy @pane
+  _ = pane.push(echo_mark)
+  marked = passage.hide_echo("{words}{echo_mark}")
+  Passage.around(pane, @rows_to_change(), marked).copies(marked) > 0
+}
+
+// A copy of the screen, to try the output that follows on.
+pub fn Monitor.preview(self) -> tui.Pane {
+  var pane = copy @pane
+  _ = pane.push(@undrawn)
+  pane
 }
 
 pub fn Monitor.text(self) -> Text { @pane.frame(0).text().replace(echo_mark, "").trim_end() }
-
-// Whether the screen has these words, apart from any echo. Gaps are ignored.
-pub fn Monitor.shows(edit self, words: Str) -> Bool {
-  @draw()
-  top = @pane.lines_scrolled
-  without_gaps(read_rows(@pane, top, top + @pane.rows)).contains(without_gaps(words))
-}
-
-fn without_gaps(text: [u8]) -> List<u8> { text.filter(byte => not byte.is_space()) }
-
-// The text of these rows, numbered as `Pane.row` does. An echo reads as NULs, which no result has.
-fn read_rows(pane: tui.Pane, first: Size, end: Size) -> List<u8> {
-  var text = ""
-  for number in first..end {
-    for run in pane.row(number) {
-      var rest = run.text[..]
-      while rest.cut_text(echo_mark) is (before, some(after)) {
-        text.add(before)
-        _ = text.pop()
-        text.push(0)
-        rest = after
-      }
-
-      text.add(rest)
-    }
-  }
-
-  text.into_bytes()
-}

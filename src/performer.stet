@@ -4,6 +4,7 @@
 // down, and the only real time that it can leave out is in the waits, where that's marked.
 import tasks
 import extra/tui
+import ./monitor { Change }
 import ./moves { Move }
 import ./run { Clip, Piece, Run }
 import ./script { Columns, Rows }
@@ -59,8 +60,11 @@ type Stage {
   clip_start: MonotonicTime,
   elapsed: Micros = 0,  // From the clip's start to the end of the last `receive`.
   pieces: List<Piece> = [],
-  unread: List<u8> = [],  // Output that's in no clip yet, as when it follows a result.
+  unread: List<u8> = [],            // Output that's in no clip yet, as when it follows a result.
+  ahead: Deque<Arrival> = Deque(),  // Later output that was read early, and keeps its real time.
 }
+
+data Arrival { at: MonotonicTime, bytes: List<u8> }
 
 fn Stage.make_move(edit self, move: Move, next: Move?) fails Problem {
   if move.act is not (:prompt | :result(_) | :hold) { @let_pass(move.span.shortest) }
@@ -93,7 +97,7 @@ const enter = tui.Keystroke { key: :enter }
 
 fn Stage.let_pass(edit self, time: Int) fails Problem {
   @record_watched(@unread.size)
-  while @elapsed < time {
+  while @elapsed < time or not @ahead.is_empty() {
     @receive(time)
     @record_watched(@unread.size)
   }
@@ -125,13 +129,38 @@ fn Stage.await_result(edit self, text: Str, timeout: Micros) fails Problem {
       @receive(timeout)
     }
 
-    found = @watcher.push_until(words, @unread)
-    @record(found else @unread.size)
-    if found is not none {
+    sighting = @watcher.push_until(words, @unread) else {
+      @record(@unread.size)
+      continue
+    }
+
+    if sighting.change is some(change) and @is_half_finished(words, change, sighting.size) {
+      // Both halves get one time, so that no frame falls between them.
+      while not @ahead.is_empty() { @receive(timeout) }
+      @record(sighting.size)
+    } else {
+      @record(sighting.size)
       @watcher.forget()
       return
     }
   }
+}
+
+// A read may end anywhere, so output that comes this soon after a change is taken to be in one go.
+const one_go = 20ms
+const one_go_bytes = 4096
+
+fn Stage.is_half_finished(edit self, words: Str, change: Change, size: Size) -> Bool fails Problem {
+  end = @clip_start + @elapsed * 1us + one_go
+  loop {
+    arrival = listen(end)
+    if not arrival.bytes.is_empty() { @ahead.push_back(arrival) }
+    if Clock.monotonic() >= end { break }
+  }
+
+  var following = copy @unread[size..]
+  for arrival in @ahead { following.extend(arrival.bytes) }
+  @watcher.is_half_finished(words, change, following.first_items(one_go_bytes))
 }
 
 // A take may rest after a result, which looks best at the end of its line. But if the next result
@@ -159,15 +188,21 @@ fn Stage.encode(self, stroke: tui.Keystroke) -> List<u8> {
 
 // Waits for more output, until the clip is `deadline` long at the most.
 fn Stage.receive(edit self, deadline: Int) fails Problem {
+  arrival = @ahead.pop_front() else listen(@clip_start + deadline * 1us)
+  @unread.extend(arrival.bytes)
+  @elapsed = Micros.of((arrival.at - @clip_start).micros()) else fail Problem.too_long
+}
+
+fn listen(deadline: MonotonicTime) -> Arrival fails Problem {
   if tasks.is_canceled() { fail Problem.interrupted }
-  match Shell.receive(max(@clip_start + deadline * 1us - Clock.monotonic(), 1us)) {
-    :output(bytes) => @unread.extend(bytes)
-    :quiet => {}
+  bytes: List<u8> = match Shell.receive(max(deadline - Clock.monotonic(), 1us)) {
+    :output(output) => output
+    :quiet => []
     :closed | :malformed => fail Problem.shell_gone
     :timed_out | :canceled => fail Problem.interrupted
   }
 
-  @elapsed = Micros.of((Clock.monotonic() - @clip_start).micros()) else fail Problem.too_long
+  Arrival { at: Clock.monotonic(), bytes }
 }
 
 fn Stage.record_watched(edit self, size: Size) fails Problem {

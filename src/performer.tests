@@ -102,3 +102,130 @@ test "an interruption stops the demo" {
   expect perform_script("run say hi") fails Trouble { problem: :interrupted, .. }
   expect Shell.keys == []
 }
+
+// How many milliseconds the last of these lines waited for its result, or none if it never came. In
+// the demo's steps, < stands for a backspace.
+fn wait_for(lines: Str, demo: Str, read_size: Size) -> Int? {
+  sim.set_max_delay(0ms)
+  steps = demo.replace("<", "\u{8}").split_text(", ").map(step => copy step)
+  recorded = with Shell = FakeShell.new(read_size, steps) {
+    perform_script("size 40x6\nrun demo\n{lines}") catch trouble {
+      if trouble is Trouble { problem: :ended_silently, .. } { return none }
+      fail trouble
+    }
+  }
+
+  (try recorded.clips.last_where(clip => clip.act is :result(_))).length / 1000
+}
+
+test "a half-finished overwrite isn't a result, however it's written or split" {
+  read_size = each(1, 4096)
+  (overwrite, halfway) = each(
+    ("<<20", "29"),
+    ("\rPassed: 20", "29"),
+    ("<<2^[1m0", "29"),
+    ("^[9G2^[10G0", "29"),
+    ("<<2, sleep 19, put 0", "29"),
+    ("<0<<2", "10"),
+    ("<<7^[J", "79"),
+    ("< << <20", "1 "),
+  )
+
+  demo = "put Passed: 19 ok<<<, sleep 300, put {overwrite}, sleep 300, say "
+  result = if overwrite.ends_with("J") { halfway } else { "{halfway} ok" }
+  expect wait_for("wait Passed: {result}", demo, read_size) is none
+}
+
+test "text that's half rubbed out isn't a result" {
+  expect wait_for("wait a c", "put a bc, sleep 100, put <<  ^[m, sleep 100", each(1, 4096)) is none
+}
+
+test "a result that both halves of an overwrite show is found" {
+  demo = each("put 0 ok|ok^[A\r, sleep 100, put 1^[K", "put |  ok, sleep 100, put ^[A^[39G1^[2b")
+
+  expect wait_for("wait 1 ok", demo, each(1, 4096)) == 100
+}
+
+test "a result counts if one of the copies that an overwrite made is left" {
+  expect wait_for("wait aa", "put a a, sleep 100, put <<a^[K", each(1, 4096)) == 100
+}
+
+test "an overwrite that stalls for longer than a frame shows its first half" {
+  expect wait_for("wait Passed: 29", "put Passed: 19, sleep 300, put <<2, sleep 21, put 0", 4096)
+    == 300
+}
+
+test "a finished change counts even if it's gone at once, as printed text does" {
+  next = each("\r", "<<21", "<1", "\r^[K", "^[2J", "^[?1049h", "|1|2|3|4|5|6|7", "\rStopped now")
+  expect wait_for("wait Passed: 20", "put Passed: 19, sleep 300, put <<20{next}", each(1, 4096))
+    == 300
+}
+
+test "output that was read ahead of a result keeps its time" {
+  demo = "put a=0 b=0, sleep 300, put \ra=0 b=0<<<<<1, sleep 7, put ^[7G1"
+  expect wait_for("wait a=1\nwait b=1", demo, each(1, 4096)) == 7
+}
+
+test "one overwrite can bring two results" {
+  demo = "put a=0 b=0, sleep 300, put <<<<<1 b=1"
+  expect wait_for("wait a=1\nwait b=1", demo, each(1, 4096)) == 0
+}
+
+test "old text counts if it's printed afresh or comes back, but not if it stays or moves" {
+  read_size = each(1, 4096)
+  (output, wait) = each<(Str, Int?)>(
+    ("\r3/3 ready", 100),
+    ("\r3/3^[Cready", 100),
+    ("\r2, sleep 100, put \r3", 200),
+    ("|3/4 ready, sleep 100, put ^[3G3", 200),
+    ("\r3", none),
+    ("<y", none),
+    ("|a|b|c|d|e|f", none),
+    ("^[A^[M", none),
+    ("^[H^M", none),
+    ("^[5d^[Gx^[6d^[G3/3^[4d^[Gready", none),
+  )
+
+  demo = "put 3/3 ready, key, sleep 100, put {output}, sleep 100"
+  expect wait_for("press x\nwait 3/3 ready", demo, read_size) == wait
+}
+
+test "a change in place keeps to the result's case and gaps" {
+  (result, wait) = each<(Str, Int?)>(("a  1b", 100), ("A 1b", none), ("a1b", none), ("1 b", none))
+  expect wait_for("wait {result}", "put a||0b, sleep 100, put \r1", 4096) == wait
+}
+
+test "output that only spells a result from different places doesn't print it afresh" {
+  demo = "put ^[4Hb^[3H, sleep 100, put ba, sleep 100"
+  expect wait_for("wait b b", demo, 4096) is none
+}
+
+test "a move in the output isn't a gap unless the screen has one" {
+  expect wait_for("wait 3 passed", "put 3^[2Gpassed", 4096) is none
+}
+
+test "a line that is inserted into wrapped text makes a gap" {
+  expect wait_for("wait a b", "put ^[40Gab, sleep 100, put ^[L", 4096) == 100
+}
+
+test "a change is found where the cursor's rows are counted from a margin" {
+  expect wait_for("wait 3/3", "put ^[4;6r^[?6h0/3, sleep 100, put \r3", each(1, 4096)) == 100
+}
+
+test "an echo is no part of a result, though it's beside the output or comes back" {
+  read_size = each(1, 4096)
+  (lines, demo) = each(
+    ("wait demo World", "say World"),
+    ("press q\nwait demo", "put ^[?1049h, key, put ^[?1049l"),
+    ("type Zoë\nwait Zoë World", "put Name? , ask, say World"),
+    ("type Zoë\nwait Name: Z", "put Name? , ask, put ^[A^[5G:"),
+    ("type Zoë\nwait Zoë", "ask, put ^[?1049h, sleep 100, put ^[?1049l"),
+  )
+
+  expect wait_for(lines, demo, read_size) is none
+}
+
+test "what a program draws while a line is typed can become a part of a result" {
+  demo = "sleep 900, put ^7^[4;1H0/3 ready^8, ask, sleep 100, put ^[4;1H3"
+  expect wait_for("type yes please\nwait 3/3 ready", demo, each(1, 4096)) == 100
+}

@@ -10,10 +10,12 @@ pub type Bash { child: exec.Child, terminal: net.ConnId }
 
 pub data NotStarted { reason: Text }
 
-// Before each prompt, bash runs this. It throws away keys that the last command didn't read, which
-// bash would otherwise run as a command. It also puts the mark back if the demo has set a prompt of
-// its own, and keeps all this from any shell that the demo starts.
+// Before each prompt, bash runs this. It marks the end of the last command's output, and throws
+// away keys that it didn't read, which bash would otherwise run as a command. It also puts the
+// prompt's mark back if the demo has set a prompt of its own, and keeps all this from any shell
+// that the demo starts.
 const before_prompt = """
+  printf '\\e]{watcher.end_mark}\\a' >&2
   export -n PROMPT_COMMAND PS0 PS1 oncue_mark
   while read -t 0 && read -r oncue_unread; do :; done
   read -rs -t 0.01 -N 4096 oncue_unread

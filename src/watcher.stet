@@ -1,6 +1,11 @@
 // Follows the terminal's output a byte at a time, to find the very byte at which a result has
 // appeared or a command has ended.
-import ./monitor { Monitor }
+//
+// It's the screen that decides whether a result has appeared, but reading that is slow. So output
+// is taken in strokes, each of which is what's written at one place, and the screen is only read
+// around a stroke that could be a part of the result.
+import ./monitor { Change, Monitor }
+import ./passage
 import ./script { Columns, Rows }
 
 const escape: u8 = 0x1b
@@ -9,6 +14,7 @@ const cancel: u8 = 0x18
 
 // The shell prints these in invisible sequences. A prompt's mark goes on with `;COUNT;STATUS`.
 pub const command_mark = "133;C;oncue"
+pub const end_mark = "133;D;oncue"
 pub const prompt_mark = "133;B;oncue"
 
 pub type Phase =
@@ -22,10 +28,13 @@ pub type Watcher {
   pub readonly phase: Phase = :starting,
   pub readonly monitor: Monitor,
   lexer: Lexer = :text,
-  string: List<u8> = [],
+  string: List<u8> = [],  // The inside of the current sequence.
   last_prompt: List<u8> = [],
   // What the command has shown since `forget`, without styles, and with one space for each gap.
   recent: List<u8> = [],
+  stroke_start: Size = 0,           // Where the current stroke is in `recent`.
+  is_stroke_unclear: Bool = false,  // Whether it draws characters that aren't in its bytes.
+  is_drawing_lines: Bool = false,   // Whether letters stand for the lines of boxes.
   is_typing: Bool = false,
   // The end of a typed line, whose echo is still to come.
   late_echo: Deque<u8> = Deque(),
@@ -41,20 +50,85 @@ pub fn Watcher.flush(edit self) -> Text { @monitor.flush() }
 // A result as it's compared with the output.
 pub fn words_of(text: Str) -> Text { text.words().list().join(" ") }
 
-// Pushes bytes until the output ends with these words, and returns how many that took. It's none if
-// they've all been pushed and the words haven't appeared.
-pub fn Watcher.push_until(edit self, words: Str, bytes: [u8]) -> Size? {
+// The result came onto the screen with the first `size` bytes. Unless it was printed afresh,
+// `change` is what completed it.
+pub data Sighting { size: Size, change: Change? }
+
+// Pushes bytes until they bring these words onto the screen. It's none if they've all been pushed
+// and the words haven't appeared.
+pub fn Watcher.push_until(edit self, words: Str, bytes: [u8]) -> Sighting? {
+  last = words.bytes.last() else panic("a result has some text")
+  @end_stroke()
   for at, byte in bytes {
-    size = @recent.size
+    shown = @recent.size
     @push(byte)
-    if @recent.size > size and @recent.ends_with(words) and @monitor.shows(words) { return at + 1 }
+    may_end_words = byte == last and @recent.size > shown
+    is_afresh = may_end_words and @recent.ends_with(words)
+    is_over = @is_stroke_over(bytes[at + 1..])
+    if is_afresh
+        or may_end_words and words.bytes.ends_with(@stroke())
+        or is_over and @could_complete(words) {
+      change = @monitor.study_change(words)
+      copies = change.after.copies(words)
+      if is_afresh and copies > 0 and @monitor.has_just_drawn(words) {
+        return Sighting { size: at + 1, change: none }
+      }
+
+      if copies > change.before.copies(words) { return Sighting { size: at + 1, change } }
+    }
+
+    if is_over { @end_stroke() }
   }
 
   none
 }
 
-// Only what's shown after this can be a result.
-pub fn Watcher.forget(edit self) { @recent.clear() }
+fn Watcher.stroke(self) -> [u8] { @recent[@stroke_start..].trim_partial_char().trim() }
+
+// A stroke also ends with the output so far, since a frame may show the screen as it is then.
+fn Watcher.is_stroke_over(self, next: [u8]) -> Bool {
+  if next.is_empty() or @monitor.pending is some(:seam | :screen) { return true }
+  @lexer is :text and next[0] < ' ' and style_size(next) is none
+}
+
+fn Watcher.end_stroke(edit self) {
+  if @monitor.pending is not none { @monitor.draw() }
+  @stroke_start = @recent.size
+  @is_stroke_unclear = false
+}
+
+// Whether the rest of the words could follow the stroke on the screen. One that only erases could
+// join any two parts of them.
+fn Watcher.could_complete(self, words: Str) -> Bool {
+  if @phase is not :running or @monitor.pending is none { return false }
+  @is_stroke_unclear or passage.could_begin(words, @stroke())
+}
+
+// Whether the change that has just brought the words was only the first part of an overwrite, which
+// the output that follows finishes.
+pub fn Watcher.is_half_finished(self, words: Str, change: Change, following: [u8]) -> Bool {
+  // The shell's prompt may land on the words too, but it's no part of the command's overwrite.
+  var rest = following.cut_bytes(end_mark).0, pane = @monitor.preview()
+  top = pane.lines_scrolled
+  while not rest.is_empty() {
+    size = 1 + rest_of_line(rest[1..])
+    _ = pane.push(rest[..size])
+    if pane.lines_scrolled != top { return false }
+    match change.after.fate(change.before, words, pane) {
+      :standing => rest = rest[size..]
+      :replaced => return false
+      :half_finished => return true
+    }
+  }
+
+  false
+}
+
+// What has been shown so far can't be a part of a result that's printed afresh.
+pub fn Watcher.forget(edit self) {
+  @recent.clear()
+  @stroke_start = 0
+}
 
 pub fn Watcher.command_entered(edit self) {
   @phase = :starting
@@ -105,9 +179,11 @@ pub fn Watcher.push(edit self, byte: u8) {
     :after_escape => @push_after_escape(byte)
     :control_sequence => if byte == escape {
       @lexer = :after_escape
+      @string.clear()
     } else if byte is '@'..='~' {
-      @lexer = :text
-      if byte is 'A'..='H' | 'd' | 'f' | '`' { _ = @show(' ') }  // These move the cursor.
+      @end_control_sequence(byte)
+    } else {
+      @string.push(byte)
     }
     :string => match byte {
       watcher.bell | watcher.cancel => @end_string()
@@ -131,12 +207,43 @@ fn Watcher.push_after_escape(edit self, byte: u8) {
     watcher.escape | ' '..='/' => :after_escape
     else => :text
   }
+
+  if @string == "(".bytes { @is_drawing_lines = byte == '0' }
+  @string.clear()
+  if byte == '(' { @string.push(byte) }
+}
+
+fn Watcher.end_control_sequence(edit self, final: u8) {
+  @lexer = :text
+  match final {
+    'A'..='H' | 'd' | 'f' | '`' => _ = @show('\n')  // These move the cursor, which makes a gap.
+    'K' | 'X' | 'P' | '@' => @monitor.begin_change(:cursor)  // These erase or insert in a row.
+    'L' | 'M' => @monitor.begin_change(:seam)  // These insert or delete lines.
+    'b' => {  // This repeats a character.
+      @monitor.begin_change(:cursor)
+      @is_stroke_unclear = true
+    }
+    'h' | 'l' => if @string.strip_prefix("?") is some(modes) {
+      for mode in modes.split(';') {
+        if mode.to_int() is some(6) { @monitor.is_in_origin_mode = final == 'h' }
+        if mode.to_int() is some(47 | 1047 | 1049) {  // These switch screens.
+          @monitor.begin_change(:screen)
+          @is_stroke_unclear = true
+        }
+      }
+    }
+    else => {}
+  }
+
+  @string.clear()
 }
 
 // Returns whether the byte is a part of an echo, as everything on the shell's own line is.
 fn Watcher.show(edit self, byte: u8) -> Bool {
   is_visible = byte > ' ' and byte != 0x7f
   if @phase is not :running { return is_visible }
+  if byte >= ' ' { @monitor.begin_change(:cursor) }
+  if @is_drawing_lines { @is_stroke_unclear = true }
   if byte.is_space() and @recent.last() != ' ' { @recent.push(' ') }
   if not is_visible { return false }
 
@@ -167,18 +274,23 @@ pub fn rest_of_line(bytes: [u8]) -> Size {
   while at < bytes.size {
     if bytes[at] >= ' ' or bytes[at] == '\t' {
       at += 1
-    } else if bytes[at..].starts_with("\u{1b}[") {
-      end = bytes.skip(at + 2, parameter_bytes)
-
-      // grep follows each change of color with K, which clears only what's ahead of the cursor.
-      if not (bytes.get(end) == 'm' or bytes.get(end) == 'K' and end == at + 2) { break }
-      at = end + 1
     } else {
-      break
+      at += style_size(bytes[at..]) else break
     }
   }
 
   at
+}
+
+// The size of the change of style that these bytes begin with, if they do.
+fn style_size(bytes: [u8]) -> Size? {
+  claim if result is some(size) { size <= bytes.size }
+
+  if not bytes.starts_with("\u{1b}[") { return none }
+  end = bytes.skip(2, parameter_bytes)
+
+  // grep follows each change of color with K, which clears only what's ahead of the cursor.
+  if bytes.get(end) == 'm' or bytes.get(end) == 'K' and end == 2 { end + 1 } else { none }
 }
 
 const parameter_bytes = ascii_set("0123456789;:")

@@ -12,7 +12,7 @@ fn running() -> Watcher {
 
 // Returns the output that's left once the result has appeared.
 fn Watcher.find(edit self, result: Str, output: Str) -> Text? {
-  output[try @push_until(words_of(result), output)..]
+  output[(try @push_until(words_of(result), output)).size..]
 }
 
 fn left_after(result: Str, output: Str) -> Text? {
@@ -50,6 +50,17 @@ test "the echo of an answer isn't its result, even if it's late" {
   expect watcher.find("2", "{"4 / 2"[echoed..]}\r\n2.0") == ".0"
 }
 
+test "an answer that a line editor draws again is still an echo" {
+  var watcher = running()
+  for size in 1..=3 {
+    watcher.key_typed("6*7"[size - 1..size])
+    watcher.push_all("\r>>> {"6*7"[..size]}")
+  }
+
+  watcher.line_entered("6*7")
+  expect watcher.find("6*7 42", "\r\n42") is none
+}
+
 test "an echo on the screen doesn't stand in for a result that never came" {
   var watcher = Watcher.new(80, 24)
   watcher.push_all("{prompt(1, 0)}count é 12")
@@ -83,8 +94,12 @@ test "the rest of a line stops at anything that could move or erase it" {
   expect rest_of_line("!{each("\u{1b}[2J", "\u{1b}[2K", "\u{8}", "\u{1b}[", "\u{1b}", "")}") == 1
 }
 
-test "no output makes the watcher panic" (output: List<u8>) {
+test "no output makes the watcher panic" (output: List<u8>, more: List<u8>) {
   var watcher = running()
   for byte in output { watcher.push(byte) }
+  if watcher.push_until("a b", more) is some(sighting) and sighting.change is some(change) {
+    _ = watcher.is_half_finished("a b", change, output)
+  }
+
   expect rest_of_line(output) <= output.size
 }

@@ -1,0 +1,140 @@
+// Some rows of the screen, with as much of the rows around them as a result could run on into.
+import extra/tui
+
+// This follows each character of an echo. It's a variation selector, so it takes no column, and
+// stays with its cell through any scrolling. It's never recorded.
+pub const echo_mark = "\u{e01ef}"
+
+// Rows are numbered as `Pane.row` does, so they keep their numbers as the screen scrolls.
+pub data Rows { first: Size, end: Size }
+
+pub type Passage {
+  rows: Rows,  // All three parts together.
+  above: List<u8> = [],
+  middle: List<u8>,
+  below: List<u8> = [],
+}
+
+pub fn Passage.around(pane: tui.Pane, middle: Rows, words: [u8]) -> Passage {
+  top = pane.lines_scrolled
+  var passage = Passage { rows: middle, middle: read_rows(pane, middle) }
+  while passage.rows.first > top
+      and could_end(words, passage.text())
+      and is_short(passage.above, words) {
+    passage.rows.first -= 1
+    passage.above = read_row(pane, passage.rows.first) + passage.above
+  }
+
+  while passage.rows.end < top + pane.rows
+      and could_begin(words, passage.text())
+      and is_short(passage.below, words) {
+    passage.below.append(read_row(pane, passage.rows.end))
+    passage.rows.end += 1
+  }
+
+  passage
+}
+
+fn Passage.text(self) -> List<u8> { with_single_gaps(concat([@above, @middle, @below])) }
+
+fn is_short(text: [u8], words: [u8]) -> Bool { with_single_gaps(text).size < words.size }
+
+// Whether the words could begin in this text or before it, and go on after it.
+pub fn could_begin(words: [u8], text: [u8]) -> Bool {
+  trimmed = text.trim()
+  for size in 1..words.size {
+    if trimmed.ends_with(words[..size]) or words[..size].ends_with(trimmed) { return true }
+  }
+
+  false
+}
+
+// Whether the words could begin before this text, and go on into it.
+fn could_end(words: [u8], text: [u8]) -> Bool {
+  trimmed = text.trim()
+  for at in 1..words.size {
+    if trimmed.starts_with(words[at..]) or words[at..].starts_with(trimmed) { return true }
+  }
+
+  false
+}
+
+// How many copies of the words are in the middle, or run into it or across it.
+pub fn Passage.copies(self, words: [u8]) -> Int {
+  above = with_single_gaps(@above)
+  below = with_single_gaps(@below)
+  text = concat([above.last_items(words.size - 1), @middle, below.first_items(words.size - 1)])
+  copies_in(with_single_gaps(text), words)
+}
+
+fn copies_in(text: [u8], words: [u8]) -> Int {
+  var copies = 0, rest = text
+  while rest.find_bytes(words) is some(at) {
+    copies += 1
+    rest = rest[at + 1..]
+  }
+
+  copies
+}
+
+pub type Fate = standing | replaced | half_finished
+
+// What has become of the words that a change brought, when it turned `before` into this passage.
+// If they've gone while the change itself is still there, it was only a part of a larger one.
+pub fn Passage.fate(self, before: Passage, words: [u8], later: tui.Pane) -> Fate {
+  now = Passage.around(later, @rows, words)
+  gained = @copies(words) - before.copies(words)
+  if now.copies(words) > copies_in(@text(), words) - gained { return :standing }
+
+  // The change is what's left between the start and the end that the two have in common.
+  var was = before.middle[..], changed = @middle[..]
+  while not was.is_empty() and was.first() == changed.first() {
+    was = was[1..]
+    changed = changed[1..]
+  }
+
+  start = @middle.size - changed.size
+  while not was.is_empty() and was.last() == changed.last() {
+    was = was[..was.size - 1]
+    changed = changed[..changed.size - 1]
+  }
+
+  is_kept = now.middle.starts_with(concat([@above, @middle[..start + changed.size]]).trim_end())
+    or now.middle.ends_with(concat([@middle[start..], @below]))
+  if is_kept { :half_finished } else { :replaced }
+}
+
+fn with_single_gaps(text: [u8]) -> List<u8> {
+  var result = List<u8>()
+  result.reserve(text.size)
+  for byte in text {
+    if not byte.is_space() { result.push(byte) } else if result.last() != ' ' { result.push(' ') }
+  }
+
+  result
+}
+
+fn read_rows(pane: tui.Pane, rows: Rows) -> List<u8> {
+  var text = List<u8>()
+  for number in rows.first..rows.end { text.append(read_row(pane, number)) }
+  text
+}
+
+fn read_row(pane: tui.Pane, number: Size) -> List<u8> {
+  var text = List<u8>()
+  for run in pane.row(number) { text.extend(hide_echo(run.text)) }
+  text
+}
+
+// Each marked character becomes a NUL, which no result has.
+pub fn hide_echo(text: Str) -> Text {
+  var hidden = "", rest = text
+  while rest.cut_text(echo_mark) is (before, some(after)) {
+    hidden.add(before)
+    _ = hidden.pop()
+    hidden.push(0)
+    rest = after
+  }
+
+  hidden + rest
+}
