@@ -14,12 +14,14 @@ pub type Monitor {
   pub readonly pane: tui.Pane,
   // Output waits here until it's whole, so that a mark or a query never lands in the middle of a
   // character or a sequence.
-  undrawn: List<u8> = [],
+  pub readonly undrawn: List<u8> = [],
   unfinished: Size = 0,  // How much of that is a sequence that hasn't ended.
   replies: Text = "",
   // What the undrawn output may change. It's left undrawn, so that the screen can be read first.
   pub readonly pending: Reach? = none,
   pub is_in_origin_mode: Bool = false,  // The cursor's row isn't counted from the top, if so.
+  // The screen is known to be blank from this row down, so a passage needn't read those again.
+  blank_from: Size? = none,
 }
 
 pub fn Monitor.new(columns: tui.Dimension, rows: tui.Dimension) -> Monitor {
@@ -50,8 +52,19 @@ pub fn Monitor.draw(edit self) {
   size = @whole_size()
   @replies.add(@pane.push(@undrawn[..size]))
   @undrawn.remove_range(0, size)
+  if @blank_from is some(blank) and @pending is some(reach) {
+    @blank_from = if reach is :cursor and not @is_in_origin_mode {
+      max(blank, @cursor().1 + 1)
+    } else {
+      none
+    }
+  }
+
   @pending = none
 }
+
+// This has to be called before output is pushed without each stroke being drawn by itself.
+pub fn Monitor.forget_blank_rows(edit self) { @blank_from = none }
 
 // The next byte begins or continues a change to the screen's text.
 pub fn Monitor.begin_change(edit self, reach: Reach) {
@@ -63,9 +76,11 @@ pub fn Monitor.begin_change(edit self, reach: Reach) {
 // Draws the pending change, and reads the passage around it before and after.
 pub fn Monitor.study_change(edit self, words: Str) -> Change {
   rows = @rows_to_change()
-  before = Passage.around(@pane, rows, words)
+  before = Passage.around(@pane, rows, words, @blank_from)
   @draw()
-  Change { before, after: Passage.around(@pane, rows, words) }
+  after = Passage.around(@pane, rows, words, @blank_from)
+  if after.is_blank_below() { @blank_from = Size.of(rows.end - @pane.lines_scrolled) }
+  Change { before, after }
 }
 
 fn Monitor.rows_to_change(edit self) -> Rows {

@@ -35,6 +35,7 @@ pub table Paint | sequence: Str {
   erase_rest    | "\u{1b}[K"
   erase_start   | "\u{1b}[1K"
   erase_line    | "\u{1b}[2K"
+  replace_line  | "\u{1b}[2K\rb"
   erase_below   | "\u{1b}[J"
   erase_char    | "\u{1b}[X"
   delete_char   | "\u{1b}[P"

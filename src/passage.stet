@@ -15,7 +15,13 @@ pub type Passage {
   below: List<u8> = [],
 }
 
-pub fn Passage.around(pane: tui.Pane, middle: Rows, words: [u8]) -> Passage {
+// The screen's rows from `blank_from` down aren't read.
+pub fn Passage.around(
+  pane: tui.Pane,
+  middle: Rows,
+  words: [u8],
+  blank_from: Size? = none,
+) -> Passage {
   top = pane.lines_scrolled
   var passage = Passage { rows: middle, middle: read_rows(pane, middle) }
   while passage.rows.first > top
@@ -25,7 +31,7 @@ pub fn Passage.around(pane: tui.Pane, middle: Rows, words: [u8]) -> Passage {
     passage.above = read_row(pane, passage.rows.first) + passage.above
   }
 
-  while passage.rows.end < top + pane.rows
+  while passage.rows.end < top + (blank_from else pane.rows)
       and could_begin(words, passage.text())
       and is_short(passage.below, words) {
     passage.below.append(read_row(pane, passage.rows.end))
@@ -34,6 +40,9 @@ pub fn Passage.around(pane: tui.Pane, middle: Rows, words: [u8]) -> Passage {
 
   passage
 }
+
+// Whether the rows below the middle were read, and had nothing on them.
+pub fn Passage.is_blank_below(self) -> Bool { not @below.is_empty() and @below.trim().is_empty() }
 
 fn Passage.text(self) -> List<u8> { with_single_gaps(concat([@above, @middle, @below])) }
 

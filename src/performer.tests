@@ -200,6 +200,12 @@ test "output that only spells a result from different places doesn't print it af
   expect wait_for("wait b b", demo, 4096) is none
 }
 
+test "a change is still found after a flood of plain lines" {
+  (change, result) =
+    each(("<1", "a1"), ("\rb", "b0"), ("^[Gb", "b0"), ("^[Ax", "z x a0"), ("^Mx", "z x a0"))
+  expect wait_for("wait {result}", "put {"z|".repeat(50)}a0, sleep 100, put {change}", 4096) == 100
+}
+
 test "a move in the output isn't a gap unless the screen has one" {
   expect wait_for("wait 3 passed", "put 3^[2Gpassed", 4096) is none
 }

@@ -4,12 +4,13 @@
 // It's the screen that decides whether a result has appeared, but reading that is slow. So output
 // is taken in strokes, each of which is what's written at one place, and the screen is only read
 // around a stroke that could be a part of the result.
-import ./monitor { Change, Monitor }
+import ./monitor { Change, Monitor, Reach }
 import ./passage
 import ./script { Columns, Rows }
 
 const escape: u8 = 0x1b
 const bell: u8 = 0x07
+const backspace: u8 = 0x08
 const cancel: u8 = 0x18
 
 // The shell prints these in invisible sequences. A prompt's mark goes on with `;COUNT;STATUS`.
@@ -35,6 +36,10 @@ pub type Watcher {
   stroke_start: Size = 0,           // Where the current stroke is in `recent`.
   is_stroke_unclear: Bool = false,  // Whether it draws characters that aren't in its bytes.
   is_drawing_lines: Bool = false,   // Whether letters stand for the lines of boxes.
+  // How many lines have been printed one after another, without going back over any text.
+  plain_lines: Int = 0,
+  is_after_return: Bool = false,  // Whether the cursor has gone back to the start of this line.
+  was_printed: [Bool; 128] = [false; 128],  // For each character of ASCII, since the demo began.
   is_typing: Bool = false,
   // The end of a typed line, whose echo is still to come.
   late_echo: Deque<u8> = Deque(),
@@ -65,9 +70,7 @@ pub fn Watcher.push_until(edit self, words: Str, bytes: [u8]) -> Sighting? {
     may_end_words = byte == last and @recent.size > shown
     is_afresh = may_end_words and @recent.ends_with(words)
     is_over = @is_stroke_over(bytes[at + 1..])
-    if is_afresh
-        or may_end_words and words.bytes.ends_with(@stroke())
-        or is_over and @could_complete(words) {
+    if is_afresh or (may_end_words or is_over) and @could_complete(words, is_over) {
       change = @monitor.study_change(words)
       copies = change.after.copies(words)
       if is_afresh and copies > 0 and @monitor.has_just_drawn(words) {
@@ -83,12 +86,14 @@ pub fn Watcher.push_until(edit self, words: Str, bytes: [u8]) -> Sighting? {
   none
 }
 
-fn Watcher.stroke(self) -> [u8] { @recent[@stroke_start..].trim_partial_char().trim() }
-
 // A stroke also ends with the output so far, since a frame may show the screen as it is then.
 fn Watcher.is_stroke_over(self, next: [u8]) -> Bool {
   if next.is_empty() or @monitor.pending is some(:seam | :screen) { return true }
-  @lexer is :text and next[0] < ' ' and style_size(next) is none
+  if @lexer is not :text or next[0] >= ' ' or style_size(next) is not none { return false }
+
+  // Once a line has been cleared, what's then written on it is all that there is to look at.
+  is_return = next[0] == '\r' or next.starts_with("\u{1b}[G") or next.starts_with("\u{1b}[1G")
+  not (is_return and @monitor.undrawn.ends_with("\u{1b}[2K"))
 }
 
 fn Watcher.end_stroke(edit self) {
@@ -97,12 +102,23 @@ fn Watcher.end_stroke(edit self) {
   @is_stroke_unclear = false
 }
 
-// Whether the rest of the words could follow the stroke on the screen. One that only erases could
-// join any two parts of them.
-fn Watcher.could_complete(self, words: Str) -> Bool {
+// Whether the stroke so far could have completed the words with text that was on the screen.
+fn Watcher.could_complete(self, words: Str, is_over: Bool) -> Bool {
   if @phase is not :running or @monitor.pending is none { return false }
-  @is_stroke_unclear or passage.could_begin(words, @stroke())
+  if not @is_stroke_unclear {
+    if @is_screen_all_recent() { return false }
+
+    // A stroke that only erases is empty, and could join any two parts of the words.
+    stroke = @recent[@stroke_start..].trim_partial_char().trim()
+    could_end = not stroke.is_empty() and words.bytes.ends_with(stroke)
+    if not (could_end or is_over and passage.could_begin(words, stroke)) { return false }
+  }
+
+  words.bytes.all(byte => byte == ' ' or byte >= 128 or @was_printed[byte])
 }
+
+// One screenful of plain lines takes the cursor to the bottom, and the next scrolls the rest away.
+fn Watcher.is_screen_all_recent(self) -> Bool { @plain_lines >= 2 * @monitor.pane.rows }
 
 // Whether the change that has just brought the words was only the first part of an overwrite, which
 // the output that follows finishes.
@@ -128,6 +144,8 @@ pub fn Watcher.is_half_finished(self, words: Str, change: Change, following: [u8
 pub fn Watcher.forget(edit self) {
   @recent.clear()
   @stroke_start = 0
+  @plain_lines = 0
+  @monitor.forget_blank_rows()
 }
 
 pub fn Watcher.command_entered(edit self) {
@@ -208,28 +226,33 @@ fn Watcher.push_after_escape(edit self, byte: u8) {
     else => :text
   }
 
-  if @string == "(".bytes { @is_drawing_lines = byte == '0' }
+  if @string == "(".bytes {
+    @is_drawing_lines = byte == '0'
+  } else if @lexer is :text and byte != '\\' {
+    @plain_lines = 0
+    if byte == 'M' { @begin_change(:seam) }  // This may insert a line.
+  }
+
   @string.clear()
   if byte == '(' { @string.push(byte) }
 }
 
 fn Watcher.end_control_sequence(edit self, final: u8) {
   @lexer = :text
+  if not (final == 'm' or final == 'K' and @string.is_empty()) { @plain_lines = 0 }
   match final {
-    'A'..='H' | 'd' | 'f' | '`' => _ = @show('\n')  // These move the cursor, which makes a gap.
-    'K' | 'X' | 'P' | '@' => @monitor.begin_change(:cursor)  // These erase or insert in a row.
-    'L' | 'M' => @monitor.begin_change(:seam)  // These insert or delete lines.
-    'b' => {  // This repeats a character.
-      @monitor.begin_change(:cursor)
+    'A'..='H' | 'd' | 'f' | '`' => _ = @show('\t')   // These move the cursor, which makes a gap.
+    'K' | 'X' | 'P' | '@' => @begin_change(:cursor)  // These erase or insert in a row.
+    'L' | 'M' | 'T' => @begin_change(:seam)          // These insert or delete lines.
+    'b' => {                                         // This repeats a character.
+      @begin_change(:cursor)
       @is_stroke_unclear = true
     }
-    'h' | 'l' => if @string.strip_prefix("?") is some(modes) {
-      for mode in modes.split(';') {
-        if mode.to_int() is some(6) { @monitor.is_in_origin_mode = final == 'h' }
-        if mode.to_int() is some(47 | 1047 | 1049) {  // These switch screens.
-          @monitor.begin_change(:screen)
-          @is_stroke_unclear = true
-        }
+    'h' | 'l' => {
+      if @names_mode([6]) { @monitor.is_in_origin_mode = final == 'h' }
+      if @names_mode([47, 1047, 1049]) {  // These switch screens.
+        @begin_change(:screen)
+        @is_stroke_unclear = true
       }
     }
     else => {}
@@ -238,15 +261,35 @@ fn Watcher.end_control_sequence(edit self, final: u8) {
   @string.clear()
 }
 
+fn Watcher.names_mode(self, modes: [Int]) -> Bool {
+  numbers = @string.strip_prefix("?") else return false
+  numbers.split(';').any(number => number.to_int() is some(mode) and modes.has(mode))
+}
+
+fn Watcher.begin_change(edit self, reach: Reach) {
+  if @is_after_return { @plain_lines = 0 }
+  @monitor.begin_change(reach)
+}
+
 // Returns whether the byte is a part of an echo, as everything on the shell's own line is.
 fn Watcher.show(edit self, byte: u8) -> Bool {
   is_visible = byte > ' ' and byte != 0x7f
   if @phase is not :running { return is_visible }
-  if byte >= ' ' { @monitor.begin_change(:cursor) }
+  match byte {
+    '\n' => {
+      @plain_lines += 1
+      @is_after_return = false
+    }
+    '\r' => @is_after_return = true
+    watcher.backspace => @plain_lines = 0
+    else => if byte >= ' ' { @begin_change(:cursor) }
+  }
+
   if @is_drawing_lines { @is_stroke_unclear = true }
   if byte.is_space() and @recent.last() != ' ' { @recent.push(' ') }
   if not is_visible { return false }
 
+  if byte < 128 { @was_printed[byte] = true }
   is_echo = @late_echo.pop_front() == byte
   if not is_echo { @late_echo.clear() }
   if @is_typing or not is_echo { @recent.push(byte) }
