@@ -195,3 +195,20 @@ test "however it's drawn, a result comes on at its cue, and is only missed if it
     == paints.screen_after(updates, first).frame(0).text().trim_end()
   expect recording.view(10_000_000).0.words().list().join("").contains(result.replace(" ", ""))
 }
+
+test "a result that's wiped at once is on the screen at its cue, though it comes back later" {
+  recording = filmed_demo("cue 5 Uploading 100%", [
+    "put Uploading  50%",
+    "sleep 300",
+    "put \u{8}\u{8}\u{8}\u{8}100%\r^[K",
+    "sleep 2000",
+    "say Summary: Uploading 100%",
+  ])
+
+  expect recording.first_showing("Uploading 100%") == 5_000_000
+}
+
+test "a result is on the screen at its cue, though the rest of its line scrolls it away" {
+  recording = filmed_demo("cue 5 Ready", ["say Ready{" and so on".repeat(200)}"])
+  expect recording.first_showing("Ready") == 5_000_000
+}
