@@ -212,3 +212,34 @@ test "a result is on the screen at its cue, though the rest of its line scrolls 
   recording = filmed_demo("cue 5 Ready", ["say Ready{" and so on".repeat(200)}"])
   expect recording.first_showing("Ready") == 5_000_000
 }
+
+// An update after a result, which may come a moment later, and after more than a screenful of text.
+data Sequel { update: paints.Update, is_later: Bool, is_long: Bool }
+type Sequels = List<Sequel> where it.size <= 6
+
+test "whatever follows a cued result, the frame at its cue shows it" (
+  sequels: Sequels,
+  has_old_copy: Bool,
+  is_hurried: Bool,
+) {
+  old_copy = if has_old_copy { "R" } else { "" }
+  var demo: List<Text> = ["say {old_copy}", "key", "sleep 100", "put new R"]
+  for sequel in sequels {
+    if sequel.is_later { demo.push("sleep 1") }
+    if sequel.is_long { demo.push("put {"x".repeat(250)}") }
+    demo.push("put {sequel.update.output()}")
+  }
+
+  demo.extend(["sleep 500", "say |R"])
+
+  // A hurried script needs no pauses, and ends as the command does, so it may have no take.
+  real_end = "10.50{sequels.count(sequel => sequel.is_later)}"
+  (reading, end) = if is_hurried { ("0..2", real_end) } else { ("0.5..2", "12") }
+  text = "size 40x5\nrun demo\npress x\nreading {reading}\ncue 10 R\nend {end}"
+  recording = take_of(text, run_of(text, demo)) else {
+    expect is_hurried
+    return
+  }
+
+  expect recording.view(10_000_000).0.count("R") > recording.view(9_999_999).0.count("R")
+}
