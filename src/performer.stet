@@ -7,6 +7,7 @@ import extra/tui
 import ./monitor { Change }
 import ./moves { Move }
 import ./run { Clip, Piece, Run }
+import ./screen
 import ./script { Columns, Rows }
 import ./timecode { Micros }
 import ./watcher { Watcher }
@@ -37,7 +38,7 @@ pub fn perform(demo: [Move], columns: Columns, rows: Rows) -> Run fails Trouble 
   var stage = Stage { watcher: Watcher.new(columns, rows), clip_start: Clock.monotonic() }
   var clips = List<Clip>()
   for i, move in demo {
-    stage.make_move(move, demo.get(i + 1)) catch problem {
+    stage.make_move(demo.get(i - 1), move, demo.get(i + 1)) catch problem {
       fail Trouble { line: move.line, problem, screen: stage.watcher.monitor.text() }
     }
 
@@ -66,12 +67,12 @@ type Stage {
 
 data Arrival { at: MonotonicTime, bytes: List<u8> }
 
-fn Stage.make_move(edit self, move: Move, next: Move?) fails Problem {
+fn Stage.make_move(edit self, previous: Move?, move: Move, next: Move?) fails Problem {
   if move.act is not (:prompt | :result(_) | :hold) { @let_pass(move.span.shortest) }
   match move.act {
     :prompt => @await_prompt(move)
     :result(text) => @await_result(text, move.timeout)
-    :hold => @finish_line(next)
+    :hold => @finish_line(previous, next)
     :pause => {}
     :shell_key(stroke) => @press(stroke)
     :shell_enter => {
@@ -163,16 +164,21 @@ fn Stage.is_half_finished(edit self, words: Str, change: Change, size: Size) -> 
   @watcher.is_half_finished(words, change, following.first_items(one_go_bytes))
 }
 
-// A take may rest after a result, which looks best at the end of its line. But if the next result
-// is on that line too, it mustn't be shown yet.
-fn Stage.finish_line(edit self, next: Move?) fails Problem {
-  size = watcher.rest_of_line(@unread)
+// A take may rest after a result, which looks best at the end of its line. But the rest of the line
+// has to wait if it has the next result, or would push this one off the screen.
+fn Stage.finish_line(edit self, previous: Move?, next: Move?) fails Problem {
+  some(:result(found)) = previous?.act else panic("a hold follows a result")
+  rest = @unread[..watcher.rest_of_line(@unread)]
+  if rest.is_empty() { return }
   if next?.act is some(:result(text)) {
-    var ahead = copy @watcher
-    if ahead.push_until(watcher.words_of(text), @unread[..size]) is not none { return }
+    var trial = copy @watcher
+    if trial.push_until(watcher.words_of(text), rest) is not none { return }
   }
 
-  @record_watched(size)
+  var pane = @watcher.monitor.preview()
+  copies = screen.copies_shown(pane, found)
+  _ = pane.push(rest)
+  if screen.copies_shown(pane, found) >= copies { @record_watched(rest.size) }
 }
 
 fn Stage.press_in_command(self, stroke: tui.Keystroke) fails Problem {

@@ -3,23 +3,38 @@ import extra/tui
 import ./run { Run }
 
 // Spacing is ignored, so that text that wraps onto the next row still counts.
-fn shows(pane: tui.Pane, text: Str) -> Bool {
-  without_spaces(pane.frame(0).text()).contains(without_spaces(text))
+pub fn copies_shown(pane: tui.Pane, text: Str) -> Int {
+  without_spaces(pane.frame(0).text()).count(without_spaces(text))
 }
 
 fn without_spaces(text: Str) -> Text { text.words().list().join("") }
 
 // The positions of the clips whose results are off the screen before the next reading pause is
-// over, as when they've scrolled away or been drawn over.
+// over, as when they've scrolled away or been drawn over. That includes one that's gone before any
+// time has passed, even if it comes back, since no frame would have it on its cue.
 pub fn fleeting_results(recorded: Run) -> Set<Int> {
   var pane = tui.Pane.new(recorded.columns, recorded.rows, 0)
-  var fleeting = Set<Int>(), unread = List<(Int, Text)>()
+  var fleeting = Set<Int>(), unread = List<(Int, Text)>(), newest = List<(Int, Text, Int)>()
   for at, clip in recorded.clips {
-    for piece in clip.pieces { _ = pane.push(piece.bytes) }
-    if clip.act is :result(text) { unread.push((at, text)) }
+    at_once = clip.pieces.count(piece => piece.at == 0)
+    for piece in clip.pieces[..at_once] { _ = pane.push(piece.bytes) }
+    if clip.length > 0 or clip.act is :pause {
+      for (position, text, copies) in newest {
+        if copies_shown(pane, text) < copies { fleeting.add(position) }
+      }
+
+      newest.clear()
+    }
+
+    for piece in clip.pieces[at_once..] { _ = pane.push(piece.bytes) }
+    if clip.act is :result(text) {
+      unread.push((at, text))
+      newest.push((at, text, copies_shown(pane, text)))
+    }
+
     if clip.act is :pause {
       for (position, text) in unread {
-        if not shows(pane, text) { fleeting.add(position) }
+        if copies_shown(pane, text) == 0 { fleeting.add(position) }
       }
 
       unread.clear()

@@ -140,7 +140,11 @@ fn beat_for(move: Move, clip: Clip, hold: Hold) -> Beat {
       span = match hold {
         :not_allowed => moves.instant
         :if_needed => Span { shortest: 0, natural: 0, longest: move.span.longest }
-        :required => move.span
+        :required => Span {
+          ..move.span,
+          // Without a frame to itself, the result wouldn't be seen at all.
+          shortest: max(move.span.shortest, min(frame_time, move.span.natural)),
+        }
       }
 
       Beat { kind: :hold, span, cue: move.cue }
@@ -169,7 +173,8 @@ fn scene_for(move: Move, clip: Clip, start: Int, end: Int) -> Scene {
       and 0 <= offset <= length
       and (i == 0 or shots[i - 1].at == start + offset)
 
-    scaled = shares.portion(length, piece.at, clip.length)
+    // Later output stays out of the scene's first frame, which may be a cue's.
+    scaled = max(shares.portion(length, piece.at, clip.length), min(piece.at, 1))
     offset = min(scaled.round_up(frame_time), length)
     shots.push(Shot { at: start + offset, bytes: piece.bytes })
   }

@@ -36,6 +36,17 @@ test "a long wait is shortened evenly, and a short one isn't" {
   expect long.shots.map(shot => shot.at) == [20_000_000, 23_000_000, 26_000_000]
 }
 
+test "however much a wait is shortened, output that came later isn't in its first frame" {
+  clip = Clip {
+    act: :prompt,
+    delay: 0,
+    length: 60_000_000,
+    pieces: [run.Piece { at: 30, bytes: [] }],
+  }
+
+  expect scene_for(Move { line: 1, act: :prompt }, clip, 0, 800_000).shots[0].at == 20_000
+}
+
 test "a wait isn't shortened so far that its mark would only flash" {
   :missed([miss]) = timeline_of("run say A; sleep 5000; say B\ncue 10 A\ncue 10.799 B")
     else panic("one cue is missed")
