@@ -63,7 +63,7 @@ pub fn Monitor.draw(edit self) {
   @pending = none
 }
 
-// This has to be called before output is pushed without each stroke being drawn by itself.
+// Call this if text may reach new rows other than by a stroke that's drawn by itself.
 pub fn Monitor.forget_blank_rows(edit self) { @blank_from = none }
 
 // The next byte begins or continues a change to the screen's text.

@@ -190,6 +190,11 @@ test "old text counts if it's printed afresh or comes back, but not if it stays 
   expect wait_for("press x\nwait 3/3 ready", demo, read_size) == wait
 }
 
+test "old text of two lines doesn't count when it scrolls down past the cursor" {
+  demo = "put a|b|, key, sleep 100, put ^[T, sleep 100"
+  expect wait_for("press x\nwait a b", demo, 4096) is none
+}
+
 test "a change in place keeps to the result's case and gaps" {
   (result, wait) = each<(Str, Int?)>(("a  1b", 100), ("A 1b", none), ("a1b", none), ("1 b", none))
   expect wait_for("wait {result}", "put a||0b, sleep 100, put \r1", 4096) == wait

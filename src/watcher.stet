@@ -243,7 +243,8 @@ fn Watcher.end_control_sequence(edit self, final: u8) {
   match final {
     'A'..='H' | 'd' | 'f' | '`' => _ = @show('\t')   // These move the cursor, which makes a gap.
     'K' | 'X' | 'P' | '@' => @begin_change(:cursor)  // These erase or insert in a row.
-    'L' | 'M' | 'T' => @begin_change(:seam)          // These insert or delete lines.
+    'L' | 'M' => @begin_change(:seam)                // These insert or delete lines.
+    'T' => @monitor.forget_blank_rows()              // This scrolls text down.
     'b' => {                                         // This repeats a character.
       @begin_change(:cursor)
       @is_stroke_unclear = true
