@@ -1,26 +1,30 @@
 # Notes
 
 ## Open questions
-- **What if a cue leaves too much room?** The spec only speaks of too little. But if the slowest typing and the longest pauses still end before the cue, it can't be met within the limits either. For now that cue is named too, and there's no take. The other choice is to break a limit, or to play a program slower than it ran.
-- **Is a typing limit about each key or each line?** For now it's each line's average, as a typing test counts it, since keys that all come equally fast don't look human.
+- **Should `fit` look for a saved run's results again?** A run holds the moments at which its results were found. One that was saved by a version that only found text printed from left to right may hold too late a moment, and its take then shows that result early. For now such a run opens and keeps its moments, so it has to be recorded again.
 
 ## Rules that must always hold
-1. If I get a take, each result appears at the very moment that my narrator mentions it.
+1. If I get a take, each result comes onto the screen at the very moment that my narrator mentions it, and not before, however my program draws it.
 2. Everything on the screen came from the real run, in the order that it happened.
 3. The typing is never faster or slower than I allowed, and no reading pause is shorter or longer.
 4. My viewers can see whenever a wait has been shortened.
 5. I'm only refused a take if no pacing could meet my cues, and I'm told every cue that's at fault.
 6. An answer that I meant for a program isn't run by the shell once that program has ended.
+7. I'm never told that a result didn't appear when my command plainly showed it while I waited.
 
 ## Other rules
-- A result appears when its last character does. It's the first match since the last key or result, and the echo of a typed line doesn't count. Case matters, but styles and the size of gaps don't, and it has to fit on the screen.
+- A cue with too much room, even for the slowest typing and the longest pauses, is named and gives no take.
+- Typing limits apply to each line's average, and not to each key.
+- In a result, case matters, but styles and the size of gaps don't. The end of a line is a gap unless it wraps. A result has to fit on the screen.
+- Text that comes back, as when a full-screen program ends, counts as brought onto the screen.
+- In a running command, the echo of a typed line is what repeats its keys as they're typed. If none of it has come by the time of Enter, whatever follows is the command's own output.
 - A result has to appear before its command ends. A command that exits with an error only gets a warning, since a demo may mean to show one.
 - The demo waits for its last command to end, so stop a server with `press ctrl+c`. Whatever is left in the background is then ended.
 - `type` and `press` fail if the command has ended, and keys that a command never read are thrown away.
 - The shell is bash with no startup files, history file or `!` expansion, and its prompt is `$ `. It gets the user's variables, with a UTF-8 locale if they have none.
 - A wait is never played slower than it ran. One of 0.8s or less isn't shortened, and no wait is shortened below that.
 - The idle prompt before the first command has nothing to read, so it has no upper limit.
-- A take holds still on a cued result for a reading pause, if the result would be off the screen by the end of the next pause. It may also hold one, for anything up to the longest pause, when the script's next line is another result. Holds aren't marked.
+- A take holds still on a cued result for a reading pause, if the result would be off the screen by the end of the next pause, or is wiped by the output that came with it. Such a hold lasts at least a frame, if the longest pause allows. It may also hold one, for anything up to the longest pause, when the script's next line is another result. Holds aren't marked.
 - The real run types as fast and pauses as briefly as allowed. A take slows those down, along with any output that came meanwhile.
 - A take is redrawn from the real output through a terminal emulator, in frames of 20ms. So it has no scrollback, bell or window title, and output that's replaced within one frame isn't seen.
 - After `record`, a script may change its cues, its slowest typing speed, its longest pause and its timeouts. If the keys, their rhythm, the results, the shortest pauses or the size differ, `fit` asks for a new run.

@@ -51,6 +51,24 @@ others apply to the lines below them. A line that begins with `#` is a comment.
 Between two cues, time goes first to a natural pace of typing and reading, then to showing waits at
 their real length, and then to slower typing and longer pauses. NOTES.md has the finer rules.
 
+## When a result appears
+
+For `wait` and `cue` alike, a result appears at the first moment, since the last key or result, that
+the command brings its text onto the screen. It may print the text, or change only a part of it by
+backspaces, cursor moves or erasing. Text that was already there doesn't count unless it's printed
+afresh, and the echo of a typed line is never a part of a result.
+
+A half-finished overwrite doesn't count, so replacing `19` by `20` never shows `29`. Output doesn't say
+where an overwrite ends, so the rule is this: **a change is half-finished if, within 20 ms, the program
+leaves it in place and changes another part of the text.** These are its limits:
+
+- If an overwrite stalls for longer than that, or has over 4 KB of output or a scroll of the screen in
+  its middle, its first half counts.
+- Two changes to different parts of a result, less than 20 ms apart, are taken as one. So the text
+  between them doesn't count.
+
+A result of several lines isn't noticed if they only come together by scrolling a part of the screen.
+
 ## What's proved, and what's tested
 
 A recorded run is a row of keys, pauses and waits. These are proved of the timeline that it's fitted to:
@@ -64,7 +82,8 @@ A recorded run is a row of keys, pauses and waits. These are proved of the timel
   all. Then each cue that can't be reached from the one before it is named, and no other.
 
 The rest is only tested: reading a script and giving each step its limits and cues, driving bash,
-finding a result in the output, deciding which results to hold, drawing the timeline and its marks as
+finding a result on the screen, deciding which results to hold, drawing the timeline and its marks as
 frames, and playing them. The tests watch finished takes through a terminal emulator, for written and
-generated scripts, and test/ runs the built program on a real pseudo-terminal. Whether a saved run
-belongs to its script is checked on every `fit`. Takes haven't been tried in other players.
+generated scripts and for generated programs that draw in place, and test/ runs the built program on
+a real pseudo-terminal. Whether a saved run belongs to its script is checked on every `fit`. Takes
+haven't been tried in other players.
