@@ -66,6 +66,7 @@ leaves it in place and changes another part of the text.** These are its limits:
   its middle, its first half counts.
 - Two changes to different parts of a result, less than 20 ms apart, are taken as one. So the text
   between them doesn't count.
+- Old text that's partly erased and put back within 20 ms is taken to have stayed.
 
 A result of several lines isn't noticed if they only come together by scrolling a part of the screen.
 

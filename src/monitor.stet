@@ -8,7 +8,8 @@ pub type Reach =
   | seam    // Between the cursor's row and the one above, as when a line is deleted.
   | screen
 
-pub data Change { before: Passage, after: Passage }
+// `row` is the first that it reached.
+pub data Change { row: Size, before: Passage, after: Passage }
 
 pub type Monitor {
   pub readonly pane: tui.Pane,
@@ -80,7 +81,7 @@ pub fn Monitor.study_change(edit self, words: Str) -> Change {
   @draw()
   after = Passage.around(@pane, rows, words, @blank_from)
   if after.is_blank_below() { @blank_from = Size.of(rows.end - @pane.lines_scrolled) }
-  Change { before, after }
+  Change { row: rows.first, before, after }
 }
 
 fn Monitor.rows_to_change(edit self) -> Rows {

@@ -130,7 +130,7 @@ fn Stage.await_result(edit self, text: Str, timeout: Micros) fails Problem {
       @receive(timeout)
     }
 
-    sighting = @watcher.push_until(words, @unread) else {
+    sighting = @watcher.push_until(words, @unread, @elapsed * 1us) else {
       @record(@unread.size)
       continue
     }
@@ -147,12 +147,11 @@ fn Stage.await_result(edit self, text: Str, timeout: Micros) fails Problem {
   }
 }
 
-// A read may end anywhere, so output that comes this soon after a change is taken to be in one go.
-const one_go = 20ms
+// No more than this is searched for the rest of an overwrite, so that a flood isn't held up.
 const one_go_bytes = 4096
 
 fn Stage.is_half_finished(edit self, words: Str, change: Change, size: Size) -> Bool fails Problem {
-  end = @clip_start + @elapsed * 1us + one_go
+  end = @clip_start + @elapsed * 1us + watcher.one_go
   loop {
     arrival = listen(end)
     if not arrival.bytes.is_empty() { @ahead.push_back(arrival) }

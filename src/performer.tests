@@ -180,6 +180,9 @@ test "old text counts if it's printed afresh or comes back, but not if it stays 
     ("|3/4 ready, sleep 100, put ^[3G3", 200),
     ("\r3", none),
     ("<y", none),
+    ("<<^[Kdy", none),
+    ("< << <dy", none),
+    ("< <, sleep 100, put y", 200),
     ("|a|b|c|d|e|f", none),
     ("^[A^[M", none),
     ("^[H^M", none),

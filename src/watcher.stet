@@ -18,6 +18,9 @@ pub const command_mark = "133;C;oncue"
 pub const end_mark = "133;D;oncue"
 pub const prompt_mark = "133;B;oncue"
 
+// A read may end anywhere, so output that comes this soon after a change is taken to be in one go.
+pub const one_go = 20ms
+
 pub type Phase =
   | starting  // The shell hasn't yet shown a prompt, or hasn't started on a line.
   | running
@@ -40,10 +43,14 @@ pub type Watcher {
   plain_lines: Int = 0,
   is_after_return: Bool = false,  // Whether the cursor has gone back to the start of this line.
   was_printed: [Bool; 128] = [false; 128],  // For each character of ASCII, since the demo began.
+  last_loss: Loss? = none,
   is_typing: Bool = false,
   // The end of a typed line, whose echo is still to come.
   late_echo: Deque<u8> = Deque(),
 }
+
+// A change took a copy of the result off the screen, from a passage that had this many.
+data Loss { at: Duration, row: Size, copies: Int }
 
 pub fn Watcher.new(columns: Columns, rows: Rows) -> Watcher {
   Watcher { monitor: Monitor.new(columns, rows) }
@@ -60,8 +67,8 @@ pub fn words_of(text: Str) -> Text { text.words().list().join(" ") }
 pub data Sighting { size: Size, change: Change? }
 
 // Pushes bytes until they bring these words onto the screen. It's none if they've all been pushed
-// and the words haven't appeared.
-pub fn Watcher.push_until(edit self, words: Str, bytes: [u8]) -> Sighting? {
+// and the words haven't appeared. They arrived at `now`, counted from the start of the wait.
+pub fn Watcher.push_until(edit self, words: Str, bytes: [u8], now: Duration = 0s) -> Sighting? {
   last = words.bytes.last() else panic("a result has some text")
   @end_stroke()
   for at, byte in bytes {
@@ -72,18 +79,31 @@ pub fn Watcher.push_until(edit self, words: Str, bytes: [u8]) -> Sighting? {
     is_over = @is_stroke_over(bytes[at + 1..])
     if is_afresh or (may_end_words or is_over) and @could_complete(words, is_over) {
       change = @monitor.study_change(words)
-      copies = change.after.copies(words)
-      if is_afresh and copies > 0 and @monitor.has_just_drawn(words) {
+      if is_afresh and change.after.copies(words) > 0 and @monitor.has_just_drawn(words) {
         return Sighting { size: at + 1, change: none }
       }
 
-      if copies > change.before.copies(words) { return Sighting { size: at + 1, change } }
+      if @brings_copy(change, words, now) { return Sighting { size: at + 1, change } }
     }
 
     if is_over { @end_stroke() }
   }
 
   none
+}
+
+// Text that's erased and put back in one go never left the screen, so that's no new copy.
+fn Watcher.brings_copy(edit self, change: Change, words: Str, now: Duration) -> Bool {
+  (before, after) = (change.before.copies(words), change.after.copies(words))
+  if @last_loss is some(loss) and loss.row == change.row and now - loss.at < one_go {
+    return after > max(before, loss.copies)
+  }
+
+  if after < before {
+    @last_loss = Loss { at: now, row: change.row, copies: before }
+  }
+
+  after > before
 }
 
 // A stroke also ends with the output so far, since a frame may show the screen as it is then.
@@ -145,6 +165,7 @@ pub fn Watcher.forget(edit self) {
   @recent.clear()
   @stroke_start = 0
   @plain_lines = 0
+  @last_loss = none
   @monitor.forget_blank_rows()
 }
 
