@@ -67,8 +67,11 @@ leaves it in place and changes another part of the text.** These are its limits:
 - Two changes to different parts of a result, less than 20 ms apart, are taken as one. So the text
   between them doesn't count.
 - Old text that's partly erased and put back within 20 ms is taken to have stayed.
+- Text that only an erasure brings may not count, if the same burst of output goes back over it.
 
 A result of several lines isn't noticed if they only come together by scrolling a part of the screen.
+A flood that keeps clearing several lines, thousands of times a second, is recorded several times more
+slowly than other output while a result is awaited.
 
 ## What's proved, and what's tested
 

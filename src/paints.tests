@@ -36,6 +36,7 @@ pub table Paint | sequence: Str {
   erase_start   | "\u{1b}[1K"
   erase_line    | "\u{1b}[2K"
   replace_line  | "\u{1b}[2K\rb"
+  rub_out       | " \u{8}"
   erase_below   | "\u{1b}[J"
   erase_char    | "\u{1b}[X"
   delete_char   | "\u{1b}[P"

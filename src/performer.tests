@@ -140,6 +140,12 @@ test "text that's half rubbed out isn't a result" {
   expect wait_for("wait a c", "put a bc, sleep 100, put <<  ^[m, sleep 100", each(1, 4096)) is none
 }
 
+test "a result that erasing brings is found, though the cursor then goes back" {
+  back = each("<", "<<<<\r", "\r>", "\r|1|2|3|4|5|6")
+  demo = "put - 3/3 not ready, sleep 100, put ^[7G^[4P{back}, sleep 100"
+  expect wait_for("wait 3/3 ready", demo, each(1, 4096)) == 100
+}
+
 test "a result that both halves of an overwrite show is found" {
   demo = each("put 0 ok|ok^[A\r, sleep 100, put 1^[K", "put |  ok, sleep 100, put ^[A^[39G1^[2b")
 

@@ -71,13 +71,25 @@ pub data Sighting { size: Size, change: Change? }
 pub fn Watcher.push_until(edit self, words: Str, bytes: [u8], now: Duration = 0s) -> Sighting? {
   last = words.bytes.last() else panic("a result has some text")
   @end_stroke()
+
+  // A counter may rub itself out many times in one read. So the look that an erasure needs is put
+  // off for as long as the cursor only goes back along its row.
+  var is_look_owed = false
   for at, byte in bytes {
     shown = @recent.size
     @push(byte)
     may_end_words = byte == last and @recent.size > shown
     is_afresh = may_end_words and @recent.ends_with(words)
     is_over = @is_stroke_over(bytes[at + 1..])
-    if is_afresh or (may_end_words or is_over) and @could_complete(words, is_over) {
+    goes_back = bytes.get(at + 1) is some('\r' | watcher.backspace)
+    var is_due = is_afresh or (may_end_words or is_over) and @could_complete(words, is_over)
+    if is_due and goes_back and @only_erases() {
+      is_due = false
+      is_look_owed = true
+    }
+
+    if is_due or is_look_owed and is_over and not goes_back {
+      is_look_owed = false
       change = @monitor.study_change(words)
       if is_afresh and change.after.copies(words) > 0 and @monitor.has_just_drawn(words) {
         return Sighting { size: at + 1, change: none }
@@ -86,7 +98,9 @@ pub fn Watcher.push_until(edit self, words: Str, bytes: [u8], now: Duration = 0s
       if @brings_copy(change, words, now) { return Sighting { size: at + 1, change } }
     }
 
-    if is_over { @end_stroke() }
+    if is_over {
+      if is_look_owed { @stroke_start = @recent.size } else { @end_stroke() }
+    }
   }
 
   none
@@ -116,6 +130,12 @@ fn Watcher.is_stroke_over(self, next: [u8]) -> Bool {
   not (is_return and @monitor.undrawn.ends_with("\u{1b}[2K"))
 }
 
+fn Watcher.stroke(self) -> [u8] { @recent[@stroke_start..].trim_partial_char().trim() }
+
+fn Watcher.only_erases(self) -> Bool {
+  @monitor.pending is some(:cursor) and not @is_stroke_unclear and @stroke().is_empty()
+}
+
 fn Watcher.end_stroke(edit self) {
   if @monitor.pending is not none { @monitor.draw() }
   @stroke_start = @recent.size
@@ -129,7 +149,7 @@ fn Watcher.could_complete(self, words: Str, is_over: Bool) -> Bool {
     if @is_screen_all_recent() { return false }
 
     // A stroke that only erases is empty, and could join any two parts of the words.
-    stroke = @recent[@stroke_start..].trim_partial_char().trim()
+    stroke = @stroke()
     could_end = not stroke.is_empty() and words.bytes.ends_with(stroke)
     if not (could_end or is_over and passage.could_begin(words, stroke)) { return false }
   }

@@ -61,7 +61,7 @@ make("run sh greet.sh Hello\ncue 5 Hello World", 3, "without", greet="echo World
 
 # Floods on the largest screen, which keep almost showing the result. Reading the whole screen at each
 # such point would take minutes, and so run into the timeout.
-for line in [r"\n%d", r"\r%d", r"\b\b\b\b\b\b%6d", r"\033[2K\r%d", r"\033[3;1H%d\033[K"]:
+for line in [r"\n%d", r"\r%d", r"\b\b\b\b\b\b%6d", r"\033[2K\r%d", r"\b \b\r%d", r"\033[3;1H%d\033[K"]:
     make("size 500x200\nrun sh flood.sh\ncue 2 3 passed", 0, "0:02.000", flood=rf"""
 echo passed 3
 seq 200000 | awk '{{ printf "{line}", $1 }}'
