@@ -243,3 +243,8 @@ test "whatever follows a cued result, the frame at its cue shows it" (
 
   expect recording.view(10_000_000).0.count("R") > recording.view(9_999_999).0.count("R")
 }
+
+test "a result that scrolls away is held, though the end of one line and the next would spell it" {
+  recording = filmed_demo("cue 4 18", ["say {List.filled_by(100, i => "{i + 1}").join("|")}"])
+  expect recording.view(4_000_000).0.ends_with("\n17\n18")
+}
