@@ -248,3 +248,32 @@ test "a result that scrolls away is held, though the end of one line and the nex
   recording = filmed_demo("cue 4 18", ["say {List.filled_by(100, i => "{i + 1}").join("|")}"])
   expect recording.view(4_000_000).0.ends_with("\n17\n18")
 }
+
+table Gap | output: Str | reading: Str {
+  joined  | ""          | ""
+  space   | " "         | " "
+  line    | "|"         | " "
+}
+
+type Gaps = List<Gap> where it.size == 3
+
+fn spaced(gaps: Gaps, spell: fn(Gap) -> Text) -> Text {
+  "Q{spell(gaps[0])}R{spell(gaps[1])}S{spell(gaps[2])}T"
+}
+
+test "a cued result can be read for a pause, whatever lookalike replaces it" (
+  gaps: Gaps,
+  later_gaps: Gaps,
+  delay: u8,
+) {
+  result = spaced(gaps, gap => gap.reading)
+  recording = filmed_demo("cue 5 {result}", [
+    "put {spaced(gaps, gap => gap.output)}",
+    "sleep {delay}",
+    "say ^[2J{spaced(later_gaps, gap => gap.output)}",
+  ])
+
+  for time in [5_000_000, 6_000_000] {
+    expect recording.view(time).0.words().list().join(" ").contains(result)
+  }
+}
