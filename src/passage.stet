@@ -76,7 +76,7 @@ pub fn Passage.copies(self, words: [u8]) -> Int {
   copies_in(with_single_gaps(text), words)
 }
 
-fn copies_in(text: [u8], words: [u8]) -> Int {
+pub fn copies_in(text: [u8], words: [u8]) -> Int {
   var copies = 0, rest = text
   while rest.find_bytes(words) is some(at) {
     copies += 1
@@ -121,6 +121,12 @@ fn with_single_gaps(text: [u8]) -> List<u8> {
   }
 
   result
+}
+
+// All that's on the screen, as it's compared with a result.
+pub fn read_screen(pane: tui.Pane) -> List<u8> {
+  top = pane.lines_scrolled
+  with_single_gaps(read_rows(pane, Rows { first: top, end: top + pane.rows }))
 }
 
 fn read_rows(pane: tui.Pane, rows: Rows) -> List<u8> {

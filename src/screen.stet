@@ -1,13 +1,12 @@
 // Questions about what a viewer would see.
 import extra/tui
+import ./passage
 import ./run { Run }
+import ./watcher
 
-// Spacing is ignored, so that text that wraps onto the next row still counts.
 pub fn copies_shown(pane: tui.Pane, text: Str) -> Int {
-  without_spaces(pane.frame(0).text()).count(without_spaces(text))
+  passage.copies_in(passage.read_screen(pane), watcher.words_of(text))
 }
-
-fn without_spaces(text: Str) -> Text { text.words().list().join("") }
 
 // The positions of the clips whose results are off the screen before the next reading pause is
 // over, as when they've scrolled away or been drawn over. That includes one that's gone before any
