@@ -277,3 +277,17 @@ test "a cued result can be read for a pause, whatever lookalike replaces it" (
     expect recording.view(time).0.words().list().join(" ").contains(result)
   }
 }
+
+test "the take holds on the whole of a dashboard that's drawn in one go" {
+  demo = ["Building", "Testing"].flat_map(state => [
+    "say ^[H^[2J+---+|State: {state}|web {state}|+---+",
+    "sleep 300",
+  ])
+
+  recording = filmed_demo("cue 4 State: Building\ncue 8 State: Testing", demo)
+  for time in [4_000_000, 7_000_000] {
+    expect recording.view(time).0 == "+---+\nState: Building\nweb Building\n+---+"
+  }
+
+  expect recording.view(8_000_000).0 == "+---+\nState: Testing\nweb Testing\n+---+"
+}
