@@ -17,14 +17,18 @@ fn take_of(text: Str, recorded: Run) -> Take? {
 
 fn filmed(text: Str) -> Take { take_of(text, run_of(text)) else panic("a cue was missed") }
 
-// What a viewer sees at this time: the demo's screen, and the row below it.
-fn Take.view(self, time: Int) -> (Text, Text) {
+fn Take.pane_at(self, time: Int) -> tui.Pane {
   var pane = tui.Pane.new(tui.Dimension(@columns), tui.Dimension(@rows), 0)
   for event in @events {
     if event.at <= time and event.kind is :output { _ = pane.push(event.text) }
   }
 
-  rows = pane.frame(0).runs().map(row => row.map(each => each.text).join(""))
+  pane
+}
+
+// What a viewer sees at this time: the demo's screen, and the row below it.
+fn Take.view(self, time: Int) -> (Text, Text) {
+  rows = @pane_at(time).frame(0).runs().map(row => row.map(each => each.text).join(""))
   (rows[..@rows - 1].join("\n").trim_end(), rows[@rows - 1].trim())
 }
 
@@ -290,4 +294,82 @@ test "the take holds on the whole of a dashboard that's drawn in one go" {
   }
 
   expect recording.view(8_000_000).0 == "+---+\nState: Testing\nweb Testing\n+---+"
+}
+
+// What a program draws after the result QR, when the script's next result is Z.
+type Drawing = update(paints.Update) | lines(count: Few) | same_result | next_result
+type Few = Int where 0 <= it <= 5
+
+fn Drawing.output(self) -> Text {
+  match self {
+    :update(update) => update.output()
+    :lines(count) => "line\r\n".repeat(count)
+    :same_result => "QR"
+    :next_result => "Z"
+  }
+}
+
+// It comes `lull` ms after the one before.
+data Follower { lull: Lull, drawing: Drawing }
+type Lull = Int where 0 <= it <= 12
+type Followers = List<Follower> where it.size <= 6
+
+table Ending | line: Str {
+  result     | "cue 14 Z"
+  key        | "press x"
+  prompt     | ""
+}
+
+// An old copy of a result is underlined, so that a test can tell it from the new one.
+fn without_old_copies(pane: tui.Pane) -> Text {
+  var text = ""
+  for row in 0..pane.rows {
+    for each in pane.row(pane.lines_scrolled + row) {
+      text.add(if each.style.underline { "_" } else { each.text })
+    }
+  }
+
+  text
+}
+
+test "a cue shows all that comes within 20 ms, unless that hides its result or brings the next" (
+  followers: Followers,
+  ending: Ending,
+  has_old_copy: Bool,
+  is_hurried: Bool,
+  is_split: Bool,
+) {
+  opening = "\u{1b}[H\u{1b}[2J{if has_old_copy { "\u{1b}[4mQR\u{1b}[m" } else { "" }}\r\n\r\n"
+  var demo: List<Text> = ["put {opening}", "key", "sleep 100", "say QR"]
+  var pane = tui.Pane.new(40, 5, 0)
+  _ = pane.push("{opening}QR")
+  unfinished = pane.frame(0).text().trim_end()
+  _ = pane.push("\r\n")
+
+  var time = 0, brings_next = false
+  for follower in followers {
+    demo.extend(["sleep {follower.lull}", "put {follower.drawing.output()}"])
+    time += follower.lull
+    if time > 20 { continue }
+    _ = pane.push(follower.drawing.output())
+    if ending is :result and follower.drawing is :next_result { brings_next = true }
+  }
+
+  demo.extend(["sleep 1500", "say |Z"])
+  reading = if is_hurried { "0..8" } else { "1..8" }
+  text = "size 40x5\nrun demo\npress x\nreading {reading}\ncue 10 QR\n{ending.line}"
+  recording = take_of(text, run_of(text, demo, if is_split { 1 } else { 4096 }))
+    else panic("there's room for every cue")
+
+  is_finished = not brings_next and without_old_copies(pane).contains("QR")
+  expected = if is_finished { pane.frame(0).text().trim_end() } else { unfinished }
+  expect not without_old_copies(recording.pane_at(9_999_999)).contains("QR")
+  expect without_old_copies(recording.pane_at(10_000_000)).contains("QR")
+  if is_finished or ending is :result { expect recording.view(10_000_000).0 == expected }
+
+  // The narrator is slower than the program here, so the take has to hold.
+  if ending is :result {
+    expect recording.view(12_000_000).0 == expected
+    expect recording.first_showing("Z") == 14_000_000
+  }
 }
