@@ -3,6 +3,7 @@ import ./fake_shell { FakeShell, perform_script }
 import ./paints { Updates }
 import ./performer { Shell, Trouble }
 import ./run { Run }
+import ./watcher
 
 fn run_of(text: Str, demo: [Text] = [], read_size: Size = 4096) -> Run {
   sim.set_max_delay(0ms)
@@ -226,7 +227,7 @@ test "whatever follows a cued result, the frame at its cue shows it" (
   has_old_copy: Bool,
   is_hurried: Bool,
 ) {
-  old_copy = if has_old_copy { "R" } else { "" }
+  old_copy = if has_old_copy { "^[4mR^[m" } else { "" }
   var demo: List<Text> = ["say {old_copy}", "key", "sleep 100", "put new R"]
   for sequel in sequels {
     if sequel.is_later { demo.push("sleep 1") }
@@ -245,7 +246,8 @@ test "whatever follows a cued result, the frame at its cue shows it" (
     return
   }
 
-  expect recording.view(10_000_000).0.count("R") > recording.view(9_999_999).0.count("R")
+  expect not without_old_copies(recording.pane_at(9_999_999)).contains("R")
+  expect without_old_copies(recording.pane_at(10_000_000)).contains("R")
 }
 
 test "a result that scrolls away is held, though the end of one line and the next would spell it" {
@@ -372,4 +374,42 @@ test "a cue shows all that comes within 20 ms, unless that hides its result or b
     expect recording.view(12_000_000).0 == expected
     expect recording.first_showing("Z") == 14_000_000
   }
+}
+
+test "a result that's changed in place is told from an old copy, whichever the burst wipes" {
+  (row, change) = each(("0/3 ready", "^[2H1"), ("1/3 not ready", "^[2;5H^[4P"))
+  (wiped, expected) = each((1, "\n1/3 ready\nmore"), (2, "1/3 ready\n1/3 ready"))
+  recording = filmed_demo("press x\ncue 5 1/3 ready", [
+    "put ^[H^[2J|{row}^[H1/3 ready",
+    "key",
+    "put {change}^[3H",
+    "put more^[{wiped}H^[2K^[4H",
+    "sleep 300",
+  ])
+
+  expect recording.view(5_000_000).0 == expected
+}
+
+test "a burst that only passes through the next result, in a half-finished overwrite, is shown" {
+  recording = filmed_demo("cue 4 Again\ncue 8 Passed: 29", [
+    "say ^[H^[2J|Passed: 19",
+    "sleep 300",
+    "put ^[HAgain|Passed: 20",
+    "sleep 300",
+    "put \rPassed: 29",
+  ])
+
+  expect recording.view(4_000_000).0 == "Again\nPassed: 20"
+}
+
+test "a result is on the screen at its cue, though the next one's burst wipes it for a while" {
+  demo: List<Text> = ["say A B", "sleep 5", "say ^[2JB", "sleep 300", "say A"]
+  expect filmed_demo("cue 4 A\nwait B", demo).first_showing("A") == 4_000_000
+}
+
+test "a prompt that lands on a result doesn't keep the rest of its burst back" {
+  text = "run demo\ncue 4 Done"
+  demo: List<Text> = ["put Done|more^[A\r^]{watcher.end_mark}\u{7}", "sleep 10"]
+  recording = take_of(text, run_of(text, demo)) else panic("a cue was missed")
+  expect recording.view(4_500_000).0 == "$ demo\nDone\nmore"
 }

@@ -4,6 +4,7 @@
 // down, and the only real time that it can leave out is in the waits, where that's marked.
 import tasks
 import extra/tui
+import ./burst { Arrived }
 import ./monitor { Change }
 import ./moves { Move }
 import ./run { Clip, Piece, Run }
@@ -36,19 +37,25 @@ pub data Trouble { line: Int, problem: Problem, screen: Text }
 
 pub fn perform(demo: [Move], columns: Columns, rows: Rows) -> Run fails Trouble {
   var stage = Stage { watcher: Watcher.new(columns, rows), clip_start: Clock.monotonic() }
-  var clips = List<Clip>()
+  var clips = List<Clip>(), arrived: Arrived? = none
   for i, move in demo {
     stage.make_move(demo.get(i - 1), move, demo.get(i + 1)) catch problem {
       fail Trouble { line: move.line, problem, screen: stage.watcher.monitor.text() }
     }
 
-    clips.push(Clip {
+    var clip = Clip {
       act: move.act,
       delay: move.span.shortest,
       length: stage.elapsed,
       pieces: replace(edit stage.pieces, []),
-    })
+    }
 
+    if demo.get(i - 1)?.act is some(:hold) and arrived is some(held) {
+      burst.gather(edit clips[i - 1], edit clip, held)
+    }
+
+    if move.act is :result(text) { arrived = Arrived { text, monitor: stage.watcher.monitor } }
+    clips.push(clip)
     stage.clip_start += stage.elapsed * 1us
     stage.elapsed = 0
   }
@@ -73,7 +80,8 @@ fn Stage.make_move(edit self, previous: Move?, move: Move, next: Move?) fails Pr
     :prompt => @await_prompt(move)
     :result(text) => @await_result(text, move.timeout)
     :hold => @finish_line(previous, next)
-    :pause => {}
+    // However short the pause is, no key may cut into the burst that has brought a result.
+    :pause => if previous?.act is some(:hold) { @let_pass(watcher.one_go.micros() + 1) }
     :shell_key(stroke) => @press(stroke)
     :shell_enter => {
       @press(enter)
@@ -163,8 +171,9 @@ fn Stage.is_half_finished(edit self, words: Str, change: Change, size: Size) -> 
   @watcher.is_half_finished(words, change, following.first_items(one_go_bytes))
 }
 
-// A take may rest after a result, which looks best at the end of its line. But the rest of the line
-// has to wait if it has the next result, or would push this one off the screen.
+// If a take can't show all of a result's burst before it rests, the end of the line looks best. But
+// the rest of the line has to wait too if it has the next result, or would push this one off the
+// screen.
 fn Stage.finish_line(edit self, previous: Move?, next: Move?) fails Problem {
   some(:result(found)) = previous?.act else panic("a hold follows a result")
   rest = @unread[..watcher.rest_of_line(@unread)]

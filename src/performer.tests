@@ -24,15 +24,15 @@ test "the keys are typed, and all the output is recorded in order, however it's 
 
 test "a result's clip ends with its last byte, at the time that it arrived" {
   sim.set_max_delay(0ms)
-  recorded = perform_script("run sleep 3000; say 3 passed in 1s|more\nwait passed")
-  expect results_of(recorded) == ["\r\n3 passed", " in 1s"]
+  recorded = perform_script("run sleep 3000; say 3 passed in 1s|more; sleep 99\nwait passed")
+  expect results_of(recorded) == ["\r\n3 passed", " in 1s\r\nmore\r\n"]
   clip = recorded.clips.first_where(each => each.act is :result(_)) else panic("no result")
   expect clip.length == 3_000_000 and clip.pieces.last()?.at == 3_000_000
 }
 
 test "results on one line are kept apart, and a repeated one is awaited again" {
-  expect results_of(perform_script("run say ok, ok!\nwait ok\nwait ok"))
-    == ["\r\nok", "", ", ok", "!"]
+  expect results_of(perform_script("run say ok, ok!; sleep 99\nwait ok\nwait ok"))
+    == ["\r\nok", "", ", ok", "!\r\n"]
 }
 
 test "the performer types at the fastest speed, and pauses for the shortest time" {

@@ -7,7 +7,8 @@ import ./timecode { Micros }
 // Output that arrived `at` this long after its clip began.
 pub data Piece { at: Micros, bytes: List<u8> }
 
-// `delay` is what the performer meant to wait before a key or in a pause.
+// `delay` is what the performer meant to wait before a key or in a pause. A hold's `length` is
+// that of its result's burst, and the next clip covers that time too.
 pub data Clip { act: Act, delay: Int, length: Micros, pieces: List<Piece> = [] }
   where every i in 0..pieces.size {
     pieces[i].at <= length and (i == 0 or pieces[i - 1].at <= pieces[i].at)

@@ -22,7 +22,8 @@ pub fn fleeting_results(recorded: Run) -> Set<Int> {
         if copies_shown(pane, text) < copies { fleeting.add(position) }
       }
 
-      newest.clear()
+      // The rest of a hold's burst leaves its own result on the screen, but maybe not earlier ones.
+      newest.retain(((position, _, _)) => clip.act is :hold and position < at - 1)
     }
 
     for piece in clip.pieces[at_once..] { _ = pane.push(piece.bytes) }

@@ -42,6 +42,10 @@ spec fn ends_together(scene: Scene, clip: Clip) -> Bool {
   }
 }
 
+spec fn is_shown_at_once(scene: Scene) -> Bool {
+  every shot in scene.shots { shot.at == scene.start }
+}
+
 spec fn is_honest_wait(scene: Scene, clip: Clip) -> Bool {
   length = scene.end - scene.start
   if scene.shortened_from is some(real) {
@@ -58,7 +62,7 @@ spec fn obeys(scene: Scene, move: Move, clip: Clip) -> Bool {
     and if is_wait(move.act) {
       is_honest_wait(scene, clip) and ends_together(scene, clip)
     } else if move.act is :hold {
-      0 <= length <= move.span.longest
+      0 <= length <= move.span.longest and is_shown_at_once(scene)
     } else {
       move.span.shortest <= length <= move.span.longest
     }
@@ -157,16 +161,23 @@ fn beat_for(move: Move, clip: Clip, hold: Hold) -> Beat {
   }
 }
 
-// Stretches or squeezes the clip evenly.
+// Stretches or squeezes the clip evenly. A hold's output is all shown first, and then it's still.
 fn scene_for(move: Move, clip: Clip, start: Int, end: Int) -> Scene {
   require start <= end
 
   claim result.start == start and result.end == end and is_faithful(result, clip)
-  claim if clip.length > 0 or start == end { ends_together(result, clip) }
+  claim if move.act is :hold {
+    is_shown_at_once(result)
+  } else if clip.length > 0 or start == end {
+    ends_together(result, clip)
+  } else {
+    true
+  }
+
   claim result.shortened_from
     == if is_wait(move.act) and end - start < clip.length { clip.length } else { none }
 
-  length = end - start
+  length = if move.act is :hold { 0 } else { end - start }
   var shots = List<Shot>(), offset = 0
   for i, piece in clip.pieces {
     invariant shots.size == i

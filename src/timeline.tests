@@ -33,7 +33,7 @@ test "a long wait is shortened evenly, and a short one isn't" {
 
   expect (short.start, short.end, short.shortened_from) == (19_500_000, 20_000_000, none)
   expect long.shortened_from == 60_000_000
-  expect long.shots.map(shot => shot.at) == [20_000_000, 23_000_000, 26_000_000]
+  expect long.shots.map(shot => shot.at) == [23_000_000, 26_000_000]
 }
 
 test "however much a wait is shortened, output that came later isn't in its first frame" {
@@ -69,4 +69,12 @@ test "a cued result that would vanish is held long enough to read" {
   expect holds_of("{command}\ncue 10 A") == [1_500_000]
   expect holds_of("{command}\ncue 10 A\nend 11.6") == [800_000]
   expect holds_of("{command}\nwait A") == [0]
+}
+
+test "a burst doesn't change how long a wait is, or whether a result has to be held" {
+  expect holds_of("run say A; sleep 15; say more; sleep 985; say B\ncue 10 A\ncue 13 B")
+    == [2_000_000, 0]
+
+  // Here the burst scrolls the command away, which has the result's text too.
+  expect holds_of("size 40x3\nrun say A; sleep 5; say more; sleep 99\ncue 10 A") == [0]
 }
