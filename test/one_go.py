@@ -6,11 +6,13 @@ import re
 import subprocess
 from pathlib import Path
 
+SETTINGS = "typing 200..1000 wpm\nreading 1..8s\ntimeout 3s\n"
 
-def make(script, program, message, code=0):
+
+def make(script, program, message, code=0, size=""):
     Path("take.cast").unlink(missing_ok=True)
     Path("app.sh").write_text(program)
-    Path("demo.cue").write_text("typing 200..1000 wpm\nreading 1..8s\ntimeout 3s\nrun sh app.sh\n" + script)
+    Path("demo.cue").write_text(f"{size}{SETTINGS}run sh app.sh\n{script}")
     command = [os.environ["PROGRAM"], "make", "demo.cue", "-o", "take.cast"]
     done = subprocess.run(command, capture_output=True, text=True)
     assert (done.returncode, done.stdout) == (code, "") and message in done.stderr, done
@@ -120,3 +122,10 @@ sleep 0.3
 printf 'Finished\n'
 """, "0:08.000")
 holds("row 5 of", 4, 1, "$ sh app.sh" + "".join(f"\nrow {n} of 60" for n in range(1, 6)))
+
+# This is written in a millisecond. But each word of it could be a part of the next result, so
+# following it takes far longer than 20 ms.
+words = "".join(f"\033[{y};{x}Habc" for y in range(2, 12) for x in range(1, 490, 4))
+Path("frame").write_text(f"\033[H\033[2JState: Up{words}")
+make("cue 4 State: Up\ncue 8 State: abc", "cat frame; sleep 0.3; echo; echo State: abc", "0:08.000", size="size 500x200\n")
+holds("State: Up", 4, 1, "State: Up" + ("\n" + " ".join(["abc"] * 123)) * 10)
