@@ -81,7 +81,7 @@ fn Stage.make_move(edit self, previous: Move?, move: Move, next: Move?) fails Pr
     :result(text) => @await_result(text, move.timeout)
     :hold => @finish_line(previous, next)
     // However short the pause is, no key may cut into the burst that has brought a result.
-    :pause => if previous?.act is some(:hold) { @let_pass(watcher.one_go.micros() + 1) }
+    :pause => if previous?.act is some(:hold) { @let_pass(watcher.one_go.micros()) }
     :shell_key(stroke) => @press(stroke)
     :shell_enter => {
       @press(enter)
@@ -150,8 +150,23 @@ fn Stage.await_result(edit self, text: Str, timeout: Micros) fails Problem {
     } else {
       @record(sighting.size)
       @watcher.forget()
+      @read_burst()
       return
     }
+  }
+}
+
+// Following output can take longer than it took to come, so the rest of a result's burst is read
+// first, to learn its real time. But a program that queries the terminal may need its reply to go
+// on.
+fn Stage.read_burst(edit self) fails Problem {
+  end = @clip_start + @elapsed * 1us + watcher.one_go
+  var probe = tui.Pane.new(1, 1, 0), replies = probe.push(@unread)
+  while replies.is_empty() and Clock.monotonic() <= end {
+    // If the shell has exited, that's for a later move to report.
+    arrival = listen(end) catch :shell_gone { return }
+    replies = probe.push(arrival.bytes)
+    if not arrival.bytes.is_empty() { @ahead.push_back(arrival) }
   }
 }
 

@@ -249,3 +249,20 @@ test "what a program draws while a line is typed can become a part of a result" 
   demo = "sleep 900, put ^7^[4;1H0/3 ready^8, ask, sleep 100, put ^[4;1H3"
   expect wait_for("type yes please\nwait 3/3 ready", demo, each(1, 4096)) == 100
 }
+
+test "a program that asks where the cursor is gets its answer in time to finish its burst" {
+  sim.set_max_delay(0ms)
+  recorded = perform_script(
+    "run say A; sleep {each(0, 5)}; put ^[6n; key; sleep 5; say rest; sleep 99\nwait A"
+  )
+
+  expect results_of(recorded)[1].ends_with("rest\r\n")
+}
+
+test "a shell that exits just after a result doesn't take that result back" {
+  expect perform_script("run say A; exit\nwait A") fails Trouble {
+    line: 1,
+    problem: :shell_gone,
+    ..,
+  }
+}
