@@ -28,6 +28,8 @@ pub fn gather(edit hold: Clip, edit next: Clip, arrived: Arrived) {
   if count == 0 { return }
   pieces = hold.pieces + next.pieces[..count]
   if not arrived.stays_through(pieces.flat_map(piece => piece.bytes)) { return }
+
+  // allow(slow-guard): it's one pass over 20 ms of output.
   hold = Clip { ..hold, length: next.pieces[count - 1].at, pieces }
   next.pieces.remove_range(0, count)
 }
