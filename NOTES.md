@@ -1,7 +1,7 @@
 # Notes
 
 ## Open questions
-- **Should `fit` look for a saved run's results again?** A run holds the moments at which its results were found. One that was saved by a version that only found text printed from left to right may hold too late a moment, and its take then shows that result early. For now such a run opens and keeps its moments, so it has to be recorded again.
+None.
 
 ## Rules that must always hold
 1. If I get a take, each result comes onto the screen at the very moment that my narrator mentions it, and not before, however my program draws it.
@@ -11,6 +11,7 @@
 5. I'm only refused a take if no pacing could meet my cues, and I'm told every cue that's at fault.
 6. An answer that I meant for a program isn't run by the shell once that program has ended.
 7. I'm never told that a result didn't appear when my command plainly showed it while I waited.
+8. While my narrator speaks of a result, viewers see the screen that my program finished drawing, unless that would hide the result or reveal the next one.
 
 ## Other rules
 - A cue with too much room, even for the slowest typing and the longest pauses, is named and gives no take.
@@ -25,7 +26,9 @@
 - A wait is never played slower than it ran. One of 0.8s or less isn't shortened, and no wait is shortened below that.
 - The idle prompt before the first command has nothing to read, so it has no upper limit.
 - A take holds still on a cued result for a reading pause, if the result would be off the screen by the end of the next pause, or is wiped by the output that came with it. Such a hold lasts at least a frame, if the longest pause allows. It may also hold one, for anything up to the longest pause, when the script's next line is another result. Holds aren't marked.
-- The real run types as fast and pauses as briefly as allowed. A take slows those down, along with any output that came meanwhile.
+- What comes in one go with a result shows with it for `wait` too, since a `wait` may become a `cue` after `record`. The shell's next prompt is left out of it, unless it's read together with the command's output.
+- For what a cue shows, the script's next result only counts if no key comes before it, since it can't appear until after that key.
+- The real run types as fast and pauses as briefly as allowed, but sends a command no key within 20 ms of its result. A take slows those down, along with any output that came meanwhile.
 - A take is redrawn from the real output through a terminal emulator, in frames of 20ms. So it has no scrollback, bell or window title, and output that's replaced within one frame isn't seen.
 - After `record`, a script may change its cues, its slowest typing speed, its longest pause and its timeouts. If the keys, their rhythm, the results, the shortest pauses or the size differ, `fit` asks for a new run.
 - Each cue has to be later than the one before it. Times go to the millisecond, and up to 100 hours.

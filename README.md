@@ -73,6 +73,22 @@ A result of several lines isn't noticed if they only come together by scrolling 
 A flood that keeps clearing several lines, thousands of times a second, is recorded several times more
 slowly than other output while a result is awaited.
 
+## What a cue shows
+
+Output that comes in one go with a cued result, meaning within 20 ms of it, shows at the cue too, before
+any hold. So viewers see the screen that the program finished drawing. Later output comes after the hold.
+
+**If that output would bring on the script's next result, or leave this one off the screen, the take
+holds at the end of the result's line instead,** or on the result itself if even that is too far. The
+screen may then be half drawn. An old copy of the result doesn't stand in for it, but one that's drawn
+again does.
+
+The 20 ms are measured as oncue reads the output. So a burst can be cut short on a very busy machine, or
+if it's hundreds of KB long, or has thousands of cursor moves before its result on a very large screen.
+
+A saved run keeps what it recorded, including where it holds. Record it again to get a newer version's
+fixes.
+
 ## What's proved, and what's tested
 
 A recorded run is a row of keys, pauses and waits. These are proved of the timeline that it's fitted to:
@@ -81,13 +97,17 @@ A recorded run is a row of keys, pauses and waits. These are proved of the timel
 - All the recorded output is placed, in its order, and nothing else is.
 - Each pause and each delay between keys is within its limits. A line whose delays are within theirs
   is typed neither faster nor slower than allowed. A hold on a result is no longer than a reading pause.
+- A hold shows all its output as it begins, and then nothing more.
 - A wait keeps its real length, or else is flagged as shortened and lasts at least 0.8s.
 - Given how short and how long each step may be, cues are only refused if no timing could meet them
   all. Then each cue that can't be reached from the one before it is named, and no other.
 
+It's also proved that moving a burst into its result's hold keeps the output's order and the next wait's
+length, and takes neither the next result nor anything that came after 20 ms.
+
 The rest is only tested: reading a script and giving each step its limits and cues, driving bash,
-finding a result on the screen, deciding which results to hold, drawing the timeline and its marks as
-frames, and playing them. The tests watch finished takes through a terminal emulator, for written and
-generated scripts and for generated programs that draw in place, and test/ runs the built program on
-a real pseudo-terminal. Whether a saved run belongs to its script is checked on every `fit`. Takes
-haven't been tried in other players.
+finding a result on the screen, deciding which results to hold, that all of a burst is shown and leaves
+its result on the screen, drawing the timeline and its marks as frames, and playing them. The tests
+watch finished takes through a terminal emulator, for written and generated scripts and for generated
+programs that draw in place, and test/ runs the built program on a real pseudo-terminal. Whether a
+saved run belongs to its script is checked on every `fit`. Takes haven't been tried in other players.

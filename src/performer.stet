@@ -1,7 +1,8 @@
 // Performs the moves on a terminal, and records what it shows.
 //
 // It types as fast and pauses as briefly as the script allows. So a take only ever slows those
-// down, and the only real time that it can leave out is in the waits, where that's marked.
+// down, and apart from a result's burst, the only real time that it can leave out is in the waits,
+// where that's marked.
 import tasks
 import extra/tui
 import ./burst { Arrived }
