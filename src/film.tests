@@ -367,7 +367,9 @@ test "a cue shows all that comes within 20 ms, unless that hides its result or b
   expected = if is_finished { pane.frame(0).text().trim_end() } else { unfinished }
   expect not without_old_copies(recording.pane_at(9_999_999)).contains("QR")
   if is_finished or ending is :result { expect recording.view(10_000_000).0 == expected }
-  if not is_finished { expect without_old_copies(recording.pane_at(10_000_000)).contains("QR") }
+  if not is_finished {
+    expect without_old_copies(recording.pane_at(10_000_000)).contains("QR")
+  }
 
   // The narrator is slower than the program here, so the take has to hold.
   if ending is :result {
