@@ -55,37 +55,63 @@ spec fn is_honest_wait(scene: Scene, clip: Clip) -> Bool {
   }
 }
 
-spec fn obeys(scene: Scene, move: Move, clip: Clip) -> Bool {
-  length = scene.end - scene.start
+// The moves, with their real clips, and the positions of the results that vanish unless they're
+// held.
+pub spec data Footage { demo: List<Move>, clips: List<Clip>, fleeting: Set<Int> }
+
+spec fn Footage.follows_cue(self, at: Int) -> Bool { @demo.get(at - 1)?.cue is not none }
+
+spec fn Footage.must_hold(self, at: Int) -> Bool { @follows_cue(at) and @fleeting.has(at - 1) }
+
+spec fn Footage.may_hold(self, at: Int) -> Bool {
+  @must_hold(at) or @follows_cue(at) and @demo.get(at + 1)?.act is some(:result(_))
+}
+
+// A vanishing result is held for a reading pause, and for a frame if the longest pause allows.
+spec fn Footage.shortest(self, at: Int) -> Int {
+  move = @demo.get(at) else return 0
+  if is_wait(move.act) { return min(@clips.get(at)?.length else 0, 800_000) }
+  if move.act is not :hold { return move.span.shortest }
+  if @must_hold(at) { max(move.span.shortest, min(20_000, move.span.longest)) } else { 0 }
+}
+
+spec fn Footage.longest(self, at: Int) -> Int {
+  move = @demo.get(at) else return 0
+  if is_wait(move.act) { return @clips.get(at)?.length else 0 }
+  if move.act is not :hold or @may_hold(at) { move.span.longest } else { 0 }
+}
+
+spec fn obeys(scene: Scene, footage: Footage, at: Int) -> Bool {
+  move = footage.demo.get(at) else return false
+  clip = footage.clips.get(at) else return false
   is_faithful(scene, clip)
+    and footage.shortest(at) <= scene.end - scene.start <= footage.longest(at)
     and if move.cue is some(cue) { scene.end == cue } else { true }
     and if is_wait(move.act) {
       is_honest_wait(scene, clip) and ends_together(scene, clip)
-    } else if move.act is :hold {
-      0 <= length <= move.span.longest and is_shown_at_once(scene)
     } else {
-      move.span.shortest <= length <= move.span.longest
+      scene.shortened_from is none and (move.act is not :hold or is_shown_at_once(scene))
     }
+}
+
+// Whether these scenes follow one another from the start, and each keeps all the rules of its move.
+pub spec fn is_timeline(scenes: [Scene], footage: Footage) -> Bool {
+  scenes.size == footage.demo.size and every i in 0..scenes.size {
+    obeys(scenes[i], footage, i) and scenes[i].start == if i == 0 { 0 } else { scenes[i - 1].end }
+  }
 }
 
 pub fn lay_out(demo: [Move], recorded: Run) -> Timeline {
   require recorded.clips.size == demo.size
-
-  claim if result is :scenes(scenes) {
-    scenes.size == demo.size and every i in 0..demo.size {
-      obeys(scenes[i], demo[i], recorded.clips[i])
-        and scenes[i].start == if i == 0 { 0 } else { scenes[i - 1].end }
-    }
+  spec footage = Footage {
+    demo,
+    clips: recorded.clips,
+    fleeting: screen.fleeting_results(recorded),
   }
 
-  fleeting = screen.fleeting_results(recorded)
-  var beats = List<Beat>()
-  for i, move in demo {
-    invariant beats.size == i and every j in 0..i { suits(beats[j], demo[j], recorded.clips[j]) }
+  claim if result is :scenes(scenes) { is_timeline(scenes, footage) }
 
-    beats.push(beat_for(move, recorded.clips[i], hold_at(demo, i, fleeting)))
-  }
-
+  beats = beats_for(demo, recorded.clips, screen.fleeting_results(recorded))
   schedule = match pacing.fit(beats) {
     :met(met) => met
     :missed(misses) => return :missed(misses)
@@ -95,9 +121,7 @@ pub fn lay_out(demo: [Move], recorded: Run) -> Timeline {
   var scenes = List<Scene>()
   for i, move in demo {
     invariant scenes.size == i and every j in 0..i {
-      obeys(scenes[j], demo[j], recorded.clips[j])
-        and scenes[j].start == times[j]
-        and scenes[j].end == times[j + 1]
+      obeys(scenes[j], footage, j) and scenes[j].start == times[j] and scenes[j].end == times[j + 1]
     }
 
     scenes.push(scene_for(move, recorded.clips[i], times[i], times[i + 1]))
@@ -117,20 +141,32 @@ fn hold_at(demo: [Move], at: Size, fleeting: Set<Int>) -> Hold {
   if demo.get(at + 1)?.act is some(:result(_)) { :if_needed } else { :not_allowed }
 }
 
-spec fn suits(beat: Beat, move: Move, clip: Clip) -> Bool {
-  beat.cue == move.cue
-    and if is_wait(move.act) {
-      beat.span.shortest == min(clip.length, 800_000) and beat.span.longest == clip.length
-    } else if move.act is :hold {
-      beat.span.longest <= move.span.longest
-    } else {
-      beat.span == move.span
-    }
+// Each beat has all the freedom that its move allows, and no more.
+spec fn suits(beats: [Beat], footage: Footage) -> Bool {
+  beats.size <= footage.demo.size and every i in 0..beats.size {
+    beats[i].cue == footage.demo[i].cue
+      and beats[i].span.shortest == footage.shortest(i)
+      and beats[i].span.longest == footage.longest(i)
+  }
+}
+
+fn beats_for(demo: [Move], clips: [Clip], fleeting: Set<Int>) -> List<Beat> {
+  require clips.size == demo.size
+  spec footage = Footage { demo, clips, fleeting }
+
+  claim result.size == demo.size and suits(result, footage)
+
+  var beats = List<Beat>()
+  for i, move in demo {
+    invariant beats.size == i and suits(beats, footage)
+
+    beats.push(beat_for(move, clips[i], hold_at(demo, i, fleeting)))
+  }
+
+  beats
 }
 
 fn beat_for(move: Move, clip: Clip, hold: Hold) -> Beat {
-  claim suits(result, move, clip)
-
   match move.act {
     :prompt | :result(_) => {
       shortest = min(clip.length, shortest_marked_wait)
@@ -144,10 +180,10 @@ fn beat_for(move: Move, clip: Clip, hold: Hold) -> Beat {
       span = match hold {
         :not_allowed => moves.instant
         :if_needed => Span { shortest: 0, natural: 0, longest: move.span.longest }
-        :required => Span {
-          ..move.span,
+        :required => {
           // Without a frame to itself, the result wouldn't be seen at all.
-          shortest: max(move.span.shortest, min(frame_time, move.span.natural)),
+          shortest = max(move.span.shortest, min(frame_time, move.span.longest))
+          Span { ..move.span, shortest, natural: max(move.span.natural, shortest) }
         }
       }
 
@@ -183,13 +219,39 @@ fn scene_for(move: Move, clip: Clip, start: Int, end: Int) -> Scene {
     invariant shots.size == i
       and 0 <= offset <= length
       and (i == 0 or shots[i - 1].at == start + offset)
+    invariant i == 0 or offset == offset_of(clip.pieces[i - 1].at, clip.length, length)
 
-    // Later output stays out of the scene's first frame, which may be a cue's.
-    scaled = max(shares.portion(length, piece.at, clip.length), min(piece.at, 1))
-    offset = min(scaled.round_up(frame_time), length)
+    proof if i > 0 {
+      offsets_keep_order(clip.pieces[i - 1].at, piece.at, clip.length, length)
+    }
+
+    offset = offset_of(piece.at, clip.length, length)
     shots.push(Shot { at: start + offset, bytes: piece.bytes })
   }
 
   is_shortened = move.act is :prompt | :result(_) and length < clip.length
   Scene { start, end, shots, shortened_from: if is_shortened { clip.length } else { none } }
+}
+
+// How far into a scene of this length to show what came `at` this time in its clip.
+fn offset_of(at: Micros, real_length: Micros, length: Int) -> Int {
+  require at <= real_length and length >= 0
+
+  claim 0 <= result <= length
+  claim if at == real_length and at > 0 { result == length }
+
+  // Later output stays out of the scene's first frame, which may be a cue's.
+  claim if length > 0 { (result == 0) == (at == 0) }
+
+  scaled = max(shares.portion(length, at, real_length), min(at, 1))
+  min(scaled.round_up(frame_time), length)
+}
+
+proof fn offsets_keep_order(earlier: Micros, later: Micros, real_length: Micros, length: Int) {
+  require earlier <= later <= real_length and length >= 0
+
+  claim if offset_of(earlier, real_length, length) returns first
+      and offset_of(later, real_length, length) returns second {
+    first <= second
+  }
 }

@@ -71,6 +71,13 @@ test "a cued result that would vanish is held long enough to read" {
   expect holds_of("{command}\nwait A") == [0]
 }
 
+test "a vanishing result is held for the shortest pause or a frame, or else there's no take" {
+  (reading, least) = each(("0.8..8", 800), ("0..8", 20), ("0.005..8", 20), ("0..0.01", 10))
+  text = "run say A^[2J; sleep 100; say B\nreading {reading}\ncue 10 A\ncue 10."
+  expect holds_of("{text}{least + 100} B") == [least * 1000, 0]
+  expect timeline_of("{text}{least + 99} B") is :missed([_])
+}
+
 test "a burst doesn't change how long a wait is, or whether a result has to be held" {
   expect holds_of("run say A; sleep 15; say more; sleep 985; say B\ncue 10 A\ncue 13 B")
     == [2_000_000, 0]
