@@ -30,7 +30,7 @@ spec fn keeps_to(beat: Beat, start: Int, end: Int) -> Bool {
 }
 
 // Whether these beats lead from one cue, or the start, to the next cue, and can't fill that time.
-spec fn is_impossible(beats: [Beat], from: Int, to: Int) -> Bool {
+pub spec fn is_impossible(beats: [Beat], from: Int, to: Int) -> Bool {
   0 <= from < to <= beats.size
     and (from == 0 or beats[from - 1].cue is not none)
     and beats[to - 1].cue is not none
@@ -38,6 +38,14 @@ spec fn is_impossible(beats: [Beat], from: Int, to: Int) -> Bool {
     and not (least_for(beats[from..to])
       <= cue_before(beats, to) - cue_before(beats, from)
       <= most_for(beats[from..to]))
+}
+
+// Whether the miss names an impossible cue, and says truly how far off it is.
+pub spec fn is_true_miss(miss: Miss, beats: [Beat]) -> Bool {
+  is_impossible(beats, miss.from, miss.to)
+    and miss.room == cue_before(beats, miss.to) - cue_before(beats, miss.from)
+    and miss.least == least_for(beats[miss.from..miss.to])
+    and miss.most == most_for(beats[miss.from..miss.to])
 }
 
 spec fn cue_before(beats: [Beat], at: Int) -> Int {
@@ -50,7 +58,7 @@ spec fn most_for(beats: [Beat]) -> Int { beats.sum(beat => beat.span.longest) }
 pub fn fit(beats: [Beat]) -> Fit {
   claim if result is :met(schedule) { schedule.beats == beats }
   claim if result is :missed(misses) {
-    misses.size > 0 and every miss in misses { is_impossible(beats, miss.from, miss.to) }
+    misses.size > 0 and every miss in misses { is_true_miss(miss, beats) }
   }
 
   claim if result is :missed(misses) { names_all(misses, beats, beats.size) }
@@ -83,7 +91,7 @@ pub fn fit(beats: [Beat]) -> Fit {
 }
 
 // Whether each impossible cue on the first `count` beats is among the misses.
-spec fn names_all(misses: [Miss], beats: [Beat], count: Int) -> Bool {
+pub spec fn names_all(misses: [Miss], beats: [Beat], count: Int) -> Bool {
   every to in 0..=count {
     every from in 0..to {
       if is_impossible(beats, from, to) {

@@ -35,6 +35,7 @@ pub fn portion(amount: Int, part: Int, whole: Int) -> Int {
   require amount >= 0 and 0 <= part <= whole
 
   claim 0 <= result <= amount
+  claim if whole > 0 { result == amount * part / whole }
   claim if part == whole and whole > 0 { result == amount }
   claim if part == 0 { result == 0 }
   claim if amount <= whole { result <= part and amount - result <= whole - part }

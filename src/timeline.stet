@@ -1,4 +1,6 @@
 // Lays the real run out on the narration's timeline, as a scene for each move.
+part proofs/timeline
+
 import ./moves { Act, Move }
 import ./pacing { Beat, Miss }
 import ./run { Clip, Run }
@@ -101,6 +103,45 @@ pub spec fn is_timeline(scenes: [Scene], footage: Footage) -> Bool {
   }
 }
 
+// Whether the moves from `from` up to `to` lead from one cue, or the start, to the next cue.
+spec fn Footage.is_section(self, from: Int, to: Int) -> Bool {
+  0 <= from < to <= @demo.size
+    and (from == 0 or @follows_cue(from))
+    and @follows_cue(to)
+    and every i in from..to - 1 { @demo[i].cue is none }
+}
+
+spec fn Footage.room(self, from: Int, to: Int) -> Int {
+  (@demo.get(to - 1)?.cue else 0) - (@demo.get(from - 1)?.cue else 0)
+}
+
+spec fn Footage.least(self, from: Int, to: Int) -> Int {
+  range_list(from, to).sum(i => @shortest(i))
+}
+
+spec fn Footage.most(self, from: Int, to: Int) -> Int { range_list(from, to).sum(i => @longest(i)) }
+
+spec fn Footage.is_at_fault(self, from: Int, to: Int) -> Bool {
+  @is_section(from, to) and not (@least(from, to) <= @room(from, to) <= @most(from, to))
+}
+
+// Whether the misses name each cue that's at fault and no other, and say truly how far off it is.
+pub spec fn are_the_faults(misses: [Miss], footage: Footage) -> Bool {
+  (every miss in misses {
+    footage.is_at_fault(miss.from, miss.to)
+      and miss.room == footage.room(miss.from, miss.to)
+      and miss.least == footage.least(miss.from, miss.to)
+      and miss.most == footage.most(miss.from, miss.to)
+  })
+    and every to in 0..=footage.demo.size {
+      every from in 0..to {
+        if footage.is_at_fault(from, to) {
+          any miss in misses { miss.to == to }
+        }
+      }
+    }
+}
+
 pub fn lay_out(demo: [Move], recorded: Run) -> Timeline {
   require recorded.clips.size == demo.size
   spec footage = Footage {
@@ -110,11 +151,21 @@ pub fn lay_out(demo: [Move], recorded: Run) -> Timeline {
   }
 
   claim if result is :scenes(scenes) { is_timeline(scenes, footage) }
+  claim if result is :missed(misses) { misses.size > 0 and are_the_faults(misses, footage) }
+
+  // A take is never refused if any scenes at all would have done.
+  claim if result is :missed(_) {
+    every scenes: List<Scene> { not is_timeline(scenes, footage) }
+  }
 
   beats = beats_for(demo, recorded.clips, screen.fleeting_results(recorded))
   schedule = match pacing.fit(beats) {
     :met(met) => met
-    :missed(misses) => return :missed(misses)
+    :missed(misses) => {
+      proof misses_are_the_faults(misses, beats, footage)
+      proof no_timeline_has_a_fault(footage, misses[0].from, misses[0].to)
+      return :missed(misses)
+    }
   }
 
   times = schedule.times
@@ -219,10 +270,10 @@ fn scene_for(move: Move, clip: Clip, start: Int, end: Int) -> Scene {
     invariant shots.size == i
       and 0 <= offset <= length
       and (i == 0 or shots[i - 1].at == start + offset)
-    invariant i == 0 or offset == offset_of(clip.pieces[i - 1].at, clip.length, length)
+    invariant i == 0 or offset == even_offset(clip.pieces[i - 1].at, clip.length, length)
 
     proof if i > 0 {
-      offsets_keep_order(clip.pieces[i - 1].at, piece.at, clip.length, length)
+      offsets_keep_their_order(clip.pieces[i - 1].at, piece.at, clip.length, length)
     }
 
     offset = offset_of(piece.at, clip.length, length)
@@ -237,7 +288,7 @@ fn scene_for(move: Move, clip: Clip, start: Int, end: Int) -> Scene {
 fn offset_of(at: Micros, real_length: Micros, length: Int) -> Int {
   require at <= real_length and length >= 0
 
-  claim 0 <= result <= length
+  claim 0 <= result <= length and result == even_offset(at, real_length, length)
   claim if at == real_length and at > 0 { result == length }
 
   // Later output stays out of the scene's first frame, which may be a cue's.
@@ -247,11 +298,7 @@ fn offset_of(at: Micros, real_length: Micros, length: Int) -> Int {
   min(scaled.round_up(frame_time), length)
 }
 
-proof fn offsets_keep_order(earlier: Micros, later: Micros, real_length: Micros, length: Int) {
-  require earlier <= later <= real_length and length >= 0
-
-  claim if offset_of(earlier, real_length, length) returns first
-      and offset_of(later, real_length, length) returns second {
-    first <= second
-  }
+spec fn even_offset(at: Int, real_length: Int, length: Int) -> Int {
+  if at <= 0 or real_length <= 0 { return 0 }
+  min(max(length * at / real_length, 1).ceil_div(20_000) * 20_000, length)
 }

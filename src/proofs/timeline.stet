@@ -1,0 +1,62 @@
+// Lemmas for the timeline's claims.
+part of timeline
+
+proof fn offsets_keep_their_order(earlier: Int, later: Int, real_length: Int, length: Int) {
+  require 0 <= earlier <= later and length >= 0
+
+  claim even_offset(earlier, real_length, length) <= even_offset(later, real_length, length)
+}
+
+proof fn misses_are_the_faults(misses: [Miss], beats: [Beat], footage: Footage) {
+  require beats.size == footage.demo.size and suits(beats, footage)
+  require every miss in misses { pacing.is_true_miss(miss, beats) }
+  require pacing.names_all(misses, beats, beats.size)
+
+  claim are_the_faults(misses, footage)
+
+  prove every to in 0..=beats.size {
+    every from in 0..to { is_same_section(beats, footage, from, to) }
+  } by {
+    sections_agree(beats, footage, from, to)
+  }
+}
+
+spec fn is_same_section(beats: [Beat], footage: Footage, from: Int, to: Int) -> Bool {
+  0 <= from < to <= beats.size
+    and pacing.is_impossible(beats, from, to) == footage.is_at_fault(from, to)
+    and beats[from..to].sum(beat => beat.span.shortest) == footage.least(from, to)
+    and beats[from..to].sum(beat => beat.span.longest) == footage.most(from, to)
+}
+
+proof fn sections_agree(beats: [Beat], footage: Footage, from: Int, to: Int) {
+  require beats.size == footage.demo.size and suits(beats, footage) and 0 <= from < to <= beats.size
+
+  claim is_same_section(beats, footage, from, to)
+
+  sums_agree(beats, footage, from, to)
+}
+
+proof fn sums_agree(beats: [Beat], footage: Footage, from: Int, to: Int) {
+  require suits(beats, footage) and 0 <= from <= to <= beats.size
+
+  claim beats[from..to].sum(beat => beat.span.shortest) == footage.least(from, to)
+  claim beats[from..to].sum(beat => beat.span.longest) == footage.most(from, to)
+
+  if from < to { sums_agree(beats, footage, from, to - 1) }
+}
+
+proof fn no_timeline_has_a_fault(footage: Footage, from: Int, to: Int) {
+  require footage.is_at_fault(from, to)
+
+  claim every scenes: List<Scene> { not is_timeline(scenes, footage) } by {
+    if is_timeline(scenes, footage) { lengths_add_up(scenes, footage, from, to) }
+  }
+}
+
+proof fn lengths_add_up(scenes: [Scene], footage: Footage, from: Int, to: Int) {
+  require is_timeline(scenes, footage) and 0 <= from < to <= scenes.size
+
+  claim footage.least(from, to) <= scenes[to - 1].end - scenes[from].start <= footage.most(from, to)
+
+  if from + 1 < to { lengths_add_up(scenes, footage, from, to - 1) }
+}
