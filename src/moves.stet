@@ -1,4 +1,6 @@
 // Spells a script out as moves: each key, pause and wait of the demo, in order.
+part spelling, proofs/moves
+
 import random
 import extra/tui { Keystroke }
 import ./rhythm
@@ -28,14 +30,19 @@ pub const instant = Span { shortest: 0, natural: 0, longest: 0 }
 const usual_pause = 1_500_000
 
 pub fn spell_out(script: Script) -> List<Move> {
+  claim spells(result, script)
+
   var moves = List<Move>(), lines_typed = 0
   var command: Line? = none, timeout = Limits {}.timeout
-  for line in script.lines {
+  for i, line in script.lines {
+    invariant moves.size == first_move(script.lines, i) and spells_lines(moves, script.lines, i)
+
+    spec before = moves
     pause = Move { line: line.number, act: :pause, span: reading_span(line.limits.reading) }
     match line.action {
       :run(text) => {
         moves.push(Move { line: command?.number else line.number, act: :prompt, timeout })
-        moves.push(if command is none { opening(pause) } else { pause })
+        moves.push(if i == 0 { opening(pause) } else { pause })
         moves.append(typing(line, text, script.seed, lines_typed))
         lines_typed += 1
         command = line
@@ -58,8 +65,13 @@ pub fn spell_out(script: Script) -> List<Move> {
       }
     }
 
+    prove moves.starts_with(before)
+    prove spells_line(moves[before.size..], line, i == 0)
+    proof one_more_line(before, moves, script.lines, i)
     timeout = line.limits.timeout
   }
+
+  spec body = moves
 
   last = command else panic("a script begins with a run")
   moves.push(Move { line: last.number, act: :prompt, timeout })
@@ -70,6 +82,7 @@ pub fn spell_out(script: Script) -> List<Move> {
     cue: script.end?.at,
   })
 
+  proof later_moves_change_nothing(body, moves, script.lines, script.lines.size)
   moves
 }
 
@@ -85,11 +98,24 @@ fn opening(pause: Move) -> Move {
 
 // The first key comes as the pause ends, and each of the others after its delay.
 fn typing(line: Line, text: Str, seed: Int, lines_typed: Int) -> List<Move> {
+  proved require line.action is :run(_) | :answer(_)
+
+  claim is_typing(result, line, text)
+
   var rng = random.stream(seed, lines_typed)
   is_for_shell = line.action is :run(_)
   keys = text.char_list()
   var moves = List<Move>(), span = instant
-  for i, delay in rhythm.delays(keys, line.limits.typing, edit rng) {
+  delays = rhythm.delays(keys, line.limits.typing, edit rng)
+  for i, delay in delays {
+    invariant moves.size == i and (if i == 0 { span } else { moves[0].span }) == instant
+    invariant every move in moves { move.line == line.number and move.cue is none }
+    invariant every j in 0..i { is_key(moves[j].act, line, utf8_chars(text)[j]) }
+    invariant moves.sum(move => move.span.shortest) + span.shortest
+      == delays[..i].sum(each => each.shortest)
+    invariant moves.sum(move => move.span.longest) + span.longest
+      == delays[..i].sum(each => each.longest)
+
     stroke = Keystroke { key: :char(keys[i]) }
     act: Act = if is_for_shell { :shell_key(stroke) } else { :key(stroke) }
     moves.push(Move { line: line.number, act, span })
