@@ -1,69 +1,125 @@
 // Draws the scenes as a take. The real output goes through a terminal emulator, and the take has
 // one more row than that screen. So no program can erase a mark, and no mark can cover any output.
+part viewing, proofs/film
+
 import extra/tui
 import ./cast { Event, Take }
 import ./moves { Move }
 import ./script { Columns, Rows }
-import ./timeline { Scene }
+import ./timecode { Micros }
+import ./timeline { Scene, Shot }
 
 const mark_style = tui.Style { color: :black, background: :yellow }
 
 pub fn shoot(demo: [Move], scenes: [Scene], columns: Columns, rows: Rows) -> Take {
   require scenes.size == demo.size
+  proved require is_in_sequence(scenes)
+  spec blank = tui.Pane.new(columns, rows, 0)
+
+  claim result.columns == columns and result.rows == rows + 1
+  claim is_take_of(result.events, scenes, blank)
 
   var camera = Camera { pane: tui.Pane.new(columns, rows, 0) }
+  proof nothing_is_drawn_at_first()
   for i, scene in scenes {
+    invariant camera.is_sound() and camera.now == end_of(scenes[..i])
+    invariant has_run(camera.pane, blank, shots_of(scenes[..i]))
+    invariant is_right_before(camera.now, camera.events, scenes, blank)
+
     camera.mark = mark_for(scene)
-    for shot in scene.shots {
+    for j, shot in scene.shots {
+      invariant camera.is_sound() and camera.mark == mark_of(scene)
+      invariant camera.now == if j == 0 { scene.start } else { scene.shots[j - 1].at }
+      invariant has_run(camera.pane, blank, shots_of(scenes[..i]) + scene.shots[..j])
+      invariant is_right_before(camera.now, camera.events, scenes, blank)
+
+      spec earlier = camera
       camera.advance_to(shot.at)
+      proof still_stretch_is_right(earlier, camera, scenes, blank, i, j)
+      spec pane = camera.pane
       _ = camera.pane.push(shot.bytes)
+      proof one_more_shot(pane, camera.pane, blank, shots_of(scenes[..i]) + scene.shots[..j], shot)
     }
 
+    spec earlier = camera
     camera.advance_to(scene.end)
+    proof still_stretch_is_right(earlier, camera, scenes, blank, i, scene.shots.size)
     if demo[i].cue is not none and demo[i].act is :result(text) {
-      camera.events.push(Event { at: scene.end, kind: :marker, text })
+      marker = Event { at: scene.end, kind: :marker, text }
+      proof one_more_event(camera.events, marker)
+      camera.events.push(marker)
     }
   }
 
   // A player stops at the last event, so this one is kept even if it draws nothing.
-  camera.mark = ""
+  camera.mark = none
   last = camera.draw()
+  proof one_more_event(camera.events, last)
   camera.events.push(last)
+  proof all_shots_are_shown_at_the_end(scenes)
+  prove is_right_at(end_of(scenes), camera.events, scenes, blank, none)
   Take { columns, rows: rows + 1, events: camera.events }
 }
 
-// The lengths are rounded apart, so that they never look equal.
-fn mark_for(scene: Scene) -> Text {
-  claim result.is_empty() == (scene.shortened_from is none)
+// A wait of the `real` length is `shown` for less.
+data Mark { real: Micros, shown: Int }
 
-  real = scene.shortened_from else return ""
-  shown = scene.end - scene.start
-  " >> {tenths(real.ceil_div(100_000))}s wait shortened to {tenths(shown / 100_000)}s "
+fn mark_for(scene: Scene) -> Mark? {
+  Mark { real: try scene.shortened_from, shown: scene.end - scene.start }
+}
+
+// The lengths are rounded apart, so that they never look equal.
+fn Mark.label(self) -> Text {
+  claim not result.is_empty()
+
+  " >> {tenths(@real.ceil_div(100_000))}s wait shortened to {tenths(@shown / 100_000)}s "
 }
 
 fn tenths(count: Int) -> Text { "{count / 10}.{count % 10}" }
 
 type Camera {
   pane: tui.Pane,
-  display: tui.Display = tui.Display.new(tui.Modes { paste: false }),
-  mark: Text = "",
+  display: tui.Display = new_display(),
+  mark: Mark? = none,
   now: Int = 0,
   events: List<Event> = [],
 }
 
+fn new_display() -> tui.Display { tui.Display.new(tui.Modes { paste: false }) }
+
 // Everything that happens at one moment goes into one frame, which is drawn as time moves on.
 fn Camera.advance_to(edit self, time: Int) {
+  proved require @is_sound() and time >= @now
+
+  claim @is_sound() and @now == time and @mark == old @mark and identical(@pane, old @pane)
+  claim holds_still(old self, self)
+
   if time == @now { return }
   event = @draw()
+  proof one_more_event(@events, event)
   if not event.text.is_empty() { @events.push(event) }
   @now = time
 }
 
 fn Camera.draw(edit self) -> Event {
-  screen = @pane.frame(0)
+  proved require @is_sound()
+
+  claim identical(self, Camera { ..old self, display: @display })
+  claim result.at == @now and result.kind is :output
+  claim has_drawn(@display, output_of(@events) + result.text.bytes)
+  claim shows(output_of(@events) + result.text.bytes, @pane, @mark)
+
+  text = @display.draw(picture(@pane, @mark))
+  proof one_more_picture(old @display, output_of(@events), @pane, @mark, @display, text)
+  Event { at: @now, kind: :output, text }
+}
+
+fn picture(pane: tui.Pane, mark: Mark?) -> tui.Frame {
+  screen = pane.frame(0)
   var frame = tui.Frame.new((screen.columns, screen.rows + 1))
   frame.put_frame(0, 0, screen)
-  frame.put(max(screen.columns - @mark.size, 0), screen.rows, @mark, mark_style)
+  label = mark?.label() else ""
+  frame.put(max(screen.columns - label.size, 0), screen.rows, label, mark_style)
   frame.cursor = screen.cursor
-  Event { at: @now, kind: :output, text: @display.draw(frame) }
+  frame
 }

@@ -60,6 +60,26 @@ test "a program can't erase the mark" {
   }
 }
 
+// The claims take `picture` as it is, so this is what checks it.
+test "a picture has the whole screen and its cursor, and below them the mark or nothing" (
+  updates: Updates,
+  mark: (Micros, Micros)?,
+) {
+  screen = paints.screen_after(updates, updates.size)
+  frame = picture(screen, mark.map(((real, shown)) => Mark { real, shown }))
+  expect frame.runs()[..5] == screen.frame(0).runs() and frame.cursor == screen.frame(0).cursor
+  expect frame.rows == 6
+  if mark is none {
+    expect frame.runs()[5] == []
+  } else {
+    expect frame.runs()[5].any(each => {
+      each.text.contains("wait shortened to") and each.style.color != each.style.background
+    })
+  }
+}
+
+expect Mark { real: 800_001, shown: 800_000 }.label() == " >> 0.9s wait shortened to 0.8s "
+
 test "a take only draws, so it can't change or query a viewer's terminal" {
   recording = filmed("run put ^]104^\\^[?1000h^[c")
   expect recording.events.all(event => tui.is_drawing_only(event.text))
