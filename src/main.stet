@@ -3,16 +3,19 @@ import io
 import json
 import sockets
 import system
+import extra/tui
 import ./cast
 import ./film
-import ./moves { Move }
+import ./moves
 import ./performer { Shell }
 import ./player
+import ./promises
 import ./report
 import ./run { Run }
+import ./screen
 import ./script { Script }
 import ./shell { Bash }
-import ./timeline
+import ./timeline { Footage, Scene }
 
 // Performs a real terminal demo, and fits its pace to a voice-over.
 type Command =
@@ -41,6 +44,9 @@ table Code    | number: u8 {
   bad_input   | 2
   demo_failed | 3
 }
+
+// No take is made without the claims of `save_take`.
+claim never uses cast.encode except [save_take]
 
 fn main() -> u8 {
   command = cli.read<Command>("oncue") catch e { return cli.report(e) }
@@ -77,15 +83,14 @@ fn make(script_path: Path, take_path: Path) {
   refuse_to_overwrite(script_path, take_path)
   demo = read_script(script_path)
   check_writable(take_path)
-  demo_moves = moves.spell_out(demo)
-  save_take(demo_moves, perform(demo, demo_moves), take_path)
+  save_take(demo, perform(demo), take_path)
 }
 
 fn record(script_path: Path, run_path: Path) {
   refuse_to_overwrite(script_path, run_path)
   demo = read_script(script_path)
   check_writable(run_path)
-  io.save(run_path, json.encode(perform(demo, moves.spell_out(demo))))
+  io.save(run_path, json.encode(perform(demo)))
 }
 
 fn fit(script_path: Path, run_path: Path, take_path: Path) {
@@ -109,7 +114,7 @@ fn fit(script_path: Path, run_path: Path, take_path: Path) {
     }
   }
 
-  save_take(demo_moves, recorded, take_path)
+  save_take(demo, recorded, take_path)
 }
 
 fn play(take_path: Path) {
@@ -129,10 +134,35 @@ fn play(take_path: Path) {
   player.play(recording)
 }
 
-fn save_take(demo_moves: [Move], recorded: Run, path: Path) {
+fn save_take(demo: Script, recorded: Run, path: Path) {
+  spec footage = Footage {
+    demo: moves.spell_out(demo),
+    clips: recorded.clips,
+    fleeting: screen.fleeting_results(recorded),
+  }
+
+  spec blank = tui.Pane.new(recorded.columns, recorded.rows, 0)
+
   // Nothing is saved unless every cue is met.
   claim before io.save(_, _, _) { timeline.lay_out returned :scenes(_) }
 
+  // What's saved is a take of this run, which keeps the promises of this script.
+  claim before io.save(_, contents, _) {
+    any timeline.lay_out(_, _) returned :scenes(scenes) {
+      timeline.is_timeline(scenes, footage)
+        and promises.are_kept(scenes, demo, footage.fleeting)
+        and any cast.encode(recording) returned text {
+          contents == text.bytes and film.is_take_of(recording.events, scenes, blank)
+        }
+    }
+  }
+
+  claim if succeeds { io.save returned _ }
+  claim if fails Stop(_) {
+    every scenes: List<Scene> { not timeline.is_timeline(scenes, footage) }
+  }
+
+  demo_moves = moves.spell_out(demo)
   scenes = match timeline.lay_out(demo_moves, recorded) {
     :scenes(all) => all
     :missed(misses) => fail Stop {
@@ -141,6 +171,7 @@ fn save_take(demo_moves: [Move], recorded: Run, path: Path) {
     }
   }
 
+  proof promises.every_timeline_keeps_them(scenes, demo, footage)
   io.save(path, cast.encode(film.shoot(demo_moves, scenes, recorded.columns, recorded.rows)))
   io.print_error(report.cue_sheet(demo_moves, scenes))
 }
@@ -168,7 +199,8 @@ fn read_script(path: Path) -> Script {
   }
 }
 
-fn perform(demo: Script, demo_moves: [Move]) -> Run {
+fn perform(demo: Script) -> Run {
+  demo_moves = moves.spell_out(demo)
   bash = Bash.start(demo.columns, demo.rows) catch e {
     fail Stop { code: :demo_failed, message: "bash didn't start: {e.reason}" }
   }

@@ -44,7 +44,7 @@ spec fn is_key(act: Act, line: Line, code: Int) -> Bool {
 }
 
 // Whether these moves type the text and Enter, and can be neither too fast nor too slow.
-spec fn is_typing(keys: [Move], line: Line, text: Str) -> Bool {
+pub spec fn is_typing(keys: [Move], line: Line, text: Str) -> Bool {
   codes = utf8_chars(text)
   keys.size == codes.size + 1
     and keys[0].span.longest == 0
