@@ -4,7 +4,7 @@ part spelling, proofs/moves
 import random
 import extra/tui { Keystroke }
 import ./rhythm
-import ./script { Limits, Line, Reading, Script }
+import ./script { Limits, Line, Reading, Script, Typing }
 import ./timecode { Micros, Span }
 
 pub type Act =

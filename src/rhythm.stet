@@ -16,6 +16,12 @@ pub fn delays(line: [Char], typing: Typing, edit rng: random.Rng) -> List<Span> 
   claim line.size * 60_000_000 <= result.sum(delay => delay.shortest) * typing.fastest * 5
   claim line.size * 60_000_000 >= result.sum(delay => delay.longest) * typing.slowest * 5
 
+  // No speed that's allowed is given up, beyond a microsecond a key, as that could cost a cue.
+  claim line.size * 60_000_000
+    >= (result.sum(delay => delay.shortest) - line.size) * typing.fastest * 5
+  claim line.size * 60_000_000
+    <= (result.sum(delay => delay.longest) + line.size) * typing.slowest * 5
+
   fast = key_time_at_one_wpm.ceil_div(typing.fastest)
   slow = key_time_at_one_wpm / typing.slowest
   easy = (key_time_at_one_wpm * 2 / (typing.slowest + typing.fastest)).clamp(fast, slow)

@@ -43,7 +43,7 @@ spec fn is_key(act: Act, line: Line, code: Int) -> Bool {
   stroke.key is :char(key) and Int(u32(key)) == code and stroke.mods == :plain
 }
 
-// Whether these moves type the text and Enter, and can be neither too fast nor too slow.
+// Whether these moves type the text and Enter, at the line's speeds.
 pub spec fn is_typing(keys: [Move], line: Line, text: Str) -> Bool {
   codes = utf8_chars(text)
   keys.size == codes.size + 1
@@ -55,10 +55,16 @@ pub spec fn is_typing(keys: [Move], line: Line, text: Str) -> Bool {
     } else {
       keys[codes.size].act is :enter(typed) and typed == text
     }
-    and codes.size * 60_000_000
-      <= keys.sum(key => key.span.shortest) * line.limits.typing.fastest * 5
-    and codes.size * 60_000_000
-      >= keys.sum(key => key.span.longest) * line.limits.typing.slowest * 5
+    and has_speeds_of(keys, line.limits.typing)
+}
+
+// The keys can go as fast and as slowly as allowed, to a microsecond a key, and no more so.
+spec fn has_speeds_of(keys: [Move], typing: Typing) -> Bool {
+  count = keys.size - 1
+  least = keys.sum(key => key.span.shortest)
+  most = keys.sum(key => key.span.longest)
+  (least - count) * typing.fastest * 5 <= count * 60_000_000 <= least * typing.fastest * 5
+    and most * typing.slowest * 5 <= count * 60_000_000 <= (most + count) * typing.slowest * 5
 }
 
 pub spec fn spells_line(moves: [Move], line: Line, is_first: Bool) -> Bool {
