@@ -3,6 +3,8 @@
 // It types as fast and pauses as briefly as the script allows. So a take only ever slows those
 // down, and apart from a result's burst, the only real time that it can leave out is in the waits,
 // where that's marked.
+part proofs/performer
+
 import tasks
 import extra/tui
 import ./burst { Arrived }
@@ -37,9 +39,16 @@ pub table Problem | message: Str {
 pub data Trouble { line: Int, problem: Problem, screen: Text }
 
 pub fn perform(demo: [Move], columns: Columns, rows: Rows) -> Run fails Trouble {
+  // The run has all that the terminal gave, once and in order, and nothing else.
+  claim if succeeds and demo.last()?.act is some(:pause) { output_of(result.clips) == received() }
+
   var stage = Stage { watcher: Watcher.new(columns, rows), clip_start: Clock.monotonic() }
   var clips = List<Clip>(), arrived: Arrived? = none
   for i, move in demo {
+    invariant clips.size == i and stage.pieces.is_empty()
+    invariant output_of(clips) + stage.output() == received()
+    invariant i == 0 or demo[i - 1].act is not :pause or stage.is_all_recorded()
+
     stage.make_move(demo.get(i - 1), move, demo.get(i + 1)) catch problem {
       fail Trouble { line: move.line, problem, screen: stage.watcher.monitor.text() }
     }
@@ -52,7 +61,9 @@ pub fn perform(demo: [Move], columns: Columns, rows: Rows) -> Run fails Trouble 
     }
 
     if demo.get(i - 1)?.act is some(:hold) and arrived is some(held) {
+      spec ungathered = clips + [clip]
       burst.gather(edit clips[i - 1], edit clip, held)
+      proof gathering_keeps_the_output(ungathered, clips + [clip])
     }
 
     if move.act is :result(text) { arrived = Arrived { text, monitor: stage.watcher.monitor } }
@@ -63,6 +74,14 @@ pub fn perform(demo: [Move], columns: Columns, rows: Rows) -> Run fails Trouble 
 
   Run { columns, rows, clips }
 }
+
+// The bytes that the terminal has given since this call began.
+spec fn received() -> [u8] {
+  Shell.receive.calls.flat_map(call => if call.result is some(:output(bytes)) { bytes } else { [] })
+}
+
+spec fn bytes_of(pieces: [Piece]) -> [u8] { pieces.flat_map(piece => piece.bytes) }
+spec fn output_of(clips: [Clip]) -> [u8] { clips.flat_map(clip => bytes_of(clip.pieces)) }
 
 type Stage {
   watcher: Watcher,
@@ -76,6 +95,9 @@ type Stage {
 data Arrival { at: MonotonicTime, bytes: List<u8> }
 
 fn Stage.make_move(edit self, previous: Move?, move: Move, next: Move?) fails Problem {
+  claim if succeeds { @output() == old @output() + received() }
+  claim if succeeds and move.act is :pause { @is_all_recorded() }
+
   if move.act is not (:prompt | :result(_) | :hold) { @let_pass(move.span.shortest) }
   match move.act {
     :prompt => @await_prompt(move)
@@ -106,15 +128,24 @@ fn Stage.make_move(edit self, previous: Move?, move: Move, next: Move?) fails Pr
 const enter = tui.Keystroke { key: :enter }
 
 fn Stage.let_pass(edit self, time: Int) fails Problem {
+  claim if succeeds { @output() == old @output() + received() }
+  claim if succeeds { @is_all_recorded() }
+
   @record_watched(@unread.size)
   while @elapsed < time or not @ahead.is_empty() {
+    invariant @output() == old @output() + received()
+
     @receive(time)
     @record_watched(@unread.size)
   }
 }
 
 fn Stage.await_prompt(edit self, move: Move) fails Problem {
+  claim if succeeds { @output() == old @output() + received() }
+
   loop {
+    invariant @output() == old @output() + received()
+
     @record_watched(@unread.size)
     if @watcher.phase is :at_prompt(status) {
       if status != 0 {
@@ -131,8 +162,12 @@ fn Stage.await_prompt(edit self, move: Move) fails Problem {
 
 // The clip ends with the result's last byte, so the result appears just as its clip ends.
 fn Stage.await_result(edit self, text: Str, timeout: Micros) fails Problem {
+  claim if succeeds { @output() == old @output() + received() }
+
   words = watcher.words_of(text)
   loop {
+    invariant @output() == old @output() + received()
+
     if @watcher.phase is :at_prompt(_) { fail Problem.ended_silently }
     if @unread.is_empty() {
       if @elapsed >= timeout { fail Problem.no_result }
@@ -146,7 +181,12 @@ fn Stage.await_result(edit self, text: Str, timeout: Micros) fails Problem {
 
     if sighting.change is some(change) and @is_half_finished(words, change, sighting.size) {
       // Both halves get one time, so that no frame falls between them.
-      while not @ahead.is_empty() { @receive(timeout) }
+      while not @ahead.is_empty() {
+        invariant @output() == old @output() + received()
+
+        @receive(timeout)
+      }
+
       @record(sighting.size)
     } else {
       @record(sighting.size)
@@ -161,9 +201,13 @@ fn Stage.await_result(edit self, text: Str, timeout: Micros) fails Problem {
 // first, to learn its real time. But a program that queries the terminal may need its reply to go
 // on.
 fn Stage.read_burst(edit self) fails Problem {
+  claim if succeeds { @output() == old @output() + received() }
+
   end = @clip_start + @elapsed * 1us + watcher.one_go
   var probe = tui.Pane.new(1, 1, 0), replies = probe.push(@unread)
   while replies.is_empty() and Clock.monotonic() <= end {
+    invariant @output() == old @output() + received()
+
     // If the shell has exited, that's for a later move to report.
     arrival = listen(end) catch :shell_gone { return }
     replies = probe.push(arrival.bytes)
@@ -175,8 +219,12 @@ fn Stage.read_burst(edit self) fails Problem {
 const one_go_bytes = 4096
 
 fn Stage.is_half_finished(edit self, words: Str, change: Change, size: Size) -> Bool fails Problem {
+  claim if succeeds { @output() == old @output() + received() }
+
   end = @clip_start + @elapsed * 1us + watcher.one_go
   loop {
+    invariant @output() == old @output() + received()
+
     arrival = listen(end)
     if not arrival.bytes.is_empty() { @ahead.push_back(arrival) }
     if Clock.monotonic() >= end { break }
@@ -191,6 +239,8 @@ fn Stage.is_half_finished(edit self, words: Str, change: Change, size: Size) -> 
 // the rest of the line has to wait too if it has the next result, or would push this one off the
 // screen.
 fn Stage.finish_line(edit self, previous: Move?, next: Move?) fails Problem {
+  claim if succeeds { @output() == old @output() + received() }
+
   some(:result(found)) = previous?.act else panic("a hold follows a result")
   rest = @unread[..watcher.rest_of_line(@unread)]
   if rest.is_empty() { return }
@@ -218,12 +268,16 @@ fn Stage.encode(self, stroke: tui.Keystroke) -> List<u8> {
 
 // Waits for more output, until the clip is `deadline` long at the most.
 fn Stage.receive(edit self, deadline: Int) fails Problem {
+  claim if succeeds { @output() == old @output() + received() }
+
   arrival = @ahead.pop_front() else listen(@clip_start + deadline * 1us)
   @unread.extend(arrival.bytes)
   @elapsed = Micros.of((arrival.at - @clip_start).micros()) else fail Problem.too_long
 }
 
 fn listen(deadline: MonotonicTime) -> Arrival fails Problem {
+  claim if succeeds { received() == result.bytes } else { received() == [] }
+
   if tasks.is_canceled() { fail Problem.interrupted }
   bytes: List<u8> = match Shell.receive(max(deadline - Clock.monotonic(), 1us)) {
     :output(output) => output
@@ -236,6 +290,8 @@ fn listen(deadline: MonotonicTime) -> Arrival fails Problem {
 }
 
 fn Stage.record_watched(edit self, size: Size) fails Problem {
+  claim @output() == old @output() and @unread.size == old @unread.size - size
+
   for byte in @unread[..size] { @watcher.push(byte) }
   @record(size)
 }
@@ -243,6 +299,8 @@ fn Stage.record_watched(edit self, size: Size) fails Problem {
 // Moves the unread bytes that were watched into the clip, and answers what they ask of the
 // terminal.
 fn Stage.record(edit self, size: Size) fails Problem {
+  claim @output() == old @output() and @unread.size == old @unread.size - size
+
   if size == 0 { return }
   bytes = copy @unread[..size]
   @unread.remove_range(0, size)
