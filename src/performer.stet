@@ -41,6 +41,12 @@ pub data Trouble { line: Int, problem: Problem, screen: Text }
 pub fn perform(demo: [Move], columns: Columns, rows: Rows) -> Run fails Trouble {
   // The run has all that the terminal gave, once and in order, and nothing else.
   claim if succeeds and demo.last()?.act is some(:pause) { output_of(result.clips) == received() }
+  claim if succeeds {
+    result.columns == columns
+      and result.rows == rows
+      and result.clips.size == demo.size
+      and every i, clip in result.clips { is_clip_of(clip, demo[i]) }
+  }
 
   var stage = Stage { watcher: Watcher.new(columns, rows), clip_start: Clock.monotonic() }
   var clips = List<Clip>(), arrived: Arrived? = none
@@ -48,6 +54,7 @@ pub fn perform(demo: [Move], columns: Columns, rows: Rows) -> Run fails Trouble 
     invariant clips.size == i and stage.pieces.is_empty()
     invariant output_of(clips) + stage.output() == received()
     invariant i == 0 or demo[i - 1].act is not :pause or stage.is_all_recorded()
+    invariant every j, clip in clips { is_clip_of(clip, demo[j]) }
 
     stage.make_move(demo.get(i - 1), move, demo.get(i + 1)) catch problem {
       fail Trouble { line: move.line, problem, screen: stage.watcher.monitor.text() }
@@ -75,6 +82,13 @@ pub fn perform(demo: [Move], columns: Columns, rows: Rows) -> Run fails Trouble 
   Run { columns, rows, clips }
 }
 
+// A result's clip ends with output, so there's something for the take to show on its cue.
+spec fn is_clip_of(clip: Clip, move: Move) -> Bool {
+  clip.act == move.act
+    and clip.delay == move.span.shortest
+    and (clip.act is not :result(_) or clip.pieces.last()?.at == clip.length)
+}
+
 // The bytes that the terminal has given since this call began.
 spec fn received() -> [u8] {
   Shell.receive.calls.flat_map(call => if call.result is some(:output(bytes)) { bytes } else { [] })
@@ -97,6 +111,14 @@ data Arrival { at: MonotonicTime, bytes: List<u8> }
 fn Stage.make_move(edit self, previous: Move?, move: Move, next: Move?) fails Problem {
   claim if succeeds { @output() == old @output() + received() }
   claim if succeeds and move.act is :pause { @is_all_recorded() }
+  claim if succeeds and move.act is :result(_) { @pieces.last()?.at == @elapsed }
+
+  // No key for a command is pressed once the shell has been seen to prompt again.
+  claim before Stage.press(stage, _) {
+    move.act is :shell_key(_) | :shell_enter or stage.watcher.phase is not :at_prompt(_)
+  }
+
+  claim never uses Shell.send except [Stage.press, Stage.record]
 
   if move.act is not (:prompt | :result(_) | :hold) { @let_pass(move.span.shortest) }
   match move.act {
@@ -163,6 +185,7 @@ fn Stage.await_prompt(edit self, move: Move) fails Problem {
 // The clip ends with the result's last byte, so the result appears just as its clip ends.
 fn Stage.await_result(edit self, text: Str, timeout: Micros) fails Problem {
   claim if succeeds { @output() == old @output() + received() }
+  claim if succeeds { @pieces.last()?.at == @elapsed }
 
   words = watcher.words_of(text)
   loop {

@@ -69,6 +69,8 @@ pub data Sighting { size: Size, change: Change? }
 // Pushes bytes until they bring these words onto the screen. It's none if they've all been pushed
 // and the words haven't appeared. They arrived at `now`, counted from the start of the wait.
 pub fn Watcher.push_until(edit self, words: Str, bytes: [u8], now: Duration = 0s) -> Sighting? {
+  claim if result is some(sighting) { 1 <= sighting.size <= bytes.size }
+
   last = words.bytes.last() else panic("a result has some text")
   @end_stroke()
 
