@@ -12,6 +12,8 @@ import ./watcher
 pub type FakeShell {
   pub keys: List<u8> = [],
   pub printed: List<u8> = [],
+  pub commands: List<Text> = [],    // The lines that the shell itself has run.
+  pub prompt_delay: Duration = 0s,  // How long it takes to prompt, once a command has ended.
   read_size: Size = 4096,
   demo: List<Text> = [],
   output: List<u8> = [],
@@ -19,6 +21,7 @@ pub type FakeShell {
   steps: List<Text> = [],
   wake: MonotonicTime? = none,
   is_busy: Bool = true,
+  owes_prompt: Bool = false,
   prompts: Int = 0,
 }
 
@@ -40,6 +43,7 @@ pub FakeShell is Shell {
         @output.extend("\u{1b}]{watcher.command_mark}\u{7}")
         @steps = if line == "demo" { @demo } else { line.split(';').map(step => copy step.trim()) }
         @is_busy = true
+        @commands.push(line)
       }
     } else {
       @line.extend(bytes)
@@ -68,16 +72,25 @@ pub FakeShell is Shell {
 
 // Runs the command until it has to wait.
 fn FakeShell.work(edit self) {
-  while @is_busy {
+  while @is_busy or @owes_prompt {
     if @wake is some(wake) and Clock.monotonic() < wake { return }
     @wake = none
+    if @owes_prompt {
+      @prompts += 1
+      @output.extend("$ \u{1b}]{watcher.prompt_mark};{@prompts};0\u{7}")
+      @owes_prompt = false
+      continue
+    }
+
     if @steps.first() is some("ask" | "key" | "exit") { return }
     if @steps.is_empty() {
-      @prompts += 1
+      // The keys so far are thrown away, but any that come from now on are the shell's.
       @output.extend("\u{1b}]{watcher.end_mark}\u{7}")
-      @output.extend("$ \u{1b}]{watcher.prompt_mark};{@prompts};0\u{7}")
+      @line.clear()
       @is_busy = false
-      return
+      @owes_prompt = true
+      @wake = Clock.monotonic() + @prompt_delay
+      continue
     }
 
     step = @steps.remove(0)

@@ -113,9 +113,9 @@ fn Stage.make_move(edit self, previous: Move?, move: Move, next: Move?) fails Pr
   claim if succeeds and move.act is :pause { @is_all_recorded() }
   claim if succeeds and move.act is :result(_) { @pieces.last()?.at == @elapsed }
 
-  // No key for a command is pressed once the shell has been seen to prompt again.
+  // No key for a command is pressed once that command has been seen to end.
   claim before Stage.press(stage, _) {
-    move.act is :shell_key(_) | :shell_enter or stage.watcher.phase is not :at_prompt(_)
+    move.act is :shell_key(_) | :shell_enter or stage.watcher.phase is :starting | :running
   }
 
   claim never uses Shell.send except [Stage.press, Stage.record]
@@ -279,7 +279,7 @@ fn Stage.finish_line(edit self, previous: Move?, next: Move?) fails Problem {
 }
 
 fn Stage.press_in_command(self, stroke: tui.Keystroke) fails Problem {
-  if @watcher.phase is :at_prompt(_) { fail Problem.ended_early }
+  if @watcher.phase is :ended | :at_prompt(_) { fail Problem.ended_early }
   @press(stroke)
 }
 

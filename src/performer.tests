@@ -81,6 +81,36 @@ test "an answer isn't typed at the shell once the command has ended" {
   expect not Shell.keys.ends_with("it\r")
 }
 
+type Tenths = Int where 0 <= it <= 30
+
+// The pause takes 0.8s and the typing 0.9s, so the command may end before, during or after them.
+test "the shell never runs an answer, whenever its command ends and however slow the prompt is" (
+  work: Tenths,
+  prompt_delay: Tenths,
+  is_split: Bool,
+) {
+  sim.set_max_delay(0ms)
+  command = "say Sure?; sleep {work * 100 + 50}"
+  with Shell = FakeShell.new(if is_split { 1 } else { 4096 }) {
+    Shell.prompt_delay = prompt_delay * 100ms
+    text = "typing 60..120\nrun {command}\nwait Sure?\ntype say oops!"
+    if work < 17 {
+      expect perform_script(text) fails Trouble { line: 4, problem: :ended_early, .. }
+    } else {
+      _ = perform_script(text)
+    }
+
+    expect Shell.commands == [command]
+  }
+}
+
+test "the shell's prompt isn't a result of the command before it" {
+  expect perform_script("run say Price:\nwait {each("$", "Price: $")}") fails Trouble {
+    problem: :ended_silently,
+    ..,
+  }
+}
+
 test "a wait that's too long fails" {
   expect perform_script("timeout 2\nrun sleep 2001; say Done\nwait Done") fails Trouble {
     line: 3,

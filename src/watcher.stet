@@ -24,6 +24,7 @@ pub const one_go = 20ms
 pub type Phase =
   | starting  // The shell hasn't yet shown a prompt, or hasn't started on a line.
   | running
+  | ended  // The shell reads any keys from now on, though its prompt may be slow to come.
   | at_prompt(status: Int)
 
 type Lexer = text | after_escape | control_sequence | string | string_after_escape
@@ -345,6 +346,8 @@ fn Watcher.end_string(edit self) {
   string = replace(edit @string, [])
   if string == command_mark.bytes {
     @phase = :running
+  } else if string == end_mark.bytes {
+    @phase = :ended
   } else if string.starts_with(prompt_mark) and string != @last_prompt {
     // The count tells a new prompt from one that was only drawn again.
     (_, status) = string.cut_last(';')

@@ -70,6 +70,13 @@ The screen showed:
 record("run sleep 3\ntype touch oops\nrun echo $((6*7))\nwait 42")
 assert not Path("oops").exists()
 
+# Nor one that would be typed after the command has ended, while a slow prompt is still to come.
+errors = record("run PS1='$(sleep 3)$ '\nrun echo Sure?\nwait Sure?\nreading 1..1\ntype touch oops", code=3)
+assert "line 7: the command had already ended" in errors and not Path("oops").exists(), errors
+
+# The prompt isn't a result.
+assert "without showing this result" in record("run PS1='shop> '\nrun true\nwait shop", code=3)
+
 assert "line 3: the shell exited" in record("run exit", code=3)
 assert "bash didn't start" in record("run true", code=3, PATH="/nowhere")
 
