@@ -13,13 +13,17 @@ pub data NotStarted { reason: Text }
 // Before each prompt, bash runs this. It marks the end of the last command's output, and throws
 // away keys that it didn't read, which bash would otherwise run as a command. It also puts the
 // prompt's mark back if the demo has set a prompt of its own, and keeps all this from any shell
-// that the demo starts.
+// that the demo starts. From bash 5.1 on it moves itself to the second place in the list of hooks,
+// so that it survives if the demo sets PROMPT_COMMAND.
 const before_prompt = """
   printf '\\e]{watcher.end_mark}\\a' >&2
   export -n PROMPT_COMMAND PS0 PS1 oncue_mark
   while read -t 0 && read -r oncue_unread; do :; done
   read -rs -t 0.01 -N 4096 oncue_unread
   PS1=$\{PS1//"$oncue_mark"}$oncue_mark
+  if ((! $\{oncue_prompts-0} && BASH_VERSINFO[0] * 100 + BASH_VERSINFO[1] >= 501)); then
+    PROMPT_COMMAND=(: "$PROMPT_COMMAND")
+  fi
   """
 
 pub fn Bash.start(columns: Columns, rows: Rows) -> Bash fails NotStarted {

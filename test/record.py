@@ -70,7 +70,13 @@ The screen showed:
 record("run sleep 3\ntype touch oops\nrun echo $((6*7))\nwait 42")
 assert not Path("oops").exists()
 
-# Nor one that would be typed after the command has ended, while a slow prompt is still to come.
+# That's still so if the demo replaces or adds to the shell's hook, as a startup file may.
+for hook in ["'touch hooked'", '"$PROMPT_COMMAND; touch hooked"']:
+    assert record(f"run PROMPT_COMMAND={hook}\nrun sleep 2\ntype touch oops\nrun echo $((6*7))\nwait 42") == ""
+    assert not Path("oops").exists()
+    Path("hooked").unlink()
+
+# The shell doesn't get a line that's typed after the command has ended, while a slow prompt is still to come.
 errors = record("run PS1='$(sleep 3)$ '\nrun echo Sure?\nwait Sure?\nreading 1..1\ntype touch oops", code=3)
 assert "line 7: the command had already ended" in errors and not Path("oops").exists(), errors
 
