@@ -1,7 +1,6 @@
 // A result is often a part of a burst of output, such as a whole dashboard. A take shows the rest
 // of that burst along with the result, so that it doesn't hold on a half-drawn screen.
 import ./monitor { Monitor }
-import ./passage { echo_mark }
 import ./run { Clip }
 import ./screen
 import ./watcher
@@ -27,7 +26,8 @@ pub fn gather(edit hold: Clip, edit next: Clip, arrived: Arrived) {
   count = pieces_in_burst(next)
   if count == 0 { return }
   pieces = hold.pieces + next.pieces[..count]
-  if not arrived.stays_through(pieces.flat_map(piece => piece.bytes)) { return }
+  output = arrived.monitor.undrawn + pieces.flat_map(piece => piece.bytes)
+  if not screen.stays_through(arrived.monitor.pane, arrived.text, output) { return }
 
   // allow(slow-guard): it's one pass over 20 ms of output.
   hold = Clip { ..hold, length: next.pieces[count - 1].at, pieces }
@@ -49,21 +49,4 @@ fn pieces_in_burst(next: Clip) -> Size {
   }
 
   next.pieces.size
-}
-
-// Whether the result is still on the screen after this output. An old copy doesn't stand in for it.
-fn Arrived.stays_through(self, output: [u8]) -> Bool {
-  left = @copies_after("", output)
-  if left == 0 { return false }
-  if left >= @copies_after("", "") { return true }
-
-  // A copy has gone, so look whose the others are. The echo's mark hides the character that was
-  // drawn last, and so this copy. On a cleared screen, only one that's drawn again is left.
-  left > @copies_after(echo_mark, output) or @copies_after("\u{1b}[2J", output) > 0
-}
-
-fn Arrived.copies_after(self, first: [u8], output: [u8]) -> Int {
-  var pane = copy @monitor.pane
-  _ = pane.push(concat([first, @monitor.undrawn, output]))
-  screen.copies_shown(pane, @text)
 }

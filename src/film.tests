@@ -270,6 +270,26 @@ test "whatever follows a cued result, the frame at its cue shows it" (
   expect without_old_copies(recording.pane_at(10_000_000)).contains("R")
 }
 
+test "a cued result that's wiped is held, though the typed command has its text too" {
+  recording = filmed("run put ^[mweb; sleep 100; put ^[G^[K\ncue 10 web")
+  expect recording.view(11_500_000).0.ends_with("\nweb")
+}
+
+test "a cued result can be read for a pause, whatever follows it and whatever old copy is left" (
+  updates: Updates,
+  delay: u8,
+  has_old_copy: Bool,
+) {
+  var demo: List<Text> = ["say {if has_old_copy { "^[4mR^[m" } else { "" }}", "key", "put new R"]
+  demo.push("sleep {delay}")
+  for update in updates { demo.push("put {update.output()}") }
+  text = "size 40x5\nrun demo\npress x\nreading 1..1\ncue 10 R"
+  recording = take_of(text, run_of(text, demo)) else panic("there's room for the cue")
+  for time in [10_000_000, 10_500_000, 10_999_999] {
+    expect without_old_copies(recording.pane_at(time)).contains("R")
+  }
+}
+
 test "a result that scrolls away is held, though the end of one line and the next would spell it" {
   recording = filmed_demo("cue 4 18", ["say {List.filled_by(100, i => "{i + 1}").join("|")}"])
   expect recording.view(4_000_000).0.ends_with("\n17\n18")

@@ -71,6 +71,12 @@ test "a cued result that would vanish is held long enough to read" {
   expect holds_of("{command}\nwait A") == [0]
 }
 
+test "an old copy doesn't stand in for a vanishing result, but one that's drawn again does" {
+  expect holds_of("run put A; sleep 99; put ^[G^[K\ncue 10 A") == [1_500_000]
+  expect holds_of("run put A; sleep 99; put ^[A^[2K^[B\ncue 10 A") == [0]
+  expect holds_of("run put A; sleep 99; put ^[2JA\ncue 10 A") == [0]
+}
+
 test "a vanishing result is held for the shortest pause or a frame, or else there's no take" {
   (reading, least) = each(("0.8..8", 800), ("0..8", 20), ("0.005..8", 20), ("0..0.01", 10))
   text = "run say A^[2J; sleep 100; say B\nreading {reading}\ncue 10 A\ncue 10."
