@@ -20,6 +20,17 @@ test "a time reads back to the microsecond" (at: timecode.Micros) {
   expect decode(encode(recording)) == recording
 }
 
+test "every event reads back, in order, even if several share a moment" (steps: [(u8, Text)]) {
+  var events = List<Event>(), at = 0
+  for (gap, text) in steps {
+    at += gap
+    events.push(Event { at, kind: if tui.is_drawing_only(text) { :output } else { :marker }, text })
+  }
+
+  recording = Take { ..sample, events }
+  expect decode(encode(recording)) == recording
+}
+
 test "a damaged take is refused, and so is one that does more than draw" {
   expect decode(each("", "run ls", `{"version":3,"width":80,"height":25}`)) fails NotATake {
     line: 1,

@@ -151,3 +151,31 @@ test "a take isn't played on a terminal that's too small for its marks" with sce
     expect run_command("play run").stderr == "oncue: line 1: that isn't a take that oncue made\n"
   })
 }
+
+type Tenths = Int where 1 <= it <= 300
+
+fn seconds(tenths: Int) -> Text { "{tenths / 10}.{tenths % 10}" }
+
+// The limits between these cues are worked out by hand. The first needs 5.754s and may wait for any
+// time. The 20s wait for the second may shrink to 0.8s, or follow a hold of up to 8s. Then there's
+// only the closing pause.
+test "whatever the cues, the user gets a take, or else is told just the lines that are at fault" (
+  gaps: (Tenths, Tenths, Tenths),
+) with scenarios {
+  with_run(() => {
+    (built, live, end) = (gaps.0, gaps.0 + gaps.1, gaps.0 + gaps.1 + gaps.2)
+    outcome =
+      fit_to("{build}\ncue {seconds(built)} Built\ncue {seconds(live)} Live\nend {seconds(end)}")
+    faults = [gaps.0 < 58, not 8 <= gaps.1 <= 280, not 8 <= gaps.2 <= 80]
+    if faults.has(true) {
+      expect outcome.exit_code == 1 and read_file("take") == "old"
+      expect [2, 3, 4].map(line => outcome.stderr.contains("\nline {line}: ")) == faults
+    } else {
+      expect outcome.exit_code == 0
+      events = cast.decode(read_file("take") else "").events
+      expect events.first_where(event => event.kind is :marker and event.text == "Live")?.at
+        == live * 100_000
+      expect events.last()?.at == end * 100_000
+    }
+  })
+}

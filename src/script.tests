@@ -74,3 +74,84 @@ test "no text makes the reader panic" (kind: u8, rest: Text) {
   words = ["run", "press", "cue", "end", "typing", "reading", "timeout", "size", "seed"]
   _ = parse("{words[Int(kind) % words.size]} {rest}") catch _ { return }
 }
+
+type Milliseconds = Int where 0 <= it <= 4_000_000
+
+// A line that someone might write. A cue is `later` than the one before it, by a millisecond more.
+type Entry =
+  | run
+  | answer
+  | press
+  | wait
+  | cue(later: Milliseconds)
+  | typing(Typing)
+  | reading(shortest: Milliseconds, extra: Milliseconds)
+  | timeout(Milliseconds)
+  | comment
+
+fn seconds(milliseconds: Int) -> Text {
+  "{milliseconds / 1000}.{(milliseconds % 1000).zero_pad(3)}"
+}
+
+type Entries = List<Entry> where it.size <= 40
+
+// The claims begin at a Script, so this is what ties them to the text.
+test "each line gets its own text and cue, and the limits that were last set above it" (
+  entries: Entries,
+  has_end: Bool,
+) {
+  var text = "run a\n", limits = Limits {}, time = 0
+  var lines: List<Line> = [Line { number: 1, action: :run("a"), limits }]
+  for i, entry in entries {
+    number = i + 2
+    words = "é {number}  # b"
+    var action: Action? = none
+    match entry {
+      :run => {
+        text.add("run {words}\n")
+        action = :run(words)
+      }
+      :answer => {
+        text.add("type {words}\n")
+        action = :answer(words)
+      }
+      :press => {
+        text.add("press q\n")
+        action = :press(tui.Keystroke { key: :char('q') })
+      }
+      :wait => {
+        text.add("  wait  {words} \n")
+        action = :await(words, none)
+      }
+      :cue(later) => {
+        time += later + 1
+        text.add("cue {seconds(time)} {words}\n")
+        action = :await(words, time * 1000)
+      }
+      :typing(typing) => {
+        text.add("typing {typing.slowest}..{typing.fastest} wpm\n")
+        limits.typing = typing
+      }
+      :reading(shortest, extra) => {
+        text.add("reading {seconds(shortest)}..{seconds(shortest + extra)}s\n")
+        limits.reading = Reading { shortest: shortest * 1000, longest: (shortest + extra) * 1000 }
+      }
+      :timeout(limit) => {
+        text.add("timeout {seconds(limit)}\n")
+        limits.timeout = limit * 1000
+      }
+      :comment => text.add("# cue 1 {words}\n")
+    }
+
+    if action is some(each) { lines.push(Line { number, action: each, limits }) }
+  }
+
+  if has_end { text.add("end {seconds(time + 1)}") }
+  end = if has_end { End { line: entries.size + 2, at: (time + 1) * 1000 } } else { none }
+  expect parse(text) == Script { lines, end, limits }
+}
+
+test "the defaults are those that README.md gives" {
+  settings = "typing 45..130 wpm\nreading 0.8..8s\ntimeout 60s\nsize 80x24\nseed 1\n"
+  expect parse("{settings}run a") == parse("\n\n\n\n\nrun a")
+}
