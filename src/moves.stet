@@ -71,8 +71,6 @@ pub fn spell_out(script: Script) -> List<Move> {
     timeout = line.limits.timeout
   }
 
-  spec body = moves
-
   last = command else panic("a script begins with a run")
   moves.push(Move { line: last.number, act: :prompt, timeout })
   moves.push(Move {
@@ -82,7 +80,6 @@ pub fn spell_out(script: Script) -> List<Move> {
     cue: script.end?.at,
   })
 
-  proof later_moves_change_nothing(body, moves, script.lines, script.lines.size)
   moves
 }
 

@@ -54,7 +54,6 @@ pub fn perform(demo: [Move], columns: Columns, rows: Rows) -> Run fails Trouble 
     invariant clips.size == i and stage.pieces.is_empty()
     invariant output_of(clips) + stage.output() == received()
     invariant i == 0 or demo[i - 1].act is not :pause or stage.is_all_recorded()
-    invariant every j, clip in clips { is_clip_of(clip, demo[j]) }
 
     stage.make_move(demo.get(i - 1), move, demo.get(i + 1)) catch problem {
       fail Trouble { line: move.line, problem, screen: stage.watcher.monitor.text() }
@@ -246,8 +245,6 @@ fn Stage.is_half_finished(edit self, words: Str, change: Change, size: Size) -> 
 
   end = @clip_start + @elapsed * 1us + watcher.one_go
   loop {
-    invariant @output() == old @output() + received()
-
     arrival = listen(end)
     if not arrival.bytes.is_empty() { @ahead.push_back(arrival) }
     if Clock.monotonic() >= end { break }

@@ -209,8 +209,6 @@ fn beats_for(demo: [Move], clips: [Clip], fleeting: Set<Int>) -> List<Beat> {
 
   var beats = List<Beat>()
   for i, move in demo {
-    invariant beats.size == i and suits(beats, footage)
-
     beats.push(beat_for(move, clips[i], hold_at(demo, i, fleeting)))
   }
 

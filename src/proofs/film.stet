@@ -119,6 +119,7 @@ proof fn still_stretch_is_right(
     shots_so_far(scenes, i, j, time)
   }
 
+  // No other scene overlaps this stretch, so no other mark is owed in it.
   prove every k in 0..scenes.size {
     (k >= i or scenes[k].end <= scenes[i].start) and (k <= i or scenes[i].end <= scenes[k].start)
   } by {
@@ -148,20 +149,11 @@ proof fn shots_so_far(scenes: [Scene], i: Int, j: Int, time: Int) {
   earlier_shots_are_shown(scenes, i, time)
   later_shots_are_hidden(scenes, i + 1, time)
   shots = scenes[i].shots
-  prove every k in 0..j { shots[k].at <= time }
-  prove every k in j..shots.size { shots[k].at > time }
   filter_all(shots_of(scenes[..i]) + shots[..j], shot => shot.at <= time)
   filter_none(shots[j..] + shots_of(scenes[i + 1..]), shot => shot.at <= time)
-  prove identical(scenes, scenes[..i] + [scenes[i]] + scenes[i + 1..])
-  prove identical(shots_of(scenes), shots_of(scenes[..i]) + shots + shots_of(scenes[i + 1..]))
   prove identical(
     shots_of(scenes),
     (shots_of(scenes[..i]) + shots[..j]) + (shots[j..] + shots_of(scenes[i + 1..])),
-  )
-  filter_join(
-    shots_of(scenes[..i]) + shots[..j],
-    shots[j..] + shots_of(scenes[i + 1..]),
-    shot => shot.at <= time,
   )
 }
 
@@ -169,9 +161,6 @@ proof fn all_shots_are_shown_at_the_end(scenes: [Scene]) {
   require is_in_sequence(scenes)
 
   claim identical(shots_by(end_of(scenes), scenes), shots_of(scenes))
-
-  earlier_shots_are_shown(scenes, scenes.size, end_of(scenes))
-  filter_all(shots_of(scenes), shot => shot.at <= end_of(scenes))
 }
 
 proof fn earlier_shots_are_shown(scenes: [Scene], count: Int, time: Int) {

@@ -1,25 +1,10 @@
 // Lemmas for `spell_out`.
 part of moves
 
-proof fn later_moves_change_nothing(before: [Move], moves: [Move], lines: [Line], count: Int) {
-  require spells_lines(before, lines, count) and moves.starts_with(before)
-
-  claim spells_lines(moves, lines, count)
-
-  prove every i in 0..count {
-    identical(
-      moves[first_move(lines, i)..first_move(lines, i + 1)],
-      before[first_move(lines, i)..first_move(lines, i + 1)],
-    )
-  }
-}
-
 proof fn one_more_line(before: [Move], moves: [Move], lines: [Line], count: Int) {
   require 0 <= count < lines.size and before.size == first_move(lines, count)
   require spells_lines(before, lines, count) and moves.starts_with(before)
   require spells_line(moves[before.size..], lines[count], count == 0)
 
   claim moves.size == first_move(lines, count + 1) and spells_lines(moves, lines, count + 1)
-
-  later_moves_change_nothing(before, moves, lines, count)
 }

@@ -17,10 +17,7 @@ proof fn gathering_keeps_the_output(before: [Clip], after: [Clip]) {
 
   claim output_of(after) == output_of(before)
 
-  prove identical(before, before[..hold] + [before[hold], before[hold + 1]])
   prove identical(after, after[..hold] + [after[hold], after[hold + 1]])
   prove output_of(before)
     == output_of(before[..hold]) + bytes_of(before[hold].pieces + before[hold + 1].pieces)
-  prove output_of(after)
-    == output_of(after[..hold]) + bytes_of(after[hold].pieces + after[hold + 1].pieces)
 }

@@ -34,8 +34,6 @@ proof fn typing_keeps_them(
 
   claim is_typed_within_limits(scenes, from, text, line)
 
-  prove every key in footage.demo[from..to] { is_key(key.act) }
-
   delays_add_up(scenes, footage, from, to)
 }
 

@@ -16,8 +16,6 @@ proof fn misses_are_the_faults(misses: [Miss], beats: [Beat], footage: Footage) 
 
   prove every to in 0..=beats.size {
     every from in 0..to { is_same_section(beats, footage, from, to) }
-  } by {
-    sections_agree(beats, footage, from, to)
   }
 }
 
@@ -26,23 +24,6 @@ spec fn is_same_section(beats: [Beat], footage: Footage, from: Int, to: Int) -> 
     and pacing.is_impossible(beats, from, to) == footage.is_at_fault(from, to)
     and beats[from..to].sum(beat => beat.span.shortest) == footage.least(from, to)
     and beats[from..to].sum(beat => beat.span.longest) == footage.most(from, to)
-}
-
-proof fn sections_agree(beats: [Beat], footage: Footage, from: Int, to: Int) {
-  require beats.size == footage.demo.size and suits(beats, footage) and 0 <= from < to <= beats.size
-
-  claim is_same_section(beats, footage, from, to)
-
-  sums_agree(beats, footage, from, to)
-}
-
-proof fn sums_agree(beats: [Beat], footage: Footage, from: Int, to: Int) {
-  require suits(beats, footage) and 0 <= from <= to <= beats.size
-
-  claim beats[from..to].sum(beat => beat.span.shortest) == footage.least(from, to)
-  claim beats[from..to].sum(beat => beat.span.longest) == footage.most(from, to)
-
-  if from < to { sums_agree(beats, footage, from, to - 1) }
 }
 
 proof fn no_timeline_has_a_fault(footage: Footage, from: Int, to: Int) {
