@@ -21,7 +21,7 @@ None.
 - In a running command, the echo of a typed line is what repeats its keys as they're typed. If none of it has come by the time of Enter, whatever follows is the command's own output.
 - A result has to appear before its command ends, so the shell's prompt is never one. A command that exits with an error only gets a warning, since a demo may mean to show one.
 - The demo waits for its last command to end, so stop a server with `press ctrl+c`. Whatever is left in the background is then ended.
-- `type` and `press` fail if the command has ended, even if its prompt hasn't come yet, and keys that a command never read are thrown away.
+- A command has ended as soon as the shell takes over again, even if its prompt is slow to come.
 - The shell is bash with no startup files, history file or `!` expansion, and its prompt is `$ `. It gets the user's variables, with a UTF-8 locale if they have none.
 - A wait is never played slower than it ran. One of 0.8s or less isn't shortened, and no wait is shortened below that.
 - The idle prompt before the first command has nothing to read, so it has no upper limit.

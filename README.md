@@ -51,6 +51,11 @@ others apply to the lines below them. A line that begins with `#` is a comment.
 Between two cues, time goes first to a natural pace of typing and reading, then to showing waits at
 their real length, and then to slower typing and longer pauses. NOTES.md has the finer rules.
 
+A `type` or a `press` fails if its command has ended, and keys that a command never read are thrown away,
+so that the shell doesn't run them. That relies on a hook in `PROMPT_COMMAND`. A demo may set that
+variable from bash 5.1 on, but mustn't unset it or replace its whole list. On a very busy machine, a key
+can still slip through if oncue is over 10 ms late in seeing the command end.
+
 ## When a result appears
 
 For `wait` and `cue` alike, a result appears at the first moment, since the last key or result, that
@@ -91,23 +96,41 @@ fixes.
 
 ## What's proved, and what's tested
 
-A recorded run is a row of keys, pauses and waits. These are proved of the timeline that it's fitted to:
+The proofs begin at a script that has been read and the bytes that the terminal gives, and end at the
+frames that are saved. These are proved:
 
-- Each cued wait ends on its cue to the microsecond, and the output that ended it is placed there too.
-- All the recorded output is placed, in its order, and nothing else is.
-- Each pause and each delay between keys is within its limits. A line whose delays are within theirs
-  is typed neither faster nor slower than allowed. A hold on a result is no longer than a reading pause.
-- A hold shows all its output as it begins, and then nothing more.
-- A wait keeps its real length, or else is flagged as shortened and lasts at least 0.8s.
-- Given how short and how long each step may be, cues are only refused if no timing could meet them
-  all. Then each cue that can't be reached from the one before it is named, and no other.
+- **The run** has all the output that was read from the terminal, once and in order, and nothing else.
+- **Cues.** Each cued wait ends at the script's time to the microsecond, and the output that ended it is
+  first shown then. The take ends at `end`.
+- **Typing.** Each line's keys are timed within that line's speeds, from its first key to Enter.
+- **Reading.** Each pause is within its line's limits, except that the first has no upper one. Only a
+  cued result is held, and for no longer than the longest pause. One that was found to vanish is held
+  for at least the shortest pause, and for a frame if the longest allows. A hold shows all its output
+  as it begins.
+- **Waits.** A wait keeps its real length, or else is shortened to no less than 0.8s.
+- **Frames.** At every microsecond, the picture that was last drawn has the screen made by all the
+  output that's due by then, in order, and by no other. It has a mark, with both lengths, for the whole
+  of each shortened wait and at no other time.
+- **Refusals.** A take is only refused for its cues if no timing could meet them all, with each key,
+  pause, hold and wait within its limits. The keys keep the typist's rhythm, but may use the whole range
+  of speeds, to a microsecond a key. Each cue that can't be reached from the one before it is then found,
+  with the exact time that it lacks or has left over, and no other is.
+- **Answers.** No key of a `type` or a `press` is sent once its command has been seen to end.
+- **Bursts.** Moving a burst into its result's hold keeps the output's order and the next wait's length,
+  and takes neither the next result nor anything that came after 20 ms.
 
-It's also proved that moving a burst into its result's hold keeps the output's order and the next wait's
-length, and takes neither the next result nor anything that came after 20 ms.
+The rest is only tested:
 
-The rest is only tested: reading a script and giving each step its limits and cues, driving bash,
-finding a result on the screen, deciding which results to hold, that all of a burst is shown and leaves
-its result on the screen, drawing the timeline and its marks as frames, and playing them. The tests
-watch finished takes through a terminal emulator, for written and generated scripts and for generated
-programs that draw in place, and test/ runs the built program on a real pseudo-terminal. Whether a
-saved run belongs to its script is checked on every `fit`. Takes haven't been tried in other players.
+- Reading a script's text, and passing the script and its run from one step to the next.
+- Driving bash, seeing that a command has ended, and throwing away the keys that it didn't read.
+- Finding a result on the screen, and so that the output which ended a wait is what brought its result.
+- Finding which results vanish. A mistake there could drop a hold, or cause or prevent a refusal.
+- That all of a burst is shown, and leaves its result on the screen.
+- Laying a screen and its mark out as one picture. The terminal emulator, and turning pictures into
+  escape sequences, come from extra/tui and are taken on trust.
+- Wording the messages, saving and loading a run, writing the frames as asciicast, and playing them.
+
+The tests watch finished takes through a terminal emulator, for written and generated scripts and for
+generated programs that draw in place, and test/ runs the built program on a real pseudo-terminal. Takes
+haven't been tried in other players. Every `fit` checks that the saved run belongs to its script, and
+that its output is in order, but can't tell if that output was edited.
