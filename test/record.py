@@ -41,6 +41,9 @@ assert record("size 61x9\nrun x=$(stty size)\nrun [ -t 1 ] && echo $x!\nwait 9 6
 # Text that isn't ASCII is typed whole in any locale, on a line that wraps.
 record(f"size 40x9\nrun printf '<%s>' {'naïve→' * 9}\nwait <{'naïve→' * 9}>", LC_ALL="C")
 
+# So it is if the user's locale isn't installed, as often in a container or over ssh.
+record("run echo naïve | tr a-z A-Z\nwait NAïVE", LC_ALL="", LC_CTYPE="", LANG="xx_XX.UTF-8")
+
 # A question is answered, a password isn't shown, and Ctrl-C stops a command.
 errors = record("""run read -p 'Name? ' a; read -sp 'Word? ' b; echo "$a:${#b}"
 wait Name?
