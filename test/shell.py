@@ -1,0 +1,34 @@
+#!/usr/bin/env python3
+"""However the real bash is set up, it runs the script's commands and nothing else."""
+import base64
+import itertools
+import json
+import os
+import re
+import subprocess
+from pathlib import Path
+
+
+def record(script, **variables):
+    Path("demo.cue").write_text(f"typing 900..1000\nreading 0.02..1\ntimeout 20\n{script}", encoding="utf-8")
+    command = [os.environ["PROGRAM"], "record", "demo.cue", "-o", "run.json"]
+    return subprocess.run(command, capture_output=True, text=True, env=os.environ | variables)
+
+
+def shown(script, **variables):
+    """The text of a demo that goes well, without escape sequences."""
+    done = record(script, **variables)
+    assert (done.returncode, done.stderr) == (0, ""), (script, variables, done.stderr)
+    clips = json.loads(Path("run.json").read_text(encoding="utf-8"))["clips"]
+    output = b"".join(base64.b64decode(p["bytes"]) for c in clips for p in c["pieces"]).decode()
+    return re.sub(r"\x1b\][^\a]*\a|\x1b\[[0-9;?]*[@-~]|\r", "", output)
+
+
+# Each variable may be empty, or name a locale that's UTF-8, isn't, or isn't installed.
+for locales in itertools.product(["", "C.UTF-8", "C", "xx_XX.UTF-8"], repeat=3):
+    variables = dict(zip(["LC_ALL", "LC_CTYPE", "LANG"], locales))
+    text = shown("run echo é→漢", **variables)
+    assert text == "$ echo é→漢\né→漢\n$ ", (variables, text)
+
+# A locale that works is left alone.
+assert "\n<>\n" in shown('run echo "<$LC_ALL>"', LC_ALL="", LC_CTYPE="", LANG="C.UTF-8")
