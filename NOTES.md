@@ -22,7 +22,7 @@ None.
 - A result has to appear before its command ends, so the shell's prompt is never one. A command that exits with an error only gets a warning, since a demo may mean to show one.
 - The demo waits for its last command to end, so stop a server with `press ctrl+c`. Whatever is left in the background is then ended.
 - A command has ended as soon as the shell takes over again, even if its prompt is slow to come.
-- The shell is bash with no startup files, history file or `!` expansion, and its prompt is `$ `. It gets the user's variables, with a UTF-8 locale if they have none.
+- The shell is bash with no startup files, history file or `!` expansion, and its prompt is `$ `. It gets the user's variables, with a UTF-8 locale if they have none that's installed.
 - A wait is never played slower than it ran. One of 0.8s or less isn't shortened, and no wait is shortened below that.
 - The idle prompt before the first command has nothing to read, so it has no upper limit.
 - A take holds still on a cued result for a reading pause, if the result would be off the screen by the end of the next pause, or is wiped by the output that came with it. An old copy of its text, as in the typed command, doesn't stand in for it. Such a hold lasts at least a frame, if the longest pause allows. It may also hold one, for anything up to the longest pause, when the script's next line is another result. Holds aren't marked.

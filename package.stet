@@ -4,5 +4,5 @@ stet 55 sha384:26ddffcae810c9e652173bd82c143449b901fbec22662ef3d37be99e9c436ea6b
 limits src/main.stet
   may read args
   may edit $--out
-  may run bash --noprofile --norc +H -i *
+  may run bash --noprofile --norc +H -i *, bash -p -c *
   only src/shell may use programs

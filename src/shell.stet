@@ -67,15 +67,12 @@ pub fn Bash.start(columns: Columns, rows: Rows) -> Bash fails NotStarted {
 // Hangs up, as closing a terminal's window does.
 pub fn Bash.hang_up(self) { _ = exec.stop(@child, :hup, 3s) }
 
-// The terminal speaks UTF-8, and bash garbles what's typed if it expects anything else.
+// The terminal speaks UTF-8, and bash garbles what's typed if it expects anything else. A locale's
+// name doesn't say whether it's installed, so bash is asked. With -p it reads no startup file.
 fn has_utf8_locale() -> Bool {
-  for setting in [Env.get("LC_ALL"), Env.get("LC_CTYPE"), Env.get("LANG")] {
-    if setting is some(locale) and not locale.is_empty() {
-      return locale.lower_ascii().replace("-", "").contains("utf8")
-    }
-  }
-
-  false
+  is_one_character = exec.any_argument("[[ → == ? ]]")
+  probe = exec.run("bash -p -c {is_one_character}", timeout: 10s) catch _ { return false }
+  probe.output_if_ok() is not none
 }
 
 pub Bash is Shell {
