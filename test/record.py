@@ -61,6 +61,10 @@ assert "hunter2" not in output()
 record("run PS1='acme> '\nrun bash --norc\nwait bash-\ntype echo $((6*7))\nwait 42\ntype exit")
 assert "acme> " in output()
 
+# It can load a file of settings that turns on bash's strict mode.
+Path("env.sh").write_text("set -euo pipefail\nshop=acme\n")
+assert record("run . ./env.sh\nrun echo $shop\nwait acme") == ""
+
 # The echo of a command isn't its result.
 errors = record("run true Done\nwait Done", code=3)
 assert errors == """oncue: line 4: the command ended without showing this result
