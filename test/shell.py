@@ -32,3 +32,11 @@ for locales in itertools.product(["", "C.UTF-8", "C", "xx_XX.UTF-8"], repeat=3):
 
 # A locale that works is left alone.
 assert "\n<>\n" in shown('run echo "<$LC_ALL>"', LC_ALL="", LC_CTYPE="", LANG="C.UTF-8")
+
+# Whatever options and traps the demo sets, nothing of oncue's own is shown, or fails.
+SETTINGS = ["set -e", "set -u", "set -a", "set -C", "set -E; trap 'echo trapped' ERR", "set -o posix", "IFS=o"]
+for setting in [*SETTINGS, "; ".join(SETTINGS)]:
+    text = shown(f"size 200x9\nrun {setting}\nrun echo $((6*7))\nwait 42")
+    assert text == f"$ {setting}\n$ echo $((6*7))\n42\n$ ", (setting, text)
+
+assert shown("run set -x\nrun echo hi") == "$ set -x\n$ echo hi\n+ echo hi\nhi\n$ "
