@@ -14,17 +14,21 @@ pub data NotStarted { reason: Text }
 // away keys that it didn't read, which bash would otherwise run as a command. It also puts the
 // prompt's mark back if the demo has set a prompt of its own, and keeps all this from any shell
 // that the demo starts. From bash 5.1 on it moves itself to the second place in the list of hooks,
-// so that it survives if the demo sets PROMPT_COMMAND.
+// so that it survives if the demo sets PROMPT_COMMAND. No command in it may fail, since the demo
+// may have set -e or a trap.
 const before_prompt = """
-  printf '\\e]{watcher.end_mark}\\a' >&2
-  export -n PROMPT_COMMAND PS0 PS1 oncue_mark
+  printf '\\e]{watcher.end_mark}\\a' >/dev/tty
   while read -t 0 && read -r oncue_unread; do :; done
-  read -rs -t 0.01 -N 4096 oncue_unread
+  read -rs -t 0.01 -N 4096 oncue_unread || :
   PS1=$\{PS1//"$oncue_mark"}$oncue_mark
+  export -n PROMPT_COMMAND PS0 PS1 oncue_mark
   if ((! $\{oncue_prompts-0} && BASH_VERSINFO[0] * 100 + BASH_VERSINFO[1] >= 501)); then
-    PROMPT_COMMAND=(: "$PROMPT_COMMAND")
+    PROMPT_COMMAND=('{untraced(":")}' "$PROMPT_COMMAND")
   fi
   """
+
+// Keeps these commands off the screen if the demo has set -x.
+fn untraced(commands: Str) -> Text { "\{ {commands}; } 2>/dev/null" }
 
 pub fn Bash.start(columns: Columns, rows: Rows) -> Bash fails NotStarted {
   var options = exec.Start {
@@ -45,7 +49,7 @@ pub fn Bash.start(columns: Columns, rows: Rows) -> Bash fails NotStarted {
       exec.EnvVar { name: "PS1", value: `\[\e[1;32m\]$\[\e[0m\] ` },
       exec.any_env("PS0", `\e]` + watcher.command_mark + `\a`),
       exec.any_env("oncue_mark", `\[\e]` + watcher.prompt_mark + `;$((++oncue_prompts));$?\a\]`),
-      exec.any_env("PROMPT_COMMAND", before_prompt),
+      exec.any_env("PROMPT_COMMAND", untraced(before_prompt)),
     ],
   }
 
