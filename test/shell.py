@@ -40,3 +40,13 @@ for setting in [*SETTINGS, "; ".join(SETTINGS)]:
     assert text == f"$ {setting}\n$ echo $((6*7))\n42\n$ ", (setting, text)
 
 assert shown("run set -x\nrun echo hi") == "$ set -x\n$ echo hi\n+ echo hi\nhi\n$ "
+
+# Following this takes oncue far longer than it takes to print, so it's late in seeing the command end.
+# Whether it has sent the key by then depends on the machine, but the shell must never get it.
+Path("flood").write_text("\033[2Jx" * 3000)
+done = record("size 500x200\nreading 0.1..1\nrun cat flood\npress x\nrun touch ok")
+assert Path("ok").exists() or "line 7: the command had already ended" in done.stderr, done.stderr
+
+# Nor does it get the terminal's reply to a query, if the command has ended without reading that.
+Path("query.sh").write_text(r"printf 0/3; sleep 0.1; printf '\r1\n\033[c'")
+assert shown("run sh query.sh\nwait 1/3\nrun echo next").endswith("$ echo next\nnext\n$ ")
