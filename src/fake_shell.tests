@@ -14,6 +14,8 @@ pub type FakeShell {
   pub printed: List<u8> = [],
   pub commands: List<Text> = [],    // The lines that the shell itself has run.
   pub prompt_delay: Duration = 0s,  // How long it takes to prompt, once a command has ended.
+  pub lag: Duration = 0s,           // How late the end of a command is seen.
+  unseen_until: MonotonicTime? = none,
   read_size: Size = 4096,
   demo: List<Text> = [],
   output: List<u8> = [],
@@ -57,7 +59,8 @@ pub FakeShell is Shell {
     deadline = Clock.monotonic() + limit
     loop {
       @work()
-      if not @output.is_empty() {
+      if @unseen_until is some(time) and Clock.monotonic() >= time { @unseen_until = none }
+      if not @output.is_empty() and @unseen_until is none {
         rest = @output.split_off(min(@read_size, @output.size))
         @printed.extend(@output)
         return :output(replace(edit @output, rest))
@@ -65,7 +68,7 @@ pub FakeShell is Shell {
 
       if @steps.first() is some("exit") { return :closed }
       if Clock.monotonic() >= deadline { return :quiet }
-      _ = tasks.sleep(min(@wake else deadline, deadline) - Clock.monotonic())
+      _ = tasks.sleep(min(@unseen_until else @wake else deadline, deadline) - Clock.monotonic())
     }
   }
 }
@@ -87,6 +90,7 @@ fn FakeShell.work(edit self) {
       // The keys so far are thrown away, but any that come from now on are the shell's.
       @output.extend("\u{1b}]{watcher.end_mark}\u{7}")
       @line.clear()
+      @unseen_until = Clock.monotonic() + @lag
       @is_busy = false
       @owes_prompt = true
       @wake = Clock.monotonic() + @prompt_delay

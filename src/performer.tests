@@ -84,8 +84,9 @@ test "an answer isn't typed at the shell once the command has ended" {
 type Tenths = Int where 0 <= it <= 30
 
 // The pause takes 0.8s and the typing 0.9s, so the command may end before, during or after them.
-test "the shell never runs an answer, whenever its command ends and however slow the prompt is" (
+test "the shell never runs an answer, however late its command's end is seen or its prompt comes" (
   work: Tenths,
+  lag: Tenths,
   prompt_delay: Tenths,
   is_split: Bool,
 ) {
@@ -93,14 +94,15 @@ test "the shell never runs an answer, whenever its command ends and however slow
   command = "say Sure?; sleep {work * 100 + 50}"
   with Shell = FakeShell.new(if is_split { 1 } else { 4096 }) {
     Shell.prompt_delay = prompt_delay * 100ms
-    text = "typing 60..120\nrun {command}\nwait Sure?\ntype say oops!"
-    if work < 17 {
+    Shell.lag = lag * 100ms
+    text = "typing 60..120\nrun {command}\nwait Sure?\ntype say oops!\nrun say next"
+    if work + lag < 17 {
       expect perform_script(text) fails Trouble { line: 4, problem: :ended_early, .. }
+      expect Shell.commands == [command]
     } else {
       _ = perform_script(text)
+      expect Shell.commands == [command, "say next"]
     }
-
-    expect Shell.commands == [command]
   }
 }
 

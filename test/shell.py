@@ -50,3 +50,14 @@ assert Path("ok").exists() or "line 7: the command had already ended" in done.st
 # Nor does it get the terminal's reply to a query, if the command has ended without reading that.
 Path("query.sh").write_text(r"printf 0/3; sleep 0.1; printf '\r1\n\033[c'")
 assert shown("run sh query.sh\nwait 1/3\nrun echo next").endswith("$ echo next\nnext\n$ ")
+
+# That's so for any keys, including those that the terminal itself acts on.
+for keys in ["enter", "up enter", "ctrl+d x", "ctrl+c x", "ctrl+v", "ctrl+^ x", "esc"]:
+    Path("ok").unlink(missing_ok=True)
+    presses = "".join(f"press {key}\n" for key in keys.split())
+    done = record(f"size 500x200\nreading 0.05..1\nrun cat flood\n{presses}run history > ok")
+    if "the command had already ended" in done.stderr:
+        assert not Path("ok").exists()
+    else:
+        assert done.returncode == 0, (keys, done.stderr)
+        assert Path("ok").read_text().split() == "1 cat flood 2 history > ok".split(), keys
