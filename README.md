@@ -53,8 +53,7 @@ their real length, and then to slower typing and longer pauses. NOTES.md has the
 
 A `type` or a `press` fails if its command has ended, and keys that a command never read are thrown away,
 so that the shell doesn't run them. That relies on a hook in `PROMPT_COMMAND`. A demo may set that
-variable from bash 5.1 on, but mustn't unset it or replace its whole list. On a very busy machine, a key
-can still slip through if oncue is over 10 ms late in seeing the command end.
+variable from bash 5.1 on, but mustn't unset it or replace its whole list.
 
 ## When a result appears
 

@@ -23,6 +23,7 @@ pub type FakeShell {
   steps: List<Text> = [],
   wake: MonotonicTime? = none,
   is_busy: Bool = true,
+  awaits_receipt: Bool = false,
   owes_prompt: Bool = false,
   prompts: Int = 0,
 }
@@ -33,7 +34,13 @@ pub fn FakeShell.new(read_size: Size = 4096, take demo: List<Text> = []) -> Fake
 
 pub FakeShell is Shell {
   fn send(edit self, bytes: [u8]) -> Shell.send {
+    if bytes.ends_with(watcher.receipt_end) {
+      @awaits_receipt = false
+      return :sent
+    }
+
     @keys.extend(bytes)
+    if @awaits_receipt { return :sent }
     if @steps.first() is some("key") {
       _ = @steps.remove(0)
     } else if bytes == "\r".bytes {
@@ -75,7 +82,7 @@ pub FakeShell is Shell {
 
 // Runs the command until it has to wait.
 fn FakeShell.work(edit self) {
-  while @is_busy or @owes_prompt {
+  while (@is_busy or @owes_prompt) and not @awaits_receipt {
     if @wake is some(wake) and Clock.monotonic() < wake { return }
     @wake = none
     if @owes_prompt {
@@ -87,8 +94,9 @@ fn FakeShell.work(edit self) {
 
     if @steps.first() is some("ask" | "key" | "exit") { return }
     if @steps.is_empty() {
-      // The keys so far are thrown away, but any that come from now on are the shell's.
-      @output.extend("\u{1b}]{watcher.end_mark}\u{7}")
+      // The keys are thrown away until the receipt, but any that come after it are the shell's.
+      @output.extend("\u{1b}]{watcher.end_mark};{@prompts}\u{7}")
+      @awaits_receipt = true
       @line.clear()
       @unseen_until = Clock.monotonic() + @lag
       @is_busy = false

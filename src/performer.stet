@@ -220,21 +220,25 @@ fn Stage.await_result(edit self, text: Str, timeout: Micros) fails Problem {
 }
 
 // Following output can take longer than it took to come, so the rest of a result's burst is read
-// first, to learn its real time. But a program that queries the terminal may need its reply to go
-// on.
+// first, to learn its real time. But that stops at output which needs a reply to go on.
 fn Stage.read_burst(edit self) fails Problem {
   claim if succeeds { @output() == old @output() + received() }
 
   end = @clip_start + @elapsed * 1us + watcher.one_go
-  var probe = tui.Pane.new(1, 1, 0), replies = probe.push(@unread)
-  while replies.is_empty() and Clock.monotonic() <= end {
+  var probe = tui.Pane.new(1, 1, 0), is_asked = needs_reply(edit probe, @unread)
+  while not is_asked and Clock.monotonic() <= end {
     invariant @output() == old @output() + received()
 
     // If the shell has exited, that's for a later move to report.
     arrival = listen(end) catch :shell_gone { return }
-    replies = probe.push(arrival.bytes)
+    is_asked = needs_reply(edit probe, arrival.bytes)
     if not arrival.bytes.is_empty() { @ahead.push_back(arrival) }
   }
+}
+
+// Whether a program queries the terminal here, or the shell asks for its receipt.
+fn needs_reply(edit probe: tui.Pane, output: [u8]) -> Bool {
+  not probe.push(output).is_empty() or output.contains(watcher.end_mark)
 }
 
 // No more than this is searched for the rest of an overwrite, so that a flood isn't held up.

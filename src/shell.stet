@@ -10,18 +10,25 @@ pub type Bash { child: exec.Child, terminal: net.ConnId }
 
 pub data NotStarted { reason: Text }
 
-// Before each prompt, bash runs this. It marks the end of the last command's output, and throws
-// away keys that it didn't read, which bash would otherwise run as a command. It also puts the
-// prompt's mark back if the demo has set a prompt of its own, and keeps all this from any shell
-// that the demo starts. From bash 5.1 on it moves itself to the second place in the list of hooks,
-// so that it survives if the demo sets PROMPT_COMMAND. No command in it may fail, since the demo
-// may have set -e or a trap.
+// Marks the end of a command's output, and throws away keys that it didn't read, which bash would
+// otherwise run as a command. Those all come before the watcher's receipt for this mark, however
+// late that is. `read` only prints the mark once it has turned the echo off. This runs in a
+// subshell, whose process id tells its receipt from any other.
+const discard_keys = """
+  oncue_end=$'\\e]{watcher.end_mark};'$BASHPID$'\\a'
+  while IFS= read -rs -p "$oncue_end" -d '{watcher.receipt_end}' </dev/tty 2>/dev/tty &&
+    [[ $REPLY != *";$BASHPID" ]]; do oncue_end=; done
+  """
+
+// Before each prompt, bash runs this. It discards the unread keys, puts the prompt's mark back if
+// the demo has set a prompt of its own, and keeps all this from any shell that the demo starts.
+// From bash 5.1 on it moves itself to the second place in the list of hooks, so that it survives if
+// the demo sets PROMPT_COMMAND. No command in it may fail, since the demo may have set -e or a
+// trap.
 const before_prompt = """
-  printf '\\e]{watcher.end_mark}\\a' >/dev/tty
-  while read -t 0 && read -r oncue_unread; do :; done
-  read -rs -t 0.01 -N 4096 oncue_unread || :
+  : "$(eval "$oncue_discard")"
   PS1=$\{PS1//"$oncue_mark"}$oncue_mark
-  export -n PROMPT_COMMAND PS0 PS1 oncue_mark
+  export -n PROMPT_COMMAND PS0 PS1 oncue_mark oncue_discard
   if ((! $\{oncue_prompts-0} && BASH_VERSINFO[0] * 100 + BASH_VERSINFO[1] >= 501)); then
     PROMPT_COMMAND=('{untraced(":")}' "$PROMPT_COMMAND")
   fi
@@ -49,6 +56,7 @@ pub fn Bash.start(columns: Columns, rows: Rows) -> Bash fails NotStarted {
       exec.EnvVar { name: "PS1", value: `\[\e[1;32m\]$\[\e[0m\] ` },
       exec.any_env("PS0", `\e]` + watcher.command_mark + `\a`),
       exec.any_env("oncue_mark", `\[\e]` + watcher.prompt_mark + `;$((++oncue_prompts));$?\a\]`),
+      exec.any_env("oncue_discard", discard_keys),
       exec.any_env("PROMPT_COMMAND", untraced(before_prompt)),
     ],
   }

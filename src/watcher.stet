@@ -13,10 +13,14 @@ const bell: u8 = 0x07
 const backspace: u8 = 0x08
 const cancel: u8 = 0x18
 
-// The shell prints these in invisible sequences. A prompt's mark goes on with `;COUNT;STATUS`.
+// The shell prints these in invisible sequences. An end mark goes on with `;ID`, and a prompt's
+// mark with `;COUNT;STATUS`.
 pub const command_mark = "133;C;oncue"
 pub const end_mark = "133;D;oncue"
 pub const prompt_mark = "133;B;oncue"
+
+// After an end mark, the shell throws its input away until it gets a receipt: the mark, and this.
+pub const receipt_end = "\u{1e}"
 
 // A read may end anywhere, so output that comes this soon after a change is taken to be in one go.
 pub const one_go = 20ms
@@ -24,7 +28,7 @@ pub const one_go = 20ms
 pub type Phase =
   | starting  // The shell hasn't yet shown a prompt, or hasn't started on a line.
   | running
-  | ended  // The shell reads any keys from now on, though its prompt may be slow to come.
+  | ended  // The shell reads any keys after the receipt, though its prompt may be slow to come.
   | at_prompt(status: Int)
 
 type Lexer = text | after_escape | control_sequence | string | string_after_escape
@@ -35,6 +39,7 @@ pub type Watcher {
   lexer: Lexer = :text,
   string: List<u8> = [],  // The inside of the current sequence.
   last_prompt: List<u8> = [],
+  receipts: List<u8> = [],  // Those that are still to be sent.
   // What the command has shown since `forget`, without styles, and with one space for each gap.
   recent: List<u8> = [],
   stroke_start: Size = 0,           // Where the current stroke is in `recent`.
@@ -57,8 +62,11 @@ pub fn Watcher.new(columns: Columns, rows: Rows) -> Watcher {
   Watcher { monitor: Monitor.new(columns, rows) }
 }
 
-// Brings the screen up to date, and returns the replies to what the output asked of the terminal.
-pub fn Watcher.flush(edit self) -> Text { @monitor.flush() }
+// Brings the screen up to date, and returns the replies to what the output asked of the terminal. A
+// receipt comes last, so that the shell throws away any reply that its command didn't wait for.
+pub fn Watcher.flush(edit self) -> List<u8> {
+  concat([@monitor.flush(), replace(edit @receipts, [])])
+}
 
 // A result as it's compared with the output.
 pub fn words_of(text: Str) -> Text { text.words().list().join(" ") }
@@ -346,8 +354,9 @@ fn Watcher.end_string(edit self) {
   string = replace(edit @string, [])
   if string == command_mark.bytes {
     @phase = :running
-  } else if string == end_mark.bytes {
+  } else if string.starts_with(end_mark) {
     @phase = :ended
+    @receipts.append(concat([string, receipt_end]))
   } else if string.starts_with(prompt_mark) and string != @last_prompt {
     // The count tells a new prompt from one that was only drawn again.
     (_, status) = string.cut_last(';')
