@@ -83,6 +83,16 @@ for hook in ["'touch hooked'", '"$PROMPT_COMMAND; touch hooked"']:
     assert not Path("oops").exists()
     Path("hooked").unlink()
 
+# It's so if the demo removes the hook, too.
+record("run unset PROMPT_COMMAND\nrun sleep 2\ntype touch oops\nrun echo $((6*7))\nwait 42")
+assert not Path("oops").exists()
+
+# A demo that sets PS0 still gets its results.
+record("run PS0=\nrun echo $((6*7))\nwait 42")
+
+# A command that fails gets its warning, though the prompt runs a command too.
+assert record("run PS1='$(true)> '\nrun false") == "oncue: line 4: warning: the command exited with 1\n"
+
 # The shell doesn't get a line that's typed after the command has ended, while a slow prompt is still to come.
 errors = record("run PS1='$(sleep 3)$ '\nrun echo Sure?\nwait Sure?\nreading 1..1\ntype touch oops", code=3)
 assert "line 7: the command had already ended" in errors and not Path("oops").exists(), errors
