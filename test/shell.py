@@ -61,3 +61,25 @@ for keys in ["enter", "up enter", "ctrl+d x", "ctrl+c x", "ctrl+v", "ctrl+^ x", 
     else:
         assert done.returncode == 0, (keys, done.stderr)
         assert Path("ok").read_text().split() == "1 cat flood 2 history > ok".split(), keys
+
+# Whatever the demo does to the prompt's variables, a command's result is found, its failure is told,
+# and the line that it left unread isn't run.
+Path("fail.sh").write_text("echo Sure?; until read -t 0; do sleep 0.01; done; exit 7")
+for change in [
+    "unset PROMPT_COMMAND",
+    "PROMPT_COMMAND=(true)",
+    "PROMPT_COMMAND='PS1=\"> \"'",
+    "PROMPT_COMMAND+=(false)",
+    'PROMPT_COMMAND="true; $PROMPT_COMMAND"',
+    "unset PS0",
+    "PS0='> '",
+    "unset PS1",
+    "PS1='$(false)> '",
+    'PS1="(venv) $PS1"',
+    "set -ux; unset PS0 PS1",
+    "set -ux; unset PROMPT_COMMAND",
+]:
+    done = record(f"run {change}\nrun bash fail.sh\nwait Sure?\ntype ls\nrun history > ok")
+    assert done.returncode == 0, (change, done.stderr)
+    assert done.stderr == "oncue: line 5: warning: the command exited with 7\n", (change, done.stderr)
+    assert Path("ok").read_text().split() == f"1 {change} 2 bash fail.sh 3 history > ok".split(), change
