@@ -52,8 +52,10 @@ Between two cues, time goes first to a natural pace of typing and reading, then 
 their real length, and then to slower typing and longer pauses. NOTES.md has the finer rules.
 
 A `type` or a `press` fails if its command has ended, and keys that a command never read are thrown away,
-so that the shell doesn't run them. That relies on a hook in `PROMPT_COMMAND`. A demo may set that
-variable from bash 5.1 on, but mustn't unset it or replace its whole list.
+so that the shell doesn't run them. A demo may change `PS0`, `PS1` and `PROMPT_COMMAND`, but oncue needs
+its own part of one of the last two. If a demo removes that hook from `PROMPT_COMMAND`, by unsetting it,
+replacing its whole list or setting it before bash 5.1, it mustn't set `PS0` or `PS1` as well. Nor may a
+hook that it appends to the list set them.
 
 ## When a result appears
 

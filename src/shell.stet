@@ -20,19 +20,31 @@ const discard_keys = """
     [[ $REPLY != *";$BASHPID" ]]; do oncue_end=; done
   """
 
-// Before each prompt, bash runs this. It discards the unread keys, puts the prompt's mark back if
-// the demo has set a prompt of its own, and keeps all this from any shell that the demo starts.
-// From bash 5.1 on it moves itself to the second place in the list of hooks, so that it survives if
-// the demo sets PROMPT_COMMAND. No command in it may fail, since the demo may have set -e or a
-// trap.
+// Before each prompt, bash runs this. It discards the unread keys, puts the marks back if the demo
+// has set prompts of its own, and keeps all this from any shell that the demo starts. From bash 5.1
+// on it moves itself to the second place in the list of hooks, so that it survives if the demo sets
+// PROMPT_COMMAND. No command in it may fail, since the demo may have set -e or a trap.
 const before_prompt = """
   : "$(eval "$oncue_discard")"
-  PS1=$\{PS1//"$oncue_mark"}$oncue_mark
-  export -n PROMPT_COMMAND PS0 PS1 oncue_mark oncue_discard
+  PS0=$\{PS0-} PS1=$\{PS1-}
+  PS0=$\{PS0//"$oncue_ps0_end"}$oncue_ps0_end
+  PS1=$oncue_ps1_start$\{PS1//"$oncue_ps1_start"}
+  PS1=$\{PS1//"$oncue_ps1_end"}$oncue_ps1_end
+  export -n PROMPT_COMMAND PS0 PS1 "$\{!oncue_@}"
   if ((! $\{oncue_prompts-0} && BASH_VERSINFO[0] * 100 + BASH_VERSINFO[1] >= 501)); then
     PROMPT_COMMAND=('{untraced(":")}' "$PROMPT_COMMAND")
   fi
   """
+
+// This expands to nothing. It saves the exit code before a command in the prompt can replace it.
+const ps1_start = `${oncue_nothing[oncue_status=$?]-}`
+
+// The prompt discards unread keys too, in case the demo has removed the hook.
+const ps1_end = `\[$(`
+  + untraced(`eval "$oncue_discard"`)
+  + `)\e]`
+  + watcher.prompt_mark
+  + `;$((++oncue_prompts));$oncue_status\a\]`
 
 // Keeps these commands off the screen if the demo has set -x.
 fn untraced(commands: Str) -> Text { "\{ {commands}; } 2>/dev/null" }
@@ -54,8 +66,10 @@ pub fn Bash.start(columns: Columns, rows: Rows) -> Bash fails NotStarted {
       exec.EnvVar { name: "INPUTRC", value: "/dev/null" },
       exec.EnvVar { name: "HISTFILE", value: "" },
       exec.EnvVar { name: "PS1", value: `\[\e[1;32m\]$\[\e[0m\] ` },
-      exec.any_env("PS0", `\e]` + watcher.command_mark + `\a`),
-      exec.any_env("oncue_mark", `\[\e]` + watcher.prompt_mark + `;$((++oncue_prompts));$?\a\]`),
+      exec.unset("PS0"),
+      exec.any_env("oncue_ps0_end", `\e]` + watcher.command_mark + `\a`),
+      exec.any_env("oncue_ps1_start", ps1_start),
+      exec.any_env("oncue_ps1_end", ps1_end),
       exec.any_env("oncue_discard", discard_keys),
       exec.any_env("PROMPT_COMMAND", untraced(before_prompt)),
     ],
