@@ -290,6 +290,26 @@ test "a cued result can be read for a pause, whatever follows it and whatever ol
   }
 }
 
+test "a cued result that's wiped a moment later is held, though it's printed again afterwards" {
+  demo: List<Text> = ["put Ready", "sleep 5", "put \r^[K", "sleep 2000", "say Was Ready"]
+  expect filmed_demo("cue 5 Ready", demo).view(6_000_000).0 == "$ demo\nReady"
+}
+
+test "a full-screen program's result is held, though the screen that comes back has its text" {
+  demo: List<Text> = ["put ^[?1049h^[Hdemo is up", "sleep {each(0, 100)}", "put ^[?1049l"]
+  expect filmed_demo("cue 5 demo", demo).view(6_000_000).0 == "demo is up"
+}
+
+test "a cued result that's wiped is held, though the next prompt has its text" {
+  demo: List<Text> = ["put ^[H^[2JPrice: $", "sleep 100", "put \r^[K"]
+  expect filmed_demo("cue 5 $", demo).view(6_000_000).0 == "Price: $"
+}
+
+test "a result that stays needs no room for a hold, though an old copy scrolls away" {
+  text = "size 40x4\nreading 1..8\nrun demo\ncue 3 demo\nend 4"
+  expect take_of(text, run_of(text, ["say a|b|demo"])) is not none
+}
+
 test "a result that scrolls away is held, though the end of one line and the next would spell it" {
   recording = filmed_demo("cue 4 18", ["say {List.filled_by(100, i => "{i + 1}").join("|")}"])
   expect recording.view(4_000_000).0.ends_with("\n17\n18")
