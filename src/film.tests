@@ -376,6 +376,42 @@ data Follower { lull: Lull, drawing: Drawing }
 type Lull = Int where 0 <= it <= 12
 type Followers = List<Follower> where it.size <= 6
 
+// Whether the screen has a copy of the result that the command drew, which is in italics.
+fn has_new_copy(pane: tui.Pane) -> Bool {
+  pane.frame(0).runs().any(row => row.any(each => each.style.italic and each.text.contains("$")))
+}
+
+// The result is the prompt's own text, which the typed line above it has too. The command may draw
+// more once its burst is long over.
+test "a cued result is held just if it's gone once its burst or its command is over" (
+  is_full_screen: Bool,
+  lines_above: Few,
+  followers: Followers,
+  later: Followers,
+) {
+  result = "\u{1b}[3m$\u{1b}[m"
+  opening = (if is_full_screen { "\u{1b}[?1049h" } else { "" }) + "\r\n".repeat(lines_above)
+  var pane = tui.Pane.new(40, 5, 0), demo: List<Text> = ["put {opening}{result}"]
+  _ = pane.push("$ demo\r\n{opening}{result}")
+
+  var time = 0, outlasts_burst = true
+  for i, follower in followers + later {
+    lull = follower.lull + if i == followers.size { 100 } else { 0 }
+    output = follower.drawing.output().replace("QR", result)
+    demo.extend(["sleep {lull}", "put {output}"])
+    time += lull
+    _ = pane.push(output)
+    if time <= 20 { outlasts_burst = has_new_copy(pane) }
+  }
+
+  demo.push("sleep 100")
+  text = "size 40x5\nreading 1..1\nrun demo\ncue 10 $"
+  recording = take_of(text, run_of(text, demo)) else panic("there's room for the cue")
+  hold = if outlasts_burst and has_new_copy(pane) { 0 } else { 1000 }
+  expect recording.events.last()?.at == (10_000 + hold + time + 100 + 1000) * 1000
+  expect has_new_copy(recording.pane_at((10_000 + max(hold - 1, 0)) * 1000))
+}
+
 table Ending | line: Str {
   result     | "cue 14 Z"
   key        | "press x"
