@@ -296,8 +296,8 @@ test "a cued result that's wiped a moment later is held, though it's printed aga
 }
 
 test "a full-screen program's result is held, though the screen that comes back has its text" {
-  demo: List<Text> = ["put ^[?1049h^[Hdemo is up", "sleep {each(0, 100)}", "put ^[?1049l"]
-  expect filmed_demo("cue 5 demo", demo).view(6_000_000).0 == "demo is up"
+  demo: List<Text> = ["put ^[?1049h^[HUp: demo", "sleep {each(0, 100)}", "put ^[?1049l"]
+  expect filmed_demo("cue 5 demo", demo).view(6_000_000).0 == "Up: demo"
 }
 
 test "a cued result that's wiped is held, though the next prompt has its text" {

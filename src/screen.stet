@@ -1,7 +1,7 @@
 // Questions about what a viewer would see.
 import extra/tui
 import ./passage { echo_mark }
-import ./run { Clip, Run }
+import ./run { Run }
 import ./watcher
 
 pub fn copies_shown(pane: tui.Pane, text: Str) -> Int {
@@ -11,8 +11,30 @@ pub fn copies_shown(pane: tui.Pane, text: Str) -> Int {
 // Whether the result that has just appeared on this screen is still there after this output. An old
 // copy doesn't stand in for it.
 pub fn stays_through(pane: tui.Pane, text: Str, output: [u8]) -> Bool {
-  left = copies_after(pane, text, "", output)
-  left > 0 and (left >= copies_shown(pane, text) or is_among(left, pane, text, output))
+  var after = copy pane
+  _ = after.push(output)
+  is_left(pane, after, text, output)
+}
+
+// The same, where the output is known to turn `before` into `after`.
+fn is_left(before: tui.Pane, after: tui.Pane, text: Str, output: [u8]) -> Bool {
+  left = copies_shown(after, text)
+  if left == 0 { return false }
+
+  // The result has gone with its program's screen, and what comes back is older.
+  if is_full_screen(before) and not is_full_screen(after) {
+    return copies_after(before, text, clear_main_screen, output) > 0
+  }
+
+  left >= copies_shown(before, text) or is_among(left, before, text, output)
+}
+
+const clear_main_screen = "\u{1b}[?1049l\u{1b}[2J\u{1b}[?1049h"
+
+// Whether a program has switched to the alternate screen.
+fn is_full_screen(pane: tui.Pane) -> Bool {
+  var asked = copy pane
+  asked.push("\u{1b}[?1049$p").ends_with(";1$y")
 }
 
 // Whether that result is among the copies that are `left`, when some have gone. On a cleared
@@ -30,59 +52,68 @@ fn copies_after(pane: tui.Pane, text: Str, first: [u8], output: [u8]) -> Int {
   copies_shown(after, text)
 }
 
-// A result that no reading pause has followed yet. `screen` is as it was when the result appeared,
-// and is only kept if it has other copies, to tell them apart.
-data Unread { position: Size, text: Text, copies: Int, screen: tui.Pane? }
-
-// `pane` is the screen after the last of these clips.
-fn Unread.is_left(self, pane: tui.Pane, clips: [Clip]) -> Bool {
-  left = copies_shown(pane, @text)
-  if left == 0 { return false }
-  screen = @screen else return true
-  if left >= @copies { return true }
-  output = clips[@position + 1..].flat_map(clip => clip.pieces.flat_map(piece => piece.bytes))
-  is_among(left, screen, @text, output)
-}
-
 // The positions of the clips whose results are off the screen before the next reading pause is
-// over, as when they've scrolled away or been drawn over. That includes one that's gone before any
-// time has passed, even if it comes back, since no frame would have it on its cue.
+// over, as when they've scrolled away or been drawn over. That includes one that comes back, if
+// it's gone before any time has passed, at the end of its burst, or when its command ends.
 pub fn fleeting_results(recorded: Run) -> Set<Int> {
-  var pane = tui.Pane.new(recorded.columns, recorded.rows, 0)
-  var fleeting = Set<Int>(), unread = List<Unread>(), newest = List<(Int, Text, Int)>()
-  for at, clip in recorded.clips {
-    at_once = clip.pieces.count(piece => piece.at == 0)
-    for piece in clip.pieces[..at_once] { _ = pane.push(piece.bytes) }
-    if clip.length > 0 or clip.act is :pause {
-      for (position, text, copies) in newest {
-        if copies_shown(pane, text) < copies { fleeting.add(position) }
-      }
-
-      // The rest of a hold's burst leaves its own result on the screen, but maybe not earlier ones.
-      newest.retain(((position, _, _)) => clip.act is :hold and position < at - 1)
-    }
-
-    for piece in clip.pieces[at_once..] { _ = pane.push(piece.bytes) }
-    if clip.act is :result(text) {
-      copies = copies_shown(pane, text)
-      unread.push(Unread {
-        position: at,
-        text,
-        copies,
-        screen: if copies > 1 { pane } else { none },
-      })
-
-      newest.push((at, text, copies))
-    }
-
-    if clip.act is :pause {
-      for each in unread {
-        if not each.is_left(pane, recorded.clips[..at + 1]) { fleeting.add(each.position) }
-      }
-
-      unread.clear()
-    }
+  var replay = Replay { pane: tui.Pane.new(recorded.columns, recorded.rows, 0) }, start = 0
+  for position, clip in recorded.clips {
+    // A hold shows its output at once, and the next clip covers its time.
+    length = if clip.act is :hold { 0 } else { clip.length }
+    for piece in clip.pieces { replay.show(piece.bytes, start + min(piece.at, length)) }
+    start += length
+    if clip.act is :result(text) { replay.add_result(position, text) }
+    if clip.act is :pause { replay.end_pause() }
   }
 
-  fleeting
+  replay.fleeting
+}
+
+type Replay {
+  pane: tui.Pane,
+  now: Int = 0,         // The real time of the last output.
+  tail: List<u8> = [],  // The end of that output, in case it stopped inside a mark.
+  unread: List<Unread> = [],
+  output: List<u8> = [],  // What has followed the first of those that has a `screen`.
+  fleeting: Set<Int> = Set(),
+}
+
+// A result that no reading pause has followed yet. `screen` is as it was when the result appeared,
+// and is only kept if there may be old copies to tell it from.
+data Unread { position: Size, text: Text, at: Int, screen: tui.Pane?, output_start: Size }
+
+fn Replay.add_result(edit self, position: Size, text: Str) {
+  is_alone = copies_shown(@pane, text) <= 1 and not is_full_screen(@pane)
+  screen = if is_alone { none } else { @pane }
+  @unread.push(Unread { position, text, at: @now, screen, output_start: @output.size })
+}
+
+fn Replay.show(edit self, bytes: [u8], time: Int) {
+  now = @now
+  @look_for(result => now <= result.at < time or now <= result.at + watcher.one_go.micros() < time)
+  @now = time
+  _ = @pane.push(bytes)
+  if @unread.any(result => result.screen is not none) { @output.extend(bytes) }
+
+  // The prompt that follows is no result, even if it has the same text.
+  latest = concat([@tail, bytes])
+  if latest.contains(watcher.end_mark) { @look_for(_ => true) }
+  @tail = copy latest.last_items(watcher.end_mark.size - 1)
+}
+
+fn Replay.end_pause(edit self) {
+  @look_for(_ => true)
+  @unread.clear()
+  @output.clear()
+}
+
+fn Replay.look_for(edit self, is_due: fn(Unread) -> Bool) {
+  for result in @unread {
+    if is_due(result) and not @has(result) { @fleeting.add(result.position) }
+  }
+}
+
+fn Replay.has(self, result: Unread) -> Bool {
+  screen = result.screen else return copies_shown(@pane, result.text) > 0
+  is_left(screen, @pane, result.text, @output[result.output_start..])
 }
