@@ -238,6 +238,11 @@ test "a result is on the screen at its cue, though the rest of its line scrolls 
   expect recording.first_showing("Ready") == 5_000_000
 }
 
+test "the take holds at the end of a result's line, though that line came in two writes" {
+  demo: List<Text> = ["put web", "sleep 1", "say  is up|db is up"]
+  expect filmed_demo("cue 4 web\ncue 8 db", demo).view(6_000_000).0 == "$ demo\nweb is up"
+}
+
 // An update after a result, which may come a moment later, and after more than a screenful of text.
 data Sequel { update: paints.Update, is_later: Bool, is_long: Bool }
 type Sequels = List<Sequel> where it.size <= 6
