@@ -479,6 +479,28 @@ test "a cue shows all that comes within 20 ms, unless that hides its result or b
   }
 }
 
+// What keeps the rest of a burst from being shown at the cue.
+table Obstacle | output: Str {
+  wipe         | "\r^[K"
+  next_line    | "|Z"
+  same_line    | " Z"
+}
+
+type Lulls = List<Few> where it.size <= 4
+
+test "a take that can't show all of a burst holds at the end of the line, however that's written" (
+  lulls: Lulls,
+  obstacle: Obstacle,
+) {
+  var demo: List<Text> = ["put QR"]
+  for lull in lulls { demo.extend(["sleep {lull}", "put  ^[1mmore^[m"]) }
+  demo.extend(["put {obstacle.output}", "sleep 300", "say |Z"])
+  line = if obstacle is :same_line { "QR" } else { "QR{" more".repeat(lulls.size)}" }
+  recording = filmed_demo("cue 4 QR\ncue 8 Z", demo)
+  for time in [4_000_000, 7_000_000] { expect recording.view(time).0 == "$ demo\n{line}" }
+  expect recording.first_showing("Z") == 8_000_000
+}
+
 test "a result that's changed in place is told from an old copy, whichever the burst wipes" {
   (row, change) = each(("0/3 ready", "^[2H1"), ("1/3 not ready", "^[2;5H^[4P"))
   (wiped, expected) = each((1, "\n1/3 ready\nmore"), (2, "1/3 ready\n1/3 ready"))
