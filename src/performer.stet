@@ -266,17 +266,37 @@ fn Stage.finish_line(edit self, previous: Move?, next: Move?) fails Problem {
   claim if succeeds { @output() == old @output() + received() }
 
   some(:result(found)) = previous?.act else panic("a hold follows a result")
-  rest = @unread[..watcher.rest_of_line(@unread)]
+  var following = copy @unread
+  for arrival in @ahead {
+    if arrival.at - @clip_start <= watcher.one_go { following.extend(arrival.bytes) }
+  }
+
+  rest = following[..watcher.rest_of_line(following)]
   if rest.is_empty() { return }
   if next?.act is some(:result(text)) {
     var trial = copy @watcher
     if trial.push_until(watcher.words_of(text), rest) is not none { return }
   }
 
-  var pane = @watcher.monitor.preview()
-  copies = screen.copies_shown(pane, found)
-  _ = pane.push(rest)
-  if screen.copies_shown(pane, found) >= copies { @record_watched(rest.size) }
+  if not screen.stays_through(@watcher.monitor.preview(), found, rest) { return }
+  @bring_forward(rest.size)
+  @record_watched(rest.size)
+}
+
+// Takes output that was read ahead to have come now, until this much is unread.
+fn Stage.bring_forward(edit self, size: Size) {
+  claim @output() == old @output()
+
+  while @unread.size < size {
+    invariant @output() == old @output()
+
+    Arrival { at, bytes } = @ahead.pop_front() else panic("that much has been read")
+    count = min(size - @unread.size, bytes.size)
+    @unread.extend(bytes[..count])
+    if count < bytes.size {
+      @ahead.push_front(Arrival { at, bytes: copy bytes[count..] })
+    }
+  }
 }
 
 fn Stage.press_in_command(self, stroke: tui.Keystroke) fails Problem {

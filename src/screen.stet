@@ -4,7 +4,7 @@ import ./passage { echo_mark }
 import ./run { Run }
 import ./watcher
 
-pub fn copies_shown(pane: tui.Pane, text: Str) -> Int {
+fn copies_shown(pane: tui.Pane, text: Str) -> Int {
   passage.copies_in(passage.read_screen(pane), watcher.words_of(text))
 }
 
