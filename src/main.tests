@@ -60,6 +60,24 @@ test "every cue that can't be met is named, and there's no take" with scenarios 
   })
 }
 
+test "a cue whose result would be in no frame is named, and there's no take" with scenarios {
+  text = "reading 0..0\nrun put Ready^[G^[K; sleep 300\ncue 10 Ready"
+  with_run(() => {
+    write_file("run", with Shell = FakeShell.new() { json.encode(perform_script(text)) })
+    expect fit_to(text) == CommandResult {
+      exit_code: 1,
+      stderr: """
+        oncue: no take, as 1 cue can't be met
+        line 3: "Ready" at 0:10.000 is wiped at once, so allow a reading pause to hold it for
+
+        """,
+    }
+
+    expect read_file("take") == "old"
+    expect fit_to(text.replace("0..0", "0..1")).exit_code == 0
+  })
+}
+
 test "a run of another script is refused" with scenarios {
   with_run(() => {
     differs = "the run was performed differently here, so record it again\n"
