@@ -275,6 +275,27 @@ test "whatever follows a cued result, the frame at its cue shows it" (
   expect without_old_copies(recording.pane_at(10_000_000)).contains("R")
 }
 
+test "with no time for a hold, there's a take just if the frame at the cue has its result" (
+  at_once: Updates,
+  later: Updates,
+  has_old_copy: Bool,
+) {
+  opening = "\u{1b}[H\u{1b}[2J{if has_old_copy { "\u{1b}[4mR\u{1b}[m" } else { "" }}\r\n"
+  first = "new R{at_once.map(update => update.output()).join("")}"
+  second = later.map(update => update.output()).join("")
+  var pane = tui.Pane.new(40, 5, 0)
+  _ = pane.push(opening + first)
+  is_seen = without_old_copies(pane).contains("R")
+
+  demo: List<Text> = ["put {opening}", "key", "put {first}", "sleep 100", "put {second}"]
+  text = "size 40x5\nrun demo\npress x\nreading 0..0\ncue 10 R"
+  recording = take_of(text, run_of(text, demo))
+  expect (recording is not none) == is_seen
+  if recording is some(made) {
+    expect without_old_copies(made.pane_at(10_000_000)).contains("R")
+  }
+}
+
 test "a cued result that's wiped is held, though the typed command has its text too" {
   recording = filmed("run put ^[mweb; sleep 100; put ^[G^[K\ncue 10 web")
   expect recording.view(11_500_000).0.ends_with("\nweb")
