@@ -26,6 +26,7 @@ None.
 - A wait is never played slower than it ran. One of 0.8s or less isn't shortened, and no wait is shortened below that.
 - The idle prompt before the first command has nothing to read, so it has no upper limit.
 - A take holds still on a cued result for a reading pause, if the result would be off the screen when its command ends or by the end of the next pause, or is wiped by the output that came with it. An old copy of its text, as in the typed command, doesn't stand in for it, and nor does the next prompt. Such a hold lasts at least a frame, if the longest pause allows. It may also hold one, for anything up to the longest pause, when the script's next line is another result. Holds aren't marked.
+- With a longest pause of 0 nothing can be held, so a cued result that's wiped at once is named and gives no take. That's only told once the times of all the cues can be met.
 - What comes in one go with a result shows with it for `wait` too, since a `wait` may become a `cue` after `record`. The shell's next prompt is left out of it, unless it's read together with the command's output.
 - For what a cue shows, the script's next result only counts if no key comes before it, since it can't appear until after that key.
 - The real run types as fast and pauses as briefly as allowed, but sends a command no key within 20 ms of its result. A take slows those down, along with any output that came meanwhile.

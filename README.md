@@ -115,7 +115,8 @@ frames that are saved. These are proved:
 - **Refusals.** A take is only refused for its cues if no timing could meet them all, with each key,
   pause, hold and wait within its limits. The keys keep the typist's rhythm, but may use the whole range
   of speeds, to a microsecond a key. Each cue that can't be reached from the one before it is then found,
-  with the exact time that it lacks or has left over, and no other is.
+  with the exact time that it lacks or has left over, and no other is. The one other refusal needs a cue
+  whose longest pause is 0. That it comes just when the result would be in no frame is only tested.
 - **Answers.** No key of a `type` or a `press` is sent once its command has been seen to end.
 - **Bursts.** Moving a burst into its result's hold keeps the output's order and the next wait's length,
   and takes neither the next result nor anything that came after 20 ms.

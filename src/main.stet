@@ -159,7 +159,8 @@ fn save_take(demo: Script, recorded: Run, path: Path) {
 
   claim if succeeds { io.save returned _ }
   claim if fails Stop(_) {
-    every scenes: List<Scene> { not timeline.is_timeline(scenes, footage) }
+    timeline.forbids_a_hold(footage.demo)
+      or every scenes: List<Scene> { not timeline.is_timeline(scenes, footage) }
   }
 
   demo_moves = moves.spell_out(demo)
@@ -168,6 +169,10 @@ fn save_take(demo: Script, recorded: Run, path: Path) {
     :missed(misses) => fail Stop {
       code: :missed_cues,
       message: report.missed_cues(demo_moves, misses),
+    }
+    :unseen(positions) => fail Stop {
+      code: :missed_cues,
+      message: report.unseen_cues(demo_moves, positions),
     }
   }
 

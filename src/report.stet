@@ -30,13 +30,10 @@ pub fn cue_sheet(demo: [Move], scenes: [Scene]) -> Text {
 
 // Says how far each cue is from one that could be met, if the cue before it stays where it is.
 pub fn missed_cues(demo: [Move], misses: [Miss]) -> Text {
-  var text = "no take, as {misses.size.with_noun("cue", "cues")} can't be met"
+  var text = no_take(misses.size)
   for miss in misses {
-    move = demo[miss.to - 1]
-    cue = move.cue else panic("a miss ends on a cue")
     since = if miss.from == 0 { "the start" } else { "the cue on line {demo[miss.from - 1].line}" }
-    what = if move.act is :result(result_text) { "\"{result_text}\"" } else { "the end" }
-    text.add("\nline {move.line}: {what} at {place(cue)} ")
+    text.add("\n{name_cue(demo[miss.to - 1])} ")
     text.add(
       if miss.room < miss.least {
         "leaves too little room: it needs {length(miss.least - miss.room)} more after {since}"
@@ -47,4 +44,21 @@ pub fn missed_cues(demo: [Move], misses: [Miss]) -> Text {
   }
 
   text
+}
+
+pub fn unseen_cues(demo: [Move], positions: [Size]) -> Text {
+  var text = no_take(positions.size)
+  for at in positions {
+    text.add("\n{name_cue(demo[at])} is wiped at once, so allow a reading pause to hold it for")
+  }
+
+  text
+}
+
+fn no_take(count: Int) -> Text { "no take, as {count.with_noun("cue", "cues")} can't be met" }
+
+fn name_cue(move: Move) -> Text {
+  cue = move.cue else panic("only a cue can be at fault")
+  what = if move.act is :result(text) { "\"{text}\"" } else { "the end" }
+  "line {move.line}: {what} at {place(cue)}"
 }

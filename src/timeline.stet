@@ -1,6 +1,7 @@
 // Lays the real run out on the narration's timeline, as a scene for each move.
 part proofs/timeline
 
+import extra/tui
 import ./moves { Act, Move }
 import ./pacing { Beat, Miss }
 import ./run { Clip, Run }
@@ -24,7 +25,10 @@ pub data Scene {
   shortened_from: Micros?,  // The real length of a wait that was shortened.
 }
 
-pub type Timeline = scenes(List<Scene>) | missed(List<Miss>)
+pub type Timeline =
+  | scenes(List<Scene>)
+  | missed(List<Miss>)
+  | unseen(List<Size>)  // The positions of cued results that would be in no frame.
 
 spec fn is_wait(act: Act) -> Bool { act is :prompt | :result(_) }
 
@@ -153,7 +157,9 @@ pub fn lay_out(demo: [Move], recorded: Run) -> Timeline {
   claim if result is :scenes(scenes) { is_timeline(scenes, footage) }
   claim if result is :missed(misses) { misses.size > 0 and are_the_faults(misses, footage) }
 
-  // A take is never refused if any scenes at all would have done.
+  claim if result is :unseen(_) { forbids_a_hold(demo) }
+
+  // A cue is never missed if any scenes at all would have done.
   claim if result is :missed(_) {
     every scenes: List<Scene> { not is_timeline(scenes, footage) }
   }
@@ -178,7 +184,53 @@ pub fn lay_out(demo: [Move], recorded: Run) -> Timeline {
     scenes.push(scene_for(move, recorded.clips[i], times[i], times[i + 1]))
   }
 
-  :scenes(scenes)
+  unseen = unseen_results(demo, scenes, recorded)
+  if unseen.is_empty() { :scenes(scenes) } else { :unseen(unseen) }
+}
+
+// Whether this move is a cued result whose longest pause is 0.
+fn is_never_held(demo: [Move], at: Int) -> Bool {
+  demo.get(at)?.cue is not none and demo.get(at + 1)?.span.longest == 0
+}
+
+pub spec fn forbids_a_hold(demo: [Move]) -> Bool {
+  any at in 0..demo.size { is_never_held(demo, at) }
+}
+
+// Without a hold, more output can land in the frame at a cue, and wipe its result.
+fn unseen_results(demo: [Move], scenes: [Scene], recorded: Run) -> List<Size> {
+  require scenes.size == demo.size
+
+  claim every at in result { at < demo.size and is_never_held(demo, at) }
+
+  var pane = tui.Pane.new(recorded.columns, recorded.rows, 0), drawn: Size = 0
+  var unseen = List<Size>()
+  for at, move in demo {
+    :result(text) = move.act else continue
+    if not is_never_held(demo, at) { continue }
+    for scene in scenes[drawn..at + 1] {
+      for shot in scene.shots { _ = pane.push(shot.bytes) }
+    }
+
+    drawn = at + 1
+    if not screen.stays_through(pane, text, output_by(scenes[at].end, scenes[drawn..])) {
+      unseen.push(at)
+    }
+  }
+
+  unseen
+}
+
+fn output_by(time: Int, scenes: [Scene]) -> List<u8> {
+  var output = List<u8>()
+  for scene in scenes {
+    for shot in scene.shots {
+      if shot.at > time { return output }
+      output.extend(shot.bytes)
+    }
+  }
+
+  output
 }
 
 // Whether the take rests on a result before it goes on.
