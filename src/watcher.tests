@@ -77,6 +77,17 @@ test "an answer that isn't echoed doesn't hide its result" {
   expect watcher.find("yes", "yes!") == "!"
 }
 
+test "stars that mask an answer aren't the start of its echo, though it begins with one" {
+  var watcher = running()
+  for key in "*Sx".bytes {
+    watcher.key_typed([key])
+    watcher.push_all("*")
+  }
+
+  watcher.line_entered("*Sx")
+  expect watcher.find("Success", "\r\nSuccess!") == "!"
+}
+
 test "a new prompt ends the command, and one that's drawn again doesn't" {
   var watcher = Watcher.new(80, 24)
   watcher.push_all(prompt(1, 0))
