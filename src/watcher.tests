@@ -88,6 +88,33 @@ test "stars that mask an answer aren't the start of its echo, though it begins w
   expect watcher.find("Success", "\r\nSuccess!") == "!"
 }
 
+table Symbol | text: Str {
+  star       | "*"
+  dot        | "."
+  letter     | "a"
+}
+
+// A key, and what the program shows for it.
+type Keys = List<(Symbol, Symbol?)> where 1 <= it.size <= 6
+type Symbols = List<Symbol> where 1 <= it.size <= 6
+
+// The answer and the result are made of the same few characters.
+test "whatever is shown as an answer is typed, the line after it is the command's own" (
+  keys: Keys,
+  result: Symbols,
+) {
+  var watcher = running(), line = ""
+  for (key, response) in keys {
+    line.add(key.text)
+    watcher.key_typed(key.text)
+    watcher.push_all(response?.text else "")
+  }
+
+  watcher.line_entered(line)
+  text = result.map(symbol => copy symbol.text).join("")
+  expect watcher.find(text, "\r\n{text}!") == "!"
+}
+
 test "a new prompt ends the command, and one that's drawn again doesn't" {
   var watcher = Watcher.new(80, 24)
   watcher.push_all(prompt(1, 0))
