@@ -332,6 +332,7 @@ fn Watcher.show(edit self, byte: u8) -> Bool {
     '\n' => {
       @plain_lines += 1
       @is_after_return = false
+      if not @is_typing { @late_echo.clear() }  // The echo of Enter ends that of its line.
     }
     '\r' => @is_after_return = true
     watcher.backspace => @plain_lines = 0
