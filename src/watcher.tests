@@ -28,6 +28,10 @@ test "a result is found at its last byte, whatever its styles and spacing" {
   expect left_after("✓ café", "✓ café.") == "."
 }
 
+test "a space that doesn't break is a gap too" {
+  expect left_after("Done at 9:41 AM", "Done at 9:41\u{202f}AM.") == "."
+}
+
 test "text that a viewer wouldn't read isn't a result" {
   expect left_after("12", "1\r\n2\r\n") is none
   expect left_after("32m", "\u{1b}[32m") is none
