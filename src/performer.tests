@@ -241,6 +241,35 @@ test "a change in place keeps to the result's case and gaps" {
   expect wait_for("wait {result}", "put a||0b, sleep 100, put \r1", 4096) == wait
 }
 
+table Space | text: Str {
+  plain     | " "
+  no_break  | "\u{a0}"
+  thin      | "\u{2009}"
+  narrow    | "\u{202f}"
+  wide      | "\u{3000}"
+}
+
+type Spaces = List<Space> where 1 <= it.size <= 3
+
+test "any spaces make a gap, in the output or in the script, however the result is drawn" (
+  printed: Spaces,
+  awaited: Spaces,
+  is_split: Bool,
+) {
+  gap = printed.map(space => copy space.text).join("")
+  result = "3{awaited.map(space => copy space.text).join("")}ok"
+  read_size: Size = if is_split { 1 } else { 4096 }
+  for demo in [
+    "sleep 100, put 3{gap}ok",
+    "put 2{gap}ok, sleep 100, put \r3",
+    "put 2{gap}ok, sleep 100, put \r3{gap}^[m",
+    "put 3{gap}no, sleep 100, put <<ok",
+  ] {
+    expect wait_for("wait {result}", demo, read_size) == 100
+    expect wait_for("wait 3ok", demo, read_size) is none
+  }
+}
+
 test "output that only spells a result from different places doesn't print it afresh" {
   demo = "put ^[4Hb^[3H, sleep 100, put ba, sleep 100"
   expect wait_for("wait b b", demo, 4096) is none
