@@ -16,7 +16,7 @@ None.
 ## Other rules
 - A cue with too much room, even for the slowest typing and the longest pauses, is named and gives no take.
 - Typing limits apply to each line's average, and not to each key.
-- In a result, case matters, but styles and the size of gaps don't. The end of a line is a gap unless it wraps. A result has to fit on the screen.
+- In a result, case matters, but styles and the size of gaps don't. Any of Unicode's spaces is a gap. The end of a line is a gap unless it wraps. A result has to fit on the screen.
 - Text that comes back, as when a full-screen program ends, counts as brought onto the screen.
 - In a running command, the echo of a typed line is what repeats its keys as they're typed. If none of it has come by the time of Enter, whatever follows is the command's own output, and in any case the next line is.
 - A result has to appear before its command ends, so the shell's prompt is never one. A command that exits with an error only gets a warning, since a demo may mean to show one.

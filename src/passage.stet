@@ -137,8 +137,18 @@ fn read_rows(pane: tui.Pane, rows: Rows) -> List<u8> {
 
 fn read_row(pane: tui.Pane, number: Size) -> List<u8> {
   var text = List<u8>()
-  for run in pane.row(number) { text.extend(hide_echo(run.text)) }
+  for run in pane.row(number) { text.extend(with_plain_spaces(hide_echo(run.text))) }
   text
+}
+
+fn with_plain_spaces(take text: Text) -> Text {
+  if text.is_ascii() { return text }
+  var plain = ""
+  for char in text.chars {
+    plain.push_char(if char.is_space() { ' ' } else { char })
+  }
+
+  plain
 }
 
 // Each marked character becomes a NUL, which no result has.

@@ -1,4 +1,5 @@
 // Reads a script: a line for each command, result or setting. README.md describes the format.
+import unicode
 import extra/tui
 import ./timecode { Micros, second }
 
@@ -119,7 +120,7 @@ fn first_word(text: Str) -> (Str, Str) {
 }
 
 fn plain_text(text: Str) -> Text fails Problem {
-  if text.is_empty() { fail Problem.no_text }
+  if unicode.trim(text).is_empty() { fail Problem.no_text }
   if text.char_list().any(key => Int(key) is 0..=0x1f | 0x7f..=0x9f) { fail Problem.control_char }
   text
 }

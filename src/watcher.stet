@@ -4,6 +4,7 @@
 // It's the screen that decides whether a result has appeared, but reading that is slow. So output
 // is taken in strokes, each of which is what's written at one place, and the screen is only read
 // around a stroke that could be a part of the result.
+import unicode
 import ./monitor { Change, Monitor, Reach }
 import ./passage
 import ./script { Columns, Rows }
@@ -69,7 +70,7 @@ pub fn Watcher.flush(edit self) -> List<u8> {
 }
 
 // A result as it's compared with the output.
-pub fn words_of(text: Str) -> Text { text.words().list().join(" ") }
+pub fn words_of(text: Str) -> Text { unicode.words(text).join(" ") }
 
 // The result came onto the screen with the first `size` bytes. Unless it was printed afresh,
 // `change` is what completed it.
@@ -347,7 +348,20 @@ fn Watcher.show(edit self, byte: u8) -> Bool {
   is_echo = @late_echo.pop_front() == byte
   if not is_echo { @late_echo.clear() }
   if @is_typing or not is_echo { @recent.push(byte) }
+  if byte >= 128 { @simplify_last_space() }
   is_echo
+}
+
+// A space that isn't ASCII, such as one that doesn't break, is only known by its last byte.
+fn Watcher.simplify_last_space(edit self) {
+  for size in 2..=3 {
+    (char, width) = @recent.decode_char(@recent.size - size) else continue
+    if width != size or not char.is_space() { continue }
+    @recent.truncate(@recent.size - size)
+    if @recent.last() != ' ' { @recent.push(' ') }
+    @stroke_start = min(@stroke_start, @recent.size)
+    return
+  }
 }
 
 fn Watcher.end_string(edit self) {
