@@ -1,7 +1,12 @@
 # Notes
 
 ## Open questions
-None.
+1. Should a cued result be held if it's wiped more than 20 ms after it appears, and printed again before its command ends? It isn't, so viewers may only glimpse it at its cue. Holding it would need room for a pause in any program that blinks.
+2. Should `type` keep the spaces at the start of its text? It drops them, so an indented line of Python needs a `press space` first. Keeping them would change scripts that line their text up.
+3. Should a result match text that only looks the same, such as `é` for `e` and a combining accent, or `✔` for its emoji form? It doesn't, though rule 7 could be read so.
+4. Should the echo of a `press` count as a result? It does, so `press ctrl+c` can cue `^C`. But after `press 2`, a cue on `2` may be met by that key.
+5. Are the limits in README.md acceptable, under "When a result appears" and "What a cue shows"? Each bends rule 1, 7 or 8 for a rare way of drawing. The 20 ms could be a setting, and a cue could wait for the end of a synchronized update, which it now ignores.
+6. Should oncue lock the prompt's variables, or keep the limits that README.md gives for them? If one command removes the hook and sets `PS1` too, the demo times out, and the shell runs any answer that the command left unread, against rule 6. Locking them would stop a demo from setting its own prompt.
 
 ## Rules that must always hold
 1. If I get a take, each result comes onto the screen at the very moment that my narrator mentions it, and not before, however my program draws it.
@@ -21,13 +26,15 @@ None.
 - In a running command, the echo of a typed line is what repeats its keys as they're typed. If none of it has come by the time of Enter, whatever follows is the command's own output, and in any case the next line is.
 - A result has to appear before its command ends, so the shell's prompt is never one. A command that exits with an error only gets a warning, since a demo may mean to show one.
 - The demo waits for its last command to end, so stop a server with `press ctrl+c`. Whatever is left in the background is then ended.
+- A line that bash can't parse runs no command, so its complaint isn't a result.
+- `set -v` shows oncue's hook at each prompt. And `PIPESTATUS` is empty in the demo's own shell, as it is in any bash 5.2 that starts with a hook.
 - A command has ended as soon as the shell takes over again, even if its prompt is slow to come.
 - The shell is bash with no startup files, history file or `!` expansion, and its prompt is `$ `. It gets the user's variables, with a UTF-8 locale if they have none that's installed.
 - A wait is never played slower than it ran. One of 0.8s or less isn't shortened, and no wait is shortened below that.
 - The idle prompt before the first command has nothing to read, so it has no upper limit.
 - A take holds still on a cued result for a reading pause, if the result would be off the screen when its command ends or by the end of the next pause, or is wiped by the output that came with it. An old copy of its text, as in the typed command, doesn't stand in for it, and nor does the next prompt. Such a hold lasts at least a frame, if the longest pause allows. It may also hold one, for anything up to the longest pause, when the script's next line is another result. Holds aren't marked.
 - With a longest pause of 0 nothing can be held, so a cued result that's wiped at once is named and gives no take. That's only told once the times of all the cues can be met.
-- What comes in one go with a result shows with it for `wait` too, since a `wait` may become a `cue` after `record`. The shell's next prompt is left out of it, unless it's read together with the command's output.
+- What comes in one go with a result shows with it for `wait` too, since a `wait` may become a `cue` after `record`. The shell's next prompt is left out of it.
 - For what a cue shows, the script's next result only counts if no key comes before it, since it can't appear until after that key.
 - The real run types as fast and pauses as briefly as allowed, but sends a command no key within 20 ms of its result. A take slows those down, along with any output that came meanwhile.
 - A take is redrawn from the real output through a terminal emulator, in frames of 20ms. So it has no scrollback, bell or window title, and output that's replaced within one frame isn't seen.

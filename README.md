@@ -52,10 +52,12 @@ Between two cues, time goes first to a natural pace of typing and reading, then 
 their real length, and then to slower typing and longer pauses. NOTES.md has the finer rules.
 
 A `type` or a `press` fails if its command has ended, and keys that a command never read are thrown away,
-so that the shell doesn't run them. A demo may change `PS0`, `PS1` and `PROMPT_COMMAND`, but oncue needs
-its own part of one of the last two. If a demo removes that hook from `PROMPT_COMMAND`, by unsetting it,
-replacing its whole list or setting it before bash 5.1, it mustn't set `PS0` or `PS1` as well. Nor may a
-hook that it appends to the list set them.
+so that the shell doesn't run them. oncue does that from a hook in `PROMPT_COMMAND`, and from `PS1`. A
+demo may change those and `PS0`, with two limits:
+
+- If it removes the hook, it mustn't also set `PS0` or `PS1`. Unsetting `PROMPT_COMMAND` or replacing its
+  whole list removes the hook, and before bash 5.1 so does setting it.
+- A hook that it appends to that list, by `PROMPT_COMMAND+=(...)`, mustn't set `PS0` or `PS1`.
 
 ## When a result appears
 
@@ -112,11 +114,11 @@ frames that are saved. These are proved:
 - **Frames.** At every microsecond, the picture that was last drawn has the screen made by all the
   output that's due by then, in order, and by no other. It has a mark, with both lengths, for the whole
   of each shortened wait and at no other time.
-- **Refusals.** A take is only refused for its cues if no timing could meet them all, with each key,
-  pause, hold and wait within its limits. The keys keep the typist's rhythm, but may use the whole range
-  of speeds, to a microsecond a key. Each cue that can't be reached from the one before it is then found,
-  with the exact time that it lacks or has left over, and no other is. The one other refusal needs a cue
-  whose longest pause is 0. That it comes just when the result would be in no frame is only tested.
+- **Refusals.** A take is only refused for its cues' times if no timing could meet them all, with each
+  key, pause, hold and wait within its limits. The keys keep the typist's rhythm, but may use the whole
+  range of speeds, to a microsecond a key. Each cue that can't be reached from the one before it is then
+  found, with the exact time that it lacks or has left over, and no other is. The one other refusal needs
+  a cue whose longest pause is 0. That it comes just when the result would be in no frame is only tested.
 - **Answers.** No key of a `type` or a `press` is sent once its command has been seen to end.
 - **Bursts.** Moving a burst into its result's hold keeps the output's order and the next wait's length,
   and takes neither the next result nor anything that came after 20 ms.
