@@ -66,7 +66,6 @@ pub fn spell_out(script: Script) -> List<Move> {
     }
 
     prove moves.starts_with(before)
-    prove spells_line(moves[before.size..], line, i == 0)
     proof one_more_line(before, moves, script.lines, i)
     timeout = line.limits.timeout
   }

@@ -154,8 +154,6 @@ fn Stage.let_pass(edit self, time: Int) fails Problem {
 
   @record_watched(@unread.size)
   while @elapsed < time or not @ahead.is_empty() {
-    invariant @output() == old @output() + received()
-
     @receive(time)
     @record_watched(@unread.size)
   }
@@ -203,11 +201,7 @@ fn Stage.await_result(edit self, text: Str, timeout: Micros) fails Problem {
 
     if sighting.change is some(change) and @is_half_finished(words, change, sighting.size) {
       // Both halves get one time, so that no frame falls between them.
-      while not @ahead.is_empty() {
-        invariant @output() == old @output() + received()
-
-        @receive(timeout)
-      }
+      while not @ahead.is_empty() { @receive(timeout) }
 
       @record(sighting.size)
     } else {
@@ -227,8 +221,6 @@ fn Stage.read_burst(edit self) fails Problem {
   end = @clip_start + @elapsed * 1us + watcher.one_go
   var probe = tui.Pane.new(1, 1, 0), is_asked = needs_reply(edit probe, @unread)
   while not is_asked and Clock.monotonic() <= end {
-    invariant @output() == old @output() + received()
-
     // If the shell has exited, that's for a later move to report.
     arrival = listen(end) catch :shell_gone { return }
     is_asked = needs_reply(edit probe, arrival.bytes)

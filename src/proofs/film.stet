@@ -123,6 +123,7 @@ proof fn still_stretch_is_right(
   prove every k in 0..scenes.size {
     (k >= i or scenes[k].end <= scenes[i].start) and (k <= i or scenes[i].end <= scenes[k].start)
   } by {
+    // The lemma takes the earlier scene first.
     if k < i {
       scenes_keep_their_order(scenes, k, i)
     } else if k > i {
