@@ -3,10 +3,6 @@
 ## Open questions
 1. Should a cued result be held if it's wiped more than 20 ms after it appears, and printed again before its command ends? It isn't, so viewers may only glimpse it at its cue. Holding it would need room for a pause in any program that blinks.
 2. Should `type` keep the spaces at the start of its text? It drops them, so an indented line of Python needs a `press space` first. Keeping them would change scripts that line their text up.
-3. Should a result match text that only looks the same, such as `é` for `e` and a combining accent, or `✔` for its emoji form? It doesn't, though rule 7 could be read so.
-4. Should the echo of a `press` count as a result? It does, so `press ctrl+c` can cue `^C`. But after `press 2`, a cue on `2` may be met by that key.
-5. Are the limits in README.md acceptable, under "When a result appears" and "What a cue shows"? Each bends rule 1, 7 or 8 for a rare way of drawing. The 20 ms could be a setting, and a cue could wait for the end of a synchronized update, which it now ignores.
-6. Should oncue lock the prompt's variables, or keep the limits that README.md gives for them? If one command removes the hook and sets `PS1` too, the demo times out, and the shell runs any answer that the command left unread, against rule 6. Locking them would stop a demo from setting its own prompt.
 
 ## Rules that must always hold
 1. If I get a take, each result comes onto the screen at the very moment that my narrator mentions it, and not before, however my program draws it.
@@ -19,9 +15,13 @@
 8. While my narrator speaks of a result, viewers see the screen that my program finished drawing, unless that would hide the result or reveal the next one.
 
 ## Other rules
+- The limits on drawing in README.md, under "When a result appears" and "What a cue shows", are accepted exceptions to rules 1, 7 and 8. The 20 ms is no setting.
+- The prompt's variables aren't locked, so a demo can set its own prompt. Rule 6 holds within the limits that README.md gives for them.
 - A cue with too much room, even for the slowest typing and the longest pauses, is named and gives no take.
 - Typing limits apply to each line's average, and not to each key.
 - In a result, case matters, but styles and the size of gaps don't. Any of Unicode's spaces is a gap. The end of a line is a gap unless it wraps. A result has to fit on the screen.
+- Text that only looks the same doesn't match, such as `é` for `e` and a combining accent, or `✔` for its emoji form.
+- The echo of a `press` counts as a result. So `press ctrl+c` can cue `^C`, and after `press 2`, a cue on `2` may be met by that key.
 - Text that comes back, as when a full-screen program ends, counts as brought onto the screen.
 - In a running command, the echo of a typed line is what repeats its keys as they're typed. If none of it has come by the time of Enter, whatever follows is the command's own output, and in any case the next line is.
 - A result has to appear before its command ends, so the shell's prompt is never one. A command that exits with an error only gets a warning, since a demo may mean to show one.
