@@ -24,6 +24,13 @@ test "each kind of line is read" {
   expect script.end == End { line: 10, at: 20_000_000 }
 }
 
+test "an answer keeps its indentation" {
+  expect parse("run python3\ntype     return n * 2").lines[1].action == :answer("    return n * 2")
+  expect parse("run a\n  type    ab  ").lines[1].action == :answer("   ab")
+  expect_mistake("run a\ntype {each("\t", "  \t", "\t ")}b", 2, :control_char)
+  expect_mistake("run a\ntype    ", 2, :no_text)
+}
+
 test "limits apply to the lines below them" {
   script = parse("run a\ntyping 60..90 wpm\nreading 1..2.5s\ntimeout 5:00\nrun b")
   expect script.lines[0].limits == Limits {}

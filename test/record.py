@@ -57,6 +57,18 @@ press ctrl+c""")
 assert errors == "oncue: line 9: warning: the command exited with 130\n", errors
 assert "hunter2" not in output()
 
+# An answer reaches its program with its indentation. Python's newer prompt would add its own.
+record("""run python3 -q
+wait >>>
+type def double(n):
+type     return n * 2
+press enter
+type double(21)
+cue 12 42
+press ctrl+d""", PYTHON_BASIC_REPL="1")
+Path("name.sh").write_text('printf "Name? "; IFS= read -r name; echo "length ${#name}."')
+record("run sh name.sh\nwait Name?\n  type    ab  \ncue 8 length 5.")
+
 # The demo can set its own prompt, and start a shell of its own.
 record("run PS1='acme> '\nrun bash --norc\nwait bash-\ntype echo $((6*7))\nwait 42\ntype exit")
 assert "acme> " in output()
