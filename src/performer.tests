@@ -22,6 +22,20 @@ test "the keys are typed, and all the output is recorded in order, however it's 
   }
 }
 
+type Indent = Int where 0 <= it <= 9
+
+test "a program gets all that follows `type ` as keys, at the line's speed, and no other spaces" (
+  margins: (Indent, Indent),
+  gaps: (Indent, Indent),
+) {
+  (before, after) = (" ".repeat(margins.0), " ".repeat(margins.1))
+  answer = "{" ".repeat(gaps.0)}é{" ".repeat(gaps.1)}b"
+  recorded = perform_script("typing 60..120\nrun {before}ask\n{before}type {answer}{after}")
+  expect Shell.keys == "ask\r{answer}\r".bytes
+  expect recorded.clips.filter(clip => clip.act is :key(_) | :enter(_)).sum(clip => clip.delay)
+    == answer.char_count() * 100_000
+}
+
 test "a result's clip ends with its last byte, at the time that it arrived" {
   sim.set_max_delay(0ms)
   recorded = perform_script("run sleep 3000; say 3 passed in 1s|more; sleep 99\nwait passed")

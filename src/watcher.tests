@@ -54,6 +54,34 @@ test "the echo of an answer isn't its result, even if it's late" {
   expect watcher.find("2", "{"4 / 2"[echoed..]}\r\n2.0") == ".0"
 }
 
+type Indent = Int where 0 <= it <= 4
+
+test "once any key of an answer is echoed, even a space, the rest of its echo isn't a result" (
+  indent: Indent,
+  pick: u8,
+) {
+  line = "{" ".repeat(indent)}4 / 2"
+  echoed = 1 + Int(pick) % line.size
+  var watcher = running()
+  watcher.push_all(">>> ")
+  for at, key in line.bytes {
+    watcher.key_typed([key])
+    if at < echoed { watcher.push(key) }
+  }
+
+  watcher.line_entered(line)
+  expect watcher.find("2", "{line[echoed..]}\r\n2.0") == ".0"
+}
+
+test "neither the prompt's space nor another kind of gap is the echo of an indentation" {
+  var watcher = running()
+  watcher.push_all("Password: ")
+  for key in "  yes".bytes { watcher.key_typed([key]) }
+  watcher.push_all(each("", "tick\r\n", "\u{1b}[H"))
+  watcher.line_entered("  yes")
+  expect watcher.find("yes", "yes!") == "!"
+}
+
 test "an answer that a line editor draws again is still an echo" {
   var watcher = running()
   for size in 1..=3 {
