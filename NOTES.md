@@ -2,7 +2,6 @@
 
 ## Open questions
 1. Should a cued result be held if it's wiped more than 20 ms after it appears, and printed again before its command ends? It isn't, so viewers may only glimpse it at its cue. Holding it would need room for a pause in any program that blinks.
-2. Should `type` keep the spaces at the start of its text? It drops them, so an indented line of Python needs a `press space` first. Keeping them would change scripts that line their text up.
 
 ## Rules that must always hold
 1. If I get a take, each result comes onto the screen at the very moment that my narrator mentions it, and not before, however my program draws it.
@@ -13,12 +12,14 @@
 6. An answer that I meant for a program isn't run by the shell once that program has ended.
 7. I'm never told that a result didn't appear when my command plainly showed it while I waited.
 8. While my narrator speaks of a result, viewers see the screen that my program finished drawing, unless that would hide the result or reveal the next one.
+9. What I give `type` reaches my program with its indentation.
 
 ## Other rules
 - The limits on drawing in README.md, under "When a result appears" and "What a cue shows", are accepted exceptions to rules 1, 7 and 8. The 20 ms is no setting.
 - The prompt's variables aren't locked, so a demo can set its own prompt. Rule 6 holds within the limits that README.md gives for them.
 - A cue with too much room, even for the slowest typing and the longest pauses, is named and gives no take.
 - Typing limits apply to each line's average, and not to each key.
+- The spaces that indent a `type` are keys like any others, for the typing limits and for the echo. A tab among them is refused, and so is a text of only spaces.
 - In a result, case matters, but styles and the size of gaps don't. Any of Unicode's spaces is a gap. The end of a line is a gap unless it wraps. A result has to fit on the screen.
 - Text that only looks the same doesn't match, such as `é` for `e` and a combining accent, or `✔` for its emoji form.
 - The echo of a `press` counts as a result. So `press ctrl+c` can cue `^C`, and after `press 2`, a cue on `2` may be met by that key.

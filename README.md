@@ -48,6 +48,9 @@ The exit code is 1 if a cue can't be met, 2 for a bad script or file, and 3 if t
 The settings are shown with their defaults. `size` and `seed` go before the first `run`, and the
 others apply to the lines below them. A line that begins with `#` is a comment.
 
+`type` types everything after the one space that follows its word, so a line keeps its indentation.
+Otherwise, spaces before a line's word, before its text and at its end are dropped.
+
 Between two cues, time goes first to a natural pace of typing and reading, then to showing waits at
 their real length, and then to slower typing and longer pauses. NOTES.md has the finer rules.
 

@@ -77,7 +77,8 @@ fn Reader.read(edit self, number: Int, content: Str) fails Problem {
   if word is "size" | "seed" and not @script.lines.is_empty() { fail Problem.too_late }
   match word {
     "run" => @add(number, :run(plain_text(rest)))
-    "type" => @add(number, :answer(plain_text(rest)))
+    // Unlike `rest`, this keeps the text's indentation.
+    "type" => @add(number, :answer(plain_text(content.cut(' ').1 else "")))
     "press" => @add(number, :press(parse_key(rest) else fail Problem.bad_key))
     "wait" => @add(number, :await(plain_text(rest), none))
     "cue" => {

@@ -52,6 +52,7 @@ pub type Watcher {
   was_printed: [Bool; 128] = [false; 128],  // For each character of ASCII, since the demo began.
   last_loss: Loss? = none,
   is_typing: Bool = false,
+  is_after_space: Bool = false,  // Whether `recent` ends with a real space, and not another gap.
   // The end of a typed line, whose echo is still to come.
   late_echo: Deque<u8> = Deque(),
 }
@@ -195,6 +196,7 @@ pub fn Watcher.is_half_finished(self, words: Str, change: Change, following: [u8
 // What has been shown so far can't be a part of a result that's printed afresh.
 pub fn Watcher.forget(edit self) {
   @recent.clear()
+  @is_after_space = false
   @stroke_start = 0
   @plain_lines = 0
   @last_loss = none
@@ -233,7 +235,10 @@ pub fn Watcher.line_entered(edit self, typed: Str) {
 
   // A line editor may have drawn the whole line again, over the keys that were marked as they came.
   if @recent.ends_with(line) { @monitor.mark_echo() }
-  for echoed in reverse 1..line.size + 1 {
+
+  // If the indentation has been echoed, the echo has begun, though none of the words have come.
+  fewest = if typed.starts_with(" ") and @is_after_space { 0 } else { 1 }
+  for echoed in reverse fewest..line.size + 1 {
     if @recent.ends_with(line.bytes[..echoed]) {
       @expect_echo(line.bytes[echoed..])
       break
@@ -341,6 +346,7 @@ fn Watcher.show(edit self, byte: u8) -> Bool {
   }
 
   if @is_drawing_lines { @is_stroke_unclear = true }
+  @is_after_space = byte == ' '
   if byte.is_space() and @recent.last() != ' ' { @recent.push(' ') }
   if not is_visible { return false }
 
