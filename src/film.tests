@@ -321,6 +321,34 @@ test "a cued result that's wiped a moment later is held, though it's printed aga
   expect filmed_demo("cue 5 Ready", demo).view(6_000_000).0 == "$ demo\nReady"
 }
 
+test "a cued result that's cleared for a while is held, though it comes back" {
+  demo: List<Text> = [
+    "say READY", "sleep 100", "put ^[H^[2J", "sleep 1500", "say READY", "sleep 300", "say Done",
+  ]
+  text = "typing 200..1000\nreading 1..8\nrun demo\ncue 4 READY\ncue"
+  recorded = run_of("{text} 5.8 Done", demo)
+  recording = take_of("{text} 5.8 Done", recorded) else panic("a cue was missed")
+  expect recording.first_showing("READY") == 4_000_000
+  expect recording.view(5_000_000).0 == "$ demo\nREADY"
+  expect recording.first_showing("Done") == 5_800_000
+  expect take_of("{text} 5.799 Done", recorded) is none
+}
+
+test "a cued result that a later redraw puts back within 20 ms needs no hold" {
+  gap = each(0, 20, 21)
+  demo: List<Text> = [
+    "say READY",
+    "sleep 100",
+    "put ^[H^[2J",
+    "sleep {gap}",
+    "say READY",
+    "sleep 1800",
+    "say Done",
+  ]
+  text = "typing 200..1000\nreading 1..8\nrun demo\ncue 4 READY\ncue 4.8 Done"
+  expect (take_of(text, run_of(text, demo)) is none) == (gap > 20)
+}
+
 test "a full-screen program's result is held, though the screen that comes back has its text" {
   demo: List<Text> = ["put ^[?1049h^[HUp: demo", "sleep {each(0, 100)}", "put ^[?1049l"]
   expect filmed_demo("cue 5 demo", demo).view(6_000_000).0 == "Up: demo"

@@ -123,6 +123,17 @@ printf 'Finished\n'
 """, "0:08.000")
 holds("row 5 of", 4, 1, "$ sh app.sh" + "".join(f"\nrow {n} of 60" for n in range(1, 6)))
 
+# A result that's cleared for a while is held, though it comes back. One that's only redrawn isn't.
+blink = r"echo READY; sleep 0.1; printf '\033[H\033[2J'; sleep 1.5; echo READY; sleep 0.3; echo Done"
+make("cue 4 READY\ncue 5.8 Done", blink, "0:05.800")
+holds("READY", 4, 1, "$ sh app.sh\nREADY")
+assert "Done" not in view(5.8 - 1e-6) and "Done" in view(5.8)
+make("cue 4 READY\ncue 5.5 Done", blink, "it needs 0.3s more", code=1)
+
+redraw = r"echo READY; sleep 0.1; printf '\033[H\033[2JREADY\n'; sleep 1.8; echo Done"
+make("cue 4 READY\ncue 4.8 Done", redraw, "0:04.800")
+assert "Done" not in view(4.8 - 1e-6) and view(4.8) == "READY\nDone"
+
 # This is written in a millisecond. But each word of it could be a part of the next result, so
 # following it takes far longer than 20 ms.
 words = "".join(f"\033[{y};{x}Habc" for y in range(2, 12) for x in range(1, 490, 4))
