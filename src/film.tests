@@ -437,7 +437,7 @@ fn has_new_copy(pane: tui.Pane) -> Bool {
 
 // The result is the prompt's own text, which the typed line above it has too. The command may draw
 // more once its burst is long over.
-test "a cued result is held just if it's gone once its burst or its command is over" (
+test "a cued result is held just if it's gone for over 20 ms, or as its burst or command ends" (
   is_full_screen: Bool,
   lines_above: Few,
   followers: Followers,
@@ -448,12 +448,17 @@ test "a cued result is held just if it's gone once its burst or its command is o
   var pane = tui.Pane.new(40, 5, 0), demo: List<Text> = ["put {opening}{result}"]
   _ = pane.push("$ demo\r\n{opening}{result}")
 
-  var time = 0, outlasts_burst = true
+  var time = 0, outlasts_burst = true, absence = 0, longest_absence = 0
   for i, follower in followers + later {
     lull = follower.lull + if i == followers.size { 100 } else { 0 }
     output = follower.drawing.output().replace("QR", result)
     demo.extend(["sleep {lull}", "put {output}"])
     time += lull
+    if lull > 0 {
+      absence = if has_new_copy(pane) { 0 } else { absence + lull }
+    }
+
+    longest_absence = max(longest_absence, absence)
     _ = pane.push(output)
     if time <= 20 { outlasts_burst = has_new_copy(pane) }
   }
@@ -461,7 +466,7 @@ test "a cued result is held just if it's gone once its burst or its command is o
   demo.push("sleep 100")
   text = "size 40x5\nreading 1..1\nrun demo\ncue 10 $"
   recording = take_of(text, run_of(text, demo)) else panic("there's room for the cue")
-  hold = if outlasts_burst and has_new_copy(pane) { 0 } else { 1000 }
+  hold = if outlasts_burst and longest_absence <= 20 and has_new_copy(pane) { 0 } else { 1000 }
   expect recording.events.last()?.at == (10_000 + hold + time + 100 + 1000) * 1000
   expect has_new_copy(recording.pane_at((10_000 + max(hold - 1, 0)) * 1000))
 }

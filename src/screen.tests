@@ -1,0 +1,67 @@
+import sim
+import ./fake_shell { FakeShell, perform_script }
+import ./performer { Shell }
+
+// What a program does to a dashboard, where the results A and B each have a row.
+table Step | output: Str {
+  wipe_a   | "^[2H^[K"
+  draw_a   | "^[2HA"
+  wipe_b   | "^[3H^[K"
+  draw_b   | "^[3HB"
+  wipe_all | "^[2J"
+  draw_all | "^[2HA^[3HB"
+  tick     | "^[4H."
+  awaited  | "^[5HZ"  // Another result, which the script waits for.
+}
+
+// A step comes `lull` ms after the one before.
+type Lull = Int where 0 <= it <= 12
+type Steps = List<(Lull, Step)> where it.size <= 24
+
+// Goes through the run a millisecond at a time. Both results are drawn as the steps end.
+fn longest_absence(steps: Steps, wipe: Step, draw: Step) -> Int {
+  var is_shown = true, absence = 0, longest = 0
+  for (lull, step) in steps {
+    for _ in 0..lull {
+      absence = if is_shown { 0 } else { absence + 1 }
+      longest = max(longest, absence)
+    }
+
+    if step == wipe or step is :wipe_all { is_shown = false }
+    if step == draw or step is :draw_all { is_shown = true }
+  }
+
+  longest
+}
+
+test "a result is fleeting just if it's ever gone for over 20 ms, until the next pause is over" (
+  steps: Steps,
+  start: Lull,
+  has_old_copies: Bool,
+  is_full_screen: Bool,
+  is_in_pause: Bool,
+) {
+  var demo: List<Text> = ["put {if is_full_screen { "^[?1049h" } else { "" }}^[H^[2J"]
+  if has_old_copies { demo.push("put A B") }
+  demo.extend(["key", "put ^[2HA", "sleep 50", "put ^[3HB", "sleep {50 + start}"])
+  var text = "size 40x6\nreading 1..1\nrun demo\npress x\ncue 10 A\ncue 20 B\n"
+  for (lull, step) in steps {
+    demo.extend(["sleep {lull}", "put {step.output}"])
+    if step is :awaited and not is_in_pause { text.add("wait Z\n") }
+  }
+
+  demo.extend(["put {Step.draw_all.output}", "sleep 50", "put ^[6HEnd"])
+  if not is_in_pause { text.add("wait End\n") }
+
+  // By this key the results have been read, so they may go.
+  text.add("press x")
+  demo.extend(["key", "put ^[2J", "sleep 100"])
+
+  sim.set_max_delay(0ms)
+  recorded = with Shell = FakeShell.new(4096, demo) { perform_script(text) }
+  fleeting = fleeting_results(recorded)
+  for (result, wipe, draw) in [("A", Step.wipe_a, Step.draw_a), ("B", Step.wipe_b, Step.draw_b)] {
+    position = recorded.clips.find_where(clip => clip.act == :result(result)) else panic("no clip")
+    expect fleeting.has(position) == (longest_absence(steps, wipe, draw) > 20)
+  }
+}
