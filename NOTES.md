@@ -1,7 +1,7 @@
 # Notes
 
 ## Open questions
-1. Should a cued result be held if it's wiped more than 20 ms after it appears, and printed again before its command ends? It isn't, so viewers may only glimpse it at its cue. Holding it would need room for a pause in any program that blinks.
+None.
 
 ## Rules that must always hold
 1. If I get a take, each result comes onto the screen at the very moment that my narrator mentions it, and not before, however my program draws it.
@@ -13,6 +13,7 @@
 7. I'm never told that a result didn't appear when my command plainly showed it while I waited.
 8. While my narrator speaks of a result, viewers see the screen that my program finished drawing, unless that would hide the result or reveal the next one.
 9. What I give `type` reaches my program with its indentation.
+10. A cued result that leaves the screen before it could be read is held, even if it comes back later.
 
 ## Other rules
 - The limits on drawing in README.md, under "When a result appears" and "What a cue shows", are accepted exceptions to rules 1, 7 and 8. The 20 ms is no setting.
@@ -33,7 +34,7 @@
 - The shell is bash with no startup files, history file or `!` expansion, and its prompt is `$ `. It gets the user's variables, with a UTF-8 locale if they have none that's installed.
 - A wait is never played slower than it ran. One of 0.8s or less isn't shortened, and no wait is shortened below that.
 - The idle prompt before the first command has nothing to read, so it has no upper limit.
-- A take holds still on a cued result for a reading pause, if the result would be off the screen when its command ends or by the end of the next pause, or is wiped by the output that came with it. An old copy of its text, as in the typed command, doesn't stand in for it, and nor does the next prompt. Such a hold lasts at least a frame, if the longest pause allows. It may also hold one, for anything up to the longest pause, when the script's next line is another result. Holds aren't marked.
+- A take holds still on a cued result for a reading pause, if the result would be off the screen when its command ends or by the end of the next pause, or is wiped by the output that came with it. So it does if the result is off the screen for more than 20 ms of the real run at a stretch, at any time until that pause is over. After the pause the result has been read, so it may go, even if its command still runs. An old copy of its text, as in the typed command, doesn't stand in for it, and nor does the next prompt. Such a hold lasts at least a frame, if the longest pause allows. It may also hold one, for anything up to the longest pause, when the script's next line is another result. Holds aren't marked.
 - With a longest pause of 0 nothing can be held, so a cued result that's wiped at once is named and gives no take. That's only told once the times of all the cues can be met.
 - What comes in one go with a result shows with it for `wait` too, since a `wait` may become a `cue` after `record`. The shell's next prompt is left out of it.
 - For what a cue shows, the script's next result only counts if no key comes before it, since it can't appear until after that key.

@@ -94,11 +94,15 @@ holds at the end of the result's line instead,** or on the result itself if even
 screen may then be half drawn. An old copy of the result doesn't stand in for it, but one that's drawn
 again does.
 
+**A cued result that would leave the screen before the next reading pause is over is held for a pause of
+its own,** even if it comes back later. If there's no room for that, there's no take. A later redraw that
+puts it back within 20 ms of the real run needs no hold.
+
 The 20 ms are measured as oncue reads the output. So a burst can be cut short on a very busy machine, or
 if it's hundreds of KB long, or has thousands of cursor moves before its result on a very large screen.
 
-A saved run keeps what it recorded, including where it holds. Record it again to get a newer version's
-fixes.
+A saved run keeps what it recorded, including what a hold shows. Record it again to get a newer version's
+fixes to that. Which results need a hold is decided at each `fit`.
 
 ## What's proved, and what's tested
 

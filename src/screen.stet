@@ -54,13 +54,18 @@ fn copies_after(pane: tui.Pane, text: Str, first: [u8], output: [u8]) -> Int {
 
 // The positions of the clips whose results are off the screen before the next reading pause is
 // over, as when they've scrolled away or been drawn over. That includes one that comes back, if
-// it's gone before any time has passed, at the end of its burst, or when its command ends.
+// it's gone for over 20 ms at a stretch, before any time has passed, at the end of its burst, or
+// when its command ends.
 pub fn fleeting_results(recorded: Run) -> Set<Int> {
   var replay = Replay { pane: tui.Pane.new(recorded.columns, recorded.rows, 0) }, start = 0
   for position, clip in recorded.clips {
     // A hold shows its output at once, and the next clip covers its time.
     length = if clip.act is :hold { 0 } else { clip.length }
-    for piece in clip.pieces { replay.show(piece.bytes, start + min(piece.at, length)) }
+    for piece in clip.pieces {
+      replay.stand_until(start + piece.at)
+      replay.show(piece.bytes, start + min(piece.at, length))
+    }
+
     start += length
     if clip.act is :result(text) { replay.add_result(position, text) }
     if clip.act is :pause { replay.end_pause() }
@@ -71,7 +76,8 @@ pub fn fleeting_results(recorded: Run) -> Set<Int> {
 
 type Replay {
   pane: tui.Pane,
-  now: Int = 0,         // The real time of the last output.
+  real_now: Int = 0,    // The real time of the last output.
+  now: Int = 0,         // The same, but with a hold's output at the time of its result.
   tail: List<u8> = [],  // The end of that output, in case it stopped inside a mark.
   unread: List<Unread> = [],
   output: List<u8> = [],  // What has followed the first of those that has a `screen`.
@@ -80,12 +86,33 @@ type Replay {
 
 // A result that no reading pause has followed yet. `screen` is as it was when the result appeared,
 // and is only kept if there may be old copies to tell it from.
-data Unread { position: Size, text: Text, at: Int, screen: tui.Pane?, output_start: Size }
+data Unread {
+  position: Size,
+  text: Text,
+  at: Int,
+  screen: tui.Pane?,
+  output_start: Size,
+  gone_since: Int? = none,  // When it really left the screen, if it hasn't come back.
+}
 
 fn Replay.add_result(edit self, position: Size, text: Str) {
   is_alone = copies_shown(@pane, text) <= 1 and not is_full_screen(@pane)
   screen = if is_alone { none } else { @pane }
   @unread.push(Unread { position, text, at: @now, screen, output_start: @output.size })
+}
+
+// The screen stays as it is until this real time. One that lasts no time was never seen.
+fn Replay.stand_until(edit self, time: Int) {
+  if time <= @real_now { return }
+  for i in 0..@unread.size {
+    gone_since: Int? = if @has(@unread[i]) { none } else { @unread[i].gone_since else @real_now }
+    @unread[i].gone_since = gone_since
+    if gone_since is some(since) and time - since > watcher.one_go.micros() {
+      @fleeting.add(@unread[i].position)
+    }
+  }
+
+  @real_now = time
 }
 
 fn Replay.show(edit self, bytes: [u8], time: Int) {
