@@ -138,7 +138,7 @@ fn save_take(demo: Script, recorded: Run, path: Path) {
   spec footage = Footage {
     demo: moves.spell_out(demo),
     clips: recorded.clips,
-    fleeting: screen.fleeting_results(recorded),
+    fleeting: screen.fleeting_results(moves.spell_out(demo), recorded),
   }
 
   spec blank = tui.Pane.new(recorded.columns, recorded.rows, 0)

@@ -1,35 +1,16 @@
 // Questions about what a viewer would see.
 import extra/tui
+import ./moves { Move }
 import ./passage { echo_mark }
 import ./run { Run }
 import ./watcher
 
-fn copies_shown(pane: tui.Pane, text: Str) -> Int {
-  passage.copies_in(passage.read_screen(pane), watcher.words_of(text))
+// A screen that has been read once, for all the results that are looked for on it.
+data View { text: List<u8>, is_full_screen: Bool }
+
+fn View.of(pane: tui.Pane) -> View {
+  View { text: passage.read_screen(pane), is_full_screen: is_full_screen(pane) }
 }
-
-// Whether the result that has just appeared on this screen is still there after this output. An old
-// copy doesn't stand in for it.
-pub fn stays_through(pane: tui.Pane, text: Str, output: [u8]) -> Bool {
-  var after = copy pane
-  _ = after.push(output)
-  is_left(pane, after, text, output)
-}
-
-// The same, where the output is known to turn `before` into `after`.
-fn is_left(before: tui.Pane, after: tui.Pane, text: Str, output: [u8]) -> Bool {
-  left = copies_shown(after, text)
-  if left == 0 { return false }
-
-  // The result has gone with its program's screen, and what comes back is older.
-  if is_full_screen(before) and not is_full_screen(after) {
-    return copies_after(before, text, clear_main_screen, output) > 0
-  }
-
-  left >= copies_shown(before, text) or is_among(left, before, text, output)
-}
-
-const clear_main_screen = "\u{1b}[?1049l\u{1b}[2J\u{1b}[?1049h"
 
 // Whether a program has switched to the alternate screen.
 fn is_full_screen(pane: tui.Pane) -> Bool {
@@ -37,26 +18,77 @@ fn is_full_screen(pane: tui.Pane) -> Bool {
   asked.push("\u{1b}[?1049$p").ends_with(";1$y")
 }
 
-// Whether that result is among the copies that are `left`, when some have gone. On a cleared
-// screen, only one that's drawn again is left. The echo's mark hides the character that was drawn
-// last, and so the result's own copy.
-fn is_among(left: Int, pane: tui.Pane, text: Str, output: [u8]) -> Bool {
-  copies_after(pane, text, "\u{1b}[2J", output) > 0
-    or left > copies_after(pane, text, echo_mark, output)
-}
-
-fn copies_after(pane: tui.Pane, text: Str, first: [u8], output: [u8]) -> Int {
-  var after = copy pane
-  _ = after.push(first)
+// Whether the result that has just appeared on this screen is still there after this output. An old
+// copy doesn't stand in for it.
+pub fn stays_through(pane: tui.Pane, text: Str, output: [u8]) -> Bool {
+  var trail = Trail.new(pane, text), after = copy pane
   _ = after.push(output)
-  copies_shown(after, text)
+  trail.is_left(View.of(after), output)
 }
 
-// The positions of the clips whose results are off the screen before the next reading pause is
-// over, as when they've scrolled away or been drawn over. That includes one that comes back, if
-// it's gone for over 20 ms at a stretch, before any time has passed, at the end of its burst, or
-// when its command ends.
-pub fn fleeting_results(recorded: Run) -> Set<Int> {
+// Follows a result from the screen on which it appeared.
+type Trail {
+  words: Text,
+  copies: Int,
+  is_full_screen: Bool,
+  // That screen is only kept if there may be old copies to tell the result from.
+  origin: tui.Pane?,
+  trials: Map<Text, Trial> = Map(),
+}
+
+// The origin with some change, and then this much of the output.
+data Trial { pane: tui.Pane, output_size: Size = 0 }
+
+fn Trail.new(pane: tui.Pane, text: Str) -> Trail {
+  view = View.of(pane)
+  words = watcher.words_of(text)
+  copies = passage.copies_in(view.text, words)
+  origin = if copies <= 1 and not view.is_full_screen { none } else { pane }
+  Trail { words, copies, is_full_screen: view.is_full_screen, origin }
+}
+
+// `output` is all that has come since the result, and has left this view. It's only read if there's
+// an origin.
+fn Trail.is_left(edit self, view: View, output: [u8]) -> Bool {
+  left = passage.copies_in(view.text, @words)
+  if left == 0 { return false }
+
+  // The result has gone with its program's screen, and what comes back is older.
+  if @is_full_screen and not view.is_full_screen {
+    return @copies_after(clear_main_screen, output) > 0
+  }
+
+  left >= @copies or @is_among(left, output)
+}
+
+const clear_main_screen = "\u{1b}[?1049l\u{1b}[2J\u{1b}[?1049h"
+
+// Whether the result is among the copies that are `left`, when some have gone. On a cleared screen,
+// only one that's drawn again is left. The echo's mark hides the character that was drawn last, and
+// so the result's own copy.
+fn Trail.is_among(edit self, left: Int, output: [u8]) -> Bool {
+  @copies_after("\u{1b}[2J", output) > 0 or left > @copies_after(echo_mark, output)
+}
+
+// How many copies there would be, had this change come before the output.
+fn Trail.copies_after(edit self, change: Str, output: [u8]) -> Int {
+  if not @trials.has(change) {
+    var pane = @origin else panic("a result with old copies has an origin")
+    _ = pane.push(change)
+    @trials[change] = Trial { pane }
+  }
+
+  edit trial = @trials.get(change) else panic("it has just been added")
+  _ = trial.pane.push(output[trial.output_size..])
+  trial.output_size = output.size
+  passage.copies_in(passage.read_screen(trial.pane), @words)
+}
+
+// The positions of the cued results that are off the screen before the next reading pause is over,
+// as when they've scrolled away or been drawn over. That includes one that comes back, if it's gone
+// for over 20 ms at a stretch, before any time has passed, at the end of its burst, or when its
+// command ends.
+pub fn fleeting_results(demo: [Move], recorded: Run) -> Set<Int> {
   var replay = Replay { pane: tui.Pane.new(recorded.columns, recorded.rows, 0) }, start = 0
   for position, clip in recorded.clips {
     // A hold shows its output at once, and the next clip covers its time.
@@ -67,7 +99,10 @@ pub fn fleeting_results(recorded: Run) -> Set<Int> {
     }
 
     start += length
-    if clip.act is :result(text) { replay.add_result(position, text) }
+    if clip.act is :result(text) and demo.get(position)?.cue is not none {
+      replay.add_result(position, text)
+    }
+
     if clip.act is :pause { replay.end_pause() }
   }
 
@@ -80,67 +115,81 @@ type Replay {
   now: Int = 0,         // The same, but with a hold's output at the time of its result.
   tail: List<u8> = [],  // The end of that output, in case it stopped inside a mark.
   unread: List<Unread> = [],
-  output: List<u8> = [],  // What has followed the first of those that has a `screen`.
+  output: List<u8> = [],  // What has followed the first of those that has an origin.
+  is_fresh: Bool = true,  // Whether each of those has been looked for since the last output.
   fleeting: Set<Int> = Set(),
 }
 
-// A result that no reading pause has followed yet. `screen` is as it was when the result appeared,
-// and is only kept if there may be old copies to tell it from.
+// A result that no reading pause has followed yet, and that isn't known to be fleeting.
 data Unread {
   position: Size,
-  text: Text,
   at: Int,
-  screen: tui.Pane?,
+  trail: Trail,
   output_start: Size,
   gone_since: Int? = none,  // When it really left the screen, if it hasn't come back.
+  is_shown: Bool = true,
 }
 
 fn Replay.add_result(edit self, position: Size, text: Str) {
-  is_alone = copies_shown(@pane, text) <= 1 and not is_full_screen(@pane)
-  screen = if is_alone { none } else { @pane }
-  @unread.push(Unread { position, text, at: @now, screen, output_start: @output.size })
+  @unread.push(Unread {
+    position,
+    at: @now,
+    trail: Trail.new(@pane, text),
+    output_start: @output.size,
+  })
+
+  @is_fresh = false
 }
 
 // The screen stays as it is until this real time. One that lasts no time was never seen.
 fn Replay.stand_until(edit self, time: Int) {
   if time <= @real_now { return }
-  for i in 0..@unread.size {
-    gone_since: Int? = if @has(@unread[i]) { none } else { @unread[i].gone_since else @real_now }
-    @unread[i].gone_since = gone_since
-    if gone_since is some(since) and time - since > watcher.one_go.micros() {
-      @fleeting.add(@unread[i].position)
-    }
+  @look()
+  for edit result in @unread {
+    result.gone_since = if result.is_shown { none } else { result.gone_since else @real_now }
   }
 
   @real_now = time
+  @judge(result => result.gone_since is some(since) and time - since > watcher.one_go.micros())
 }
 
 fn Replay.show(edit self, bytes: [u8], time: Int) {
   now = @now
-  @look_for(result => now <= result.at < time or now <= result.at + watcher.one_go.micros() < time)
+  @judge(result => now <= result.at < time or now <= result.at + watcher.one_go.micros() < time)
   @now = time
   _ = @pane.push(bytes)
-  if @unread.any(result => result.screen is not none) { @output.extend(bytes) }
+  @is_fresh = false
+  if @unread.any(result => result.trail.origin is not none) { @output.extend(bytes) }
 
   // The prompt that follows is no result, even if it has the same text.
   latest = concat([@tail, bytes])
-  if latest.contains(watcher.end_mark) { @look_for(_ => true) }
+  if latest.contains(watcher.end_mark) { @judge(_ => true) }
   @tail = copy latest.last_items(watcher.end_mark.size - 1)
 }
 
 fn Replay.end_pause(edit self) {
-  @look_for(_ => true)
+  @judge(_ => true)
   @unread.clear()
   @output.clear()
 }
 
-fn Replay.look_for(edit self, is_due: fn(Unread) -> Bool) {
+// Each result that's due is fleeting, unless it's on the screen.
+fn Replay.judge(edit self, is_due: fn(Unread) -> Bool) {
+  if not @unread.any(is_due) { return }
+  @look()
   for result in @unread {
-    if is_due(result) and not @has(result) { @fleeting.add(result.position) }
+    if is_due(result) and not result.is_shown { @fleeting.add(result.position) }
   }
+
+  @unread.retain(result => not @fleeting.has(result.position))
 }
 
-fn Replay.has(self, result: Unread) -> Bool {
-  screen = result.screen else return copies_shown(@pane, result.text) > 0
-  is_left(screen, @pane, result.text, @output[result.output_start..])
+fn Replay.look(edit self) {
+  if @is_fresh or @unread.is_empty() { return }
+  view = View.of(@pane)
+  for edit result in @unread {
+    result.is_shown = result.trail.is_left(view, @output[result.output_start..])
+  }
+
+  @is_fresh = true
 }

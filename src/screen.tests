@@ -1,6 +1,7 @@
 import sim
 import ./fake_shell { FakeShell, perform_script }
 import ./performer { Shell }
+import ./script
 
 // What a program does to a dashboard, where the results A and B each have a row.
 table Step | output: Str {
@@ -59,7 +60,7 @@ test "a result is fleeting just if it's ever gone for over 20 ms, until the next
 
   sim.set_max_delay(0ms)
   recorded = with Shell = FakeShell.new(4096, demo) { perform_script(text) }
-  fleeting = fleeting_results(recorded)
+  fleeting = fleeting_results(moves.spell_out(script.parse(text)), recorded)
   for (result, wipe, draw) in [("A", Step.wipe_a, Step.draw_a), ("B", Step.wipe_b, Step.draw_b)] {
     position = recorded.clips.find_where(clip => clip.act == :result(result)) else panic("no clip")
     expect fleeting.has(position) == (longest_absence(steps, wipe, draw) > 20)

@@ -151,7 +151,7 @@ pub fn lay_out(demo: [Move], recorded: Run) -> Timeline {
   spec footage = Footage {
     demo,
     clips: recorded.clips,
-    fleeting: screen.fleeting_results(recorded),
+    fleeting: screen.fleeting_results(demo, recorded),
   }
 
   claim if result is :scenes(scenes) { is_timeline(scenes, footage) }
@@ -164,7 +164,7 @@ pub fn lay_out(demo: [Move], recorded: Run) -> Timeline {
     every scenes: List<Scene> { not is_timeline(scenes, footage) }
   }
 
-  beats = beats_for(demo, recorded.clips, screen.fleeting_results(recorded))
+  beats = beats_for(demo, recorded.clips, screen.fleeting_results(demo, recorded))
   schedule = match pacing.fit(beats) {
     :met(met) => met
     :missed(misses) => {
