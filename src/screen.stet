@@ -89,7 +89,19 @@ fn Trail.copies_after(edit self, change: Str, output: [u8]) -> Int {
 // for over 20 ms at a stretch, before any time has passed, at the end of its burst, or when its
 // command ends.
 pub fn fleeting_results(demo: [Move], recorded: Run) -> Set<Int> {
-  var replay = Replay { pane: tui.Pane.new(recorded.columns, recorded.rows, 0) }, start = 0
+  quick = replay_run(demo, recorded, close_ticks: Set())
+  if quick.doubtful_ticks.is_empty() { return quick.fleeting }
+  replay_run(demo, recorded, close_ticks: quick.doubtful_ticks).fleeting
+}
+
+// Reading the screen after each piece of a flood would be slow. So while all the results are there,
+// it's only read as each tick of real time ends. If it then matters just when in a tick a result
+// left, a second replay reads every screen of that tick.
+const tick = 10_000
+
+fn replay_run(demo: [Move], recorded: Run, take close_ticks: Set<Int>) -> Replay {
+  pane = tui.Pane.new(recorded.columns, recorded.rows, 0)
+  var replay = Replay { pane, close_ticks }, start = 0
   for position, clip in recorded.clips {
     // A hold shows its output at once, and the next clip covers its time.
     length = if clip.act is :hold { 0 } else { clip.length }
@@ -106,11 +118,13 @@ pub fn fleeting_results(demo: [Move], recorded: Run) -> Set<Int> {
     if clip.act is :pause { replay.end_pause() }
   }
 
-  replay.fleeting
+  replay
 }
 
 type Replay {
   pane: tui.Pane,
+  close_ticks: Set<Int>,  // Those in which every screen is read.
+  doubtful_ticks: Set<Int> = Set(),
   real_now: Int = 0,    // The real time of the last output.
   now: Int = 0,         // The same, but with a hold's output at the time of its result.
   tail: List<u8> = [],  // The end of that output, in case it stopped inside a mark.
@@ -126,7 +140,7 @@ data Unread {
   at: Int,
   trail: Trail,
   output_start: Size,
-  gone_since: Int? = none,  // When it really left the screen, if it hasn't come back.
+  gone_since: Int? = none,  // The real time from which it's known to have been off the screen.
   is_shown: Bool = true,
 }
 
@@ -144,14 +158,25 @@ fn Replay.add_result(edit self, position: Size, text: Str) {
 // The screen stays as it is until this real time. One that lasts no time was never seen.
 fn Replay.stand_until(edit self, time: Int) {
   if time <= @real_now { return }
+  from = replace(edit @real_now, time)
+  is_tick_over = time / tick > from / tick
+  is_any_gone = @unread.any(result => result.gone_since is not none)
+  if not (is_tick_over or is_any_gone or @close_ticks.has(from / tick)) { return }
+
   @look()
   for edit result in @unread {
-    result.gone_since = if result.is_shown { none } else { result.gone_since else @real_now }
+    if not result.is_shown {
+      result.gone_since = result.gone_since else from
+    } else if result.gone_since.take() is some(since) {
+      // It's back, but it may have left as early as the start of that tick.
+      if is_too_long(from - since / tick * tick) { @doubtful_ticks.add(since / tick) }
+    }
   }
 
-  @real_now = time
-  @judge(result => result.gone_since is some(since) and time - since > watcher.one_go.micros())
+  @judge(result => result.gone_since is some(since) and is_too_long(time - since))
 }
+
+fn is_too_long(absence: Int) -> Bool { absence > watcher.one_go.micros() }
 
 fn Replay.show(edit self, bytes: [u8], time: Int) {
   now = @now

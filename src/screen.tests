@@ -1,6 +1,7 @@
 import sim
 import ./fake_shell { FakeShell, perform_script }
 import ./performer { Shell }
+import ./run { Clip, Piece }
 import ./script
 
 // What a program does to a dashboard, where the results A and B each have a row.
@@ -65,4 +66,32 @@ test "a result is fleeting just if it's ever gone for over 20 ms, until the next
     position = recorded.clips.find_where(clip => clip.act == :result(result)) else panic("no clip")
     expect fleeting.has(position) == (longest_absence(steps, wipe, draw) > 20)
   }
+}
+
+// The result is gone from `left` to `back`, amid output that comes every 100 microseconds.
+test "an absence in a flood is timed to the microsecond" {
+  left = 100_000 + each(0, 1, 4_321, 9_999)
+  (absence, is_fleeting) = each((20_000, false), (20_001, true))
+  var pieces = List.filled_by(2000, i => Piece { at: i * 100, bytes: copy "\u{1b}[2H.".bytes })
+  pieces.push(Piece { at: left, bytes: copy "\u{1b}[H\u{1b}[K".bytes })
+  pieces.push(Piece { at: left + absence, bytes: copy "\u{1b}[HA".bytes })
+  pieces.sort_by(piece => piece.at)
+
+  shown = Piece { at: 0, bytes: copy "A".bytes }
+  clips: List<Clip> = [
+    Clip { act: :result("A"), delay: 0, length: 0, pieces: [shown] },
+    Clip { act: :pause, delay: 0, length: 200_000, pieces },
+  ]
+
+  demo = [Move { line: 1, act: :result("A"), cue: 0 }, Move { line: 1, act: :pause }]
+  expect fleeting_results(demo, Run { columns: 40, rows: 2, clips }).has(0) == is_fleeting
+}
+
+test "a screen's kind is known, even where the output stops in the middle of something" {
+  var pane = tui.Pane.new(40, 2, 0)
+  _ = pane.push("\u{1b}[?1049h")
+  _ = pane.push(
+    each("\u{1b}".bytes, "\u{1b}[1;".bytes, "\u{1b}]0;a".bytes, "\u{1b}Pa".bytes, "é".bytes[..1])
+  )
+  expect is_full_screen(pane)
 }
