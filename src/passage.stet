@@ -129,6 +129,11 @@ pub fn read_screen(pane: tui.Pane) -> List<u8> {
   with_single_gaps(read_rows(pane, Rows { first: top, end: top + pane.rows }))
 }
 
+// How many copies of the words this row has to itself.
+pub fn copies_on_row(pane: tui.Pane, number: Size, words: [u8]) -> Int {
+  copies_in(with_single_gaps(read_row(pane, number)), words)
+}
+
 fn read_rows(pane: tui.Pane, rows: Rows) -> List<u8> {
   var text = List<u8>()
   for number in rows.first..rows.end { text.append(read_row(pane, number)) }

@@ -139,19 +139,20 @@ data Unread {
   position: Size,
   at: Int,
   trail: Trail,
+  rows: List<Size>,  // Those that had its text when it appeared.
   output_start: Size,
   gone_since: Int? = none,  // The real time from which it's known to have been off the screen.
   is_shown: Bool = true,
 }
 
 fn Replay.add_result(edit self, position: Size, text: Str) {
-  @unread.push(Unread {
-    position,
-    at: @now,
-    trail: Trail.new(@pane, text),
-    output_start: @output.size,
-  })
+  trail = Trail.new(@pane, text)
+  var rows = List<Size>()
+  for row in @pane.lines_scrolled..@pane.lines_scrolled + @pane.rows {
+    if passage.copies_on_row(@pane, row, trail.words) > 0 { rows.push(row) }
+  }
 
+  @unread.push(Unread { position, at: @now, trail, rows, output_start: @output.size })
   @is_fresh = false
 }
 
@@ -211,10 +212,24 @@ fn Replay.judge(edit self, is_due: fn(Unread) -> Bool) {
 
 fn Replay.look(edit self) {
   if @is_fresh or @unread.is_empty() { return }
+  @is_fresh = true
+  if @are_all_in_place() {
+    for edit result in @unread { result.is_shown = true }
+    return
+  }
+
   view = View.of(@pane)
   for edit result in @unread {
     result.is_shown = result.trail.is_left(view, @output[result.output_start..])
   }
+}
 
-  @is_fresh = true
+// Usually every copy is still where it was, and then the rest of the screen needn't be read.
+fn Replay.are_all_in_place(self) -> Bool {
+  for result in @unread {
+    copies = result.rows.sum(row => passage.copies_on_row(@pane, row, result.trail.words))
+    if copies < max(result.trail.copies, 1) { return false }
+  }
+
+  not @unread.any(result => result.trail.is_full_screen) or is_full_screen(@pane)
 }

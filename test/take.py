@@ -3,6 +3,7 @@
 import json
 import os
 import re
+import resource
 import subprocess
 import time
 from pathlib import Path
@@ -52,3 +53,20 @@ assert 'line 4: "Live" at 0:01.500 leaves too little room: it needs 0.3s more' i
 # A flood of output on the largest screen, with a cue on a line that scrolls straight past.
 make("size 500x200\ntyping 500..1000\nreading 0.8..60\nrun seq 300000 | sed 's/^123456$/Mid/;s/d/ddle/'\ncue 60 Middle")
 assert first("Middle") == 60
+
+# A result stays on the largest screen through a long run of small writes. Reading all of the screen
+# after each of them would take minutes.
+Path("count.py").write_text("""
+import os, time
+os.write(1, b"Started\\n")
+for n in range(50000):
+    os.write(1, b"\\r%d" % n)
+    time.sleep(0.00002)
+os.write(1, b"\\nFinished\\n")
+""")
+Path("demo.cue").write_text("size 500x200\ntyping 500..1000\nrun python3 count.py\ncue 4 Started\ncue 4.8 Finished")
+oncue("record", "demo.cue", "-o", "count.run")
+spent = resource.getrusage(resource.RUSAGE_CHILDREN).ru_utime
+oncue("fit", "demo.cue", "count.run", "-o", "take.cast")
+assert resource.getrusage(resource.RUSAGE_CHILDREN).ru_utime - spent < 20
+assert (first("Started"), first("Finished")) == (4, 4.8)
