@@ -125,7 +125,8 @@ frames that are saved. These are proved:
   key, pause, hold and wait within its limits. The keys keep the typist's rhythm, but may use the whole
   range of speeds, to a microsecond a key. Each cue that can't be reached from the one before it is then
   found, with the exact time that it lacks or has left over, and no other is. The one other refusal needs
-  a cue whose longest pause is 0. That it comes just when the result would be in no frame is only tested.
+  a cue whose longest pause is 0, and whose result was found to be wiped by the output at its cue. Each
+  such cue is then named, and no other is, and no take is saved with one.
 - **Answers.** No key of a `type` or a `press` is sent once its command has been seen to end.
 - **Bursts.** Moving a burst into its result's hold keeps the output's order and the next wait's length,
   and takes neither the next result nor anything that came after 20 ms.
@@ -135,7 +136,8 @@ The rest is only tested:
 - Reading a script's text, and passing the script and its run from one step to the next.
 - Driving bash, seeing that a command has ended, and throwing away the keys that it didn't read.
 - Finding a result on the screen, and so that the output which ended a wait is what brought its result.
-- Finding which results vanish. A mistake there could drop a hold, or cause or prevent a refusal.
+- Finding which results vanish, or are wiped at their cues. A mistake there could drop a hold, or cause or
+  prevent a refusal.
 - That all of a burst is shown, and leaves its result on the screen.
 - Laying a screen and its mark out as one picture. The terminal emulator, and turning pictures into
   escape sequences, come from extra/tui and are taken on trust.

@@ -150,6 +150,7 @@ fn save_take(demo: Script, recorded: Run, path: Path) {
   claim before io.save(_, contents, _) {
     any timeline.lay_out(_, _) returned :scenes(scenes) {
       timeline.is_timeline(scenes, footage)
+        and timeline.are_the_unseen([], footage.demo, scenes, blank)
         and promises.are_kept(scenes, demo, footage.fleeting)
         and any cast.encode(recording) returned text {
           contents == text.bytes and film.is_take_of(recording.events, scenes, blank)
@@ -158,9 +159,11 @@ fn save_take(demo: Script, recorded: Run, path: Path) {
   }
 
   claim if succeeds { io.save returned _ }
+
+  // A refusal needs times that can't be met, or a cue that can't be held and whose result is wiped.
   claim if fails Stop(_) {
-    timeline.forbids_a_hold(footage.demo)
-      or every scenes: List<Scene> { not timeline.is_timeline(scenes, footage) }
+    (every scenes: List<Scene> { not timeline.is_timeline(scenes, footage) })
+      or timeline.hides_a_result(footage, blank)
   }
 
   demo_moves = moves.spell_out(demo)

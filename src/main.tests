@@ -78,6 +78,39 @@ test "a cue whose result would be in no frame is named, and there's no take" wit
   })
 }
 
+// The results ONE, TWO and SIX come a second apart, and can't be held.
+fn fit_three(one: Str, two: Str, last_cue: Str) -> CommandResult {
+  command = "sleep 1000; {one}; sleep 1000; {two}; sleep 1000; say SIX"
+  text = "typing 200..1000\nrun {command}\nreading 0..0\ncue 4 ONE\ncue 4.9 TWO\ncue {last_cue} SIX"
+  write_file("run", with Shell = FakeShell.new() { json.encode(perform_script(text)) })
+  fit_to(text)
+}
+
+test "every cue whose result is wiped at once is named" with scenarios {
+  with_run(() => {
+    expect fit_three("put ONE^[G^[K", "put TWO^[G^[K", "5.8") == CommandResult {
+      exit_code: 1,
+      stderr: """
+        oncue: no take, as 2 cues can't be met
+        line 4: "ONE" at 0:04.000 is wiped at once, so allow a reading pause to hold it for
+        line 5: "TWO" at 0:04.900 is wiped at once, so allow a reading pause to hold it for
+
+        """,
+    }
+  })
+}
+
+test "cues that can't be held are met if their results stay" with scenarios {
+  with_run(() => {
+    expect fit_three("say ONE", "say TWO", "5.8").exit_code == 0
+    events = cast.decode(read_file("take") else "").events
+    for (result, cue) in [("ONE", 4_000_000), ("TWO", 4_900_000), ("SIX", 5_800_000)] {
+      shown = events.first_where(event => event.kind is :output and event.text.contains(result))
+      expect shown?.at == cue
+    }
+  })
+}
+
 test "a run of another script is refused" with scenarios {
   with_run(() => {
     differs = "the run was performed differently here, so record it again\n"

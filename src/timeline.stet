@@ -2,6 +2,7 @@
 part proofs/timeline
 
 import extra/tui
+import ./film
 import ./moves { Act, Move }
 import ./pacing { Beat, Miss }
 import ./run { Clip, Run }
@@ -146,6 +147,43 @@ pub spec fn are_the_faults(misses: [Miss], footage: Footage) -> Bool {
     }
 }
 
+// Whether this move is a cued result whose longest pause is 0, and was found to be wiped by the
+// rest of the output that these scenes show at its cue.
+spec fn is_unseen(demo: [Move], scenes: [Scene], blank: tui.Pane, at: Int) -> Bool {
+  0 <= at < min(demo.size - 1, scenes.size)
+    and demo[at].cue is not none
+    and demo[at + 1].span.longest == 0
+    and demo[at].act is :result(text)
+    and film.screen_after(blank, film.shots_of(scenes[..at + 1])) is some(pane)
+    and stays_until(scenes[at].end, pane, text, scenes[at + 1..]) == false
+}
+
+// A claim takes this on trust. To a proof, it gives none if the call doesn't return.
+fn stays_until(time: Int, pane: tui.Pane, text: Str, later: [Scene]) -> Bool? {
+  screen.stays_through(pane, text, output_by(time, later))
+}
+
+// Whether the positions are those of every such cue, and no other.
+pub spec fn are_the_unseen(
+  positions: [Size],
+  demo: [Move],
+  scenes: [Scene],
+  blank: tui.Pane,
+) -> Bool {
+  (every at in positions { is_unseen(demo, scenes, blank, at) }) and every at in 0..demo.size {
+    if is_unseen(demo, scenes, blank, at) { positions.has(at) }
+  }
+}
+
+// Whether the cues' times can be met, by scenes in which some cue is unseen.
+pub spec fn hides_a_result(footage: Footage, blank: tui.Pane) -> Bool {
+  opaque
+  any scenes: List<Scene> {
+    is_timeline(scenes, footage)
+      and any at in 0..scenes.size { is_unseen(footage.demo, scenes, blank, at) }
+  }
+}
+
 pub fn lay_out(demo: [Move], recorded: Run) -> Timeline {
   require recorded.clips.size == demo.size
   spec footage = Footage {
@@ -154,10 +192,20 @@ pub fn lay_out(demo: [Move], recorded: Run) -> Timeline {
     fleeting: screen.fleeting_results(demo, recorded),
   }
 
-  claim if result is :scenes(scenes) { is_timeline(scenes, footage) }
+  spec blank = tui.Pane.new(recorded.columns, recorded.rows, 0)
+
+  claim if result is :scenes(scenes) {
+    is_timeline(scenes, footage) and are_the_unseen([], demo, scenes, blank)
+  }
+
   claim if result is :missed(misses) { misses.size > 0 and are_the_faults(misses, footage) }
 
-  claim if result is :unseen(_) { forbids_a_hold(demo) }
+  claim if result is :unseen(_) { hides_a_result(footage, blank) }
+  claim if result is :unseen(positions) {
+    positions.size > 0 and any scenes: List<Scene> {
+      is_timeline(scenes, footage) and are_the_unseen(positions, demo, scenes, blank)
+    }
+  }
 
   // A cue is never missed if any scenes at all would have done.
   claim if result is :missed(_) {
@@ -185,7 +233,9 @@ pub fn lay_out(demo: [Move], recorded: Run) -> Timeline {
   }
 
   unseen = unseen_results(demo, scenes, recorded)
-  if unseen.is_empty() { :scenes(scenes) } else { :unseen(unseen) }
+  if unseen.is_empty() { return :scenes(scenes) }
+  prove is_timeline(scenes, footage) and is_unseen(demo, scenes, blank, unseen[0])
+  :unseen(unseen)
 }
 
 // Whether this move is a cued result whose longest pause is 0.
@@ -193,23 +243,40 @@ fn is_never_held(demo: [Move], at: Int) -> Bool {
   demo.get(at)?.cue is not none and demo.get(at + 1)?.span.longest == 0
 }
 
-pub spec fn forbids_a_hold(demo: [Move]) -> Bool {
-  any at in 0..demo.size { is_never_held(demo, at) }
-}
-
 // Without a hold, more output can land in the frame at a cue, and wipe its result.
 fn unseen_results(demo: [Move], scenes: [Scene], recorded: Run) -> List<Size> {
   require scenes.size == demo.size
+  spec blank = tui.Pane.new(recorded.columns, recorded.rows, 0)
 
-  claim every at in result { at < demo.size and is_never_held(demo, at) }
+  claim are_the_unseen(result, demo, scenes, blank)
 
   var pane = tui.Pane.new(recorded.columns, recorded.rows, 0), drawn: Size = 0
   var unseen = List<Size>()
   for at, move in demo {
+    invariant drawn <= at and film.has_run(pane, blank, film.shots_of(scenes[..drawn]))
+    invariant every i in unseen { is_unseen(demo, scenes, blank, i) }
+    invariant every i in 0..at {
+      if is_unseen(demo, scenes, blank, i) { unseen.has(i) }
+    }
+
     :result(text) = move.act else continue
     if not is_never_held(demo, at) { continue }
-    for scene in scenes[drawn..at + 1] {
-      for shot in scene.shots { _ = pane.push(shot.bytes) }
+    for i in drawn..at + 1 {
+      invariant film.has_run(pane, blank, film.shots_of(scenes[..i]))
+
+      for j, shot in scenes[i].shots {
+        invariant film.has_run(pane, blank, film.shots_of(scenes[..i]) + scenes[i].shots[..j])
+
+        spec before = pane
+        _ = pane.push(shot.bytes)
+        proof film.one_more_shot(
+          before,
+          pane,
+          blank,
+          film.shots_of(scenes[..i]) + scenes[i].shots[..j],
+          shot,
+        )
+      }
     }
 
     drawn = at + 1

@@ -54,7 +54,7 @@ spec fn is_in_order(events: [Event]) -> Bool {
   every i in 1..events.size { events[i - 1].at <= events[i].at }
 }
 
-spec fn shots_of(scenes: [Scene]) -> [Shot] { scenes.flat_map(scene => scene.shots) }
+pub spec fn shots_of(scenes: [Scene]) -> [Shot] { scenes.flat_map(scene => scene.shots) }
 
 spec fn shots_by(time: Int, scenes: [Scene]) -> [Shot] {
   shots_of(scenes).filter(shot => shot.at <= time)
@@ -68,7 +68,7 @@ spec fn output_by(time: Int, events: [Event]) -> [u8] {
   output_of(events.filter(event => event.at <= time))
 }
 
-spec fn screen_after(blank: tui.Pane, shots: [Shot]) -> tui.Pane? {
+pub spec fn screen_after(blank: tui.Pane, shots: [Shot]) -> tui.Pane? {
   last = shots.last() else return blank
   after_output(try screen_after(blank, shots[..shots.size - 1]), last.bytes)
 }

@@ -18,7 +18,7 @@ spec fn is_projection_of(reel: Reel, display: tui.Display, output: [u8]) -> Bool
     and projection.output == output
 }
 
-spec fn has_run(screen: tui.Pane, blank: tui.Pane, shots: [Shot]) -> Bool {
+pub spec fn has_run(screen: tui.Pane, blank: tui.Pane, shots: [Shot]) -> Bool {
   screen_after(blank, shots) is some(expected) and identical(expected, screen)
 }
 
@@ -66,7 +66,7 @@ proof fn one_more_picture(
   }
 }
 
-proof fn one_more_shot(
+pub proof fn one_more_shot(
   screen: tui.Pane,
   after: tui.Pane,
   blank: tui.Pane,
