@@ -100,6 +100,21 @@ test "every cue whose result is wiped at once is named" with scenarios {
   })
 }
 
+test "wiped results are named along with a cue that comes too soon" with scenarios {
+  with_run(() => {
+    expect fit_three("put ONE^[G^[K", "put TWO^[G^[K", "5") == CommandResult {
+      exit_code: 1,
+      stderr: """
+        oncue: no take, as 3 cues can't be met
+        line 4: "ONE" at 0:04.000 is wiped at once, so allow a reading pause to hold it for
+        line 5: "TWO" at 0:04.900 is wiped at once, so allow a reading pause to hold it for
+        line 6: "SIX" at 0:05.000 leaves too little room: it needs 0.7s more after the cue on line 5
+
+        """,
+    }
+  })
+}
+
 test "cues that can't be held are met if their results stay" with scenarios {
   with_run(() => {
     expect fit_three("say ONE", "say TWO", "5.8").exit_code == 0
