@@ -245,3 +245,53 @@ test "whatever the cues, the user gets a take, or else is told just the lines th
     }
   })
 }
+
+// A result that takes a second to come, and whose cue is `gap` tenths after the one before.
+data Cued { gap: Gap, is_wiped: Bool, can_be_held: Bool }
+type Gap = Int where 1 <= it <= 35
+type Cues = List<Cued> where 1 <= it.size <= 4
+
+// A wait may shrink to 0.8s. It may follow a hold of up to 2s, or of at least 1s on a wiped result.
+test "one refusal tells every fault of either kind, in order, and counts each cue once" (cues: Cues)
+    with scenarios {
+  var text = "run demo\ncue 10 Go\n", demo: List<Text> = ["say Go"]
+  var faults = List<Text>(), count = 0, time = 100, least = 8, most = 90
+  for i, cue in cues {
+    time += cue.gap
+    demo.extend(["sleep 1000", if cue.is_wiped { "put R{i}^[G^[K" } else { "say R{i}" }])
+    text.add("reading {if cue.can_be_held { "1..2" } else { "0..0" }}\ncue {seconds(time)} R{i}\n")
+
+    (name, known) = ("line {4 + 2 * i}: \"R{i}\" at 0:{seconds(time)}00", faults.size)
+    if cue.gap < least { faults.push("{name} leaves too little room") }
+    if cue.gap > most { faults.push("{name} leaves too much room") }
+    if cue.is_wiped and not cue.can_be_held { faults.push("{name} is wiped at once") }
+    if faults.size > known { count += 1 }
+    least = if cue.is_wiped and cue.can_be_held { 18 } else { 8 }
+    most = if cue.can_be_held { 30 } else { 10 }
+  }
+
+  with_run(() => {
+    write_file("run", with Shell = FakeShell.new(4096, demo) { json.encode(perform_script(text)) })
+    outcome = fit_to(text)
+    expect outcome.exit_code == min(count, 1)
+    if count == 0 { return }
+    lines = outcome.stderr.lines()
+    expect lines[0] == "oncue: no take, as {count.with_noun("cue", "cues")} can't be met"
+    expect lines.size == 1 + faults.size
+    for i, fault in faults { expect lines[1 + i].starts_with(fault) }
+  })
+}
+
+// Here the pause before the key keeps the wipe out of the frame at the cue, if it gets any time.
+test "a result isn't called wiped if the pace that follows it would show it" with scenarios {
+  command = "put ONE; sleep 5; put ^[G^[K; key; sleep 1000; say TWO"
+  text = "run {command}\nreading 0..0\ncue 20 ONE\nreading 0..8\npress x\ncue"
+  (cue, is_named) = each(("20.5", false), ("20.8", true), ("22", false), ("35", false))
+  with_run(() => {
+    recorded = with Shell = FakeShell.new() { perform_script("{text} {cue} TWO") }
+    write_file("run", json.encode(recorded))
+    outcome = fit_to("{text} {cue} TWO\nend 99")
+    expect outcome.exit_code == 1 and outcome.stderr.contains("the end at 1:39.000")
+    expect outcome.stderr.contains("is wiped at once") == is_named
+  })
+}
