@@ -1,14 +1,14 @@
 # Notes
 
 ## Open questions
-None.
+1. Should a pause always get a frame, if that's all that keeps a wipe off a cue that can't be held? It takes a `type` or `press` right after that cue, a shortest pause of 0, and a wipe within 20 ms. Today the cue is named as wiped just if the pause gets no time, as when the next cue leaves none to spare, or so little that its share rounds to nothing. If the next cue can't be met, the pause is taken at its natural length, so moving that cue by only the time that's asked for can bring a second refusal, against rule 5.
 
 ## Rules that must always hold
 1. If I get a take, each result comes onto the screen at the very moment that my narrator mentions it, and not before, however my program draws it.
 2. Everything on the screen came from the real run, in the order that it happened.
 3. The typing is never faster or slower than I allowed, and no reading pause is shorter or longer.
 4. My viewers can see whenever a wait has been shortened.
-5. I'm only refused a take if no pacing could meet my cues, and I'm told every cue that's at fault.
+5. I'm only refused a take if no pacing could meet my cues, and one refusal tells me every cue that's at fault.
 6. An answer that I meant for a program isn't run by the shell once that program has ended.
 7. I'm never told that a result didn't appear when my command plainly showed it while I waited.
 8. While my narrator speaks of a result, viewers see the screen that my program finished drawing, unless that would hide the result or reveal the next one.
@@ -35,7 +35,8 @@ None.
 - A wait is never played slower than it ran. One of 0.8s or less isn't shortened, and no wait is shortened below that.
 - The idle prompt before the first command has nothing to read, so it has no upper limit.
 - A take holds still on a cued result for a reading pause, if the result would be off the screen when its command ends or by the end of the next pause, or is wiped by the output that came with it. So it does if the result is off the screen for more than 20 ms of the real run at a stretch, at any time until that pause is over. After the pause the result has been read, so it may go, even if its command still runs. An old copy of its text, as in the typed command, doesn't stand in for it, and nor does the next prompt. Such a hold lasts at least a frame, if the longest pause allows. It may also hold one, for anything up to the longest pause, when the script's next line is another result. Holds aren't marked.
-- With a longest pause of 0 nothing can be held, so a cued result that's wiped at once is named and gives no take. That's only told once the times of all the cues can be met.
+- With a longest pause of 0 nothing can be held, so a cued result that's wiped at once is named and gives no take. One that's wiped later isn't refused, however briefly it shows.
+- One refusal names the cues in the script's order. A cue that's wiped and whose time can't be met gets a line for each fault, and is counted once.
 - What comes in one go with a result shows with it for `wait` too, since a `wait` may become a `cue` after `record`. The shell's next prompt is left out of it.
 - For what a cue shows, the script's next result only counts if no key comes before it, since it can't appear until after that key.
 - The real run types as fast and pauses as briefly as allowed, but sends a command no key within 20 ms of its result. A take slows those down, along with any output that came meanwhile.

@@ -121,12 +121,13 @@ frames that are saved. These are proved:
 - **Frames.** At every microsecond, the picture that was last drawn has the screen made by all the
   output that's due by then, in order, and by no other. It has a mark, with both lengths, for the whole
   of each shortened wait and at no other time.
-- **Refusals.** A take is only refused for its cues' times if no timing could meet them all, with each
-  key, pause, hold and wait within its limits. The keys keep the typist's rhythm, but may use the whole
-  range of speeds, to a microsecond a key. Each cue that can't be reached from the one before it is then
-  found, with the exact time that it lacks or has left over, and no other is. The one other refusal needs
-  a cue whose longest pause is 0, and whose result was found to be wiped by the output at its cue. Each
-  such cue is then named, and no other is, and no take is saved with one.
+- **Refusals.** A take is only refused if no timing could meet all the cues, or if a cue can't be held and
+  its result was found to be wiped. A timing keeps each key, pause, hold and wait within its limits. The
+  keys keep the typist's rhythm, but may use the whole range of speeds, to a microsecond a key. A cue
+  can't be held if its longest pause is 0. It's wiped if the rest of the output at its cue takes its result
+  off the screen, in some such timing, and no take is saved in which that was found.
+- **Faults.** One refusal has every cue of both kinds, and no other. For a cue that can't be reached from
+  the one before it, it has the exact time that's lacking or left over.
 - **Answers.** No key of a `type` or a `press` is sent once its command has been seen to end.
 - **Bursts.** Moving a burst into its result's hold keeps the output's order and the next wait's length,
   and takes neither the next result nor anything that came after 20 ms.
@@ -138,10 +139,12 @@ The rest is only tested:
 - Finding a result on the screen, and so that the output which ended a wait is what brought its result.
 - Finding which results vanish, or are wiped at their cues. A mistake there could drop a hold, or cause or
   prevent a refusal.
+- That a result isn't called wiped just because a pause after it was cut to nothing with time to spare.
 - That all of a burst is shown, and leaves its result on the screen.
 - Laying a screen and its mark out as one picture. The terminal emulator, and turning pictures into
   escape sequences, come from extra/tui and are taken on trust.
-- Wording the messages, saving and loading a run, writing the frames as asciicast, and playing them.
+- Wording the messages, with the order and the count of a refusal's cues.
+- Saving and loading a run, writing the frames as asciicast, and playing them.
 
 The tests watch finished takes through a terminal emulator, for written and generated scripts and for
 generated programs that draw in place, and test/ runs the built program on a real pseudo-terminal. Takes

@@ -169,13 +169,9 @@ fn save_take(demo: Script, recorded: Run, path: Path) {
   demo_moves = moves.spell_out(demo)
   scenes = match timeline.lay_out(demo_moves, recorded) {
     :scenes(all) => all
-    :missed(misses) => fail Stop {
+    :refused(misses, unseen) => fail Stop {
       code: :missed_cues,
-      message: report.missed_cues(demo_moves, misses),
-    }
-    :unseen(positions) => fail Stop {
-      code: :missed_cues,
-      message: report.unseen_cues(demo_moves, positions),
+      message: report.refusal(demo_moves, misses, unseen),
     }
   }
 

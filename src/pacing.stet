@@ -15,7 +15,15 @@ pub type Schedule { pub readonly beats: List<Beat>, pub readonly times: List<Int
 // before them or the start, but they take from `least` to `most`.
 pub data Miss { from: Size, to: Size, room: Int, least: Int, most: Int }
 
-pub type Fit = met(Schedule) | missed(List<Miss>)
+// A draft has times like a schedule's, but the beats before a missed cue go at their natural pace.
+pub type Fit = met(Schedule) | missed(misses: List<Miss>, draft: List<Int>)
+
+// Whether these times keep each beat within its limits.
+pub spec fn is_draft(beats: [Beat], times: [Int]) -> Bool {
+  times.size == beats.size + 1 and times[0] == 0 and every i in 0..beats.size {
+    beats[i].span.shortest <= times[i + 1] - times[i] <= beats[i].span.longest
+  }
+}
 
 // Whether these times keep each beat within its limits, and meet every cue.
 pub spec fn is_schedule(beats: [Beat], times: [Int]) -> Bool {
@@ -57,17 +65,18 @@ spec fn most_for(beats: [Beat]) -> Int { beats.sum(beat => beat.span.longest) }
 
 pub fn fit(beats: [Beat]) -> Fit {
   claim if result is :met(schedule) { schedule.beats == beats }
-  claim if result is :missed(misses) {
+  claim if result is :missed(misses, _) {
     misses.size > 0 and every miss in misses { is_true_miss(miss, beats) }
   }
 
-  claim if result is :missed(misses) { names_all(misses, beats, beats.size) }
+  claim if result is :missed(misses, _) { names_all(misses, beats, beats.size) }
+  claim if result is :missed(_, draft) { is_draft(beats, draft) }
 
   var times: List<Int> = [0], misses = List<Miss>(), from: Size = 0, start = 0
   for at, beat in beats {
     invariant from <= at and every i in from..at { beats[i].cue is none }
     invariant start == cue_before(beats, from) and (from == 0 or beats[from - 1].cue is not none)
-    invariant names_all(misses, beats, at)
+    invariant names_all(misses, beats, at) and is_draft(beats[..from], times)
     invariant if misses.is_empty() { is_schedule(beats[..from], times) and times[from] == start }
 
     cue = beat.cue else continue
@@ -77,7 +86,8 @@ pub fn fit(beats: [Beat]) -> Fit {
     most = section.sum(each => each.span.longest)
     if not least <= room <= most {
       misses.push(Miss { from, to: at + 1, room, least, most })
-    } else if misses.is_empty() {
+      add_times(edit times, section.map(each => each.span.natural))
+    } else {
       add_times(edit times, distribute(section, room))
     }
 
@@ -85,8 +95,8 @@ pub fn fit(beats: [Beat]) -> Fit {
     start = cue
   }
 
-  if not misses.is_empty() { return :missed(misses) }
   add_times(edit times, beats[from..].map(beat => beat.span.natural))
+  if not misses.is_empty() { return :missed(misses, times) }
   :met(Schedule { beats, times })
 }
 
@@ -103,9 +113,9 @@ pub spec fn names_all(misses: [Miss], beats: [Beat], count: Int) -> Bool {
 
 // A refusal is never the fault of how `fit` shares the time, since no other times would do either.
 pub proof fn nothing_meets_a_missed_cue(beats: [Beat], times: [Int]) {
-  claim if fit(beats) is :missed(_) { not is_schedule(beats, times) }
+  claim if fit(beats) is :missed(_, _) { not is_schedule(beats, times) }
 
-  if fit(beats) is :missed(misses) and is_schedule(beats, times) {
+  if fit(beats) is :missed(misses, _) and is_schedule(beats, times) {
     limits_add_up(beats, times, misses[0].from, misses[0].to)
   }
 }

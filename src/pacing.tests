@@ -32,13 +32,14 @@ test "what follows the last cue goes at its natural pace" {
 
 test "each cue that can't be met is named, and no other" {
   beats = [reading, cued(waiting, 29), cued(typing, 49), cued(typing, 90), reading]
-  :missed(misses) = fit(beats) else panic("the cues were met")
+  :missed(misses, draft) = fit(beats) else panic("the cues were met")
   expect misses == [
     Miss { from: 0, to: 2, room: 29, least: 30, most: 300 },
     Miss { from: 3, to: 4, room: 41, least: 10, most: 40 },
   ]
+  expect draft == [0, 40, 240, 260, 280, 320]
 }
 
 test "cues that tie or go backward are missed" {
-  expect fit([cued(typing, 20), cued(typing, each(20, 5))]) is :missed([_])
+  expect fit([cued(typing, 20), cued(typing, each(20, 5))]) is :missed([_], _)
 }

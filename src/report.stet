@@ -28,34 +28,31 @@ pub fn cue_sheet(demo: [Move], scenes: [Scene]) -> Text {
   sheet
 }
 
-// Says how far each cue is from one that could be met, if the cue before it stays where it is.
-pub fn missed_cues(demo: [Move], misses: [Miss]) -> Text {
-  var text = no_take(misses.size)
-  for miss in misses {
-    since = if miss.from == 0 { "the start" } else { "the cue on line {demo[miss.from - 1].line}" }
-    text.add("\n{name_cue(demo[miss.to - 1])} ")
-    text.add(
-      if miss.room < miss.least {
-        "leaves too little room: it needs {length(miss.least - miss.room)} more after {since}"
-      } else {
-        "leaves too much room: {length(miss.room - miss.most)} is left over after {since}, so allow longer reading pauses"
-      }
-    )
+// A line for each fault, in the script's order. A cue may have one of each kind.
+pub fn refusal(demo: [Move], misses: [Miss], unseen: [Size]) -> Text {
+  var faults = List<(Int, Text)>()
+  for miss in misses { faults.push((miss.to - 1, describe_miss(demo, miss))) }
+  for at in unseen {
+    faults.push((at, "is wiped at once, so allow a reading pause to hold it for"))
   }
 
+  faults.sort_by(((at, _)) => at)
+
+  count = Set.of(faults.map(((at, _)) => at)).size
+  var text = "no take, as {count.with_noun("cue", "cues")} can't be met"
+  for (at, fault) in faults { text.add("\n{name_cue(demo[at])} {fault}") }
   text
 }
 
-pub fn unseen_cues(demo: [Move], positions: [Size]) -> Text {
-  var text = no_take(positions.size)
-  for at in positions {
-    text.add("\n{name_cue(demo[at])} is wiped at once, so allow a reading pause to hold it for")
+// Says how far the cue is from one that could be met, if the cue before it stays where it is.
+fn describe_miss(demo: [Move], miss: Miss) -> Text {
+  since = if miss.from == 0 { "the start" } else { "the cue on line {demo[miss.from - 1].line}" }
+  if miss.room < miss.least {
+    "leaves too little room: it needs {length(miss.least - miss.room)} more after {since}"
+  } else {
+    "leaves too much room: {length(miss.room - miss.most)} is left over after {since}, so allow longer reading pauses"
   }
-
-  text
 }
-
-fn no_take(count: Int) -> Text { "no take, as {count.with_noun("cue", "cues")} can't be met" }
 
 fn name_cue(move: Move) -> Text {
   cue = move.cue else panic("only a cue can be at fault")

@@ -28,8 +28,8 @@ pub data Scene {
 
 pub type Timeline =
   | scenes(List<Scene>)
-  | missed(List<Miss>)
-  | unseen(List<Size>)  // The positions of cued results that would be in no frame.
+  // `unseen` has the positions of cued results that would be in no frame.
+  | refused(misses: List<Miss>, unseen: List<Size>)
 
 spec fn is_wait(act: Act) -> Bool { act is :prompt | :result(_) }
 
@@ -93,7 +93,6 @@ spec fn obeys(scene: Scene, footage: Footage, at: Int) -> Bool {
   clip = footage.clips.get(at) else return false
   is_faithful(scene, clip)
     and footage.shortest(at) <= scene.end - scene.start <= footage.longest(at)
-    and if move.cue is some(cue) { scene.end == cue } else { true }
     and if is_wait(move.act) {
       is_honest_wait(scene, clip) and ends_together(scene, clip)
     } else {
@@ -101,10 +100,18 @@ spec fn obeys(scene: Scene, footage: Footage, at: Int) -> Bool {
     }
 }
 
-// Whether these scenes follow one another from the start, and each keeps all the rules of its move.
-pub spec fn is_timeline(scenes: [Scene], footage: Footage) -> Bool {
+// Whether these scenes follow one another from the start, and each keeps all the rules of its move
+// but its cue.
+spec fn is_draft(scenes: [Scene], footage: Footage) -> Bool {
   scenes.size == footage.demo.size and every i in 0..scenes.size {
     obeys(scenes[i], footage, i) and scenes[i].start == if i == 0 { 0 } else { scenes[i - 1].end }
+  }
+}
+
+// Whether they meet every cue too.
+pub spec fn is_timeline(scenes: [Scene], footage: Footage) -> Bool {
+  is_draft(scenes, footage) and every i in 0..scenes.size {
+    if footage.demo[i].cue is some(cue) { scenes[i].end == cue }
   }
 }
 
@@ -198,31 +205,34 @@ pub fn lay_out(demo: [Move], recorded: Run) -> Timeline {
     is_timeline(scenes, footage) and are_the_unseen([], demo, scenes, blank)
   }
 
-  claim if result is :missed(misses) { misses.size > 0 and are_the_faults(misses, footage) }
-
-  claim if result is :unseen(_) { hides_a_result(footage, blank) }
-  claim if result is :unseen(positions) {
-    positions.size > 0 and any scenes: List<Scene> {
-      is_timeline(scenes, footage) and are_the_unseen(positions, demo, scenes, blank)
+  // A refusal names every cue that's at fault in either way, and no other.
+  claim if result is :refused(misses, unseen) {
+    misses.size + unseen.size > 0 and are_the_faults(misses, footage) and any scenes: List<Scene> {
+      (if misses.is_empty() { is_timeline(scenes, footage) } else { is_draft(scenes, footage) })
+        and are_the_unseen(unseen, demo, scenes, blank)
     }
   }
 
   // A cue is never missed if any scenes at all would have done.
-  claim if result is :missed(_) {
-    every scenes: List<Scene> { not is_timeline(scenes, footage) }
-  }
-
-  beats = beats_for(demo, recorded.clips, screen.fleeting_results(demo, recorded))
-  schedule = match pacing.fit(beats) {
-    :met(met) => met
-    :missed(misses) => {
-      proof misses_are_the_faults(misses, beats, footage)
-      proof no_timeline_has_a_fault(footage, misses[0].from, misses[0].to)
-      return :missed(misses)
+  claim if result is :refused(misses, _) {
+    if misses.is_empty() {
+      hides_a_result(footage, blank)
+    } else {
+      every scenes: List<Scene> { not is_timeline(scenes, footage) }
     }
   }
 
-  times = schedule.times
+  beats = beats_for(demo, recorded.clips, screen.fleeting_results(demo, recorded))
+  (times, misses): (List<Int>, List<Miss>) = match pacing.fit(beats) {
+    :met(schedule) => (schedule.times, [])
+    :missed(found, draft) => {
+      proof misses_are_the_faults(found, beats, footage)
+      proof no_timeline_has_a_fault(footage, found[0].from, found[0].to)
+      (draft, found)
+    }
+  }
+
+  // Even if a cue is missed, there have to be scenes, to find the results that would be unseen.
   var scenes = List<Scene>()
   for i, move in demo {
     invariant scenes.size == i and every j in 0..i {
@@ -233,9 +243,15 @@ pub fn lay_out(demo: [Move], recorded: Run) -> Timeline {
   }
 
   unseen = unseen_results(demo, scenes, recorded)
-  if unseen.is_empty() { return :scenes(scenes) }
-  prove is_timeline(scenes, footage) and is_unseen(demo, scenes, blank, unseen[0])
-  :unseen(unseen)
+  prove is_draft(scenes, footage)
+  if misses.is_empty() {
+    prove is_timeline(scenes, footage)
+    if unseen.is_empty() { return :scenes(scenes) }
+    prove is_unseen(demo, scenes, blank, unseen[0])
+    proof a_timeline_has_no_fault(scenes, footage)
+  }
+
+  :refused(misses, unseen)
 }
 
 // Whether this move is a cued result whose longest pause is 0.

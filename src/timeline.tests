@@ -48,7 +48,7 @@ test "however much a wait is shortened, output that came later isn't in its firs
 }
 
 test "a wait isn't shortened so far that its mark would only flash" {
-  :missed([miss]) = timeline_of("run say A; sleep 5000; say B\ncue 10 A\ncue 10.799 B")
+  :refused([miss], []) = timeline_of("run say A; sleep 5000; say B\ncue 10 A\ncue 10.799 B")
     else panic("one cue is missed")
   expect miss.least == 800_000
 }
@@ -56,12 +56,12 @@ test "a wait isn't shortened so far that its mark would only flash" {
 test "a result is held until the narrator reaches the next, for a reading pause at most" {
   expect holds_of("run say A|B\ncue 10 A\ncue 18 B") == [8_000_000, 0]
   expect holds_of("run say A; sleep 1000; say B\ncue 10 A\ncue 13 B") == [2_000_000, 0]
-  expect timeline_of("run say A|B\ncue 10 A\ncue 18.001 B") is :missed([_])
+  expect timeline_of("run say A|B\ncue 10 A\ncue 18.001 B") is :refused([_], [])
 }
 
 test "a hold doesn't add to the reading pause on the same screen" {
   expect holds_of("run say A\ncue 10 A\nend 18") == [0]
-  expect timeline_of("run say A\ncue 10 A\nend 18.001") is :missed([_])
+  expect timeline_of("run say A\ncue 10 A\nend 18.001") is :refused([_], [])
 }
 
 test "a cued result that would vanish is held long enough to read" {
@@ -81,7 +81,7 @@ test "a vanishing result is held for the shortest pause or a frame, or else ther
   (reading, least) = each(("0.8..8", 800), ("0..8", 20), ("0.005..8", 20), ("0..0.01", 10))
   text = "run say A^[2J; sleep 100; say B\nreading {reading}\ncue 10 A\ncue 10."
   expect holds_of("{text}{least + 100} B") == [least * 1000, 0]
-  expect timeline_of("{text}{least + 99} B") is :missed([_])
+  expect timeline_of("{text}{least + 99} B") is :refused([_], [])
 }
 
 test "a burst doesn't change how long a wait is, or whether a result has to be held" {

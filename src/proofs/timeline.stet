@@ -41,3 +41,15 @@ proof fn lengths_add_up(scenes: [Scene], footage: Footage, from: Int, to: Int) {
 
   if from + 1 < to { lengths_add_up(scenes, footage, from, to - 1) }
 }
+
+proof fn a_timeline_has_no_fault(scenes: [Scene], footage: Footage) {
+  require is_timeline(scenes, footage)
+
+  claim are_the_faults([], footage)
+
+  prove every to in 0..=footage.demo.size {
+    every from in 0..to { not footage.is_at_fault(from, to) }
+  } by {
+    lengths_add_up(scenes, footage, from, to)
+  }
+}
