@@ -143,14 +143,17 @@ fn save_take(demo: Script, recorded: Run, path: Path) {
 
   spec blank = tui.Pane.new(recorded.columns, recorded.rows, 0)
 
-  // Nothing is saved unless every cue is met.
-  claim before io.save(_, _, _) { timeline.lay_out returned :scenes(_) }
+  // Nothing is saved unless every cue is met, and none was found to be unseen.
+  claim before io.save(_, _, _) {
+    any timeline.lay_out(_, _) returned :scenes(scenes) {
+      timeline.are_the_unseen([], footage.demo, scenes, blank)
+    }
+  }
 
   // What's saved is a take of this run, which keeps the promises of this script.
   claim before io.save(_, contents, _) {
     any timeline.lay_out(_, _) returned :scenes(scenes) {
       timeline.is_timeline(scenes, footage)
-        and timeline.are_the_unseen([], footage.demo, scenes, blank)
         and promises.are_kept(scenes, demo, footage.fleeting)
         and any cast.encode(recording) returned text {
           contents == text.bytes and film.is_take_of(recording.events, scenes, blank)
@@ -175,7 +178,10 @@ fn save_take(demo: Script, recorded: Run, path: Path) {
     }
   }
 
+  prove identical(footage.demo, demo_moves)
+  prove timeline.is_timeline(scenes, footage)
   proof promises.every_timeline_keeps_them(scenes, demo, footage)
+  prove promises.are_kept(scenes, demo, footage.fleeting)
   io.save(path, cast.encode(film.shoot(demo_moves, scenes, recorded.columns, recorded.rows)))
   io.print_error(report.cue_sheet(demo_moves, scenes))
 }
