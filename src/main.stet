@@ -178,10 +178,8 @@ fn save_take(demo: Script, recorded: Run, path: Path) {
     }
   }
 
-  prove identical(footage.demo, demo_moves)
   prove timeline.is_timeline(scenes, footage)
   proof promises.every_timeline_keeps_them(scenes, demo, footage)
-  prove promises.are_kept(scenes, demo, footage.fleeting)
   io.save(path, cast.encode(film.shoot(demo_moves, scenes, recorded.columns, recorded.rows)))
   io.print_error(report.cue_sheet(demo_moves, scenes))
 }

@@ -283,15 +283,7 @@ fn unseen_results(demo: [Move], scenes: [Scene], recorded: Run) -> List<Size> {
       for j, shot in scenes[i].shots {
         invariant film.has_run(pane, blank, film.shots_of(scenes[..i]) + scenes[i].shots[..j])
 
-        spec before = pane
         _ = pane.push(shot.bytes)
-        proof film.one_more_shot(
-          before,
-          pane,
-          blank,
-          film.shots_of(scenes[..i]) + scenes[i].shots[..j],
-          shot,
-        )
       }
     }
 

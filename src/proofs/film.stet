@@ -66,7 +66,7 @@ proof fn one_more_picture(
   }
 }
 
-pub proof fn one_more_shot(
+proof fn one_more_shot(
   screen: tui.Pane,
   after: tui.Pane,
   blank: tui.Pane,
