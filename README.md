@@ -125,7 +125,7 @@ frames that are saved. These are proved:
   its result was found to be wiped. A timing keeps each key, pause, hold and wait within its limits. The
   keys keep the typist's rhythm, but may use the whole range of speeds, to a microsecond a key. A cue
   can't be held if its longest pause is 0. It's wiped if the rest of the output at its cue takes its result
-  off the screen, in some such timing, and no take is saved in which that was found.
+  off the screen. That's judged in one such timing, and if there's a take, in the take's own.
 - **Faults.** One refusal has every cue of both kinds, and no other. For a cue that can't be reached from
   the one before it, it has the exact time that's lacking or left over.
 - **Answers.** No key of a `type` or a `press` is sent once its command has been seen to end.
@@ -139,7 +139,8 @@ The rest is only tested:
 - Finding a result on the screen, and so that the output which ended a wait is what brought its result.
 - Finding which results vanish, or are wiped at their cues. A mistake there could drop a hold, or cause or
   prevent a refusal.
-- That a result isn't called wiped just because a pause after it was cut to nothing with time to spare.
+- Picking the timing in which a wipe is judged, so that a pause after the cue gets time if there's some to
+  spare. NOTES.md's open question has the exception.
 - That all of a burst is shown, and leaves its result on the screen.
 - Laying a screen and its mark out as one picture. The terminal emulator, and turning pictures into
   escape sequences, come from extra/tui and are taken on trust.
