@@ -91,7 +91,9 @@ fn Trail.copies_after(edit self, change: Str, output: [u8]) -> Int {
 pub fn fleeting_results(demo: [Move], recorded: Run) -> Set<Int> {
   quick = replay_run(demo, recorded, close_ticks: Set())
   if quick.doubtful_ticks.is_empty() { return quick.fleeting }
-  replay_run(demo, recorded, close_ticks: quick.doubtful_ticks).fleeting
+
+  // The second replay only settles the doubts, and may miss what the first was sure of.
+  quick.fleeting.union(replay_run(demo, recorded, close_ticks: quick.doubtful_ticks).fleeting)
 }
 
 // Reading the screen after each piece of a flood would be slow. So while all the results are there,

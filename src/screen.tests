@@ -36,12 +36,12 @@ fn longest_absence(steps: Steps, wipe: Step, draw: Step) -> Int {
   longest
 }
 
-test "a result is fleeting just if it's ever gone for over 20 ms, until the next pause is over" (
+fn expect_fleeting_as_modeled(
   steps: Steps,
   start: Lull,
-  has_old_copies: Bool,
-  is_full_screen: Bool,
-  is_in_pause: Bool,
+  has_old_copies: Bool = false,
+  is_full_screen: Bool = false,
+  is_in_pause: Bool = false,
 ) {
   var demo: List<Text> = ["put {if is_full_screen { "^[?1049h" } else { "" }}^[H^[2J"]
   if has_old_copies { demo.push("put A B") }
@@ -66,6 +66,30 @@ test "a result is fleeting just if it's ever gone for over 20 ms, until the next
     position = recorded.clips.find_where(clip => clip.act == :result(result)) else panic("no clip")
     expect fleeting.has(position) == (longest_absence(steps, wipe, draw) > 20)
   }
+}
+
+test "a result is fleeting just if it's ever gone for over 20 ms, until the next pause is over" (
+  steps: Steps,
+  start: Lull,
+  has_old_copies: Bool,
+  is_full_screen: Bool,
+  is_in_pause: Bool,
+) {
+  expect_fleeting_as_modeled(steps, start, has_old_copies, is_full_screen, is_in_pause)
+}
+
+test "two results are fleeting, though the second leaves just as the first has been gone too long" {
+  steps: Steps = [
+    (9, :wipe_b),
+    (8, :tick),
+    (9, :awaited),
+    (4, :wipe_all),
+    (1, :draw_b),
+    (8, :draw_b),
+    (12, :draw_all),
+  ]
+
+  expect_fleeting_as_modeled(steps, start: each(0..10))
 }
 
 // The result is gone from `left` to `back`, amid output that comes every 100 microseconds.
