@@ -1,7 +1,7 @@
 # Notes
 
 ## Open questions
-1. Should a pause always get a frame, if that's all that keeps a wipe off a cue that can't be held? It takes a `type` or `press` right after that cue, a shortest pause of 0, and a wipe within 20 ms. Today the cue is named as wiped just if the pause gets no time, as when the next cue leaves none to spare, or so little that its share rounds to nothing. If the next cue can't be met, the pause is taken at its natural length, so moving that cue by only the time that's asked for can bring a second refusal, against rule 5.
+1. Should `make` and `fit` count the cues that are out of order in a script with only plain times? The ticket says both that such scripts behave as before, and that one message has every cue that can't be placed. Today they and `record` stop at the first, with the old message, while `cues` names them all.
 
 ## Rules that must always hold
 1. If I get a take, each result comes onto the screen at the very moment that my narrator mentions it, and not before, however my program draws it.
@@ -14,6 +14,8 @@
 8. While my narrator speaks of a result, viewers see the screen that my program finished drawing, unless that would hide the result or reveal the next one.
 9. What I give `type` reaches my program with its indentation.
 10. A cued result that leaves the screen before it could be read is held, even if it comes back later.
+11. From one saved run, phrases give exactly the take that I'd get by writing in the times that `cues` prints.
+12. A cue lands only on words that my narrator says, never on an unasked choice among repeats, and I hear of every cue that can't be placed before any command runs.
 
 ## Other rules
 - The limits on drawing in README.md, under "When a result appears" and "What a cue shows", are accepted exceptions to rules 1, 7 and 8. The 20 ms is no setting.
@@ -36,12 +38,22 @@
 - The idle prompt before the first command has nothing to read, so it has no upper limit.
 - A take holds still on a cued result for a reading pause, if the result would be off the screen when its command ends or by the end of the next pause, or is wiped by the output that came with it. So it does if the result is off the screen for more than 20 ms of the real run at a stretch, at any time until that pause is over. After the pause the result has been read, so it may go, even if its command still runs. An old copy of its text, as in the typed command, doesn't stand in for it, and nor does the next prompt. Such a hold lasts at least a frame, if the longest pause allows. It may also hold one, for anything up to the longest pause, when the script's next line is another result. Holds aren't marked.
 - With a longest pause of 0 nothing can be held, so a cued result that's wiped at once is named and gives no take. One that's wiped later isn't refused, however briefly it shows.
+- An accepted exception to rule 5: a cue that can't be held is followed at once by a `type` or `press` whose shortest pause is 0, and is wiped within 20 ms. It's named as wiped just if that pause gets no time, as when the next cue leaves none to spare, or so little that its share rounds to nothing. If the next cue can't be met, the pause is taken at its natural length, so moving that cue by only the time that's asked for can bring a second refusal.
 - One refusal names the cues in the script's order. A cue that's wiped and whose time can't be met gets a line for each fault, and is counted once.
 - What comes in one go with a result shows with it for `wait` too, since a `wait` may become a `cue` after `record`. The shell's next prompt is left out of it.
 - For what a cue shows, the script's next result only counts if no key comes before it, since it can't appear until after that key.
 - The real run types as fast and pauses as briefly as allowed, but sends a command no key within 20 ms of its result. A take slows those down, along with any output that came meanwhile.
 - A take is redrawn from the real output through a terminal emulator, in frames of 20ms. So it has no scrollback, bell or window title, and output that's replaced within one frame isn't seen.
-- After `record`, a script may change its cues, its slowest typing speed, its longest pause and its timeouts. If the keys, their rhythm, the results, the shortest pauses or the size differ, `fit` asks for a new run.
-- Each cue has to be later than the one before it. Times go to the millisecond, and up to 100 hours.
+- After `record`, a script may change its cues and its narration, its slowest typing speed, its longest pause and its timeouts. If the keys, their rhythm, the results, the shortest pauses or the size differ, `fit` asks for a new run.
+- Each cue has to be later than the one before it. Times go to the millisecond, and up to 100 hours. A plain time or a shift that's written as more is a mistake in the script, as is `#0`, so it's reported alone.
+- `record` places no cues, so it doesn't check their order in a script that has a phrase or `narration`.
+- Subtitles that are given are read and checked, even if the script doesn't need them.
+- `#` counts in the file's order, even where subtitles overlap and a later place is said sooner.
+- Any of Unicode's spaces separates words, and so does `&nbsp;`. A hyphen or a tag doesn't, so `well-known` is one word. Entities other than the four in README.md are read as they're written.
+- Accents and vowel signs belong to their letters, however they're encoded, so `resume` doesn't match `résumé`. `ß` matches `SS`. Turkish `ı` and `İ` match `i`, since they can't be told apart once case is ignored. Signs such as `½` count as digits.
+- A word begins at its first letter or digit, which decides its stretch if a timestamp is inside it.
+- A tag begins with `<` and a letter or `/`, and ends with `>` on the same line. SRT's `{\an8}` is a tag too, and so is a timestamp in SRT, which cuts nothing. Any other `<` is text.
+- Subtitles' times have three digits of milliseconds. In SRT they need their hours, and may have a dot for the comma. A subtitle may have no length, or no words, and still counts for `narration`.
+- Text that belongs to no subtitle is refused as a missing pair of times, and a malformed inner timestamp is refused too. A WebVTT note lasts until a blank line, whatever is in it. A pair of times begins a new subtitle even if the blank line before it is missing.
 - If there's no new take, the old file is left as it was.
 - `play` refuses a terminal that's smaller than the take, and a recording that does more than draw.
