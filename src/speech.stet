@@ -4,6 +4,9 @@ import unicode
 // `key` is what's compared. `start` is in microseconds, and may be later than any cue can be.
 pub data Word { key: Text, start: Int, is_estimate: Bool }
 
+// The words are in the file's order. `end` is the latest end of any subtitle, in microseconds.
+pub data Narration { words: List<Word>, end: Int }
+
 // A part of a subtitle that has a start and an end of its own, in milliseconds.
 pub data Stretch { start: Int, end: Int, text: Text } where 0 <= start <= end
 
