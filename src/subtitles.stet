@@ -1,4 +1,4 @@
-// Reads the narration from its subtitles, in SRT.
+// Reads the narration from its subtitles, in SRT or WebVTT.
 import ./speech { Narration, Stretch }
 
 pub table Problem | message: Str {
@@ -6,13 +6,19 @@ pub table Problem | message: Str {
   bad_times       | "expected a pair of times, such as 00:00:01,000 --> 00:00:03,500 (in WebVTT, with dots)"
   backward_times  | "this subtitle ends before it starts"
   out_of_order    | "this subtitle starts before the previous one starts"
+  bad_timestamp   | "expected a timestamp, such as <00:04.200>"
+  stray_timestamp | "a timestamp here is outside its subtitle, or before the previous one"
 }
 
 pub data Mistake { line: Int, problem: Problem }
 
+type Format = srt | webvtt
+
 pub fn parse(text: Str) -> Narration fails Mistake {
   unix_text = text.replace("\r\n", "\n").replace("\r", "\n")
   lines = unix_text.lines()
+  header = lines.first_where(line => not line.is_blank()) else ""
+  format: Format = if header.words().first() is some("WEBVTT") { :webvtt } else { :srt }
   var narration = Narration { words: [], end: 0 }, last_start: Int? = none, at = 0
   while at < lines.size {
     if lines[at].is_blank() {
@@ -20,8 +26,14 @@ pub fn parse(text: Str) -> Narration fails Mistake {
       continue
     }
 
+    if format is :webvtt and is_aside(lines[at]) {
+      at += aside_size(lines[at..])
+      continue
+    }
+
     if has_identifier(lines[at..]) { at += 1 }
-    (start, end) = parse_times(lines[at]) else fail Mistake { line: at + 1, problem: :bad_times }
+    (start, end) = parse_times(lines[at], format)
+      else fail Mistake { line: at + 1, problem: :bad_times }
     if end < start { fail Mistake { line: at + 1, problem: :backward_times } }
     if last_start is some(last) and start < last {
       fail Mistake { line: at + 1, problem: :out_of_order }
@@ -29,8 +41,11 @@ pub fn parse(text: Str) -> Narration fails Mistake {
 
     var stretches: List<Stretch> = [Stretch { start, end, text: "" }]
     at += 1
-    while not ends_text(lines[at..]) {
-      add_line(edit stretches, lines[at])
+    while not ends_text(lines[at..], format) {
+      add_line(edit stretches, lines[at], format) catch problem {
+        fail Mistake { line: at + 1, problem }
+      }
+
       at += 1
     }
 
@@ -51,16 +66,42 @@ fn has_identifier(lines: [Str]) -> Bool {
 }
 
 // Whether a subtitle's text is over where these lines begin. A blank line may be missing.
-fn ends_text(lines: [Str]) -> Bool {
+fn ends_text(lines: [Str], format: Format) -> Bool {
+  if ends_block(lines, format) or is_times(lines[0], format) { return true }
+  is_number = lines[0].trim().parse_digits(10) is not none
+  format is :srt and is_number and is_times(lines.get(1) else "", format)
+}
+
+// Whether these lines begin with a blank one. In WebVTT a line of spaces may be a part of a text,
+// as it is in automatic captions, so it only counts if something new follows it.
+fn ends_block(lines: [Str], format: Format) -> Bool {
   [first, ..] = lines else return true
-  is_number = first.trim().parse_digits(10) is not none
-  first.is_blank() or is_times(first) or is_number and is_times(lines.get(1) else "")
+  if not first.is_blank() { return false }
+  format is :srt
+    or first.is_empty()
+    or is_aside(lines.get(1) else "")
+    or lines[1..].first_items(2).any(line => line.contains("->"))
+}
+
+// Whether this line begins a block of WebVTT that isn't a subtitle.
+fn is_aside(line: Str) -> Bool {
+  line.words().first() is some("WEBVTT" | "NOTE") or line.trim() is "STYLE" | "REGION"
+}
+
+// How many of these lines are in the aside that begins them. Only a note can have times in it.
+fn aside_size(lines: [Str]) -> Int {
+  is_note = lines[0].words().first() is some("NOTE")
+  for i in 1..lines.size {
+    if ends_block(lines[i..], :webvtt) or not is_note and lines[i].contains("-->") { return i }
+  }
+
+  lines.size
 }
 
 // Tells times, of which one may be malformed, from speech that has an arrow in it.
-fn is_times(line: Str) -> Bool {
+fn is_times(line: Str, format: Format) -> Bool {
   (start, end) = cut_times(line) else return false
-  parse_time(start) is not none or parse_time(end) is not none
+  parse_time(start, format) is not none or parse_time(end, format) is not none
 }
 
 // Settings may follow the second time.
@@ -69,20 +110,24 @@ fn cut_times(line: Str) -> (Str, Str)? {
   (start.trim(), (try rest).words().first() else "")
 }
 
-fn parse_times(line: Str) -> (Int, Int)? {
+fn parse_times(line: Str, format: Format) -> (Int, Int)? {
   (start, end) = try cut_times(line)
-  (try parse_time(start), try parse_time(end))
+  (try parse_time(start, format), try parse_time(end, format))
 }
 
-// In milliseconds. With more hours than this, the microseconds wouldn't fit in an Int.
+// With many more hours than this, the microseconds wouldn't fit in an Int.
 const max_hours = 2_000_000_000
 
-fn parse_time(text: Str) -> Int? {
-  (clock, fraction) = text.cut(if text.has(',') { ',' } else { '.' })
-  [hours, minutes, seconds] = clock.split(':').list() else return none
-  whole = (try hours.parse_digits_max(10, max_hours)) * 3600
-    + (try parse_field(minutes, 2, 59)) * 60
-    + (try parse_field(seconds, 2, 59))
+// In milliseconds. SRT needs its hours, so that WebVTT that has lost its header isn't taken for it.
+fn parse_time(text: Str, format: Format) -> Int? {
+  (clock, fraction) = text.cut(if format is :srt and text.has(',') { ',' } else { '.' })
+  (hours, minutes, seconds) = match clock.split(':').list() {
+    [hh, mm, ss] => (try hh.parse_digits_max(10, max_hours), mm, ss)
+    [mm, ss] if format is :webvtt => (0, mm, ss)
+    else => return none
+  }
+
+  whole = hours * 3600 + (try parse_field(minutes, 2, 59)) * 60 + (try parse_field(seconds, 2, 59))
   whole * 1000 + (try parse_field(try fraction, 3, 999))
 }
 
@@ -90,19 +135,29 @@ fn parse_field(text: Str, digits: Int, most: Size) -> Int? {
   if text.size == digits { text.parse_digits_max(10, most) } else { none }
 }
 
-fn add_line(edit stretches: List<Stretch>, line: Str) {
-  plain = without_overrides(line)
-  for i, piece in plain.split('<').list() {
+// The last stretch is the one that's being read, and ends with the subtitle.
+fn add_line(edit stretches: List<Stretch>, line: Str, format: Format) fails Problem {
+  plain: Text = if format is :srt { without_overrides(line) } else { line }
+  for i, piece in "{plain}\n".split('<').list() {
     text = match piece.cut('>') {
       _ if i == 0 => decode(piece)
-      (tag, some(rest)) if is_tag(tag) => decode(rest)
+      (tag, some(rest)) if is_tag(tag) => {
+        if format is :webvtt and is_timestamp(tag) { cut_stretch(edit stretches, tag) }
+        decode(rest)
+      }
       else => "<{decode(piece)}"
     }
 
     stretches[stretches.size - 1].text.add(text)
   }
+}
 
-  stretches[stretches.size - 1].text.add("\n")
+fn cut_stretch(edit stretches: List<Stretch>, timestamp: Str) fails Problem {
+  at = parse_time(timestamp, :webvtt) else fail Problem.bad_timestamp
+  Stretch { start, end, text } = stretches.pop() else panic("a subtitle has a stretch")
+  if not start <= at <= end { fail Problem.stray_timestamp }
+  stretches.push(Stretch { start, end: at, text })
+  stretches.push(Stretch { start: at, end, text: "" })
 }
 
 // SRT has tags such as {\an8} too.

@@ -91,3 +91,141 @@ test "other mistakes are named with their lines" {
 test "the longest subtitle that can be read is timed" {
   expect parse("0:00:00,000 --> {max_hours}:59:59,999\n{"a ".repeat(5000)}").words.size == 5000
 }
+
+test "WebVTT's inner timestamps cut a subtitle into stretches" {
+  text = """
+    WEBVTT
+
+    00:03.000 --> 00:08.000
+    The tests are <00:04.200>all green, so
+    <00:00:05.700>ship it &amp; relax.
+    """
+
+  expect heard(text)
+    == "the@3000 tests~3400 are~3800 all@4200 green~4700 so~5200 ship@5700 it~6466 relax~7233"
+  expect heard("WEBVTT\n\n00:01.000 --> 00:02.000\n<00:01.000><00:01.000>a <00:02.000>b")
+    == "a@1000 b@2000"
+}
+
+test "nothing in WebVTT but its subtitles' text is speech" {
+  text = """
+    WEBVTT - a title
+    Kind: captions
+
+    STYLE
+    ::cue(b) \{ color: red }
+
+    REGION
+    id:low
+
+    NOTE
+    00:00.000 --> 00:09.000
+    was rushed
+
+    NOTES first
+    00:01.000 --> 00:02.000 align:start line:0
+    <v Ann Lee>a <c.loud>b</c></v>
+
+    NOTE the last
+
+    STYLE
+    00:03.000-->00:04.000
+    NOTE &lt;00:03.900&gt;
+
+    10:30 last
+    00:05.000 --> 00:06.000
+    """
+
+  saved = each("", "\u{feff}") + text.replace("\n", each("\n", "\r\n", " \n"))
+  expect heard(saved) == "a@1000 b~1500 note@3000 0003900~3500" and parse(saved).end == 6_000_000
+  expect heard("WEBVTT\n00:01.000 --> 00:02.000\n42\n00:03.000 --> 00:04.000\nb")
+    == "42@1000 b@3000"
+}
+
+test "a line of spaces doesn't end the text of an automatic caption" {
+  expect heard("WEBVTT\n\n00:01.000 --> 00:02.000\n \na<00:00:01.200><c> b</c>\n \n\n")
+    == "a@1000 b@1200"
+}
+
+test "a mistake in WebVTT is named with its line" {
+  expect_mistake("WEBVTT\n\nNOTE nothing yet", 1, :no_subtitles)
+  expect_mistake("WEBVTT\n\nintro\n00:01,000 --> 00:02,000\na", 4, :bad_times)
+  expect_mistake("WEBVTT\n00:01 --> 00:02\na", 2, :bad_times)
+  first = "WEBVTT\n\n00:01.000 --> 00:02.000\n"
+  expect_mistake("{first}a\nb <{each("00:00.999", "00:02.001")}>c", 5, :stray_timestamp)
+  expect_mistake("{first}a <00:01.500>b\n<00:01.499>c", 5, :stray_timestamp)
+  expect_mistake("{first}a\n \n00:03.000 -> 00:04.000\nb", 6, :bad_times)
+  expect_mistake("{first}a <00:1.5>b", 4, :bad_timestamp)
+}
+
+type Milliseconds = Int where 0 <= it <= 4_000_000
+type WordCount = Int where 0 <= it <= 7
+
+// It starts `later` than the one before it. Each part is a stretch, or in SRT a line.
+data Subtitle { later: Milliseconds, parts: List<(Milliseconds, WordCount)>, has_number: Bool }
+
+fn clock(time: Int, mark: Str) -> Text {
+  fields = [time / 3_600_000, time / 60_000 % 60, time / 1000 % 60].map(field => field.zero_pad(2))
+  "{fields.join(":")}{mark}{(time % 1000).zero_pad(3)}"
+}
+
+test "each word that's written is read back, at its share of its stretch" (
+  all: [Subtitle],
+  is_webvtt: Bool,
+) {
+  mark = if is_webvtt { "." } else { "," }
+  var text: Text = if is_webvtt { "WEBVTT\n\nNOTE w0\n" } else { "" }
+  var words = List<speech.Word>(), start = 0, latest = 0
+  for i, subtitle in all {
+    start += subtitle.later
+    end = start + subtitle.parts.sum(part => part.0)
+    latest = max(latest, end)
+    text.add(if subtitle.has_number { "\n{i}\n" } else { "\n" })
+    text.add("{clock(start, mark)} --> {clock(end, mark)}\n")
+
+    var time = start, said = 0
+    for (length, count) in subtitle.parts {
+      text.add("<{clock(time, ".")}>-")
+      for j in 0..count {
+        (from, span, k, n) = if is_webvtt {
+          (time, Int(length), j, Int(count))
+        } else {
+          (start, end - start, said + j, subtitle.parts.sum(part => part.1))
+        }
+
+        key = "w{words.size}"
+        text.add(" <i>W'</i>{words.size}, &amp;")
+        words.push(speech.Word { key, start: (from + span * k / n) * 1000, is_estimate: k != 0 })
+      }
+
+      text.add("\n")
+      time += length
+      said += count
+    }
+  }
+
+  if all.is_empty() { return expect_mistake(text, 1, :no_subtitles) }
+  expect parse(text) == Narration { words, end: latest * 1000 }
+}
+
+const scraps: List<Text> = [
+  "\n",
+  "\n\n",
+  " ",
+  "\r",
+  "1",
+  "é",
+  "<",
+  ">",
+  "\{\\",
+  "-->",
+  "NOTE",
+  "STYLE",
+  "<00:01.500>",
+  "\n00:00:01.000 --> 00:00:02.000\n",
+]
+
+test "no text makes the reader panic" (is_webvtt: Bool, picks: [u8], rest: Text) {
+  text = picks.map(pick => scraps[Int(pick) % scraps.size]).join("") + rest
+  _ = parse(if is_webvtt { "WEBVTT\n{text}" } else { text }) catch _ { return }
+}
