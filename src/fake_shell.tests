@@ -118,6 +118,6 @@ fn FakeShell.work(edit self) {
 }
 
 pub fn perform_script(text: Str) -> Run {
-  demo = script.parse(text)
+  demo = script.parse(text).script
   performer.perform(moves.spell_out(demo), demo.columns, demo.rows)
 }

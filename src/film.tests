@@ -11,7 +11,7 @@ fn run_of(text: Str, demo: [Text] = [], read_size: Size = 4096) -> Run {
 }
 
 fn take_of(text: Str, recorded: Run) -> Take? {
-  demo = moves.spell_out(script.parse(text))
+  demo = moves.spell_out(script.parse(text).script)
   :scenes(scenes) = timeline.lay_out(demo, recorded) else return none
   shoot(demo, scenes, recorded.columns, recorded.rows)
 }

@@ -8,12 +8,13 @@ import ./cast
 import ./film
 import ./moves
 import ./performer { Shell }
+import ./placing { Placed }
 import ./player
 import ./promises
 import ./report
 import ./run { Run }
 import ./screen
-import ./script { Script }
+import ./script { Draft, Script }
 import ./shell { Bash }
 import ./timeline { Footage, Scene }
 
@@ -22,6 +23,7 @@ type Command =
   | make(script: cli.File, TakeOptions)                // perform the script, and fit it to its cues
   | record(script: cli.File, RunOptions)               // only perform it, and save the real run
   | fit(script: cli.File, run: cli.File, TakeOptions)  // fit a saved run to the script's cues
+  | cues(script: cli.File)                             // list the cues' times, and run nothing
   | play(file: cli.File)                               // play a take in this terminal
 
 data TakeOptions {
@@ -75,20 +77,21 @@ fn obey(command: Command) {
     :record(script_file, options) => record(script_file.path(), options.out.path())
     :fit(script_file, run_file, options) =>
       fit(script_file.path(), run_file.path(), options.out.path())
+    :cues(script_file) => list_cues(script_file.path())
     :play(take_file) => play(take_file.path())
   }
 }
 
 fn make(script_path: Path, take_path: Path) {
   refuse_to_overwrite(script_path, take_path)
-  demo = read_script(script_path)
+  demo = read_script(script_path).script
   check_writable(take_path)
   save_take(demo, perform(demo), take_path)
 }
 
 fn record(script_path: Path, run_path: Path) {
   refuse_to_overwrite(script_path, run_path)
-  demo = read_script(script_path)
+  demo = read_script(script_path).script
   check_writable(run_path)
   io.save(run_path, json.encode(perform(demo)))
 }
@@ -96,7 +99,7 @@ fn record(script_path: Path, run_path: Path) {
 fn fit(script_path: Path, run_path: Path, take_path: Path) {
   refuse_to_overwrite(script_path, take_path)
   refuse_to_overwrite(run_path, take_path)
-  demo = read_script(script_path)
+  demo = read_script(script_path).script
   demo_moves = moves.spell_out(demo)
   recorded = json.decode_saved<Run>(io.read(run_path)) catch json.Error(e) {
     fail Stop { code: :bad_input, message: "that isn't a saved run: {e}" }
@@ -115,6 +118,12 @@ fn fit(script_path: Path, run_path: Path, take_path: Path) {
   }
 
   save_take(demo, recorded, take_path)
+}
+
+fn list_cues(script_path: Path) {
+  for cue in place_cues(read_script(script_path, checks_order: false)) {
+    Console.print(report.listing(cue))
+  }
 }
 
 fn play(take_path: Path) {
@@ -201,9 +210,16 @@ fn check_writable(path: Path) {
   }
 }
 
-fn read_script(path: Path) -> Script {
-  script.parse(io.read_text(path)) catch script.Mistake(mistake) {
+fn read_script(path: Path, checks_order: Bool = true) -> Draft {
+  script.parse(io.read_text(path), checks_order) catch script.Mistake(mistake) {
     fail Stop { code: :bad_input, message: "line {mistake.line}: {mistake.problem.message}" }
+  }
+}
+
+fn place_cues(draft: Draft) -> List<Placed> {
+  match placing.place(draft.cues) {
+    :placed(cues) => cues
+    :refused(faults) => fail Stop { code: :bad_input, message: report.unplaced(faults) }
   }
 }
 

@@ -295,3 +295,34 @@ test "a result isn't called wiped if the pace that follows it would show it" wit
     expect outcome.stderr.contains("is wiped at once") == is_named
   })
 }
+
+test "cues lists each cue's time, and how the script writes it" with scenarios {
+  with_run(() => {
+    write_file("script", "run a\ncue 4.5s A\nwait B\ncue 1:02 C\nend 1:00:00")
+    expect run_command("cues script") == CommandResult {
+      stdout: "0:04.500  line 2: 4.5s\n1:02.000  line 4: 1:02\n60:00.000  line 5: 1:00:00\n",
+    }
+  })
+}
+
+test "cues names every plain time that's out of order, and the others stop at the first"
+    with scenarios {
+  with_run(() => {
+    write_file("script", "run a\ncue 5 A\ncue 3 B\ncue 4 C\nend 4")
+    expect run_command("cues script") == CommandResult {
+      exit_code: 2,
+      stderr: """
+        oncue: 2 cues can't be placed
+        line 3: 3 is at 0:03.000, but has to be later than the cue before it, at 0:05.000 on line 2
+        line 5: 4 is at 0:04.000, but has to be later than the cue before it, at 0:04.000 on line 4
+
+        """,
+    }
+
+    command = each("make script", "record script", "fit script run")
+    expect run_command("{command} -o take") == CommandResult {
+      exit_code: 2,
+      stderr: "oncue: line 3: this time has to be later than the cue before it\n",
+    }
+  })
+}

@@ -1,8 +1,29 @@
 // What the user is told about their cues.
 import ./moves { Move }
 import ./pacing { Miss }
+import ./placing { Placed, Unplaced }
 import ./timecode { length, place }
 import ./timeline { Scene }
+
+// A cue's line in the output of `cues`.
+pub fn listing(placed: Placed) -> Text {
+  "{place(placed.at)}  line {placed.cue.line}: {placed.cue.written}"
+}
+
+pub fn unplaced(cues: [Unplaced]) -> Text {
+  var text = "{cues.size.with_noun("cue", "cues")} can't be placed"
+  for each in cues {
+    text.add("\nline {each.cue.line}: {each.cue.written} {describe_fault(each.fault)}")
+  }
+
+  text
+}
+
+fn describe_fault(fault: placing.Fault) -> Text {
+  match fault {
+    :too_early(at, above) => "is at {place(at)}, but has to be later than the cue before it, at {place(above.at)} on line {above.cue.line}"
+  }
+}
 
 // A line for each cue and each shortened wait, and one for the end.
 pub fn cue_sheet(demo: [Move], scenes: [Scene]) -> Text {

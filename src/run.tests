@@ -5,7 +5,7 @@ test "a saved run has the same keys when it's read back" (key: Char) {
     return
   }
 
-  spelled = moves.spell_out(demo)
+  spelled = moves.spell_out(demo.script)
   clips = spelled.map(move => Clip { act: move.act, delay: move.span.shortest, length: 0 })
   saved = json.encode(Run { columns: 80, rows: 24, clips })
   expect json.decode_saved<Run>(saved).first_difference(spelled) is none

@@ -61,7 +61,7 @@ fn expect_fleeting_as_modeled(
 
   sim.set_max_delay(0ms)
   recorded = with Shell = FakeShell.new(4096, demo) { perform_script(text) }
-  fleeting = fleeting_results(moves.spell_out(script.parse(text)), recorded)
+  fleeting = fleeting_results(moves.spell_out(script.parse(text).script), recorded)
   for (result, wipe, draw) in [("A", Step.wipe_a, Step.draw_a), ("B", Step.wipe_b, Step.draw_b)] {
     position = recorded.clips.find_where(clip => clip.act == :result(result)) else panic("no clip")
     expect fleeting.has(position) == (longest_absence(steps, wipe, draw) > 20)

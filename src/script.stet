@@ -38,6 +38,12 @@ pub data Script {
   limits: Limits = Limits {},  // Those in force below the last line, for the closing pause.
 }
 
+// The time of a `cue` or of the `end`, and how the script writes it.
+pub data Cue { line: Int, time: Micros, written: Text }
+
+// A script as it's read, with its cues still to be placed.
+pub data Draft { script: Script, cues: List<Cue> }
+
 pub table Problem | message: Str {
   unknown_word    | "expected run, type, press, wait, cue, end, typing, reading, timeout, size or seed"
   no_text         | "some text has to follow"
@@ -56,8 +62,9 @@ pub table Problem | message: Str {
 
 pub data Mistake { line: Int, problem: Problem }
 
-pub fn parse(text: Str) -> Script fails Mistake {
-  var reader = Reader {}
+// Without `checks_order`, cues that are out of order are left for placing, which names them all.
+pub fn parse(text: Str, checks_order: Bool = true) -> Draft fails Mistake {
+  var reader = Reader { checks_order }
   lines = text.trim_prefix("\u{feff}").lines()
   for index, line in lines {
     content = line.trim()
@@ -66,10 +73,10 @@ pub fn parse(text: Str) -> Script fails Mistake {
   }
 
   if reader.script.lines.is_empty() { fail Mistake { line: 1, problem: :nothing_to_run } }
-  reader.script
+  Draft { script: reader.script, cues: reader.cues }
 }
 
-type Reader { script: Script = Script {}, last_cue: Micros? = none }
+type Reader { checks_order: Bool, script: Script = Script {}, cues: List<Cue> = [] }
 
 fn Reader.read(edit self, number: Int, content: Str) fails Problem {
   if @script.end is not none { fail Problem.after_end }
@@ -83,11 +90,11 @@ fn Reader.read(edit self, number: Int, content: Str) fails Problem {
     "wait" => @add(number, :await(plain_text(rest), none))
     "cue" => {
       (time, text) = first_word(rest)
-      cue = @next_cue(time)
+      cue = @next_cue(number, time)
       @add(number, :await(plain_text(text), cue))
     }
     "end" => {
-      at = @next_cue(rest)
+      at = @next_cue(number, rest)
       @script.end = End { line: number, at }
     }
     "typing" => @script.limits.typing = parse_typing(rest) else fail Problem.bad_typing
@@ -108,10 +115,10 @@ fn Reader.add(edit self, number: Int, take action: Action) fails Problem {
   @script.lines.push(Line { number, action, limits: @script.limits })
 }
 
-fn Reader.next_cue(edit self, time: Str) -> Micros fails Problem {
-  at = timecode.parse(time) else fail Problem.bad_time
-  if @last_cue is some(last) and at <= last { fail Problem.cue_too_early }
-  @last_cue = at
+fn Reader.next_cue(edit self, line: Int, written: Str) -> Micros fails Problem {
+  at = timecode.parse(written) else fail Problem.bad_time
+  if @checks_order and @cues.last() is some(last) and at <= last.time { fail Problem.cue_too_early }
+  @cues.push(Cue { line, time: at, written })
   at
 }
 

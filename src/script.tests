@@ -10,7 +10,7 @@ test "each kind of line is read" {
     cue 0:12.5 Deployed to production
     press ctrl+c
     end 20
-    """)
+    """).script
 
   expect script.columns == 100 and script.rows == 30 and script.seed == 7
   expect script.lines.map(line => line.number) == [5, 6, 7, 8, 9]
@@ -25,14 +25,15 @@ test "each kind of line is read" {
 }
 
 test "an answer keeps its indentation" {
-  expect parse("run python3\ntype     return n * 2").lines[1].action == :answer("    return n * 2")
-  expect parse("run a\n  type    ab  ").lines[1].action == :answer("   ab")
+  expect parse("run python3\ntype     return n * 2").script.lines[1].action
+    == :answer("    return n * 2")
+  expect parse("run a\n  type    ab  ").script.lines[1].action == :answer("   ab")
   expect_mistake("run a\ntype {each("\t", "  \t", "\t ")}b", 2, :control_char)
   expect_mistake("run a\ntype    ", 2, :no_text)
 }
 
 test "limits apply to the lines below them" {
-  script = parse("run a\ntyping 60..90 wpm\nreading 1..2.5s\ntimeout 5:00\nrun b")
+  script = parse("run a\ntyping 60..90 wpm\nreading 1..2.5s\ntimeout 5:00\nrun b").script
   expect script.lines[0].limits == Limits {}
   expect script.lines[1].limits == Limits {
     typing: Typing { slowest: 60, fastest: 90 },
@@ -156,7 +157,7 @@ test "each line gets its own text and cue, and the limits that were last set abo
 
   if has_end { text.add("end {seconds(time + 1)}") }
   end = if has_end { End { line: entries.size + 2, at: (time + 1) * 1000 } } else { none }
-  expect parse(text) == Script { lines, end, limits }
+  expect parse(text).script == Script { lines, end, limits }
 }
 
 test "the defaults are those that README.md gives" {

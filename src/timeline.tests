@@ -6,7 +6,7 @@ import ./script
 fn timeline_of(text: Str) -> Timeline {
   sim.set_max_delay(0ms)
   with Shell = FakeShell.new() {
-    lay_out(moves.spell_out(script.parse(text)), perform_script(text))
+    lay_out(moves.spell_out(script.parse(text).script), perform_script(text))
   }
 }
 
@@ -14,7 +14,7 @@ fn timeline_of(text: Str) -> Timeline {
 fn scenes_of(text: Str, is_picked: fn(Act) -> Bool) -> List<Scene> {
   :scenes(scenes) = timeline_of(text) else panic("a cue was missed")
   var picked = List<Scene>()
-  for i, move in moves.spell_out(script.parse(text)) {
+  for i, move in moves.spell_out(script.parse(text).script) {
     if is_picked(move.act) { picked.push(scenes[i]) }
   }
 
