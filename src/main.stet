@@ -14,8 +14,10 @@ import ./promises
 import ./report
 import ./run { Run }
 import ./screen
-import ./script { Draft, Script }
+import ./script { Cue, Draft, Script }
 import ./shell { Bash }
+import ./speech { Narration }
+import ./subtitles
 import ./timeline { Footage, Scene }
 
 // Performs a real terminal demo, and fits its pace to a voice-over.
@@ -23,11 +25,16 @@ type Command =
   | make(script: cli.File, TakeOptions)                // perform the script, and fit it to its cues
   | record(script: cli.File, RunOptions)               // only perform it, and save the real run
   | fit(script: cli.File, run: cli.File, TakeOptions)  // fit a saved run to the script's cues
-  | cues(script: cli.File)                             // list the cues' times, and run nothing
+  | cues(script: cli.File, CueOptions)                 // list the cues' times, and run nothing
   | play(file: cli.File)                               // play a take in this terminal
 
 data TakeOptions {
-  out: cli.File,  // where to save the take
+  out: cli.File,         // where to save the take
+  narration: cli.File?,  // the subtitles that the script quotes, in SRT or WebVTT
+}
+
+data CueOptions {
+  narration: cli.File?,  // the subtitles that the script quotes, in SRT or WebVTT
 }
 
 data RunOptions {
@@ -35,7 +42,8 @@ data RunOptions {
 }
 
 Command is cli.Cli
-TakeOptions is cli.Cli { out as "-o --out TAKE" }
+TakeOptions is cli.Cli { out as "-o --out TAKE", narration as "--narration FILE" }
+CueOptions is cli.Cli { narration as "--narration FILE" }
 RunOptions is cli.Cli { out as "-o --out RUN" }
 
 // Why the program stops, which is already in the user's words.
@@ -73,18 +81,22 @@ fn exit_code_of(command: Command) -> u8 {
 
 fn obey(command: Command) {
   match command {
-    :make(script_file, options) => make(script_file.path(), options.out.path())
+    :make(script_file, options) =>
+      make(script_file.path(), options.narration?.path(), options.out.path())
     :record(script_file, options) => record(script_file.path(), options.out.path())
     :fit(script_file, run_file, options) =>
-      fit(script_file.path(), run_file.path(), options.out.path())
-    :cues(script_file) => list_cues(script_file.path())
+      fit(script_file.path(), run_file.path(), options.narration?.path(), options.out.path())
+    :cues(script_file, options) => list_cues(script_file.path(), options.narration?.path())
     :play(take_file) => play(take_file.path())
   }
 }
 
-fn make(script_path: Path, take_path: Path) {
+fn make(script_path: Path, narration_path: Path?, take_path: Path) {
   refuse_to_overwrite(script_path, take_path)
-  demo = read_script(script_path).script
+  if narration_path is some(path) { refuse_to_overwrite(path, take_path) }
+  draft = read_script(script_path)
+  cues = place_cues(draft.cues, narration_path)
+  demo = placing.write_in(draft.script, cues)
   check_writable(take_path)
   save_take(demo, perform(demo), take_path)
 }
@@ -96,10 +108,13 @@ fn record(script_path: Path, run_path: Path) {
   io.save(run_path, json.encode(perform(demo)))
 }
 
-fn fit(script_path: Path, run_path: Path, take_path: Path) {
+fn fit(script_path: Path, run_path: Path, narration_path: Path?, take_path: Path) {
   refuse_to_overwrite(script_path, take_path)
   refuse_to_overwrite(run_path, take_path)
-  demo = read_script(script_path).script
+  if narration_path is some(path) { refuse_to_overwrite(path, take_path) }
+  draft = read_script(script_path)
+  cues = place_cues(draft.cues, narration_path)
+  demo = placing.write_in(draft.script, cues)
   demo_moves = moves.spell_out(demo)
   recorded = json.decode_saved<Run>(io.read(run_path)) catch json.Error(e) {
     fail Stop { code: :bad_input, message: "that isn't a saved run: {e}" }
@@ -120,10 +135,9 @@ fn fit(script_path: Path, run_path: Path, take_path: Path) {
   save_take(demo, recorded, take_path)
 }
 
-fn list_cues(script_path: Path) {
-  for cue in place_cues(read_script(script_path, checks_order: false)) {
-    Console.print(report.listing(cue))
-  }
+fn list_cues(script_path: Path, narration_path: Path?) {
+  draft = read_script(script_path, checks_order: false)
+  for cue in place_cues(draft.cues, narration_path) { Console.print(report.listing(cue)) }
 }
 
 fn play(take_path: Path) {
@@ -216,9 +230,28 @@ fn read_script(path: Path, checks_order: Bool = true) -> Draft {
   }
 }
 
-fn place_cues(draft: Draft) -> List<Placed> {
-  match placing.place(draft.cues) {
-    :placed(cues) => cues
+// A script with only plain times needs no subtitles.
+fn read_narration(cues: [Cue], given: Path?) -> Narration {
+  path = given else {
+    cue = cues.first_where(each => each.time is not :plain(_))
+      else return Narration { words: [], end: 0 }
+    fail Stop {
+      code: :bad_input,
+      message: "line {cue.line}: {cue.written} needs the subtitles, so give --narration FILE",
+    }
+  }
+
+  subtitles.parse(io.read_text(path)) catch subtitles.Mistake(mistake) {
+    fail Stop {
+      code: :bad_input,
+      message: "{path}: line {mistake.line}: {mistake.problem.message}",
+    }
+  }
+}
+
+fn place_cues(cues: [Cue], narration_path: Path?) -> List<Placed> {
+  match placing.place(cues, read_narration(cues, narration_path)) {
+    :placed(all) => all
     :refused(faults) => fail Stop { code: :bad_input, message: report.unplaced(faults) }
   }
 }

@@ -326,3 +326,176 @@ test "cues names every plain time that's out of order, and the others stop at th
     }
   })
 }
+
+const voice = """
+  1
+  00:00:01,000 --> 00:00:03,500
+  One command runs the tests.
+
+  2
+  00:00:04,000 --> 00:00:06,000
+  <i>All green!</i> Now we
+  ship it –
+
+  3
+  00:00:07,000 --> 00:00:09,000
+  and we’re live.
+  """
+
+const retake = """
+  WEBVTT
+
+  NOTE all green was rushed in the first take
+
+  intro
+  00:00.500 --> 00:03.000 align:start
+  <v Ann>One command runs the tests.
+
+  00:03.000 --> 00:08.000
+  The tests are <00:04.200>all green, so <00:05.700>ship it &amp; relax.
+
+  00:08.000 --> 00:11.000
+  Ship it, and <00:00:09.400>we're live.
+  """
+
+const launch = """
+  typing 200..1000 wpm
+  reading 0.2..8s
+  timeout 3s
+  run say 3 passed; sleep 300; say Uploading; sleep 300; say Live at
+  cue "all green" 3 passed
+  cue "SHIP it, and" Uploading
+  cue "we're live"+0.25 Live at
+  end narration+1
+  """
+
+fn narrated(command: Str, text: Str, narration: Str) -> CommandResult {
+  write_file("script", text)
+  write_file("voice", narration)
+  run_command("{command} --narration voice")
+}
+
+test "phrases are placed in SRT" with scenarios {
+  with_run(() => {
+    expect narrated("cues script", launch, "\u{feff}" + voice.replace("\n", "\r\n"))
+      == CommandResult {
+        stdout: """
+          0:04.000  line 5: "all green"
+          0:05.333  line 6: "SHIP it, and" (estimated)
+          0:07.916  line 7: "we're live"+0.25 (estimated)
+          0:10.000  line 8: narration+1
+
+          """,
+      }
+  })
+}
+
+test "phrases are picked, shifted and mixed with plain times in WebVTT" with scenarios {
+  text = """
+    run touch ran
+    cue "the tests"#1-0.5 A
+    cue "the tests"#2 B
+    cue 4.5 C
+    cue "it relax" D
+    wait E
+    cue "ship it"#2 F
+    end "live"+2
+    """
+
+  with_run(() => {
+    expect narrated("cues script", text, retake) == CommandResult {
+      stdout: """
+        0:01.500  line 2: "the tests"#1-0.5 (estimated)
+        0:03.000  line 3: "the tests"#2
+        0:04.500  line 4: 4.5
+        0:06.466  line 5: "it relax" (estimated)
+        0:08.000  line 7: "ship it"#2
+        0:12.200  line 8: "live"+2 (estimated)
+
+        """,
+    }
+  })
+}
+
+test "one message has every cue that can't be placed, and nothing else is done" with scenarios {
+  text = """
+    run touch ran
+    cue "one command"-1 A
+    cue "all red" B
+    cue "ship it" C
+    cue "we're live" D
+    cue "all green" E
+    cue "relax" F
+    cue "live"#2 G
+    end narration+100:00:00
+    """
+
+  command = each("make script -o take", "fit script run -o take", "cues script")
+  with_run(() => {
+    expect narrated(command, text, retake) == CommandResult {
+      exit_code: 2,
+      stderr: """
+        oncue: 6 cues can't be placed
+        line 2: "one command"-1 is 0.5s before the start
+        line 3: "all red" isn't said
+        line 4: "ship it" is said 2 times, so pick one with #: at 0:05.700, 0:08.000
+        line 6: "all green" is at 0:04.200, but has to be later than the cue before it, at 0:09.400 on line 5
+        line 8: "live"#2 is said only 1 time
+        line 9: narration+100:00:00 is at 6000:11.000, which is over 100 hours
+
+        """,
+    }
+
+    expect read_file("take") == "old"
+  })
+}
+
+test "subtitles that are missing or bad are refused" with scenarios {
+  command = each("make script -o take", "fit script run -o take", "cues script")
+  with_run(() => {
+    backward = voice.replace("04,000 --> 00:00:06", "06,000 --> 00:00:04")
+    expect narrated(command, each(launch, build), backward) == CommandResult {
+      exit_code: 2,
+      stderr: "oncue: voice: line 6: this subtitle ends before it starts\n",
+    }
+
+    expect run_command("{command} --narration nothing")
+      == CommandResult { exit_code: 2, stderr: "oncue: nothing: no such file or folder\n" }
+    write_file("script", "run a\ncue 1 A\nend narration+5")
+    expect run_command(command) == CommandResult {
+      exit_code: 2,
+      stderr: "oncue: line 3: narration+5 needs the subtitles, so give --narration FILE\n",
+    }
+  })
+}
+
+test "a take doesn't overwrite the subtitles" with scenarios {
+  with_run(() => {
+    expect narrated("{each("make script", "fit script run")} -o ./voice", launch, voice)
+      == CommandResult { exit_code: 2, stderr: "oncue: the output would overwrite an input\n" }
+    expect read_file("voice") == voice
+  })
+}
+
+// The script, with the times that `cues` prints in place of those that it has.
+fn with_times_written_in(text: Str, listing: Str) -> Text {
+  var plain: Text = text
+  for line in listing.lines() {
+    (time, some(rest)) = line.cut(' ') else panic("not a listing")
+    written = (rest.cut_text(": ").1 else panic("not a listing")).trim_suffix(" (estimated)")
+    plain = plain.replace(written, time)
+  }
+
+  plain
+}
+
+test "one run serves any narration, and gives the take that the listed times would" with scenarios {
+  with_run(() => {
+    write_file("run", with Shell = FakeShell.new() { json.encode(perform_script(launch)) })
+    narration = each(voice, retake)
+    plain = with_times_written_in(launch, narrated("cues script", launch, narration).stdout)
+    expect narrated("fit script run -o spoken", launch, narration).exit_code == 0
+    expect fit_to(plain).exit_code == 0
+    expect read_file("spoken") == read_file("take")
+  })
+}

@@ -1,18 +1,28 @@
-// Gives each of a script's cues its moment, or finds why it has none.
-import ./script { Cue }
+// Gives each of a script's cues its moment in the narration, or finds why it has none.
+import ./script { Cue, Keys, Nth, Script, Shift, Time }
+import ./speech { Narration, Word }
 import ./timecode { Micros }
 
-pub data Placed { cue: Cue, at: Micros }
+pub data Placed { cue: Cue, at: Micros, is_estimate: Bool }
 pub data Unplaced { cue: Cue, fault: Fault }
 
-pub type Fault = | too_early(at: Micros, above: Placed)
+pub type Fault =
+  | not_said
+  | said_too_seldom(count: Int)
+  | said_often(starts: List<Int>)  // And the script doesn't pick one.
+  | below_zero(by: Int)
+  | too_late(at: Int)
+  | too_early(at: Micros, above: Placed)
 
 pub type Placing = placed(List<Placed>) | refused(List<Unplaced>)
 
-pub fn place(cues: [Cue]) -> Placing {
+pub fn place(cues: [Cue], narration: Narration) -> Placing {
   var timed = List<Placed>(), faults = List<Unplaced>()
   for cue in cues {
-    placed = Placed { cue, at: cue.time }
+    placed = locate(cue, narration) catch fault {
+      faults.push(Unplaced { cue, fault })
+      continue
+    }
 
     // A cue that's too early is still the one that the next has to follow.
     if timed.last() is some(above) and placed.at <= above.at {
@@ -23,4 +33,63 @@ pub fn place(cues: [Cue]) -> Placing {
   }
 
   if faults.is_empty() { :placed(timed) } else { :refused(faults) }
+}
+
+fn locate(cue: Cue, narration: Narration) -> Placed fails Fault {
+  (time, is_estimate): (Int, Bool) = match cue.time {
+    :plain(at) => (at, false)
+    :narration(shift) => (narration.end + shift, false)
+    :phrase(keys, nth, shift) => {
+      word = narration.words[pick(keys, nth, narration.words)]
+      (word.start + shift, word.is_estimate)
+    }
+  }
+
+  if time < 0 { fail Fault.below_zero(-time) }
+  at = Micros.of(time) else fail Fault.too_late(time)
+  Placed { cue, at, is_estimate }
+}
+
+// The position of the first word of the phrase, in the place that's meant.
+fn pick(keys: Keys, nth: Nth?, words: [Word]) -> Int fails Fault {
+  found = search(keys, words)
+  if found.is_empty() { fail Fault.not_said }
+  if nth is some(n) {
+    if n > found.size { fail Fault.said_too_seldom(found.size) }
+    return found[n - 1]
+  }
+
+  if found.size > 1 { fail Fault.said_often(found.map(at => words[at].start)) }
+  found[0]
+}
+
+fn search(keys: Keys, words: [Word]) -> List<Int> {
+  var found = List<Int>()
+  for at in 0..words.size {
+    if begins_with(words[at..], keys) { found.push(at) }
+  }
+
+  found
+}
+
+fn begins_with(words: [Word], keys: [Text]) -> Bool {
+  if keys.size > words.size { return false }
+  for i, key in keys {
+    if words[i].key != key { return false }
+  }
+
+  true
+}
+
+// The script that its author would get by writing in these times.
+pub fn write_in(take demo: Script, cues: [Placed]) -> Script {
+  var times = Map<Int, Micros>()
+  for placed in cues { times[placed.cue.line] = placed.at }
+
+  for edit line in demo.lines {
+    if line.action is :await(text, _) { line.action = :await(text, times.get(line.number)) }
+  }
+
+  if edit demo.end is some(end) { end.at = times.get(end.line) }
+  demo
 }

@@ -7,7 +7,11 @@ import ./timeline { Scene }
 
 // A cue's line in the output of `cues`.
 pub fn listing(placed: Placed) -> Text {
-  "{place(placed.at)}  line {placed.cue.line}: {placed.cue.written}"
+  "{place(placed.at)}  line {placed.cue.line}: {quote(placed)}"
+}
+
+fn quote(placed: Placed) -> Text {
+  if placed.is_estimate { "{placed.cue.written} (estimated)" } else { placed.cue.written }
 }
 
 pub fn unplaced(cues: [Unplaced]) -> Text {
@@ -21,6 +25,14 @@ pub fn unplaced(cues: [Unplaced]) -> Text {
 
 fn describe_fault(fault: placing.Fault) -> Text {
   match fault {
+    :not_said => "isn't said"
+    :said_too_seldom(count) => "is said only {count.with_noun("time", "times")}"
+    :said_often(starts) => {
+      times = starts.map(start => place(start)).join(", ")
+      "is said {starts.size} times, so pick one with #: at {times}"
+    }
+    :below_zero(by) => "is {length(by)} before the start"
+    :too_late(at) => "is at {place(at)}, which is over 100 hours"
     :too_early(at, above) => "is at {place(at)}, but has to be later than the cue before it, at {place(above.at)} on line {above.cue.line}"
   }
 }

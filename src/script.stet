@@ -1,7 +1,8 @@
 // Reads a script: a line for each command, result or setting. README.md describes the format.
 import unicode
 import extra/tui
-import ./timecode { Micros, second }
+import ./speech
+import ./timecode { Micros, max_micros, second }
 
 // The narrowest screen still has room for the mark on a shortened wait.
 pub type Columns = Int where 40 <= it <= 500
@@ -26,8 +27,8 @@ pub type Action =
 
 pub data Line { number: Int, action: Action, limits: Limits }
 
-// When the narration ends.
-pub data End { line: Int, at: Micros }
+// When the take ends.
+pub data End { line: Int, at: Micros? }
 
 pub data Script {
   columns: Columns = 80,
@@ -38,10 +39,20 @@ pub data Script {
   limits: Limits = Limits {},  // Those in force below the last line, for the closing pause.
 }
 
-// The time of a `cue` or of the `end`, and how the script writes it.
-pub data Cue { line: Int, time: Micros, written: Text }
+pub type Keys = List<Text> where it.size >= 1
+pub type Nth = Int where it >= 1
+pub type Shift = Int where -max_micros <= it <= max_micros
 
-// A script as it's read, with its cues still to be placed.
+pub type Time =
+  | plain(Micros)
+  | phrase(keys: Keys, nth: Nth?, shift: Shift)  // When the narrator begins to say these words.
+  | narration(shift: Shift)                      // When the narration ends.
+
+// The time of a `cue` or of the `end`, and how the script writes it.
+pub data Cue { line: Int, time: Time, written: Text }
+
+// A script as it's read. Until its cues are placed it has only their plain times, which is enough
+// to perform it.
 pub data Draft { script: Script, cues: List<Cue> }
 
 pub table Problem | message: Str {
@@ -50,6 +61,10 @@ pub table Problem | message: Str {
   control_char    | "a tab or another control character can't be typed or awaited, so use press"
   bad_key         | "expected a key, such as q, enter, down or ctrl+c"
   bad_time        | "expected a time of at most 100 hours, such as 12.5 or 1:02.500"
+  bad_phrase      | `expected a phrase in quotes, perhaps with a place from 1, as in: "ship it"#2`
+  no_words        | "a phrase needs a word"
+  bad_shift       | "expected + or - and a time of at most 100 hours, as in +0.5"
+  only_for_end    | "only end can take narration as its time"
   bad_typing      | "expected a slower and a faster speed from 1 to 1000, as in: typing 45..130 wpm"
   bad_reading     | "expected the shortest and the longest pause, as in: reading 0.8..8s"
   bad_size        | "expected 40 to 500 columns and 2 to 200 rows, as in: size 80x24"
@@ -62,10 +77,14 @@ pub table Problem | message: Str {
 
 pub data Mistake { line: Int, problem: Problem }
 
-// Without `checks_order`, cues that are out of order are left for placing, which names them all.
+// Cues that are out of order are left for placing, which names them all, unless `checks_order` is
+// set and every time is plain.
 pub fn parse(text: Str, checks_order: Bool = true) -> Draft fails Mistake {
-  var reader = Reader { checks_order }
   lines = text.trim_prefix("\u{feff}").lines()
+  var reader = Reader {
+    checks_order: checks_order and not lines.any(line => has_spoken_time(line)),
+  }
+
   for index, line in lines {
     content = line.trim()
     if content.is_empty() or content.starts_with("#") { continue }
@@ -89,7 +108,8 @@ fn Reader.read(edit self, number: Int, content: Str) fails Problem {
     "press" => @add(number, :press(parse_key(rest) else fail Problem.bad_key))
     "wait" => @add(number, :await(plain_text(rest), none))
     "cue" => {
-      (time, text) = first_word(rest)
+      (time, text) = cut_time(rest)
+      if time.starts_with("narration") { fail Problem.only_for_end }
       cue = @next_cue(number, time)
       @add(number, :await(plain_text(text), cue))
     }
@@ -115,11 +135,57 @@ fn Reader.add(edit self, number: Int, take action: Action) fails Problem {
   @script.lines.push(Line { number, action, limits: @script.limits })
 }
 
-fn Reader.next_cue(edit self, line: Int, written: Str) -> Micros fails Problem {
-  at = timecode.parse(written) else fail Problem.bad_time
-  if @checks_order and @cues.last() is some(last) and at <= last.time { fail Problem.cue_too_early }
-  @cues.push(Cue { line, time: at, written })
-  at
+// Returns the cue's time, if it's a plain one.
+fn Reader.next_cue(edit self, line: Int, written: Str) -> Micros? fails Problem {
+  time = parse_time(written)
+  above = @cues.last()?.time
+  if @checks_order and time is :plain(at) and above is some(:plain(last)) and at <= last {
+    fail Problem.cue_too_early
+  }
+
+  plain = if time is :plain(at) { at } else { none }
+  @cues.push(Cue { line, time, written })
+  plain
+}
+
+fn is_spoken(time: Str) -> Bool { time.starts_with("\"") or time.starts_with("narration") }
+
+fn has_spoken_time(line: Str) -> Bool {
+  (word, rest) = first_word(line.trim())
+  word is "cue" | "end" and is_spoken(rest)
+}
+
+// Splits what follows `cue` into its time and its text. A phrase may have spaces in it.
+fn cut_time(text: Str) -> (Str, Str) {
+  phrase_size = text.strip_prefix("\"")?.find('"') else return first_word(text)
+  (suffix, rest) = first_word(text[phrase_size + 2..])
+  (text[..phrase_size + 2 + suffix.size], rest)
+}
+
+fn parse_time(text: Str) -> Time fails Problem {
+  if not is_spoken(text) {
+    return :plain(timecode.parse(text) else fail Problem.bad_time)
+  }
+
+  if text.strip_prefix("narration") is some(shift) { return :narration(parse_shift(shift)) }
+
+  (phrase, some(suffix)) = text[1..].cut('"') else fail Problem.bad_phrase
+  keys = Keys.of(speech.keys_of(phrase)) else fail Problem.no_words
+  sign = suffix.find_in(signs) else suffix.size
+  (pick, shift) = (suffix[..sign], suffix[sign..])
+  if pick.is_empty() { return :phrase(keys, none, parse_shift(shift)) }
+  digits = pick.strip_prefix("#") else fail Problem.bad_phrase
+  nth = Nth.of(digits.parse_digits(10) else fail Problem.bad_phrase) else fail Problem.bad_phrase
+  :phrase(keys, nth, parse_shift(shift))
+}
+
+const signs = ascii_set("+-")
+
+fn parse_shift(text: Str) -> Shift fails Problem {
+  if text.is_empty() { return 0 }
+  if not signs.has(text[0]) { fail Problem.bad_shift }
+  length = timecode.parse(text[1..]) else fail Problem.bad_shift
+  if text[0] == '-' { -length } else { length }
 }
 
 fn first_word(text: Str) -> (Str, Str) {

@@ -164,3 +164,47 @@ test "the defaults are those that README.md gives" {
   settings = "typing 45..130 wpm\nreading 0.8..8s\ntimeout 60s\nsize 80x24\nseed 1\n"
   expect parse("{settings}run a") == parse("\n\n\n\n\nrun a")
 }
+
+test "a time may be a phrase, or for the end, the narration's" {
+  draft = parse("""
+    run a
+    cue "All  green!" 3 "passed"
+    cue  "ship it"#2-0.5  #1 up
+    cue 4 c
+    cue "#1 - a+b"+1:00s d
+    end narration+1
+    """)
+
+  expect draft.cues == [
+    Cue { line: 2, time: :phrase(["all", "green"], none, 0), written: `"All  green!"` },
+    Cue { line: 3, time: :phrase(["ship", "it"], 2, -500_000), written: `"ship it"#2-0.5` },
+    Cue { line: 4, time: :plain(4_000_000), written: "4" },
+    Cue { line: 5, time: :phrase(["1", "ab"], none, 60_000_000), written: `"#1 - a+b"+1:00s` },
+    Cue { line: 6, time: :narration(1_000_000), written: "narration+1" },
+  ]
+  expect draft.script.lines[1..3].map(line => line.action)
+    == [:await(`3 "passed"`, none), :await("#1 up", none)]
+  expect parse("run a\nend \"a b\"#1").cues[0].time == :phrase(["a", "b"], 1, 0)
+}
+
+test "a mistake in a phrase is named with its line" {
+  phrase = each(`"a`, `"a"b"`, `"a"x`, `"a"#`, `"a"#0`, `"a"#-1`, `"a"#1#2`, `"a"#1.5`)
+  expect_mistake("run a\ncue {phrase} b", 2, :bad_phrase)
+}
+
+test "a phrase needs a word, and a shift needs a time" {
+  expect_mistake("run a\ncue {each(`""`, `" – "`)} b", 2, :no_words)
+  expect_mistake("run a\ncue \"a b\"", 2, :no_text)
+  expect_mistake("run a\ncue narration b", 2, :only_for_end)
+  expect_mistake("run a\nend narration\nrun b", 3, :after_end)
+  time = each(`"a"+`, `"a"+-1`, `"a"+1#2`, `"a"+101:00:00`, "narration#1", "narration +1")
+  expect_mistake("run a\nend {time}", 2, :bad_shift)
+}
+
+test "in a script with a phrase, even the plain times' order is left for placing" {
+  expect parse("run a\ncue 5 b\ncue 4 c\n {each(`cue "a" d`, "end narration")}").cues.size == 3
+}
+
+test "no phrase makes the reader panic" (phrase: Text, suffix: Text) {
+  _ = parse("run a\n{each("cue", "end")} \"{phrase}\"{suffix}") catch _ { return }
+}
