@@ -98,7 +98,7 @@ fn make(script_path: Path, narration_path: Path?, take_path: Path) {
   cues = place_cues(draft.cues, narration_path)
   demo = placing.write_in(draft.script, cues)
   check_writable(take_path)
-  save_take(demo, perform(demo), take_path)
+  save_take(demo, cues, perform(demo), take_path)
 }
 
 fn record(script_path: Path, run_path: Path) {
@@ -132,7 +132,7 @@ fn fit(script_path: Path, run_path: Path, narration_path: Path?, take_path: Path
     }
   }
 
-  save_take(demo, recorded, take_path)
+  save_take(demo, cues, recorded, take_path)
 }
 
 fn list_cues(script_path: Path, narration_path: Path?) {
@@ -157,7 +157,7 @@ fn play(take_path: Path) {
   player.play(recording)
 }
 
-fn save_take(demo: Script, recorded: Run, path: Path) {
+fn save_take(demo: Script, cues: [Placed], recorded: Run, path: Path) {
   spec footage = Footage {
     demo: moves.spell_out(demo),
     clips: recorded.clips,
@@ -197,14 +197,14 @@ fn save_take(demo: Script, recorded: Run, path: Path) {
     :scenes(all) => all
     :refused(misses, unseen) => fail Stop {
       code: :missed_cues,
-      message: report.refusal(demo_moves, misses, unseen),
+      message: report.refusal(demo_moves, misses, unseen, cues),
     }
   }
 
   prove timeline.is_timeline(scenes, footage)
   proof promises.every_timeline_keeps_them(scenes, demo, footage)
   io.save(path, cast.encode(film.shoot(demo_moves, scenes, recorded.columns, recorded.rows)))
-  io.print_error(report.cue_sheet(demo_moves, scenes))
+  io.print_error(report.cue_sheet(demo_moves, scenes, cues))
 }
 
 fn refuse_to_overwrite(input: Path, output: Path) {

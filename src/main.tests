@@ -499,3 +499,38 @@ test "one run serves any narration, and gives the take that the listed times wou
     expect read_file("spoken") == read_file("take")
   })
 }
+
+test "a cue sheet quotes each phrase, and marks estimates" with scenarios {
+  with_run(() => {
+    write_file("run", with Shell = FakeShell.new() { json.encode(perform_script(launch)) })
+    text = launch.replace(`"SHIP it, and"`, "8")
+    expect narrated("fit script run -o take", text, retake) == CommandResult {
+      stderr: """
+        0:04.200  line 5: "3 passed" appears on cue with "all green"
+        0:08.000  line 6: "Uploading" appears on cue
+        0:09.650  line 7: "Live at" appears on cue with "we're live"+0.25
+        0:12.000  the take ends with narration+1
+
+        """,
+    }
+
+    expect narrated("fit script run -o take", launch, voice).stderr.lines()[2]
+      == `0:07.916  line 7: "Live at" appears on cue with "we're live"+0.25 (estimated)`
+  })
+}
+
+// This run was recorded from a script with no phrases.
+test "a refusal quotes each phrase, and marks estimates" with scenarios {
+  text = "{build}\ncue \"and we're\" Built\ncue \"we're\" Live\nend narration+9"
+  with_run(() => {
+    expect narrated("fit script run -o take", text, voice) == CommandResult {
+      exit_code: 1,
+      stderr: """
+        oncue: no take, as 2 cues can't be met
+        line 3: "Live" at 0:07.666 with "we're" (estimated) leaves too little room: it needs 0.134s more after the cue on line 2 with "and we're"
+        line 4: the end at 0:18.000 with narration+9 leaves too much room: 2.334s is left over after the cue on line 3 with "we're" (estimated), so allow longer reading pauses
+
+        """,
+    }
+  })
+}
