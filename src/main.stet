@@ -58,6 +58,14 @@ table Code    | number: u8 {
 // No take is made without the claims of `save_take`.
 claim never uses cast.encode except [save_take]
 
+// Nor is one made from a script that doesn't have its placed cues written in.
+claim before save_take(demo, cues, _, _) {
+  any place_cues(_, _) returned placed {
+    placed == cues
+      and any placing.write_in(_, times) returned timed { times == cues and timed == demo }
+  }
+}
+
 fn main() -> u8 {
   command = cli.read<Command>("oncue") catch e { return cli.report(e) }
   (code, received) = sockets.until_signal([:int, :term, :hup], 5s, () => exit_code_of(command))
@@ -92,6 +100,10 @@ fn obey(command: Command) {
 }
 
 fn make(script_path: Path, narration_path: Path?, take_path: Path) {
+  // No command runs until every cue is placed.
+  claim before perform(_) { place_cues returned _ }
+  claim never uses programs except [perform]
+
   refuse_to_overwrite(script_path, take_path)
   if narration_path is some(path) { refuse_to_overwrite(path, take_path) }
   draft = read_script(script_path)
@@ -136,6 +148,8 @@ fn fit(script_path: Path, run_path: Path, narration_path: Path?, take_path: Path
 }
 
 fn list_cues(script_path: Path, narration_path: Path?) {
+  claim never uses programs
+
   draft = read_script(script_path, checks_order: false)
   for cue in place_cues(draft.cues, narration_path) { Console.print(report.listing(cue)) }
 }
@@ -250,6 +264,10 @@ fn read_narration(cues: [Cue], given: Path?) -> Narration {
 }
 
 fn place_cues(cues: [Cue], narration_path: Path?) -> List<Placed> {
+  claim if succeeds {
+    any placing.place(asked, _) returned :placed(all) { asked == cues and all == result }
+  }
+
   match placing.place(cues, read_narration(cues, narration_path)) {
     :placed(all) => all
     :refused(faults) => fail Stop { code: :bad_input, message: report.unplaced(faults) }
