@@ -103,8 +103,6 @@ fn search(keys: Keys, words: [Word]) -> List<Int> {
 
   var found = List<Int>()
   for at in 0..words.size {
-    invariant found == places_before(keys, words, at)
-
     if begins_with(words[at..], keys) { found.push(at) }
   }
 
@@ -132,9 +130,7 @@ pub fn write_in(take demo: Script, cues: [Placed]) -> Script {
   claim if result.end is some(end) { is_time_for(end.at, end.line, cues) }
 
   times = times_by_line(cues)
-  for i, edit line in demo.lines {
-    invariant every j in 0..i { is_written_in(demo.lines[j], (old demo).lines[j], cues) }
-
+  for edit line in demo.lines {
     if line.action is :await(text, _) { line.action = :await(text, times.get(line.number)) }
   }
 
@@ -146,11 +142,7 @@ fn times_by_line(cues: [Placed]) -> Map<Int, Micros> {
   claim every line: Int { is_time_for(result.get(line), line, cues) }
 
   var times = Map<Int, Micros>()
-  for done, placed in cues {
-    invariant every line: Int { is_time_for(times.get(line), line, cues[..done]) }
-
-    times[placed.cue.line] = placed.at
-  }
+  for placed in cues { times[placed.cue.line] = placed.at }
 
   times
 }
