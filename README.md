@@ -18,7 +18,8 @@ without running them again, do the two halves of `make` separately:
 A take is an asciicast v2 file, which starts when the narration does. It has one more row than the
 demo's screen, where a shortened wait is marked, as in `>> 8.5s wait shortened to 4.2s`.
 
-The exit code is 1 if a cue can't be met, 2 for a bad script or file, and 3 if the demo went wrong.
+The exit code is 1 if a cue can't be met, 2 for a bad script or file or a cue that can't be placed, and
+3 if the demo went wrong.
 
 ## A script
 
@@ -37,7 +38,7 @@ The exit code is 1 if a cue can't be met, 2 for a bad script or file, and 3 if t
 | `type TEXT` | Pauses, and types a line into the running command |
 | `press KEY` | Pauses, and presses a key such as `q`, `down`, `enter` or `ctrl+c` in the running command |
 | `wait TEXT` | Waits until the command shows this text |
-| `cue TIME TEXT` | The same, and the take shows it at that time, such as `12.5` or `1:02.500` |
+| `cue TIME TEXT` | The same, and the take shows it at that time, such as `12.5`, `1:02.500` or `"all green"` |
 | `end TIME` | Makes the take end at that time. It's optional |
 | `typing 45..130 wpm` | The slowest and the fastest that a line may be typed |
 | `reading 0.8..8s` | The shortest and the longest reading pause |
@@ -61,6 +62,46 @@ demo may change those and `PS0`, with two limits:
 - If it removes the hook, it mustn't also set `PS0` or `PS1`. Unsetting `PROMPT_COMMAND` or replacing its
   whole list removes the hook, and before bash 5.1 so does setting it.
 - A hook that it appends to that list, by `PROMPT_COMMAND+=(...)`, mustn't set `PS0` or `PS1`.
+
+## Cues on the narrator's words
+
+Give `make` or `fit` your subtitles with `--narration FILE`, and a time may be a quoted phrase. It means the
+moment that its first word begins. Plain times mix freely with these.
+
+    cue "all green" 3 passed
+    cue "ship it"#2-0.5 Uploading
+    end narration+1
+
+`#2` picks the second place where the phrase is said, counting overlapping ones. Then `+` or `-` and a length
+of time may shift it. `narration`, for `end` only, is the latest end of any subtitle. A phrase needs a word,
+and can't contain `"`. `record` needs no narration, and a saved run serves for any.
+
+The file is SRT or WebVTT, in UTF-8. Headers, notes, styles, identifiers, settings and tags aren't speech, and
+`&amp;`, `&lt;`, `&gt;` and `&nbsp;` stand for their characters. Words are compared whole, by their letters and
+digits alone, in any case. A phrase may run across lines and subtitles. Subtitles may overlap, but a file is
+refused, with its line, if it has none, or if its times are malformed or out of order.
+
+**Subtitles don't time every word, so some cues are estimates.** WebVTT's inner timestamps, such as
+`<00:04.200>`, cut a subtitle into stretches, and otherwise it's one stretch. Of the n words that begin in a
+stretch, word k, counting from 0, is taken to begin k/n of the way through, rounded down to a millisecond.
+Unless k is 0, the narrator may really say it sooner or later. For an exact cue, quote from the start of a
+stretch.
+
+`cues` lists the times, and runs nothing. It marks the estimates, as a take's cue sheet and refusals do.
+
+    $ oncue cues demo.cue --narration voice.srt
+    0:04.000  line 5: "all green"
+    0:07.916  line 7: "we're live"+0.25 (estimated)
+
+A cue or `end` can't be placed if:
+
+- its phrase isn't said, or is said fewer times than its `#` asks;
+- its phrase is said several times and it has no `#`;
+- its time is below 0 or over 100 hours;
+- it isn't later than the nearest cue above it that has none of those three faults.
+
+One message then names them all, and nothing is run. In a script with only plain times, `cues` does that too,
+but the other commands stop at the first.
 
 ## When a result appears
 
@@ -106,9 +147,14 @@ fixes to that. Which results need a hold is decided at each `fit`.
 
 ## What's proved, and what's tested
 
-The proofs begin at a script that has been read and the bytes that the terminal gives, and end at the
-frames that are saved. These are proved:
+The proofs begin at a script and subtitles that have been read and the bytes that the terminal gives, and
+end at the frames that are saved. These are proved:
 
+- **Placing.** A phrase is placed at the start of its own words in the narration, plus its shift, and is an
+  estimate just if its first word's time is. That's the place that its `#` picks, or else the only one.
+  Placing is refused just if some cue can't be placed, and then has every such cue, in order, and no other.
+- **Writing in.** A take is made from the script with the placed times written into its lines, and nothing
+  else changed. `make` runs no command until every cue is placed, and `cues` runs none.
 - **The run** has all the output that was read from the terminal, once and in order, and nothing else.
 - **Cues.** Each cued wait ends at the script's time to the microsecond, and the output that ended it is
   first shown then. The take ends at `end`.
@@ -134,13 +180,16 @@ frames that are saved. These are proved:
 
 The rest is only tested:
 
-- Reading a script's text, and passing the script and its run from one step to the next.
+- Reading a script's text, and passing the script, the narration and the run from one step to the next.
+- Reading subtitles: what's speech, cutting it into words, dropping case and punctuation, and timing each word.
+- The reason that's given for a cue that can't be placed, and that the times `cues` prints read back as the
+  ones that were placed.
 - Driving bash, seeing that a command has ended, and throwing away the keys that it didn't read.
 - Finding a result on the screen, and so that the output which ended a wait is what brought its result.
 - Finding which results vanish, or are wiped at their cues. A mistake there could drop a hold, or cause or
   prevent a refusal.
 - Picking the timing in which a wipe is judged, so that a pause after the cue gets time if there's some to
-  spare. NOTES.md's open question has the exception.
+  spare. NOTES.md has the accepted exception.
 - That all of a burst is shown, and leaves its result on the screen.
 - Laying a screen and its mark out as one picture. The terminal emulator, and turning pictures into
   escape sequences, come from extra/tui and are taken on trust.
