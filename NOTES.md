@@ -1,7 +1,7 @@
 # Notes
 
 ## Open questions
-1. Should `make` and `fit` count the cues that are out of order in a script with only plain times? The ticket says both that such scripts behave as before, and that one message has every cue that can't be placed. Today they and `record` stop at the first, with the old message, while `cues` names them all.
+1. Is a colored row enough of a mark when the screen is full? With `--exact-size` the mark has no row of its own, and the ticket doesn't say where it goes. Rule 4 needs a mark, and rules 1 and 8 need the program's text. So it goes in empty space, and where there's no room even for `>>`, the bottom row changes color and keeps its text. That has no words to explain it, but words would hide output, and a refusal would break rule 5.
 
 ## Rules that must always hold
 1. If I get a take, each result comes onto the screen at the very moment that my narrator mentions it, and not before, however my program draws it.
@@ -16,6 +16,8 @@
 10. A cued result that leaves the screen before it could be read is held, even if it comes back later.
 11. From one saved run, phrases give exactly the take that I'd get by writing in the times that `cues` prints.
 12. A cue lands only on words that my narrator says, never on an unasked choice among repeats, and I hear of every cue that can't be placed before any command runs.
+13. With `--exact-size`, my take has just the columns and rows that my script asks for.
+14. Without it, a saved run gives byte for byte the take that it gave before there was such an option.
 
 ## Other rules
 - The limits on drawing in README.md, under "When a result appears" and "What a cue shows", are accepted exceptions to rules 1, 7 and 8. The 20 ms is no setting.
@@ -44,9 +46,11 @@
 - For what a cue shows, the script's next result only counts if no key comes before it, since it can't appear until after that key.
 - The real run types as fast and pauses as briefly as allowed, but sends a command no key within 20 ms of its result. A take slows those down, along with any output that came meanwhile.
 - A take is redrawn from the real output through a terminal emulator, in frames of 20ms. So it has no scrollback, bell or window title, and output that's replaced within one frame isn't seen.
+- With `--exact-size`, a mark hides no character. It has the longest wording that fits in empty space, at the end of a row if it can, and as low and as far right as it can. So it may move or shrink as output comes. Spaces that the program colored or underlined are only used if no empty ones will do.
+- With no room for any wording, the bottom row turns black on yellow, or yellow on black if it has a yellow background already.
 - After `record`, a script may change its cues and its narration, its slowest typing speed, its longest pause and its timeouts. If the keys, their rhythm, the results, the shortest pauses or the size differ, `fit` asks for a new run.
 - Each cue has to be later than the one before it. Times go to the millisecond, and up to 100 hours. A plain time or a shift that's written as more is a mistake in the script, as is `#0`, so it's reported alone.
-- `record` places no cues, so it doesn't check their order in a script that has a phrase or `narration`.
+- `record` places no cues, so it doesn't check their order. `make`, `fit` and `cues` name all that are out of order in one message, even if every time is plain.
 - Subtitles that are given are read and checked, even if the script doesn't need them.
 - `#` counts in the file's order, even where subtitles overlap and a later place is said sooner.
 - Any of Unicode's spaces separates words, and so does `&nbsp;`. A hyphen or a tag doesn't, so `well-known` is one word. Entities other than the four in README.md are read as they're written.
@@ -57,3 +61,4 @@
 - Text that belongs to no subtitle is refused as a missing pair of times, and a malformed inner timestamp is refused too. A WebVTT note lasts until a blank line, whatever is in it. A pair of times begins a new subtitle even if the blank line before it is missing.
 - If there's no new take, the old file is left as it was.
 - `play` refuses a terminal that's smaller than the take, and a recording that does more than draw.
+- `play` erases and scrolls nothing at the end of an exact-size take. The viewer's prompt goes below it if the window has a row to spare, and otherwise where the demo's cursor is.
