@@ -100,8 +100,8 @@ A cue or `end` can't be placed if:
 - its time is below 0 or over 100 hours;
 - it isn't later than the nearest cue above it that has none of those three faults.
 
-One message then names them all, and nothing is run. In a script with only plain times, `cues` does that too,
-but the other commands stop at the first.
+One message then names them all, and nothing is run. That goes for a script with only plain times too. `record`
+doesn't check the order of cues, since they can be changed before `fit`.
 
 ## When a result appears
 

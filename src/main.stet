@@ -150,7 +150,7 @@ fn fit(script_path: Path, run_path: Path, narration_path: Path?, take_path: Path
 fn list_cues(script_path: Path, narration_path: Path?) {
   claim never uses programs
 
-  draft = read_script(script_path, checks_order: false)
+  draft = read_script(script_path)
   for cue in place_cues(draft.cues, narration_path) { Console.print(report.listing(cue)) }
 }
 
@@ -238,8 +238,8 @@ fn check_writable(path: Path) {
   }
 }
 
-fn read_script(path: Path, checks_order: Bool = true) -> Draft {
-  script.parse(io.read_text(path), checks_order) catch script.Mistake(mistake) {
+fn read_script(path: Path) -> Draft {
+  script.parse(io.read_text(path)) catch script.Mistake(mistake) {
     fail Stop { code: :bad_input, message: "line {mistake.line}: {mistake.problem.message}" }
   }
 }

@@ -305,11 +305,11 @@ test "cues lists each cue's time, and how the script writes it" with scenarios {
   })
 }
 
-test "cues names every plain time that's out of order, and the others stop at the first"
-    with scenarios {
+test "one message names every plain time that's out of order" with scenarios {
+  command = each("make script -o take", "fit script run -o take", "cues script")
   with_run(() => {
     write_file("script", "run a\ncue 5 A\ncue 3 B\ncue 4 C\nend 4")
-    expect run_command("cues script") == CommandResult {
+    expect run_command(command) == CommandResult {
       exit_code: 2,
       stderr: """
         oncue: 2 cues can't be placed
@@ -319,11 +319,9 @@ test "cues names every plain time that's out of order, and the others stop at th
         """,
     }
 
-    command = each("make script", "record script", "fit script run")
-    expect run_command("{command} -o take") == CommandResult {
-      exit_code: 2,
-      stderr: "oncue: line 3: this time has to be later than the cue before it\n",
-    }
+    write_file("script", "run sh app.sh\ncue 5 one\ncue 4 two\ncue 6 three\nend 6")
+    expect run_command(command).stderr.starts_with("oncue: 2 cues can't be placed\n")
+    expect read_file("take") == "old"
   })
 }
 

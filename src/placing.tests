@@ -46,6 +46,7 @@ test "a time may be from 0 to 100 hours" {
 }
 
 test "a cue has to be later than the nearest one above it that has a time" {
+  expect refused_lines("cue 5 A\n{each("cue 5 B", "end 4")}") == [3]
   expect refused_lines("cue 5 A\ncue \"we\" B") == [3]
   expect refused_lines("cue \"we\" A\ncue \"go\" B\ncue \"we\"-9 C\nend 5") == [3, 4, 5]
   expect refused_lines("cue 9 A\ncue 3 B\ncue \"we\" C\ncue \"we\"+100:00:00 D\nend 6") == [3, 5]

@@ -71,21 +71,15 @@ pub table Problem | message: Str {
   bad_seed        | "expected a whole number"
   too_late        | "size and seed have to come before the first run"
   nothing_to_run  | "a run has to come first"
-  cue_too_early   | "this time has to be later than the cue before it"
   after_end       | "nothing can follow end"
 }
 
 pub data Mistake { line: Int, problem: Problem }
 
-// Cues that are out of order are left for placing, which names them all, unless `checks_order` is
-// set and every time is plain.
-pub fn parse(text: Str, checks_order: Bool = true) -> Draft fails Mistake {
-  lines = text.trim_prefix("\u{feff}").lines()
-  var reader = Reader {
-    checks_order: checks_order and not lines.any(line => has_spoken_time(line)),
-  }
-
-  for index, line in lines {
+// Cues that are out of order are left for placing, which names them all.
+pub fn parse(text: Str) -> Draft fails Mistake {
+  var reader = Reader {}
+  for index, line in text.trim_prefix("\u{feff}").lines() {
     content = line.trim()
     if content.is_empty() or content.starts_with("#") { continue }
     reader.read(index + 1, content) catch problem { fail Mistake { line: index + 1, problem } }
@@ -95,7 +89,7 @@ pub fn parse(text: Str, checks_order: Bool = true) -> Draft fails Mistake {
   Draft { script: reader.script, cues: reader.cues }
 }
 
-type Reader { checks_order: Bool, script: Script = Script {}, cues: List<Cue> = [] }
+type Reader { script: Script = Script {}, cues: List<Cue> = [] }
 
 fn Reader.read(edit self, number: Int, content: Str) fails Problem {
   if @script.end is not none { fail Problem.after_end }
@@ -138,22 +132,12 @@ fn Reader.add(edit self, number: Int, take action: Action) fails Problem {
 // Returns the cue's time, if it's a plain one.
 fn Reader.next_cue(edit self, line: Int, written: Str) -> Micros? fails Problem {
   time = parse_time(written)
-  above = @cues.last()?.time
-  if @checks_order and time is :plain(at) and above is some(:plain(last)) and at <= last {
-    fail Problem.cue_too_early
-  }
-
   plain = if time is :plain(at) { at } else { none }
   @cues.push(Cue { line, time, written })
   plain
 }
 
 fn is_spoken(time: Str) -> Bool { time.starts_with("\"") or time.starts_with("narration") }
-
-fn has_spoken_time(line: Str) -> Bool {
-  (word, rest) = first_word(line.trim())
-  word is "cue" | "end" and is_spoken(rest)
-}
 
 // Splits what follows `cue` into its time and its text. A phrase may have spaces in it.
 fn cut_time(text: Str) -> (Str, Str) {

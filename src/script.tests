@@ -74,8 +74,6 @@ test "a mistake is named with its line" {
   expect_mistake("run a\nseed 2", 2, :too_late)
   expect_mistake("wait a", 1, :nothing_to_run)
   expect_mistake("", 1, :nothing_to_run)
-  expect_mistake("run a\ncue 5 b\ncue 5 c", 3, :cue_too_early)
-  expect_mistake("run a\ncue 5 b\nend 4", 3, :cue_too_early)
   expect_mistake("run a\nend 4\nrun b", 3, :after_end)
 }
 
@@ -201,8 +199,9 @@ test "a phrase needs a word, and a shift needs a time" {
   expect_mistake("run a\nend {time}", 2, :bad_shift)
 }
 
-test "in a script with a phrase, even the plain times' order is left for placing" {
-  expect parse("run a\ncue 5 b\ncue 4 c\n {each(`cue "a" d`, "end narration")}").cues.size == 3
+test "the order of cues is left for placing, with or without a phrase" {
+  expect parse("run a\ncue 5 b\ncue 4 c\n {each(`cue "a" d`, "end narration", "end 4")}").cues.size
+    == 3
 }
 
 test "no phrase makes the reader panic" (phrase: Text, suffix: Text) {

@@ -50,6 +50,13 @@ errors = make("typing 40..60\nrun ./deploy\ncue 1 Built\ncue 1.5 Live", code=1).
 assert 'line 3: "Built" at 0:01.000 leaves too little room' in errors, errors
 assert 'line 4: "Live" at 0:01.500 leaves too little room: it needs 0.3s more' in errors, errors
 
+# Cues that are out of order can be recorded, and mended before `fit`.
+assert "2 cues can't be placed" in make("run ./deploy\ncue 9 Built\ncue 6 Live\nend 2", code=2).stderr
+oncue("record", "demo.cue", "-o", "demo.run")
+Path("demo.cue").write_text("run ./deploy\ncue 5 Built\ncue 6 Live\nend 8")
+oncue("fit", "demo.cue", "demo.run", "-o", "take.cast")
+assert (first("Built"), first("Live")) == (5, 6)
+
 # A flood of output on the largest screen, with a cue on a line that scrolls straight past.
 make("size 500x200\ntyping 500..1000\nreading 0.8..60\nrun seq 300000 | sed 's/^123456$/Mid/;s/d/ddle/'\ncue 60 Middle")
 assert first("Middle") == 60
