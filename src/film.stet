@@ -5,11 +5,10 @@ part viewing, proofs/film
 import extra/tui
 import ./cast { Event, Take }
 import ./moves { Move }
+import ./overlay { mark_style }
 import ./script { Columns, Rows }
 import ./timecode { Micros }
 import ./timeline { Scene, Shot }
-
-const mark_style = tui.Style { color: :black, background: :yellow }
 
 pub fn shoot(demo: [Move], scenes: [Scene], columns: Columns, rows: Rows) -> Take {
   require scenes.size == demo.size
