@@ -532,3 +532,16 @@ test "a refusal quotes each phrase, and marks estimates" with scenarios {
     }
   })
 }
+
+// These were made before there was an --exact-size.
+const old_script: [u8] = embed "../test/old/demo.cue"
+const old_run: [u8] = embed "../test/old/demo.run"
+const old_take: [u8] = embed "../test/old/demo.cast"
+
+test "an old run gives byte for byte the take that it gave then" with scenarios {
+  with_run(() => {
+    write_file("run", old_run)
+    expect fit_to(old_script.utf8_lossy()).exit_code == 0
+    expect read_file("take") == old_take.utf8_lossy()
+  })
+}
