@@ -1,5 +1,5 @@
-// Draws the scenes as a take. The real output goes through a terminal emulator, and the take has
-// one more row than that screen. So no program can erase a mark, and no mark can cover any output.
+// Draws the scenes as a take. The real output goes through a terminal emulator, and a mark is added
+// to each picture afterward, so no program can erase it.
 part viewing, proofs/film
 
 import extra/tui
@@ -10,27 +10,33 @@ import ./script { Columns, Rows }
 import ./timecode { Micros }
 import ./timeline { Scene, Shot }
 
-pub fn shoot(demo: [Move], scenes: [Scene], columns: Columns, rows: Rows) -> Take {
+// A mark has a row of its own below the screen, or else shares the screen with the output.
+pub table Layout | extra_rows: Size {
+  mark_row       | 1
+  exact_size     | 0
+}
+
+pub fn shoot(demo: [Move], scenes: [Scene], columns: Columns, rows: Rows, layout: Layout) -> Take {
   require scenes.size == demo.size
   proved require is_in_sequence(scenes)
   spec blank = tui.Pane.new(columns, rows, 0)
 
-  claim result.columns == columns and result.rows == rows + 1
-  claim is_take_of(result.events, scenes, blank)
+  claim result.columns == columns and result.rows == rows + layout.extra_rows
+  claim is_take_of(result.events, scenes, blank, layout)
 
-  var camera = Camera { pane: tui.Pane.new(columns, rows, 0) }
+  var camera = Camera { pane: tui.Pane.new(columns, rows, 0), layout }
   proof nothing_is_drawn_at_first()
   for i, scene in scenes {
-    invariant camera.is_sound() and camera.now == end_of(scenes[..i])
+    invariant camera.is_sound() and camera.layout == layout and camera.now == end_of(scenes[..i])
     invariant has_run(camera.pane, blank, shots_of(scenes[..i]))
-    invariant is_right_before(camera.now, camera.events, scenes, blank)
+    invariant is_right_before(camera.now, camera.events, scenes, blank, layout)
 
     camera.mark = mark_for(scene)
     for j, shot in scene.shots {
-      invariant camera.is_sound() and camera.mark == mark_of(scene)
+      invariant camera.is_sound() and camera.layout == layout and camera.mark == mark_of(scene)
       invariant camera.now == if j == 0 { scene.start } else { scene.shots[j - 1].at }
       invariant has_run(camera.pane, blank, shots_of(scenes[..i]) + scene.shots[..j])
-      invariant is_right_before(camera.now, camera.events, scenes, blank)
+      invariant is_right_before(camera.now, camera.events, scenes, blank, layout)
 
       spec earlier = camera
       camera.advance_to(shot.at)
@@ -56,8 +62,8 @@ pub fn shoot(demo: [Move], scenes: [Scene], columns: Columns, rows: Rows) -> Tak
   proof one_more_event(camera.events, last)
   camera.events.push(last)
   proof all_shots_are_shown_at_the_end(scenes)
-  prove is_right_at(end_of(scenes), camera.events, scenes, blank, none)
-  Take { columns, rows: rows + 1, events: camera.events }
+  prove is_right_at(end_of(scenes), camera.events, scenes, blank, none, layout)
+  Take { columns, rows: rows + layout.extra_rows, events: camera.events }
 }
 
 // A wait of the `real` length is `shown` for less.
@@ -74,10 +80,14 @@ fn Mark.label(self) -> Text {
   " >> {tenths(@real.ceil_div(100_000))}s wait shortened to {tenths(@shown / 100_000)}s "
 }
 
+// From the longest to the shortest, for a screen that may have little room.
+fn Mark.wordings(self) -> List<Text> { [@label(), " >> wait shortened ", " >> ", ">>"] }
+
 fn tenths(count: Int) -> Text { "{count / 10}.{count % 10}" }
 
 type Camera {
   pane: tui.Pane,
+  layout: Layout,
   display: tui.Display = new_display(),
   mark: Mark? = none,
   now: Int = 0,
@@ -91,7 +101,7 @@ fn Camera.advance_to(edit self, time: Int) {
   proved require @is_sound() and time >= @now
 
   claim @is_sound() and @now == time and @mark == old @mark and identical(@pane, old @pane)
-  claim holds_still(old self, self)
+  claim @layout == old @layout and holds_still(old self, self)
 
   if time == @now { return }
   event = @draw()
@@ -106,15 +116,20 @@ fn Camera.draw(edit self) -> Event {
   claim identical(self, Camera { ..old self, display: @display })
   claim result.at == @now and result.kind is :output
   claim has_drawn(@display, output_of(@events) + result.text.bytes)
-  claim shows(output_of(@events) + result.text.bytes, @pane, @mark)
+  claim shows(output_of(@events) + result.text.bytes, @pane, @mark, @layout)
 
-  text = @display.draw(picture(@pane, @mark))
-  proof one_more_picture(old @display, output_of(@events), @pane, @mark, @display, text)
+  text = @display.draw(picture(@pane, @mark, @layout))
+  proof one_more_picture(old @display, output_of(@events), @pane, @mark, @layout, @display, text)
   Event { at: @now, kind: :output, text }
 }
 
-fn picture(pane: tui.Pane, mark: Mark?) -> tui.Frame {
-  screen = pane.frame(0)
+fn picture(pane: tui.Pane, mark: Mark?, layout: Layout) -> tui.Frame {
+  var screen = pane.frame(0)
+  if layout is :exact_size {
+    if mark is some(shown) { overlay.put_mark(edit screen, shown.wordings()) }
+    return screen
+  }
+
   var frame = tui.Frame.new((screen.columns, screen.rows + 1))
   frame.put_frame(0, 0, screen)
   label = mark?.label() else ""

@@ -10,10 +10,10 @@ fn run_of(text: Str, demo: [Text] = [], read_size: Size = 4096) -> Run {
   with Shell = FakeShell.new(read_size, copy demo) { perform_script(text) }
 }
 
-fn take_of(text: Str, recorded: Run) -> Take? {
+fn take_of(text: Str, recorded: Run, layout: Layout = :mark_row) -> Take? {
   demo = moves.spell_out(script.parse(text).script)
   :scenes(scenes) = timeline.lay_out(demo, recorded) else return none
-  shoot(demo, scenes, recorded.columns, recorded.rows)
+  shoot(demo, scenes, recorded.columns, recorded.rows, layout)
 }
 
 fn filmed(text: Str) -> Take { take_of(text, run_of(text)) else panic("a cue was missed") }
@@ -66,7 +66,7 @@ test "a picture has the whole screen and its cursor, and below them the mark or 
   mark: (Micros, Micros)?,
 ) {
   screen = paints.screen_after(updates, updates.size)
-  frame = picture(screen, mark.map(((real, shown)) => Mark { real, shown }))
+  frame = picture(screen, mark.map(((real, shown)) => Mark { real, shown }), :mark_row)
   expect frame.runs()[..5] == screen.frame(0).runs() and frame.cursor == screen.frame(0).cursor
   expect frame.rows == 6
   if mark is none {
@@ -591,4 +591,85 @@ test "a prompt that lands on a result doesn't keep the rest of its burst back" {
   demo: List<Text> = ["put Done|more^[A\r^]{watcher.end_mark}\u{7}", "sleep 10"]
   recording = take_of(text, run_of(text, demo)) else panic("a cue was missed")
   expect recording.view(4_500_000).0 == "$ demo\nDone\nmore"
+}
+
+fn filmed_exactly(text: Str, demo: [Text]) -> Take {
+  take_of(text, run_of(text, demo), :exact_size) else panic("a cue was missed")
+}
+
+fn Take.rows_at(self, time: Int) -> List<Text> {
+  @pane_at(time).frame(0).runs().map(row => row.map(each => each.text).join("").trim_end())
+}
+
+test "in an exact-size take, a mark keeps clear of a result in the bottom corner" {
+  status = "All systems go".pad_start(40)
+  recording = filmed_exactly("size 40x3\nrun demo\ncue 4 All systems go\ncue 6 Done", [
+    "put ^[2J^[HDashboard^[3H{status}",
+    "sleep 9000",
+    "put ^[1;11HDone",
+    "sleep 100",
+    "put ^[2H",
+  ])
+
+  mark = ">> 9.0s wait shortened to 2.0s".pad_start(39)
+  expect recording.rows_at(each(4_000_000, 5_999_999)) == ["Dashboard", mark, status]
+  expect recording.rows_at(6_000_000) == ["Dashboard Done", "", status]
+}
+
+test "in an exact-size take, a mark says as much as there's room for" {
+  (room, wording) = each(
+    (32, ">> 9.0s wait shortened to 2.0s"),
+    (31, ">> wait shortened"),
+    (19, ">> wait shortened"),
+    (18, ">>"),
+    (2, ">>"),
+    (1, ""),
+  )
+
+  (top, bottom) = ("a".repeat(40), "B".pad_start(40 - room, '.'))
+  demo: List<Text> = ["put ^[2J^[H{top}{bottom}", "sleep 9000", "put ^[HZ", "sleep 100"]
+  recording = filmed_exactly("size 40x2\nrun demo\ncue 4 B\ncue 6 Z", demo)
+  rows = recording.rows_at(5_000_000)
+  expect rows[0] == top and rows[1].strip_prefix(bottom)?.trim() == wording
+  expect has_mark(recording.pane_at(5_000_000).frame(0))
+  expect not has_mark(recording.pane_at(6_000_000).frame(0))
+}
+
+fn has_mark(frame: tui.Frame) -> Bool {
+  frame.runs().any(row => row.any(each => each.style == mark_style))
+}
+
+// The tall take is the model. The program stalls after each update, and some stalls are shortened.
+test "an exact-size take shows all that the tall one does, and is marked at just the same times" (
+  updates: Updates,
+  is_crowded: Bool,
+) {
+  var demo: List<Text> = ["say Q", "sleep 100"]
+  if is_crowded { demo.push("put {"x".repeat(200)}") }
+  for update in updates { demo.extend(["sleep 2000", "put {update.output()}"]) }
+  demo.extend(["sleep 2000", "put R", "sleep 100"])
+  text = "size 40x5\nrun demo\ncue 4 Q\ncue 6 R"
+  recorded = run_of(text, demo)
+  tall = take_of(text, recorded) else panic("there's room for the cues")
+  exact = take_of(text, recorded, :exact_size) else panic("there's room for the cues")
+  expect (exact.columns, exact.rows) == (40, 5)
+  expect exact.events.last()?.at == tall.events.last()?.at
+  expect exact.events.filter(event => event.kind is :marker)
+    == tall.events.filter(event => event.kind is :marker)
+
+  for event in tall.events + exact.events {
+    (model, frame) = (tall.pane_at(event.at).frame(0), exact.pane_at(event.at).frame(0))
+    expect has_mark(frame) == has_mark(model) and frame.cursor == model.cursor
+    if not has_mark(model) { expect frame.runs() == model.runs()[..5] }
+    for row, runs in frame.runs() { expect without_mark(runs) == without_mark(model.runs()[row]) }
+  }
+}
+
+// No update prints a mark's arrows.
+fn without_mark(row: [tui.Run]) -> Text {
+  parts = row.map(each => {
+    if each.text.contains(">>") { " ".repeat(each.text.size) } else { each.text }
+  })
+
+  parts.join("").trim_end()
 }

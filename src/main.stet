@@ -5,7 +5,7 @@ import sockets
 import system
 import extra/tui
 import ./cast
-import ./film
+import ./film { Layout }
 import ./moves
 import ./performer { Shell }
 import ./placing { Placed }
@@ -31,6 +31,11 @@ type Command =
 data TakeOptions {
   out: cli.File,         // where to save the take
   narration: cli.File?,  // the subtitles that the script quotes, in SRT or WebVTT
+  exact_size: Bool,      // give the take just the script's size, with no extra row for marks
+}
+
+fn TakeOptions.layout(self) -> Layout {
+  if @exact_size { :exact_size } else { :mark_row }
 }
 
 data CueOptions {
@@ -59,7 +64,7 @@ table Code    | number: u8 {
 claim never uses cast.encode except [save_take]
 
 // Nor is one made from a script that doesn't have its placed cues written in.
-claim before save_take(demo, cues, _, _) {
+claim before save_take(demo, cues, _, _, _) {
   any place_cues(_, _) returned placed {
     placed == cues
       and any placing.write_in(_, times) returned timed { times == cues and timed == demo }
@@ -90,16 +95,21 @@ fn exit_code_of(command: Command) -> u8 {
 fn obey(command: Command) {
   match command {
     :make(script_file, options) =>
-      make(script_file.path(), options.narration?.path(), options.out.path())
+      make(script_file.path(), options.narration?.path(), options.layout(), options.out.path())
     :record(script_file, options) => record(script_file.path(), options.out.path())
-    :fit(script_file, run_file, options) =>
-      fit(script_file.path(), run_file.path(), options.narration?.path(), options.out.path())
+    :fit(script_file, run_file, options) => fit(
+      script_file.path(),
+      run_file.path(),
+      options.narration?.path(),
+      options.layout(),
+      options.out.path(),
+    )
     :cues(script_file, options) => list_cues(script_file.path(), options.narration?.path())
     :play(take_file) => play(take_file.path())
   }
 }
 
-fn make(script_path: Path, narration_path: Path?, take_path: Path) {
+fn make(script_path: Path, narration_path: Path?, layout: Layout, take_path: Path) {
   // No command runs until every cue is placed.
   claim before perform(_) { place_cues returned _ }
   claim never uses programs except [perform]
@@ -110,7 +120,7 @@ fn make(script_path: Path, narration_path: Path?, take_path: Path) {
   cues = place_cues(draft.cues, narration_path)
   demo = placing.write_in(draft.script, cues)
   check_writable(take_path)
-  save_take(demo, cues, perform(demo), take_path)
+  save_take(demo, cues, perform(demo), layout, take_path)
 }
 
 fn record(script_path: Path, run_path: Path) {
@@ -120,7 +130,7 @@ fn record(script_path: Path, run_path: Path) {
   io.save(run_path, json.encode(perform(demo)))
 }
 
-fn fit(script_path: Path, run_path: Path, narration_path: Path?, take_path: Path) {
+fn fit(script_path: Path, run_path: Path, narration_path: Path?, layout: Layout, take_path: Path) {
   refuse_to_overwrite(script_path, take_path)
   refuse_to_overwrite(run_path, take_path)
   if narration_path is some(path) { refuse_to_overwrite(path, take_path) }
@@ -144,7 +154,7 @@ fn fit(script_path: Path, run_path: Path, narration_path: Path?, take_path: Path
     }
   }
 
-  save_take(demo, cues, recorded, take_path)
+  save_take(demo, cues, recorded, layout, take_path)
 }
 
 fn list_cues(script_path: Path, narration_path: Path?) {
@@ -171,7 +181,7 @@ fn play(take_path: Path) {
   player.play(recording)
 }
 
-fn save_take(demo: Script, cues: [Placed], recorded: Run, path: Path) {
+fn save_take(demo: Script, cues: [Placed], recorded: Run, layout: Layout, path: Path) {
   spec footage = Footage {
     demo: moves.spell_out(demo),
     clips: recorded.clips,
@@ -193,7 +203,7 @@ fn save_take(demo: Script, cues: [Placed], recorded: Run, path: Path) {
       timeline.is_timeline(scenes, footage)
         and promises.are_kept(scenes, demo, footage.fleeting)
         and any cast.encode(recording) returned text {
-          contents == text.bytes and film.is_take_of(recording.events, scenes, blank)
+          contents == text.bytes and film.is_take_of(recording.events, scenes, blank, layout)
         }
     }
   }
@@ -217,7 +227,10 @@ fn save_take(demo: Script, cues: [Placed], recorded: Run, path: Path) {
 
   prove timeline.is_timeline(scenes, footage)
   proof promises.every_timeline_keeps_them(scenes, demo, footage)
-  io.save(path, cast.encode(film.shoot(demo_moves, scenes, recorded.columns, recorded.rows)))
+  io.save(
+    path,
+    cast.encode(film.shoot(demo_moves, scenes, recorded.columns, recorded.rows, layout)),
+  )
   io.print_error(report.cue_sheet(demo_moves, scenes, cues))
 }
 

@@ -545,3 +545,71 @@ test "an old run gives byte for byte the take that it gave then" with scenarios 
     expect read_file("take") == old_take.utf8_lossy()
   })
 }
+
+fn saved_take(name: Str) -> cast.Take {
+  cast.decode(read_file(name) else "") catch _ { panic("not a take") }
+}
+
+test "an old run serves with --exact-size too" with scenarios {
+  with_run(() => {
+    write_file("run", old_run)
+    tall = fit_to(old_script.utf8_lossy())
+    expect run_command("fit script run --exact-size -o exact") == tall
+    expect (saved_take("exact").columns, saved_take("exact").rows) == (40, 2)
+    expect (read_file("exact") else "").contains(">> 2.1s wait shortened to 0.8s")
+  })
+}
+
+test "--exact-size gives the script's size, or else 80 by 24" with scenarios {
+  (line, size) = each(("size 40x2", (40, 2)), ("size 500x200", (500, 200)), ("", (80, 24)))
+  with_run(() => {
+    text = "{line}\nrun say A\ncue 3 A"
+    write_file("run", with Shell = FakeShell.new() { json.encode(perform_script(text)) })
+    write_file("script", text)
+    expect run_command("fit script --exact-size run -o take").exit_code == 0
+    expect (saved_take("take").columns, saved_take("take").rows) == size
+  })
+}
+
+const dashboard = """
+  typing 200..1000 wpm
+  reading 1..8s
+  run demo
+  cue "all green" All systems go
+  type bye
+  end narration+1
+  """
+
+test "with a narration, an exact-size take has the screen's top and bottom rows on cue"
+    with scenarios {
+  demo: List<Text> = ["put ^[2J^[HDashboard^[24;1HAll systems go", "ask"]
+  with_run(() => {
+    recorded = with Shell = FakeShell.new(4096, demo) { perform_script(dashboard) }
+    write_file("run", json.encode(recorded))
+    tall = narrated("fit script run -o tall", dashboard, voice)
+    expect narrated("fit script run --exact-size -o exact", dashboard, voice) == tall
+    expect (saved_take("tall").rows, saved_take("exact").rows) == (25, 24)
+
+    var pane = tui.Pane.new(80, 24, 0)
+    for event in saved_take("exact").events {
+      if event.kind is :output and event.at <= 4_000_000 { _ = pane.push(event.text) }
+    }
+
+    expect pane.frame(0).text().trim_end() == "Dashboard{"\n".repeat(23)}All systems go"
+  })
+}
+
+test "only make and fit take --exact-size, and it has no value" with scenarios {
+  command = each(
+    "record script --exact-size -o take",
+    "cues script --exact-size",
+    "fit script run --exact-size=80x24 -o take",
+  )
+
+  with_run(() => {
+    write_file("script", "{build}\nwait Built\nwait Live")
+    outcome = run_command(command)
+    expect outcome.exit_code == 2 and outcome.stderr.contains("--exact-size")
+    expect read_file("take") == "old"
+  })
+}

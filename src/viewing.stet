@@ -14,23 +14,29 @@ pub spec fn is_in_sequence(scenes: [Scene]) -> Bool {
 
 // All through each scene, a viewer sees its mark if it has one, and otherwise none. The take ends
 // when the scenes do, and with no mark.
-pub spec fn is_take_of(events: [Event], scenes: [Scene], blank: tui.Pane) -> Bool {
+pub spec fn is_take_of(events: [Event], scenes: [Scene], blank: tui.Pane, layout: Layout) -> Bool {
   end = end_of(scenes)
   is_in_order(events)
     and events.last()?.at == end
-    and is_right_before(end, events, scenes, blank)
-    and is_right_at(end, events, scenes, blank, none)
+    and is_right_before(end, events, scenes, blank, layout)
+    and is_right_at(end, events, scenes, blank, none, layout)
 }
 
-spec fn is_right_before(end: Int, events: [Event], scenes: [Scene], blank: tui.Pane) -> Bool {
+spec fn is_right_before(
+  end: Int,
+  events: [Event],
+  scenes: [Scene],
+  blank: tui.Pane,
+  layout: Layout,
+) -> Bool {
   every scene in scenes {
     every time in scene.start..min(scene.end, end) {
-      is_right_at(time, events, scenes, blank, mark_of(scene))
+      is_right_at(time, events, scenes, blank, mark_of(scene), layout)
     }
   }
 }
 
-// The events so far show this mark, below the screen that the shots so far make: all of those
+// The events so far show this mark, with the screen that the shots so far make: all of those
 // shots, in their order, and no later one.
 spec fn is_right_at(
   time: Int,
@@ -38,9 +44,10 @@ spec fn is_right_at(
   scenes: [Scene],
   blank: tui.Pane,
   mark: Mark?,
+  layout: Layout,
 ) -> Bool {
   screen_after(blank, shots_by(time, scenes)) is some(screen)
-    and shows(output_by(time, events), screen, mark)
+    and shows(output_by(time, events), screen, mark, layout)
 }
 
 spec fn mark_of(scene: Scene) -> Mark? {
@@ -73,16 +80,16 @@ pub spec fn screen_after(blank: tui.Pane, shots: [Shot]) -> tui.Pane? {
   after_output(try screen_after(blank, shots[..shots.size - 1]), last.bytes)
 }
 
-spec data Still { screen: tui.Pane, mark: Mark? }
+spec data Still { screen: tui.Pane, mark: Mark?, layout: Layout }
 spec data Reel { stills: List<Still> }
 spec data Projection { display: tui.Display, output: List<u8> }
 
 // Whether this is the output of a new Display that has drawn some pictures, and this one last. That
 // a terminal then shows that picture is a promise of extra/tui.
-spec fn shows(output: [u8], screen: tui.Pane, mark: Mark?) -> Bool {
+spec fn shows(output: [u8], screen: tui.Pane, mark: Mark?, layout: Layout) -> Bool {
   opaque
   any reel: Reel {
-    projection_of(reel.stills + [Still { screen, mark }]) is some(projection)
+    projection_of(reel.stills + [Still { screen, mark, layout }]) is some(projection)
       and projection.output == output
   }
 }
@@ -90,7 +97,7 @@ spec fn shows(output: [u8], screen: tui.Pane, mark: Mark?) -> Bool {
 spec fn projection_of(stills: [Still]) -> Projection? {
   last = stills.last() else return Projection { display: new_display(), output: [] }
   before = try projection_of(stills[..stills.size - 1])
-  (display, text) = try after_drawing(before.display, last.screen, last.mark)
+  (display, text) = try after_drawing(before.display, last.screen, last.mark, last.layout)
   Projection { display, output: before.output + text.bytes }
 }
 
@@ -102,8 +109,13 @@ fn after_output(screen: tui.Pane, bytes: [u8]) -> tui.Pane? {
   after
 }
 
-fn after_drawing(display: tui.Display, screen: tui.Pane, mark: Mark?) -> (tui.Display, Text)? {
+fn after_drawing(
+  display: tui.Display,
+  screen: tui.Pane,
+  mark: Mark?,
+  layout: Layout,
+) -> (tui.Display, Text)? {
   var after = copy display
-  text = after.draw(picture(screen, mark))
+  text = after.draw(picture(screen, mark, layout))
   (after, text)
 }

@@ -28,7 +28,7 @@ spec fn holds_still(earlier: Camera, later: Camera) -> Bool {
     output_by(time, later.events) == output_by(time, earlier.events)
   })
     and every time in earlier.now..later.now {
-      shows(output_by(time, later.events), earlier.pane, earlier.mark)
+      shows(output_by(time, later.events), earlier.pane, earlier.mark, earlier.layout)
     }
 }
 
@@ -43,23 +43,24 @@ proof fn one_more_picture(
   output: [u8],
   screen: tui.Pane,
   mark: Mark?,
+  layout: Layout,
   after: tui.Display,
   text: Text,
 ) {
   require has_drawn(display, output)
-  require after_drawing(display, screen, mark) is some(drawn)
+  require after_drawing(display, screen, mark, layout) is some(drawn)
     and identical(drawn.0, after)
     and drawn.1 == text
 
-  claim has_drawn(after, output + text.bytes) and shows(output + text.bytes, screen, mark)
+  claim has_drawn(after, output + text.bytes) and shows(output + text.bytes, screen, mark, layout)
 
   prove every reel: Reel {
     if is_projection_of(reel, display, output) {
-      has_drawn(after, output + text.bytes) and shows(output + text.bytes, screen, mark)
+      has_drawn(after, output + text.bytes) and shows(output + text.bytes, screen, mark, layout)
     }
   } by {
     prove is_projection_of(
-      Reel { stills: reel.stills + [Still { screen, mark }] },
+      Reel { stills: reel.stills + [Still { screen, mark, layout }] },
       after,
       output + text.bytes,
     )
@@ -108,13 +109,13 @@ proof fn still_stretch_is_right(
   require later.now == if j == scenes[i].shots.size { scenes[i].end } else { scenes[i].shots[j].at }
   require earlier.mark == mark_of(scenes[i])
   require has_run(earlier.pane, blank, shots_of(scenes[..i]) + scenes[i].shots[..j])
-  require is_right_before(earlier.now, earlier.events, scenes, blank)
+  require is_right_before(earlier.now, earlier.events, scenes, blank, earlier.layout)
     and holds_still(earlier, later)
 
-  claim is_right_before(later.now, later.events, scenes, blank)
+  claim is_right_before(later.now, later.events, scenes, blank, earlier.layout)
 
   prove every time in earlier.now..later.now {
-    is_right_at(time, later.events, scenes, blank, earlier.mark)
+    is_right_at(time, later.events, scenes, blank, earlier.mark, earlier.layout)
   } by {
     shots_so_far(scenes, i, j, time)
   }
