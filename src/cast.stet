@@ -11,10 +11,13 @@ pub table Kind | code: Str {
 // `at` is in microseconds.
 pub data Event { at: Int, kind: Kind, text: Text }
 
-pub data Take { columns: Int, rows: Int, events: List<Event> }
+// The last row is only for marks, unless the take `is_exact_size`.
+pub data Take { columns: Int, rows: Int, is_exact_size: Bool = false, events: List<Event> }
 
 pub fn encode(recording: Take) -> Text {
-  var text = "\{\"version\":2,\"width\":{recording.columns},\"height\":{recording.rows}}\n"
+  var text = "\{\"version\":2,\"width\":{recording.columns},\"height\":{recording.rows}"
+  if recording.is_exact_size { text.add(`,"exact_size":true`) }
+  text.add("}\n")
   for event in recording.events {
     time = "{event.at / second}.{(event.at % second).zero_pad(6)}"
     text.add("[{time},\"{event.kind.code}\",{json.quote(event.text)}]\n")
@@ -23,7 +26,7 @@ pub fn encode(recording: Take) -> Text {
   text
 }
 
-data Header is Json { version: Int, width: Int, height: Int }
+data Header is Json { version: Int, width: Int, height: Int, exact_size: Bool = false }
 
 pub data NotATake { line: Int }
 
@@ -41,7 +44,7 @@ pub fn decode(text: Str) -> Take fails NotATake {
     events.push(event)
   }
 
-  Take { columns: header.width, rows: header.height, events }
+  Take { columns: header.width, rows: header.height, is_exact_size: header.exact_size, events }
 }
 
 fn decode_event(line: Str) -> Event? {

@@ -15,6 +15,11 @@ expect encode(sample).lines() == [
 
 expect decode(encode(sample)) == sample
 
+const exact = Take { ..sample, rows: 24, is_exact_size: true }
+
+expect encode(exact).lines()[0] == `{"version":2,"width":80,"height":24,"exact_size":true}`
+expect decode(encode(exact)) == exact
+
 test "a time reads back to the microsecond" (at: timecode.Micros) {
   recording = Take { ..sample, events: [Event { at, kind: :output, text: "" }] }
   expect decode(encode(recording)) == recording

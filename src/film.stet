@@ -63,7 +63,8 @@ pub fn shoot(demo: [Move], scenes: [Scene], columns: Columns, rows: Rows, layout
   camera.events.push(last)
   proof all_shots_are_shown_at_the_end(scenes)
   prove is_right_at(end_of(scenes), camera.events, scenes, blank, none, layout)
-  Take { columns, rows: rows + layout.extra_rows, events: camera.events }
+  is_exact_size = layout is :exact_size
+  Take { columns, rows: rows + layout.extra_rows, is_exact_size, events: camera.events }
 }
 
 // A wait of the `real` length is `shown` for less.

@@ -613,3 +613,31 @@ test "only make and fit take --exact-size, and it has no value" with scenarios {
     expect read_file("take") == "old"
   })
 }
+
+// Plays the take in a window of 80 by 24, and then prints the viewer's prompt.
+fn screen_after_playing(size: Str, option: Str) -> List<Text> {
+  text = "size {size}\nrun demo\ncue 4 Bottom"
+  demo: List<Text> = ["put ^[2J^[HTop^[99HBottom^[2H"]
+  write_file("run", with Shell = FakeShell.new(4096, demo) { json.encode(perform_script(text)) })
+  write_file("script", text)
+  expect run_command("fit script run -o take{option}").exit_code == 0
+
+  process = start_command("play take", has_terminal: true)
+  expect process.wait_for_exit(10s) == 0
+  var pane = tui.Pane.new(80, 24, 0)
+  _ = pane.push(process.terminal_output() + "me>")
+  pane.frame(0).text().trim_end().lines().map(row => copy row)
+}
+
+test "an exact-size take plays in a window of just its size, and all its rows stay" with scenarios {
+  with_run(() => {
+    rows = screen_after_playing("80x24", " --exact-size")
+    expect rows.size == 24 and rows[..2] == ["Top", "$ me>"] and rows[23] == "Bottom"
+  })
+}
+
+test "the viewer's prompt goes below the demo's screen, if the window has room" with scenarios {
+  with_run(() => {
+    expect screen_after_playing("80x3", each(" --exact-size", "")) == ["Top", "$", "Bottom", "me>"]
+  })
+}

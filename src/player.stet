@@ -12,7 +12,15 @@ pub fn play(recording: Take) {
     io.write_stdout(event.text)
   }
 
-  // This leaves a visible cursor on the row for marks, which is cleared for the viewer's own
-  // prompt.
-  as_cleanup(() => io.write_stdout("\u{1b}[0m\u{1b}[{recording.rows};1H\u{1b}[K\u{1b}[?25h"))
+  // This leaves a visible cursor, on a row that's cleared for the viewer's own prompt if there is
+  // one.
+  to_prompt = if row_for_prompt(recording) is some(row) { "\u{1b}[{row};1H\u{1b}[K" } else { "" }
+  as_cleanup(() => io.write_stdout("\u{1b}[0m{to_prompt}\u{1b}[?25h"))
+}
+
+// A row, counted from 1, that has none of the demo's screen.
+fn row_for_prompt(recording: Take) -> Int? {
+  if not recording.is_exact_size { return recording.rows }
+  :ok(_, rows) = Terminal.size(:output) else return none
+  if rows > recording.rows { recording.rows + 1 } else { none }
 }
