@@ -125,6 +125,8 @@ fn Camera.draw(edit self) -> Event {
 }
 
 fn picture(pane: tui.Pane, mark: Mark?, layout: Layout) -> tui.Frame {
+  claim result.columns == pane.columns and result.rows == pane.rows + layout.extra_rows
+
   var screen = pane.frame(0)
   if layout is :exact_size {
     if mark is some(shown) { overlay.put_mark(edit screen, shown.wordings()) }

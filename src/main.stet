@@ -182,6 +182,7 @@ fn play(take_path: Path) {
 }
 
 fn save_take(demo: Script, cues: [Placed], recorded: Run, layout: Layout, path: Path) {
+  proved require recorded.columns == demo.columns and recorded.rows == demo.rows
   spec footage = Footage {
     demo: moves.spell_out(demo),
     clips: recorded.clips,
@@ -205,6 +206,15 @@ fn save_take(demo: Script, cues: [Placed], recorded: Run, layout: Layout, path: 
         and any cast.encode(recording) returned text {
           contents == text.bytes and film.is_take_of(recording.events, scenes, blank, layout)
         }
+    }
+  }
+
+  // It has just the script's size if that's asked for, and otherwise one more row.
+  claim before io.save(_, contents, _) {
+    any cast.encode(recording) returned text {
+      contents == text.bytes
+        and recording.columns == demo.columns
+        and recording.rows == if layout is :exact_size { demo.rows } else { demo.rows + 1 }
     }
   }
 
@@ -288,6 +298,8 @@ fn place_cues(cues: [Cue], narration_path: Path?) -> List<Placed> {
 }
 
 fn perform(demo: Script) -> Run {
+  claim if succeeds { result.columns == demo.columns and result.rows == demo.rows }
+
   demo_moves = moves.spell_out(demo)
   bash = Bash.start(demo.columns, demo.rows) catch e {
     fail Stop { code: :demo_failed, message: "bash didn't start: {e.reason}" }
