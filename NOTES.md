@@ -61,4 +61,4 @@
 - Text that belongs to no subtitle is refused as a missing pair of times, and a malformed inner timestamp is refused too. A WebVTT note lasts until a blank line, whatever is in it. A pair of times begins a new subtitle even if the blank line before it is missing.
 - If there's no new take, the old file is left as it was.
 - `play` refuses a terminal that's smaller than the take, and a recording that does more than draw.
-- `play` erases and scrolls nothing at the end of an exact-size take. The viewer's prompt goes below it if the window has a row to spare, and otherwise where the demo's cursor is.
+- `play` erases and scrolls nothing at the end of an exact-size take. The viewer's prompt goes below it if the window has a row to spare, and otherwise where the demo's cursor is. It knows such a take by `"exact_size":true` in its header.

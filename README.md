@@ -18,6 +18,12 @@ without running them again, do the two halves of `make` separately:
 A take is an asciicast v2 file, which starts when the narration does. It has one more row than the
 demo's screen, where a shortened wait is marked, as in `>> 8.5s wait shortened to 4.2s`.
 
+With `--exact-size`, `make` and `fit` give a take of just the script's size, which `play` accepts in a
+window of that size. Any saved run serves, and the timing is the same. The mark then goes in empty space
+on the screen, at the bottom right if there's room, and hides no text. On a crowded screen it shrinks to
+`>> wait shortened` or `>>`. **If even that doesn't fit, the bottom row is highlighted in the mark's colors,
+with no words.**
+
 The exit code is 1 if a cue can't be met, 2 for a bad script or file or a cue that can't be placed, and
 3 if the demo went wrong.
 
@@ -167,6 +173,7 @@ end at the frames that are saved. These are proved:
 - **Frames.** At every microsecond, the picture that was last drawn has the screen made by all the
   output that's due by then, in order, and by no other. It has a mark, with both lengths, for the whole
   of each shortened wait and at no other time.
+- **Size.** An exact-size take has the script's columns and rows, and any other has one more row.
 - **Refusals.** A take is only refused if no timing could meet all the cues, or if a cue can't be held and
   its result was found to be wiped. A timing keeps each key, pause, hold and wait within its limits. The
   keys keep the typist's rhythm, but may use the whole range of speeds, to a microsecond a key. A cue
@@ -180,7 +187,7 @@ end at the frames that are saved. These are proved:
 
 The rest is only tested:
 
-- Reading a script's text, and passing the script, the narration and the run from one step to the next.
+- Reading a script's text, and passing the script, the options, the narration and the run from one step to the next.
 - Reading subtitles: what's speech, cutting it into words, dropping case and punctuation, and timing each word.
 - The reason that's given for a cue that can't be placed, and that the times `cues` prints read back as the
   ones that were placed.
@@ -191,8 +198,10 @@ The rest is only tested:
 - Picking the timing in which a wipe is judged, so that a pause after the cue gets time if there's some to
   spare. NOTES.md has the accepted exception.
 - That all of a burst is shown, and leaves its result on the screen.
-- Laying a screen and its mark out as one picture. The terminal emulator, and turning pictures into
-  escape sequences, come from extra/tui and are taken on trust.
+- Laying a screen and its mark out as one picture, and so that the mark in an exact-size take can be seen
+  and hides no text. The terminal emulator, and turning pictures into escape sequences, come from
+  extra/tui and are taken on trust.
+- That `--exact-size` changes no timing, and that an old run gives the same take as ever without it.
 - Wording the messages, with the order and the count of a refusal's cues.
 - Saving and loading a run, writing the frames as asciicast, and playing them.
 
