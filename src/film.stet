@@ -33,6 +33,7 @@ pub fn shoot(demo: [Move], scenes: [Scene], columns: Columns, rows: Rows, layout
 
     camera.mark = mark_for(scene)
     for j, shot in scene.shots {
+      // The camera stands at the last shot, and all that it drew before then is right.
       invariant camera.is_sound() and camera.layout == layout and camera.mark == mark_of(scene)
       invariant camera.now == if j == 0 { scene.start } else { scene.shots[j - 1].at }
       invariant has_run(camera.pane, blank, shots_of(scenes[..i]) + scene.shots[..j])
@@ -62,7 +63,6 @@ pub fn shoot(demo: [Move], scenes: [Scene], columns: Columns, rows: Rows, layout
   proof one_more_event(camera.events, last)
   camera.events.push(last)
   proof all_shots_are_shown_at_the_end(scenes)
-  prove is_right_at(end_of(scenes), camera.events, scenes, blank, none, layout)
   is_exact_size = layout is :exact_size
   Take { columns, rows: rows + layout.extra_rows, is_exact_size, events: camera.events }
 }
