@@ -7,14 +7,17 @@ pub const mark_style = Style { color: :black, background: :yellow }
 // as in a progress bar, so any wording in empty space comes before those.
 pub fn put_mark(edit frame: Frame, wordings: [Text]) {
   rows = frame.runs()
-  var gaps = List<Gap>()
-  for row, runs in rows { gaps.append(gaps_in(runs, row, frame.columns)) }
-  gaps.sort_by(gap => (gap.end < frame.columns, -gap.row, -gap.end))
+  for may_cover_paint in [false, true] {
+    var gaps = List<Gap>()
+    for row, runs in rows {
+      gaps.append(gaps_in(runs, row, frame.columns, may_cover_paint))
+    }
 
-  for is_painted in [false, true] {
+    gaps.sort_by(gap => (gap.end < frame.columns, -gap.row, -gap.end))
+
     for wording in wordings {
       for gap in gaps {
-        if gap.is_painted != is_painted or gap.end - gap.start < wording.size { continue }
+        if gap.end - gap.start < wording.size { continue }
         if put_over_spaces(edit frame, gap.end - wording.size, gap.row, wording) { return }
       }
     }
@@ -23,37 +26,33 @@ pub fn put_mark(edit frame: Frame, wordings: [Text]) {
   highlight(edit frame, rows.size - 1, rows[rows.size - 1])
 }
 
-// Spaces that are side by side in a row, and look the same.
-data Gap { row: Int, start: Int, end: Int, is_painted: Bool }
+// Spaces that are side by side in a row.
+data Gap { row: Int, start: Int, end: Int }
 
 // One space alone is left out, since it only parts two words.
-fn gaps_in(runs: [Run], row: Int, columns: Int) -> List<Gap> {
-  var gaps = List<Gap>(), column = 0
-  whole_row = runs + [Run { text: " ".repeat(max(columns - tui.row_width(runs), 0)) }]
-  for alike in whole_row.chunks_by(run => paint_of(run.style)) {
-    text = text_of(alike)
-    is_painted = paint_of(alike[0].style) is not none
-    var at = 0
-    while at < text.size {
-      start = at + (text[at..].find_bytes("  ") else text.size - at)
-      column += tui.display_width(text[at..start])
-      at = text.skip(start, " ")
-      if at == start { break }
-      gaps.push(Gap { row, start: column, end: column + at - start, is_painted })
-      column += at - start
-    }
+fn gaps_in(runs: [Run], row: Int, columns: Int, may_cover_paint: Bool) -> List<Gap> {
+  var text = ""
+  for run in runs {
+    is_kept = shows_on_spaces(run.style) and not may_cover_paint
+    text.add(if is_kept { run.text.replace(" ", "_") } else { run.text })
+  }
+
+  text.add(" ".repeat(max(columns - tui.display_width(text), 0)))
+  var gaps = List<Gap>(), at = 0, column = 0
+  while text[at..].find_bytes("  ") is some(offset) {
+    start = column + tui.display_width(text[at..at + offset])
+    after = text.skip(at + offset, " ")
+    column = start + after - (at + offset)
+    gaps.push(Gap { row, start, end: column })
+    at = after
   }
 
   gaps
 }
 
-// The style, if it shows on a space.
-fn paint_of(style: Style) -> Style? {
-  shows = style.background is not :usual or style.reverse or style.underline or style.strike
-  if shows { style } else { none }
+fn shows_on_spaces(style: Style) -> Bool {
+  style.background is not :usual or style.reverse or style.underline or style.strike
 }
-
-fn text_of(runs: [Run]) -> Text { runs.map(run => run.text).join("") }
 
 // A gap is measured from its row's text, which can mislead, as when two cells read as one emoji. So
 // this checks that wiping those cells would lose nothing, and otherwise returns false.
@@ -69,7 +68,7 @@ fn put_over_spaces(edit frame: Frame, column: Int, row: Int, wording: Str) -> Bo
 fn highlight(edit frame: Frame, row: Int, runs: [Run]) {
   style = Style { ..mark_style, reverse: runs.any(run => is_on_yellow(run.style)) }
   frame.put(0, row, " ".repeat(frame.columns), style)
-  frame.put(0, row, text_of(runs), style)
+  frame.put(0, row, runs.map(run => run.text).join(""), style)
 }
 
 fn is_on_yellow(style: Style) -> Bool {

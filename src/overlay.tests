@@ -39,6 +39,11 @@ test "painted spaces are only used if no empty ones will do" {
   expect marked_rows([full, bar]) == [full, "       >> wait shortened"]
 }
 
+test "spaces in different colors are room for a mark too" {
+  expect marked_rows([full, "{full[..23]}^[43m ^[m "]) == [full, "{full[..23]}>>"]
+  expect marked_rows([full, "^[43mwor ^[m ^[43m{full[5..]}"]) == [full, "wor>>{full[5..]}"]
+}
+
 test "a full screen keeps its text, and its bottom row changes color" {
   (codes, reverse) = each(("0", false), ("30;43", true), ("33;7", true), ("30;43;7", false))
   last = "one two 漢字 four five 6."
