@@ -153,37 +153,34 @@ fixes to that. Which results need a hold is decided at each `fit`.
 
 ## What's proved, and what's tested
 
-The proofs begin at a script and subtitles that have been read and the bytes that the terminal gives, and
-end at the frames that are saved. These are proved:
+The proofs start from the script and the subtitles once they've been read, and from the terminal's output and
+its measured times. They end at the take's frames. These are proved:
 
-- **Placing.** A phrase is placed at the start of its own words in the narration, plus its shift, and is an
-  estimate just if its first word's time is. That's the place that its `#` picks, or else the only one.
-  Placing is refused just if some cue can't be placed, and then has every such cue, in order, and no other.
-- **Writing in.** A take is made from the script with the placed times written into its lines, and nothing
+- **Placing.** A phrase's time is the start of its first word, plus its shift, at the place that its `#` picks,
+  or else the only place. It's called an estimate exactly when that word's time is one. Placing fails only if a
+  cue can't be placed, and then lists every such cue, in order, and no other.
+- **Phrases and plain times.** A take is made from your script with the placed times written in, and nothing
   else changed. `make` runs no command until every cue is placed, and `cues` runs none.
 - **The run** has all the output that was read from the terminal, once and in order, and nothing else.
-- **Cues.** Each cued wait ends at the script's time to the microsecond, and the output that ended it is
-  first shown then. The take ends at `end`.
-- **Typing.** Each line's keys are timed within that line's speeds, from its first key to Enter.
-- **Reading.** Each pause is within its line's limits, except that the first has no upper one. Only a
-  cued result is held, and for no longer than the longest pause. One that was found to vanish is held
-  for at least the shortest pause, and for a frame if the longest allows. A hold shows all its output
-  as it begins.
-- **Waits.** A wait keeps its real length, or else is shortened to no less than 0.8s.
-- **Frames.** At every microsecond, the picture that was last drawn has the screen made by all the
-  output that's due by then, in order, and by no other. It has a mark, with both lengths, for the whole
-  of each shortened wait and at no other time.
+- **Cues.** The output that was found to bring a cued result is first shown at the cue's time, to the
+  microsecond. The take ends at `end`.
+- **Typing.** Each line's average speed, from its first key to Enter, is within your limits.
+- **Reading.** Each pause is within your limits, except that the first may be longer.
+- **Holds.** Only a cued result is held, and for no more than the longest pause. One that was found to vanish is
+  held for at least the shortest pause, and for a frame if the longest allows. A hold shows all its output as it
+  begins.
+- **Waits.** A wait keeps its measured length, or else is shortened to no less than 0.8s. A mark is asked for all
+  through each shortened wait, and at no other time. Drawing the mark is only tested.
+- **Frames.** Each frame is drawn from all the output that the take has reached, in order, and from no other.
 - **Size.** An exact-size take has the script's columns and rows, and any other has one more row.
-- **Refusals.** A take is only refused if no timing could meet all the cues, or if a cue can't be held and
-  its result was found to be wiped. A timing keeps each key, pause, hold and wait within its limits. The
-  keys keep the typist's rhythm, but may use the whole range of speeds, to a microsecond a key. A cue
-  can't be held if its longest pause is 0. It's wiped if the rest of the output at its cue takes its result
-  off the screen. That's judged in one such timing, and if there's a take, in the take's own.
-- **Faults.** One refusal has every cue of both kinds, and no other. For a cue that can't be reached from
-  the one before it, it has the exact time that's lacking or left over.
+- **Refusals.** A take is refused for only two reasons. One is that no pacing could meet every cue within the
+  limits above, keeping the typist's rhythm. The other is that a cue's longest pause is 0, so it can't be held,
+  and its result was found to be wiped at once in the pacing that was picked.
+- **Faults.** One refusal has every cue that's at fault in either way, and no other. If a cue can't be reached
+  from the one before it, the refusal has the exact time that's lacking or left over.
 - **Answers.** No key of a `type` or a `press` is sent once its command has been seen to end.
-- **Bursts.** Moving a burst into its result's hold keeps the output's order and the next wait's length,
-  and takes neither the next result nor anything that came after 20 ms.
+- **Bursts.** Showing a burst along with its result doesn't reorder the output or shorten the next wait. That
+  step brings forward neither the next result nor anything that came more than 20 ms later.
 
 The rest is only tested:
 
@@ -192,15 +189,18 @@ The rest is only tested:
 - The reason that's given for a cue that can't be placed, and that the times `cues` prints read back as the
   ones that were placed.
 - Driving bash, seeing that a command has ended, and throwing away the keys that it didn't read.
-- Finding a result on the screen, and so that the output which ended a wait is what brought its result.
+- Measuring the real run's times, which decide whether a wait counts as shortened.
+- **Finding a result on the screen.** If it's found too late or too soon, the take shows it off its cue, with no
+  warning. REVIEWS.md has known cases.
 - Finding which results vanish, or are wiped at their cues. A mistake there could drop a hold, or cause or
   prevent a refusal.
-- Picking the timing in which a wipe is judged, so that a pause after the cue gets time if there's some to
+- Picking the pacing in which a wipe is judged, so that a pause after the cue gets time if there's some to
   spare. NOTES.md has the accepted exception.
-- That all of a burst is shown, and leaves its result on the screen.
-- Laying a screen and its mark out as one picture, and so that the mark in an exact-size take can be seen
-  and hides no text. The terminal emulator, and turning pictures into escape sequences, come from
-  extra/tui and are taken on trust.
+- That a cue shows all of its burst, or else the rest of its result's line, without hiding that result. And that
+  the rest of the line doesn't reveal the next result.
+- Putting the screen and its mark into one picture, with or without `--exact-size`: that the mark can be seen,
+  what it says, and that it hides no text. The terminal emulator, and turning pictures into escape sequences,
+  come from extra/tui and are taken on trust.
 - That `--exact-size` changes no timing, and that an old run gives the same take as ever without it.
 - Wording the messages, with the order and the count of a refusal's cues.
 - Saving and loading a run, writing the frames as asciicast, and playing them.
