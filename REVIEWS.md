@@ -68,3 +68,98 @@ README.md or NOTES.md allows each of these, and each was seen.
 - **The shell can run an answer** once a demo breaks the limits on the prompt, which the owner has accepted. After
   `run unset PROMPT_COMMAND`, `run PS1='$ '; sleep 1` and `type touch x`, the file existed. The run then timed out.
 - **The accepted limits on drawing are real.** An overwrite of `19` by `20` that stalled for 50 ms met `cue 4 29`.
+
+## 2027-01-07, at a05b1c8
+
+A second review, of what the first didn't try, with the built program and the real bash: IPython, prompt_toolkit,
+sqlite3, here-documents, nested shells and oncue inside itself; pauses of 0; odd variables for bash; daemons left
+behind; about 170 keys and characters through `record` and `fit`; every Unicode character in subtitles, and broken
+files; takes played in tmux, at their size and larger, beside the same output unrecorded; and 1,500 cues, 200
+commands and a line of 15 MB, none of them slow. 1,500 runs of random escape sequences gave no panic and no missed
+result. In two of those, both with broken sequences, the result wasn't on the screen at its cue, and I left that.
+
+### Bugs
+
+**4. In IPython, or at any prompt_toolkit prompt, a cue lands on the typed line and the result comes late.** With
+this `new.py`:
+
+    import time
+    from prompt_toolkit import prompt
+    name = prompt("Name: ")
+    time.sleep(3)
+    print("Created", name)
+
+and this script:
+
+    run python3 new.py
+    wait Name:
+    type my-shop
+    cue 12 my-shop
+
+- Right: `Created my-shop` appears at 0:12, as it does with `input` for `prompt`. README.md says that the echo of
+  a typed line is never a part of a result.
+- Seen, in 4 runs of 4: a take that says "appears on cue". At 0:12 there's only `Name: my-shop`, as there was just
+  before, and `Created my-shop` comes at 0:15, with no warning (rule 1).
+- So it goes with `run ipython --no-banner`, `wait In [1]:`, `type import time; time.sleep(3); print("done")` and
+  `cue 20 done`. And after `type status = "done"`, which prints nothing, `cue 12 done` still gives a take.
+- This is wider than the first gap above. Nothing is typed ahead here, and the script waits for the prompt.
+
+**5. With a shortest pause of 0, a `type` or `press` straight after a `run` goes wrong.** `greet.sh` is
+`printf "Name? "; read name; echo "Hello, $name"`.
+
+    reading 0..8s
+    run sh greet.sh
+    type Alice
+    cue 9 Hello
+
+- Right: the take shows `Name? Alice`, as it does with `reading 0.05..8s`. A pause of 0 is allowed, and the take
+  has over a second of pause there.
+- Seen, in 10 runs of 10: exit 0 with no warning, and the take shows `Name? lice` above `Hello, Alice`.
+- With `press enter` for the `type`, the program never gets its line: exit 3, "the result didn't appear before the
+  timeout". `run wc -c` and `press ctrl+d` time out too. Each did so in 5 runs of 5.
+- With `run sh serve.sh` and `press ctrl+c`, where `serve.sh` is `touch started; echo Listening; sleep 20`, there's
+  a take of `$ sh serve.sh^C`. The file isn't made, and the only warning is the usual one about exit code 130.
+- A `wait Name?` before the `type` avoids it.
+
+**6. A shell that's started on the line that activates a venv gets oncue's own prompt.**
+
+    run python3 -m venv --without-pip v
+    run . v/bin/activate && sh
+    type exit
+
+- Right: the demo's prompt, or sh's own, and nothing of oncue's. So it is if `sh` has a `run` of its own. This keeps
+  to both of README.md's limits on the prompt.
+- Seen: a take that shows `sh: 0: Bad substitution` and two rows of `${oncue_nothing[oncue_status=$?]-}…`.
+  `. v/bin/activate && env` shows that text too.
+- With `bash --norc` for `sh`: exit 3, "the command had already ended", while that shell waits at its prompt.
+
+**7. Malformed times are read as speech if the blank line before them is missing too.** It takes both slips.
+
+    1
+    00:00:01,000 --> 00:00:03,000
+    Hello
+    2
+    00:00:05,000 -> 00:00:06,000
+    ship it
+
+- Right: the file is refused at line 5, as README.md says of malformed times. With the blank line it's refused, and
+  with a whole arrow `"ship it"` is at 0:05.
+- Seen: `cues` exits 0, and puts `"ship it"` at 0:02.333. A pair of times with commas does the same in WebVTT.
+
+### Gaps for the owner to decide
+
+README.md or NOTES.md allows each of these, and each was seen.
+
+- **A result matches inside a longer word or number.** `cue 8 0 failed` was met by `10 failed`, 2 s before the real
+  `0 failed`, so the narrator would speak over the failures.
+- **A result can be up long before its cue, on a dashboard that's drawn again and again.** One frame brought
+  `db: ready` and, below it, `web: ready`. With `cue 6 web: ready` and `cue 10 db: ready`, both showed from 0:06, and
+  the second cue was met by a redraw that changed nothing.
+- **A synchronized update can be held half drawn.** A program put a frame between `ESC[?2026h` and `ESC[?2026l`, and
+  took 100 ms over it. The take held on its first row for 4 s, which a terminal with that mode never shows.
+- **A phrase can land on words that differ only in punctuation.** `"1.5 seconds"` was placed on `15 seconds`, and
+  `"we'll"` on `well`.
+- **Labels in subtitles count as speech.** `[upbeat music]` and `NARRATOR:` moved `"ship it"`, the first words that
+  are spoken in a subtitle of 3 s, 1.8 s into it. It's marked as an estimate, but no more.
+- **Some emoji differ when a take is played in tmux.** `✔️` and `⚠️` gained a space after them, and `👍🏽` lost its
+  skin tone. Terminals disagree on those widths, so look at a take in the player that you'll use.
