@@ -1,7 +1,7 @@
 # Notes
 
 ## Open questions
-1. Is a colored row enough of a mark when the screen is full? With `--exact-size` the mark has no row of its own, and the ticket doesn't say where it goes. Rule 4 needs a mark, and rules 1 and 8 need the program's text. So it goes in empty space, and where there's no room even for `>>`, the bottom row changes color and keeps its text. That has no words to explain it, but words would hide output, and a refusal would break rule 5.
+None.
 
 ## Rules that must always hold
 1. If I get a take, each result comes onto the screen at the very moment that my narrator mentions it, and not before, however my program draws it.
@@ -18,6 +18,9 @@
 12. A cue lands only on words that my narrator says, never on an unasked choice among repeats, and I hear of every cue that can't be placed before any command runs.
 13. With `--exact-size`, my take has just the columns and rows that my script asks for.
 14. Without it, a saved run gives byte for byte the take that it gave before there was such an option.
+15. My typed line never passes for a result, and never hides one that my program drew.
+16. Every key that I give a running command reaches that command, whatever my shortest pause.
+17. A phrase that's said twice is never placed without my choosing, even after a dash or in quotation marks.
 
 ## Other rules
 - The limits on drawing in README.md, under "When a result appears" and "What a cue shows", are accepted exceptions to rules 1, 7 and 8. The 20 ms is no setting.
@@ -47,7 +50,7 @@
 - The real run types as fast and pauses as briefly as allowed, but sends a command no key within 20 ms of its result. A take slows those down, along with any output that came meanwhile.
 - A take is redrawn from the real output through a terminal emulator, in frames of 20ms. So it has no scrollback, bell or window title, and output that's replaced within one frame isn't seen.
 - With `--exact-size`, a mark hides no character. It has the longest wording that fits in empty space, at the end of a row if it can, and as low and as far right as it can. So it may move or shrink as output comes. Spaces that the program colored or underlined are only used if no empty ones will do.
-- With no room for any wording, the bottom row turns black on yellow, or yellow on black if it has a yellow background already.
+- With no room for any wording, the bottom row turns black on yellow, or yellow on black if it has a yellow background already. That's enough of a mark for rule 4.
 - After `record`, a script may change its cues and its narration, its slowest typing speed, its longest pause and its timeouts. If the keys, their rhythm, the results, the shortest pauses or the size differ, `fit` asks for a new run.
 - Each cue has to be later than the one before it. Times go to the millisecond, and up to 100 hours. A plain time or a shift that's written as more is a mistake in the script, as is `#0`, so it's reported alone.
 - `record` places no cues, so it doesn't check their order. `make`, `fit` and `cues` name all that are out of order in one message, even if every time is plain.
