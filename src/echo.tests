@@ -1,0 +1,115 @@
+import sim
+import extra/tui
+import ./fake_shell { FakeShell, perform_script }
+import ./performer { Shell, Trouble }
+
+// How many milliseconds the last of these lines waited for its result, or none if it never came.
+fn wait_for(lines: Str, steps: [Text], is_split: Bool = false) -> Int? {
+  sim.set_max_delay(0ms)
+  recorded = with Shell = FakeShell.new(if is_split { 1 } else { 4096 }, copy steps) {
+    perform_script("size 40x8\nrun demo\n{lines}") catch trouble {
+      if trouble is Trouble { problem: :ended_silently, .. } { return none }
+      fail trouble
+    }
+  }
+
+  (try recorded.clips.last_where(clip => clip.act is :result(_))).length / 1000
+}
+
+table Word | text: Str {
+  a        | "a"
+  ab       | "ab"
+  call     | "b(\"ab\")"
+  accented | "é"
+  wide     | "漢a"
+  long     | "a-very-long-name"
+}
+
+type Words = List<Word> where 1 <= it.size <= 6
+
+// `answered` is how it's drawn after Enter.
+table Prompt | asking: Str   | answered: Str {
+  absent     | ""            | ""
+  short      | "> "          | "> "
+  with_hint  | "NAME (ab): " | "NAME (ab): "
+  ticked     | "? NAME › "   | "✔ NAME · "
+}
+
+// The terminal wraps a long line, or else the editor does, perhaps to below the line's start.
+type Wrapping = by_terminal | flush_left | indented
+type Lag = Int where 0 <= it <= 12
+
+data Editor {
+  prompt: Prompt,
+  wrapping: Wrapping,
+  lag: Lag,  // How many keys it hasn't shown by the time of Enter. It has shown the first.
+  is_at_bottom: Bool,
+  redraws_each_key: Bool,
+  parks_cursor: Bool,  // Whether it leaves the cursor away from the line's end.
+  erases_first: Bool,
+  is_slow: Bool,
+}
+
+fn Editor.rows(self, prompt: Str, keys: [Char]) -> List<Text> {
+  indent = if @wrapping is :indented { tui.display_width(prompt) } else { 0 }
+  var rows: List<Text> = [prompt]
+  for key in keys {
+    if tui.display_width("{rows[rows.size - 1]}{key}") > 40 { rows.push(".".repeat(indent)) }
+    rows[rows.size - 1].push_char(key)
+  }
+
+  rows
+}
+
+fn Editor.drawing(self, prompt: Str, keys: [Char]) -> Text {
+  @rows(prompt, keys).join(if @wrapping is :by_terminal { "" } else { "|" })
+}
+
+// Goes back to the start of the prompt, when these keys are shown.
+fn Editor.back_over(self, keys: [Char]) -> Text {
+  "\r{"^[A".repeat(@rows(@prompt.asking, keys).size - 1)}"
+}
+
+// It reads the line, and has drawn it again by 100 ms after Enter.
+fn Editor.steps(self, line: Str) -> List<Text> {
+  keys = line.char_list()
+  shown = max(keys.size - @lag, 1)
+  var steps: List<Text> = ["put {"|".repeat(if @is_at_bottom { 9 } else { 0 })}{@prompt.asking}"]
+  for i in 0..keys.size {
+    steps.push("key")
+    if i >= shown { continue }
+    drawing = @drawing(@prompt.asking, keys[..i + 1])
+    if @redraws_each_key or @parks_cursor {
+      steps.push("put {@back_over(keys[..i])}{drawing}{if @parks_cursor { "\r" } else { "" }}")
+    } else {
+      steps.push("put ^[0m{drawing.trim_prefix(@drawing(@prompt.asking, keys[..i]))}")
+    }
+  }
+
+  delay = if @is_slow { 60 } else { 0 }
+  steps.extend([
+    "key",
+    "put {@back_over(keys[..shown])}{if @erases_first { "^[J" } else { "" }}",
+    "sleep {delay}",
+    "say ^[1m{@drawing(@prompt.answered, keys)}^[m",
+    "sleep {100 - delay}",
+  ])
+
+  steps
+}
+
+test "however an editor draws a typed line again, a piece of it only appears once it's printed" (
+  editor: Editor,
+  words: Words,
+  picks: (u8, u8),
+  is_printed: Bool,
+  is_split: Bool,
+) {
+  line = words.map(word => copy word.text).join(" ")
+  from_start = line.char_list()[Int(picks.0) % line.char_count()..].map(key => "{key}")
+  result = from_start.first_items(2 + Int(picks.1) % 12).join("")
+  var steps = editor.steps(line)
+  if is_printed { steps.push("say = {line}") }
+  expect wait_for("type {line}\nwait {result}", steps, is_split)
+    == if is_printed { 100 } else { none }
+}
