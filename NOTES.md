@@ -23,7 +23,7 @@ None.
 17. A phrase that's said twice is never placed without my choosing, even after a dash or in quotation marks.
 
 ## Other rules
-- The limits on drawing in README.md, under "When a result appears" and "What a cue shows", are accepted exceptions to rules 1, 7 and 8. The 20 ms is no setting.
+- The limits on drawing in README.md, under "When a result appears" and "What a cue shows", are accepted exceptions to rules 1, 7, 8 and 15. The 20 ms is no setting.
 - The prompt's variables aren't locked, so a demo can set its own prompt. Rule 6 holds within the limits that README.md gives for them.
 - A cue with too much room, even for the slowest typing and the longest pauses, is named and gives no take.
 - Typing limits apply to each line's average, and not to each key.
@@ -32,7 +32,7 @@ None.
 - Text that only looks the same doesn't match, such as `é` for `e` and a combining accent, or `✔` for its emoji form.
 - The echo of a `press` counts as a result. So `press ctrl+c` can cue `^C`, and after `press 2`, a cue on `2` may be met by that key.
 - Text that comes back, as when a full-screen program ends, counts as brought onto the screen.
-- In a running command, the echo of a typed line is what repeats its keys as they're typed. If none of it has come by the time of Enter, whatever follows is the command's own output, and in any case the next line is.
+- In a running command, the echo of a typed line is what repeats its keys as they're typed. If only a part has come by the time of Enter, the rest is expected to follow it. If none has, whatever follows is the command's own output.
 - A result has to appear before its command ends, so the shell's prompt is never one. A command that exits with an error only gets a warning, since a demo may mean to show one.
 - The demo waits for its last command to end, so stop a server with `press ctrl+c`. Whatever is left in the background is then ended.
 - A line that bash can't parse runs no command, so its complaint isn't a result.

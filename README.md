@@ -114,7 +114,7 @@ doesn't check the order of cues, since they can be changed before `fit`.
 For `wait` and `cue` alike, a result appears at the first moment, since the last key or result, that
 the command brings its text onto the screen. It may print the text, or change only a part of it by
 backspaces, cursor moves or erasing. Text that was already there doesn't count unless it's printed
-afresh, and the echo of a typed line is never a part of a result.
+afresh, and nor does the echo of a typed line, which has its own rule below.
 
 A half-finished overwrite doesn't count, so replacing `19` by `20` never shows `29`. Output doesn't say
 where an overwrite ends, so the rule is this: **a change is half-finished if, within 20 ms, the program
@@ -130,6 +130,17 @@ leaves it in place and changes another part of the text.** These are its limits:
 A result of several lines isn't noticed if they only come together by scrolling a part of the screen.
 A flood that keeps clearing several lines, thousands of times a second, is recorded several times more
 slowly than other output while a result is awaited.
+
+### Typed lines
+
+Nothing in the line of a `run` is ever a part of a result. For a `type`, **a typed character is an echo whenever
+it's in the place where it was typed,** however often it's erased and drawn again. So is the prompt to its left,
+if they're drawn again in one go. These are the limits:
+
+- A result that only repeats typed text, in the very same place, is missed until the next `run`.
+- A typed line that's drawn again somewhere else, even one column along, counts as a result.
+- So may a line that's typed ahead, or that hasn't begun to show by the time of Enter.
+- A preview that comes while you type can show a result before its cue.
 
 ## What a cue shows
 

@@ -113,3 +113,60 @@ test "however an editor draws a typed line again, a piece of it only appears onc
   expect wait_for("type {line}\nwait {result}", steps, is_split)
     == if is_printed { 100 } else { none }
 }
+
+// The steps of a program that echoes this line a key at a time, but not its Enter.
+fn echoing(prompt: Str, line: Str) -> List<Text> {
+  var steps: List<Text> = ["put {prompt}"]
+  for key in line.chars { steps.extend(["key", "put {key}"]) }
+  steps.push("key")
+  steps
+}
+
+test "typed text is a result if it's drawn somewhere else, or along with something new" {
+  (output, result) = each(
+    ("\r^[KCreated shop", "shop"),
+    ("\r^[KMade: shop", "Made: shop"),
+    (" -> shop", "shop"),
+    ("|Name: shop", "Name: shop"),
+  )
+
+  steps = echoing("Name: ", "shop") + ["put \rName: shop", "sleep 100", "put {output}"]
+  expect wait_for("type shop\nwait {result}", steps, each(false, true)) == 100
+}
+
+test "a prompt is a result if it asks again, but not if it's drawn again with its answer" {
+  again = each("\r^[KName: ", "\rName: ^[K", "|Name: ")
+  steps = echoing("Name: ", "shop") + ["put \r^[KName: shop", "sleep 100", "put {again}"]
+  expect wait_for("type shop\nwait Name:", steps, each(false, true)) == 100
+}
+
+test "every line of a block is still an echo when the whole block is drawn again" {
+  steps = echoing("> ", "if done:")
+    + echoing("|. ", "  go()")
+    + ["key", "say \r^[A^[J> if done:|.   go()", "sleep 100", "say done, go"]
+  expect wait_for("type if done:\ntype   go()\npress enter\nwait {each("done", "go")}", steps)
+    == 100
+}
+
+test "a line is still an echo in a field that wraps it by words, or scrolls it sideways" {
+  field = each("^[3H[ ship it ]^[4H[ today   ]^[6H", "^[3H< it today")
+  steps: List<Text> = List.filled("ship it today".size, "key")
+    + ["put {field}", "key", "put ^[2J{field}", "sleep 100", "put ^[7Htoday"]
+  expect wait_for("type ship it today\nwait today", steps) == 100
+}
+
+test "a wrapped line is an echo, though its second row has more of its beginning than its first" {
+  line = "again ".repeat(11).trim()
+  steps = echoing("Say it: ", line) + ["say \r^[ASay it: {line}"]
+  expect wait_for("type {line}\nwait again", steps) is none
+}
+
+test "a line that's typed over a hint with the same text is an echo" {
+  steps = echoing("> shop\r> ", "shop") + ["say \r> shop"]
+  expect wait_for("type shop\nwait shop", steps) is none
+}
+
+test "a later command may print its result where a line was typed" {
+  steps = echoing("^[H^[2J> ", "shop")
+  expect wait_for("type shop\nrun sleep 100; put ^[H^[2J> shop\nwait shop", steps) == 100
+}

@@ -1,5 +1,6 @@
 // The screen as the output is watched, which also knows what's only the echo of a typed line.
 import extra/tui
+import ./echo { Echoes }
 import ./passage { Passage, Rows, echo_mark }
 
 // Where a change can bring text together.
@@ -13,6 +14,7 @@ pub data Change { row: Size, before: Passage, after: Passage }
 
 pub type Monitor {
   pub readonly pane: tui.Pane,
+  pub echoes: Echoes = Echoes.new(),
   // Output waits here until it's whole, so that a mark or a query never lands in the middle of a
   // character or a sequence.
   pub readonly undrawn: List<u8> = [],
@@ -37,6 +39,18 @@ pub fn Monitor.push(edit self, byte: u8, is_in_sequence: Bool) {
 // Marks the character that has just been pushed, if all of it has been.
 pub fn Monitor.mark_echo(edit self) {
   if @whole_size() == @undrawn.size { @undrawn.extend(echo_mark) }
+}
+
+// The first key of a line has been typed into the running command.
+pub fn Monitor.begin_line(edit self) {
+  @draw()
+  @echoes.begin_line(@pane)
+}
+
+pub fn Monitor.end_line(edit self, typed: Str, is_only_indented: Bool) {
+  @draw()
+  cursor = @cursor()
+  @echoes.end_line(@pane, cursor, typed, is_only_indented)
 }
 
 // Draws what's been pushed, and returns the replies to its queries.
@@ -77,9 +91,9 @@ pub fn Monitor.begin_change(edit self, reach: Reach) {
 // Draws the pending change, and reads the passage around it before and after.
 pub fn Monitor.study_change(edit self, words: Str) -> Change {
   rows = @rows_to_change()
-  before = Passage.around(@pane, rows, words, @blank_from)
+  before = @echoes.passage(@pane, rows, words, @blank_from)
   @draw()
-  after = Passage.around(@pane, rows, words, @blank_from)
+  after = @echoes.passage(@pane, rows, words, @blank_from)
   if after.is_blank_below() { @blank_from = Size.of(rows.end - @pane.lines_scrolled) }
   Change { row: rows.first, before, after }
 }
@@ -112,7 +126,8 @@ pub fn Monitor.has_just_drawn(edit self, words: Str) -> Bool {
   var pane = copy @pane
   _ = pane.push(echo_mark)
   marked = passage.hide_echo("{words}{echo_mark}")
-  Passage.around(pane, @rows_to_change(), marked).copies(marked) > 0
+  rows = @rows_to_change()
+  @echoes.passage(pane, rows, marked).copies(marked) > 0
 }
 
 // A copy of the screen, to try the output that follows on.

@@ -9,10 +9,13 @@ pub const echo_mark = "\u{e01ef}"
 pub data Rows { first: Size, end: Size }
 
 pub type Passage {
-  rows: Rows,  // All three parts together.
+  pub readonly rows: Rows,  // All three parts together.
+  middle_rows: Rows,
   above: List<u8> = [],
   middle: List<u8>,
   below: List<u8> = [],
+  pub echoes: List<Rows> = [],   // The copies of the words that are only an echo, and don't count.
+  pub prompts: List<Rows> = [],  // Those that are in the prompt of a typed line.
 }
 
 // The screen's rows from `blank_from` down aren't read.
@@ -23,7 +26,7 @@ pub fn Passage.around(
   blank_from: Size? = none,
 ) -> Passage {
   top = pane.lines_scrolled
-  var passage = Passage { rows: middle, middle: read_rows(pane, middle) }
+  var passage = Passage { rows: middle, middle_rows: middle, middle: read_rows(pane, middle) }
   while passage.rows.first > top
       and could_end(words, passage.text())
       and is_short(passage.above, words) {
@@ -73,7 +76,19 @@ pub fn Passage.copies(self, words: [u8]) -> Int {
   above = with_single_gaps(@above)
   below = with_single_gaps(@below)
   text = concat([above.last_items(words.size - 1), @middle, below.first_items(words.size - 1)])
-  copies_in(with_single_gaps(text), words)
+  copies_in(with_single_gaps(text), words) - @in_middle(@echoes).size
+}
+
+pub fn Passage.all_copies(self, words: [u8]) -> Int { copies_in(@text(), words) - @echoes.size }
+
+// The row of the typed line whose prompt has the words, if the middle has them nowhere else.
+pub fn Passage.prompt_row(self, words: [u8]) -> Size? {
+  prompts = @in_middle(@prompts)
+  if prompts.size == @copies(words) { prompts.last()?.first } else { none }
+}
+
+fn Passage.in_middle(self, copies: [Rows]) -> List<Rows> {
+  copies.filter(rows => rows.first < @middle_rows.end and rows.end > @middle_rows.first)
 }
 
 pub fn copies_in(text: [u8], words: [u8]) -> Int {
@@ -89,11 +104,11 @@ pub fn copies_in(text: [u8], words: [u8]) -> Int {
 pub type Fate = standing | replaced | half_finished
 
 // What has become of the words that a change brought, when it turned `before` into this passage.
-// If they've gone while the change itself is still there, it was only a part of a larger one.
-pub fn Passage.fate(self, before: Passage, words: [u8], later: tui.Pane) -> Fate {
-  now = Passage.around(later, @rows, words)
+// If they've gone while the change itself is still there, it was only a part of a larger one. The
+// middle of `now` is all of this passage's rows.
+pub fn Passage.fate(self, before: Passage, words: [u8], now: Passage) -> Fate {
   gained = @copies(words) - before.copies(words)
-  if now.copies(words) > copies_in(@text(), words) - gained { return :standing }
+  if now.copies(words) > @all_copies(words) - gained { return :standing }
 
   // The change is what's left between the start and the end that the two have in common.
   var was = before.middle[..], changed = @middle[..]
@@ -146,7 +161,7 @@ fn read_row(pane: tui.Pane, number: Size) -> List<u8> {
   text
 }
 
-fn with_plain_spaces(take text: Text) -> Text {
+pub fn with_plain_spaces(take text: Text) -> Text {
   if text.is_ascii() { return text }
   var plain = ""
   for char in text.chars {

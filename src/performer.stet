@@ -8,13 +8,12 @@ part proofs/performer
 import tasks
 import extra/tui
 import ./burst { Arrived }
-import ./monitor { Change }
 import ./moves { Move }
 import ./run { Clip, Piece, Run }
 import ./screen
 import ./script { Columns, Rows }
 import ./timecode { Micros }
-import ./watcher { Watcher }
+import ./watcher { Sighting, Watcher }
 
 // A terminal with a shell on it, which prints the marks that the watcher looks for.
 pub port Shell {
@@ -199,8 +198,8 @@ fn Stage.await_result(edit self, text: Str, timeout: Micros) fails Problem {
       continue
     }
 
-    if sighting.change is some(change) and @is_half_finished(words, change, sighting.size) {
-      // Both halves get one time, so that no frame falls between them.
+    if sighting.is_in_doubt() and @is_false(words, sighting) {
+      // Both halves of the drawing get one time, so that no frame falls between them.
       while not @ahead.is_empty() { @receive(timeout) }
 
       @record(sighting.size)
@@ -236,7 +235,7 @@ fn needs_reply(edit probe: tui.Pane, output: [u8]) -> Bool {
 // No more than this is searched for the rest of an overwrite, so that a flood isn't held up.
 const one_go_bytes = 4096
 
-fn Stage.is_half_finished(edit self, words: Str, change: Change, size: Size) -> Bool fails Problem {
+fn Stage.is_false(edit self, words: Str, sighting: Sighting) -> Bool fails Problem {
   claim if succeeds { @output() == old @output() + received() }
 
   end = @clip_start + @elapsed * 1us + watcher.one_go
@@ -246,9 +245,9 @@ fn Stage.is_half_finished(edit self, words: Str, change: Change, size: Size) -> 
     if Clock.monotonic() >= end { break }
   }
 
-  var following = copy @unread[size..]
+  var following = copy @unread[sighting.size..]
   for arrival in @ahead { following.extend(arrival.bytes) }
-  @watcher.is_half_finished(words, change, following.first_items(one_go_bytes))
+  @watcher.is_false(words, sighting, following.first_items(one_go_bytes))
 }
 
 // If a take can't show all of a result's burst before it rests, the end of the line looks best. But

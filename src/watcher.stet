@@ -74,8 +74,11 @@ pub fn Watcher.flush(edit self) -> List<u8> {
 pub fn words_of(text: Str) -> Text { unicode.words(text).join(" ") }
 
 // The result came onto the screen with the first `size` bytes. Unless it was printed afresh,
-// `change` is what completed it.
-pub data Sighting { size: Size, change: Change? }
+// `change` is what completed it. If it's in the prompt of a typed line, that's on `prompt_row`.
+pub data Sighting { size: Size, change: Change?, prompt_row: Size? }
+
+// Whether the output that follows could show it to be false.
+pub fn Sighting.is_in_doubt(self) -> Bool { @change is not none or @prompt_row is not none }
 
 // Pushes bytes until they bring these words onto the screen. It's none if they've all been pushed
 // and the words haven't appeared. They arrived at `now`, counted from the start of the wait.
@@ -105,10 +108,12 @@ pub fn Watcher.push_until(edit self, words: Str, bytes: [u8], now: Duration = 0s
       is_look_owed = false
       change = @monitor.study_change(words)
       if is_afresh and change.after.copies(words) > 0 and @monitor.has_just_drawn(words) {
-        return Sighting { size: at + 1, change: none }
+        return Sighting { size: at + 1, change: none, prompt_row: change.after.prompt_row(words) }
       }
 
-      if @brings_copy(change, words, now) { return Sighting { size: at + 1, change } }
+      if @brings_copy(change, words, now) {
+        return Sighting { size: at + 1, change, prompt_row: change.after.prompt_row(words) }
+      }
     }
 
     if is_over {
@@ -173,6 +178,18 @@ fn Watcher.could_complete(self, words: Str, is_over: Bool) -> Bool {
 // One screenful of plain lines takes the cursor to the bottom, and the next scrolls the rest away.
 fn Watcher.is_screen_all_recent(self) -> Bool { @plain_lines >= 2 * @monitor.pane.rows }
 
+pub fn Watcher.is_false(self, words: Str, sighting: Sighting, following: [u8]) -> Bool {
+  sighting.change is some(change) and @is_half_finished(words, change, following)
+    or sighting.prompt_row is some(row) and @redraws_typed_line(row, following)
+}
+
+// A prompt that asks again is a result, but not one that's drawn again along with its answer.
+fn Watcher.redraws_typed_line(self, row: Size, following: [u8]) -> Bool {
+  var pane = @monitor.preview()
+  _ = pane.push(following.cut_bytes(end_mark).0.cut('\n').0)
+  @monitor.echoes.is_in_place(pane, row)
+}
+
 // Whether the change that has just brought the words was only the first part of an overwrite, which
 // the output that follows finishes.
 pub fn Watcher.is_half_finished(self, words: Str, change: Change, following: [u8]) -> Bool {
@@ -183,7 +200,8 @@ pub fn Watcher.is_half_finished(self, words: Str, change: Change, following: [u8
     size = 1 + rest_of_line(rest[1..])
     _ = pane.push(rest[..size])
     if pane.lines_scrolled != top { return false }
-    match change.after.fate(change.before, words, pane) {
+    now = @monitor.echoes.passage(pane, change.after.rows, words)
+    match change.after.fate(change.before, words, now) {
       :standing => rest = rest[size..]
       :replaced => return false
       :half_finished => return true
@@ -206,6 +224,7 @@ pub fn Watcher.forget(edit self) {
 pub fn Watcher.command_entered(edit self) {
   @phase = :starting
   @late_echo.clear()
+  @monitor.echoes.forget_places()
   @forget()
 }
 
@@ -213,6 +232,7 @@ pub fn Watcher.command_entered(edit self) {
 pub fn Watcher.key_typed(edit self, sent: [u8]) {
   if not @is_typing {
     @is_typing = true
+    @monitor.begin_line()
     @late_echo.clear()
     @forget()
   }
@@ -233,18 +253,18 @@ pub fn Watcher.line_entered(edit self, typed: Str) {
   @is_typing = false
   @late_echo.clear()
 
-  // A line editor may have drawn the whole line again, over the keys that were marked as they came.
-  if @recent.ends_with(line) { @monitor.mark_echo() }
-
   // If the indentation has been echoed, the echo has begun, though none of the words have come.
   fewest = if typed.starts_with(" ") and @is_after_space { 0 } else { 1 }
+  var is_only_indented = false
   for echoed in reverse fewest..line.size + 1 {
     if @recent.ends_with(line.bytes[..echoed]) {
       @expect_echo(line.bytes[echoed..])
+      is_only_indented = echoed == 0
       break
     }
   }
 
+  @monitor.end_line(typed, is_only_indented)
   @forget()
 }
 

@@ -1,0 +1,229 @@
+// Where the lines that were typed into a command are on the screen. A program may erase such a line
+// and draw it again, so its echo is known by its place, and not only by when it came.
+import unicode
+import extra/tui
+import ./passage { Passage, Rows }
+
+pub type Echoes {
+  before_typing: tui.Pane? = none,         // The screen as the current line was begun.
+  places: Map<Size, List<Place>> = Map(),  // By their rows.
+}
+
+pub fn Echoes.new() -> Echoes { Echoes {} }
+
+// One row of a typed line, and what's to its left. Each has a text for every column.
+data Place { prompt: List<Text>, typed: List<Text> }
+
+// One column of the screen. The second column of a wide character has no text.
+data Cell { text: Text = " ", with_marks: Text = " ", style: tui.Style = tui.Style {} }
+
+fn cells_of(runs: [tui.Run]) -> List<Cell> {
+  var cells = List<Cell>()
+  for run in runs {
+    for character in unicode.graphemes(passage.with_plain_spaces(run.text)) {
+      text = character.replace(passage.echo_mark, "")
+      cells.push(Cell { text, with_marks: character, style: run.style })
+      if tui.display_width(text) > 1 {
+        cells.push(Cell { text: "", with_marks: "", style: run.style })
+      }
+    }
+  }
+
+  cells
+}
+
+pub fn Echoes.begin_line(edit self, take pane: tui.Pane) { @before_typing = pane }
+
+// The next command draws a screen of its own.
+pub fn Echoes.forget_places(edit self) { @places.clear() }
+
+// Finds the line on the screen as Enter is pressed. What's still to be echoed will follow what's
+// there, or if only its indentation is, will begin at the cursor.
+pub fn Echoes.end_line(
+  edit self,
+  pane: tui.Pane,
+  cursor: (Size, Size),
+  typed: Str,
+  is_only_indented: Bool,
+) {
+  top = pane.lines_scrolled
+  (column, row) = (cursor.0, top + cursor.1)
+  line = cells_of([tui.Run { text: unicode.trim(typed) }]).map(cell => cell.text)
+  before = @before_typing.take()
+  var search = Search { line, rows: Map() }
+  for number in top..top + pane.rows {
+    (now, earlier) = (pane.row(number), before?.row(number) else [])
+    if number == row or now != earlier {
+      search.rows[number] = copy compare(now, earlier).first_items(pane.columns)
+    }
+  }
+
+  @places.retain((number, _) => number >= top)
+  var fragments = search.fragments(row, column)
+  if is_only_indented { fragments.push(Fragment { row, column, from: 0, size: 0 }) }
+  for fragment in fragments {
+    // A long line goes on at the left edge, or in some editors below its own start.
+    for indent in [0, fragment.column] {
+      @add_places(pane, fragment, search.line[fragment.from..], indent)
+    }
+  }
+}
+
+fn Echoes.add_places(edit self, pane: tui.Pane, start: Fragment, line: [Text], indent: Size) {
+  var rest = line, column = start.column
+  for row in start.row..start.row + pane.rows {
+    if rest.is_empty() { break }
+    var size = min(rest.size, pane.columns - column)
+    if size > 1 and rest.get(size) is some("") { size -= 1 }  // A wide character isn't split.
+    cells = cells_of(pane.row(row))
+    prompt = List.filled_by(column, i => (cells.get(i) else Cell {}).text)
+    @places.get_or_insert(row, []).push_unique(Place { prompt, typed: copy rest[..size] })
+    rest = rest[size..]
+    column = indent
+  }
+}
+
+// A line to look for, and the rows that have changed since it was begun.
+data Search { line: List<Text>, rows: Map<Size, List<Seen>> }
+
+// A space is never new.
+data Seen { text: Text, is_new: Bool }
+
+// The screen has `size` columns of the line here, beginning with its column `from`.
+data Fragment { row: Size, column: Size, from: Size, size: Size }
+
+fn compare(now: [tui.Run], earlier: [tui.Run]) -> List<Seen> {
+  old_cells = cells_of(earlier)
+  var seen = List<Seen>()
+  for i, cell in cells_of(now) {
+    was = old_cells.get(i) else Cell {}
+    is_changed = cell.text != was.text or cell.style != was.style
+    seen.push(Seen { text: cell.text, is_new: is_changed and cell.text is not (" " | "\n") })
+  }
+
+  seen
+}
+
+// Usually the line leads up to the cursor. But it may wrap, and an editor may keep its cursor
+// elsewhere. So it's also followed down the rows, from the beginning that leads furthest.
+fn Search.fragments(self, cursor_row: Size, cursor_column: Size) -> List<Fragment> {
+  var best = List<Fragment>()
+  for row, _ in @rows {
+    var chain = List<Fragment>()
+    while @longest_on(row + chain.size, reach(chain)) is some(found) { chain.push(found) }
+    if reach(chain) > reach(best) { best = chain }
+  }
+
+  last = @ending_at(cursor_row, cursor_column) else return best
+  if last.from == 0 and last.size >= reach(best) { [last] } else { best + [last] }
+}
+
+fn reach(chain: [Fragment]) -> Size { chain.last().map(last => last.from + last.size) else 0 }
+
+// The longest fragment on this row that goes on with the line after `done` of its columns.
+fn Search.longest_on(self, row: Size, done: Size) -> Fragment? {
+  from = done + (try @line[done..].find_where(text => text != " "))
+  cells = try @rows.get(row)
+  var longest: Fragment? = none
+  for column, cell in cells {
+    if not cell.is_new { continue }
+    var size: Size = 0
+    while @line.get(from + size) is some(text) and cells.get(column + size)?.text == text {
+      size += 1
+    }
+
+    if size > (longest?.size else 0) { longest = Fragment { row, column, from, size } }
+  }
+
+  longest
+}
+
+// The longest fragment that ends here. It may be from any part of the line, since an editor may
+// scroll that sideways. If it's all of it, it needn't be new, as a hint may have had the same text.
+fn Search.ending_at(self, row: Size, end_column: Size) -> Fragment? {
+  cells = try @rows.get(row)
+  var longest: Fragment? = none
+  for end in 1..=@line.size {
+    for size in 1..=min(end, end_column) {
+      (column, from) = (end_column - size, end - size)
+      cell = cells.get(column) else break
+      if cell.text != @line[from] { break }
+      if (cell.is_new or size == @line.size) and size > (longest?.size else 0) {
+        longest = Fragment { row, column, from, size }
+      }
+    }
+  }
+
+  longest
+}
+
+// What a cell has to do with the typed lines.
+type Role =
+  | typed     // It's a typed character in its place.
+  | prompt    // It's what stood to the left of one.
+  | new_text  // It's anything else on the same row.
+  | elsewhere
+
+fn role_of(cell: Cell, column: Size, places: [Place]) -> Role {
+  if places.is_empty() { return :elsewhere }
+  if places.any(place => place.typed.get(column - place.prompt.size) == cell.text) { return :typed }
+  if places.any(place => place.prompt.get(column) == cell.text) { :prompt } else { :new_text }
+}
+
+// Typed text is only a part of a result along with something new on a typed line's rows.
+fn is_echo(roles: [Role]) -> Bool { roles.has(:typed) and not roles.has(:new_text) }
+
+// Reads a passage, and tells it which copies of the words belong to typed lines.
+pub fn Echoes.passage(
+  self,
+  pane: tui.Pane,
+  middle: Rows,
+  words: [u8],
+  blank_from: Size? = none,
+) -> Passage {
+  var found = Passage.around(pane, middle, words, blank_from)
+  if @places.is_empty() or found.all_copies(words) == 0 { return found }
+
+  (text, sources) = @trace(pane, found.rows)
+  for at in 0..text.size {
+    if not text[at..].starts_with(words) { continue }
+    parts = sources[at..at + words.size]
+    roles = parts.filter_map(source => source.role)
+    rows = Rows { first: parts[0].row, end: parts[parts.size - 1].row + 1 }
+    if is_echo(roles) { found.echoes.push(rows) }
+    if roles.all(role => role is :prompt) { found.prompts.push(rows) }
+  }
+
+  found
+}
+
+// A gap has no role.
+data Source { row: Size, role: Role? }
+
+// The text of these rows as a passage has it, and where each of its bytes is from.
+fn Echoes.trace(self, pane: tui.Pane, rows: Rows) -> (List<u8>, List<Source>) {
+  var text = List<u8>(), sources = List<Source>()
+  for row in rows.first..rows.end {
+    places = @places_on(row)
+    for column, cell in cells_of(pane.row(row)) {
+      is_gap = cell.with_marks is " " | "\n"
+      if is_gap and text.last() == ' ' { continue }
+      text.extend(if is_gap { " " } else { passage.hide_echo(cell.with_marks) })
+      role = if is_gap { none } else { role_of(cell, column, places) }
+      sources.grow_to(text.size, Source { row, role })
+    }
+  }
+
+  (text, sources)
+}
+
+fn Echoes.places_on(self, row: Size) -> [Place] { @places.get(row) else [] }
+
+// Whether this row has all that was typed on it.
+pub fn Echoes.is_in_place(self, pane: tui.Pane, row: Size) -> Bool {
+  texts = cells_of(pane.row(row)).map(cell => cell.text)
+  @places_on(row).any(place => {
+    end = place.prompt.size + place.typed.size
+    end <= texts.size and texts[place.prompt.size..end] == place.typed
+  })
+}
