@@ -170,3 +170,9 @@ test "a later command may print its result where a line was typed" {
   steps = echoing("^[H^[2J> ", "shop")
   expect wait_for("type shop\nrun sleep 100; put ^[H^[2J> shop\nwait shop", steps) == 100
 }
+
+test "vim's message is a result, though its last letter is left over from the typed line" {
+  line = `:sleep 2; echo "done"`
+  steps = echoing("", line) + ["sleep 100", "put \rdon^[5G^[K"]
+  expect wait_for("type {line}\nwait done", steps, each(false, true)) == 100
+}

@@ -44,3 +44,17 @@ print("Done")
 make("run python3 ask.py named\nwait Name:\ntype my-shop\ncue 8 my-shop\ncue 8.5 Done")
 assert (first("Created my-shop"), first("Done")) == (8, 8.5)
 assert "without showing" in make("run python3 ask.py\nwait Name:\ntype my-shop\ncue 8 my-shop", code=3)
+
+# curses only sends what differs, so most of this result is what's left of the typed line.
+APP = """
+import curses, time
+def main(s):
+    curses.echo(); s.addstr("> "); s.getstr()
+    s.erase(); s.addstr(0, 0, "Deployed to staging"); s.addstr(1, 0, "3 pods"); s.refresh(); time.sleep(1.5)
+    {}
+curses.wrapper(main)
+"""
+for later in ["pass", "s.addstr(2, 0, 'Summary: Deployed to staging'); s.refresh(); time.sleep(1)"]:
+    Path("app.py").write_text(APP.format(later))
+    make("run python3 app.py\nwait >\ntype deploy to staging\ncue 8 Deployed to staging")
+    assert (first("Deployed"), first("3 pods")) == (8, 8)
