@@ -176,3 +176,51 @@ test "vim's message is a result, though its last letter is left over from the ty
   steps = echoing("", line) + ["sleep 100", "put \rdon^[5G^[K"]
   expect wait_for("type {line}\nwait done", steps, each(false, true)) == 100
 }
+
+// What a program does to a column of the typed line or its prompt. Only these draw a Z.
+type Touch = keep | draw_again | draw_z | erase
+type Touches = List<Touch> where 1 <= it.size <= 12
+
+test "a message over a typed line appears when it's drawn, whichever columns the program keeps" (
+  words: Words,
+  touches: Touches,
+  pick: u8,
+  was_redrawn: Bool,
+  is_split: Bool,
+) {
+  line = words.filter(word => word.text.is_ascii()).map(word => "{word.text} ").join("") + "b"
+  shown = "> {line}"
+  new_column = Int(pick) % shown.size
+  var message = "", output = ""
+  for column, typed in shown.char_list() {
+    touch: Touch = if column == new_column { :draw_z } else { touches[column % touches.size] }
+    drawn = match touch {
+      :keep | :draw_again => typed
+      :draw_z => 'Z'
+      :erase => ' '
+    }
+
+    message.push_char(drawn)
+    if touch is not :keep { output.add("^[{2 + column / 40};{1 + column % 40}H{drawn}") }
+  }
+
+  // The result is the part of the message's row that's around the new character.
+  row_start = new_column / 40 * 40
+  result = message[max(row_start, new_column - 6)..min(row_start + 40, message.size)]
+  var steps = echoing("> ", line)
+  if was_redrawn { steps.push("put ^[2H^[J{shown}") }
+  steps.extend(["sleep 100", "put {output}", "sleep 100", "put ^[7H{result}"])
+  expect wait_for("type {line}\nwait {result}", steps, is_split) == 100
+}
+
+test "what's left of a typed line isn't a result by itself" {
+  steps = echoing("> ", "say done") + ["put \rWait", "sleep 100", "put |done"]
+  expect wait_for("type say done\nwait done", steps, each(false, true)) == 100
+}
+
+test "a message may keep a part of a typed line that has been shifted or scrolled" {
+  output = each("\r^[4PSent", "^[S^[2HDeployed")
+  result = if output.ends_with("Sent") { "Sent to web" } else { "Deployed to web" }
+  steps = echoing("^[?1049h^[3H> ", "deploy to web") + ["sleep 100", "put {output}"]
+  expect wait_for("type deploy to web\nwait {result}", steps, each(false, true)) == 100
+}
