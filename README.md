@@ -135,9 +135,11 @@ slowly than other output while a result is awaited.
 
 Nothing in the line of a `run` is ever a part of a result. For a `type`, **a typed character is an echo whenever
 it's in the place where it was typed,** however often it's erased and drawn again. So is the prompt to its left,
-if they're drawn again in one go. These are the limits:
+if they're drawn again in one go. **A result can only include an echo if the program has drawn over that line or
+its prompt, and some of the result's text there is new.** These are the limits:
 
-- A result that only repeats typed text, in the very same place, is missed until the next `run`.
+- A result that only repeats typed text, in the very same place, is missed. If `> deploy to staging` becomes
+  `Deployed to staging`, you can cue that, but not `staging` alone.
 - A typed line that's drawn again somewhere else, even one column along, counts as a result.
 - So may a line that's typed ahead, or that hasn't begun to show by the time of Enter.
 - A preview that comes while you type can show a result before its cue.

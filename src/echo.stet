@@ -1,5 +1,6 @@
 // Where the lines that were typed into a command are on the screen. A program may erase such a line
-// and draw it again, so its echo is known by its place, and not only by when it came.
+// and draw it again, so its echo is known by its place, and not only by when it came. A program
+// that only sends what differs may also keep a part of the line in a message of its own.
 import unicode
 import extra/tui
 import ./passage { Passage, Rows }
@@ -7,6 +8,7 @@ import ./passage { Passage, Rows }
 pub type Echoes {
   before_typing: tui.Pane? = none,         // The screen as the current line was begun.
   places: Map<Size, List<Place>> = Map(),  // By their rows.
+  lines: Set<Text> = Set(),                // All that have been typed.
 }
 
 pub fn Echoes.new() -> Echoes { Echoes {} }
@@ -17,11 +19,13 @@ data Place { prompt: List<Text>, typed: List<Text> }
 // One column of the screen. The second column of a wide character has no text.
 data Cell { text: Text = " ", with_marks: Text = " ", style: tui.Style = tui.Style {} }
 
+fn Cell.is_marked(self) -> Bool { @with_marks.contains(passage.typed_mark) }
+
 fn cells_of(runs: [tui.Run]) -> List<Cell> {
   var cells = List<Cell>()
   for run in runs {
     for character in unicode.graphemes(passage.with_plain_spaces(run.text)) {
-      text = character.replace(passage.echo_mark, "")
+      text = passage.without_marks(character)
       cells.push(Cell { text, with_marks: character, style: run.style })
       if tui.display_width(text) > 1 {
         cells.push(Cell { text: "", with_marks: "", style: run.style })
@@ -58,6 +62,7 @@ pub fn Echoes.end_line(
     }
   }
 
+  @lines.add(line.join(""))
   @places.retain((number, _) => number >= top)
   var fragments = search.fragments(row, column)
   if is_only_indented { fragments.push(Fragment { row, column, from: 0, size: 0 }) }
@@ -159,19 +164,48 @@ fn Search.ending_at(self, row: Size, end_column: Size) -> Fragment? {
 
 // What a cell has to do with the typed lines.
 type Role =
-  | typed     // It's a typed character in its place.
-  | prompt    // It's what stood to the left of one.
-  | new_text  // It's anything else on the same row.
+  | untouched  // It's in a typed line that the program hasn't drawn over.
+  | typed      // It's any other typed character, which has been kept or drawn again in its place.
+  | prompt     // It's what stood to the left of one.
+  | new_text   // It's anything else on the same row.
   | elsewhere
 
-fn role_of(cell: Cell, column: Size, places: [Place]) -> Role {
-  if places.is_empty() { return :elsewhere }
-  if places.any(place => place.typed.get(column - place.prompt.size) == cell.text) { return :typed }
-  if places.any(place => place.prompt.get(column) == cell.text) { :prompt } else { :new_text }
+// Typed text is only a part of a result once the program has drawn over its line, and then only
+// along with something new there.
+fn is_echo(roles: [Role]) -> Bool {
+  roles.has(:untouched) or roles.has(:typed) and not roles.has(:new_text)
 }
 
-// Typed text is only a part of a result along with something new on a typed line's rows.
-fn is_echo(roles: [Role]) -> Bool { roles.has(:typed) and not roles.has(:new_text) }
+fn Echoes.roles_on(self, row: Size, cells: [Cell]) -> List<Role> {
+  places = @places_on(row)
+  texts = cells.map(cell => cell.text)
+  marked = marked_text(cells)
+  if places.is_empty() and marked.is_empty() { return List.filled(cells.size, Role.elsewhere) }
+
+  is_untouched = @lines.has(marked) and places.all(place => texts.starts_with(place.prompt))
+  List.filled_by(cells.size, column => {
+    text = texts[column]
+    if cells[column].is_marked() {
+      if is_untouched { Role.untouched } else { :typed }
+    } else if places.any(place => place.typed.get(column - place.prompt.size) == text) {
+      :typed
+    } else if places.any(place => place.prompt.get(column) == text) {
+      :prompt
+    } else {
+      :new_text
+    }
+  })
+}
+
+// What's left of a row's first echo. Any other text in the midst of it leaves a line break.
+fn marked_text(cells: [Cell]) -> Text {
+  var text = ""
+  for cell in cells {
+    text.add(if cell.is_marked() or cell.text == " " { cell.text } else { "\n" })
+  }
+
+  text.trim()
+}
 
 // Reads a passage, and tells it which copies of the words belong to typed lines.
 pub fn Echoes.passage(
@@ -182,7 +216,7 @@ pub fn Echoes.passage(
   blank_from: Size? = none,
 ) -> Passage {
   var found = Passage.around(pane, middle, words, blank_from)
-  if @places.is_empty() or found.all_copies(words) == 0 { return found }
+  if @lines.is_empty() or found.all_copies(words) == 0 { return found }
 
   (text, sources) = @trace(pane, found.rows)
   for at in 0..text.size {
@@ -204,12 +238,14 @@ data Source { row: Size, role: Role? }
 fn Echoes.trace(self, pane: tui.Pane, rows: Rows) -> (List<u8>, List<Source>) {
   var text = List<u8>(), sources = List<Source>()
   for row in rows.first..rows.end {
-    places = @places_on(row)
-    for column, cell in cells_of(pane.row(row)) {
-      is_gap = cell.with_marks is " " | "\n"
+    cells = cells_of(pane.row(row))
+    roles = @roles_on(row, cells)
+    for column, cell in cells {
+      shown = passage.hide_echo(cell.with_marks)
+      is_gap = shown is " " | "\n"
       if is_gap and text.last() == ' ' { continue }
-      text.extend(if is_gap { " " } else { passage.hide_echo(cell.with_marks) })
-      role = if is_gap { none } else { role_of(cell, column, places) }
+      text.extend(if is_gap { " " } else { shown })
+      role = if is_gap { none } else { roles[column] }
       sources.grow_to(text.size, Source { row, role })
     }
   }

@@ -213,6 +213,11 @@ test "a message over a typed line appears when it's drawn, whichever columns the
   expect wait_for("type {line}\nwait {result}", steps, is_split) == 100
 }
 
+test "a message may differ from a typed line only where that has a space" {
+  steps = echoing("> ", "my shop") + ["sleep 100", "put ^[5G-"]
+  expect wait_for("type my shop\nwait my-shop", steps) == 100
+}
+
 test "what's left of a typed line isn't a result by itself" {
   steps = echoing("> ", "say done") + ["put \rWait", "sleep 100", "put |done"]
   expect wait_for("type say done\nwait done", steps, each(false, true)) == 100

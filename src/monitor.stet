@@ -37,8 +37,8 @@ pub fn Monitor.push(edit self, byte: u8, is_in_sequence: Bool) {
 }
 
 // Marks the character that has just been pushed, if all of it has been.
-pub fn Monitor.mark_echo(edit self) {
-  if @whole_size() == @undrawn.size { @undrawn.extend(echo_mark) }
+pub fn Monitor.mark_echo(edit self, mark: Str) {
+  if @whole_size() == @undrawn.size { @undrawn.extend(mark) }
 }
 
 // The first key of a line has been typed into the running command.
@@ -137,4 +137,4 @@ pub fn Monitor.preview(self) -> tui.Pane {
   pane
 }
 
-pub fn Monitor.text(self) -> Text { @pane.frame(0).text().replace(echo_mark, "").trim_end() }
+pub fn Monitor.text(self) -> Text { passage.without_marks(@pane.frame(0).text()).trim_end() }

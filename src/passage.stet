@@ -1,9 +1,12 @@
 // Some rows of the screen, with as much of the rows around them as a result could run on into.
 import extra/tui
 
-// This follows each character of an echo. It's a variation selector, so it takes no column, and
-// stays with its cell through any scrolling. It's never recorded.
-pub const echo_mark = "\u{e01ef}"
+// One of these follows each character of an echo. They're variation selectors, so they take no
+// column, and stay with their cell through any scrolling. They're never recorded.
+pub const echo_mark = "\u{e01ef}"   // For the shell's own line, which no result may include.
+pub const typed_mark = "\u{e01ee}"  // For a line that was typed into a command.
+
+pub fn without_marks(text: Str) -> Text { text.replace(echo_mark, "").replace(typed_mark, "") }
 
 // Rows are numbered as `Pane.row` does, so they keep their numbers as the screen scrolls.
 pub data Rows { first: Size, end: Size }
@@ -171,9 +174,11 @@ pub fn with_plain_spaces(take text: Text) -> Text {
   plain
 }
 
-// Each marked character becomes a NUL, which no result has.
+// Each character with an `echo_mark` becomes a NUL, which no result has.
 pub fn hide_echo(text: Str) -> Text {
-  var hidden = "", rest = text
+  if text.is_ascii() { return text }
+  plain = text.replace(typed_mark, "")
+  var hidden = "", rest = plain[..]
   while rest.cut_text(echo_mark) is (before, some(after)) {
     hidden.add(before)
     _ = hidden.pop()

@@ -313,11 +313,17 @@ test "an echo is no part of a result, though it's beside the output or comes bac
     ("wait demo World", "say World"),
     ("press q\nwait demo", "put ^[?1049h, key, put ^[?1049l"),
     ("type Zoë\nwait Zoë World", "put Name? , ask, say World"),
-    ("type Zoë\nwait Name: Z", "put Name? , ask, put ^[A^[5G:"),
+    ("type Zoë\nwait Zoë!", "put Name? , ask, put ^[A^[10G!"),
+    ("type Zoë\nwait Z", "put Name? , ask, put ^[A^[5G:"),
     ("type Zoë\nwait Zoë", "ask, put ^[?1049h, sleep 100, put ^[?1049l"),
   )
 
   expect wait_for(lines, demo, read_size) is none
+}
+
+// It's what curses would send to erase the line and show this message.
+test "a result that's drawn over a prompt may keep the answer" {
+  expect wait_for("type Zoë\nwait Name: Z", "put Name? , ask, put ^[A^[5G:", each(1, 4096)) == 0
 }
 
 test "what a program draws while a line is typed can become a part of a result" {

@@ -293,7 +293,9 @@ pub fn Watcher.push(edit self, byte: u8) {
   }
 
   @monitor.push(byte, is_in_sequence: @lexer is not :text)
-  if is_echo { @monitor.mark_echo() }
+  if is_echo {
+    @monitor.mark_echo(if @phase is :running { passage.typed_mark } else { passage.echo_mark })
+  }
 }
 
 fn Watcher.push_after_escape(edit self, byte: u8) {
