@@ -182,6 +182,11 @@ test "a half-finished overwrite isn't a result, however it's written or split" {
   expect wait_for("wait Passed: {result}", demo, read_size) is none
 }
 
+test "a result counts though the overwrite that brought it also showed it halfway" {
+  demo = "put abexe, sleep 100, put ^[2G ^[3G ^[4G ^[6G, sleep 100"
+  expect wait_for("wait a e", demo, each(1, 4096)) == 100
+}
+
 test "text that's half rubbed out isn't a result" {
   expect wait_for("wait a c", "put a bc, sleep 100, put <<  ^[m, sleep 100", each(1, 4096)) is none
 }
