@@ -187,6 +187,24 @@ test "a result counts though the overwrite that brought it also showed it halfwa
   expect wait_for("wait a e", demo, each(1, 4096)) == 100
 }
 
+// For each column, whether it has an a or a b, and whether that's then erased.
+type Letters = List<(Bool, Bool)> where 1 <= it.size <= 12
+
+test "what's left when letters are erased one by one in one go is a result, whatever came between" (
+  letters: Letters,
+) {
+  var row = "#", left = "#", erasures = ""
+  for i, (is_a, is_erased) in letters {
+    letter = if is_a { "a" } else { "b" }
+    row.add(letter)
+    left.add(if is_erased { " " } else { letter })
+    if is_erased { erasures.add("^[{i + 2}G^[X") }
+  }
+
+  if row.contains(watcher.words_of(left)) { return }
+  expect wait_for("wait {left}", "put {row}, sleep 100, put {erasures}, sleep 100", 4096) == 100
+}
+
 test "text that's half rubbed out isn't a result" {
   expect wait_for("wait a c", "put a bc, sleep 100, put <<  ^[m, sleep 100", each(1, 4096)) is none
 }
