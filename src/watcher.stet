@@ -50,15 +50,15 @@ pub type Watcher {
   plain_lines: Int = 0,
   is_after_return: Bool = false,  // Whether the cursor has gone back to the start of this line.
   was_printed: [Bool; 128] = [false; 128],  // For each character of ASCII, since the demo began.
-  last_loss: Loss? = none,
+  baseline: Baseline? = none,
   is_typing: Bool = false,
   is_after_space: Bool = false,  // Whether `recent` ends with a real space, and not another gap.
   // The end of a typed line, whose echo is still to come.
   late_echo: Deque<u8> = Deque(),
 }
 
-// A change took a copy of the result off the screen, from a passage that had this many.
-data Loss { at: Duration, row: Size, copies: Int }
+// A passage had this many copies of the result, until a change took one off or brought a false one.
+data Baseline { at: Duration, row: Size, copies: Int }
 
 pub fn Watcher.new(columns: Columns, rows: Rows) -> Watcher {
   Watcher { monitor: Monitor.new(columns, rows) }
@@ -124,15 +124,16 @@ pub fn Watcher.push_until(edit self, words: Str, bytes: [u8], now: Duration = 0s
   none
 }
 
-// Text that's erased and put back in one go never left the screen, so that's no new copy.
+// Text that's erased and put back in one go never left the screen, so that's no new copy. But a
+// half-finished one was never on it, so one that follows it is new.
 fn Watcher.brings_copy(edit self, change: Change, words: Str, now: Duration) -> Bool {
   (before, after) = (change.before.copies(words), change.after.copies(words))
-  if @last_loss is some(loss) and loss.row == change.row and now - loss.at < one_go {
-    return after > max(before, loss.copies)
+  if @baseline is some(base) and base.row == change.row and now - base.at < one_go {
+    return after > max(before, base.copies)
   }
 
-  if after < before {
-    @last_loss = Loss { at: now, row: change.row, copies: before }
+  if after != before {
+    @baseline = Baseline { at: now, row: change.row, copies: before }
   }
 
   after > before
@@ -217,7 +218,7 @@ pub fn Watcher.forget(edit self) {
   @is_after_space = false
   @stroke_start = 0
   @plain_lines = 0
-  @last_loss = none
+  @baseline = none
   @monitor.forget_blank_rows()
 }
 
