@@ -415,6 +415,72 @@ test "phrases are picked, shifted and mixed with plain times in WebVTT" with sce
   })
 }
 
+test "a phrase that's said again after a dash needs a #" with scenarios {
+  narration = """
+    1
+    00:00:01,000 --> 00:00:04,000
+    Tests pass—ship it.
+
+    2
+    00:00:10,000 --> 00:00:12,000
+    Ship it again.
+    """
+
+  with_run(() => {
+    expect narrated("cues script", "run echo one\ncue \"ship it\" one", narration)
+      == CommandResult {
+        exit_code: 2,
+        stderr: """
+          oncue: 1 cue can't be placed
+          line 2: "ship it" is said 2 times, so pick one with #: at 0:02.500, 0:10.000
+
+          """,
+      }
+  })
+}
+
+test "repeats are counted after dashes, line breaks and entities" with scenarios {
+  text = """
+    run sh app.sh
+    cue "ship it"#1 A
+    cue "ship it"#2 B
+    cue "ship it"#3 C
+    cue "we're well-known" D
+    cue "ship it"#4 E
+    """
+
+  narration = """
+    1
+    00:00:01,000 --> 00:00:04,000
+    Tests pass—ship it.
+
+    2
+    00:00:05,000 --> 00:00:07,000
+    &quot;Ship it&quot;
+
+    3
+    00:00:08,000 --> 00:00:11,000
+    Now<br>ship it.
+
+    4
+    00:00:12,000 --> 00:00:14,000
+    &lrm;We&#39;re well-known...ship it.
+    """
+
+  with_run(() => {
+    expect narrated("cues script", text, narration) == CommandResult {
+      stdout: """
+        0:02.500  line 2: "ship it"#1 (estimated)
+        0:05.000  line 3: "ship it"#2
+        0:09.000  line 4: "ship it"#3 (estimated)
+        0:12.000  line 5: "we're well-known"
+        0:13.000  line 6: "ship it"#4 (estimated)
+
+        """,
+    }
+  })
+}
+
 test "one message has every cue that can't be placed, and nothing else is done" with scenarios {
   text = """
     run touch ran
