@@ -208,6 +208,34 @@ test "each word that's written is read back, at its share of its stretch" (
   expect parse(text) == Narration { words, end: latest * 1000 }
 }
 
+const breaks: List<Text> = [
+  " ", "\n", "—", "–", "…", "...", "....", "--", "---", " - ", "<br>", "<br/>", "<BR />", "&nbsp;",
+  "&#32;", "&#8212;", "&#x2026;", "-<i>-",
+]
+
+// These may be inside a word or around it.
+const silent: List<Text> = [
+  "", "-", ".", "“", "<b>", "<bro>", "&quot;", "&apos;", "&lrm;", "&rlm;", "&#39;", "&#x27;",
+  "&#X201D;", "&#0045;",
+]
+
+fn pick(choices: [Text], number: u8) -> Str { choices[Int(number) % choices.size] }
+
+test "each word that's said is heard by itself, whatever is written in it, around it and after it" (
+  picks: [(u8, u8, u8)],
+  is_webvtt: Bool,
+) {
+  var text = "{if is_webvtt { "WEBVTT\n\n" } else { "" }}00:00:00.000 --> 00:01:00.000\n"
+  var expected = List<Text>()
+  for i, (inside, around, after) in picks {
+    quote = pick(silent, around)
+    text.add("{quote}g{pick(silent, inside)}&#111;{quote}{pick(breaks, after)}")
+    expected.push(if i == 0 { "go@0" } else { "go~{60_000 * i / picks.size}" })
+  }
+
+  expect heard(text) == expected.join(" ")
+}
+
 const scraps: List<Text> = [
   "\n",
   "\n\n",
