@@ -1,7 +1,7 @@
 # Notes
 
 ## Open questions
-None.
+1. Should every named entity of HTML be decoded? Only those that README.md lists are. So a repeat that's written with `&mdash;` or `&ldquo;` still goes unnoticed, despite rule 17.
 
 ## Rules that must always hold
 1. If I get a take, each result comes onto the screen at the very moment that my narrator mentions it, and not before, however my program draws it.
@@ -17,7 +17,7 @@ None.
 11. From one saved run, phrases give exactly the take that I'd get by writing in the times that `cues` prints.
 12. A cue lands only on words that my narrator says, never on an unasked choice among repeats, and I hear of every cue that can't be placed before any command runs.
 13. With `--exact-size`, my take has just the columns and rows that my script asks for.
-14. Without it, a saved run gives byte for byte the take that it gave before there was such an option.
+14. Without it, a saved run gives byte for byte the take that it gave before there was such an option, so long as its cues are placed at the same times. Estimates follow today's counts of words.
 15. My typed line never passes for a result, and never hides one that my program drew.
 16. Every key that I give a running command reaches that command, whatever my shortest pause.
 17. A phrase that's said twice is never placed without my choosing, even after a dash or in quotation marks.
@@ -56,7 +56,7 @@ None.
 - `record` places no cues, so it doesn't check their order. `make`, `fit` and `cues` name all that are out of order in one message, even if every time is plain.
 - Subtitles that are given are read and checked, even if the script doesn't need them.
 - `#` counts in the file's order, even where subtitles overlap and a later place is said sooner.
-- Any of Unicode's spaces separates words, and so does `&nbsp;`. A hyphen or a tag doesn't, so `well-known` is one word. Entities other than the four in README.md are read as they're written.
+- Any of Unicode's spaces separates words, and so does `&nbsp;`. `<br>` may be in capitals, or have a space before its slash. No other tag separates words, and nor do two dots. An entity's number is Unicode's, and needs its semicolon.
 - Accents and vowel signs belong to their letters, however they're encoded, so `resume` doesn't match `résumé`. `ß` matches `SS`. Turkish `ı` and `İ` match `i`, since they can't be told apart once case is ignored. Signs such as `½` count as digits.
 - A word begins at its first letter or digit, which decides its stretch if a timestamp is inside it.
 - A tag begins with `<` and a letter or `/`, and ends with `>` on the same line. SRT's `{\an8}` is a tag too, and so is a timestamp in SRT, which cuts nothing. Any other `<` is text.

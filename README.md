@@ -82,10 +82,14 @@ moment that its first word begins. Plain times mix freely with these.
 of time may shift it. `narration`, for `end` only, is the latest end of any subtitle. A phrase needs a word,
 and can't contain `"`. `record` needs no narration, and a saved run serves for any.
 
-The file is SRT or WebVTT, in UTF-8. Headers, notes, styles, identifiers, settings and tags aren't speech, and
-`&amp;`, `&lt;`, `&gt;` and `&nbsp;` stand for their characters. Words are compared whole, by their letters and
-digits alone, in any case. A phrase may run across lines and subtitles. Subtitles may overlap, but a file is
+The file is SRT or WebVTT, in UTF-8. Headers, notes, styles, identifiers, settings and tags aren't speech.
+`&amp;`, `&lt;`, `&gt;`, `&nbsp;`, `&quot;`, `&apos;`, `&lrm;`, `&rlm;` and numbered entities, such as `&#39;` or
+`&#x27;`, stand for their characters. Any other is read as it's written. Subtitles may overlap, but a file is
 refused, with its line, if it has none, or if its times are malformed or out of order.
+
+Spaces, `—`, `–`, `…`, `...` and `--` separate words, and in subtitles so does `<br>` or `<br/>`. A single hyphen
+or dot doesn't. Words are compared whole, by their letters and digits alone, in any case. A phrase may run across
+lines and subtitles.
 
 **Subtitles don't time every word, so some cues are estimates.** WebVTT's inner timestamps, such as
 `<00:04.200>`, cut a subtitle into stretches, and otherwise it's one stretch. Of the n words that begin in a

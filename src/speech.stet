@@ -12,16 +12,26 @@ pub data Stretch { start: Int, end: Int, text: Text } where 0 <= start <= end
 
 // The keys of the words in this text.
 pub fn keys_of(text: Str) -> List<Text> {
-  unicode.words(text).map(word => key_of(word)).filter(key => not key.is_empty())
+  unicode.words(spaced(text)).map(word => key_of(word)).filter(key => not key.is_empty())
+}
+
+// Dashes and ellipses separate words, so each of their bytes becomes a space.
+fn spaced(take text: Text) -> Text {
+  for separator in ["—", "–", "…", "...", "--"] {
+    text = text.replace(separator, " ".repeat(separator.size))
+  }
+
+  text
 }
 
 // Times the words of one subtitle. A word may run on from the stretch in which it begins.
 pub fn words_of(stretches: [Stretch]) -> List<Word> {
-  keys = keys_of(stretches.map(stretch => stretch.text).join(""))
-  var words = List<Word>(), is_in_word = false
+  text = spaced(stretches.map(stretch => stretch.text).join(""))
+  keys = keys_of(text)
+  var words = List<Word>(), is_in_word = false, rest = text[..]
   for stretch in stretches {
     var count = 0
-    for c in stretch.text.chars {
+    for c in rest[..stretch.text.size].chars {
       if c.is_space() {
         is_in_word = false
       } else if is_letter_or_digit(c) and not is_in_word {
@@ -30,6 +40,7 @@ pub fn words_of(stretches: [Stretch]) -> List<Word> {
       }
     }
 
+    rest = rest[stretch.text.size..]
     for k in 0..count {
       offset =
         (stretch.end - stretch.start).mul_div(k, count, :floor) else panic("k is below count")

@@ -5,6 +5,13 @@ test "words are compared by their letters and digits alone" {
   expect keys_of(each("", " ", "- – …", "♪", "✔\u{fe0f}", "\u{301}", "-\u{301}")).is_empty()
 }
 
+test "dashes and ellipses separate words, even with a timestamp inside them" {
+  expect keys_of("a{each("—", "–", "…", "...", "--")}b-c.d..e") == ["a", "bcde"]
+  words =
+    words_of([Stretch { start: 0, end: 1, text: "a-" }, Stretch { start: 1, end: 2, text: "-b" }])
+  expect words.map(word => word.start) == [0, 1000]
+}
+
 test "case is ignored in any alphabet, and so is how an accent is encoded" {
   (one, other) = each(
     ("ПРИВЕТ", "привет"),

@@ -143,7 +143,7 @@ fn add_line(edit stretches: List<Stretch>, line: Str, format: Format) fails Prob
       _ if i == 0 => decode(piece)
       (tag, some(rest)) if is_tag(tag) => {
         if format is :webvtt and is_timestamp(tag) { cut_stretch(edit stretches, tag) }
-        decode(rest)
+        if is_line_break(tag) { "\n{decode(rest)}" } else { decode(rest) }
       }
       else => "<{decode(piece)}"
     }
@@ -182,7 +182,36 @@ fn is_timestamp(inside: Str) -> Bool {
   inside.has(':') and inside.skip(0, time_chars) == inside.size
 }
 
+fn is_line_break(tag: Str) -> Bool { tag.trim_suffix("/").trim().equals_no_case_ascii("br") }
+
 fn decode(text: Str) -> Text {
-  // The ampersand comes last, so that nothing is decoded twice.
-  text.replace("&lt;", "<").replace("&gt;", ">").replace("&nbsp;", "\u{a0}").replace("&amp;", "&")
+  var plain = ""
+  for i, piece in text.split('&').list() {
+    match piece.cut(';') {
+      _ if i == 0 => plain.add(piece)
+      (name, some(rest)) if entity(name) is some(char) => plain.add("{char}{rest}")
+      else => plain.add("&{piece}")
+    }
+  }
+
+  plain
+}
+
+fn entity(name: Str) -> Char? {
+  number = name.strip_prefix("#") else return named_entity(name)
+  is_hex = number.get(0) is some('x' | 'X')
+  code = try if is_hex { number[1..].parse_digits(16) } else { number.parse_digits(10) }
+  Char.of(try u32.of(code))
+}
+
+table named_entity(name: Str) -> Char? {
+  "amp"  => '&'
+  "lt"   => '<'
+  "gt"   => '>'
+  "quot" => '"'
+  "apos" => '\''
+  "nbsp" => '\u{a0}'
+  "lrm"  => '\u{200e}'
+  "rlm"  => '\u{200f}'
+  else   => none
 }

@@ -52,6 +52,14 @@ test "tags aren't speech, but other brackets and arrows may be around some" {
 
 test "entities stand for their characters, once" {
   expect said_in_srt("R&amp;D &amp; a&nbsp;b &lt;i&gt; &amp;lt;") == "rd a b i lt"
+  expect said_in_srt("&#38;quot; &amp;#65; a&#60;br&#62;b caf&#xE9;")
+    == "quot 65 abrb {speech.keys_of("café")[0]}"
+}
+
+test "an entity that names no character is read as it's written" {
+  expect said_in_srt("&#xD800; &#1114112; &#4294967361; &#99999999999999999999;")
+    == "xd800 1114112 4294967361 99999999999999999999"
+  expect said_in_srt("&#x; &#; &#-65; &#6a; &#65 &what; &quot") == "x 65 6a 65 what quot"
 }
 
 test "numbers and times aren't speech, even if a blank line is missing" {
@@ -249,6 +257,8 @@ const scraps: List<Text> = [
   "-->",
   "NOTE",
   "STYLE",
+  "&#",
+  ";",
   "<00:01.500>",
   "\n00:00:01.000 --> 00:00:02.000\n",
 ]
