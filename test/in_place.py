@@ -11,7 +11,7 @@ def make(script, code, message, **programs):
     for name, text in programs.items():
         Path(f"{name}.sh").write_text(text)
     Path("take.cast").unlink(missing_ok=True)
-    Path("demo.cue").write_text(QUICK + script)
+    Path("demo.cue").write_text(QUICK + script, encoding="utf-8")
     command = [os.environ["PROGRAM"], "make", "demo.cue", "-o", "take.cast"]
     done = subprocess.run(command, capture_output=True, text=True)
     assert (done.returncode, done.stdout) == (code, "") and message in done.stderr, done
@@ -43,6 +43,13 @@ sleep 0.3
 printf '\033[2A\033[6G\033[Kready\033[2B\r'
 sleep 0.3
 printf '\033[1A\033[5G\033[Kready\033[1B\r'
+""")
+
+# Translated programs put invisible direction marks around names and numbers.
+make("run sh app.sh\ncue 4 Copied 3 files\ncue 6 Balance: \u200e-5", 0, "0:06.000", app=r"""
+printf 'Copied \342\201\2503\342\201\251 files\n'
+sleep 0.5
+printf 'Balance: \342\200\216-5\n'
 """)
 
 # Text that only scrolls, a half-finished overwrite and an echo aren't results.
