@@ -307,6 +307,42 @@ test "any spaces make a gap, in the output or in the script, however the result 
   }
 }
 
+// Puts each of these direction marks in before one of the text's characters, or at its end.
+fn with_direction_marks(text: Str, picks: [(u8, u8)]) -> Text {
+  marks = "\u{61c}\u{200e}\u{200f}\u{202a}\u{202b}\u{202c}\u{202d}\u{202e}\u{2066}\u{2067}\u{2068}\u{2069}".char_list()
+  var chars = text.char_list()
+  for (at, mark) in picks {
+    chars.insert(Int(at) % (chars.size + 1), marks[Int(mark) % marks.size])
+  }
+
+  chars.map(char => "{char}").join("")
+}
+
+test "direction marks count for nothing, in the output or in the script, however it's drawn" (
+  printed: [(u8, u8)],
+  awaited: [(u8, u8)],
+  is_split: Bool,
+) {
+  read_size: Size = if is_split { 1 } else { 4096 }
+  for (old_text, output) in [
+    ("", "3 é ✔"),
+    ("3 é ✔", "\r3 é ✔"),
+    ("2 é ✔", "\r3"),
+    ("3 e x", "<<<é ✔"),
+  ] {
+    demo = "put {old_text}, key, sleep 100, put {with_direction_marks(output, printed)}, sleep 100"
+    expect wait_for("press x\nwait {with_direction_marks("3 é ✔", awaited)}", demo, read_size)
+      == 100
+    expect wait_for("press x\nwait {with_direction_marks("3é", awaited)}", demo, read_size) is none
+  }
+}
+
+test "text that only looks like a result isn't one" {
+  (output, result) =
+    each(("e\u{301}", "é"), ("✔\u{fe0f} a", "✔ a"), ("\u{430}", "a"), ("a\u{200e}b", "a b"))
+  expect wait_for("wait {result}", "say {output}", 4096) is none
+}
+
 test "output that only spells a result from different places doesn't print it afresh" {
   demo = "put ^[4Hb^[3H, sleep 100, put ba, sleep 100"
   expect wait_for("wait b b", demo, 4096) is none
