@@ -29,6 +29,7 @@
 - Typing limits apply to each line's average, and not to each key.
 - The spaces that indent a `type` are keys like any others, for the typing limits and for the echo. A tab among them is refused, and so is a text of only spaces.
 - In a result, case matters, but styles and the size of gaps don't. Any of Unicode's spaces is a gap. The end of a line is a gap unless it wraps. A result has to fit on the screen.
+- Direction overrides count for nothing, as the other direction marks do. A result of only those and spaces is refused as empty.
 - Text that only looks the same doesn't match, such as `é` for `e` and a combining accent, or `✔` for its emoji form.
 - The echo of a `press` counts as a result. So `press ctrl+c` can cue `^C`, and after `press 2`, a cue on `2` may be met by that key.
 - Text that comes back, as when a full-screen program ends, counts as brought onto the screen.

@@ -166,6 +166,11 @@ test "a line that's typed over a hint with the same text is an echo" {
   expect wait_for("type shop\nwait shop", steps) is none
 }
 
+test "a direction mark in a typed line takes no place" {
+  steps = echoing("> ", "my \u{200e}shop") + ["say \r> my \u{200e}shop"]
+  expect wait_for("type my \u{200e}shop\nwait shop", steps) is none
+}
+
 test "a later command may print its result where a line was typed" {
   steps = echoing("^[H^[2J> ", "shop")
   expect wait_for("type shop\nrun sleep 100; put ^[H^[2J> shop\nwait shop", steps) == 100

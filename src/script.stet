@@ -100,12 +100,12 @@ fn Reader.read(edit self, number: Int, content: Str) fails Problem {
     // Unlike `rest`, this keeps the text's indentation.
     "type" => @add(number, :answer(plain_text(content.cut(' ').1 else "")))
     "press" => @add(number, :press(parse_key(rest) else fail Problem.bad_key))
-    "wait" => @add(number, :await(plain_text(rest), none))
+    "wait" => @add(number, :await(result_text(rest), none))
     "cue" => {
       (time, text) = cut_time(rest)
       if time.starts_with("narration") { fail Problem.only_for_end }
       cue = @next_cue(number, time)
-      @add(number, :await(plain_text(text), cue))
+      @add(number, :await(result_text(text), cue))
     }
     "end" => {
       at = @next_cue(number, rest)
@@ -181,6 +181,20 @@ fn plain_text(text: Str) -> Text fails Problem {
   if unicode.trim(text).is_empty() { fail Problem.no_text }
   if text.char_list().any(key => Int(key) is 0..=0x1f | 0x7f..=0x9f) { fail Problem.control_char }
   text
+}
+
+fn result_text(text: Str) -> Text fails Problem {
+  if unicode.trim(without_direction_marks(text)).is_empty() { fail Problem.no_text }
+  plain_text(text)
+}
+
+// Unicode's direction marks, embeddings, overrides and isolates. The screen keeps none of them.
+pub fn is_direction_mark(char: Char) -> Bool {
+  Int(char) is 0x61c | 0x200e | 0x200f | 0x202a..=0x202e | 0x2066..=0x2069
+}
+
+pub fn without_direction_marks(text: Str) -> Text {
+  unicode.split_where(text, is_direction_mark).join("")
 }
 
 // Some keys have a name, but a terminal sends nothing for them.

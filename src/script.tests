@@ -60,6 +60,7 @@ test "a mistake is named with its line" {
   expect_mistake("run", 1, :no_text)
   expect_mistake("run a\ncue 5", 2, :no_text)
   expect_mistake("run a\nwait \u{a0}", 2, :no_text)
+  expect_mistake("run a\n{each("wait", "cue 5")} \u{2068} \u{200e}\u{2069}", 2, :no_text)
   expect_mistake("run a\tb", 1, :control_char)
   expect_mistake("run a\u{80}b", 1, :control_char)
   expect_mistake("run a\npress f30", 2, :bad_key)

@@ -71,7 +71,9 @@ pub fn Watcher.flush(edit self) -> List<u8> {
 }
 
 // A result as it's compared with the output.
-pub fn words_of(text: Str) -> Text { unicode.words(text).join(" ") }
+pub fn words_of(text: Str) -> Text {
+  unicode.words(script.without_direction_marks(text)).join(" ")
+}
 
 // The result came onto the screen with the first `size` bytes. Unless it was printed afresh,
 // `change` is what completed it. If it's in the prompt of a typed line, that's on `prompt_row`.
@@ -265,7 +267,7 @@ pub fn Watcher.line_entered(edit self, typed: Str) {
     }
   }
 
-  @monitor.end_line(typed, is_only_indented)
+  @monitor.end_line(script.without_direction_marks(typed), is_only_indented)
   @forget()
 }
 
@@ -377,17 +379,17 @@ fn Watcher.show(edit self, byte: u8) -> Bool {
   is_echo = @late_echo.pop_front() == byte
   if not is_echo { @late_echo.clear() }
   if @is_typing or not is_echo { @recent.push(byte) }
-  if byte >= 128 { @simplify_last_space() }
+  if byte >= 128 { @simplify_last_char() }
   is_echo
 }
 
-// A space that isn't ASCII, such as one that doesn't break, is only known by its last byte.
-fn Watcher.simplify_last_space(edit self) {
+// A direction mark, or a space that isn't ASCII, is only known by its last byte.
+fn Watcher.simplify_last_char(edit self) {
   for size in 2..=3 {
     (char, width) = @recent.decode_char(@recent.size - size) else continue
-    if width != size or not char.is_space() { continue }
+    if width != size or not (char.is_space() or script.is_direction_mark(char)) { continue }
     @recent.truncate(@recent.size - size)
-    if @recent.last() != ' ' { @recent.push(' ') }
+    if char.is_space() and @recent.last() != ' ' { @recent.push(' ') }
     @stroke_start = min(@stroke_start, @recent.size)
     return
   }
