@@ -83,3 +83,5 @@ for change in [
     assert done.returncode == 0, (change, done.stderr)
     assert done.stderr == "oncue: line 5: warning: the command exited with 7\n", (change, done.stderr)
     assert Path("ok").read_text().split() == f"1 {change} 2 bash fail.sh 3 history > ok".split(), change
+
+assert "\n[1 0]\n" in shown('run false | true\nrun echo "[${PIPESTATUS[@]}]"')
