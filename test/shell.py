@@ -85,3 +85,20 @@ for change in [
     assert Path("ok").read_text().split() == f"1 {change} 2 bash fail.sh 3 history > ok".split(), change
 
 assert "\n[1 0]\n" in shown('run false | true\nrun echo "[${PIPESTATUS[@]}]"')
+
+# Each command finds what the one before it left, just as in a bash that has no hooks.
+PROBE = 'echo "<$? ${PIPESTATUS[*]} $_ ${REPLY-} ${BASH_REMATCH-}>"; env | grep -c ^PIPE || :'
+for lines in [
+    ["false | true"],
+    ["(exit 3) | (exit 4) | true", "# A comment runs nothing."],
+    ["! false last"],
+    ["read <<< x; [[ ab =~ b ]]"],
+    *([setting, "false | (exit 2) | true"] for setting in [*SETTINGS[:4], "set -o posix", "unset PROMPT_COMMAND"]),
+    ["PS1='$(false)> ' PS0='$(false)' PROMPT_COMMAND=false", "false | true"],
+]:
+    plain = subprocess.run(
+        ["bash", "--norc", "-i"], input="\n".join([*lines, PROBE, ""]), capture_output=True, text=True,
+        env={"PATH": os.environ["PATH"], "HISTFILE": ""}, start_new_session=True,
+    ).stdout
+    text = shown("size 200x9\n" + "".join(f"run {line}\n" for line in [*lines, PROBE]))
+    assert plain.startswith("<") and plain in text, (plain, text)
