@@ -37,7 +37,7 @@
 - A result has to appear before its command ends, so the shell's prompt is never one. A command that exits with an error only gets a warning, since a demo may mean to show one.
 - The demo waits for its last command to end, so stop a server with `press ctrl+c`. Whatever is left in the background is then ended.
 - A line that bash can't parse runs no command, so its complaint isn't a result.
-- `set -v` shows oncue's hook at each prompt. And `PIPESTATUS` is empty in the demo's own shell, as it is in any bash 5.2 that starts with a hook.
+- `set -v` shows oncue's hook at each prompt.
 - A command has ended as soon as the shell takes over again, even if its prompt is slow to come.
 - The shell is bash with no startup files, history file or `!` expansion, and its prompt is `$ `. It gets the user's variables, with a UTF-8 locale if they have none that's installed.
 - A wait is never played slower than it ran. One of 0.8s or less isn't shortened, and no wait is shortened below that.

@@ -30,14 +30,17 @@ const before_prompt = """
   PS0=$\{PS0//"$oncue_ps0_end"}$oncue_ps0_end
   PS1=$oncue_ps1_start$\{PS1//"$oncue_ps1_start"}
   PS1=$\{PS1//"$oncue_ps1_end"}$oncue_ps1_end
-  export -n PROMPT_COMMAND PS0 PS1 "$\{!oncue_@}"
+  export -n PIPESTATUS PROMPT_COMMAND PS0 PS1 "$\{!oncue_@}"
   if ((! $\{oncue_prompts-0} && BASH_VERSINFO[0] * 100 + BASH_VERSINFO[1] >= 501)); then
     PROMPT_COMMAND=('{untraced(":")}' "$PROMPT_COMMAND")
   fi
   """
 
 // This expands to nothing. It saves the exit code before a command in the prompt can replace it.
-const ps1_start = `${oncue_nothing[oncue_status=$?]-}`
+//
+// It also turns PIPESTATUS into an array. That begins as a plain variable, which bash leaves alone,
+// because bash 5.2 loses the array for good if a hook runs before any command has.
+const ps1_start = `${oncue_nothing[oncue_status=$?,PIPESTATUS[0]+=0]-}`
 
 // The prompt discards unread keys too, in case the demo has removed the hook.
 const ps1_end = `\[$(`
@@ -67,6 +70,7 @@ pub fn Bash.start(columns: Columns, rows: Rows) -> Bash fails NotStarted {
       exec.EnvVar { name: "HISTFILE", value: "" },
       exec.EnvVar { name: "PS1", value: `\[\e[1;32m\]$\[\e[0m\] ` },
       exec.unset("PS0"),
+      exec.EnvVar { name: "PIPESTATUS", value: "0" },
       exec.any_env("oncue_ps0_end", `\e]` + watcher.command_mark + `\a`),
       exec.any_env("oncue_ps1_start", ps1_start),
       exec.any_env("oncue_ps1_end", ps1_end),
