@@ -23,3 +23,24 @@ cue 10 [1 0]
 done = subprocess.run([os.environ["PROGRAM"], "make", "demo.cue", "-o", "take.cast"], capture_output=True, text=True)
 assert done.returncode == 0 and "0:03.000" in done.stderr and "0:10.000" in done.stderr, done
 assert not is_result("run echo )", "$")
+
+# Any part of any complaint counts, however the shell reads its lines. The second line fills its row.
+for setting in ["", "run set +o emacs\n", "run set -v\n", "run unset PROMPT_COMMAND\n"]:
+    for lines, text in [
+        ("run fi", "bash: syntax error near unexpected token `fi'"),
+        (f"run {'x' * 36} )", "bash"),
+        ("run if true\ntype done", "token `done'"),
+    ]:
+        assert is_result(setting + lines, text), (setting, lines)
+
+# No prompt does, and no copy of the typed line.
+for lines, text in [
+    ("run echo shop )", "shop"),
+    ("run echo shop )", ") bash"),
+    ("run if true\ntype shop )", "shop"),
+    ("run set -v\nrun true shop", "shop"),
+    ("run PS0='shop\\n'\nrun true", "shop"),
+    ("run PS1='bash: shop '\nrun fi", "shop"),
+    ("run PS2='shop '\nrun if true\ntype true\ntype done", "shop"),
+]:
+    assert not is_result(lines, text), (lines, text)
