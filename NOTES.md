@@ -36,7 +36,7 @@
 - In a running command, the echo of a typed line is what repeats its keys as they're typed. If only a part has come by the time of Enter, the rest is expected to follow it. If none has, whatever follows is the command's own output.
 - A result has to appear before its command ends, so the shell's prompt is never one. A command that exits with an error only gets a warning, since a demo may mean to show one.
 - The demo waits for its last command to end, so stop a server with `press ctrl+c`. Whatever is left in the background is then ended.
-- A line that bash can't parse runs no command, so its complaint isn't a result.
+- A line that bash can't parse runs no command, but its complaint is a result. That's known by the `bash: ` that begins each of its lines.
 - `set -v` shows oncue's hook at each prompt.
 - A command has ended as soon as the shell takes over again, even if its prompt is slow to come.
 - The shell is bash with no startup files, history file or `!` expansion, and its prompt is `$ `. It gets the user's variables, with a UTF-8 locale if they have none that's installed.

@@ -119,7 +119,8 @@ For `wait` and `cue` alike, a result appears at the first moment, since the last
 the command brings its text onto the screen. It may print the text, or change only a part of it by
 backspaces, cursor moves or erasing. Text that was already there doesn't count unless it's printed
 afresh, and nor does the echo of a typed line, which has its own rule below. Unicode's direction marks, embeddings
-and isolates count for nothing, in the output or in a result.
+and isolates count for nothing, in the output or in a result. If bash can't parse a line, its complaint is that
+line's result. The shell's prompt is never one.
 
 A half-finished overwrite doesn't count, so replacing `19` by `20` never shows `29`. Output doesn't say
 where an overwrite ends, so the rule is this: **a change is half-finished if, within 20 ms, the program

@@ -23,6 +23,10 @@ pub const prompt_mark = "133;B;oncue"
 // After an end mark, the shell throws its input away until it gets a receipt: the mark, and this.
 pub const receipt_end = "\u{1e}"
 
+// If bash can't parse a line, it starts no command. It says why on lines that begin like this,
+// which tells them from its prompts, and from the copy of the line that `set -v` prints.
+const complaint_start = "bash: "
+
 // A read may end anywhere, so output that comes this soon after a change is taken to be in one go.
 pub const one_go = 20ms
 
@@ -37,6 +41,8 @@ type Lexer = text | after_escape | control_sequence | string | string_after_esca
 pub type Watcher {
   pub readonly phase: Phase = :starting,
   pub readonly monitor: Monitor,
+  // How much of `complaint_start` the shell's current line has, or none if it began otherwise.
+  complaint: Size? = none,
   lexer: Lexer = :text,
   string: List<u8> = [],  // The inside of the current sequence.
   last_prompt: List<u8> = [],
@@ -165,7 +171,7 @@ fn Watcher.end_stroke(edit self) {
 
 // Whether the stroke so far could have completed the words with text that was on the screen.
 fn Watcher.could_complete(self, words: Str, is_over: Bool) -> Bool {
-  if @phase is not :running or @monitor.pending is none { return false }
+  if not @can_show_result() or @monitor.pending is none { return false }
   if not @is_stroke_unclear {
     if @is_screen_all_recent() { return false }
 
@@ -226,6 +232,7 @@ pub fn Watcher.forget(edit self) {
 
 pub fn Watcher.command_entered(edit self) {
   @phase = :starting
+  @complaint = none
   @late_echo.clear()
   @monitor.echoes.forget_places()
   @forget()
@@ -355,10 +362,23 @@ fn Watcher.begin_change(edit self, reach: Reach) {
   @monitor.begin_change(reach)
 }
 
+fn Watcher.can_show_result(self) -> Bool {
+  @phase is :running or @phase is :starting and @complaint is not none
+}
+
+fn Watcher.follow_complaint(edit self, byte: u8) {
+  if byte == '\n' {
+    @complaint = 0
+  } else if byte != '\r' and @complaint is some(size) and size < complaint_start.size {
+    @complaint = if byte == complaint_start[size] { size + 1 } else { none }
+  }
+}
+
 // Returns whether the byte is a part of an echo, as everything on the shell's own line is.
 fn Watcher.show(edit self, byte: u8) -> Bool {
   is_visible = byte > ' ' and byte != 0x7f
-  if @phase is not :running { return is_visible }
+  if @phase is :starting { @follow_complaint(byte) }
+  if not @can_show_result() { return is_visible }
   match byte {
     '\n' => {
       @plain_lines += 1
