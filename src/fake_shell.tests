@@ -12,9 +12,10 @@ import ./watcher
 pub type FakeShell {
   pub keys: List<u8> = [],
   pub printed: List<u8> = [],
-  pub commands: List<Text> = [],    // The lines that the shell itself has run.
+  pub commands: List<Text> = [],  // The lines that the shell itself has run.
+  pub start_delay: Duration = 0s,  // How long it takes to start a command. It loses keys meanwhile.
   pub prompt_delay: Duration = 0s,  // How long it takes to prompt, once a command has ended.
-  pub lag: Duration = 0s,           // How late the end of a command is seen.
+  pub lag: Duration = 0s,  // How late the end of a command is seen.
   unseen_until: MonotonicTime? = none,
   read_size: Size = 4096,
   demo: List<Text> = [],
@@ -49,8 +50,9 @@ pub FakeShell is Shell {
       if @steps.first() is some("ask") {
         _ = @steps.remove(0)
       } else if not @is_busy {
-        @output.extend("\u{1b}]{watcher.command_mark}\u{7}")
         @steps = if line == "demo" { @demo } else { line.split(';').map(step => copy step.trim()) }
+        @steps.insert(0, "put ^]{watcher.command_mark}\u{7}")
+        @steps.insert(0, "sleep {@start_delay.ms()}")
         @is_busy = true
         @commands.push(line)
       }

@@ -120,6 +120,29 @@ test "the shell never runs an answer, however late its command's end is seen or 
   }
 }
 
+type Brief = Int where 0 <= it < 50
+
+// The fake loses a key that comes before its `key` step, and then the command never ends.
+test "whatever the shortest pause, each key reaches a command that's ready for it within 50 ms" (
+  shortest: Brief,
+  start_delay: Tenths,
+  answers: [(Brief, Bool)],
+) {
+  sim.set_max_delay(0ms)
+  var text = "reading 0.{shortest.zero_pad(3)}..8\nrun demo", steps = List<Text>()
+  for (busy, is_line) in answers.first_items(6) {
+    text.add(if is_line { "\ntype y" } else { "\npress ctrl+d" })
+    steps.extend(["sleep {busy}", "key"])
+    if is_line { steps.push("key") }
+  }
+
+  steps.push("say Got them all")
+  with Shell = FakeShell.new(4096, steps) {
+    Shell.start_delay = start_delay * 100ms
+    _ = perform_script("{text}\nwait Got them all")
+  }
+}
+
 test "the shell's prompt isn't a result of the command before it" {
   expect perform_script("run say Price:\nwait {each("$", "Price: $")}") fails Trouble {
     problem: :ended_silently,

@@ -29,3 +29,9 @@ output("run wc -c\npress ctrl+d\nwait 0")
 
 output("run : > started; sleep 60\npress ctrl+c")
 assert Path("started").exists()
+
+# So they do if the shell is slow to start the command, or asks for more of it first.
+for setting in ["", "run PS0='$(sleep 0.3)'\n"]:
+    for command in ["run read -p 'Name? '", "run read -p \\\ntype 'Name? '", "run read -p 'Name? ' \\\npress enter"]:
+        text = output(f"{setting}{command}\ntype Alice\nrun echo \"<$REPLY>\"\nwait <Alice>")
+        assert "Name? Alice" in text, text
