@@ -49,6 +49,7 @@
 - What comes in one go with a result shows with it for `wait` too, since a `wait` may become a `cue` after `record`. The shell's next prompt is left out of it.
 - For what a cue shows, the script's next result only counts if no key comes before it, since it can't appear until after that key.
 - The real run types as fast and pauses as briefly as allowed, but sends a command no key within 20 ms of its result. A take slows those down, along with any output that came meanwhile.
+- A key that follows a `run` waits until bash has started the command or asked for another line of it, but for no more than 3s. If bracketed paste is off, as it is before bash 5.1, each further line of a command waits that long. A take shows that time as its reading pause, with no mark. Rule 16 can't cover a program that throws early keys away.
 - A take is redrawn from the real output through a terminal emulator, in frames of 20ms. So it has no scrollback, bell or window title, and output that's replaced within one frame isn't seen.
 - With `--exact-size`, a mark hides no character. It has the longest wording that fits in empty space, at the end of a row if it can, and as low and as far right as it can. So it may move or shrink as output comes. Spaces that the program colored or underlined are only used if no empty ones will do.
 - With no room for any wording, the bottom row turns black on yellow, or yellow on black if it has a yellow background already. That's enough of a mark for rule 4.

@@ -61,6 +61,9 @@ Otherwise, spaces before a line's word, before its text and at its end are dropp
 Between two cues, time goes first to a natural pace of typing and reading, then to showing waits at
 their real length, and then to slower typing and longer pauses. NOTES.md has the finer rules.
 
+**Only a `wait` makes sure that a program is ready** for a `type` or a `press`. Without one, the real run gives it
+the shortest pause, and at least 50 ms from the start of the command or from the last key. The take's pause may still be 0.
+
 A `type` or a `press` fails if its command has ended, and keys that a command never read are thrown away,
 so that the shell doesn't run them. oncue does that from a hook in `PROMPT_COMMAND`, and from `PS1`. A
 demo may change those and `PS0`, with two limits:

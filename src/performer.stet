@@ -1,8 +1,8 @@
 // Performs the moves on a terminal, and records what it shows.
 //
 // It types as fast and pauses as briefly as the script allows. So a take only ever slows those
-// down, and apart from a result's burst, the only real time that it can leave out is in the waits,
-// where that's marked.
+// down, and apart from a result's burst and a command's time to settle, the only real time that it
+// can leave out is in the waits, where that's marked.
 part proofs/performer
 
 import tasks
@@ -118,6 +118,10 @@ fn Stage.make_move(edit self, previous: Move?, move: Move, next: Move?) fails Pr
 
   claim never uses Shell.send except [Stage.press, Stage.record]
 
+  if move.act is :pause and previous?.act is some(:shell_enter | :enter(_) | :key(_)) {
+    @let_command_settle()
+  }
+
   if move.act is not (:prompt | :result(_) | :hold) { @let_pass(move.span.shortest) }
   match move.act {
     :prompt => @await_prompt(move)
@@ -132,6 +136,7 @@ fn Stage.make_move(edit self, previous: Move?, move: Move, next: Move?) fails Pr
     }
     :key(stroke) => {
       @press_in_command(stroke)
+      if stroke == enter { @watcher.enter_pressed() }
       match next?.act {
         some(:key(_) | :enter(_)) => @watcher.key_typed(@encode(stroke))
         some(:result(_)) => @watcher.forget()
@@ -140,6 +145,7 @@ fn Stage.make_move(edit self, previous: Move?, move: Move, next: Move?) fails Pr
     }
     :enter(typed) => {
       @press_in_command(enter)
+      @watcher.enter_pressed()
       @watcher.line_entered(typed)
     }
   }
@@ -156,6 +162,27 @@ fn Stage.let_pass(edit self, time: Int) fails Problem {
     @receive(time)
     @record_watched(@unread.size)
   }
+}
+
+// A command gets this long to start, or to act on a key, before the next `type` or `press`.
+const settling_time = 50_000
+
+// A shell with no bracketed paste asks for another line unnoticed, so this is all that it gets.
+const longest_start = 3 * timecode.second
+
+// A key that comes while the terminal changes hands, or changes modes, can lose its echo or its
+// meaning.
+fn Stage.let_command_settle(edit self) fails Problem {
+  claim if succeeds { @output() == old @output() + received() }
+
+  while @watcher.is_shell_busy() and @elapsed < longest_start {
+    invariant @output() == old @output() + received()
+
+    @receive(longest_start)
+    @record_watched(@unread.size)
+  }
+
+  @let_pass(@elapsed + settling_time)
 }
 
 fn Stage.await_prompt(edit self, move: Move) fails Problem {

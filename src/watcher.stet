@@ -43,6 +43,7 @@ pub type Watcher {
   pub readonly monitor: Monitor,
   // How much of `complaint_start` the shell's current line has, or none if it began otherwise.
   complaint: Size? = none,
+  wants_more: Bool = false,  // Whether the shell has asked for another line of its command.
   lexer: Lexer = :text,
   string: List<u8> = [],  // The inside of the current sequence.
   last_prompt: List<u8> = [],
@@ -233,10 +234,16 @@ pub fn Watcher.forget(edit self) {
 pub fn Watcher.command_entered(edit self) {
   @phase = :starting
   @complaint = none
+  @enter_pressed()
   @late_echo.clear()
   @monitor.echoes.forget_places()
   @forget()
 }
+
+pub fn Watcher.enter_pressed(edit self) { @wants_more = false }
+
+// Whether the shell has a line, and has yet to start its command, refuse it or ask for more.
+pub fn Watcher.is_shell_busy(self) -> Bool { @phase is :starting and not @wants_more }
 
 // A key of a line has been typed into the running command.
 pub fn Watcher.key_typed(edit self, sent: [u8]) {
@@ -341,6 +348,9 @@ fn Watcher.end_control_sequence(edit self, final: u8) {
     }
     'h' | 'l' => {
       if @names_mode([6]) { @monitor.is_in_origin_mode = final == 'h' }
+
+      // Bash turns bracketed paste on while it edits a line.
+      if @names_mode([2004]) { @wants_more = final == 'h' }
       if @names_mode([47, 1047, 1049]) {  // These switch screens.
         @begin_change(:screen)
         @is_stroke_unclear = true
