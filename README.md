@@ -62,7 +62,8 @@ Between two cues, time goes first to a natural pace of typing and reading, then 
 their real length, and then to slower typing and longer pauses. NOTES.md has the finer rules.
 
 **Only a `wait` makes sure that a program is ready** for a `type` or a `press`. Without one, the real run gives it
-the shortest pause, and at least 50 ms from the start of the command or from the last key. The take's pause may still be 0.
+the shortest pause, and at least 50 ms from the start of the command or from the last key. The take's pause
+may still be 0.
 
 A `type` or a `press` fails if its command has ended, and keys that a command never read are thrown away,
 so that the shell doesn't run them. oncue does that from a hook in `PROMPT_COMMAND`, and from `PS1`. A
@@ -144,8 +145,10 @@ slowly than other output while a result is awaited.
 
 Nothing in the line of a `run` is ever a part of a result. For a `type`, **a typed character is an echo whenever
 it's in the place where it was typed,** however often it's erased and drawn again. So is the prompt to its left,
-if they're drawn again in one go. **A result can only include an echo if the program has drawn over that line or
-its prompt, and some of the result's text there is new.** These are the limits:
+if they're drawn again in one go. That place is kept until the next `run`, or until another line is typed there.
+
+**A result can only include an echo if the program has drawn over that line or its prompt, and some of the
+result's text there is new.** These are the limits:
 
 - A result that only repeats typed text, in the very same place, is missed. If `> deploy to staging` becomes
   `Deployed to staging`, you can cue that, but not `staging` alone.

@@ -63,9 +63,11 @@ pub fn Echoes.end_line(
   }
 
   @lines.add(line.join(""))
-  @places.retain((number, _) => number >= top)
   var fragments = search.fragments(row, column)
   if is_only_indented { fragments.push(Fragment { row, column, from: 0, size: 0 }) }
+
+  // The line takes over its rows from any that was typed there before.
+  @places.retain((number, _) => number >= top and fragments.all(found => found.row != number))
   for fragment in fragments {
     // A long line goes on at the left edge, or in some editors below its own start.
     for indent in [0, fragment.column] {

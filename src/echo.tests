@@ -234,3 +234,13 @@ test "a message may keep a part of a typed line that has been shifted or scrolle
   steps = echoing("^[?1049h^[3H> ", "deploy to web") + ["sleep 100", "put {output}"]
   expect wait_for("type deploy to web\nwait {result}", steps, each(false, true)) == 100
 }
+
+test "a typed line gives up its place to the next one that's typed there" {
+  steps = echoing("> ", "done") + echoing("\r^[K> ", "next") + ["sleep 100", "put \r^[K= done"]
+  expect wait_for("type done\ntype next\nwait done", steps) == 100
+}
+
+test "two answers on one row are both echoes when it's drawn again" {
+  steps = echoing("From: ", "web") + echoing(" To: ", "db") + ["say \r^[KFrom: web To: db"]
+  expect wait_for("type web\ntype db\nwait {each("web", "db")}", steps) is none
+}
