@@ -213,10 +213,11 @@ The rest is only tested:
 - Reading subtitles: what's speech, cutting it into words, dropping case and punctuation, and timing each word.
 - The reason that's given for a cue that can't be placed, and that the times `cues` prints read back as the
   ones that were placed.
-- Driving bash, seeing that a command has ended, and throwing away the keys that it didn't read.
+- Driving bash, seeing that a command has started or ended, getting each key to it, and throwing away those that
+  it didn't read.
 - Measuring the real run's times, which decide whether a wait counts as shortened.
-- **Finding a result on the screen.** If it's found too late or too soon, the take shows it off its cue, with no
-  warning. REVIEWS.md has known cases.
+- **Finding a result on the screen,** and telling it from an echo. If it's found too late or too soon, the take
+  shows it off its cue, with no warning. REVIEWS.md has known cases.
 - Finding which results vanish, or are wiped at their cues. A mistake there could drop a hold, or cause or
   prevent a refusal.
 - Picking the pacing in which a wipe is judged, so that a pause after the cue gets time if there's some to

@@ -1,5 +1,8 @@
 # Reviews
 
+Bugs 3, 6 and 7 are still open. Bugs 1, 2, 4 and 5 are fixed, and so is the gap on repeats, except in rolling
+captions. The owner has accepted the gaps on lines typed ahead, on previews and on the yellow row.
+
 ## 2027-01-07, at e0bbdfa
 
 Tried with the built program and the real bash, watching the takes in tmux: vim, less, top, tmux, curses,

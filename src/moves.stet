@@ -35,6 +35,7 @@ pub fn spell_out(script: Script) -> List<Move> {
   var moves = List<Move>(), lines_typed = 0
   var command: Line? = none, timeout = Limits {}.timeout
   for i, line in script.lines {
+    // The moves so far are just those of the lines above this one.
     invariant moves.size == first_move(script.lines, i) and spells_lines(moves, script.lines, i)
 
     spec before = moves
