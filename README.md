@@ -122,8 +122,8 @@ doesn't check the order of cues, since they can be changed before `fit`.
 For `wait` and `cue` alike, a result appears at the first moment, since the last key or result, that
 the command brings its text onto the screen. It may print the text, or change only a part of it by
 backspaces, cursor moves or erasing. Text that was already there doesn't count unless it's printed
-afresh, and nor does the echo of a typed line, which has its own rule below. Unicode's direction marks, embeddings
-and isolates count for nothing, in the output or in a result. If bash can't parse a line, its complaint is that
+afresh, and nor does the echo of a typed line, which has its own rule below. Unicode's direction marks, embeddings,
+overrides and isolates count for nothing, in the output or in a result. If bash can't parse a line, its complaint is that
 line's result. The shell's prompt is never one.
 
 A half-finished overwrite doesn't count, so replacing `19` by `20` never shows `29`. Output doesn't say
