@@ -217,7 +217,7 @@ The rest is only tested:
   it didn't read.
 - Measuring the real run's times, which decide whether a wait counts as shortened.
 - **Finding a result on the screen,** and telling it from an echo. If it's found too late or too soon, the take
-  shows it off its cue, with no warning. REVIEWS.md has known cases.
+  shows it off its cue, with no warning. "Known limits" has some cases.
 - Finding which results vanish, or are wiped at their cues. A mistake there could drop a hold, or cause or
   prevent a refusal.
 - Picking the pacing in which a wipe is judged, so that a pause after the cue gets time if there's some to
@@ -235,3 +235,22 @@ The tests watch finished takes through a terminal emulator, for written and gene
 generated programs that draw in place, and test/ runs the built program on a real pseudo-terminal. Takes
 haven't been tried in other players. Every `fit` checks that the saved run belongs to its script, and
 that its output is in order, but can't tell if that output was edited.
+
+## Known limits
+
+These are known and unfixed, along with the limits that the sections above give.
+
+- `press alt+X` sends Alt and a small x.
+- A shell that's started on the line that activates a venv, as in `run . v/bin/activate && sh`, gets oncue's
+  prompt code. Giving it its own `run` avoids that.
+- If `PS0` is slow, its time passes in the pause before a key, with no mark.
+- A result matches inside a longer word or number, as `0 failed` does in `10 failed`.
+- On a dashboard that's drawn again and again, a result can be up before its cue.
+- A slow synchronized update, which a terminal would show all at once, is held half drawn.
+- Malformed subtitle times are read as speech if the blank line before them is missing too.
+- Only the listed entities are decoded, so another, such as `&mdash;`, can hide a repeat of a phrase.
+- Punctuation is ignored, so `"1.5 seconds"` matches `15 seconds`.
+- Labels such as `[upbeat music]` count as speech, and the lines of rolling captions count as repeats.
+- A phrase inside a Japanese sentence isn't found, since no spaces separate its words.
+- With `--exact-size`, the shortest mark, `>>`, can read as output.
+- Some emoji differ between players, so look at a take in the player that you'll use.
