@@ -1,20 +1,8 @@
 #!/usr/bin/env python3
 """Cues real runs on the narrator's words, and places an hour of them."""
-import os
-import resource
-import subprocess
 from pathlib import Path
 
-
-def oncue(command, code=0):
-    done = subprocess.run([os.environ["PROGRAM"], *command.split()], capture_output=True, text=True)
-    assert done.returncode == code, done
-    return done
-
-
-def write(name, text):
-    Path(name).write_text(text, encoding="utf-8")
-
+from helpers import cpu_seconds, oncue, write
 
 write("voice.srt", """1
 00:00:04,000 --> 00:00:06,000
@@ -47,8 +35,8 @@ end {}
 write("demo.cue", DEMO.format('"all green"', '"SHIP it, and"', '"we\'re live"+0.25', "narration+1"))
 listing = oncue("cues demo.cue --narration retake.vtt").stdout
 write("bad.cue", DEMO.format('"all red"', '"ship it"', '"live"', '"live"'))
-assert "3 cues can't be placed" in oncue("make bad.cue --narration retake.vtt -o take.cast", 2).stderr
-assert "--narration" in oncue("make demo.cue -o take.cast", 2).stderr
+assert "3 cues can't be placed" in oncue("make bad.cue --narration retake.vtt -o take.cast", code=2).stderr
+assert "--narration" in oncue("make demo.cue -o take.cast", code=2).stderr
 assert not Path("ran").exists() and not Path("take.cast").exists()
 
 sheet = oncue("make demo.cue --narration voice.srt -o take.cast").stderr
@@ -56,7 +44,7 @@ assert '''0:07.916  line 6: "Live at" appears on cue with "we're live"+0.25 (est
 assert '[7.916000,"m","Live at"]' in Path("take.cast").read_text()
 
 write("tight.cue", DEMO.format('"all green"', '"now we"', '"ship it"', "9"))
-errors = oncue("make tight.cue --narration voice.srt -o tight.cast", 1).stderr
+errors = oncue("make tight.cue --narration voice.srt -o tight.cast", code=1).stderr
 assert 'at 0:05.333 with "ship it" (estimated) leaves too little room' in errors, errors
 
 # A run needs no narration, and gives the take that the listed times would.
@@ -77,9 +65,9 @@ def place_an_hour(word, phrase):
         for n in range(1000)
     ))
     write("hour.cue", "run a\n" + "".join(f"cue {phrase(12 * n)} R\n" for n in range(1000)))
-    spent = resource.getrusage(resource.RUSAGE_CHILDREN).ru_utime
+    spent = cpu_seconds()
     times = [line.split()[0] for line in oncue("cues hour.cue --narration hour.srt").stdout.splitlines()]
-    spent = resource.getrusage(resource.RUSAGE_CHILDREN).ru_utime - spent
+    spent = cpu_seconds() - spent
     assert times == [f"{n * 36 // 600}:{n * 36 % 600 / 10:06.3f}" for n in range(1000)]
     assert spent < 1, spent
 

@@ -1,33 +1,13 @@
 #!/usr/bin/env python3
 """Records demos on a real pseudo-terminal, with the real bash."""
-import base64
-import json
-import os
 import signal
 import subprocess
 import time
 from pathlib import Path
 
-COMMAND = [os.environ["PROGRAM"], "record", "demo.cue", "-o", "run.json"]
+from helpers import PROGRAM, record, recorded_output, shown, write
+
 QUICK = "typing 500..1000\nreading 0.05..1\n"  # These are lines 1 and 2 of each script.
-
-
-def write_script(text):
-    Path("run.json").unlink(missing_ok=True)
-    Path("demo.cue").write_text(QUICK + text, encoding="utf-8")
-
-
-def record(text, code=0, **variables):
-    write_script(text)
-    done = subprocess.run(COMMAND, capture_output=True, text=True, env=os.environ | variables)
-    assert done.returncode == code, done
-    assert Path("run.json").exists() == (code == 0)
-    return done.stderr
-
-
-def output():
-    clips = json.loads(Path("run.json").read_text(encoding="utf-8"))["clips"]
-    return b"".join(base64.b64decode(p["bytes"]) for c in clips for p in c["pieces"]).decode()
 
 
 def is_running(pid_file):
@@ -36,16 +16,16 @@ def is_running(pid_file):
 
 
 # It's a real terminal of the script's size, and one shell runs every command.
-assert record("size 61x9\nrun x=$(stty size)\nrun [ -t 1 ] && echo $x!\nwait 9 61!") == ""
+shown(QUICK + "size 61x9\nrun x=$(stty size)\nrun [ -t 1 ] && echo $x!\nwait 9 61!")
 
 # Text that isn't ASCII is typed whole in any locale, on a line that wraps.
-record(f"size 40x9\nrun printf '<%s>' {'naïve→' * 9}\nwait <{'naïve→' * 9}>", LC_ALL="C")
+record(QUICK + f"size 40x9\nrun printf '<%s>' {'naïve→' * 9}\nwait <{'naïve→' * 9}>", LC_ALL="C")
 
 # So it is if the user's locale isn't installed, as often in a container or over ssh.
-record("run echo naïve | tr a-z A-Z\nwait NAïVE", LC_ALL="", LC_CTYPE="", LANG="xx_XX.UTF-8")
+record(QUICK + "run echo naïve | tr a-z A-Z\nwait NAïVE", LC_ALL="", LC_CTYPE="", LANG="xx_XX.UTF-8")
 
 # A question is answered, a password isn't shown, and Ctrl-C stops a command.
-errors = record("""run read -p 'Name? ' a; read -sp 'Word? ' b; echo "$a:${#b}"
+errors = record(QUICK + """run read -p 'Name? ' a; read -sp 'Word? ' b; echo "$a:${#b}"
 wait Name?
 type Ann
 wait Word?
@@ -53,12 +33,12 @@ type hunter2
 wait Ann:7
 run sh -c 'echo up; exec sleep 60'
 wait up
-press ctrl+c""")
+press ctrl+c""").stderr
 assert errors == "oncue: line 9: warning: the command exited with 130\n", errors
-assert "hunter2" not in output()
+assert "hunter2" not in recorded_output()
 
 # An answer reaches its program with its indentation. Python's newer prompt would add its own.
-record("""run python3 -q
+record(QUICK + """run python3 -q
 wait >>>
 type def double(n):
 type     return n * 2
@@ -66,19 +46,19 @@ press enter
 type double(21)
 cue 12 42
 press ctrl+d""", PYTHON_BASIC_REPL="1")
-Path("name.sh").write_text('printf "Name? "; IFS= read -r name; echo "length ${#name}."')
-record("run sh name.sh\nwait Name?\n  type    ab  \ncue 8 length 5.")
+write("name.sh", 'printf "Name? "; IFS= read -r name; echo "length ${#name}."')
+record(QUICK + "run sh name.sh\nwait Name?\n  type    ab  \ncue 8 length 5.")
 
 # The demo can set its own prompt, and start a shell of its own.
-record("run PS1='acme> '\nrun bash --norc\nwait bash-\ntype echo $((6*7))\nwait 42\ntype exit")
-assert "acme> " in output()
+record(QUICK + "run PS1='acme> '\nrun bash --norc\nwait bash-\ntype echo $((6*7))\nwait 42\ntype exit")
+assert "acme> " in recorded_output()
 
 # It can load a file of settings that turns on bash's strict mode.
-Path("env.sh").write_text("set -euo pipefail\nshop=acme\n")
-assert record("run . ./env.sh\nrun echo $shop\nwait acme") == ""
+write("env.sh", "set -euo pipefail\nshop=acme\n")
+shown(QUICK + "run . ./env.sh\nrun echo $shop\nwait acme")
 
 # The echo of a command isn't its result.
-errors = record("run true Done\nwait Done", code=3)
+errors = record(QUICK + "run true Done\nwait Done", code=3).stderr
 assert errors == """oncue: line 4: the command ended without showing this result
 The screen showed:
   | $ true Done
@@ -86,47 +66,48 @@ The screen showed:
 """, errors
 
 # The shell doesn't run a line that the command never read.
-record("run sleep 3\ntype touch oops\nrun echo $((6*7))\nwait 42")
+record(QUICK + "run sleep 3\ntype touch oops\nrun echo $((6*7))\nwait 42")
 assert not Path("oops").exists()
 
 # That's still so if the demo replaces or adds to the shell's hook, as a startup file may.
 for hook in ["'touch hooked'", '"$PROMPT_COMMAND; touch hooked"']:
-    assert record(f"run PROMPT_COMMAND={hook}\nrun sleep 2\ntype touch oops\nrun echo $((6*7))\nwait 42") == ""
+    shown(QUICK + f"run PROMPT_COMMAND={hook}\nrun sleep 2\ntype touch oops\nrun echo $((6*7))\nwait 42")
     assert not Path("oops").exists()
     Path("hooked").unlink()
 
 # It's so if the demo removes the hook, too.
-record("run unset PROMPT_COMMAND\nrun sleep 2\ntype touch oops\nrun echo $((6*7))\nwait 42")
+record(QUICK + "run unset PROMPT_COMMAND\nrun sleep 2\ntype touch oops\nrun echo $((6*7))\nwait 42")
 assert not Path("oops").exists()
 
 # A demo that sets PS0 still gets its results.
-record("run PS0=\nrun echo $((6*7))\nwait 42")
+record(QUICK + "run PS0=\nrun echo $((6*7))\nwait 42")
 
 # A command that fails gets its warning, though the prompt runs a command too.
-assert record("run PS1='$(true)> '\nrun false") == "oncue: line 4: warning: the command exited with 1\n"
+assert record(QUICK + "run PS1='$(true)> '\nrun false").stderr == "oncue: line 4: warning: the command exited with 1\n"
 
 # The shell doesn't get a line that's typed after the command has ended, while a slow prompt is still to come.
-errors = record("run PS1='$(sleep 3)$ '\nrun echo Sure?\nwait Sure?\nreading 1..1\ntype touch oops", code=3)
+errors = record(QUICK + "run PS1='$(sleep 3)$ '\nrun echo Sure?\nwait Sure?\nreading 1..1\ntype touch oops", code=3).stderr
 assert "line 7: the command had already ended" in errors and not Path("oops").exists(), errors
 
 # The prompt isn't a result.
-assert "without showing this result" in record("run PS1='shop> '\nrun true\nwait shop", code=3)
+record(QUICK + "run PS1='shop> '\nrun true\nwait shop", code=3, says="without showing this result")
 
-assert "line 3: the shell exited" in record("run exit", code=3)
-assert "bash didn't start" in record("run true", code=3, PATH="/nowhere")
+record(QUICK + "run exit", code=3, says="line 3: the shell exited")
+record(QUICK + "run true", code=3, says="bash didn't start", PATH="/nowhere")
 
 # Nothing outlives the demo, whether it ends well, runs out of time or is interrupted.
-record("run nohup sleep 60 >/dev/null & echo $! > left")
+record(QUICK + "run nohup sleep 60 >/dev/null & echo $! > left")
 assert not is_running("left")
 
-errors = record("timeout 2\nrun sh -c 'echo $$ > stuck; exec yes'", code=3)
+errors = record(QUICK + "timeout 2\nrun sh -c 'echo $$ > stuck; exec yes'", code=3).stderr
 assert "line 4: the command didn't end before the timeout" in errors and not is_running("stuck")
 
-write_script("run sh -c 'echo $$ > pid; mv pid busy; exec sleep 60'")
-process = subprocess.Popen(COMMAND, stderr=subprocess.DEVNULL)
+Path("demo.run").unlink(missing_ok=True)
+write("demo.cue", QUICK + "run sh -c 'echo $$ > pid; mv pid busy; exec sleep 60'")
+process = subprocess.Popen([PROGRAM, "record", "demo.cue", "-o", "demo.run"], stderr=subprocess.DEVNULL)
 while not Path("busy").exists():
     assert process.poll() is None
     time.sleep(0.05)
 process.send_signal(signal.SIGTERM)
 assert process.wait() == -signal.SIGTERM
-assert not is_running("busy") and not Path("run.json").exists()
+assert not is_running("busy") and not Path("demo.run").exists()

@@ -1,61 +1,46 @@
 #!/usr/bin/env python3
 """However the real bash is set up, it runs the script's commands and nothing else."""
-import base64
 import itertools
-import json
 import os
-import re
 import subprocess
 from pathlib import Path
 
+from helpers import record, shown, write
 
-def record(script, **variables):
-    Path("demo.cue").write_text(f"typing 900..1000\nreading 0.02..1\ntimeout 20\n{script}", encoding="utf-8")
-    command = [os.environ["PROGRAM"], "record", "demo.cue", "-o", "run.json"]
-    return subprocess.run(command, capture_output=True, text=True, env=os.environ | variables)
-
-
-def shown(script, **variables):
-    """The text of a demo that goes well, without escape sequences."""
-    done = record(script, **variables)
-    assert (done.returncode, done.stderr) == (0, ""), (script, variables, done.stderr)
-    clips = json.loads(Path("run.json").read_text(encoding="utf-8"))["clips"]
-    output = b"".join(base64.b64decode(p["bytes"]) for c in clips for p in c["pieces"]).decode()
-    return re.sub(r"\x1b\][^\a]*\a|\x1b\[[0-9;?]*[@-~]|\r", "", output)
-
+FASTEST = "typing 900..1000\nreading 0.02..1\ntimeout 20\n"
 
 # Each variable may be empty, or name a locale that's UTF-8, isn't, or isn't installed.
 for locales in itertools.product(["", "C.UTF-8", "C", "xx_XX.UTF-8"], repeat=3):
     variables = dict(zip(["LC_ALL", "LC_CTYPE", "LANG"], locales))
-    text = shown("run echo é→漢", **variables)
+    text = shown(FASTEST + "run echo é→漢", **variables)
     assert text == "$ echo é→漢\né→漢\n$ ", (variables, text)
 
 # A locale that works is left alone.
-assert "\n<>\n" in shown('run echo "<$LC_ALL>"', LC_ALL="", LC_CTYPE="", LANG="C.UTF-8")
+assert "\n<>\n" in shown(FASTEST + 'run echo "<$LC_ALL>"', LC_ALL="", LC_CTYPE="", LANG="C.UTF-8")
 
 # Whatever options and traps the demo sets, nothing of oncue's own is shown, or fails.
 SETTINGS = ["set -e", "set -u", "set -a", "set -C", "set -E; trap 'echo trapped' ERR", "set -o posix", "IFS=o"]
 for setting in [*SETTINGS, "; ".join(SETTINGS)]:
-    text = shown(f"size 200x9\nrun {setting}\nrun echo $((6*7))\nwait 42")
+    text = shown(FASTEST + f"size 200x9\nrun {setting}\nrun echo $((6*7))\nwait 42")
     assert text == f"$ {setting}\n$ echo $((6*7))\n42\n$ ", (setting, text)
 
-assert shown("run set -x\nrun echo hi") == "$ set -x\n$ echo hi\n+ echo hi\nhi\n$ "
+assert shown(FASTEST + "run set -x\nrun echo hi") == "$ set -x\n$ echo hi\n+ echo hi\nhi\n$ "
 
 # Following this takes oncue far longer than it takes to print, so it's late in seeing the command end.
 # Whether it has sent the key by then depends on the machine, but the shell must never get it.
-Path("flood").write_text("\033[2Jx" * 3000)
-done = record("size 500x200\nreading 0.1..1\nrun cat flood\npress x\nrun touch ok")
+write("flood", "\033[2Jx" * 3000)
+done = record(FASTEST + "size 500x200\nreading 0.1..1\nrun cat flood\npress x\nrun touch ok", code=None)
 assert Path("ok").exists() or "line 7: the command had already ended" in done.stderr, done.stderr
 
 # Nor does it get the terminal's reply to a query, if the command has ended without reading that.
-Path("query.sh").write_text(r"printf 0/3; sleep 0.1; printf '\r1\n\033[c'")
-assert shown("run sh query.sh\nwait 1/3\nrun echo next").endswith("$ echo next\nnext\n$ ")
+write("query.sh", r"printf 0/3; sleep 0.1; printf '\r1\n\033[c'")
+assert shown(FASTEST + "run sh query.sh\nwait 1/3\nrun echo next").endswith("$ echo next\nnext\n$ ")
 
 # That's so for any keys, including those that the terminal itself acts on.
 for keys in ["enter", "up enter", "ctrl+d x", "ctrl+c x", "ctrl+v", "ctrl+^ x", "esc"]:
     Path("ok").unlink(missing_ok=True)
     presses = "".join(f"press {key}\n" for key in keys.split())
-    done = record(f"size 500x200\nreading 0.05..1\nrun cat flood\n{presses}run history > ok")
+    done = record(FASTEST + f"size 500x200\nreading 0.05..1\nrun cat flood\n{presses}run history > ok", code=None)
     if "the command had already ended" in done.stderr:
         assert not Path("ok").exists()
     else:
@@ -64,7 +49,7 @@ for keys in ["enter", "up enter", "ctrl+d x", "ctrl+c x", "ctrl+v", "ctrl+^ x", 
 
 # Whatever the demo does to the prompt's variables, a command's result is found, its failure is told,
 # and the line that it left unread isn't run.
-Path("fail.sh").write_text("echo Sure?; until read -t 0; do sleep 0.01; done; exit 7")
+write("fail.sh", "echo Sure?; until read -t 0; do sleep 0.01; done; exit 7")
 for change in [
     "unset PROMPT_COMMAND",
     "PROMPT_COMMAND=(true)",
@@ -79,12 +64,11 @@ for change in [
     "set -ux; unset PS0 PS1",
     "set -ux; unset PROMPT_COMMAND",
 ]:
-    done = record(f"run {change}\nrun bash fail.sh\nwait Sure?\ntype ls\nrun history > ok")
-    assert done.returncode == 0, (change, done.stderr)
+    done = record(FASTEST + f"run {change}\nrun bash fail.sh\nwait Sure?\ntype ls\nrun history > ok")
     assert done.stderr == "oncue: line 5: warning: the command exited with 7\n", (change, done.stderr)
     assert Path("ok").read_text().split() == f"1 {change} 2 bash fail.sh 3 history > ok".split(), change
 
-assert "\n[1 0]\n" in shown('run false | true\nrun echo "[${PIPESTATUS[@]}]"')
+assert "\n[1 0]\n" in shown(FASTEST + 'run false | true\nrun echo "[${PIPESTATUS[@]}]"')
 
 # Each command finds what the one before it left, just as in a bash that has no hooks.
 PROBE = 'echo "<$? ${PIPESTATUS[*]} $_ ${REPLY-} ${BASH_REMATCH-}>"; env | grep -c ^PIPE || :'
@@ -100,5 +84,5 @@ for lines in [
         ["bash", "--norc", "-i"], input="\n".join([*lines, PROBE, ""]), capture_output=True, text=True,
         env={"PATH": os.environ["PATH"], "HISTFILE": ""}, start_new_session=True,
     ).stdout
-    text = shown("size 200x9\n" + "".join(f"run {line}\n" for line in [*lines, PROBE]))
+    text = shown(FASTEST + "size 200x9\n" + "".join(f"run {line}\n" for line in [*lines, PROBE]))
     assert plain.startswith("<") and plain in text, (plain, text)
