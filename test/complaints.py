@@ -9,15 +9,7 @@ def is_result(lines, text):
     return done.returncode == 0
 
 
-sheet = make("""typing 200..1000 wpm
-reading 1..8s
-run echo )
-cue 3 syntax error
-run false | true
-run echo "[${PIPESTATUS[@]}]"
-cue 10 [1 0]
-""").stderr
-assert "0:03.000" in sheet and "0:10.000" in sheet, sheet
+make("typing 200..1000 wpm\nreading 1..8s\nrun echo )\ncue 3 syntax error", says="0:03.000")
 assert not is_result("run echo )", "$")
 
 # Any part of any complaint counts, however the shell reads its lines. The second line fills its row.

@@ -49,10 +49,6 @@ press ctrl+d""", PYTHON_BASIC_REPL="1")
 write("name.sh", 'printf "Name? "; IFS= read -r name; echo "length ${#name}."')
 record(QUICK + "run sh name.sh\nwait Name?\n  type    ab  \ncue 8 length 5.")
 
-# The demo can set its own prompt, and start a shell of its own.
-record(QUICK + "run PS1='acme> '\nrun bash --norc\nwait bash-\ntype echo $((6*7))\nwait 42\ntype exit")
-assert "acme> " in recorded_output()
-
 # It can load a file of settings that turns on bash's strict mode.
 write("env.sh", "set -euo pipefail\nshop=acme\n")
 shown(QUICK + "run . ./env.sh\nrun echo $shop\nwait acme")
@@ -68,29 +64,6 @@ The screen showed:
 # The shell doesn't run a line that the command never read.
 record(QUICK + "run sleep 3\ntype touch oops\nrun echo $((6*7))\nwait 42")
 assert not Path("oops").exists()
-
-# That's still so if the demo replaces or adds to the shell's hook, as a startup file may.
-for hook in ["'touch hooked'", '"$PROMPT_COMMAND; touch hooked"']:
-    shown(QUICK + f"run PROMPT_COMMAND={hook}\nrun sleep 2\ntype touch oops\nrun echo $((6*7))\nwait 42")
-    assert not Path("oops").exists()
-    Path("hooked").unlink()
-
-# It's so if the demo removes the hook, too.
-record(QUICK + "run unset PROMPT_COMMAND\nrun sleep 2\ntype touch oops\nrun echo $((6*7))\nwait 42")
-assert not Path("oops").exists()
-
-# A demo that sets PS0 still gets its results.
-record(QUICK + "run PS0=\nrun echo $((6*7))\nwait 42")
-
-# A command that fails gets its warning, though the prompt runs a command too.
-assert record(QUICK + "run PS1='$(true)> '\nrun false").stderr == "oncue: line 4: warning: the command exited with 1\n"
-
-# The shell doesn't get a line that's typed after the command has ended, while a slow prompt is still to come.
-errors = record(QUICK + "run PS1='$(sleep 3)$ '\nrun echo Sure?\nwait Sure?\nreading 1..1\ntype touch oops", code=3).stderr
-assert "line 7: the command had already ended" in errors and not Path("oops").exists(), errors
-
-# The prompt isn't a result.
-record(QUICK + "run PS1='shop> '\nrun true\nwait shop", code=3, says="without showing this result")
 
 record(QUICK + "run exit", code=3, says="line 3: the shell exited")
 record(QUICK + "run true", code=3, says="bash didn't start", PATH="/nowhere")

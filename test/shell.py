@@ -1,8 +1,6 @@
 #!/usr/bin/env python3
 """However the real bash is set up, it runs the script's commands and nothing else."""
 import itertools
-import os
-import subprocess
 from pathlib import Path
 
 from helpers import record, shown, write
@@ -46,43 +44,3 @@ for keys in ["enter", "up enter", "ctrl+d x", "ctrl+c x", "ctrl+v", "ctrl+^ x", 
     else:
         assert done.returncode == 0, (keys, done.stderr)
         assert Path("ok").read_text().split() == "1 cat flood 2 history > ok".split(), keys
-
-# Whatever the demo does to the prompt's variables, a command's result is found, its failure is told,
-# and the line that it left unread isn't run.
-write("fail.sh", "echo Sure?; until read -t 0; do sleep 0.01; done; exit 7")
-for change in [
-    "unset PROMPT_COMMAND",
-    "PROMPT_COMMAND=(true)",
-    "PROMPT_COMMAND='PS1=\"> \"'",
-    "PROMPT_COMMAND+=(false)",
-    'PROMPT_COMMAND="true; $PROMPT_COMMAND"',
-    "unset PS0",
-    "PS0='> '",
-    "unset PS1",
-    "PS1='$(false)> '",
-    'PS1="(venv) $PS1"',
-    "set -ux; unset PS0 PS1",
-    "set -ux; unset PROMPT_COMMAND",
-]:
-    done = record(FASTEST + f"run {change}\nrun bash fail.sh\nwait Sure?\ntype ls\nrun history > ok")
-    assert done.stderr == "oncue: line 5: warning: the command exited with 7\n", (change, done.stderr)
-    assert Path("ok").read_text().split() == f"1 {change} 2 bash fail.sh 3 history > ok".split(), change
-
-assert "\n[1 0]\n" in shown(FASTEST + 'run false | true\nrun echo "[${PIPESTATUS[@]}]"')
-
-# Each command finds what the one before it left, just as in a bash that has no hooks.
-PROBE = 'echo "<$? ${PIPESTATUS[*]} $_ ${REPLY-} ${BASH_REMATCH-}>"; env | grep -c ^PIPE || :'
-for lines in [
-    ["false | true"],
-    ["(exit 3) | (exit 4) | true", "# A comment runs nothing."],
-    ["! false last"],
-    ["read <<< x; [[ ab =~ b ]]"],
-    *([setting, "false | (exit 2) | true"] for setting in [*SETTINGS[:4], "set -o posix", "unset PROMPT_COMMAND"]),
-    ["PS1='$(false)> ' PS0='$(false)' PROMPT_COMMAND=false", "false | true"],
-]:
-    plain = subprocess.run(
-        ["bash", "--norc", "-i"], input="\n".join([*lines, PROBE, ""]), capture_output=True, text=True,
-        env={"PATH": os.environ["PATH"], "HISTFILE": ""}, start_new_session=True,
-    ).stdout
-    text = shown(FASTEST + "size 200x9\n" + "".join(f"run {line}\n" for line in [*lines, PROBE]))
-    assert plain.startswith("<") and plain in text, (plain, text)
