@@ -1,20 +1,5 @@
-import sim
 import extra/tui
-import ./fake_shell { FakeShell, perform_script }
-import ./performer { Shell, Trouble }
-
-// How many milliseconds the last of these lines waited for its result, or none if it never came.
-fn wait_for(lines: Str, steps: [Text], is_split: Bool = false) -> Int? {
-  sim.set_max_delay(0ms)
-  recorded = with Shell = FakeShell.new(if is_split { 1 } else { 4096 }, copy steps) {
-    perform_script("size 40x8\nrun demo\n{lines}") catch trouble {
-      if trouble is Trouble { problem: :ended_silently, .. } { return none }
-      fail trouble
-    }
-  }
-
-  (try recorded.clips.last_where(clip => clip.act is :result(_))).length / 1000
-}
+import ./fake_shell { wait_for }
 
 table Word | text: Str {
   a        | "a"
@@ -110,7 +95,7 @@ test "however an editor draws a typed line again, a piece of it only appears onc
   result = from_start.first_items(2 + Int(picks.1) % 12).join("")
   var steps = editor.steps(line)
   if is_printed { steps.push("say = {line}") }
-  expect wait_for("type {line}\nwait {result}", steps, is_split)
+  expect wait_for("type {line}\nwait {result}", steps, if is_split { 1 } else { 4096 }, rows: 8)
     == if is_printed { 100 } else { none }
 }
 
@@ -131,55 +116,58 @@ test "typed text is a result if it's drawn somewhere else, or along with somethi
   )
 
   steps = echoing("Name: ", "shop") + ["put \rName: shop", "sleep 100", "put {output}"]
-  expect wait_for("type shop\nwait {result}", steps, each(false, true)) == 100
+  expect wait_for("type shop\nwait {result}", steps, each(4096, 1), rows: 8) == 100
 }
 
 test "a prompt is a result if it asks again, but not if it's drawn again with its answer" {
   again = each("\r^[KName: ", "\rName: ^[K", "|Name: ")
   steps = echoing("Name: ", "shop") + ["put \r^[KName: shop", "sleep 100", "put {again}"]
-  expect wait_for("type shop\nwait Name:", steps, each(false, true)) == 100
+  expect wait_for("type shop\nwait Name:", steps, each(4096, 1), rows: 8) == 100
 }
 
 test "every line of a block is still an echo when the whole block is drawn again" {
   steps = echoing("> ", "if done:")
     + echoing("|. ", "  go()")
     + ["key", "say \r^[A^[J> if done:|.   go()", "sleep 100", "say done, go"]
-  expect wait_for("type if done:\ntype   go()\npress enter\nwait {each("done", "go")}", steps)
-    == 100
+  expect wait_for(
+    "type if done:\ntype   go()\npress enter\nwait {each("done", "go")}",
+    steps,
+    rows: 8,
+  ) == 100
 }
 
 test "a line is still an echo in a field that wraps it by words, or scrolls it sideways" {
   field = each("^[3H[ ship it ]^[4H[ today   ]^[6H", "^[3H< it today")
   steps: List<Text> = List.filled("ship it today".size, "key")
     + ["put {field}", "key", "put ^[2J{field}", "sleep 100", "put ^[7Htoday"]
-  expect wait_for("type ship it today\nwait today", steps) == 100
+  expect wait_for("type ship it today\nwait today", steps, rows: 8) == 100
 }
 
 test "a wrapped line is an echo, though its second row has more of its beginning than its first" {
   line = "again ".repeat(11).trim()
   steps = echoing("Say it: ", line) + ["say \r^[ASay it: {line}"]
-  expect wait_for("type {line}\nwait again", steps) is none
+  expect wait_for("type {line}\nwait again", steps, rows: 8) is none
 }
 
 test "a line that's typed over a hint with the same text is an echo" {
   steps = echoing("> shop\r> ", "shop") + ["say \r> shop"]
-  expect wait_for("type shop\nwait shop", steps) is none
+  expect wait_for("type shop\nwait shop", steps, rows: 8) is none
 }
 
 test "a direction mark in a typed line takes no place" {
   steps = echoing("> ", "my \u{200e}shop") + ["say \r> my \u{200e}shop"]
-  expect wait_for("type my \u{200e}shop\nwait shop", steps) is none
+  expect wait_for("type my \u{200e}shop\nwait shop", steps, rows: 8) is none
 }
 
 test "a later command may print its result where a line was typed" {
   steps = echoing("^[H^[2J> ", "shop")
-  expect wait_for("type shop\nrun sleep 100; put ^[H^[2J> shop\nwait shop", steps) == 100
+  expect wait_for("type shop\nrun sleep 100; put ^[H^[2J> shop\nwait shop", steps, rows: 8) == 100
 }
 
 test "vim's message is a result, though its last letter is left over from the typed line" {
   line = `:sleep 2; echo "done"`
   steps = echoing("", line) + ["sleep 100", "put \rdon^[5G^[K"]
-  expect wait_for("type {line}\nwait done", steps, each(false, true)) == 100
+  expect wait_for("type {line}\nwait done", steps, each(4096, 1), rows: 8) == 100
 }
 
 // What a program does to a column of the typed line or its prompt. Only these draw a Z.
@@ -215,32 +203,33 @@ test "a message over a typed line appears when it's drawn, whichever columns the
   var steps = echoing("> ", line)
   if was_redrawn { steps.push("put ^[2H^[J{shown}") }
   steps.extend(["sleep 100", "put {output}", "sleep 100", "put ^[7H{result}"])
-  expect wait_for("type {line}\nwait {result}", steps, is_split) == 100
+  expect wait_for("type {line}\nwait {result}", steps, if is_split { 1 } else { 4096 }, rows: 8)
+    == 100
 }
 
 test "a message may differ from a typed line only where that has a space" {
   steps = echoing("> ", "my shop") + ["sleep 100", "put ^[5G-"]
-  expect wait_for("type my shop\nwait my-shop", steps) == 100
+  expect wait_for("type my shop\nwait my-shop", steps, rows: 8) == 100
 }
 
 test "what's left of a typed line isn't a result by itself" {
   steps = echoing("> ", "say done") + ["put \rWait", "sleep 100", "put |done"]
-  expect wait_for("type say done\nwait done", steps, each(false, true)) == 100
+  expect wait_for("type say done\nwait done", steps, each(4096, 1), rows: 8) == 100
 }
 
 test "a message may keep a part of a typed line that has been shifted or scrolled" {
   output = each("\r^[4PSent", "^[S^[2HDeployed")
   result = if output.ends_with("Sent") { "Sent to web" } else { "Deployed to web" }
   steps = echoing("^[?1049h^[3H> ", "deploy to web") + ["sleep 100", "put {output}"]
-  expect wait_for("type deploy to web\nwait {result}", steps, each(false, true)) == 100
+  expect wait_for("type deploy to web\nwait {result}", steps, each(4096, 1), rows: 8) == 100
 }
 
 test "a typed line gives up its place to the next one that's typed there" {
   steps = echoing("> ", "done") + echoing("\r^[K> ", "next") + ["sleep 100", "put \r^[K= done"]
-  expect wait_for("type done\ntype next\nwait done", steps) == 100
+  expect wait_for("type done\ntype next\nwait done", steps, rows: 8) == 100
 }
 
 test "two answers on one row are both echoes when it's drawn again" {
   steps = echoing("From: ", "web") + echoing(" To: ", "db") + ["say \r^[KFrom: web To: db"]
-  expect wait_for("type web\ntype db\nwait {each("web", "db")}", steps) is none
+  expect wait_for("type web\ntype db\nwait {each("web", "db")}", steps, rows: 8) is none
 }

@@ -2,9 +2,10 @@
 // `say TEXT` prints a line, `put TEXT` prints with no newline, `sleep MS` waits, `ask` reads a line
 // and `key` a key. In a text, ^ stands for Escape and | for a newline. The command `demo` runs
 // the steps that the shell was given, so they aren't echoed, and may hold any bytes.
+import sim
 import tasks
 import ./moves
-import ./performer { Shell }
+import ./performer { Shell, Trouble }
 import ./run { Run }
 import ./script
 import ./watcher
@@ -122,4 +123,21 @@ fn FakeShell.work(edit self) {
 pub fn perform_script(text: Str) -> Run {
   demo = script.parse(text).script
   performer.perform(moves.spell_out(demo), demo.columns, demo.rows)
+}
+
+// Performs the script on a new fake shell, in exact time.
+pub fn run_of(text: Str, demo: [Text] = [], read_size: Size = 4096) -> Run {
+  sim.set_max_delay(0ms)
+  with Shell = FakeShell.new(read_size, copy demo) { perform_script(text) }
+}
+
+// How many milliseconds the last of these lines waited for its result, or none if it never came.
+// The lines follow `run demo`, on a screen of 40 columns.
+pub fn wait_for(lines: Str, demo: [Text], read_size: Size = 4096, rows: Int = 6) -> Int? {
+  recorded = run_of("size 40x{rows}\nrun demo\n{lines}", demo, read_size) catch trouble {
+    if trouble is Trouble { problem: :ended_silently, .. } { return none }
+    fail trouble
+  }
+
+  (try recorded.clips.last_where(clip => clip.act is :result(_))).length / 1000
 }

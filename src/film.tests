@@ -1,14 +1,8 @@
-import sim
-import ./fake_shell { FakeShell, perform_script }
+import ./fake_shell { run_of }
 import ./paints { Updates }
-import ./performer { Shell, Trouble }
+import ./performer { Trouble }
 import ./run { Run }
 import ./watcher
-
-fn run_of(text: Str, demo: [Text] = [], read_size: Size = 4096) -> Run {
-  sim.set_max_delay(0ms)
-  with Shell = FakeShell.new(read_size, copy demo) { perform_script(text) }
-}
 
 fn take_of(text: Str, recorded: Run, layout: Layout = :mark_row) -> Take? {
   demo = moves.spell_out(script.parse(text).script)

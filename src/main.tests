@@ -1,21 +1,19 @@
 // These run the real main on a simulated machine. test/ has the commands that start bash.
-import sim
 import extra/tui
 import server/scenarios {
   CommandResult, check_all_or_nothing, read_file, run_command, start_command, write_file,
 }
-import ./fake_shell { FakeShell, perform_script }
+import ./fake_shell { run_of }
 
 const build = "run sleep 30000; say Built; sleep 20000; say Live"
 
 fn with_run(scene: fn()) {
-  sim.set_max_delay(0ms)
-  saved = with Shell = FakeShell.new() {
-    json.encode(perform_script("{build}\nwait Built\nwait Live"))
-  }
-
+  saved = json.encode(run_of("{build}\nwait Built\nwait Live"))
   scenarios.run(main, autostart: false, files: [("run", saved), ("take", "old")], scene)
 }
+
+// Replaces the saved run with one of this script, on the fake shell.
+fn save_run_of(text: Str, demo: [Text] = []) { write_file("run", json.encode(run_of(text, demo))) }
 
 fn fit_to(text: Str) -> CommandResult {
   write_file("script", text)
@@ -63,7 +61,7 @@ test "every cue that can't be met is named, and there's no take" with scenarios 
 test "a cue whose result would be in no frame is named, and there's no take" with scenarios {
   text = "reading 0..0\nrun put Ready^[G^[K; sleep 300\ncue 10 Ready"
   with_run(() => {
-    write_file("run", with Shell = FakeShell.new() { json.encode(perform_script(text)) })
+    save_run_of(text)
     expect fit_to(text) == CommandResult {
       exit_code: 1,
       stderr: """
@@ -82,7 +80,7 @@ test "a cue whose result would be in no frame is named, and there's no take" wit
 fn fit_three(one: Str, two: Str, last_cue: Str) -> CommandResult {
   command = "sleep 1000; {one}; sleep 1000; {two}; sleep 1000; say SIX"
   text = "typing 200..1000\nrun {command}\nreading 0..0\ncue 4 ONE\ncue 4.9 TWO\ncue {last_cue} SIX"
-  write_file("run", with Shell = FakeShell.new() { json.encode(perform_script(text)) })
+  save_run_of(text)
   fit_to(text)
 }
 
@@ -271,7 +269,7 @@ test "one refusal tells every fault of either kind, in order, and counts each cu
   }
 
   with_run(() => {
-    write_file("run", with Shell = FakeShell.new(4096, demo) { json.encode(perform_script(text)) })
+    save_run_of(text, demo)
     outcome = fit_to(text)
     expect outcome.exit_code == min(count, 1)
     if count == 0 { return }
@@ -288,8 +286,7 @@ test "a result isn't called wiped if the pace that follows it would show it" wit
   text = "run {command}\nreading 0..0\ncue 20 ONE\nreading 0..8\npress x\ncue"
   (cue, is_named) = each(("20.5", false), ("20.8", true), ("22", false), ("35", false))
   with_run(() => {
-    recorded = with Shell = FakeShell.new() { perform_script("{text} {cue} TWO") }
-    write_file("run", json.encode(recorded))
+    save_run_of("{text} {cue} TWO")
     outcome = fit_to("{text} {cue} TWO\nend 99")
     expect outcome.exit_code == 1 and outcome.stderr.contains("the end at 1:39.000")
     expect outcome.stderr.contains("is wiped at once") == is_named
@@ -555,7 +552,7 @@ fn with_times_written_in(text: Str, listing: Str) -> Text {
 
 test "one run serves any narration, and gives the take that the listed times would" with scenarios {
   with_run(() => {
-    write_file("run", with Shell = FakeShell.new() { json.encode(perform_script(launch)) })
+    save_run_of(launch)
     narration = each(voice, retake)
     plain = with_times_written_in(launch, narrated("cues script", launch, narration).stdout)
     expect narrated("fit script run -o spoken", launch, narration).exit_code == 0
@@ -566,7 +563,7 @@ test "one run serves any narration, and gives the take that the listed times wou
 
 test "a cue sheet quotes each phrase, and marks estimates" with scenarios {
   with_run(() => {
-    write_file("run", with Shell = FakeShell.new() { json.encode(perform_script(launch)) })
+    save_run_of(launch)
     text = launch.replace(`"SHIP it, and"`, "8")
     expect narrated("fit script run -o take", text, retake) == CommandResult {
       stderr: """
@@ -630,7 +627,7 @@ test "--exact-size gives the script's size, or else 80 by 24" with scenarios {
   (line, size) = each(("size 40x2", (40, 2)), ("size 500x200", (500, 200)), ("", (80, 24)))
   with_run(() => {
     text = "{line}\nrun say A\ncue 3 A"
-    write_file("run", with Shell = FakeShell.new() { json.encode(perform_script(text)) })
+    save_run_of(text)
     write_file("script", text)
     expect run_command("fit script --exact-size run -o take").exit_code == 0
     expect (saved_take("take").columns, saved_take("take").rows) == size
@@ -650,8 +647,7 @@ test "with a narration, an exact-size take has the screen's top and bottom rows 
     with scenarios {
   demo: List<Text> = ["put ^[2J^[HDashboard^[24;1HAll systems go", "ask"]
   with_run(() => {
-    recorded = with Shell = FakeShell.new(4096, demo) { perform_script(dashboard) }
-    write_file("run", json.encode(recorded))
+    save_run_of(dashboard, demo)
     tall = narrated("fit script run -o tall", dashboard, voice)
     expect narrated("fit script run --exact-size -o exact", dashboard, voice) == tall
     expect (saved_take("tall").rows, saved_take("exact").rows) == (25, 24)
@@ -684,7 +680,7 @@ test "only make and fit take --exact-size, and it has no value" with scenarios {
 fn screen_after_playing(size: Str, option: Str) -> List<Text> {
   text = "size {size}\nrun demo\ncue 4 Bottom"
   demo: List<Text> = ["put ^[2J^[HTop^[99HBottom^[2H"]
-  write_file("run", with Shell = FakeShell.new(4096, demo) { json.encode(perform_script(text)) })
+  save_run_of(text, demo)
   write_file("script", text)
   expect run_command("fit script run -o take{option}").exit_code == 0
 

@@ -1,5 +1,5 @@
 import sim
-import ./fake_shell { FakeShell, perform_script }
+import ./fake_shell { FakeShell, perform_script, wait_for }
 
 with Shell = FakeShell.new()
 
@@ -172,19 +172,9 @@ test "an interruption stops the demo" {
   expect Shell.keys == []
 }
 
-// How many milliseconds the last of these lines waited for its result, or none if it never came. In
-// the demo's steps, < stands for a backspace.
-fn wait_for(lines: Str, demo: Str, read_size: Size) -> Int? {
-  sim.set_max_delay(0ms)
-  steps = demo.replace("<", "\u{8}").split_text(", ").map(step => copy step)
-  recorded = with Shell = FakeShell.new(read_size, steps) {
-    perform_script("size 40x6\nrun demo\n{lines}") catch trouble {
-      if trouble is Trouble { problem: :ended_silently, .. } { return none }
-      fail trouble
-    }
-  }
-
-  (try recorded.clips.last_where(clip => clip.act is :result(_))).length / 1000
+// The steps have commas between them, and < stands for a backspace.
+fn steps_of(demo: Str) -> List<Text> {
+  demo.replace("<", "\u{8}").split_text(", ").map(step => copy step)
 }
 
 test "a half-finished overwrite isn't a result, however it's written or split" {
@@ -202,12 +192,12 @@ test "a half-finished overwrite isn't a result, however it's written or split" {
 
   demo = "put Passed: 19 ok<<<, sleep 300, put {overwrite}, sleep 300, say "
   result = if overwrite.ends_with("J") { halfway } else { "{halfway} ok" }
-  expect wait_for("wait Passed: {result}", demo, read_size) is none
+  expect wait_for("wait Passed: {result}", steps_of(demo), read_size) is none
 }
 
 test "a result counts though the overwrite that brought it also showed it halfway" {
   demo = "put abexe, sleep 100, put ^[2G ^[3G ^[4G ^[6G, sleep 100"
-  expect wait_for("wait a e", demo, each(1, 4096)) == 100
+  expect wait_for("wait a e", steps_of(demo), each(1, 4096)) == 100
 }
 
 // For each column, whether it has an a or a b, and whether that's then erased.
@@ -225,48 +215,57 @@ test "what's left when letters are erased one by one in one go is a result, what
   }
 
   if row.contains(watcher.words_of(left)) { return }
-  expect wait_for("wait {left}", "put {row}, sleep 100, put {erasures}, sleep 100", 4096) == 100
+  expect wait_for("wait {left}", steps_of("put {row}, sleep 100, put {erasures}, sleep 100")) == 100
 }
 
 test "text that's half rubbed out isn't a result" {
-  expect wait_for("wait a c", "put a bc, sleep 100, put <<  ^[m, sleep 100", each(1, 4096)) is none
+  expect wait_for(
+    "wait a c",
+    steps_of("put a bc, sleep 100, put <<  ^[m, sleep 100"),
+    each(1, 4096),
+  ) is none
 }
 
 test "a result that erasing brings is found, though the cursor then goes back" {
   back = each("<", "<<<<\r", "\r>", "\r|1|2|3|4|5|6")
   demo = "put - 3/3 not ready, sleep 100, put ^[7G^[4P{back}, sleep 100"
-  expect wait_for("wait 3/3 ready", demo, each(1, 4096)) == 100
+  expect wait_for("wait 3/3 ready", steps_of(demo), each(1, 4096)) == 100
 }
 
 test "a result that both halves of an overwrite show is found" {
   demo = each("put 0 ok|ok^[A\r, sleep 100, put 1^[K", "put |  ok, sleep 100, put ^[A^[39G1^[2b")
 
-  expect wait_for("wait 1 ok", demo, each(1, 4096)) == 100
+  expect wait_for("wait 1 ok", steps_of(demo), each(1, 4096)) == 100
 }
 
 test "a result counts if one of the copies that an overwrite made is left" {
-  expect wait_for("wait aa", "put a a, sleep 100, put <<a^[K", each(1, 4096)) == 100
+  expect wait_for("wait aa", steps_of("put a a, sleep 100, put <<a^[K"), each(1, 4096)) == 100
 }
 
 test "an overwrite that stalls for longer than a frame shows its first half" {
-  expect wait_for("wait Passed: 29", "put Passed: 19, sleep 300, put <<2, sleep 21, put 0", 4096)
-    == 300
+  expect wait_for(
+    "wait Passed: 29",
+    steps_of("put Passed: 19, sleep 300, put <<2, sleep 21, put 0"),
+  ) == 300
 }
 
 test "a finished change counts even if it's gone at once, as printed text does" {
   next = each("\r", "<<21", "<1", "\r^[K", "^[2J", "^[?1049h", "|1|2|3|4|5|6|7", "\rStopped now")
-  expect wait_for("wait Passed: 20", "put Passed: 19, sleep 300, put <<20{next}", each(1, 4096))
-    == 300
+  expect wait_for(
+    "wait Passed: 20",
+    steps_of("put Passed: 19, sleep 300, put <<20{next}"),
+    each(1, 4096),
+  ) == 300
 }
 
 test "output that was read ahead of a result keeps its time" {
   demo = "put a=0 b=0, sleep 300, put \ra=0 b=0<<<<<1, sleep 7, put ^[7G1"
-  expect wait_for("wait a=1\nwait b=1", demo, each(1, 4096)) == 7
+  expect wait_for("wait a=1\nwait b=1", steps_of(demo), each(1, 4096)) == 7
 }
 
 test "one overwrite can bring two results" {
   demo = "put a=0 b=0, sleep 300, put <<<<<1 b=1"
-  expect wait_for("wait a=1\nwait b=1", demo, each(1, 4096)) == 0
+  expect wait_for("wait a=1\nwait b=1", steps_of(demo), each(1, 4096)) == 0
 }
 
 test "old text counts if it's printed afresh or comes back, but not if it stays or moves" {
@@ -288,17 +287,17 @@ test "old text counts if it's printed afresh or comes back, but not if it stays 
   )
 
   demo = "put 3/3 ready, key, sleep 100, put {output}, sleep 100"
-  expect wait_for("press x\nwait 3/3 ready", demo, read_size) == wait
+  expect wait_for("press x\nwait 3/3 ready", steps_of(demo), read_size) == wait
 }
 
 test "old text of two lines doesn't count when it scrolls down past the cursor" {
   demo = "put a|b|, key, sleep 100, put ^[T, sleep 100"
-  expect wait_for("press x\nwait a b", demo, 4096) is none
+  expect wait_for("press x\nwait a b", steps_of(demo)) is none
 }
 
 test "a change in place keeps to the result's case and gaps" {
   (result, wait) = each<(Str, Int?)>(("a  1b", 100), ("A 1b", none), ("a1b", none), ("1 b", none))
-  expect wait_for("wait {result}", "put a||0b, sleep 100, put \r1", 4096) == wait
+  expect wait_for("wait {result}", steps_of("put a||0b, sleep 100, put \r1")) == wait
 }
 
 table Space | text: Str {
@@ -325,8 +324,8 @@ test "any spaces make a gap, in the output or in the script, however the result 
     "put 2{gap}ok, sleep 100, put \r3{gap}^[m",
     "put 3{gap}no, sleep 100, put <<ok",
   ] {
-    expect wait_for("wait {result}", demo, read_size) == 100
-    expect wait_for("wait 3ok", demo, read_size) is none
+    expect wait_for("wait {result}", steps_of(demo), read_size) == 100
+    expect wait_for("wait 3ok", steps_of(demo), read_size) is none
   }
 }
 
@@ -354,39 +353,48 @@ test "direction marks count for nothing, in the output or in the script, however
     ("3 e x", "<<<é ✔"),
   ] {
     demo = "put {old_text}, key, sleep 100, put {with_direction_marks(output, printed)}, sleep 100"
-    expect wait_for("press x\nwait {with_direction_marks("3 é ✔", awaited)}", demo, read_size)
-      == 100
-    expect wait_for("press x\nwait {with_direction_marks("3é", awaited)}", demo, read_size) is none
+    expect wait_for(
+      "press x\nwait {with_direction_marks("3 é ✔", awaited)}",
+      steps_of(demo),
+      read_size,
+    ) == 100
+    expect wait_for(
+      "press x\nwait {with_direction_marks("3é", awaited)}",
+      steps_of(demo),
+      read_size,
+    ) is none
   }
 }
 
 test "text that only looks like a result isn't one" {
   (output, result) =
     each(("e\u{301}", "é"), ("✔\u{fe0f} a", "✔ a"), ("\u{430}", "a"), ("a\u{200e}b", "a b"))
-  expect wait_for("wait {result}", "say {output}", 4096) is none
+  expect wait_for("wait {result}", steps_of("say {output}")) is none
 }
 
 test "output that only spells a result from different places doesn't print it afresh" {
   demo = "put ^[4Hb^[3H, sleep 100, put ba, sleep 100"
-  expect wait_for("wait b b", demo, 4096) is none
+  expect wait_for("wait b b", steps_of(demo)) is none
 }
 
 test "a change is still found after a flood of plain lines" {
   (change, result) =
     each(("<1", "a1"), ("\rb", "b0"), ("^[Gb", "b0"), ("^[Ax", "z x a0"), ("^Mx", "z x a0"))
-  expect wait_for("wait {result}", "put {"z|".repeat(50)}a0, sleep 100, put {change}", 4096) == 100
+  expect wait_for("wait {result}", steps_of("put {"z|".repeat(50)}a0, sleep 100, put {change}"))
+    == 100
 }
 
 test "a move in the output isn't a gap unless the screen has one" {
-  expect wait_for("wait 3 passed", "put 3^[2Gpassed", 4096) is none
+  expect wait_for("wait 3 passed", steps_of("put 3^[2Gpassed")) is none
 }
 
 test "a line that is inserted into wrapped text makes a gap" {
-  expect wait_for("wait a b", "put ^[40Gab, sleep 100, put ^[L", 4096) == 100
+  expect wait_for("wait a b", steps_of("put ^[40Gab, sleep 100, put ^[L")) == 100
 }
 
 test "a change is found where the cursor's rows are counted from a margin" {
-  expect wait_for("wait 3/3", "put ^[4;6r^[?6h0/3, sleep 100, put \r3", each(1, 4096)) == 100
+  expect wait_for("wait 3/3", steps_of("put ^[4;6r^[?6h0/3, sleep 100, put \r3"), each(1, 4096))
+    == 100
 }
 
 test "an echo is no part of a result, though it's beside the output or comes back" {
@@ -400,17 +408,21 @@ test "an echo is no part of a result, though it's beside the output or comes bac
     ("type Zoë\nwait Zoë", "ask, put ^[?1049h, sleep 100, put ^[?1049l"),
   )
 
-  expect wait_for(lines, demo, read_size) is none
+  expect wait_for(lines, steps_of(demo), read_size) is none
 }
 
 // It's what curses would send to erase the line and show this message.
 test "a result that's drawn over a prompt may keep the answer" {
-  expect wait_for("type Zoë\nwait Name: Z", "put Name? , ask, put ^[A^[5G:", each(1, 4096)) == 0
+  expect wait_for(
+    "type Zoë\nwait Name: Z",
+    steps_of("put Name? , ask, put ^[A^[5G:"),
+    each(1, 4096),
+  ) == 0
 }
 
 test "what a program draws while a line is typed can become a part of a result" {
   demo = "sleep 900, put ^7^[4;1H0/3 ready^8, ask, sleep 100, put ^[4;1H3"
-  expect wait_for("type yes please\nwait 3/3 ready", demo, each(1, 4096)) == 100
+  expect wait_for("type yes please\nwait 3/3 ready", steps_of(demo), each(1, 4096)) == 100
 }
 
 test "a program that asks where the cursor is gets its answer in time to finish its burst" {

@@ -1,6 +1,4 @@
-import sim
-import ./fake_shell { FakeShell, perform_script }
-import ./performer { Shell }
+import ./fake_shell { run_of }
 import ./run { Clip, Piece }
 import ./script
 
@@ -59,8 +57,7 @@ fn expect_fleeting_as_modeled(
   text.add("press x")
   demo.extend(["key", "put ^[2J", "sleep 100"])
 
-  sim.set_max_delay(0ms)
-  recorded = with Shell = FakeShell.new(4096, demo) { perform_script(text) }
+  recorded = run_of(text, demo)
   fleeting = fleeting_results(moves.spell_out(script.parse(text).script), recorded)
   for (result, wipe, draw) in [("A", Step.wipe_a, Step.draw_a), ("B", Step.wipe_b, Step.draw_b)] {
     position = recorded.clips.find_where(clip => clip.act == :result(result)) else panic("no clip")

@@ -1,13 +1,8 @@
-import sim
-import ./fake_shell { FakeShell, perform_script }
-import ./performer { Shell }
+import ./fake_shell { run_of }
 import ./script
 
 fn timeline_of(text: Str) -> Timeline {
-  sim.set_max_delay(0ms)
-  with Shell = FakeShell.new() {
-    lay_out(moves.spell_out(script.parse(text).script), perform_script(text))
-  }
+  lay_out(moves.spell_out(script.parse(text).script), run_of(text))
 }
 
 // The scenes of the moves that are picked.
