@@ -2,7 +2,7 @@
 // of that burst along with the result, so that it doesn't hold on a half-drawn screen.
 import ./monitor { Monitor }
 import ./run { Clip }
-import ./screen
+import ./visibility
 import ./watcher
 
 // A result, and the screen just as it appeared.
@@ -27,7 +27,7 @@ pub fn gather(edit hold: Clip, edit next: Clip, arrived: Arrived) {
   if count == 0 { return }
   pieces = hold.pieces + next.pieces[..count]
   output = arrived.monitor.undrawn + pieces.flat_map(piece => piece.bytes)
-  if not screen.stays_through(arrived.monitor.pane, arrived.text, output) { return }
+  if not visibility.stays_through(arrived.monitor.pane, arrived.text, output) { return }
 
   // allow(slow-guard): it's one pass over 20 ms of output.
   hold = Clip { ..hold, length: next.pieces[count - 1].at, pieces }

@@ -3,7 +3,7 @@
 // that only sends what differs may also keep a part of the line in a message of its own.
 import unicode
 import extra/tui
-import ./passage { Passage, Rows }
+import ./passage { Passage, RowRange }
 
 pub type Echoes {
   before_typing: tui.Pane? = none,         // The screen as the current line was begun.
@@ -213,7 +213,7 @@ fn marked_text(cells: [Cell]) -> Text {
 pub fn Echoes.passage(
   self,
   pane: tui.Pane,
-  middle: Rows,
+  middle: RowRange,
   words: [u8],
   blank_from: Size? = none,
 ) -> Passage {
@@ -225,7 +225,7 @@ pub fn Echoes.passage(
     if not text[at..].starts_with(words) { continue }
     parts = sources[at..at + words.size]
     roles = parts.filter_map(source => source.role)
-    rows = Rows { first: parts[0].row, end: parts[parts.size - 1].row + 1 }
+    rows = RowRange { first: parts[0].row, end: parts[parts.size - 1].row + 1 }
     if is_echo(roles) { found.echoes.push(rows) }
     if roles.all(role => role is :prompt) { found.prompts.push(rows) }
   }
@@ -237,7 +237,7 @@ pub fn Echoes.passage(
 data Source { row: Size, role: Role? }
 
 // The text of these rows as a passage has it, and where each of its bytes is from.
-fn Echoes.trace(self, pane: tui.Pane, rows: Rows) -> (List<u8>, List<Source>) {
+fn Echoes.trace(self, pane: tui.Pane, rows: RowRange) -> (List<u8>, List<Source>) {
   var text = List<u8>(), sources = List<Source>()
   for row in rows.first..rows.end {
     cells = cells_of(pane.row(row))

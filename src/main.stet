@@ -13,7 +13,7 @@ import ./player
 import ./promises
 import ./report
 import ./run { Run }
-import ./screen
+import ./visibility
 import ./script { Cue, Draft, Script }
 import ./shell { Bash }
 import ./speech { Narration }
@@ -186,7 +186,7 @@ fn save_take(demo: Script, cues: [Placed], recorded: Run, layout: Layout, path: 
   spec footage = Footage {
     demo: moves.spell_out(demo),
     clips: recorded.clips,
-    fleeting: screen.fleeting_results(moves.spell_out(demo), recorded),
+    fleeting: visibility.fleeting_results(moves.spell_out(demo), recorded),
   }
 
   spec blank = tui.Pane.new(recorded.columns, recorded.rows, 0)

@@ -1,7 +1,7 @@
 // The screen as the output is watched, which also knows what's only the echo of a typed line.
 import extra/tui
 import ./echo { Echoes }
-import ./passage { Passage, Rows, echo_mark }
+import ./passage { Passage, RowRange, echo_mark }
 
 // Where a change can bring text together.
 pub type Reach =
@@ -98,18 +98,18 @@ pub fn Monitor.study_change(edit self, words: Str) -> Change {
   Change { row: rows.first, before, after }
 }
 
-fn Monitor.rows_to_change(edit self) -> Rows {
+fn Monitor.rows_to_change(edit self) -> RowRange {
   top = @pane.lines_scrolled
   if @pending is some(:screen) or @is_in_origin_mode {
-    return Rows { first: top, end: top + @pane.rows }
+    return RowRange { first: top, end: top + @pane.rows }
   }
 
   (column, row) = @cursor()
   first = top + row
-  if @pending is some(:seam) { return Rows { first, end: first } }
+  if @pending is some(:seam) { return RowRange { first, end: first } }
 
   // No character has more columns than bytes.
-  Rows { first, end: first + (column + @undrawn.size) / @pane.columns + 1 }
+  RowRange { first, end: first + (column + @undrawn.size) / @pane.columns + 1 }
 }
 
 // A frame would have the cursor too, but only while it's visible, and at the cost of every cell.

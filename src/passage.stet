@@ -9,22 +9,23 @@ pub const typed_mark = "\u{e01ee}"  // For a line that was typed into a command.
 pub fn without_marks(text: Str) -> Text { text.replace(echo_mark, "").replace(typed_mark, "") }
 
 // Rows are numbered as `Pane.row` does, so they keep their numbers as the screen scrolls.
-pub data Rows { first: Size, end: Size }
+pub data RowRange { first: Size, end: Size }
 
 pub type Passage {
-  pub readonly rows: Rows,  // All three parts together.
-  middle_rows: Rows,
+  pub readonly rows: RowRange,  // All three parts together.
+  middle_rows: RowRange,
   above: List<u8> = [],
   middle: List<u8>,
   below: List<u8> = [],
-  pub echoes: List<Rows> = [],   // The copies of the words that are only an echo, and don't count.
-  pub prompts: List<Rows> = [],  // Those that are in the prompt of a typed line.
+  // The copies of the words that are only an echo, and don't count.
+  pub echoes: List<RowRange> = [],
+  pub prompts: List<RowRange> = [],  // Those that are in the prompt of a typed line.
 }
 
 // The screen's rows from `blank_from` down aren't read.
 pub fn Passage.around(
   pane: tui.Pane,
-  middle: Rows,
+  middle: RowRange,
   words: [u8],
   blank_from: Size? = none,
 ) -> Passage {
@@ -90,7 +91,7 @@ pub fn Passage.prompt_row(self, words: [u8]) -> Size? {
   if prompts.size == @copies(words) { prompts.last()?.first } else { none }
 }
 
-fn Passage.in_middle(self, copies: [Rows]) -> List<Rows> {
+fn Passage.in_middle(self, copies: [RowRange]) -> List<RowRange> {
   copies.filter(rows => rows.first < @middle_rows.end and rows.end > @middle_rows.first)
 }
 
@@ -144,7 +145,7 @@ fn with_single_gaps(text: [u8]) -> List<u8> {
 // All that's on the screen, as it's compared with a result.
 pub fn read_screen(pane: tui.Pane) -> List<u8> {
   top = pane.lines_scrolled
-  with_single_gaps(read_rows(pane, Rows { first: top, end: top + pane.rows }))
+  with_single_gaps(read_rows(pane, RowRange { first: top, end: top + pane.rows }))
 }
 
 // How many copies of the words this row has to itself.
@@ -152,7 +153,7 @@ pub fn copies_on_row(pane: tui.Pane, number: Size, words: [u8]) -> Int {
   copies_in(with_single_gaps(read_row(pane, number)), words)
 }
 
-fn read_rows(pane: tui.Pane, rows: Rows) -> List<u8> {
+fn read_rows(pane: tui.Pane, rows: RowRange) -> List<u8> {
   var text = List<u8>()
   for number in rows.first..rows.end { text.append(read_row(pane, number)) }
   text

@@ -10,7 +10,7 @@ import extra/tui
 import ./burst { Arrived }
 import ./moves { Move }
 import ./run { Clip, Piece, Run }
-import ./screen
+import ./visibility
 import ./script { Columns, Rows }
 import ./timecode { Micros }
 import ./watcher { Sighting, Watcher }
@@ -100,7 +100,7 @@ type Stage {
   clip_start: MonotonicTime,
   elapsed: Micros = 0,  // From the clip's start to the end of the last `receive`.
   pieces: List<Piece> = [],
-  unread: List<u8> = [],            // Output that's in no clip yet, as when it follows a result.
+  unrecorded: List<u8> = [],        // Output that's in no clip yet, as when it follows a result.
   ahead: Deque<Arrival> = Deque(),  // Later output that was read early, and keeps its real time.
 }
 
@@ -157,10 +157,10 @@ fn Stage.let_pass(edit self, time: Int) fails Problem {
   claim if succeeds { @output() == old @output() + received() }
   claim if succeeds { @is_all_recorded() }
 
-  @record_watched(@unread.size)
+  @record_watched(@unrecorded.size)
   while @elapsed < time or not @ahead.is_empty() {
     @receive(time)
-    @record_watched(@unread.size)
+    @record_watched(@unrecorded.size)
   }
 }
 
@@ -179,7 +179,7 @@ fn Stage.let_command_settle(edit self) fails Problem {
     invariant @output() == old @output() + received()
 
     @receive(longest_start)
-    @record_watched(@unread.size)
+    @record_watched(@unrecorded.size)
   }
 
   @let_pass(@elapsed + settling_time)
@@ -191,7 +191,7 @@ fn Stage.await_prompt(edit self, move: Move) fails Problem {
   loop {
     invariant @output() == old @output() + received()
 
-    @record_watched(@unread.size)
+    @record_watched(@unrecorded.size)
     if @watcher.phase is :at_prompt(status) {
       if status != 0 {
         Log.line("oncue: line {move.line}: warning: the command exited with {status}")
@@ -210,22 +210,22 @@ fn Stage.await_result(edit self, text: Str, timeout: Micros) fails Problem {
   claim if succeeds { @output() == old @output() + received() }
   claim if succeeds { @pieces.last()?.at == @elapsed }
 
-  words = watcher.words_of(text)
+  words = watcher.words_to_find(text)
   loop {
     invariant @output() == old @output() + received()
 
     if @watcher.phase is :at_prompt(_) { fail Problem.ended_silently }
-    if @unread.is_empty() {
+    if @unrecorded.is_empty() {
       if @elapsed >= timeout { fail Problem.no_result }
       @receive(timeout)
     }
 
-    sighting = @watcher.push_until(words, @unread, @elapsed * 1us) else {
-      @record(@unread.size)
+    sighting = @watcher.push_until(words, @unrecorded, @elapsed * 1us) else {
+      @record(@unrecorded.size)
       continue
     }
 
-    if sighting.is_in_doubt() and @is_false(words, sighting) {
+    if sighting.is_in_doubt() and @is_sighting_false(words, sighting) {
       // Both halves of the drawing get one time, so that no frame falls between them.
       while not @ahead.is_empty() { @receive(timeout) }
 
@@ -245,7 +245,7 @@ fn Stage.read_burst(edit self) fails Problem {
   claim if succeeds { @output() == old @output() + received() }
 
   end = @clip_start + @elapsed * 1us + watcher.one_go
-  var probe = tui.Pane.new(1, 1, 0), is_asked = needs_reply(edit probe, @unread)
+  var probe = tui.Pane.new(1, 1, 0), is_asked = needs_reply(edit probe, @unrecorded)
   while not is_asked and Clock.monotonic() <= end {
     // If the shell has exited, that's for a later move to report.
     arrival = listen(end) catch :shell_gone { return }
@@ -262,7 +262,7 @@ fn needs_reply(edit probe: tui.Pane, output: [u8]) -> Bool {
 // No more than this is searched for the rest of an overwrite, so that a flood isn't held up.
 const one_go_bytes = 4096
 
-fn Stage.is_false(edit self, words: Str, sighting: Sighting) -> Bool fails Problem {
+fn Stage.is_sighting_false(edit self, words: Str, sighting: Sighting) -> Bool fails Problem {
   claim if succeeds { @output() == old @output() + received() }
 
   end = @clip_start + @elapsed * 1us + watcher.one_go
@@ -272,9 +272,9 @@ fn Stage.is_false(edit self, words: Str, sighting: Sighting) -> Bool fails Probl
     if Clock.monotonic() >= end { break }
   }
 
-  var following = copy @unread[sighting.size..]
+  var following = copy @unrecorded[sighting.size..]
   for arrival in @ahead { following.extend(arrival.bytes) }
-  @watcher.is_false(words, sighting, following.first_items(one_go_bytes))
+  @watcher.is_sighting_false(words, sighting, following.first_items(one_go_bytes))
 }
 
 // If a take can't show all of a result's burst before it rests, the end of the line looks best. But
@@ -284,7 +284,7 @@ fn Stage.finish_line(edit self, previous: Move?, next: Move?) fails Problem {
   claim if succeeds { @output() == old @output() + received() }
 
   some(:result(found)) = previous?.act else panic("a hold follows a result")
-  var following = copy @unread
+  var following = copy @unrecorded
   for arrival in @ahead {
     if arrival.at - @clip_start <= watcher.one_go { following.extend(arrival.bytes) }
   }
@@ -293,24 +293,24 @@ fn Stage.finish_line(edit self, previous: Move?, next: Move?) fails Problem {
   if rest.is_empty() { return }
   if next?.act is some(:result(text)) {
     var trial = copy @watcher
-    if trial.push_until(watcher.words_of(text), rest) is not none { return }
+    if trial.push_until(watcher.words_to_find(text), rest) is not none { return }
   }
 
-  if not screen.stays_through(@watcher.monitor.preview(), found, rest) { return }
+  if not visibility.stays_through(@watcher.monitor.preview(), found, rest) { return }
   @bring_forward(rest.size)
   @record_watched(rest.size)
 }
 
-// Takes output that was read ahead to have come now, until this much is unread.
+// Takes output that was read ahead to have come now, until this much is in `unrecorded`.
 fn Stage.bring_forward(edit self, size: Size) {
   claim @output() == old @output()
 
-  while @unread.size < size {
+  while @unrecorded.size < size {
     invariant @output() == old @output()
 
     Arrival { at, bytes } = @ahead.pop_front() else panic("that much has been read")
-    count = min(size - @unread.size, bytes.size)
-    @unread.extend(bytes[..count])
+    count = min(size - @unrecorded.size, bytes.size)
+    @unrecorded.extend(bytes[..count])
     if count < bytes.size {
       @ahead.push_front(Arrival { at, bytes: copy bytes[count..] })
     }
@@ -333,7 +333,7 @@ fn Stage.receive(edit self, deadline: Int) fails Problem {
   claim if succeeds { @output() == old @output() + received() }
 
   arrival = @ahead.pop_front() else listen(@clip_start + deadline * 1us)
-  @unread.extend(arrival.bytes)
+  @unrecorded.extend(arrival.bytes)
   @elapsed = Micros.of((arrival.at - @clip_start).micros()) else fail Problem.too_long
 }
 
@@ -352,20 +352,20 @@ fn listen(deadline: MonotonicTime) -> Arrival fails Problem {
 }
 
 fn Stage.record_watched(edit self, size: Size) fails Problem {
-  claim @output() == old @output() and @unread.size == old @unread.size - size
+  claim @output() == old @output() and @unrecorded.size == old @unrecorded.size - size
 
-  for byte in @unread[..size] { @watcher.push(byte) }
+  for byte in @unrecorded[..size] { @watcher.push(byte) }
   @record(size)
 }
 
-// Moves the unread bytes that were watched into the clip, and answers what they ask of the
+// Moves the bytes that were watched into the clip, and answers what they ask of the
 // terminal.
 fn Stage.record(edit self, size: Size) fails Problem {
-  claim @output() == old @output() and @unread.size == old @unread.size - size
+  claim @output() == old @output() and @unrecorded.size == old @unrecorded.size - size
 
   if size == 0 { return }
-  bytes = copy @unread[..size]
-  @unread.remove_range(0, size)
+  bytes = copy @unrecorded[..size]
+  @unrecorded.remove_range(0, size)
   replies = @watcher.flush()
   @pieces.push(Piece { at: @elapsed, bytes })
   if not replies.is_empty() { send(replies) }

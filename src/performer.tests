@@ -214,7 +214,7 @@ test "what's left when letters are erased one by one in one go is a result, what
     if is_erased { erasures.add("^[{i + 2}G^[X") }
   }
 
-  if row.contains(watcher.words_of(left)) { return }
+  if row.contains(watcher.words_to_find(left)) { return }
   expect wait_for("wait {left}", steps_of("put {row}, sleep 100, put {erasures}, sleep 100")) == 100
 }
 

@@ -25,7 +25,7 @@ fn spaced(take text: Text) -> Text {
 }
 
 // Times the words of one subtitle. A word may run on from the stretch in which it begins.
-pub fn words_of(stretches: [Stretch]) -> List<Word> {
+pub fn timed_words(stretches: [Stretch]) -> List<Word> {
   text = spaced(stretches.map(stretch => stretch.text).join(""))
   keys = keys_of(text)
   var words = List<Word>(), is_in_word = false, rest = text[..]

@@ -7,8 +7,10 @@ test "words are compared by their letters and digits alone" {
 
 test "dashes and ellipses separate words, even with a timestamp inside them" {
   expect keys_of("a{each("—", "–", "…", "...", "--")}b-c.d..e") == ["a", "bcde"]
-  words =
-    words_of([Stretch { start: 0, end: 1, text: "a-" }, Stretch { start: 1, end: 2, text: "-b" }])
+  words = timed_words([
+    Stretch { start: 0, end: 1, text: "a-" },
+    Stretch { start: 1, end: 2, text: "-b" },
+  ])
   expect words.map(word => word.start) == [0, 1000]
 }
 
@@ -31,7 +33,7 @@ test "accents, vowel signs and digits tell words apart" {
 }
 
 test "a stretch's words are spread over it, and all but the first are estimates" {
-  expect words_of([Stretch { start: 7000, end: 9000, text: "– and we’re\nlive." }]) == [
+  expect timed_words([Stretch { start: 7000, end: 9000, text: "– and we’re\nlive." }]) == [
     Word { key: "and", start: 7_000_000, is_estimate: false },
     Word { key: "were", start: 7_666_000, is_estimate: true },
     Word { key: "live", start: 8_333_000, is_estimate: true },
@@ -39,7 +41,7 @@ test "a stretch's words are spread over it, and all but the first are estimates"
 }
 
 test "a word belongs to the stretch that has its first letter" {
-  expect words_of([
+  expect timed_words([
     Stretch { start: 0, end: 1000, text: "so fan" },
     Stretch { start: 1000, end: 2000, text: "tas" },
     Stretch { start: 2000, end: 3000, text: "tic we say \"" },
@@ -56,6 +58,6 @@ test "a word belongs to the stretch that has its first letter" {
 }
 
 test "however a text is cut into stretches, it has the words that a phrase would" (texts: [Text]) {
-  words = words_of(texts.map(text => Stretch { start: 0, end: 1, text }))
+  words = timed_words(texts.map(text => Stretch { start: 0, end: 1, text }))
   expect words.map(word => word.key) == keys_of(texts.join(""))
 }

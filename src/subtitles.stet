@@ -49,7 +49,7 @@ pub fn parse(text: Str) -> Narration fails Mistake {
       at += 1
     }
 
-    narration.words.append(speech.words_of(stretches))
+    narration.words.append(speech.timed_words(stretches))
     narration.end = max(narration.end, end * 1000)
     last_start = start
   }

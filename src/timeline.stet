@@ -6,7 +6,7 @@ import ./film
 import ./moves { Act, Move }
 import ./pacing { Beat, Miss }
 import ./run { Clip, Run }
-import ./screen
+import ./visibility
 import ./shares
 import ./timecode { Micros, Span }
 
@@ -167,7 +167,7 @@ spec fn is_unseen(demo: [Move], scenes: [Scene], blank: tui.Pane, at: Int) -> Bo
 
 // A claim takes this on trust. To a proof, it gives none if the call doesn't return.
 fn stays_until(time: Int, pane: tui.Pane, text: Str, later: [Scene]) -> Bool? {
-  screen.stays_through(pane, text, output_by(time, later))
+  visibility.stays_through(pane, text, output_by(time, later))
 }
 
 // Whether the positions are those of every such cue, and no other.
@@ -196,7 +196,7 @@ pub fn lay_out(demo: [Move], recorded: Run) -> Timeline {
   spec footage = Footage {
     demo,
     clips: recorded.clips,
-    fleeting: screen.fleeting_results(demo, recorded),
+    fleeting: visibility.fleeting_results(demo, recorded),
   }
 
   spec blank = tui.Pane.new(recorded.columns, recorded.rows, 0)
@@ -222,7 +222,7 @@ pub fn lay_out(demo: [Move], recorded: Run) -> Timeline {
     }
   }
 
-  beats = beats_for(demo, recorded.clips, screen.fleeting_results(demo, recorded))
+  beats = beats_for(demo, recorded.clips, visibility.fleeting_results(demo, recorded))
   (times, misses): (List<Int>, List<Miss>) = match pacing.fit(beats) {
     :met(schedule) => (schedule.times, [])
     :missed(found, draft) => {
@@ -288,7 +288,7 @@ fn unseen_results(demo: [Move], scenes: [Scene], recorded: Run) -> List<Size> {
     }
 
     drawn = at + 1
-    if not screen.stays_through(pane, text, output_by(scenes[at].end, scenes[drawn..])) {
+    if not visibility.stays_through(pane, text, output_by(scenes[at].end, scenes[drawn..])) {
       unseen.push(at)
     }
   }

@@ -78,7 +78,7 @@ pub fn Watcher.flush(edit self) -> List<u8> {
 }
 
 // A result as it's compared with the output.
-pub fn words_of(text: Str) -> Text {
+pub fn words_to_find(text: Str) -> Text {
   unicode.words(script.without_direction_marks(text)).join(" ")
 }
 
@@ -188,7 +188,7 @@ fn Watcher.could_complete(self, words: Str, is_over: Bool) -> Bool {
 // One screenful of plain lines takes the cursor to the bottom, and the next scrolls the rest away.
 fn Watcher.is_screen_all_recent(self) -> Bool { @plain_lines >= 2 * @monitor.pane.rows }
 
-pub fn Watcher.is_false(self, words: Str, sighting: Sighting, following: [u8]) -> Bool {
+pub fn Watcher.is_sighting_false(self, words: Str, sighting: Sighting, following: [u8]) -> Bool {
   sighting.change is some(change) and @is_half_finished(words, change, following)
     or sighting.prompt_row is some(row) and @redraws_typed_line(row, following)
 }
@@ -266,7 +266,7 @@ fn Watcher.expect_echo(edit self, typed: [u8]) {
 // If the running command has echoed only a part of the line, as a remote one may have, the rest of
 // the echo mustn't pass for a result.
 pub fn Watcher.line_entered(edit self, typed: Str) {
-  line = words_of(typed)
+  line = words_to_find(typed)
   @is_typing = false
   @late_echo.clear()
 

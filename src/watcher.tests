@@ -12,7 +12,7 @@ fn running() -> Watcher {
 
 // Returns the output that's left once the result has appeared.
 fn Watcher.find(edit self, result: Str, output: Str) -> Text? {
-  output[(try @push_until(words_of(result), output)).size..]
+  output[(try @push_until(words_to_find(result), output)).size..]
 }
 
 fn left_after(result: Str, output: Str) -> Text? {

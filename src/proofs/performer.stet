@@ -3,10 +3,10 @@ part of performer
 
 // The output that's in no finished clip.
 spec fn Stage.output(self) -> [u8] {
-  bytes_of(@pieces) + @unread + @ahead.items().flat_map(arrival => arrival.bytes)
+  bytes_of(@pieces) + @unrecorded + @ahead.items().flat_map(arrival => arrival.bytes)
 }
 
-spec fn Stage.is_all_recorded(self) -> Bool { @unread.is_empty() and @ahead.is_empty() }
+spec fn Stage.is_all_recorded(self) -> Bool { @unrecorded.is_empty() and @ahead.is_empty() }
 
 proof fn gathering_keeps_the_output(before: [Clip], after: [Clip]) {
   spec hold = before.size - 2

@@ -1,4 +1,4 @@
-// Questions about what a viewer would see.
+// Whether a result that has appeared stays on the screen for long enough to be seen and read.
 import extra/tui
 import ./moves { Move }
 import ./passage { echo_mark }
@@ -41,7 +41,7 @@ data Trial { pane: tui.Pane, output_size: Size = 0 }
 
 fn Trail.new(pane: tui.Pane, text: Str) -> Trail {
   view = View.of(pane)
-  words = watcher.words_of(text)
+  words = watcher.words_to_find(text)
   copies = passage.copies_in(view.text, words)
   origin = if copies <= 1 and not view.is_full_screen { none } else { pane }
   Trail { words, copies, is_full_screen: view.is_full_screen, origin }
@@ -130,14 +130,14 @@ type Replay {
   real_now: Int = 0,    // The real time of the last output.
   now: Int = 0,         // The same, but with a hold's output at the time of its result.
   tail: List<u8> = [],  // The end of that output, in case it stopped inside a mark.
-  unread: List<Unread> = [],
+  unread_results: List<UnreadResult> = [],
   output: List<u8> = [],  // What has followed the first of those that has an origin.
   is_fresh: Bool = true,  // Whether each of those has been looked for since the last output.
   fleeting: Set<Int> = Set(),
 }
 
 // A result that no reading pause has followed yet, and that isn't known to be fleeting.
-data Unread {
+data UnreadResult {
   position: Size,
   at: Int,
   trail: Trail,
@@ -154,7 +154,7 @@ fn Replay.add_result(edit self, position: Size, text: Str) {
     if passage.copies_on_row(@pane, row, trail.words) > 0 { rows.push(row) }
   }
 
-  @unread.push(Unread { position, at: @now, trail, rows, output_start: @output.size })
+  @unread_results.push(UnreadResult { position, at: @now, trail, rows, output_start: @output.size })
   @is_fresh = false
 }
 
@@ -163,11 +163,11 @@ fn Replay.stand_until(edit self, time: Int) {
   if time <= @real_now { return }
   from = replace(edit @real_now, time)
   is_tick_over = time / tick > from / tick
-  is_any_gone = @unread.any(result => result.gone_since is not none)
+  is_any_gone = @unread_results.any(result => result.gone_since is not none)
   if not (is_tick_over or is_any_gone or @close_ticks.has(from / tick)) { return }
 
   @look()
-  for edit result in @unread {
+  for edit result in @unread_results {
     if not result.is_shown {
       result.gone_since = result.gone_since else from
     } else if result.gone_since.take() is some(since) {
@@ -187,7 +187,7 @@ fn Replay.show(edit self, bytes: [u8], time: Int) {
   @now = time
   _ = @pane.push(bytes)
   @is_fresh = false
-  if @unread.any(result => result.trail.origin is not none) { @output.extend(bytes) }
+  if @unread_results.any(result => result.trail.origin is not none) { @output.extend(bytes) }
 
   // The prompt that follows is no result, even if it has the same text.
   latest = concat([@tail, bytes])
@@ -197,41 +197,41 @@ fn Replay.show(edit self, bytes: [u8], time: Int) {
 
 fn Replay.end_pause(edit self) {
   @judge(_ => true)
-  @unread.clear()
+  @unread_results.clear()
   @output.clear()
 }
 
 // Each result that's due is fleeting, unless it's on the screen.
-fn Replay.judge(edit self, is_due: fn(Unread) -> Bool) {
-  if not @unread.any(is_due) { return }
+fn Replay.judge(edit self, is_due: fn(UnreadResult) -> Bool) {
+  if not @unread_results.any(is_due) { return }
   @look()
-  for result in @unread {
+  for result in @unread_results {
     if is_due(result) and not result.is_shown { @fleeting.add(result.position) }
   }
 
-  @unread.retain(result => not @fleeting.has(result.position))
+  @unread_results.retain(result => not @fleeting.has(result.position))
 }
 
 fn Replay.look(edit self) {
-  if @is_fresh or @unread.is_empty() { return }
+  if @is_fresh or @unread_results.is_empty() { return }
   @is_fresh = true
   if @are_all_in_place() {
-    for edit result in @unread { result.is_shown = true }
+    for edit result in @unread_results { result.is_shown = true }
     return
   }
 
   view = View.of(@pane)
-  for edit result in @unread {
+  for edit result in @unread_results {
     result.is_shown = result.trail.is_left(view, @output[result.output_start..])
   }
 }
 
 // Usually every copy is still where it was, and then the rest of the screen needn't be read.
 fn Replay.are_all_in_place(self) -> Bool {
-  for result in @unread {
+  for result in @unread_results {
     copies = result.rows.sum(row => passage.copies_on_row(@pane, row, result.trail.words))
     if copies < max(result.trail.copies, 1) { return false }
   }
 
-  not @unread.any(result => result.trail.is_full_screen) or is_full_screen(@pane)
+  not @unread_results.any(result => result.trail.is_full_screen) or is_full_screen(@pane)
 }
