@@ -45,7 +45,7 @@ fn pieces_in_burst(next: Clip) -> Size {
     if piece.at > end { return i }
 
     // The shell's prompt may come soon enough too, but it's no part of what the command drew.
-    if piece.bytes.contains(watcher.end_mark) { return i + 1 }
+    if piece.bytes.contains(watcher.end_beacon) { return i + 1 }
   }
 
   next.pieces.size

@@ -4,6 +4,7 @@
 import unicode
 import extra/tui
 import ./passage { Passage, RowRange }
+import ./tags
 
 pub type Echoes {
   before_typing: tui.Pane? = none,         // The screen as the current line was begun.
@@ -17,18 +18,18 @@ pub fn Echoes.new() -> Echoes { Echoes {} }
 data Place { prompt: List<Text>, typed: List<Text> }
 
 // One column of the screen. The second column of a wide character has no text.
-data Cell { text: Text = " ", with_marks: Text = " ", style: tui.Style = tui.Style {} }
+data Cell { text: Text = " ", with_tags: Text = " ", style: tui.Style = tui.Style {} }
 
-fn Cell.is_marked(self) -> Bool { @with_marks.contains(passage.typed_mark) }
+fn Cell.is_typed(self) -> Bool { @with_tags.contains(tags.typed_tag) }
 
 fn cells_of(runs: [tui.Run]) -> List<Cell> {
   var cells = List<Cell>()
   for run in runs {
     for character in unicode.graphemes(passage.with_plain_spaces(run.text)) {
-      text = passage.without_marks(character)
-      cells.push(Cell { text, with_marks: character, style: run.style })
+      text = tags.without_tags(character)
+      cells.push(Cell { text, with_tags: character, style: run.style })
       if tui.display_width(text) > 1 {
-        cells.push(Cell { text: "", with_marks: "", style: run.style })
+        cells.push(Cell { text: "", with_tags: "", style: run.style })
       }
     }
   }
@@ -181,13 +182,13 @@ fn is_echo(roles: [Role]) -> Bool {
 fn Echoes.roles_on(self, row: Size, cells: [Cell]) -> List<Role> {
   places = @places_on(row)
   texts = cells.map(cell => cell.text)
-  marked = marked_text(cells)
-  if places.is_empty() and marked.is_empty() { return List.filled(cells.size, Role.elsewhere) }
+  tagged = tagged_text(cells)
+  if places.is_empty() and tagged.is_empty() { return List.filled(cells.size, Role.elsewhere) }
 
-  is_untouched = @lines.has(marked) and places.all(place => texts.starts_with(place.prompt))
+  is_untouched = @lines.has(tagged) and places.all(place => texts.starts_with(place.prompt))
   List.filled_by(cells.size, column => {
     text = texts[column]
-    if cells[column].is_marked() {
+    if cells[column].is_typed() {
       if is_untouched { Role.untouched } else { :typed }
     } else if places.any(place => place.typed.get(column - place.prompt.size) == text) {
       :typed
@@ -200,10 +201,10 @@ fn Echoes.roles_on(self, row: Size, cells: [Cell]) -> List<Role> {
 }
 
 // What's left of a row's first echo. Any other text in the midst of it leaves a line break.
-fn marked_text(cells: [Cell]) -> Text {
+fn tagged_text(cells: [Cell]) -> Text {
   var text = ""
   for cell in cells {
-    text.add(if cell.is_marked() or cell.text == " " { cell.text } else { "\n" })
+    text.add(if cell.is_typed() or cell.text == " " { cell.text } else { "\n" })
   }
 
   text.trim()
@@ -243,7 +244,7 @@ fn Echoes.trace(self, pane: tui.Pane, rows: RowRange) -> (List<u8>, List<Source>
     cells = cells_of(pane.row(row))
     roles = @roles_on(row, cells)
     for column, cell in cells {
-      shown = passage.hide_echo(cell.with_marks)
+      shown = tags.blot_out_hidden(cell.with_tags)
       is_gap = shown is " " | "\n"
       if is_gap and text.last() == ' ' { continue }
       text.extend(if is_gap { " " } else { shown })

@@ -52,7 +52,7 @@ pub FakeShell is Shell {
         _ = @steps.remove(0)
       } else if not @is_busy {
         @steps = if line == "demo" { @demo } else { line.split(';').map(step => copy step.trim()) }
-        @steps.insert(0, "put ^]{watcher.command_mark}\u{7}")
+        @steps.insert(0, "put ^]{watcher.command_beacon}\u{7}")
         @steps.insert(0, "sleep {@start_delay.ms()}")
         @is_busy = true
         @commands.push(line)
@@ -90,7 +90,7 @@ fn FakeShell.work(edit self) {
     @wake = none
     if @owes_prompt {
       @prompts += 1
-      @output.extend("$ \u{1b}]{watcher.prompt_mark};{@prompts};0\u{7}")
+      @output.extend("$ \u{1b}]{watcher.prompt_beacon};{@prompts};0\u{7}")
       @owes_prompt = false
       continue
     }
@@ -98,7 +98,7 @@ fn FakeShell.work(edit self) {
     if @steps.first() is some("ask" | "key" | "exit") { return }
     if @steps.is_empty() {
       // The keys are thrown away until the receipt, but any that come after it are the shell's.
-      @output.extend("\u{1b}]{watcher.end_mark};{@prompts}\u{7}")
+      @output.extend("\u{1b}]{watcher.end_beacon};{@prompts}\u{7}")
       @awaits_receipt = true
       @line.clear()
       @unseen_until = Clock.monotonic() + @lag

@@ -1,7 +1,8 @@
 // The screen as the output is watched, which also knows what's only the echo of a typed line.
 import extra/tui
 import ./echo { Echoes }
-import ./passage { Passage, RowRange, echo_mark }
+import ./passage { Passage, RowRange }
+import ./tags { hiding_tag }
 
 // Where a change can bring text together.
 pub type Reach =
@@ -15,7 +16,7 @@ pub data Change { row: Size, before: Passage, after: Passage }
 pub type Monitor {
   pub readonly pane: tui.Pane,
   pub echoes: Echoes = Echoes.new(),
-  // Output waits here until it's whole, so that a mark or a query never lands in the middle of a
+  // Output waits here until it's whole, so that a tag or a query never lands in the middle of a
   // character or a sequence.
   pub readonly undrawn: List<u8> = [],
   unfinished: Size = 0,  // How much of that is a sequence that hasn't ended.
@@ -36,9 +37,9 @@ pub fn Monitor.push(edit self, byte: u8, is_in_sequence: Bool) {
   @unfinished = if is_in_sequence { @unfinished + 1 } else { 0 }
 }
 
-// Marks the character that has just been pushed, if all of it has been.
-pub fn Monitor.mark_echo(edit self, mark: Str) {
-  if @whole_size() == @undrawn.size { @undrawn.extend(mark) }
+// Tags the character that has just been pushed, if all of it has been.
+pub fn Monitor.tag_last(edit self, tag: Str) {
+  if @whole_size() == @undrawn.size { @undrawn.extend(tag) }
 }
 
 // The first key of a line has been typed into the running command.
@@ -122,12 +123,12 @@ fn Monitor.cursor(edit self) -> (Size, Size) {
 
 // Whether the character that was drawn last is the end of a copy of the words.
 pub fn Monitor.has_just_drawn(edit self, words: Str) -> Bool {
-  // On a copy of the screen, the echo's mark picks that character out.
+  // Hiding that character blots out the end of the copy that it completed, and of no other.
   var pane = copy @pane
-  _ = pane.push(echo_mark)
-  marked = passage.hide_echo("{words}{echo_mark}")
+  _ = pane.push(hiding_tag)
+  blotted = tags.blot_out_hidden("{words}{hiding_tag}")
   rows = @rows_to_change()
-  @echoes.passage(pane, rows, marked).copies(marked) > 0
+  @echoes.passage(pane, rows, blotted).copies(blotted) > 0
 }
 
 // A copy of the screen, to try the output that follows on.
@@ -137,4 +138,4 @@ pub fn Monitor.preview(self) -> tui.Pane {
   pane
 }
 
-pub fn Monitor.text(self) -> Text { passage.without_marks(@pane.frame(0).text()).trim_end() }
+pub fn Monitor.text(self) -> Text { tags.without_tags(@pane.frame(0).text()).trim_end() }

@@ -1,12 +1,6 @@
 // Some rows of the screen, with as much of the rows around them as a result could run on into.
 import extra/tui
-
-// One of these follows each character of an echo. They're variation selectors, so they take no
-// column, and stay with their cell through any scrolling. They're never recorded.
-pub const echo_mark = "\u{e01ef}"   // For the shell's own line, which no result may include.
-pub const typed_mark = "\u{e01ee}"  // For a line that was typed into a command.
-
-pub fn without_marks(text: Str) -> Text { text.replace(echo_mark, "").replace(typed_mark, "") }
+import ./tags
 
 // Rows are numbered as `Pane.row` does, so they keep their numbers as the screen scrolls.
 pub data RowRange { first: Size, end: Size }
@@ -161,7 +155,10 @@ fn read_rows(pane: tui.Pane, rows: RowRange) -> List<u8> {
 
 fn read_row(pane: tui.Pane, number: Size) -> List<u8> {
   var text = List<u8>()
-  for run in pane.row(number) { text.extend(with_plain_spaces(hide_echo(run.text))) }
+  for run in pane.row(number) {
+    text.extend(with_plain_spaces(tags.blot_out_hidden(run.text)))
+  }
+
   text
 }
 
@@ -173,19 +170,4 @@ pub fn with_plain_spaces(take text: Text) -> Text {
   }
 
   plain
-}
-
-// Each character with an `echo_mark` becomes a NUL, which no result has.
-pub fn hide_echo(text: Str) -> Text {
-  if text.is_ascii() { return text }
-  plain = text.replace(typed_mark, "")
-  var hidden = "", rest = plain[..]
-  while rest.cut_text(echo_mark) is (before, some(after)) {
-    hidden.add(before)
-    _ = hidden.pop()
-    hidden.push(0)
-    rest = after
-  }
-
-  hidden + rest
 }

@@ -15,7 +15,7 @@ import ./script { Columns, Rows }
 import ./timecode { Micros }
 import ./watcher { Sighting, Watcher }
 
-// A terminal with a shell on it, which prints the marks that the watcher looks for.
+// A terminal with a shell on it, which prints the beacons that the watcher looks for.
 pub port Shell {
   send(bytes: [u8]) within 10s -> sent | closed
 
@@ -256,7 +256,7 @@ fn Stage.read_burst(edit self) fails Problem {
 
 // Whether a program queries the terminal here, or the shell asks for its receipt.
 fn needs_reply(edit probe: tui.Pane, output: [u8]) -> Bool {
-  not probe.push(output).is_empty() or output.contains(watcher.end_mark)
+  not probe.push(output).is_empty() or output.contains(watcher.end_beacon)
 }
 
 // No more than this is searched for the rest of an overwrite, so that a flood isn't held up.

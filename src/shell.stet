@@ -10,20 +10,20 @@ pub type Bash { child: exec.Child, terminal: net.ConnId }
 
 pub data NotStarted { reason: Text }
 
-// Marks the end of a command's output, and throws away keys that it didn't read, which bash would
-// otherwise run as a command. Those all come before the watcher's receipt for this mark, however
-// late that is. `read` only prints the mark once it has turned the echo off. This runs in a
+// Prints the end beacon, and throws away keys that the command didn't read, which bash would
+// otherwise run as a command. Those all come before the watcher's receipt for this beacon, however
+// late that is. `read` only prints the beacon once it has turned the echo off. This runs in a
 // subshell, whose process id tells its receipt from any other.
 const discard_keys = """
-  oncue_end=$'\\e]{watcher.end_mark};'$BASHPID$'\\a'
+  oncue_end=$'\\e]{watcher.end_beacon};'$BASHPID$'\\a'
   while IFS= read -rs -p "$oncue_end" -d '{watcher.receipt_end}' </dev/tty 2>/dev/tty &&
     [[ $REPLY != *";$BASHPID" ]]; do oncue_end=; done
   """
 
-// Before each prompt, bash runs this. It discards the unread keys, puts the marks back if the demo
-// has set prompts of its own, and keeps all this from any shell that the demo starts. From bash 5.1
-// on it moves itself to the second place in the list of hooks, so that it survives if the demo sets
-// PROMPT_COMMAND. No command in it may fail, since the demo may have set -e or a trap.
+// Before each prompt, bash runs this. It discards the unread keys, puts the beacons back if the
+// demo has set prompts of its own, and keeps all this from any shell that the demo starts. From
+// bash 5.1 on it moves itself to the second place in the list of hooks, so that it survives if the
+// demo sets PROMPT_COMMAND. No command in it may fail, since the demo may have set -e or a trap.
 const before_prompt = """
   : "$(eval "$oncue_discard")"
   PS0=$\{PS0-} PS1=$\{PS1-}
@@ -46,7 +46,7 @@ const ps1_start = `${oncue_nothing[oncue_status=$?,PIPESTATUS[0]+=0]-}`
 const ps1_end = `\[$(`
   + untraced(`eval "$oncue_discard"`)
   + `)\e]`
-  + watcher.prompt_mark
+  + watcher.prompt_beacon
   + `;$((++oncue_prompts));$oncue_status\a\]`
 
 // Keeps these commands off the screen if the demo has set -x.
@@ -71,7 +71,7 @@ pub fn Bash.start(columns: Columns, rows: Rows) -> Bash fails NotStarted {
       exec.EnvVar { name: "PS1", value: `\[\e[1;32m\]$\[\e[0m\] ` },
       exec.unset("PS0"),
       exec.EnvVar { name: "PIPESTATUS", value: "0" },
-      exec.any_env("oncue_ps0_end", `\e]` + watcher.command_mark + `\a`),
+      exec.any_env("oncue_ps0_end", `\e]` + watcher.command_beacon + `\a`),
       exec.any_env("oncue_ps1_start", ps1_start),
       exec.any_env("oncue_ps1_end", ps1_end),
       exec.any_env("oncue_discard", discard_keys),

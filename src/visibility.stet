@@ -1,8 +1,9 @@
 // Whether a result that has appeared stays on the screen for long enough to be seen and read.
 import extra/tui
 import ./moves { Move }
-import ./passage { echo_mark }
+import ./passage
 import ./run { Run }
+import ./tags { hiding_tag }
 import ./watcher
 
 // A screen that has been read once, for all the results that are looked for on it.
@@ -64,10 +65,10 @@ fn Trail.is_left(edit self, view: View, output: [u8]) -> Bool {
 const clear_main_screen = "\u{1b}[?1049l\u{1b}[2J\u{1b}[?1049h"
 
 // Whether the result is among the copies that are `left`, when some have gone. On a cleared screen,
-// only one that's drawn again is left. The echo's mark hides the character that was drawn last, and
-// so the result's own copy.
+// only one that's drawn again is left. Hiding the character that was drawn last takes away the
+// result's own copy, and no other.
 fn Trail.is_among(edit self, left: Int, output: [u8]) -> Bool {
-  @copies_after("\u{1b}[2J", output) > 0 or left > @copies_after(echo_mark, output)
+  @copies_after("\u{1b}[2J", output) > 0 or left > @copies_after(hiding_tag, output)
 }
 
 // How many copies there would be, had this change come before the output.
@@ -129,7 +130,7 @@ type Replay {
   doubtful_ticks: Set<Int> = Set(),
   real_now: Int = 0,    // The real time of the last output.
   now: Int = 0,         // The same, but with a hold's output at the time of its result.
-  tail: List<u8> = [],  // The end of that output, in case it stopped inside a mark.
+  tail: List<u8> = [],  // The end of that output, in case it stopped inside a beacon.
   unread_results: List<UnreadResult> = [],
   output: List<u8> = [],  // What has followed the first of those that has an origin.
   is_fresh: Bool = true,  // Whether each of those has been looked for since the last output.
@@ -191,8 +192,8 @@ fn Replay.show(edit self, bytes: [u8], time: Int) {
 
   // The prompt that follows is no result, even if it has the same text.
   latest = concat([@tail, bytes])
-  if latest.contains(watcher.end_mark) { @judge(_ => true) }
-  @tail = copy latest.last_items(watcher.end_mark.size - 1)
+  if latest.contains(watcher.end_beacon) { @judge(_ => true) }
+  @tail = copy latest.last_items(watcher.end_beacon.size - 1)
 }
 
 fn Replay.end_pause(edit self) {

@@ -8,19 +8,21 @@ import unicode
 import ./monitor { Change, Monitor, Reach }
 import ./passage
 import ./script { Columns, Rows }
+import ./tags
 
 const escape: u8 = 0x1b
 const bell: u8 = 0x07
 const backspace: u8 = 0x08
 const cancel: u8 = 0x18
 
-// The shell prints these in invisible sequences. An end mark goes on with `;ID`, and a prompt's
-// mark with `;COUNT;STATUS`.
-pub const command_mark = "133;C;oncue"
-pub const end_mark = "133;D;oncue"
-pub const prompt_mark = "133;B;oncue"
+// A beacon is an invisible sequence in which the shell tells what it's doing. An end beacon goes on
+// with `;ID`, and a prompt's with `;COUNT;STATUS`.
+pub const command_beacon = "133;C;oncue"
+pub const end_beacon = "133;D;oncue"
+pub const prompt_beacon = "133;B;oncue"
 
-// After an end mark, the shell throws its input away until it gets a receipt: the mark, and this.
+// After an end beacon, the shell throws its input away until it gets a receipt: that beacon, and
+// this.
 pub const receipt_end = "\u{1e}"
 
 // If bash can't parse a line, it starts no command. It says why on lines that begin like this,
@@ -196,7 +198,7 @@ pub fn Watcher.is_sighting_false(self, words: Str, sighting: Sighting, following
 // A prompt that asks again is a result, but not one that's drawn again along with its answer.
 fn Watcher.redraws_typed_line(self, row: Size, following: [u8]) -> Bool {
   var pane = @monitor.preview()
-  _ = pane.push(following.cut_bytes(end_mark).0.cut('\n').0)
+  _ = pane.push(following.cut_bytes(end_beacon).0.cut('\n').0)
   @monitor.echoes.is_in_place(pane, row)
 }
 
@@ -204,7 +206,7 @@ fn Watcher.redraws_typed_line(self, row: Size, following: [u8]) -> Bool {
 // the output that follows finishes.
 pub fn Watcher.is_half_finished(self, words: Str, change: Change, following: [u8]) -> Bool {
   // The shell's prompt may land on the words too, but it's no part of the command's overwrite.
-  var rest = following.cut_bytes(end_mark).0, pane = @monitor.preview()
+  var rest = following.cut_bytes(end_beacon).0, pane = @monitor.preview()
   top = pane.lines_scrolled
   while not rest.is_empty() {
     size = 1 + rest_of_line(rest[1..])
@@ -311,7 +313,7 @@ pub fn Watcher.push(edit self, byte: u8) {
 
   @monitor.push(byte, is_in_sequence: @lexer is not :text)
   if is_echo {
-    @monitor.mark_echo(if @phase is :running { passage.typed_mark } else { passage.echo_mark })
+    @monitor.tag_last(if @phase is :running { tags.typed_tag } else { tags.hiding_tag })
   }
 }
 
@@ -428,12 +430,12 @@ fn Watcher.simplify_last_char(edit self) {
 fn Watcher.end_string(edit self) {
   @lexer = :text
   string = replace(edit @string, [])
-  if string == command_mark.bytes {
+  if string == command_beacon.bytes {
     @phase = :running
-  } else if string.starts_with(end_mark) {
+  } else if string.starts_with(end_beacon) {
     @phase = :ended
     @receipts.append(concat([string, receipt_end]))
-  } else if string.starts_with(prompt_mark) and string != @last_prompt {
+  } else if string.starts_with(prompt_beacon) and string != @last_prompt {
     // The count tells a new prompt from one that was only drawn again.
     (_, status) = string.cut_last(';')
     @phase = :at_prompt(status?.to_int() else return)

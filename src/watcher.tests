@@ -2,11 +2,11 @@ fn Watcher.push_all(edit self, output: Str) {
   for byte in output.bytes { @push(byte) }
 }
 
-fn prompt(count: Int, status: Int) -> Text { "$ \u{1b}]{prompt_mark};{count};{status}\u{7}" }
+fn prompt(count: Int, status: Int) -> Text { "$ \u{1b}]{prompt_beacon};{count};{status}\u{7}" }
 
 fn running() -> Watcher {
   var watcher = Watcher.new(80, 24)
-  watcher.push_all("\u{1b}]{command_mark}\u{7}")
+  watcher.push_all("\u{1b}]{command_beacon}\u{7}")
   watcher
 }
 
@@ -43,7 +43,7 @@ test "the echo of a command isn't its result" {
   var watcher = Watcher.new(80, 24)
   watcher.push_all(prompt(1, 0))
   watcher.command_entered()
-  expect watcher.find("hi", "echo hi\r\n\u{1b}]{command_mark}\u{7}hi!") == "!"
+  expect watcher.find("hi", "echo hi\r\n\u{1b}]{command_beacon}\u{7}hi!") == "!"
 }
 
 test "the echo of an answer isn't its result, even if it's late" {
@@ -97,7 +97,7 @@ test "an echo on the screen doesn't stand in for a result that never came" {
   var watcher = Watcher.new(80, 24)
   watcher.push_all("{prompt(1, 0)}count é 12")
   watcher.command_entered()
-  expect watcher.find("12", "\r\n\u{1b}]{command_mark}\u{7}1\u{8}2") is none
+  expect watcher.find("12", "\r\n\u{1b}]{command_beacon}\u{7}1\u{8}2") is none
   _ = watcher.flush()
   expect watcher.monitor.text() == "$ count é 12\n2"
 }
