@@ -1,3 +1,4 @@
+import ./demos { moves_of }
 import ./fake_shell { run_of }
 import ./paints { Updates }
 import ./performer { Trouble }
@@ -5,7 +6,7 @@ import ./run { Run }
 import ./watcher
 
 fn take_of(text: Str, recorded: Run, layout: Layout = :mark_row) -> Take? {
-  demo = moves.spell_out(script.parse(text).script)
+  demo = moves_of(text)
   :scenes(scenes) = timeline.lay_out(demo, recorded) else return none
   shoot(demo, scenes, recorded.columns, recorded.rows, layout)
 }

@@ -1,4 +1,4 @@
-fn moves_of(text: Str) -> List<Move> { spell_out(script.parse(text).script) }
+import ./demos { moves_of }
 
 fn letter(key: Char) -> Keystroke { Keystroke { key: :char(key) } }
 

@@ -1,4 +1,5 @@
 import sim
+import ./demos { moves_of }
 import ./fake_shell { FakeShell, perform_script, wait_for }
 
 with Shell = FakeShell.new()
@@ -52,7 +53,7 @@ test "results on one line are kept apart, and a repeated one is awaited again" {
 test "the performer types at the fastest speed, and pauses for the shortest time" {
   sim.set_max_delay(0ms)
   text = "typing 60..120\nreading 2..5\nrun say hi"
-  planned = moves.spell_out(script.parse(text).script).map(move => move.span.shortest)
+  planned = moves_of(text).map(move => move.span.shortest)
   expect planned.sum() == 2_000_000 + 600_000 + 2_000_000
 
   // A simulated sleep ends on a whole millisecond.

@@ -51,8 +51,8 @@ pub type Time =
 // The time of a `cue` or of the `end`, and how the script writes it.
 pub data Cue { line: Int, time: Time, written: Text }
 
-// A script as it's read. Until its cues are placed it has only their plain times, which is enough
-// to perform it.
+// A script as it's read. Its times are only in `cues` until they've been placed and written in, but
+// it can be performed without them.
 pub data Draft { script: Script, cues: List<Cue> }
 
 pub table Problem | message: Str {
@@ -104,12 +104,12 @@ fn Reader.read(edit self, number: Int, content: Str) fails Problem {
     "cue" => {
       (time, text) = cut_time(rest)
       if time.starts_with("narration") { fail Problem.only_for_end }
-      cue = @next_cue(number, time)
-      @add(number, :await(result_text(text), cue))
+      @add_cue(number, time)
+      @add(number, :await(result_text(text), none))
     }
     "end" => {
-      at = @next_cue(number, rest)
-      @script.end = End { line: number, at }
+      @add_cue(number, rest)
+      @script.end = End { line: number, at: none }
     }
     "typing" => @script.limits.typing = parse_typing(rest) else fail Problem.bad_typing
     "reading" => @script.limits.reading = parse_reading(rest) else fail Problem.bad_reading
@@ -129,12 +129,8 @@ fn Reader.add(edit self, number: Int, take action: Action) fails Problem {
   @script.lines.push(Line { number, action, limits: @script.limits })
 }
 
-// Returns the cue's time, if it's a plain one.
-fn Reader.next_cue(edit self, line: Int, written: Str) -> Micros? fails Problem {
-  time = parse_time(written)
-  plain = if time is :plain(at) { at } else { none }
-  @cues.push(Cue { line, time, written })
-  plain
+fn Reader.add_cue(edit self, line: Int, written: Str) fails Problem {
+  @cues.push(Cue { line, time: parse_time(written), written })
 }
 
 fn is_spoken(time: Str) -> Bool { time.starts_with("\"") or time.starts_with("narration") }

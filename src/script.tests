@@ -1,5 +1,7 @@
+import ./demos { timed_script }
+
 test "each kind of line is read" {
-  script = parse("""
+  script = timed_script("""
     # A comment.
     size 100x30
     seed 7
@@ -10,7 +12,7 @@ test "each kind of line is read" {
     cue 0:12.5 Deployed to production
     press ctrl+c
     end 20
-    """).script
+    """)
 
   expect script.columns == 100 and script.rows == 30 and script.seed == 7
   expect script.lines.map(line => line.number) == [5, 6, 7, 8, 9]
@@ -156,7 +158,7 @@ test "each line gets its own text and cue, and the limits that were last set abo
 
   if has_end { text.add("end {seconds(time + 1)}") }
   end = if has_end { End { line: entries.size + 2, at: (time + 1) * 1000 } } else { none }
-  expect parse(text).script == Script { lines, end, limits }
+  expect timed_script(text) == Script { lines, end, limits }
 }
 
 test "the defaults are those that README.md gives" {
@@ -184,6 +186,11 @@ test "a time may be a phrase, or for the end, the narration's" {
   expect draft.script.lines[1..3].map(line => line.action)
     == [:await(`3 "passed"`, none), :await("#1 up", none)]
   expect parse("run a\nend \"a b\"#1").cues[0].time == :phrase(["a", "b"], 1, 0)
+}
+
+test "even a plain time is only among the cues, until it's written in" {
+  script = parse("run a\ncue 4 b\nend 5").script
+  expect script.lines[1].action == :await("b", none) and script.end == End { line: 3, at: none }
 }
 
 test "a mistake in a phrase is named with its line" {

@@ -1,15 +1,13 @@
+import ./demos { moves_of }
 import ./fake_shell { run_of }
-import ./script
 
-fn timeline_of(text: Str) -> Timeline {
-  lay_out(moves.spell_out(script.parse(text).script), run_of(text))
-}
+fn timeline_of(text: Str) -> Timeline { lay_out(moves_of(text), run_of(text)) }
 
 // The scenes of the moves that are picked.
 fn scenes_of(text: Str, is_picked: fn(Act) -> Bool) -> List<Scene> {
   :scenes(scenes) = timeline_of(text) else panic("a cue was missed")
   var picked = List<Scene>()
-  for i, move in moves.spell_out(script.parse(text).script) {
+  for i, move in moves_of(text) {
     if is_picked(move.act) { picked.push(scenes[i]) }
   }
 

@@ -1,6 +1,6 @@
+import ./demos { moves_of }
 import ./fake_shell { run_of }
 import ./run { Clip, Piece }
-import ./script
 
 // What a program does to a dashboard, where the results A and B each have a row.
 table Step | output: Str {
@@ -58,7 +58,7 @@ fn expect_fleeting_as_modeled(
   demo.extend(["key", "put ^[2J", "sleep 100"])
 
   recorded = run_of(text, demo)
-  fleeting = fleeting_results(moves.spell_out(script.parse(text).script), recorded)
+  fleeting = fleeting_results(moves_of(text), recorded)
   for (result, wipe, draw) in [("A", Step.wipe_a, Step.draw_a), ("B", Step.wipe_b, Step.draw_b)] {
     position = recorded.clips.find_where(clip => clip.act == :result(result)) else panic("no clip")
     expect fleeting.has(position) == (longest_absence(steps, wipe, draw) > 20)
