@@ -114,47 +114,23 @@ fn make(script_path: Path, narration_path: Path?, layout: Layout, take_path: Pat
   claim before perform(_) { place_cues returned _ }
   claim never uses programs except [perform]
 
-  refuse_to_overwrite(script_path, take_path)
-  if narration_path is some(path) { refuse_to_overwrite(path, take_path) }
-  draft = read_script(script_path)
-  cues = place_cues(draft.cues, narration_path)
-  demo = placing.write_in(draft.script, cues)
+  refuse_to_overwrite([script_path, narration_path], take_path)
+  (demo, cues) = read_timed_script(script_path, narration_path)
   check_writable(take_path)
   save_take(demo, cues, perform(demo), layout, take_path)
 }
 
 fn record(script_path: Path, run_path: Path) {
-  refuse_to_overwrite(script_path, run_path)
+  refuse_to_overwrite([script_path], run_path)
   demo = read_script(script_path).script
   check_writable(run_path)
   io.save(run_path, json.encode(perform(demo)))
 }
 
 fn fit(script_path: Path, run_path: Path, narration_path: Path?, layout: Layout, take_path: Path) {
-  refuse_to_overwrite(script_path, take_path)
-  refuse_to_overwrite(run_path, take_path)
-  if narration_path is some(path) { refuse_to_overwrite(path, take_path) }
-  draft = read_script(script_path)
-  cues = place_cues(draft.cues, narration_path)
-  demo = placing.write_in(draft.script, cues)
-  demo_moves = moves.spell_out(demo)
-  recorded = json.decode_saved<Run>(io.read(run_path)) catch json.Error(e) {
-    fail Stop { code: :bad_input, message: "that isn't a saved run: {e}" }
-  }
-
-  if (recorded.columns, recorded.rows) != (demo.columns, demo.rows) {
-    fail Stop { code: :bad_input, message: "the run has another size, so record it again" }
-  }
-
-  if recorded.first_difference(demo_moves) is some(at) {
-    line = demo_moves[min(at, demo_moves.size - 1)].line
-    fail Stop {
-      code: :bad_input,
-      message: "line {line}: the run was performed differently here, so record it again",
-    }
-  }
-
-  save_take(demo, cues, recorded, layout, take_path)
+  refuse_to_overwrite([script_path, run_path, narration_path], take_path)
+  (demo, cues) = read_timed_script(script_path, narration_path)
+  save_take(demo, cues, read_run(run_path, demo), layout, take_path)
 }
 
 fn list_cues(script_path: Path, narration_path: Path?) {
@@ -244,9 +220,11 @@ fn save_take(demo: Script, cues: [Placed], recorded: Run, layout: Layout, path: 
   io.print_error(report.cue_sheet(demo_moves, scenes, cues))
 }
 
-fn refuse_to_overwrite(input: Path, output: Path) {
-  if io.is_same_file(input, output) {
-    fail Stop { code: :bad_input, message: "the output would overwrite an input" }
+fn refuse_to_overwrite(inputs: [Path?], output: Path) {
+  for input in inputs {
+    if input is some(path) and io.is_same_file(path, output) {
+      fail Stop { code: :bad_input, message: "the output would overwrite an input" }
+    }
   }
 }
 
@@ -295,6 +273,37 @@ fn place_cues(cues: [Cue], narration_path: Path?) -> List<Placed> {
     :placed(all) => all
     :refused(faults) => fail Stop { code: :bad_input, message: report.unplaced(faults) }
   }
+}
+
+// Returns the script with its times written in, and the cues that they came from.
+fn read_timed_script(script_path: Path, narration_path: Path?) -> (Script, List<Placed>) {
+  draft = read_script(script_path)
+  cues = place_cues(draft.cues, narration_path)
+  (placing.write_in(draft.script, cues), cues)
+}
+
+// Refuses a saved run that isn't one of this script.
+fn read_run(path: Path, demo: Script) -> Run {
+  claim if succeeds { result.columns == demo.columns and result.rows == demo.rows }
+
+  recorded = json.decode_saved<Run>(io.read(path)) catch json.Error(e) {
+    fail Stop { code: :bad_input, message: "that isn't a saved run: {e}" }
+  }
+
+  if (recorded.columns, recorded.rows) != (demo.columns, demo.rows) {
+    fail Stop { code: :bad_input, message: "the run has another size, so record it again" }
+  }
+
+  demo_moves = moves.spell_out(demo)
+  if recorded.first_difference(demo_moves) is some(at) {
+    line = demo_moves[min(at, demo_moves.size - 1)].line
+    fail Stop {
+      code: :bad_input,
+      message: "line {line}: the run was performed differently here, so record it again",
+    }
+  }
+
+  recorded
 }
 
 fn perform(demo: Script) -> Run {
