@@ -1,10 +1,24 @@
-// Lemmas for the timeline's claims.
+// Terms and lemmas for the proofs of `lay_out`.
 part of timeline
+
+spec fn even_offset(at: Int, real_length: Int, length: Int) -> Int {
+  if at <= 0 or real_length <= 0 { return 0 }
+  min(max(length * at / real_length, 1).ceil_div(20_000) * 20_000, length)
+}
 
 proof fn offsets_keep_their_order(earlier: Int, later: Int, real_length: Int, length: Int) {
   require 0 <= earlier <= later and length >= 0
 
   claim even_offset(earlier, real_length, length) <= even_offset(later, real_length, length)
+}
+
+// Each beat has all the freedom that its move allows, and no more.
+spec fn suits(beats: [Beat], footage: Footage) -> Bool {
+  beats.size <= footage.demo.size and every i in 0..beats.size {
+    beats[i].cue == footage.demo[i].cue
+      and beats[i].span.shortest == footage.shortest(i)
+      and beats[i].span.longest == footage.longest(i)
+  }
 }
 
 proof fn misses_are_the_faults(misses: [Miss], beats: [Beat], footage: Footage) {
