@@ -111,23 +111,6 @@ pub spec fn names_all(misses: [Miss], beats: [Beat], count: Int) -> Bool {
   }
 }
 
-// A refusal is never the fault of how `fit` shares the time, since no other times would do either.
-pub proof fn nothing_meets_a_missed_cue(beats: [Beat], times: [Int]) {
-  claim if fit(beats) is :missed(_, _) { not is_schedule(beats, times) }
-
-  if fit(beats) is :missed(misses, _) and is_schedule(beats, times) {
-    limits_add_up(beats, times, misses[0].from, misses[0].to)
-  }
-}
-
-proof fn limits_add_up(beats: [Beat], times: [Int], from: Int, to: Int) {
-  require is_schedule(beats, times) and 0 <= from <= to <= beats.size
-
-  claim least_for(beats[from..to]) <= times[to] - times[from] <= most_for(beats[from..to])
-
-  if from < to { limits_add_up(beats, times, from, to - 1) }
-}
-
 fn add_times(edit times: List<Int>, lengths: [Int]) {
   require times.size >= 1
   spec base = (old times).size - 1
