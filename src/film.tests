@@ -1,42 +1,18 @@
-import ./demos { moves_of }
 import ./fake_shell { run_of }
 import ./paints { Updates }
 import ./performer { Trouble }
-import ./run { Run }
+import ./takes { filmed, filmed_demo, first_showing, pane_at, take_of, view, without_old_copies }
 import ./watcher
-
-fn take_of(text: Str, recorded: Run, layout: Layout = :mark_row) -> Take? {
-  demo = moves_of(text)
-  :scenes(scenes) = timeline.lay_out(demo, recorded) else return none
-  shoot(demo, scenes, recorded.columns, recorded.rows, layout)
-}
-
-fn filmed(text: Str) -> Take { take_of(text, run_of(text)) else panic("a cue was missed") }
-
-fn Take.pane_at(self, time: Int) -> tui.Pane {
-  var pane = tui.Pane.new(tui.Dimension(@columns), tui.Dimension(@rows), 0)
-  for event in @events {
-    if event.at <= time and event.kind is :output { _ = pane.push(event.text) }
-  }
-
-  pane
-}
-
-// What a viewer sees at this time: the demo's screen, and the row below it.
-fn Take.view(self, time: Int) -> (Text, Text) {
-  rows = @pane_at(time).frame(0).runs().map(row => row.map(each => each.text).join(""))
-  (rows[..@rows - 1].join("\n").trim_end(), rows[@rows - 1].trim())
-}
 
 test "a result appears on its cue, and its wait is marked until then" {
   command = "say A; sleep 60000; say B done; sleep 100"
   recording = filmed("timeout 99\nrun {command}\ncue 10 A\ncue 13 B\nend 15")
   mark = ">> 60.0s wait shortened to 3.0s"
-  expect recording.view(9_999_999) == ("$ {command}", "")
-  expect recording.view(10_000_000) == ("$ {command}\nA", mark)
-  expect recording.view(12_999_999) == ("$ {command}\nA", mark)
-  expect recording.view(13_000_000) == ("$ {command}\nA\nB done", "")
-  expect recording.view(13_100_000) == ("$ {command}\nA\nB done\n$", "")
+  expect view(recording, 9_999_999) == ("$ {command}", "")
+  expect view(recording, 10_000_000) == ("$ {command}\nA", mark)
+  expect view(recording, 12_999_999) == ("$ {command}\nA", mark)
+  expect view(recording, 13_000_000) == ("$ {command}\nA\nB done", "")
+  expect view(recording, 13_100_000) == ("$ {command}\nA\nB done\n$", "")
   expect recording.events.last()?.at == 15_000_000
   expect recording.events
       .filter(event => event.kind is :marker)
@@ -51,7 +27,7 @@ test "a program can't erase the mark" {
   start = recording.events.first_where(event => event.text.contains("shortened"))?.at
     else panic("no mark")
   for event in recording.events {
-    expect recording.view(event.at).1.contains("shortened") == (start <= event.at < 20_000_000)
+    expect view(recording, event.at).1.contains("shortened") == (start <= event.at < 20_000_000)
   }
 }
 
@@ -88,8 +64,8 @@ test "the typing and the pauses that a viewer sees stay within their limits" {
   // loosest.
   (pause_end, cue) = each((6_000_000, "7.4"), (6_500_000, "8.6"), (8_000_000, "12.2"))
   recording = take_of("{text} {cue} 9", recorded) else panic("a cue was missed")
-  expect recording.view(pause_end - 1).0 == "$ say A\nA\n$"
-  expect recording.view(pause_end).0 == "$ say A\nA\n$ s"
+  expect view(recording, pause_end - 1).0 == "$ say A\nA\n$"
+  expect view(recording, pause_end).0 == "$ say A\nA\n$ s"
   expect take_of("{text} {each("7.399", "12.201")} 9", recorded) is none
 }
 
@@ -122,8 +98,8 @@ test "whatever the script, a take meets its cues and shows only real screens, in
   recorded = run_of(text)
   recording = take_of(text, recorded) else panic("there's room for every cue")
   for i, cue in cues {
-    expect not recording.view(cue - 1).0.contains("R{i}")
-    expect recording.view(cue).0.contains("R{i}")
+    expect not view(recording, cue - 1).0.contains("R{i}")
+    expect view(recording, cue).0.contains("R{i}")
   }
 
   var real = tui.Pane.new(60, 5, 0), shown = tui.Pane.new(60, 6, 0), next = 0
@@ -141,23 +117,13 @@ test "whatever the script, a take meets its cues and shows only real screens, in
   expect real.frame(0).runs() == shown.frame(0).runs()[..5]
 }
 
-// The time of the first frame, from `since` on, that shows the text.
-fn Take.first_showing(self, text: Str, since: Int = 0) -> Int? {
-  @events.first_where(event => event.at >= since and @view(event.at).0.contains(text))?.at
-}
-
-fn filmed_demo(lines: Str, demo: [Text]) -> Take {
-  text = "typing 200..1000\nreading 0.1..8\nrun demo\n{lines}"
-  take_of(text, run_of(text, demo, each(1, 4096))) else panic("a cue was missed")
-}
-
 test "a dashboard's results appear on their cues, though only a digit changes" {
   var demo: List<Text> = ["put ^[?1049h^[H^[2JNAME   READY|shop   0/3 ready"]
   for count in 1..=3 { demo.extend(["sleep 300", "put ^[2;8H{count}"]) }
   demo.extend(["key", "put ^[?1049l"])
   recording = filmed_demo("cue 4 1/3 ready\ncue 6 3/3 ready\npress enter\nend 9", demo)
-  expect recording.first_showing("1/3 ready") == 4_000_000
-  expect recording.first_showing("3/3 ready") == 6_000_000
+  expect first_showing(recording, "1/3 ready") == 4_000_000
+  expect first_showing(recording, "3/3 ready") == 6_000_000
 }
 
 test "a counter's result appears on its cue, and not when it's printed again" {
@@ -169,8 +135,8 @@ test "a counter's result appears on its cue, and not when it's printed again" {
     "say Summary: Uploading 100%|Finished",
   ])
 
-  expect recording.first_showing("Uploading 100%") == 5_000_000
-  expect recording.first_showing("Finished") == 6_000_000
+  expect first_showing(recording, "Uploading 100%") == 5_000_000
+  expect first_showing(recording, "Finished") == 6_000_000
 }
 
 test "a result may reuse text from before the last result" {
@@ -182,7 +148,7 @@ test "a result may reuse text from before the last result" {
     "put ^[1A^[5G^[Kready^[1B\r",
   ])
 
-  expect recording.first_showing("db: ready") == 5_000_000
+  expect first_showing(recording, "db: ready") == 5_000_000
 }
 
 // The result is any few characters that are on the screen at some point, so it may be old or new.
@@ -211,9 +177,9 @@ test "however it's drawn, a result comes on at its cue, and is only missed if it
   recorded = run_of(text, demo, read_size)
   expect recorded.clips.first_where(clip => clip.act is :result(_))?.length == (first + 1) * 100_000
   recording = take_of(text, recorded) else panic("there's room for the cue")
-  expect recording.view(9_999_999).0
+  expect view(recording, 9_999_999).0
     == paints.screen_after(updates, first).frame(0).text().trim_end()
-  expect recording.view(10_000_000).0.words().list().join("").contains(result.replace(" ", ""))
+  expect view(recording, 10_000_000).0.words().list().join("").contains(result.replace(" ", ""))
 }
 
 test "a result that's wiped at once is on the screen at its cue, though it comes back later" {
@@ -225,17 +191,17 @@ test "a result that's wiped at once is on the screen at its cue, though it comes
     "say Summary: Uploading 100%",
   ])
 
-  expect recording.first_showing("Uploading 100%") == 5_000_000
+  expect first_showing(recording, "Uploading 100%") == 5_000_000
 }
 
 test "a result is on the screen at its cue, though the rest of its line scrolls it away" {
   recording = filmed_demo("cue 5 Ready", ["say Ready{" and so on".repeat(200)}"])
-  expect recording.first_showing("Ready") == 5_000_000
+  expect first_showing(recording, "Ready") == 5_000_000
 }
 
 test "the take holds at the end of a result's line, though that line came in two writes" {
   demo: List<Text> = ["put web", "sleep 1", "say  is up|db is up"]
-  expect filmed_demo("cue 4 web\ncue 8 db", demo).view(6_000_000).0 == "$ demo\nweb is up"
+  expect view(filmed_demo("cue 4 web\ncue 8 db", demo), 6_000_000).0 == "$ demo\nweb is up"
 }
 
 // An update after a result, which may come a moment later, and after more than a screenful of text.
@@ -266,8 +232,8 @@ test "whatever follows a cued result, the frame at its cue shows it" (
     return
   }
 
-  expect not without_old_copies(recording.pane_at(9_999_999)).contains("R")
-  expect without_old_copies(recording.pane_at(10_000_000)).contains("R")
+  expect not without_old_copies(pane_at(recording, 9_999_999)).contains("R")
+  expect without_old_copies(pane_at(recording, 10_000_000)).contains("R")
 }
 
 test "with no time for a hold, there's a take just if the frame at the cue has its result" (
@@ -287,13 +253,13 @@ test "with no time for a hold, there's a take just if the frame at the cue has i
   recording = take_of(text, run_of(text, demo))
   expect (recording is not none) == is_seen
   if recording is some(made) {
-    expect without_old_copies(made.pane_at(10_000_000)).contains("R")
+    expect without_old_copies(pane_at(made, 10_000_000)).contains("R")
   }
 }
 
 test "a cued result that's wiped is held, though the typed command has its text too" {
   recording = filmed("run put ^[mweb; sleep 100; put ^[G^[K\ncue 10 web")
-  expect recording.view(11_500_000).0.ends_with("\nweb")
+  expect view(recording, 11_500_000).0.ends_with("\nweb")
 }
 
 test "a cued result can be read for a pause, whatever follows it and whatever old copy is left" (
@@ -307,13 +273,13 @@ test "a cued result can be read for a pause, whatever follows it and whatever ol
   text = "size 40x5\nrun demo\npress x\nreading 1..1\ncue 10 R"
   recording = take_of(text, run_of(text, demo)) else panic("there's room for the cue")
   for time in [10_000_000, 10_500_000, 10_999_999] {
-    expect without_old_copies(recording.pane_at(time)).contains("R")
+    expect without_old_copies(pane_at(recording, time)).contains("R")
   }
 }
 
 test "a cued result that's wiped a moment later is held, though it's printed again afterwards" {
   demo: List<Text> = ["put Ready", "sleep 5", "put \r^[K", "sleep 2000", "say Was Ready"]
-  expect filmed_demo("cue 5 Ready", demo).view(6_000_000).0 == "$ demo\nReady"
+  expect view(filmed_demo("cue 5 Ready", demo), 6_000_000).0 == "$ demo\nReady"
 }
 
 test "a cued result that's cleared for a while is held, though it comes back" {
@@ -323,9 +289,9 @@ test "a cued result that's cleared for a while is held, though it comes back" {
   text = "typing 200..1000\nreading 1..8\nrun demo\ncue 4 READY\ncue"
   recorded = run_of("{text} 5.8 Done", demo)
   recording = take_of("{text} 5.8 Done", recorded) else panic("a cue was missed")
-  expect recording.first_showing("READY") == 4_000_000
-  expect recording.view(5_000_000).0 == "$ demo\nREADY"
-  expect recording.first_showing("Done") == 5_800_000
+  expect first_showing(recording, "READY") == 4_000_000
+  expect view(recording, 5_000_000).0 == "$ demo\nREADY"
+  expect first_showing(recording, "Done") == 5_800_000
   expect take_of("{text} 5.799 Done", recorded) is none
 }
 
@@ -346,12 +312,12 @@ test "a cued result that a later redraw puts back within 20 ms needs no hold" {
 
 test "a full-screen program's result is held, though the screen that comes back has its text" {
   demo: List<Text> = ["put ^[?1049h^[HUp: demo", "sleep {each(0, 100)}", "put ^[?1049l"]
-  expect filmed_demo("cue 5 demo", demo).view(6_000_000).0 == "Up: demo"
+  expect view(filmed_demo("cue 5 demo", demo), 6_000_000).0 == "Up: demo"
 }
 
 test "a cued result that's wiped is held, though the next prompt has its text" {
   demo: List<Text> = ["put ^[H^[2JPrice: $", "sleep 100", "put \r^[K"]
-  expect filmed_demo("cue 5 $", demo).view(6_000_000).0 == "Price: $"
+  expect view(filmed_demo("cue 5 $", demo), 6_000_000).0 == "Price: $"
 }
 
 test "a result that stays needs no room for a hold, though an old copy scrolls away" {
@@ -361,7 +327,7 @@ test "a result that stays needs no room for a hold, though an old copy scrolls a
 
 test "a result that scrolls away is held, though the end of one line and the next would spell it" {
   recording = filmed_demo("cue 4 18", ["say {List.filled_by(100, i => "{i + 1}").join("|")}"])
-  expect recording.view(4_000_000).0.ends_with("\n17\n18")
+  expect view(recording, 4_000_000).0.ends_with("\n17\n18")
 }
 
 table Gap | output: Str | reading: Str {
@@ -389,7 +355,7 @@ test "a cued result can be read for a pause, whatever lookalike replaces it" (
   ])
 
   for time in [5_000_000, 6_000_000] {
-    expect recording.view(time).0.words().list().join(" ").contains(result)
+    expect view(recording, time).0.words().list().join(" ").contains(result)
   }
 }
 
@@ -401,10 +367,10 @@ test "the take holds on the whole of a dashboard that's drawn in one go" {
 
   recording = filmed_demo("cue 4 State: Building\ncue 8 State: Testing", demo)
   for time in [4_000_000, 7_000_000] {
-    expect recording.view(time).0 == "+---+\nState: Building\nweb Building\n+---+"
+    expect view(recording, time).0 == "+---+\nState: Building\nweb Building\n+---+"
   }
 
-  expect recording.view(8_000_000).0 == "+---+\nState: Testing\nweb Testing\n+---+"
+  expect view(recording, 8_000_000).0 == "+---+\nState: Testing\nweb Testing\n+---+"
 }
 
 // What a program draws after the result QR, when the script's next result is Z.
@@ -463,25 +429,13 @@ test "a cued result is held just if it's gone for over 20 ms, or as its burst or
   recording = take_of(text, run_of(text, demo)) else panic("there's room for the cue")
   hold = if outlasts_burst and longest_absence <= 20 and has_new_copy(pane) { 0 } else { 1000 }
   expect recording.events.last()?.at == (10_000 + hold + time + 100 + 1000) * 1000
-  expect has_new_copy(recording.pane_at((10_000 + max(hold - 1, 0)) * 1000))
+  expect has_new_copy(pane_at(recording, (10_000 + max(hold - 1, 0)) * 1000))
 }
 
 table Ending | line: Str {
   result     | "cue 14 Z"
   key        | "press x"
   prompt     | ""
-}
-
-// An old copy of a result is underlined, so that a test can tell it from the new one.
-fn without_old_copies(pane: tui.Pane) -> Text {
-  var text = ""
-  for row in 0..pane.rows {
-    for each in pane.row(pane.lines_scrolled + row) {
-      text.add(if each.style.underline { "_" } else { each.text })
-    }
-  }
-
-  text
 }
 
 test "a cue shows all that comes within 20 ms, unless that hides its result or brings the next" (
@@ -515,16 +469,16 @@ test "a cue shows all that comes within 20 ms, unless that hides its result or b
 
   is_finished = not brings_next and without_old_copies(pane).contains("QR")
   expected = if is_finished { pane.frame(0).text().trim_end() } else { unfinished }
-  expect not without_old_copies(recording.pane_at(9_999_999)).contains("QR")
-  if is_finished or ending is :result { expect recording.view(10_000_000).0 == expected }
+  expect not without_old_copies(pane_at(recording, 9_999_999)).contains("QR")
+  if is_finished or ending is :result { expect view(recording, 10_000_000).0 == expected }
   if not is_finished {
-    expect without_old_copies(recording.pane_at(10_000_000)).contains("QR")
+    expect without_old_copies(pane_at(recording, 10_000_000)).contains("QR")
   }
 
   // The narrator is slower than the program here, so the take has to hold.
   if ending is :result {
-    expect recording.view(12_000_000).0 == expected
-    expect recording.first_showing("Z") == 14_000_000
+    expect view(recording, 12_000_000).0 == expected
+    expect first_showing(recording, "Z") == 14_000_000
   }
 }
 
@@ -546,8 +500,8 @@ test "a take that can't show all of a burst holds at the end of the line, howeve
   demo.extend(["put {obstacle.output}", "sleep 300", "say |Z"])
   line = if obstacle is :same_line { "QR" } else { "QR{" more".repeat(lulls.size)}" }
   recording = filmed_demo("cue 4 QR\ncue 8 Z", demo)
-  for time in [4_000_000, 7_000_000] { expect recording.view(time).0 == "$ demo\n{line}" }
-  expect recording.first_showing("Z") == 8_000_000
+  for time in [4_000_000, 7_000_000] { expect view(recording, time).0 == "$ demo\n{line}" }
+  expect first_showing(recording, "Z") == 8_000_000
 }
 
 test "a result that's changed in place is told from an old copy, whichever the burst wipes" {
@@ -561,7 +515,7 @@ test "a result that's changed in place is told from an old copy, whichever the b
     "sleep 300",
   ])
 
-  expect recording.view(5_000_000).0 == expected
+  expect view(recording, 5_000_000).0 == expected
 }
 
 test "a burst that only passes through the next result, in a half-finished overwrite, is shown" {
@@ -573,19 +527,19 @@ test "a burst that only passes through the next result, in a half-finished overw
     "put \rPassed: 29",
   ])
 
-  expect recording.view(4_000_000).0 == "Again\nPassed: 20"
+  expect view(recording, 4_000_000).0 == "Again\nPassed: 20"
 }
 
 test "a result is on the screen at its cue, though the next one's burst wipes it for a while" {
   demo: List<Text> = ["say A B", "sleep 5", "say ^[2JB", "sleep 300", "say A"]
-  expect filmed_demo("cue 4 A\nwait B", demo).first_showing("A") == 4_000_000
+  expect first_showing(filmed_demo("cue 4 A\nwait B", demo), "A") == 4_000_000
 }
 
 test "a prompt that lands on a result doesn't keep the rest of its burst back" {
   text = "run demo\ncue 4 Done"
   demo: List<Text> = ["put Done|more^[A\r^]{watcher.end_beacon}\u{7}", "sleep 10"]
   recording = take_of(text, run_of(text, demo)) else panic("a cue was missed")
-  expect recording.view(4_500_000).0 == "$ demo\nDone\nmore"
+  expect view(recording, 4_500_000).0 == "$ demo\nDone\nmore"
 }
 
 fn filmed_exactly(text: Str, demo: [Text]) -> Take {
@@ -593,7 +547,7 @@ fn filmed_exactly(text: Str, demo: [Text]) -> Take {
 }
 
 fn Take.rows_at(self, time: Int) -> List<Text> {
-  @pane_at(time).frame(0).runs().map(row => row.map(each => each.text).join("").trim_end())
+  pane_at(self, time).frame(0).runs().map(row => row.map(each => each.text).join("").trim_end())
 }
 
 test "in an exact-size take, a mark keeps clear of a result in the bottom corner" {
@@ -626,8 +580,8 @@ test "in an exact-size take, a mark says as much as there's room for" {
   recording = filmed_exactly("size 40x2\nrun demo\ncue 4 B\ncue 6 Z", demo)
   rows = recording.rows_at(5_000_000)
   expect rows[0] == top and rows[1].strip_prefix(bottom)?.trim() == wording
-  expect has_mark(recording.pane_at(5_000_000).frame(0))
-  expect not has_mark(recording.pane_at(6_000_000).frame(0))
+  expect has_mark(pane_at(recording, 5_000_000).frame(0))
+  expect not has_mark(pane_at(recording, 6_000_000).frame(0))
 }
 
 fn has_mark(frame: tui.Frame) -> Bool {
@@ -653,7 +607,7 @@ test "an exact-size take shows all that the tall one does, and is marked at just
     == tall.events.filter(event => event.kind is :marker)
 
   for event in tall.events + exact.events {
-    (model, frame) = (tall.pane_at(event.at).frame(0), exact.pane_at(event.at).frame(0))
+    (model, frame) = (pane_at(tall, event.at).frame(0), pane_at(exact, event.at).frame(0))
     expect has_mark(frame) == has_mark(model) and frame.cursor == model.cursor
     if not has_mark(model) { expect frame.runs() == model.runs()[..5] }
     for row, runs in frame.runs() { expect without_mark(runs) == without_mark(model.runs()[row]) }
