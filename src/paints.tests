@@ -95,3 +95,21 @@ pub fn first_to_bring(result: Str, updates: Updates) -> Size? {
 
   none
 }
+
+// What a program draws after the result QR, when the script's next result is Z.
+pub type Drawing = update(Update) | lines(count: Few) | same_result | next_result
+pub type Few = Int where 0 <= it <= 5
+
+pub fn Drawing.output(self) -> Text {
+  match self {
+    :update(update) => update.output()
+    :lines(count) => "line\r\n".repeat(count)
+    :same_result => "QR"
+    :next_result => "Z"
+  }
+}
+
+// It comes `lull` ms after the one before.
+pub data Follower { lull: Lull, drawing: Drawing }
+pub type Lull = Int where 0 <= it <= 12
+pub type Followers = List<Follower> where it.size <= 6
