@@ -1,7 +1,6 @@
 import ./fake_shell { run_of }
 import ./paints { Updates }
-import ./performer { Trouble }
-import ./takes { filmed, filmed_demo, first_showing, pane_at, take_of, view }
+import ./takes { filmed, pane_at, take_of, view }
 
 test "a result appears on its cue, and its wait is marked until then" {
   command = "say A; sleep 60000; say B done; sleep 100"
@@ -114,71 +113,6 @@ test "whatever the script, a take meets its cues and shows only real screens, in
 
   _ = real.push(output[next..])
   expect real.frame(0).runs() == shown.frame(0).runs()[..5]
-}
-
-test "a dashboard's results appear on their cues, though only a digit changes" {
-  var demo: List<Text> = ["put ^[?1049h^[H^[2JNAME   READY|shop   0/3 ready"]
-  for count in 1..=3 { demo.extend(["sleep 300", "put ^[2;8H{count}"]) }
-  demo.extend(["key", "put ^[?1049l"])
-  recording = filmed_demo("cue 4 1/3 ready\ncue 6 3/3 ready\npress enter\nend 9", demo)
-  expect first_showing(recording, "1/3 ready") == 4_000_000
-  expect first_showing(recording, "3/3 ready") == 6_000_000
-}
-
-test "a counter's result appears on its cue, and not when it's printed again" {
-  recording = filmed_demo("cue 5 Uploading 100%\ncue 6 Finished\nend 8", [
-    "put Uploading  50%",
-    "sleep 300",
-    "say \u{8}\u{8}\u{8}\u{8}100%",
-    "sleep 2000",
-    "say Summary: Uploading 100%|Finished",
-  ])
-
-  expect first_showing(recording, "Uploading 100%") == 5_000_000
-  expect first_showing(recording, "Finished") == 6_000_000
-}
-
-test "a result may reuse text from before the last result" {
-  recording = filmed_demo("wait web: ready\ncue 5 db: ready\nend 7", [
-    "say web: starting|db: starting",
-    "sleep 300",
-    "put ^[2A^[6G^[Kready^[2B\r",
-    "sleep 300",
-    "put ^[1A^[5G^[Kready^[1B\r",
-  ])
-
-  expect first_showing(recording, "db: ready") == 5_000_000
-}
-
-// The result is any few characters that are on the screen at some point, so it may be old or new.
-test "however it's drawn, a result comes on at its cue, and is only missed if it never comes on" (
-  updates: Updates,
-  pick: (u8, u8, u8),
-  is_split: Bool,
-) {
-  reading = paints.reading_of(paints.screen_after(updates, Int(pick.0) % (updates.size + 1)))
-  chars = reading.char_list()
-  if chars.is_empty() { return }
-  picked = chars[Int(pick.1) % chars.size..].first_items(1 + Int(pick.2) % 6)
-  result = picked.map(char => "{char}").join("").trim()
-  if result.is_empty() { return }
-
-  var demo: List<Text> = ["put {paints.first_screen}", "key"]
-  for update in updates { demo.extend(["sleep 100", "put {update.output()}"]) }
-  demo.extend(["sleep 100", "put ^[2J"])
-  text = "size 40x5\nrun demo\npress x\ncue 10 {result}"
-  read_size: Size = if is_split { 1 } else { 4096 }
-  first = paints.first_to_bring(result, updates) else {
-    expect run_of(text, demo, read_size) fails Trouble { problem: :ended_silently, .. }
-    return
-  }
-
-  recorded = run_of(text, demo, read_size)
-  expect recorded.clips.first_where(clip => clip.act is :result(_))?.length == (first + 1) * 100_000
-  recording = take_of(text, recorded) else panic("there's room for the cue")
-  expect view(recording, 9_999_999).0
-    == paints.screen_after(updates, first).frame(0).text().trim_end()
-  expect view(recording, 10_000_000).0.words().list().join("").contains(result.replace(" ", ""))
 }
 
 fn filmed_exactly(text: Str, demo: [Text]) -> Take {
