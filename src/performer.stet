@@ -8,6 +8,7 @@ part proofs/performer
 import tasks
 import extra/tui
 import ./burst { Arrived }
+import ./escapes
 import ./moves { Move }
 import ./run { Clip, Piece, Run }
 import ./visibility
@@ -289,7 +290,7 @@ fn Stage.finish_line(edit self, previous: Move?, next: Move?) fails Problem {
     if arrival.at - @clip_start <= watcher.one_go { following.extend(arrival.bytes) }
   }
 
-  rest = following[..watcher.rest_of_line(following)]
+  rest = following[..escapes.rest_of_line(following)]
   if rest.is_empty() { return }
   if next?.act is some(:result(text)) {
     var trial = copy @watcher

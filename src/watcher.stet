@@ -5,15 +5,13 @@
 // is taken in strokes, each of which is what's written at one place, and the screen is only read
 // around a stroke that could be a part of the result.
 import unicode
+import ./escapes { Lexer }
 import ./monitor { Change, Monitor, Reach }
 import ./passage
 import ./script { Columns, Rows }
 import ./tags
 
-const escape: u8 = 0x1b
-const bell: u8 = 0x07
 const backspace: u8 = 0x08
-const cancel: u8 = 0x18
 
 // A beacon is an invisible sequence in which the shell tells what it's doing. An end beacon goes on
 // with `;ID`, and a prompt's with `;COUNT;STATUS`.
@@ -38,16 +36,13 @@ pub type Phase =
   | ended  // The shell reads any keys after the receipt, though its prompt may be slow to come.
   | at_prompt(status: Int)
 
-type Lexer = text | after_escape | control_sequence | string | string_after_escape
-
 pub type Watcher {
   pub readonly phase: Phase = :starting,
   pub readonly monitor: Monitor,
   // How much of `complaint_start` the shell's current line has, or none if it began otherwise.
   complaint: Size? = none,
   wants_more: Bool = false,  // Whether the shell has asked for another line of its command.
-  lexer: Lexer = :text,
-  string: List<u8> = [],  // The inside of the current sequence.
+  lexer: Lexer = Lexer.new(),
   last_prompt: List<u8> = [],
   receipts: List<u8> = [],  // Those that are still to be sent.
   // What the command has shown since `forget`, without styles, and with one space for each gap.
@@ -153,7 +148,9 @@ fn Watcher.brings_copy(edit self, change: Change, words: Str, now: Duration) -> 
 // A stroke also ends with the output so far, since a frame may show the screen as it is then.
 fn Watcher.is_stroke_over(self, next: [u8]) -> Bool {
   if next.is_empty() or @monitor.pending is some(:seam | :screen) { return true }
-  if @lexer is not :text or next[0] >= ' ' or style_size(next) is not none { return false }
+  if @lexer.is_in_sequence() or next[0] >= ' ' or escapes.style_size(next) is not none {
+    return false
+  }
 
   // Once a line has been cleared, what's then written on it is all that there is to look at.
   is_return = next[0] == '\r' or next.starts_with("\u{1b}[G") or next.starts_with("\u{1b}[1G")
@@ -209,7 +206,7 @@ pub fn Watcher.is_half_finished(self, words: Str, change: Change, following: [u8
   var rest = following.cut_bytes(end_beacon).0, pane = @monitor.preview()
   top = pane.lines_scrolled
   while not rest.is_empty() {
-    size = 1 + rest_of_line(rest[1..])
+    size = 1 + escapes.rest_of_line(rest[1..])
     _ = pane.push(rest[..size])
     if pane.lines_scrolled != top { return false }
     now = @monitor.echoes.passage(pane, change.after.rows, words)
@@ -288,85 +285,39 @@ pub fn Watcher.line_entered(edit self, typed: Str) {
 }
 
 pub fn Watcher.push(edit self, byte: u8) {
+  if @lexer.string_ended_by(byte) is some(string) { @read_beacon(copy string) }
+  token = @lexer.push(byte)
+  if not token.is_plain() { @plain_lines = 0 }
   var is_echo = false
-  match @lexer {
-    :text => if byte == escape { @lexer = :after_escape } else { is_echo = @show(byte) }
-    :after_escape => @push_after_escape(byte)
-    :control_sequence => if byte == escape {
-      @lexer = :after_escape
-      @string.clear()
-    } else if byte is '@'..='~' {
-      @end_control_sequence(byte)
-    } else {
-      @string.push(byte)
-    }
-    :string => match byte {
-      watcher.bell | watcher.cancel => @end_string()
-      watcher.escape => @lexer = :string_after_escape
-      else => @string.push(byte)
-    }
-    :string_after_escape => {
-      @end_string()
-      @push_after_escape(byte)
-    }
+  match token {
+    :text => is_echo = @show(byte)
+    :move => _ = @show('\t')  // This makes a gap.
+    :erase_rest | :edit_row => @begin_change(:cursor)
+    :edit_lines => @begin_change(:seam)
+    :scroll_down => @monitor.forget_blank_rows()
+    :repeat => @begin_unclear_change(:cursor)
+    :set_modes(is_on) => @follow_modes(is_on)
+    :character_set(draws_lines) => @is_drawing_lines = draws_lines
+    :nothing | :other => {}
   }
 
-  @monitor.push(byte, is_in_sequence: @lexer is not :text)
+  @monitor.push(byte, is_in_sequence: @lexer.is_in_sequence())
   if is_echo {
     @monitor.tag_last(if @phase is :running { tags.typed_tag } else { tags.hiding_tag })
   }
 }
 
-fn Watcher.push_after_escape(edit self, byte: u8) {
-  @lexer = match byte {
-    '[' => :control_sequence
-    ']' | 'P' | 'X' | '^' | '_' => :string
-    watcher.escape | ' '..='/' => :after_escape
-    else => :text
-  }
+fn Watcher.follow_modes(edit self, is_on: Bool) {
+  if @lexer.has_named(:origin) { @monitor.is_in_origin_mode = is_on }
 
-  if @string == "(".bytes {
-    @is_drawing_lines = byte == '0'
-  } else if @lexer is :text and byte != '\\' {
-    @plain_lines = 0
-    if byte == 'M' { @begin_change(:seam) }  // This may insert a line.
-  }
-
-  @string.clear()
-  if byte == '(' { @string.push(byte) }
+  // Bash turns bracketed paste on while it edits a line.
+  if @lexer.has_named(:bracketed_paste) { @wants_more = is_on }
+  if @lexer.has_named(:alternate_screen) { @begin_unclear_change(:screen) }
 }
 
-fn Watcher.end_control_sequence(edit self, final: u8) {
-  @lexer = :text
-  if not (final == 'm' or final == 'K' and @string.is_empty()) { @plain_lines = 0 }
-  match final {
-    'A'..='H' | 'd' | 'f' | '`' => _ = @show('\t')   // These move the cursor, which makes a gap.
-    'K' | 'X' | 'P' | '@' => @begin_change(:cursor)  // These erase or insert in a row.
-    'L' | 'M' => @begin_change(:seam)                // These insert or delete lines.
-    'T' => @monitor.forget_blank_rows()              // This scrolls text down.
-    'b' => {                                         // This repeats a character.
-      @begin_change(:cursor)
-      @is_stroke_unclear = true
-    }
-    'h' | 'l' => {
-      if @names_mode([6]) { @monitor.is_in_origin_mode = final == 'h' }
-
-      // Bash turns bracketed paste on while it edits a line.
-      if @names_mode([2004]) { @wants_more = final == 'h' }
-      if @names_mode([47, 1047, 1049]) {  // These switch screens.
-        @begin_change(:screen)
-        @is_stroke_unclear = true
-      }
-    }
-    else => {}
-  }
-
-  @string.clear()
-}
-
-fn Watcher.names_mode(self, modes: [Int]) -> Bool {
-  numbers = @string.strip_prefix("?") else return false
-  numbers.split(';').any(number => number.to_int() is some(mode) and modes.has(mode))
+fn Watcher.begin_unclear_change(edit self, reach: Reach) {
+  @begin_change(reach)
+  @is_stroke_unclear = true
 }
 
 fn Watcher.begin_change(edit self, reach: Reach) {
@@ -427,9 +378,7 @@ fn Watcher.simplify_last_char(edit self) {
   }
 }
 
-fn Watcher.end_string(edit self) {
-  @lexer = :text
-  string = replace(edit @string, [])
+fn Watcher.read_beacon(edit self, string: [u8]) {
   if string == command_beacon.bytes {
     @phase = :running
   } else if string.starts_with(end_beacon) {
@@ -442,32 +391,3 @@ fn Watcher.end_string(edit self) {
     @last_prompt = string
   }
 }
-
-// How many of these bytes only finish the current line, with text and changes of style.
-pub fn rest_of_line(bytes: [u8]) -> Size {
-  claim result <= bytes.size
-
-  var at: Size = 0
-  while at < bytes.size {
-    if bytes[at] >= ' ' or bytes[at] == '\t' {
-      at += 1
-    } else {
-      at += style_size(bytes[at..]) else break
-    }
-  }
-
-  at
-}
-
-// The size of the change of style that these bytes begin with, if they do.
-fn style_size(bytes: [u8]) -> Size? {
-  claim if result is some(size) { size <= bytes.size }
-
-  if not bytes.starts_with("\u{1b}[") { return none }
-  end = bytes.skip(2, parameter_bytes)
-
-  // grep follows each change of color with K, which clears only what's ahead of the cursor.
-  if bytes.get(end) == 'm' or bytes.get(end) == 'K' and end == 2 { end + 1 } else { none }
-}
-
-const parameter_bytes = ascii_set("0123456789;:")

@@ -163,12 +163,6 @@ test "a new prompt ends the command, and one that's drawn again doesn't" {
   expect watcher.phase == :at_prompt(127)
 }
 
-test "the rest of a line stops at anything that could move or erase it" {
-  expect rest_of_line(" in 1s\r\nmore") == 6
-  expect rest_of_line("\u{1b}[m\u{1b}[K!\n") == 7
-  expect rest_of_line("!{each("\u{1b}[2J", "\u{1b}[2K", "\u{8}", "\u{1b}[", "\u{1b}", "")}") == 1
-}
-
 test "no output makes the watcher panic" (output: List<u8>, more: List<u8>) {
   var watcher = running()
   for byte in output { watcher.push(byte) }
@@ -176,7 +170,7 @@ test "no output makes the watcher panic" (output: List<u8>, more: List<u8>) {
     _ = watcher.is_half_finished("a b", change, output)
   }
 
-  expect rest_of_line(output) <= output.size
+  expect escapes.rest_of_line(output) <= output.size
 }
 
 // The steps have commas between them, and < stands for a backspace.
