@@ -2,6 +2,7 @@
 // of that burst along with the result, so that it doesn't hold on a half-drawn screen.
 import ./monitor { Monitor }
 import ./run { Clip }
+import ./session
 import ./visibility
 import ./watcher
 
@@ -45,7 +46,7 @@ fn pieces_in_burst(next: Clip) -> Size {
     if piece.at > end { return i }
 
     // The shell's prompt may come soon enough too, but it's no part of what the command drew.
-    if piece.bytes.contains(watcher.end_beacon) { return i + 1 }
+    if piece.bytes.contains(session.end_beacon) { return i + 1 }
   }
 
   next.pieces.size

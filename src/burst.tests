@@ -132,7 +132,7 @@ test "a result is on the screen at its cue, though the next one's burst wipes it
 
 test "a prompt that lands on a result doesn't keep the rest of its burst back" {
   text = "run demo\ncue 4 Done"
-  demo: List<Text> = ["put Done|more^[A\r^]{watcher.end_beacon}\u{7}", "sleep 10"]
+  demo: List<Text> = ["put Done|more^[A\r^]{session.end_beacon}\u{7}", "sleep 10"]
   recording = take_of(text, run_of(text, demo)) else panic("a cue was missed")
   expect view(recording, 4_500_000).0 == "$ demo\nDone\nmore"
 }

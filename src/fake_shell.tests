@@ -8,7 +8,7 @@ import ./moves
 import ./performer { Shell, Trouble }
 import ./run { Run }
 import ./script
-import ./watcher
+import ./session
 
 pub type FakeShell {
   pub keys: List<u8> = [],
@@ -36,7 +36,7 @@ pub fn FakeShell.new(read_size: Size = 4096, take demo: List<Text> = []) -> Fake
 
 pub FakeShell is Shell {
   fn send(edit self, bytes: [u8]) -> Shell.send {
-    if bytes.ends_with(watcher.receipt_end) {
+    if bytes.ends_with(session.receipt_end) {
       @awaits_receipt = false
       return :sent
     }
@@ -52,7 +52,7 @@ pub FakeShell is Shell {
         _ = @steps.remove(0)
       } else if not @is_busy {
         @steps = if line == "demo" { @demo } else { line.split(';').map(step => copy step.trim()) }
-        @steps.insert(0, "put ^]{watcher.command_beacon}\u{7}")
+        @steps.insert(0, "put ^]{session.command_beacon}\u{7}")
         @steps.insert(0, "sleep {@start_delay.ms()}")
         @is_busy = true
         @commands.push(line)
@@ -90,7 +90,7 @@ fn FakeShell.work(edit self) {
     @wake = none
     if @owes_prompt {
       @prompts += 1
-      @output.extend("$ \u{1b}]{watcher.prompt_beacon};{@prompts};0\u{7}")
+      @output.extend("$ \u{1b}]{session.prompt_beacon};{@prompts};0\u{7}")
       @owes_prompt = false
       continue
     }
@@ -98,7 +98,7 @@ fn FakeShell.work(edit self) {
     if @steps.first() is some("ask" | "key" | "exit") { return }
     if @steps.is_empty() {
       // The keys are thrown away until the receipt, but any that come after it are the shell's.
-      @output.extend("\u{1b}]{watcher.end_beacon};{@prompts}\u{7}")
+      @output.extend("\u{1b}]{session.end_beacon};{@prompts}\u{7}")
       @awaits_receipt = true
       @line.clear()
       @unseen_until = Clock.monotonic() + @lag

@@ -13,6 +13,7 @@ import ./moves { Move }
 import ./run { Clip, Piece, Run }
 import ./visibility
 import ./script { Columns, Rows }
+import ./session
 import ./timecode { Micros }
 import ./watcher { Sighting, Watcher }
 
@@ -114,7 +115,7 @@ fn Stage.make_move(edit self, previous: Move?, move: Move, next: Move?) fails Pr
 
   // No key for a command is pressed once that command has been seen to end.
   claim before Stage.press(stage, _) {
-    move.act is :shell_key(_) | :shell_enter or stage.watcher.phase is :starting | :running
+    move.act is :shell_key(_) | :shell_enter or stage.watcher.session.phase is :starting | :running
   }
 
   claim never uses Shell.send except [Stage.press, Stage.record]
@@ -176,7 +177,7 @@ const longest_start = 3 * timecode.second
 fn Stage.let_command_settle(edit self) fails Problem {
   claim if succeeds { @output() == old @output() + received() }
 
-  while @watcher.is_shell_busy() and @elapsed < longest_start {
+  while @watcher.session.is_shell_busy() and @elapsed < longest_start {
     invariant @output() == old @output() + received()
 
     @receive(longest_start)
@@ -193,7 +194,7 @@ fn Stage.await_prompt(edit self, move: Move) fails Problem {
     invariant @output() == old @output() + received()
 
     @record_watched(@unrecorded.size)
-    if @watcher.phase is :at_prompt(status) {
+    if @watcher.session.phase is :at_prompt(status) {
       if status != 0 {
         Log.line("oncue: line {move.line}: warning: the command exited with {status}")
       }
@@ -215,7 +216,7 @@ fn Stage.await_result(edit self, text: Str, timeout: Micros) fails Problem {
   loop {
     invariant @output() == old @output() + received()
 
-    if @watcher.phase is :at_prompt(_) { fail Problem.ended_silently }
+    if @watcher.session.phase is :at_prompt(_) { fail Problem.ended_silently }
     if @unrecorded.is_empty() {
       if @elapsed >= timeout { fail Problem.no_result }
       @receive(timeout)
@@ -257,7 +258,7 @@ fn Stage.read_burst(edit self) fails Problem {
 
 // Whether a program queries the terminal here, or the shell asks for its receipt.
 fn needs_reply(edit probe: tui.Pane, output: [u8]) -> Bool {
-  not probe.push(output).is_empty() or output.contains(watcher.end_beacon)
+  not probe.push(output).is_empty() or output.contains(session.end_beacon)
 }
 
 // No more than this is searched for the rest of an overwrite, so that a flood isn't held up.
@@ -319,7 +320,7 @@ fn Stage.bring_forward(edit self, size: Size) {
 }
 
 fn Stage.press_in_command(self, stroke: tui.Keystroke) fails Problem {
-  if @watcher.phase is :ended | :at_prompt(_) { fail Problem.ended_early }
+  if @watcher.session.phase is :ended | :at_prompt(_) { fail Problem.ended_early }
   @press(stroke)
 }
 

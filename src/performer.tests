@@ -9,7 +9,7 @@ fn output_of(clip: Clip) -> Text { clip.pieces.flat_map(piece => piece.bytes).ut
 // The output of each wait for a result, and of the hold that follows it.
 fn results_of(recorded: Run) -> List<Text> {
   recorded.clips.filter(clip => clip.act is :result(_) | :hold).map(clip => {
-    output_of(clip).replace("\u{1b}]{watcher.command_beacon}\u{7}", "")
+    output_of(clip).replace("\u{1b}]{session.command_beacon}\u{7}", "")
   })
 }
 

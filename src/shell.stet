@@ -4,7 +4,7 @@ import net
 import tasks
 import ./performer { Shell }
 import ./script { Columns, Rows }
-import ./watcher
+import ./session
 
 pub type Bash { child: exec.Child, terminal: net.ConnId }
 
@@ -15,8 +15,8 @@ pub data NotStarted { reason: Text }
 // late that is. `read` only prints the beacon once it has turned the echo off. This runs in a
 // subshell, whose process id tells its receipt from any other.
 const discard_keys = """
-  oncue_end=$'\\e]{watcher.end_beacon};'$BASHPID$'\\a'
-  while IFS= read -rs -p "$oncue_end" -d '{watcher.receipt_end}' </dev/tty 2>/dev/tty &&
+  oncue_end=$'\\e]{session.end_beacon};'$BASHPID$'\\a'
+  while IFS= read -rs -p "$oncue_end" -d '{session.receipt_end}' </dev/tty 2>/dev/tty &&
     [[ $REPLY != *";$BASHPID" ]]; do oncue_end=; done
   """
 
@@ -46,7 +46,7 @@ const ps1_start = `${oncue_nothing[oncue_status=$?,PIPESTATUS[0]+=0]-}`
 const ps1_end = `\[$(`
   + untraced(`eval "$oncue_discard"`)
   + `)\e]`
-  + watcher.prompt_beacon
+  + session.prompt_beacon
   + `;$((++oncue_prompts));$oncue_status\a\]`
 
 // Keeps these commands off the screen if the demo has set -x.
@@ -71,7 +71,7 @@ pub fn Bash.start(columns: Columns, rows: Rows) -> Bash fails NotStarted {
       exec.EnvVar { name: "PS1", value: `\[\e[1;32m\]$\[\e[0m\] ` },
       exec.unset("PS0"),
       exec.EnvVar { name: "PIPESTATUS", value: "0" },
-      exec.any_env("oncue_ps0_end", `\e]` + watcher.command_beacon + `\a`),
+      exec.any_env("oncue_ps0_end", `\e]` + session.command_beacon + `\a`),
       exec.any_env("oncue_ps1_start", ps1_start),
       exec.any_env("oncue_ps1_end", ps1_end),
       exec.any_env("oncue_discard", discard_keys),

@@ -3,6 +3,7 @@ import extra/tui
 import ./moves { Move }
 import ./passage
 import ./run { Run }
+import ./session
 import ./tags { hiding_tag }
 import ./watcher
 
@@ -192,8 +193,8 @@ fn Replay.show(edit self, bytes: [u8], time: Int) {
 
   // The prompt that follows is no result, even if it has the same text.
   latest = concat([@tail, bytes])
-  if latest.contains(watcher.end_beacon) { @judge(_ => true) }
-  @tail = copy latest.last_items(watcher.end_beacon.size - 1)
+  if latest.contains(session.end_beacon) { @judge(_ => true) }
+  @tail = copy latest.last_items(session.end_beacon.size - 1)
 }
 
 fn Replay.end_pause(edit self) {

@@ -9,42 +9,18 @@ import ./escapes { Lexer }
 import ./monitor { Change, Monitor, Reach }
 import ./passage
 import ./script { Columns, Rows }
+import ./session { Session, end_beacon }
 import ./tags
 
 const backspace: u8 = 0x08
 
-// A beacon is an invisible sequence in which the shell tells what it's doing. An end beacon goes on
-// with `;ID`, and a prompt's with `;COUNT;STATUS`.
-pub const command_beacon = "133;C;oncue"
-pub const end_beacon = "133;D;oncue"
-pub const prompt_beacon = "133;B;oncue"
-
-// After an end beacon, the shell throws its input away until it gets a receipt: that beacon, and
-// this.
-pub const receipt_end = "\u{1e}"
-
-// If bash can't parse a line, it starts no command. It says why on lines that begin like this,
-// which tells them from its prompts, and from the copy of the line that `set -v` prints.
-const complaint_start = "bash: "
-
 // A read may end anywhere, so output that comes this soon after a change is taken to be in one go.
 pub const one_go = 20ms
 
-pub type Phase =
-  | starting  // The shell hasn't yet shown a prompt, or hasn't started on a line.
-  | running
-  | ended  // The shell reads any keys after the receipt, though its prompt may be slow to come.
-  | at_prompt(status: Int)
-
 pub type Watcher {
-  pub readonly phase: Phase = :starting,
+  pub readonly session: Session = Session.new(),
   pub readonly monitor: Monitor,
-  // How much of `complaint_start` the shell's current line has, or none if it began otherwise.
-  complaint: Size? = none,
-  wants_more: Bool = false,  // Whether the shell has asked for another line of its command.
   lexer: Lexer = Lexer.new(),
-  last_prompt: List<u8> = [],
-  receipts: List<u8> = [],  // Those that are still to be sent.
   // What the command has shown since `forget`, without styles, and with one space for each gap.
   recent: List<u8> = [],
   stroke_start: Size = 0,           // Where the current stroke is in `recent`.
@@ -70,9 +46,7 @@ pub fn Watcher.new(columns: Columns, rows: Rows) -> Watcher {
 
 // Brings the screen up to date, and returns the replies to what the output asked of the terminal. A
 // receipt comes last, so that the shell throws away any reply that its command didn't wait for.
-pub fn Watcher.flush(edit self) -> List<u8> {
-  concat([@monitor.flush(), replace(edit @receipts, [])])
-}
+pub fn Watcher.flush(edit self) -> List<u8> { concat([@monitor.flush(), @session.take_receipts()]) }
 
 // A result as it's compared with the output.
 pub fn words_to_find(text: Str) -> Text {
@@ -171,7 +145,7 @@ fn Watcher.end_stroke(edit self) {
 
 // Whether the stroke so far could have completed the words with text that was on the screen.
 fn Watcher.could_complete(self, words: Str, is_over: Bool) -> Bool {
-  if not @can_show_result() or @monitor.pending is none { return false }
+  if not @session.can_show_result() or @monitor.pending is none { return false }
   if not @is_stroke_unclear {
     if @is_screen_all_recent() { return false }
 
@@ -231,18 +205,13 @@ pub fn Watcher.forget(edit self) {
 }
 
 pub fn Watcher.command_entered(edit self) {
-  @phase = :starting
-  @complaint = none
-  @enter_pressed()
+  @session.begin_command()
   @late_echo.clear()
   @monitor.echoes.forget_places()
   @forget()
 }
 
-pub fn Watcher.enter_pressed(edit self) { @wants_more = false }
-
-// Whether the shell has a line, and has yet to start its command, refuse it or ask for more.
-pub fn Watcher.is_shell_busy(self) -> Bool { @phase is :starting and not @wants_more }
+pub fn Watcher.enter_pressed(edit self) { @session.enter_pressed() }
 
 // A key of a line has been typed into the running command.
 pub fn Watcher.key_typed(edit self, sent: [u8]) {
@@ -285,7 +254,7 @@ pub fn Watcher.line_entered(edit self, typed: Str) {
 }
 
 pub fn Watcher.push(edit self, byte: u8) {
-  if @lexer.string_ended_by(byte) is some(string) { @read_beacon(copy string) }
+  if @lexer.string_ended_by(byte) is some(string) { @session.read_beacon(string) }
   token = @lexer.push(byte)
   if not token.is_plain() { @plain_lines = 0 }
   var is_echo = false
@@ -303,15 +272,13 @@ pub fn Watcher.push(edit self, byte: u8) {
 
   @monitor.push(byte, is_in_sequence: @lexer.is_in_sequence())
   if is_echo {
-    @monitor.tag_last(if @phase is :running { tags.typed_tag } else { tags.hiding_tag })
+    @monitor.tag_last(if @session.phase is :running { tags.typed_tag } else { tags.hiding_tag })
   }
 }
 
 fn Watcher.follow_modes(edit self, is_on: Bool) {
   if @lexer.has_named(:origin) { @monitor.is_in_origin_mode = is_on }
-
-  // Bash turns bracketed paste on while it edits a line.
-  if @lexer.has_named(:bracketed_paste) { @wants_more = is_on }
+  if @lexer.has_named(:bracketed_paste) { @session.follow_bracketed_paste(is_on) }
   if @lexer.has_named(:alternate_screen) { @begin_unclear_change(:screen) }
 }
 
@@ -325,23 +292,11 @@ fn Watcher.begin_change(edit self, reach: Reach) {
   @monitor.begin_change(reach)
 }
 
-fn Watcher.can_show_result(self) -> Bool {
-  @phase is :running or @phase is :starting and @complaint is not none
-}
-
-fn Watcher.follow_complaint(edit self, byte: u8) {
-  if byte == '\n' {
-    @complaint = 0
-  } else if byte != '\r' and @complaint is some(size) and size < complaint_start.size {
-    @complaint = if byte == complaint_start[size] { size + 1 } else { none }
-  }
-}
-
 // Returns whether the byte is a part of an echo, as everything on the shell's own line is.
 fn Watcher.show(edit self, byte: u8) -> Bool {
   is_visible = byte > ' ' and byte != 0x7f
-  if @phase is :starting { @follow_complaint(byte) }
-  if not @can_show_result() { return is_visible }
+  @session.follow_text(byte)
+  if not @session.can_show_result() { return is_visible }
   match byte {
     '\n' => {
       @plain_lines += 1
@@ -375,19 +330,5 @@ fn Watcher.simplify_last_char(edit self) {
     if char.is_space() and @recent.last() != ' ' { @recent.push(' ') }
     @stroke_start = min(@stroke_start, @recent.size)
     return
-  }
-}
-
-fn Watcher.read_beacon(edit self, string: [u8]) {
-  if string == command_beacon.bytes {
-    @phase = :running
-  } else if string.starts_with(end_beacon) {
-    @phase = :ended
-    @receipts.append(concat([string, receipt_end]))
-  } else if string.starts_with(prompt_beacon) and string != @last_prompt {
-    // The count tells a new prompt from one that was only drawn again.
-    (_, status) = string.cut_last(';')
-    @phase = :at_prompt(status?.to_int() else return)
-    @last_prompt = string
   }
 }

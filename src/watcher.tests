@@ -1,6 +1,7 @@
 import ./fake_shell { run_of, wait_for }
 import ./paints { Updates }
 import ./performer { Trouble }
+import ./session { command_beacon, prompt_beacon }
 import ./takes { filmed_demo, first_showing, take_of, view }
 
 fn Watcher.push_all(edit self, output: Str) {
@@ -155,12 +156,12 @@ test "whatever is shown as an answer is typed, the line after it is the command'
 test "a new prompt ends the command, and one that's drawn again doesn't" {
   var watcher = Watcher.new(80, 24)
   watcher.push_all(prompt(1, 0))
-  expect watcher.phase == :at_prompt(0)
+  expect watcher.session.phase == :at_prompt(0)
   watcher.command_entered()
   watcher.push_all(prompt(1, 0))
-  expect watcher.phase == :starting
+  expect watcher.session.phase == :starting
   watcher.push_all(prompt(2, 127))
-  expect watcher.phase == :at_prompt(127)
+  expect watcher.session.phase == :at_prompt(127)
 }
 
 test "no output makes the watcher panic" (output: List<u8>, more: List<u8>) {
