@@ -5,6 +5,7 @@ import unicode
 import extra/tui
 import ./passage { Passage, RowRange }
 import ./tags
+import ./matching
 
 pub type Echoes {
   before_typing: tui.Pane? = none,         // The screen as the current line was begun.
@@ -25,7 +26,7 @@ fn Cell.is_typed(self) -> Bool { @with_tags.contains(tags.typed_tag) }
 fn cells_of(runs: [tui.Run]) -> List<Cell> {
   var cells = List<Cell>()
   for run in runs {
-    for character in unicode.graphemes(passage.with_plain_spaces(run.text)) {
+    for character in unicode.graphemes(matching.with_plain_spaces(run.text)) {
       text = tags.without_tags(character)
       cells.push(Cell { text, with_tags: character, style: run.style })
       if tui.display_width(text) > 1 {

@@ -1,6 +1,7 @@
 // Some rows of the screen, with as much of the rows around them as a result could run on into.
 import extra/tui
 import ./tags
+import ./matching
 
 // Rows are numbered as `Pane.row` does, so they keep their numbers as the screen scrolls.
 pub data RowRange { first: Size, end: Size }
@@ -26,14 +27,14 @@ pub fn Passage.around(
   top = pane.lines_scrolled
   var passage = Passage { rows: middle, middle_rows: middle, middle: read_rows(pane, middle) }
   while passage.rows.first > top
-      and could_end(words, passage.text())
+      and matching.could_end(words, passage.text())
       and is_short(passage.above, words) {
     passage.rows.first -= 1
     passage.above = read_row(pane, passage.rows.first) + passage.above
   }
 
   while passage.rows.end < top + (blank_from else pane.rows)
-      and could_begin(words, passage.text())
+      and matching.could_begin(words, passage.text())
       and is_short(passage.below, words) {
     passage.below.append(read_row(pane, passage.rows.end))
     passage.rows.end += 1
@@ -45,39 +46,21 @@ pub fn Passage.around(
 // Whether the rows below the middle were read, and had nothing on them.
 pub fn Passage.is_blank_below(self) -> Bool { not @below.is_empty() and @below.trim().is_empty() }
 
-fn Passage.text(self) -> List<u8> { with_single_gaps(concat([@above, @middle, @below])) }
+fn Passage.text(self) -> List<u8> { matching.with_single_gaps(concat([@above, @middle, @below])) }
 
-fn is_short(text: [u8], words: [u8]) -> Bool { with_single_gaps(text).size < words.size }
-
-// Whether the words could begin in this text or before it, and go on after it.
-pub fn could_begin(words: [u8], text: [u8]) -> Bool {
-  trimmed = text.trim()
-  for size in 1..words.size {
-    if trimmed.ends_with(words[..size]) or words[..size].ends_with(trimmed) { return true }
-  }
-
-  false
-}
-
-// Whether the words could begin before this text, and go on into it.
-fn could_end(words: [u8], text: [u8]) -> Bool {
-  trimmed = text.trim()
-  for at in 1..words.size {
-    if trimmed.starts_with(words[at..]) or words[at..].starts_with(trimmed) { return true }
-  }
-
-  false
-}
+fn is_short(text: [u8], words: [u8]) -> Bool { matching.with_single_gaps(text).size < words.size }
 
 // How many copies of the words are in the middle, or run into it or across it.
 pub fn Passage.copies(self, words: [u8]) -> Int {
-  above = with_single_gaps(@above)
-  below = with_single_gaps(@below)
+  above = matching.with_single_gaps(@above)
+  below = matching.with_single_gaps(@below)
   text = concat([above.last_items(words.size - 1), @middle, below.first_items(words.size - 1)])
-  copies_in(with_single_gaps(text), words) - @in_middle(@echoes).size
+  matching.copies_in(matching.with_single_gaps(text), words) - @in_middle(@echoes).size
 }
 
-pub fn Passage.all_copies(self, words: [u8]) -> Int { copies_in(@text(), words) - @echoes.size }
+pub fn Passage.all_copies(self, words: [u8]) -> Int {
+  matching.copies_in(@text(), words) - @echoes.size
+}
 
 // The row of the typed line whose prompt has the words, if the middle has them nowhere else.
 pub fn Passage.prompt_row(self, words: [u8]) -> Size? {
@@ -87,16 +70,6 @@ pub fn Passage.prompt_row(self, words: [u8]) -> Size? {
 
 fn Passage.in_middle(self, copies: [RowRange]) -> List<RowRange> {
   copies.filter(rows => rows.first < @middle_rows.end and rows.end > @middle_rows.first)
-}
-
-pub fn copies_in(text: [u8], words: [u8]) -> Int {
-  var copies = 0, rest = text
-  while rest.find_bytes(words) is some(at) {
-    copies += 1
-    rest = rest[at + 1..]
-  }
-
-  copies
 }
 
 pub type Fate = standing | replaced | half_finished
@@ -126,25 +99,15 @@ pub fn Passage.fate(self, before: Passage, words: [u8], now: Passage) -> Fate {
   if is_kept { :half_finished } else { :replaced }
 }
 
-fn with_single_gaps(text: [u8]) -> List<u8> {
-  var result = List<u8>()
-  result.reserve(text.size)
-  for byte in text {
-    if not byte.is_space() { result.push(byte) } else if result.last() != ' ' { result.push(' ') }
-  }
-
-  result
-}
-
 // All that's on the screen, as it's compared with a result.
 pub fn read_screen(pane: tui.Pane) -> List<u8> {
   top = pane.lines_scrolled
-  with_single_gaps(read_rows(pane, RowRange { first: top, end: top + pane.rows }))
+  matching.with_single_gaps(read_rows(pane, RowRange { first: top, end: top + pane.rows }))
 }
 
 // How many copies of the words this row has to itself.
 pub fn copies_on_row(pane: tui.Pane, number: Size, words: [u8]) -> Int {
-  copies_in(with_single_gaps(read_row(pane, number)), words)
+  matching.copies_in(matching.with_single_gaps(read_row(pane, number)), words)
 }
 
 fn read_rows(pane: tui.Pane, rows: RowRange) -> List<u8> {
@@ -156,18 +119,8 @@ fn read_rows(pane: tui.Pane, rows: RowRange) -> List<u8> {
 fn read_row(pane: tui.Pane, number: Size) -> List<u8> {
   var text = List<u8>()
   for run in pane.row(number) {
-    text.extend(with_plain_spaces(tags.blot_out_hidden(run.text)))
+    text.extend(matching.with_plain_spaces(tags.blot_out_hidden(run.text)))
   }
 
   text
-}
-
-pub fn with_plain_spaces(take text: Text) -> Text {
-  if text.is_ascii() { return text }
-  var plain = ""
-  for char in text.chars {
-    plain.push_char(if char.is_space() { ' ' } else { char })
-  }
-
-  plain
 }

@@ -16,6 +16,7 @@ import ./script { Columns, Rows }
 import ./session
 import ./timecode { Micros }
 import ./watcher { Sighting, Watcher }
+import ./matching
 
 // A terminal with a shell on it, which prints the beacons that the watcher looks for.
 pub port Shell {
@@ -212,7 +213,7 @@ fn Stage.await_result(edit self, text: Str, timeout: Micros) fails Problem {
   claim if succeeds { @output() == old @output() + received() }
   claim if succeeds { @pieces.last()?.at == @elapsed }
 
-  words = watcher.words_to_find(text)
+  words = matching.words_to_find(text)
   loop {
     invariant @output() == old @output() + received()
 
@@ -295,7 +296,7 @@ fn Stage.finish_line(edit self, previous: Move?, next: Move?) fails Problem {
   if rest.is_empty() { return }
   if next?.act is some(:result(text)) {
     var trial = copy @watcher
-    if trial.push_until(watcher.words_to_find(text), rest) is not none { return }
+    if trial.push_until(matching.words_to_find(text), rest) is not none { return }
   }
 
   if not visibility.stays_through(@watcher.monitor.preview(), found, rest) { return }

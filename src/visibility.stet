@@ -6,6 +6,7 @@ import ./run { Run }
 import ./session
 import ./tags { hiding_tag }
 import ./watcher
+import ./matching
 
 // A screen that has been read once, for all the results that are looked for on it.
 data View { text: List<u8>, is_full_screen: Bool }
@@ -43,8 +44,8 @@ data Trial { pane: tui.Pane, output_size: Size = 0 }
 
 fn Trail.new(pane: tui.Pane, text: Str) -> Trail {
   view = View.of(pane)
-  words = watcher.words_to_find(text)
-  copies = passage.copies_in(view.text, words)
+  words = matching.words_to_find(text)
+  copies = matching.copies_in(view.text, words)
   origin = if copies <= 1 and not view.is_full_screen { none } else { pane }
   Trail { words, copies, is_full_screen: view.is_full_screen, origin }
 }
@@ -52,7 +53,7 @@ fn Trail.new(pane: tui.Pane, text: Str) -> Trail {
 // `output` is all that has come since the result, and has left this view. It's only read if there's
 // an origin.
 fn Trail.is_left(edit self, view: View, output: [u8]) -> Bool {
-  left = passage.copies_in(view.text, @words)
+  left = matching.copies_in(view.text, @words)
   if left == 0 { return false }
 
   // The result has gone with its program's screen, and what comes back is older.
@@ -83,7 +84,7 @@ fn Trail.copies_after(edit self, change: Str, output: [u8]) -> Int {
   edit trial = @trials.get(change) else panic("it has just been added")
   _ = trial.pane.push(output[trial.output_size..])
   trial.output_size = output.size
-  passage.copies_in(passage.read_screen(trial.pane), @words)
+  matching.copies_in(passage.read_screen(trial.pane), @words)
 }
 
 // The positions of the cued results that are off the screen before the next reading pause is over,

@@ -4,13 +4,12 @@
 // It's the screen that decides whether a result has appeared, but reading that is slow. So output
 // is taken in strokes, each of which is what's written at one place, and the screen is only read
 // around a stroke that could be a part of the result.
-import unicode
 import ./escapes { Lexer }
 import ./monitor { Change, Monitor, Reach }
-import ./passage
 import ./script { Columns, Rows }
 import ./session { Session, end_beacon }
 import ./tags
+import ./matching
 
 const backspace: u8 = 0x08
 
@@ -47,11 +46,6 @@ pub fn Watcher.new(columns: Columns, rows: Rows) -> Watcher {
 // Brings the screen up to date, and returns the replies to what the output asked of the terminal. A
 // receipt comes last, so that the shell throws away any reply that its command didn't wait for.
 pub fn Watcher.flush(edit self) -> List<u8> { concat([@monitor.flush(), @session.take_receipts()]) }
-
-// A result as it's compared with the output.
-pub fn words_to_find(text: Str) -> Text {
-  unicode.words(script.without_direction_marks(text)).join(" ")
-}
 
 // The result came onto the screen with the first `size` bytes. Unless it was printed afresh,
 // `change` is what completed it. If it's in the prompt of a typed line, that's on `prompt_row`.
@@ -152,7 +146,7 @@ fn Watcher.could_complete(self, words: Str, is_over: Bool) -> Bool {
     // A stroke that only erases is empty, and could join any two parts of the words.
     stroke = @stroke()
     could_end = not stroke.is_empty() and words.bytes.ends_with(stroke)
-    if not (could_end or is_over and passage.could_begin(words, stroke)) { return false }
+    if not (could_end or is_over and matching.could_begin(words, stroke)) { return false }
   }
 
   words.bytes.all(byte => byte == ' ' or byte >= 128 or @was_printed[byte])
@@ -234,7 +228,7 @@ fn Watcher.expect_echo(edit self, typed: [u8]) {
 // If the running command has echoed only a part of the line, as a remote one may have, the rest of
 // the echo mustn't pass for a result.
 pub fn Watcher.line_entered(edit self, typed: Str) {
-  line = words_to_find(typed)
+  line = matching.words_to_find(typed)
   @is_typing = false
   @late_echo.clear()
 

@@ -3,6 +3,7 @@ import ./paints { Updates }
 import ./performer { Trouble }
 import ./session { command_beacon, prompt_beacon }
 import ./takes { filmed_demo, first_showing, take_of, view }
+import ./matching
 
 fn Watcher.push_all(edit self, output: Str) {
   for byte in output.bytes { @push(byte) }
@@ -18,7 +19,7 @@ fn running() -> Watcher {
 
 // Returns the output that's left once the result has appeared.
 fn Watcher.find(edit self, result: Str, output: Str) -> Text? {
-  output[(try @push_until(words_to_find(result), output)).size..]
+  output[(try @push_until(matching.words_to_find(result), output)).size..]
 }
 
 fn left_after(result: Str, output: Str) -> Text? {
@@ -216,7 +217,7 @@ test "what's left when letters are erased one by one in one go is a result, what
     if is_erased { erasures.add("^[{i + 2}G^[X") }
   }
 
-  if row.contains(words_to_find(left)) { return }
+  if row.contains(matching.words_to_find(left)) { return }
   expect wait_for("wait {left}", steps_of("put {row}, sleep 100, put {erasures}, sleep 100")) == 100
 }
 
