@@ -3,9 +3,9 @@
 // that only sends what differs may also keep a part of the line in a message of its own.
 import unicode
 import extra/tui
+import ./matching
 import ./passage { Passage, RowRange }
 import ./tags
-import ./matching
 
 pub type Echoes {
   before_typing: tui.Pane? = none,         // The screen as the current line was begun.

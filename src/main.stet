@@ -13,12 +13,12 @@ import ./player
 import ./promises
 import ./report
 import ./run { Run }
-import ./visibility
 import ./script { Cue, Draft, Script }
 import ./shell { Bash }
 import ./speech { Narration }
 import ./subtitles
 import ./timeline { Footage, Scene }
+import ./visibility
 
 // Performs a real terminal demo, and fits its pace to a voice-over.
 type Command =

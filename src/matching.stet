@@ -7,6 +7,9 @@ pub fn words_to_find(text: Str) -> Text {
   unicode.words(script.without_direction_marks(text)).join(" ")
 }
 
+// Whether this byte is a part of a character, and not a space or a control character of ASCII.
+pub fn is_visible(byte: u8) -> Bool { byte > ' ' and byte != 0x7f }
+
 // Whether the words could begin in this text or before it, and go on after it.
 pub fn could_begin(words: [u8], text: [u8]) -> Bool {
   trimmed = text.trim()

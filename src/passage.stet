@@ -1,7 +1,7 @@
 // Some rows of the screen, with as much of the rows around them as a result could run on into.
 import extra/tui
-import ./tags
 import ./matching
+import ./tags
 
 // Rows are numbered as `Pane.row` does, so they keep their numbers as the screen scrolls.
 pub data RowRange { first: Size, end: Size }

@@ -9,14 +9,14 @@ import tasks
 import extra/tui
 import ./burst { Arrived }
 import ./escapes
+import ./matching
 import ./moves { Move }
 import ./run { Clip, Piece, Run }
-import ./visibility
 import ./script { Columns, Rows }
 import ./session
 import ./timecode { Micros }
+import ./visibility
 import ./watcher { Sighting, Watcher }
-import ./matching
 
 // A terminal with a shell on it, which prints the beacons that the watcher looks for.
 pub port Shell {

@@ -6,9 +6,9 @@ import ./film
 import ./moves { Act, Move }
 import ./pacing { Beat, Miss }
 import ./run { Clip, Run }
-import ./visibility
 import ./shares
 import ./timecode { Micros, Span }
+import ./visibility
 
 // A shortened wait lasts at least this long, so that a viewer can notice its mark.
 const shortest_marked_wait = 800_000

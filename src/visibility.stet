@@ -1,12 +1,12 @@
 // Whether a result that has appeared stays on the screen for long enough to be seen and read.
 import extra/tui
+import ./matching
 import ./moves { Move }
 import ./passage
 import ./run { Run }
 import ./session
 import ./tags { hiding_tag }
 import ./watcher
-import ./matching
 
 // A screen that has been read once, for all the results that are looked for on it.
 data View { text: List<u8>, is_full_screen: Bool }

@@ -2,16 +2,15 @@
 // appeared or a command has ended.
 //
 // It's the screen that decides whether a result has appeared, but reading that is slow. So output
-// is taken in strokes, each of which is what's written at one place, and the screen is only read
-// around a stroke that could be a part of the result.
+// is taken in the transcript's strokes, and the screen is only read around a stroke that could be a
+// part of the result.
 import ./escapes { Lexer }
+import ./matching
 import ./monitor { Change, Monitor, Reach }
 import ./script { Columns, Rows }
 import ./session { Session, end_beacon }
 import ./tags
-import ./matching
-
-const backspace: u8 = 0x08
+import ./transcript { Transcript }
 
 // A read may end anywhere, so output that comes this soon after a change is taken to be in one go.
 pub const one_go = 20ms
@@ -20,18 +19,9 @@ pub type Watcher {
   pub readonly session: Session = Session.new(),
   pub readonly monitor: Monitor,
   lexer: Lexer = Lexer.new(),
-  // What the command has shown since `forget`, without styles, and with one space for each gap.
-  recent: List<u8> = [],
-  stroke_start: Size = 0,           // Where the current stroke is in `recent`.
-  is_stroke_unclear: Bool = false,  // Whether it draws characters that aren't in its bytes.
-  is_drawing_lines: Bool = false,   // Whether letters stand for the lines of boxes.
-  // How many lines have been printed one after another, without going back over any text.
-  plain_lines: Int = 0,
-  is_after_return: Bool = false,  // Whether the cursor has gone back to the start of this line.
-  was_printed: [Bool; 128] = [false; 128],  // For each character of ASCII, since the demo began.
+  recent: Transcript = Transcript.new(),  // What the command has shown since `forget`.
   baseline: Baseline? = none,
   is_typing: Bool = false,
-  is_after_space: Bool = false,  // Whether `recent` ends with a real space, and not another gap.
   // The end of a typed line, whose echo is still to come.
   late_echo: Deque<u8> = Deque(),
 }
@@ -66,12 +56,12 @@ pub fn Watcher.push_until(edit self, words: Str, bytes: [u8], now: Duration = 0s
   // off for as long as the cursor only goes back along its row.
   var is_look_owed = false
   for at, byte in bytes {
-    shown = @recent.size
+    shown = @recent.text.size
     @push(byte)
-    may_end_words = byte == last and @recent.size > shown
-    is_afresh = may_end_words and @recent.ends_with(words)
+    may_end_words = byte == last and @recent.text.size > shown
+    is_afresh = may_end_words and @recent.text.ends_with(words)
     is_over = @is_stroke_over(bytes[at + 1..])
-    goes_back = bytes.get(at + 1) is some('\r' | watcher.backspace)
+    goes_back = bytes.get(at + 1) is some('\r' | transcript.backspace)
     var is_due = is_afresh or (may_end_words or is_over) and @could_complete(words, is_over)
     if is_due and goes_back and @only_erases() {
       is_due = false
@@ -91,7 +81,7 @@ pub fn Watcher.push_until(edit self, words: Str, bytes: [u8], now: Duration = 0s
     }
 
     if is_over {
-      if is_look_owed { @stroke_start = @recent.size } else { @end_stroke() }
+      if is_look_owed { @recent.empty_stroke() } else { @end_stroke() }
     }
   }
 
@@ -125,35 +115,21 @@ fn Watcher.is_stroke_over(self, next: [u8]) -> Bool {
   not (is_return and @monitor.undrawn.ends_with("\u{1b}[2K"))
 }
 
-fn Watcher.stroke(self) -> [u8] { @recent[@stroke_start..].trim_partial_char().trim() }
-
 fn Watcher.only_erases(self) -> Bool {
-  @monitor.pending is some(:cursor) and not @is_stroke_unclear and @stroke().is_empty()
+  @monitor.pending is some(:cursor) and @recent.is_stroke_blank()
 }
 
 fn Watcher.end_stroke(edit self) {
   if @monitor.pending is not none { @monitor.draw() }
-  @stroke_start = @recent.size
-  @is_stroke_unclear = false
+  @recent.end_stroke()
 }
 
 // Whether the stroke so far could have completed the words with text that was on the screen.
 fn Watcher.could_complete(self, words: Str, is_over: Bool) -> Bool {
-  if not @session.can_show_result() or @monitor.pending is none { return false }
-  if not @is_stroke_unclear {
-    if @is_screen_all_recent() { return false }
-
-    // A stroke that only erases is empty, and could join any two parts of the words.
-    stroke = @stroke()
-    could_end = not stroke.is_empty() and words.bytes.ends_with(stroke)
-    if not (could_end or is_over and matching.could_begin(words, stroke)) { return false }
-  }
-
-  words.bytes.all(byte => byte == ' ' or byte >= 128 or @was_printed[byte])
+  @session.can_show_result()
+    and @monitor.pending is not none
+    and @recent.could_complete(words, is_over, @monitor.pane.rows)
 }
-
-// One screenful of plain lines takes the cursor to the bottom, and the next scrolls the rest away.
-fn Watcher.is_screen_all_recent(self) -> Bool { @plain_lines >= 2 * @monitor.pane.rows }
 
 pub fn Watcher.is_sighting_false(self, words: Str, sighting: Sighting, following: [u8]) -> Bool {
   sighting.change is some(change) and @is_half_finished(words, change, following)
@@ -191,9 +167,6 @@ pub fn Watcher.is_half_finished(self, words: Str, change: Change, following: [u8
 // What has been shown so far can't be a part of a result that's printed afresh.
 pub fn Watcher.forget(edit self) {
   @recent.clear()
-  @is_after_space = false
-  @stroke_start = 0
-  @plain_lines = 0
   @baseline = none
   @monitor.forget_blank_rows()
 }
@@ -233,10 +206,10 @@ pub fn Watcher.line_entered(edit self, typed: Str) {
   @late_echo.clear()
 
   // If the indentation has been echoed, the echo has begun, though none of the words have come.
-  fewest = if typed.starts_with(" ") and @is_after_space { 0 } else { 1 }
+  fewest = if typed.starts_with(" ") and @recent.is_after_space { 0 } else { 1 }
   var is_only_indented = false
   for echoed in reverse fewest..line.size + 1 {
-    if @recent.ends_with(line.bytes[..echoed]) {
+    if @recent.text.ends_with(line.bytes[..echoed]) {
       @expect_echo(line.bytes[echoed..])
       is_only_indented = echoed == 0
       break
@@ -250,7 +223,7 @@ pub fn Watcher.line_entered(edit self, typed: Str) {
 pub fn Watcher.push(edit self, byte: u8) {
   if @lexer.string_ended_by(byte) is some(string) { @session.read_beacon(string) }
   token = @lexer.push(byte)
-  if not token.is_plain() { @plain_lines = 0 }
+  if not token.is_plain() { @recent.end_plain_lines() }
   var is_echo = false
   match token {
     :text => is_echo = @show(byte)
@@ -260,7 +233,7 @@ pub fn Watcher.push(edit self, byte: u8) {
     :scroll_down => @monitor.forget_blank_rows()
     :repeat => @begin_unclear_change(:cursor)
     :set_modes(is_on) => @follow_modes(is_on)
-    :character_set(draws_lines) => @is_drawing_lines = draws_lines
+    :character_set(draws_lines) => @recent.is_drawing_lines = draws_lines
     :nothing | :other => {}
   }
 
@@ -278,51 +251,25 @@ fn Watcher.follow_modes(edit self, is_on: Bool) {
 
 fn Watcher.begin_unclear_change(edit self, reach: Reach) {
   @begin_change(reach)
-  @is_stroke_unclear = true
+  @recent.make_stroke_unclear()
 }
 
 fn Watcher.begin_change(edit self, reach: Reach) {
-  if @is_after_return { @plain_lines = 0 }
+  @recent.begin_change()
   @monitor.begin_change(reach)
 }
 
 // Returns whether the byte is a part of an echo, as everything on the shell's own line is.
 fn Watcher.show(edit self, byte: u8) -> Bool {
-  is_visible = byte > ' ' and byte != 0x7f
+  is_visible = matching.is_visible(byte)
   @session.follow_text(byte)
   if not @session.can_show_result() { return is_visible }
-  match byte {
-    '\n' => {
-      @plain_lines += 1
-      @is_after_return = false
-      if not @is_typing { @late_echo.clear() }  // The echo of Enter ends that of its line.
-    }
-    '\r' => @is_after_return = true
-    watcher.backspace => @plain_lines = 0
-    else => if byte >= ' ' { @begin_change(:cursor) }
-  }
+  if byte >= ' ' { @begin_change(:cursor) }
 
-  if @is_drawing_lines { @is_stroke_unclear = true }
-  @is_after_space = byte == ' '
-  if byte.is_space() and @recent.last() != ' ' { @recent.push(' ') }
-  if not is_visible { return false }
-
-  if byte < 128 { @was_printed[byte] = true }
-  is_echo = @late_echo.pop_front() == byte
-  if not is_echo { @late_echo.clear() }
-  if @is_typing or not is_echo { @recent.push(byte) }
-  if byte >= 128 { @simplify_last_char() }
+  // The echo of Enter ends that of its line.
+  if byte == '\n' and not @is_typing { @late_echo.clear() }
+  is_echo = is_visible and @late_echo.pop_front() == byte
+  if is_visible and not is_echo { @late_echo.clear() }
+  @recent.add(byte, is_left_out: is_echo and not @is_typing)
   is_echo
-}
-
-// A direction mark, or a space that isn't ASCII, is only known by its last byte.
-fn Watcher.simplify_last_char(edit self) {
-  for size in 2..=3 {
-    (char, width) = @recent.decode_char(@recent.size - size) else continue
-    if width != size or not (char.is_space() or script.is_direction_mark(char)) { continue }
-    @recent.truncate(@recent.size - size)
-    if char.is_space() and @recent.last() != ' ' { @recent.push(' ') }
-    @stroke_start = min(@stroke_start, @recent.size)
-    return
-  }
 }

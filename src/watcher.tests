@@ -1,9 +1,9 @@
 import ./fake_shell { run_of, wait_for }
+import ./matching
 import ./paints { Updates }
 import ./performer { Trouble }
 import ./session { command_beacon, prompt_beacon }
 import ./takes { filmed_demo, first_showing, take_of, view }
-import ./matching
 
 fn Watcher.push_all(edit self, output: Str) {
   for byte in output.bytes { @push(byte) }
