@@ -1,16 +1,28 @@
-// Where the lines that were typed into a command are on the screen. A program may erase such a line
-// and draw it again, so its echo is known by its place, and not only by when it came. A program
-// that only sends what differs may also keep a part of the line in a message of its own.
+// Tells the echo of a typed line from what a command itself shows. An echo is known in three ways,
+// each of which takes over where the one before it stops:
+//
+// 1. By when it comes. Output that repeats the keys in `expected` is their first echo. That's all
+//    there is to go by as it arrives, and some of it may come after Enter.
+// 2. By a tag. The watcher puts `typed_tag` on each cell of that first echo. So it's still known
+//    once it has been shifted or scrolled, or is left over in a message of the program's own.
+// 3. By its place. A cell loses its tag when it's drawn again, as line editors often do. So at
+//    Enter the line is looked for on the screen, and kept in `places`.
+//
+// The last two give each cell a Role, and those decide whether a copy of a result is an echo. The
+// shell's own line needs none of this. No result may include it, so it just gets `hiding_tag`.
 import unicode
 import extra/tui
 import ./matching
 import ./passage { Passage, RowRange }
+import ./script
 import ./tags
+import ./transcript { Transcript }
 
 pub type Echoes {
-  before_typing: tui.Pane? = none,         // The screen as the current line was begun.
+  expected: Deque<u8> = Deque(),  // The typed bytes that are still to be echoed, without spaces.
+  before_typing: tui.Pane? = none,  // The screen as a line was begun, until Enter.
   places: Map<Size, List<Place>> = Map(),  // By their rows.
-  lines: Set<Text> = Set(),                // All that have been typed.
+  lines: Set<Text> = Set(),  // All that have been typed.
 }
 
 pub fn Echoes.new() -> Echoes { Echoes {} }
@@ -38,14 +50,64 @@ fn cells_of(runs: [tui.Run]) -> List<Cell> {
   cells
 }
 
-pub fn Echoes.begin_line(edit self, take pane: tui.Pane) { @before_typing = pane }
+pub fn Echoes.is_typing(self) -> Bool { @before_typing is not none }
+
+pub fn Echoes.begin_line(edit self, take pane: tui.Pane) {
+  @before_typing = pane
+  @expected.clear()
+}
+
+pub fn Echoes.expect_keys(edit self, typed: [u8]) {
+  for byte in typed {
+    if byte != ' ' { @expected.push_back(byte) }
+  }
+}
+
+// Returns whether this byte of a command's output is the next of an echo. Any other text ends the
+// echo, and so does the echo of Enter.
+pub fn Echoes.take_expected(edit self, byte: u8) -> Bool {
+  if byte == '\n' and not @is_typing() { @expected.clear() }
+  if not matching.is_visible(byte) { return false }
+  if @expected.pop_front() == byte { return true }
+  @expected.clear()
+  false
+}
 
 // The next command draws a screen of its own.
-pub fn Echoes.forget_places(edit self) { @places.clear() }
+pub fn Echoes.forget(edit self) {
+  @expected.clear()
+  @places.clear()
+}
 
-// Finds the line on the screen as Enter is pressed. What's still to be echoed will follow what's
-// there, or if only its indentation is, will begin at the cursor.
+// Enter has been pressed. If the command has echoed only a part of the line, as a remote one may
+// have, the rest is still expected.
 pub fn Echoes.end_line(
+  edit self,
+  pane: tui.Pane,
+  cursor: (Size, Size),
+  typed: Str,
+  shown: Transcript,
+) {
+  words = matching.words_to_find(typed)
+  echoed = echoed_size(words, typed.starts_with(" "), shown)
+  @expected.clear()
+  if echoed is some(size) { @expect_keys(words.bytes[size..]) }
+  @find_places(pane, cursor, script.without_direction_marks(typed), is_only_indented: echoed == 0)
+}
+
+// How many bytes of a line's words have been echoed, or none if its echo hasn't begun. It's 0 if
+// only its indentation has come.
+fn echoed_size(words: [u8], is_indented: Bool, shown: Transcript) -> Size? {
+  for size in reverse 1..words.size + 1 {
+    if shown.text.ends_with(words[..size]) { return size }
+  }
+
+  if is_indented and shown.is_after_space { 0 } else { none }
+}
+
+// Finds the line on the screen. What's still to be echoed will follow what's there, or if only its
+// indentation is, will begin at the cursor.
+fn Echoes.find_places(
   edit self,
   pane: tui.Pane,
   cursor: (Size, Size),

@@ -3,6 +3,7 @@ import extra/tui
 import ./echo { Echoes }
 import ./passage { Passage, RowRange }
 import ./tags { hiding_tag }
+import ./transcript { Transcript }
 
 // Where a change can bring text together.
 pub type Reach =
@@ -48,10 +49,11 @@ pub fn Monitor.begin_line(edit self) {
   @echoes.begin_line(@pane)
 }
 
-pub fn Monitor.end_line(edit self, typed: Str, is_only_indented: Bool) {
+// Enter has followed that line. `shown` is what has come since its first key.
+pub fn Monitor.end_line(edit self, typed: Str, shown: Transcript) {
   @draw()
   cursor = @cursor()
-  @echoes.end_line(@pane, cursor, typed, is_only_indented)
+  @echoes.end_line(@pane, cursor, typed, shown)
 }
 
 // Draws what's been pushed, and returns the replies to its queries.

@@ -1,9 +1,9 @@
 // Follows the terminal's output a byte at a time, to find the very byte at which a result has
-// appeared or a command has ended.
+// appeared. The lexer says what each byte does, the session whose output it is, and the monitor
+// keeps the screen and its echoes.
 //
-// It's the screen that decides whether a result has appeared, but reading that is slow. So output
-// is taken in the transcript's strokes, and the screen is only read around a stroke that could be a
-// part of the result.
+// It's the screen that decides whether a result has appeared, but reading that is slow. So it's
+// only read around a stroke of the transcript that could be a part of the result.
 import ./escapes { Lexer }
 import ./matching
 import ./monitor { Change, Monitor, Reach }
@@ -21,9 +21,6 @@ pub type Watcher {
   lexer: Lexer = Lexer.new(),
   recent: Transcript = Transcript.new(),  // What the command has shown since `forget`.
   baseline: Baseline? = none,
-  is_typing: Bool = false,
-  // The end of a typed line, whose echo is still to come.
-  late_echo: Deque<u8> = Deque(),
 }
 
 // A passage had this many copies of the result, until a change took one off or brought a false one.
@@ -173,8 +170,7 @@ pub fn Watcher.forget(edit self) {
 
 pub fn Watcher.command_entered(edit self) {
   @session.begin_command()
-  @late_echo.clear()
-  @monitor.echoes.forget_places()
+  @monitor.echoes.forget()
   @forget()
 }
 
@@ -182,41 +178,16 @@ pub fn Watcher.enter_pressed(edit self) { @session.enter_pressed() }
 
 // A key of a line has been typed into the running command.
 pub fn Watcher.key_typed(edit self, sent: [u8]) {
-  if not @is_typing {
-    @is_typing = true
+  if not @monitor.echoes.is_typing() {
     @monitor.begin_line()
-    @late_echo.clear()
     @forget()
   }
 
-  @expect_echo(sent)
+  @monitor.echoes.expect_keys(sent)
 }
 
-fn Watcher.expect_echo(edit self, typed: [u8]) {
-  for byte in typed {
-    if byte != ' ' { @late_echo.push_back(byte) }
-  }
-}
-
-// If the running command has echoed only a part of the line, as a remote one may have, the rest of
-// the echo mustn't pass for a result.
 pub fn Watcher.line_entered(edit self, typed: Str) {
-  line = matching.words_to_find(typed)
-  @is_typing = false
-  @late_echo.clear()
-
-  // If the indentation has been echoed, the echo has begun, though none of the words have come.
-  fewest = if typed.starts_with(" ") and @recent.is_after_space { 0 } else { 1 }
-  var is_only_indented = false
-  for echoed in reverse fewest..line.size + 1 {
-    if @recent.text.ends_with(line.bytes[..echoed]) {
-      @expect_echo(line.bytes[echoed..])
-      is_only_indented = echoed == 0
-      break
-    }
-  }
-
-  @monitor.end_line(script.without_direction_marks(typed), is_only_indented)
+  @monitor.end_line(typed, @recent)
   @forget()
 }
 
@@ -261,15 +232,12 @@ fn Watcher.begin_change(edit self, reach: Reach) {
 
 // Returns whether the byte is a part of an echo, as everything on the shell's own line is.
 fn Watcher.show(edit self, byte: u8) -> Bool {
-  is_visible = matching.is_visible(byte)
   @session.follow_text(byte)
-  if not @session.can_show_result() { return is_visible }
+  if not @session.can_show_result() { return matching.is_visible(byte) }
   if byte >= ' ' { @begin_change(:cursor) }
+  is_echo = @monitor.echoes.take_expected(byte)
 
-  // The echo of Enter ends that of its line.
-  if byte == '\n' and not @is_typing { @late_echo.clear() }
-  is_echo = is_visible and @late_echo.pop_front() == byte
-  if is_visible and not is_echo { @late_echo.clear() }
-  @recent.add(byte, is_left_out: is_echo and not @is_typing)
+  // Until Enter the transcript has the echo too, to tell how much of it has come.
+  @recent.add(byte, is_left_out: is_echo and not @monitor.echoes.is_typing())
   is_echo
 }
