@@ -13,7 +13,6 @@
 import unicode
 import extra/tui
 import ./matching
-import ./passage { Passage, RowRange }
 import ./script
 import ./tags
 import ./transcript { Transcript }
@@ -31,19 +30,16 @@ pub fn Echoes.new() -> Echoes { Echoes {} }
 data Place { prompt: List<Text>, typed: List<Text> }
 
 // One column of the screen. The second column of a wide character has no text.
-data Cell { text: Text = " ", with_tags: Text = " ", style: tui.Style = tui.Style {} }
-
-fn Cell.is_typed(self) -> Bool { @with_tags.contains(tags.typed_tag) }
+data Cell { text: Text = " ", is_typed: Bool = false, style: tui.Style = tui.Style {} }
 
 fn cells_of(runs: [tui.Run]) -> List<Cell> {
   var cells = List<Cell>()
   for run in runs {
     for character in unicode.graphemes(matching.with_plain_spaces(run.text)) {
       text = tags.without_tags(character)
-      cells.push(Cell { text, with_tags: character, style: run.style })
-      if tui.display_width(text) > 1 {
-        cells.push(Cell { text: "", with_tags: "", style: run.style })
-      }
+      is_typed = character.contains(tags.typed_tag)
+      cells.push(Cell { text, is_typed, style: run.style })
+      if tui.display_width(text) > 1 { cells.push(Cell { text: "", style: run.style }) }
     }
   }
 
@@ -229,7 +225,7 @@ fn Search.ending_at(self, row: Size, end_column: Size) -> Fragment? {
 }
 
 // What a cell has to do with the typed lines.
-type Role =
+pub type Role =
   | untouched  // It's in a typed line that the program hasn't drawn over.
   | typed      // It's any other typed character, which has been kept or drawn again in its place.
   | prompt     // It's what stood to the left of one.
@@ -238,11 +234,24 @@ type Role =
 
 // Typed text is only a part of a result once the program has drawn over its line, and then only
 // along with something new there.
-fn is_echo(roles: [Role]) -> Bool {
+pub fn is_echo(roles: [Role]) -> Bool {
   roles.has(:untouched) or roles.has(:typed) and not roles.has(:new_text)
 }
 
-fn Echoes.roles_on(self, row: Size, cells: [Cell]) -> List<Role> {
+pub fn Echoes.is_any_line_typed(self) -> Bool { not @lines.is_empty() }
+
+// One for each character of the row, leaving out tags.
+pub fn Echoes.roles_on(self, pane: tui.Pane, row: Size) -> List<Role> {
+  cells = cells_of(pane.row(row))
+  var roles = List<Role>()
+  for column, role in @roles_of_cells(row, cells) {
+    roles.grow_by(cells[column].text.char_count(), role)
+  }
+
+  roles
+}
+
+fn Echoes.roles_of_cells(self, row: Size, cells: [Cell]) -> List<Role> {
   places = @places_on(row)
   texts = cells.map(cell => cell.text)
   tagged = tagged_text(cells)
@@ -251,7 +260,7 @@ fn Echoes.roles_on(self, row: Size, cells: [Cell]) -> List<Role> {
   is_untouched = @lines.has(tagged) and places.all(place => texts.starts_with(place.prompt))
   List.filled_by(cells.size, column => {
     text = texts[column]
-    if cells[column].is_typed() {
+    if cells[column].is_typed {
       if is_untouched { Role.untouched } else { :typed }
     } else if places.any(place => place.typed.get(column - place.prompt.size) == text) {
       :typed
@@ -267,56 +276,10 @@ fn Echoes.roles_on(self, row: Size, cells: [Cell]) -> List<Role> {
 fn tagged_text(cells: [Cell]) -> Text {
   var text = ""
   for cell in cells {
-    text.add(if cell.is_typed() or cell.text == " " { cell.text } else { "\n" })
+    text.add(if cell.is_typed or cell.text == " " { cell.text } else { "\n" })
   }
 
   text.trim()
-}
-
-// Reads a passage, and tells it which copies of the words belong to typed lines.
-pub fn Echoes.passage(
-  self,
-  pane: tui.Pane,
-  middle: RowRange,
-  words: [u8],
-  blank_from: Size? = none,
-) -> Passage {
-  var found = Passage.around(pane, middle, words, blank_from)
-  if @lines.is_empty() or found.all_copies(words) == 0 { return found }
-
-  (text, sources) = @trace(pane, found.rows)
-  for at in 0..text.size {
-    if not text[at..].starts_with(words) { continue }
-    parts = sources[at..at + words.size]
-    roles = parts.filter_map(source => source.role)
-    rows = RowRange { first: parts[0].row, end: parts[parts.size - 1].row + 1 }
-    if is_echo(roles) { found.echoes.push(rows) }
-    if roles.all(role => role is :prompt) { found.prompts.push(rows) }
-  }
-
-  found
-}
-
-// A gap has no role.
-data Source { row: Size, role: Role? }
-
-// The text of these rows as a passage has it, and where each of its bytes is from.
-fn Echoes.trace(self, pane: tui.Pane, rows: RowRange) -> (List<u8>, List<Source>) {
-  var text = List<u8>(), sources = List<Source>()
-  for row in rows.first..rows.end {
-    cells = cells_of(pane.row(row))
-    roles = @roles_on(row, cells)
-    for column, cell in cells {
-      shown = tags.blot_out_hidden(cell.with_tags)
-      is_gap = shown is " " | "\n"
-      if is_gap and text.last() == ' ' { continue }
-      text.extend(if is_gap { " " } else { shown })
-      role = if is_gap { none } else { roles[column] }
-      sources.grow_to(text.size, Source { row, role })
-    }
-  }
-
-  (text, sources)
 }
 
 fn Echoes.places_on(self, row: Size) -> [Place] { @places.get(row) else [] }

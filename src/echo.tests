@@ -159,6 +159,12 @@ test "a direction mark in a typed line takes no place" {
   expect wait_for("type my \u{200e}shop\nwait shop", steps, rows: 8) is none
 }
 
+test "a line is an echo, whatever invisible characters and loose accents it has" {
+  line = each("a  \u{301}b", "a \u{301}b", "a\u{200b}b c")
+  steps = echoing("> ", line) + ["say \r> {line}"]
+  expect wait_for("type {line}\nwait {line}", steps, rows: 8) is none
+}
+
 test "a later command may print its result where a line was typed" {
   steps = echoing("^[H^[2J> ", "shop")
   expect wait_for("type shop\nrun sleep 100; put ^[H^[2J> shop\nwait shop", steps, rows: 8) == 100

@@ -94,9 +94,9 @@ pub fn Monitor.begin_change(edit self, reach: Reach) {
 // Draws the pending change, and reads the passage around it before and after.
 pub fn Monitor.study_change(edit self, words: Str) -> Change {
   rows = @rows_to_change()
-  before = @echoes.passage(@pane, rows, words, @blank_from)
+  before = Passage.around(@pane, @echoes, rows, words, @blank_from)
   @draw()
-  after = @echoes.passage(@pane, rows, words, @blank_from)
+  after = Passage.around(@pane, @echoes, rows, words, @blank_from)
   if after.is_blank_below() { @blank_from = Size.of(rows.end - @pane.lines_scrolled) }
   Change { row: rows.first, before, after }
 }
@@ -130,7 +130,7 @@ pub fn Monitor.has_just_drawn(edit self, words: Str) -> Bool {
   _ = pane.push(hiding_tag)
   blotted = tags.blot_out_hidden("{words}{hiding_tag}")
   rows = @rows_to_change()
-  @echoes.passage(pane, rows, blotted).copies(blotted) > 0
+  Passage.around(pane, @echoes, rows, blotted).copies(blotted) > 0
 }
 
 // A copy of the screen, to try the output that follows on.

@@ -1,5 +1,6 @@
 // Some rows of the screen, with as much of the rows around them as a result could run on into.
 import extra/tui
+import ./echo { Echoes, Role }
 import ./matching
 import ./tags
 
@@ -13,13 +14,14 @@ pub type Passage {
   middle: List<u8>,
   below: List<u8> = [],
   // The copies of the words that are only an echo, and don't count.
-  pub echoes: List<RowRange> = [],
-  pub prompts: List<RowRange> = [],  // Those that are in the prompt of a typed line.
+  echoes: List<RowRange> = [],
+  prompts: List<RowRange> = [],  // Those that are in the prompt of a typed line.
 }
 
 // The screen's rows from `blank_from` down aren't read.
 pub fn Passage.around(
   pane: tui.Pane,
+  echoes: Echoes,
   middle: RowRange,
   words: [u8],
   blank_from: Size? = none,
@@ -40,7 +42,45 @@ pub fn Passage.around(
     passage.rows.end += 1
   }
 
+  if echoes.is_any_line_typed() and passage.all_copies(words) > 0 {
+    passage.find_typed_copies(words, passage.sources(pane, echoes))
+  }
+
   passage
+}
+
+// Where a byte of the text is from.
+data Source { row: Size, role: Role }
+
+// One for each byte of the text, leaving out its gaps.
+fn Passage.sources(self, pane: tui.Pane, echoes: Echoes) -> List<Source> {
+  var of_chars = List<Source>(), of_bytes = List<Source>()
+  for row in @rows.first..@rows.end {
+    for role in echoes.roles_on(pane, row) { of_chars.push(Source { row, role }) }
+  }
+
+  for i, char in concat([@above, @middle, @below]).utf8_lossy().char_list() {
+    if not char.is_space() { of_bytes.grow_by(char.utf8_size(), of_chars[i]) }
+  }
+
+  of_bytes
+}
+
+// Notes which copies of the words belong to typed lines.
+fn Passage.find_typed_copies(edit self, words: [u8], sources: [Source]) {
+  text = @text()
+  size = words.count(byte => byte != ' ')
+  var rest = sources
+  for at, byte in text {
+    if text[at..].starts_with(words) {
+      roles = rest[..size].map(source => source.role)
+      rows = RowRange { first: rest[0].row, end: rest[size - 1].row + 1 }
+      if echo.is_echo(roles) { @echoes.push(rows) }
+      if roles.all(role => role is :prompt) { @prompts.push(rows) }
+    }
+
+    if byte != ' ' { rest = rest[1..] }
+  }
 }
 
 // Whether the rows below the middle were read, and had nothing on them.

@@ -7,6 +7,7 @@
 import ./escapes { Lexer }
 import ./matching
 import ./monitor { Change, Monitor, Reach }
+import ./passage { Passage }
 import ./script { Columns, Rows }
 import ./session { Session, end_beacon }
 import ./tags
@@ -150,7 +151,7 @@ pub fn Watcher.is_half_finished(self, words: Str, change: Change, following: [u8
     size = 1 + escapes.rest_of_line(rest[1..])
     _ = pane.push(rest[..size])
     if pane.lines_scrolled != top { return false }
-    now = @monitor.echoes.passage(pane, change.after.rows, words)
+    now = Passage.around(pane, @monitor.echoes, change.after.rows, words)
     match change.after.fate(change.before, words, now) {
       :standing => rest = rest[size..]
       :replaced => return false
