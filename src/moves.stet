@@ -24,6 +24,8 @@ pub data Move {
   span: Span = instant,
   timeout: Micros = 0,
   cue: Micros? = none,  // When the move has to end in the take.
+  // Whether a `key` is a `press`, and no part of a typed line. Saved runs have one act for both.
+  is_press: Bool = false,
 }
 
 pub const instant = Span { shortest: 0, natural: 0, longest: 0 }
@@ -53,7 +55,8 @@ pub fn spell_out(script: Script) -> List<Move> {
         moves.append(typing(line, text, script.seed, lines_typed))
         lines_typed += 1
       }
-      :press(stroke) => moves.extend([pause, Move { line: line.number, act: :key(stroke) }])
+      :press(stroke) =>
+        moves.extend([pause, Move { line: line.number, act: :key(stroke), is_press: true }])
       :await(text, cue) => {
         moves.push(Move {
           line: line.number,
@@ -106,7 +109,10 @@ fn typing(line: Line, text: Str, seed: Int, lines_typed: Int) -> List<Move> {
   delays = rhythm.delays(keys, line.limits.typing, edit rng)
   for i, delay in delays {
     invariant moves.size == i and (if i == 0 { span } else { moves[0].span }) == instant
-    invariant every move in moves { move.line == line.number and move.cue is none }
+    invariant every move in moves {
+      move.line == line.number and move.cue is none and not move.is_press
+    }
+
     invariant every j in 0..i { is_key(moves[j].act, line, utf8_chars(text)[j]) }
     invariant moves.sum(move => move.span.shortest) + span.shortest
       == delays[..i].sum(each => each.shortest)

@@ -135,21 +135,21 @@ fn Stage.make_move(edit self, previous: Move?, move: Move, next: Move?) fails Pr
     :shell_key(stroke) => @press(stroke)
     :shell_enter => {
       @press(enter)
-      @watcher.command_entered()
+      @watcher.enter_pressed(:command)
     }
     :key(stroke) => {
       @press_in_command(stroke)
-      if stroke == enter { @watcher.enter_pressed() }
-      match next?.act {
-        some(:key(_) | :enter(_)) => @watcher.key_typed(@encode(stroke))
-        some(:result(_)) => @watcher.forget()
-        else => {}
+      if not move.is_press {
+        @watcher.key_typed(@encode(stroke))
+      } else if stroke == enter {
+        @watcher.enter_pressed(:nothing)
+      } else {
+        @watcher.key_pressed()
       }
     }
     :enter(typed) => {
       @press_in_command(enter)
-      @watcher.enter_pressed()
-      @watcher.line_entered(typed)
+      @watcher.enter_pressed(:answer(typed))
     }
   }
 }

@@ -44,7 +44,6 @@ pub fn Session.take_receipts(edit self) -> List<u8> { replace(edit @receipts, []
 pub fn Session.begin_command(edit self) {
   @phase = :starting
   @complaint = none
-  @enter_pressed()
 }
 
 pub fn Session.enter_pressed(edit self) { @wants_more = false }

@@ -48,7 +48,9 @@ pub spec fn is_typing(keys: [Move], line: Line, text: Str) -> Bool {
   codes = utf8_chars(text)
   keys.size == codes.size + 1
     and keys[0].span.longest == 0
-    and (every key in keys { key.line == line.number and key.cue is none })
+    and (every key in keys {
+      key.line == line.number and key.cue is none and not key.is_press
+    })
     and (every i in 0..codes.size { is_key(keys[i].act, line, codes[i]) })
     and if line.action is :run(_) {
       keys[codes.size].act is :shell_enter
@@ -77,6 +79,7 @@ pub spec fn spells_line(moves: [Move], line: Line, is_first: Bool) -> Bool {
     :press(stroke) => is_pause(moves[0], line, false)
       and moves[1].act is :key(pressed)
       and pressed == stroke
+      and moves[1].is_press
       and moves[1].span.longest == 0
       and moves[1].cue is none
     :await(text, cue) => moves[0].act is :result(awaited)

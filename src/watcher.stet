@@ -169,13 +169,8 @@ pub fn Watcher.forget(edit self) {
   @monitor.forget_blank_rows()
 }
 
-pub fn Watcher.command_entered(edit self) {
-  @session.begin_command()
-  @monitor.echoes.forget()
-  @forget()
-}
-
-pub fn Watcher.enter_pressed(edit self) { @session.enter_pressed() }
+// A key other than Enter has been pressed by itself. Its echo counts as output.
+pub fn Watcher.key_pressed(edit self) { @forget() }
 
 // A key of a line has been typed into the running command.
 pub fn Watcher.key_typed(edit self, sent: [u8]) {
@@ -187,8 +182,23 @@ pub fn Watcher.key_typed(edit self, sent: [u8]) {
   @monitor.echoes.expect_keys(sent)
 }
 
-pub fn Watcher.line_entered(edit self, typed: Str) {
-  @monitor.end_line(typed, @recent)
+// What Enter has ended.
+pub type Entered =
+  | command      // The shell's line.
+  | answer(Str)  // A line that was typed into the running command.
+  | nothing      // It was pressed by itself.
+
+pub fn Watcher.enter_pressed(edit self, entered: Entered) {
+  @session.enter_pressed()
+  match entered {
+    :command => {
+      @session.begin_command()
+      @monitor.echoes.forget()
+    }
+    :answer(typed) => @monitor.end_line(typed, @recent)
+    :nothing => {}
+  }
+
   @forget()
 }
 

@@ -49,7 +49,7 @@ test "text that a viewer wouldn't read isn't a result" {
 test "the echo of a command isn't its result" {
   var watcher = Watcher.new(80, 24)
   watcher.push_all(prompt(1, 0))
-  watcher.command_entered()
+  watcher.enter_pressed(:command)
   expect watcher.find("hi", "echo hi\r\n\u{1b}]{command_beacon}\u{7}hi!") == "!"
 }
 
@@ -57,7 +57,7 @@ test "the echo of an answer isn't its result, even if it's late" {
   echoed = each(1..=5)
   var watcher = running()
   watcher.push_all(">>> {"4 / 2"[..echoed]}")
-  watcher.line_entered("4 / 2")
+  watcher.enter_pressed(:answer("4 / 2"))
   expect watcher.find("2", "{"4 / 2"[echoed..]}\r\n2.0") == ".0"
 }
 
@@ -76,7 +76,7 @@ test "once any key of an answer is echoed, even a space, the rest of its echo is
     if at < echoed { watcher.push(key) }
   }
 
-  watcher.line_entered(line)
+  watcher.enter_pressed(:answer(line))
   expect watcher.find("2", "{line[echoed..]}\r\n2.0") == ".0"
 }
 
@@ -85,7 +85,7 @@ test "neither the prompt's space nor another kind of gap is the echo of an inden
   watcher.push_all("Password: ")
   for key in "  yes".bytes { watcher.key_typed([key]) }
   watcher.push_all(each("", "tick\r\n", "\u{1b}[H"))
-  watcher.line_entered("  yes")
+  watcher.enter_pressed(:answer("  yes"))
   expect watcher.find("yes", "yes!") == "!"
 }
 
@@ -96,14 +96,14 @@ test "an answer that a line editor draws again is still an echo" {
     watcher.push_all("\r>>> {"6*7"[..size]}")
   }
 
-  watcher.line_entered("6*7")
+  watcher.enter_pressed(:answer("6*7"))
   expect watcher.find("6*7 42", "\r\n42") is none
 }
 
 test "an echo on the screen doesn't stand in for a result that never came" {
   var watcher = Watcher.new(80, 24)
   watcher.push_all("{prompt(1, 0)}count é 12")
-  watcher.command_entered()
+  watcher.enter_pressed(:command)
   expect watcher.find("12", "\r\n\u{1b}]{command_beacon}\u{7}1\u{8}2") is none
   _ = watcher.flush()
   expect watcher.monitor.text() == "$ count é 12\n2"
@@ -112,7 +112,7 @@ test "an echo on the screen doesn't stand in for a result that never came" {
 test "an answer that isn't echoed doesn't hide its result" {
   var watcher = running()
   watcher.push_all("Password: ")
-  watcher.line_entered("yes")
+  watcher.enter_pressed(:answer("yes"))
   expect watcher.find("yes", "yes!") == "!"
 }
 
@@ -123,7 +123,7 @@ test "stars that mask an answer aren't the start of its echo, though it begins w
     watcher.push_all("*")
   }
 
-  watcher.line_entered("*Sx")
+  watcher.enter_pressed(:answer("*Sx"))
   expect watcher.find("Success", "\r\nSuccess!") == "!"
 }
 
@@ -149,7 +149,7 @@ test "whatever is shown as an answer is typed, the line after it is the command'
     watcher.push_all(response?.text else "")
   }
 
-  watcher.line_entered(line)
+  watcher.enter_pressed(:answer(line))
   text = result.map(symbol => copy symbol.text).join("")
   expect watcher.find(text, "\r\n{text}!") == "!"
 }
@@ -158,7 +158,7 @@ test "a new prompt ends the command, and one that's drawn again doesn't" {
   var watcher = Watcher.new(80, 24)
   watcher.push_all(prompt(1, 0))
   expect watcher.session.phase == :at_prompt(0)
-  watcher.command_entered()
+  watcher.enter_pressed(:command)
   watcher.push_all(prompt(1, 0))
   expect watcher.session.phase == :starting
   watcher.push_all(prompt(2, 127))
