@@ -121,24 +121,19 @@ fn Stage.make_move(edit self, previous: Move?, move: Move, next: Move?) fails Pr
 
   claim never uses Shell.send except [Stage.press, Stage.record]
 
-  if move.act is :pause and previous?.act is some(:shell_enter | :enter(_) | :key(_)) {
-    @let_command_settle()
-  }
-
-  if move.act is not (:prompt | :result(_) | :hold) { @let_pass(move.span.shortest) }
+  delay = move.span.shortest
   match move.act {
     :prompt => @await_prompt(move)
     :result(text) => @await_result(text, move.timeout)
     :hold => @finish_line(previous, next)
-    // However short the pause is, no key may cut into the burst that has brought a result.
-    :pause => if previous?.act is some(:hold) { @let_pass(watcher.one_go.micros()) }
-    :shell_key(stroke) => @press(stroke)
+    :pause => @pause(previous, delay)
+    :shell_key(stroke) => @press_in_shell(stroke, delay)
     :shell_enter => {
-      @press(enter)
+      @press_in_shell(enter, delay)
       @watcher.enter_pressed(:command)
     }
     :key(stroke) => {
-      @press_in_command(stroke)
+      @press_in_command(stroke, delay)
       if not move.is_press {
         @watcher.key_typed(@encode(stroke))
       } else if stroke == enter {
@@ -148,7 +143,7 @@ fn Stage.make_move(edit self, previous: Move?, move: Move, next: Move?) fails Pr
       }
     }
     :enter(typed) => {
-      @press_in_command(enter)
+      @press_in_command(enter, delay)
       @watcher.enter_pressed(:answer(typed))
     }
   }
@@ -170,12 +165,30 @@ fn Stage.let_pass(edit self, time: Int) fails Problem {
 // A command gets this long to start, or to act on a key, before the next `type` or `press`.
 const settling_time = 50_000
 
+fn Stage.pause(edit self, previous: Move?, shortest: Int) fails Problem {
+  claim if succeeds { @output() == old @output() + received() }
+  claim if succeeds { @is_all_recorded() }
+
+  // However short the script lets it be, the pause lasts until a key would be safe.
+  safe_from = match previous?.act {
+    // A key that comes while the terminal changes hands, or changes modes, can lose its echo or its
+    // meaning.
+    some(:shell_enter | :enter(_) | :key(_)) => {
+      @await_start()
+      @elapsed + settling_time
+    }
+    // No key may cut into the burst that has brought a result.
+    some(:hold) => watcher.one_go.micros()
+    else => 0
+  }
+
+  @let_pass(max(shortest, safe_from))
+}
+
 // A shell with no bracketed paste asks for another line unnoticed, so this is all that it gets.
 const longest_start = 3 * timecode.second
 
-// A key that comes while the terminal changes hands, or changes modes, can lose its echo or its
-// meaning.
-fn Stage.let_command_settle(edit self) fails Problem {
+fn Stage.await_start(edit self) fails Problem {
   claim if succeeds { @output() == old @output() + received() }
 
   while @watcher.session.is_shell_busy() and @elapsed < longest_start {
@@ -184,8 +197,6 @@ fn Stage.let_command_settle(edit self) fails Problem {
     @receive(longest_start)
     @record_watched(@unrecorded.size)
   }
-
-  @let_pass(@elapsed + settling_time)
 }
 
 fn Stage.await_prompt(edit self, move: Move) fails Problem {
@@ -320,7 +331,17 @@ fn Stage.bring_forward(edit self, size: Size) {
   }
 }
 
-fn Stage.press_in_command(self, stroke: tui.Keystroke) fails Problem {
+fn Stage.press_in_shell(edit self, stroke: tui.Keystroke, delay: Int) fails Problem {
+  claim if succeeds { @output() == old @output() + received() }
+
+  @let_pass(delay)
+  @press(stroke)
+}
+
+fn Stage.press_in_command(edit self, stroke: tui.Keystroke, delay: Int) fails Problem {
+  claim if succeeds { @output() == old @output() + received() }
+
+  @let_pass(delay)
   if @watcher.session.phase is :ended | :at_prompt(_) { fail Problem.ended_early }
   @press(stroke)
 }
