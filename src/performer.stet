@@ -253,18 +253,38 @@ fn Stage.await_result(edit self, text: Str, timeout: Micros) fails Problem {
   }
 }
 
+// Output that comes by this time is in one go with what came last.
+fn Stage.end_of_burst(self) -> MonotonicTime { @clip_start + @elapsed * 1us + watcher.one_go }
+
+// Waits for more output until the end of the burst at the most, and returns what has come.
+fn Stage.read_ahead(edit self) -> List<u8> fails Problem {
+  claim @output() == old @output() + received()
+
+  arrival = listen(@end_of_burst())
+  if not arrival.bytes.is_empty() { @ahead.push_back(arrival) }
+  arrival.bytes
+}
+
+// The output that's in no clip yet, and had come by this time.
+fn Stage.unrecorded_by(self, time: MonotonicTime) -> List<u8> {
+  var output = copy @unrecorded
+  for arrival in @ahead {
+    if arrival.at <= time { output.extend(arrival.bytes) }
+  }
+
+  output
+}
+
 // Following output can take longer than it took to come, so the rest of a result's burst is read
 // first, to learn its real time. But that stops at output which needs a reply to go on.
 fn Stage.read_burst(edit self) fails Problem {
   claim if succeeds { @output() == old @output() + received() }
 
-  end = @clip_start + @elapsed * 1us + watcher.one_go
   var probe = tui.Pane.new(1, 1, 0), is_asked = needs_reply(edit probe, @unrecorded)
-  while not is_asked and Clock.monotonic() <= end {
+  while not is_asked and Clock.monotonic() <= @end_of_burst() {
     // If the shell has exited, that's for a later move to report.
-    arrival = listen(end) catch :shell_gone { return }
-    is_asked = needs_reply(edit probe, arrival.bytes)
-    if not arrival.bytes.is_empty() { @ahead.push_back(arrival) }
+    output = @read_ahead() catch :shell_gone { return }
+    is_asked = needs_reply(edit probe, output)
   }
 }
 
@@ -279,16 +299,14 @@ const one_go_bytes = 4096
 fn Stage.is_sighting_false(edit self, words: Str, sighting: Sighting) -> Bool fails Problem {
   claim if succeeds { @output() == old @output() + received() }
 
-  end = @clip_start + @elapsed * 1us + watcher.one_go
   loop {
-    arrival = listen(end)
-    if not arrival.bytes.is_empty() { @ahead.push_back(arrival) }
-    if Clock.monotonic() >= end { break }
+    _ = @read_ahead()
+    if Clock.monotonic() >= @end_of_burst() { break }
   }
 
-  var following = copy @unrecorded[sighting.size..]
-  for arrival in @ahead { following.extend(arrival.bytes) }
-  @watcher.is_sighting_false(words, sighting, following.first_items(one_go_bytes))
+  // Even a last read that came late counts, since it may only have waited for the watcher.
+  output = @unrecorded_by(Clock.monotonic())
+  @watcher.is_sighting_false(words, sighting, output[sighting.size..].first_items(one_go_bytes))
 }
 
 // If a take can't show all of a result's burst before it rests, the end of the line looks best. But
@@ -298,11 +316,7 @@ fn Stage.finish_line(edit self, previous: Move?, next: Move?) fails Problem {
   claim if succeeds { @output() == old @output() + received() }
 
   some(:result(found)) = previous?.act else panic("a hold follows a result")
-  var following = copy @unrecorded
-  for arrival in @ahead {
-    if arrival.at - @clip_start <= watcher.one_go { following.extend(arrival.bytes) }
-  }
-
+  following = @unrecorded_by(@end_of_burst())
   rest = following[..escapes.rest_of_line(following)]
   if rest.is_empty() { return }
   if next?.act is some(:result(text)) {
