@@ -47,6 +47,9 @@ pub fn Lexer.new() -> Lexer { Lexer {} }
 
 pub fn Lexer.is_in_sequence(self) -> Bool { @state is not :text }
 
+// Whether this byte would be outside any sequence. Such a byte needn't be pushed.
+pub fn Lexer.is_text(self, byte: u8) -> Bool { @state is :text and byte != escape }
+
 // The string that pushing this byte would end. The same byte may end another sequence too.
 pub fn Lexer.string_ended_by(self, byte: u8) -> [u8]? {
   is_end = @state is :string_after_escape or @state is :string and (byte == bell or byte == cancel)
@@ -55,7 +58,7 @@ pub fn Lexer.string_ended_by(self, byte: u8) -> [u8]? {
 
 pub fn Lexer.push(edit self, byte: u8) -> Token {
   match @state {
-    :text => if byte == escape { @state = :after_escape } else { return :text }
+    :text => if @is_text(byte) { return :text } else { @state = :after_escape }
     :after_escape | :before_character_set | :string_after_escape => return @push_after_escape(byte)
     :control_sequence => if byte == escape {
       @state = :after_escape

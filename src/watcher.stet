@@ -202,13 +202,21 @@ pub fn Watcher.enter_pressed(edit self, entered: Entered) {
   @forget()
 }
 
+// Most bytes are text, so they take the shortest way.
 pub fn Watcher.push(edit self, byte: u8) {
+  if not @lexer.is_text(byte) { return @push_in_sequence(byte) }
+  is_echo = @show(byte)
+  @monitor.push(byte, is_in_sequence: false)
+  if is_echo {
+    @monitor.tag_last(if @session.phase is :running { tags.typed_tag } else { tags.hiding_tag })
+  }
+}
+
+fn Watcher.push_in_sequence(edit self, byte: u8) {
   if @lexer.string_ended_by(byte) is some(string) { @session.read_beacon(string) }
   token = @lexer.push(byte)
   if not token.is_plain() { @recent.end_plain_lines() }
-  var is_echo = false
   match token {
-    :text => is_echo = @show(byte)
     :move => _ = @show('\t')  // This makes a gap.
     :erase_rest | :edit_row => @begin_change(:cursor)
     :edit_lines => @begin_change(:seam)
@@ -216,13 +224,10 @@ pub fn Watcher.push(edit self, byte: u8) {
     :repeat => @begin_unclear_change(:cursor)
     :set_modes(is_on) => @follow_modes(is_on)
     :character_set(draws_lines) => @recent.is_drawing_lines = draws_lines
-    :nothing | :other => {}
+    :text | :nothing | :other => {}
   }
 
   @monitor.push(byte, is_in_sequence: @lexer.is_in_sequence())
-  if is_echo {
-    @monitor.tag_last(if @session.phase is :running { tags.typed_tag } else { tags.hiding_tag })
-  }
 }
 
 fn Watcher.follow_modes(edit self, is_on: Bool) {
