@@ -1,8 +1,29 @@
 # oncue
 
-Performs a real terminal demo with natural typing, then fits its pace to a voice-over, so that each
-result appears on its cue. You get a playable take, or a list of the cues that can't be met. It needs
+oncue makes a terminal demo that keeps time with a voice-over that you've already recorded. You write a
+script of the commands to run, the results to wait for, and the moments when the narrator mentions them.
+Each of those moments is a *cue*. oncue runs the commands in a real shell, with natural typing. It then
+adjusts the typing, the pauses and the waits, so that each result appears on its cue.
+
+You get a recording, which is called a *take*, or else a list of the cues that can't be met. oncue needs
 Linux and bash.
+
+## Making a take
+
+These are the main lines of example/launch.cue. They run two commands, and ask for `3 passed` to appear
+4 seconds into the narration, and for `Live at` to appear at 13.5 seconds.
+
+    run ./ship test
+    cue 0:04 3 passed
+
+    run ./ship deploy
+    wait Deploy to production?
+    type yes
+    cue 0:13.5 Live at
+
+    end 0:16
+
+Build oncue, make a take from that script, and play it:
 
     stet build
     cd example
@@ -15,28 +36,72 @@ without running them again, do the two halves of `make` separately:
     ../tmp/main record launch.cue -o ../tmp/launch.run
     ../tmp/main fit launch.cue ../tmp/launch.run -o ../tmp/launch.cast
 
-A take is an asciicast v2 file, which starts when the narration does. It has one more row than the
-demo's screen, where a shortened wait is marked, as in `>> 8.5s wait shortened to 4.2s`.
+A take is an asciicast v2 file, which starts when the narration does. If a wait had to be shortened, the
+take shows a *mark* for as long as it lasts, such as `>> 8.5s wait shortened to 4.2s`. If a cued result
+would vanish before it could be read, the take rests on it for a moment, which is called a *hold*.
 
-With `--exact-size`, `make` and `fit` give a take of just the script's size, which `play` accepts in a
-window of that size. Any saved run serves, and the timing is the same. The mark then goes in empty space
-on the screen, at the bottom right if there's room, and hides no text. On a crowded screen it shrinks to
-`>> wait shortened` or `>>`. **If even that doesn't fit, the bottom row is highlighted in the mark's colors,
-with no words.**
+The exit code is 1 if a cue can't be met, 2 for a bad script or file or a cue that can't be placed in the
+narration, and 3 if the demo went wrong.
 
-The exit code is 1 if a cue can't be met, 2 for a bad script or file or a cue that can't be placed, and
-3 if the demo went wrong.
+## What's proved, and what's tested
 
-## A script
+Stet's compiler proves the rules below for every input. The proofs start from the script and any subtitles
+once they've been read, and from the terminal's output and its measured times. They end at the take's frames.
 
-    run ./ship test
-    cue 0:04 3 passed
+- **Cues are timed exactly.** The output that was found to bring a cued result is first shown at the cue's time,
+  to the microsecond, and the take ends at the script's `end`.
+- **All that's shown is real.** The run has all the output that was read from the terminal, once and in order,
+  and nothing else. Each frame is drawn from all the output that the take has reached, and from no other.
+- **Typing and pauses keep to your limits.** That goes for each line's average speed, from its first key to
+  Enter, and for each reading pause, except that the first may be longer.
+- **Shortened waits are marked.** A wait keeps its measured length, or else is shortened to no less than 0.8s. A
+  mark is asked for all through each shortened wait, and at no other time. Drawing it is only tested.
+- **Only a cued result is held,** and for no more than the longest pause. One that was found to vanish is held
+  for at least the shortest pause, and for a frame if the longest allows. A hold shows all its output as it
+  begins.
+- **A take is refused for only two reasons.** One is that no pacing could meet every cue within the limits
+  above, keeping the typist's rhythm. The other is that a cue's longest pause is 0, so it can't be held, and its
+  result was found to be wiped at once in the pacing that was picked.
+- **One refusal has every cue that's at fault,** and no other. If a cue can't be reached from the one before it,
+  the refusal has the exact time that's lacking or left over.
+- **A cue that quotes the narrator is placed on those words.** Its time is the start of its first word, plus any
+  shift, at the place that you picked, or else at the only place. It's called an estimate exactly when that
+  word's time is one. Placing fails only if a cue can't be placed, and then lists every such cue, in order, and
+  no other.
+- **Placing comes first.** A take is made from your script with the placed times written in, and nothing else
+  changed. `make` runs no command until every cue is placed, and `cues`, which lists the times, runs none.
+- **No key of a `type` or a `press` is sent once its command has been seen to end.**
+- **Showing the output that came along with a result keeps the run in order,** and doesn't shorten the next wait.
+  That step brings forward neither the next result nor anything that came more than 20 ms later.
+- **A take has the size that you asked for.** With `--exact-size` it has the script's columns and rows, and
+  otherwise it has one more row.
 
-    run ./ship deploy
-    wait Deploy to production?
-    type yes
-    cue 0:13.5 Live at
-    end 0:16
+Everything else is only tested:
+
+- **Finding a result on the screen, and telling it from the echo of what was typed, is only tested.** If it's
+  found too late or too soon, the take shows it off its cue, with no warning. "Known limits" has some cases.
+- So is finding which results vanish, or are wiped at their cues, and picking the pacing in which a wipe is judged.
+  A mistake there could drop a hold, or cause or prevent a refusal.
+- Tests check that a cue shows all the output that came with its result, or else the rest of that line, without
+  hiding the result, and that the rest of the line doesn't reveal the next one.
+- Tests check that bash is driven properly: that a command is seen to start and end, that each key reaches it,
+  that those it didn't read are thrown away, and that its times are measured.
+- Tests check how scripts and subtitles are read, how each word is timed, and how the script, the options, the
+  narration and the run are passed from one step to the next.
+- Tests check that a mark can be seen, says the right thing and hides no text, and that the rest of the picture is
+  the demo's screen. They also check that `--exact-size` changes no timing.
+- Tests check the wording of messages, including the order and the count of a refusal's cues, the reason that a cue
+  can't be placed, and that the times that `cues` prints read back as the ones that were placed.
+- Tests check saving and loading a run, writing a take and playing it, and that an old run gives the same take as
+  ever.
+
+The tests watch finished takes through a terminal emulator, for both written and generated demos, and those in
+test/ run the built program on a real pseudo-terminal. The emulator, and turning pictures into escape sequences,
+come from Stet's extra/tui and are taken on trust. Takes haven't been tried in other players.
+
+The rest of this page is the fine print.
+
+## Scripts
 
 | Line | What it does |
 |-|-|
@@ -76,15 +141,20 @@ demo may change those and `PS0`, with two limits:
 ## Cues on the narrator's words
 
 Give `make` or `fit` your subtitles with `--narration FILE`, and a time may be a quoted phrase. It means the
-moment that its first word begins. Plain times mix freely with these.
+moment that its first word begins. Plain times mix freely with these. example/narrated.cue is the same demo with
+these cues:
 
     cue "all green" 3 passed
-    cue "ship it"#2-0.5 Uploading
+    cue "we're live"+0.25 Live at
     end narration+1
 
-`#2` picks the second place where the phrase is said, counting overlapping ones. Then `+` or `-` and a length
-of time may shift it. `narration`, for `end` only, is the latest end of any subtitle. A phrase needs a word,
-and can't contain `"`. `record` needs no narration, and a saved run serves for any.
+So the run that you recorded above serves for it too:
+
+    ../tmp/main fit narrated.cue ../tmp/launch.run --narration launch.srt -o ../tmp/narrated.cast
+
+After a phrase, as in `"ship it"#2-0.5`, `#2` picks the second place where it's said, counting overlapping ones.
+Then `+` or `-` and a length of time may shift it. `narration`, for `end` only, is the latest end of any subtitle.
+A phrase needs a word, and can't contain `"`. `record` needs no narration, and a saved run serves for any.
 
 The file is SRT or WebVTT, in UTF-8. Headers, notes, styles, identifiers, settings and tags aren't speech.
 `&amp;`, `&lt;`, `&gt;`, `&nbsp;`, `&quot;`, `&apos;`, `&lrm;`, `&rlm;` and numbered entities, such as `&#39;` or
@@ -103,9 +173,13 @@ stretch.
 
 `cues` lists the times, and runs nothing. It marks the estimates, as a take's cue sheet and refusals do.
 
-    $ oncue cues demo.cue --narration voice.srt
+    ../tmp/main cues narrated.cue --narration launch.srt
+
+That prints:
+
     0:04.000  line 5: "all green"
-    0:07.916  line 7: "we're live"+0.25 (estimated)
+    0:13.750  line 10: "we're live"+0.25 (estimated)
+    0:16.000  line 12: narration+1
 
 A cue or `end` can't be placed if:
 
@@ -170,71 +244,27 @@ again does.
 its own,** even if it comes back later. If there's no room for that, there's no take. A later redraw that
 puts it back within 20 ms of the real run needs no hold.
 
-The 20 ms are measured as oncue reads the output. So a burst can be cut short on a very busy machine, or
-if it's hundreds of KB long, or has thousands of cursor moves before its result on a very large screen.
+The 20 ms are measured as oncue reads the output. So such a burst of output can be cut short on a very
+busy machine, or if it's hundreds of KB long, or has thousands of cursor moves before its result on a very
+large screen.
+
+## The size of a take
+
+A take has one more row than the demo's screen, where its marks go.
+
+With `--exact-size`, `make` and `fit` give a take of just the script's size, which `play` accepts in a
+window of that size. Any saved run serves, and the timing is the same. The mark then goes in empty space
+on the screen, at the bottom right if there's room, and hides no text. On a crowded screen it shrinks to
+`>> wait shortened` or `>>`. **If even that doesn't fit, the bottom row is highlighted in the mark's colors,
+with no words.**
+
+## Saved runs
+
+Every `fit` checks that the saved run belongs to its script, and that its output is in order, but can't tell if
+that output was edited.
 
 A saved run keeps what it recorded, including what a hold shows. Record it again to get a newer version's
 fixes to that. Which results need a hold is decided at each `fit`.
-
-## What's proved, and what's tested
-
-The proofs start from the script and the subtitles once they've been read, and from the terminal's output and
-its measured times. They end at the take's frames. These are proved:
-
-- **Placing.** A phrase's time is the start of its first word, plus its shift, at the place that its `#` picks,
-  or else the only place. It's called an estimate exactly when that word's time is one. Placing fails only if a
-  cue can't be placed, and then lists every such cue, in order, and no other.
-- **Phrases and plain times.** A take is made from your script with the placed times written in, and nothing
-  else changed. `make` runs no command until every cue is placed, and `cues` runs none.
-- **The run** has all the output that was read from the terminal, once and in order, and nothing else.
-- **Cues.** The output that was found to bring a cued result is first shown at the cue's time, to the
-  microsecond. The take ends at `end`.
-- **Typing.** Each line's average speed, from its first key to Enter, is within your limits.
-- **Reading.** Each pause is within your limits, except that the first may be longer.
-- **Holds.** Only a cued result is held, and for no more than the longest pause. One that was found to vanish is
-  held for at least the shortest pause, and for a frame if the longest allows. A hold shows all its output as it
-  begins.
-- **Waits.** A wait keeps its measured length, or else is shortened to no less than 0.8s. A mark is asked for all
-  through each shortened wait, and at no other time. Drawing the mark is only tested.
-- **Frames.** Each frame is drawn from all the output that the take has reached, in order, and from no other.
-- **Size.** An exact-size take has the script's columns and rows, and any other has one more row.
-- **Refusals.** A take is refused for only two reasons. One is that no pacing could meet every cue within the
-  limits above, keeping the typist's rhythm. The other is that a cue's longest pause is 0, so it can't be held,
-  and its result was found to be wiped at once in the pacing that was picked.
-- **Faults.** One refusal has every cue that's at fault in either way, and no other. If a cue can't be reached
-  from the one before it, the refusal has the exact time that's lacking or left over.
-- **Answers.** No key of a `type` or a `press` is sent once its command has been seen to end.
-- **Bursts.** Showing a burst along with its result doesn't reorder the output or shorten the next wait. That
-  step brings forward neither the next result nor anything that came more than 20 ms later.
-
-The rest is only tested:
-
-- Reading a script's text, and passing the script, the options, the narration and the run from one step to the next.
-- Reading subtitles: what's speech, cutting it into words, dropping case and punctuation, and timing each word.
-- The reason that's given for a cue that can't be placed, and that the times `cues` prints read back as the
-  ones that were placed.
-- Driving bash, seeing that a command has started or ended, getting each key to it, and throwing away those that
-  it didn't read.
-- Measuring the real run's times, which decide whether a wait counts as shortened.
-- **Finding a result on the screen,** and telling it from an echo. If it's found too late or too soon, the take
-  shows it off its cue, with no warning. "Known limits" has some cases.
-- Finding which results vanish, or are wiped at their cues. A mistake there could drop a hold, or cause or
-  prevent a refusal.
-- Picking the pacing in which a wipe is judged, so that a pause after the cue gets time if there's some to
-  spare. NOTES.md has the accepted exception.
-- That a cue shows all of its burst, or else the rest of its result's line, without hiding that result. And that
-  the rest of the line doesn't reveal the next result.
-- Putting the screen and its mark into one picture, with or without `--exact-size`: that the mark can be seen,
-  what it says, and that it hides no text. The terminal emulator, and turning pictures into escape sequences,
-  come from extra/tui and are taken on trust.
-- That `--exact-size` changes no timing, and that an old run gives the same take as ever without it.
-- Wording the messages, with the order and the count of a refusal's cues.
-- Saving and loading a run, writing the frames as asciicast, and playing them.
-
-The tests watch finished takes through a terminal emulator, for written and generated scripts and for
-generated programs that draw in place, and test/ runs the built program on a real pseudo-terminal. Takes
-haven't been tried in other players. Every `fit` checks that the saved run belongs to its script, and
-that its output is in order, but can't tell if that output was edited.
 
 ## Known limits
 
