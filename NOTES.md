@@ -12,7 +12,7 @@
 9. From one saved run, even an old one, the same cue times and options give byte for byte the same take. So phrases give the take that I'd get by writing in the times that `cues` prints.
 10. With `--exact-size`, my take has just the columns and rows that my script asks for.
 
-The limits that README.md gives are accepted exceptions to these, and so is the one to rule 5 under "Pacing and refusals" below.
+README.md's limits on drawing are accepted exceptions to rules 1 and 7, and its limits on the prompt to rule 6. Rule 5 has one below, under "Pacing and refusals". README.md's "Known limits" are the other places where the program falls short.
 
 ## Other rules
 
