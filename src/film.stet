@@ -28,15 +28,20 @@ pub fn shoot(demo: [Move], scenes: [Scene], columns: Columns, rows: Rows, layout
   proof nothing_is_drawn_at_first()
   for i, scene in scenes {
     invariant camera.is_sound() and camera.layout == layout and camera.now == end_of(scenes[..i])
+
+    // The screen has had every shot of the earlier scenes.
     invariant has_run(camera.pane, blank, shots_of(scenes[..i]))
     invariant is_right_before(camera.now, camera.events, scenes, blank, layout)
 
     camera.mark = mark_for(scene)
     for j, shot in scene.shots {
-      // The camera stands at the last shot, and all that it drew before then is right.
       invariant camera.is_sound() and camera.layout == layout and camera.mark == mark_of(scene)
+
+      // The camera stands at the last shot.
       invariant camera.now == if j == 0 { scene.start } else { scene.shots[j - 1].at }
       invariant has_run(camera.pane, blank, shots_of(scenes[..i]) + scene.shots[..j])
+
+      // All that it drew before then is right.
       invariant is_right_before(camera.now, camera.events, scenes, blank, layout)
 
       spec earlier = camera

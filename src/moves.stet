@@ -69,7 +69,6 @@ pub fn spell_out(script: Script) -> List<Move> {
       }
     }
 
-    prove moves.starts_with(before)
     proof one_more_line(before, moves, script.lines, i)
     timeout = line.limits.timeout
   }

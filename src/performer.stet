@@ -192,8 +192,6 @@ fn Stage.await_start(edit self) fails Problem {
   claim if succeeds { @output() == old @output() + received() }
 
   while @watcher.session.is_shell_busy() and @elapsed < longest_start {
-    invariant @output() == old @output() + received()
-
     @receive(longest_start)
     @record_watched(@unrecorded.size)
   }
